@@ -1,0 +1,80 @@
+fn sketch_word(word: Word) -> Text {
+  word.pieces()
+    .map(piece => match piece {
+      :text(text) => text
+      :gap(_) => "*"
+    })
+    .join("")
+}
+
+fn sketch_all(commands: [Command], between: Str = "; ") -> Text {
+  commands.map(command => sketch_command(command)).join(between)
+}
+
+fn sketch_command(command: Command) -> Text {
+  var text = command.substitutions.map(inner => "$({sketch_all(inner.commands)}) ").join("")
+  text += match command.form {
+    :simple(simple) => "[{simple.words.map(word => sketch_word(word)).join(",")}]"
+    :pipeline(commands) => sketch_all(commands, " | ")
+    :chain(commands) => sketch_all(commands, " and-or ")
+    :background(commands) => "{sketch_all(commands)} &"
+  }
+
+  for redirect in command.redirects {
+    text += " {redirect.descriptor}>" + match redirect.target {
+      :file(word) => sketch_word(word)
+      :same_as(other) => "&{other}"
+      :document(_) | :unknown => "?"
+    }
+  }
+
+  text
+}
+
+// A short form of what was parsed, with each command's words in brackets and a star for a gap.
+fn sketch(text: Str) -> Text {
+  script = parse(text)
+  expect script.unread_from is none
+  script.statements.map(statement => sketch_all(statement.commands)).join("\n")
+}
+
+test "quotes are removed, and expansions become gaps" {
+  expect sketch(`a 'b c' "d $e" f\ g "\$\h" # i`) == `[a,b c,d *,f g,$\h]`
+  expect sketch(`a ${b:-"}"}c $((1 + (2))) $'\'' "$" "${d:-it's}"`) == "[a,*c,*,*,$,*]"
+  expect sketch("A=1 B=(c # )\n d) e F=2 @(g|h).dwg é#") == "[e,F=2,*.dwg,é#]"
+}
+
+test "lists and pipelines" {
+  expect sketch("a | b &&\n c |& d; e &\nf") == "[a] | [b] and-or [c] 2>&1 | [d]; [e] &\n[f]"
+}
+
+test "redirections" {
+  expect sketch("<in a 2>>log 3 >&2 &>$b.txt") == "[a,3] 0>in 2>log 1>&2 1>*.txt 2>&1"
+}
+
+test "commands inside words are found" {
+  expect sketch(`a "$(b ")" $(c))" <(d)`) == "$($([c]) [b,),*]) $([d]) [a,*,*]"
+  expect sketch("a `b \\`c\\``") == "$($([c]) [b,*]) [a,*]"
+  expect sketch(`a=${b:-$(c)}$((1 + $(d)))`) == "$([c]) $([d]) []"
+}
+
+test "a here-document's text isn't commands, unless it substitutes them" {
+  text = "a <<-X <<'Y'\nb $(c)\n\tX\n$(d)\nY\ne\n"
+  expect sketch(text) == "[a] 0>? 0>?\n[e]"
+  script = parse(text)
+  expect script.documents.map(found => found.size) == [1, 0]
+  expect script.documents[0][0].commands[0].line == 2
+  expect script.statements.map(statement => statement.last_line) == [5, 6]
+}
+
+test "a command knows its lines" {
+  command = parse("\n# note\na \\\n  b\n").statements[0].commands[0]
+  expect (command.line, command.last_line) == (3, 4)
+}
+
+test "what comes before unreadable text is kept" {
+  for rest in ["b 'c", "b )", "b | ", "$(".repeat(1000), `"${`.repeat(1000)] {
+    script = parse("a\n{rest}")
+    expect script.statements.size == 1 and script.unread_from == 2
+  }
+}

@@ -1,0 +1,35 @@
+// A script as the parser reads it. Only what affects where the script can be is kept.
+import ./words { Word }
+
+pub data Script {
+  statements: List<Statement>,
+  documents: List<List<Substitution>>,  // what each here-document runs
+  unread_from: Int?,                    // the line where the parser gave up
+}
+
+// What a shell reads in one go before it runs any of it: the commands up to the end of a line.
+pub data Statement { commands: List<Command>, last_line: Int }
+
+pub data Command {
+  form: Form,
+  line: Int,
+  last_line: Int,
+  redirects: List<Redirect> = [],
+  substitutions: List<Substitution> = [],  // these run before the command itself
+}
+
+pub type Form =
+  | simple(Simple)
+  | pipeline(List<Command>)
+  | chain(List<Command>)  // joined by && or ||
+  | background(List<Command>)
+
+// A test in double brackets and an assignment have no words.
+pub data Simple { assignments: List<Word> = [], words: List<Word> = [] }
+
+pub data Redirect { descriptor: Int, target: Target }
+
+pub type Target = file(Word) | same_as(descriptor: Int) | document(index: Size) | unknown
+
+// `$(…)`, or `<(…)`, which the shell doesn't wait for.
+pub data Substitution { commands: List<Command>, is_background: Bool }
