@@ -1,7 +1,10 @@
 // Reads sh and bash scripts. This file has the cursor, lists and simple commands.
-part parser_words
+part parser_words, parser_compounds
 
-import ./syntax { Command, Form, Redirect, Script, Simple, Statement, Substitution, Target }
+import ./syntax {
+  Arm, Branch, Command, Form, Header, Loop, Redirect, Script, Simple, Statement, Substitution,
+  Target,
+}
 import ./words { Part, Word, is_name, name_bytes }
 
 type Unreadable {}
@@ -111,7 +114,7 @@ fn Parser.block(edit self) -> List<Command> {
   var commands = List<Command>()
   loop {
     @skip_lines()
-    if @is_done() or @sees(")") { return commands }
+    if @is_done() or @sees_closer() { return commands }
     commands.push(@list_item())
   }
 }
@@ -130,7 +133,7 @@ fn Parser.list_item(edit self) -> Command {
   }
 
   if @eat("&") { return joined([command], all => :background(all)) }
-  _ = @eat(";")
+  if not @sees_closer() { _ = @eat(";") }
   command
 }
 
@@ -140,6 +143,7 @@ fn joined(take commands: List<Command>, form_of: fn(take List<Command>) -> Form)
 }
 
 fn Parser.pipeline(edit self) -> Command {
+  @skip_prefixes()
   var commands: List<Command> = [@command()]
   while not @sees("||") and @eat("|") {
     if @eat("&") {
@@ -160,7 +164,15 @@ fn Parser.command(edit self) -> Command {
   outer = replace(edit @substitutions, [])
   line = @line()
   var redirects = List<Redirect>()
-  form = Form.simple(@simple(edit redirects))
+  var form = Form.simple(Simple {})
+  if @compound() is some(compound) {
+    form = compound
+    @skip_blanks()
+    while @eat_redirect(edit redirects) { @skip_blanks() }
+  } else {
+    form = :simple(@simple(edit redirects))
+  }
+
   substitutions = replace(edit @substitutions, outer)
   Command { form, line, last_line: @last_line(), redirects, substitutions }
 }

@@ -11,6 +11,15 @@ fn sketch_all(commands: [Command], between: Str = "; ") -> Text {
   commands.map(command => sketch_command(command)).join(between)
 }
 
+fn sketch_header(header: Header) -> Text {
+  match header {
+    :condition(commands) => "while({sketch_all(commands)}"
+    :items(variable, words) => "for({variable} in {words.map(word => sketch_word(word)).join(",")}"
+    :counter(variable) => "count({variable else ""}"
+    :menu(variable) => "menu({variable}"
+  }
+}
+
 fn sketch_command(command: Command) -> Text {
   var text = command.substitutions.map(inner => "$({sketch_all(inner.commands)}) ").join("")
   text += match command.form {
@@ -18,6 +27,19 @@ fn sketch_command(command: Command) -> Text {
     :pipeline(commands) => sketch_all(commands, " | ")
     :chain(commands) => sketch_all(commands, " and-or ")
     :background(commands) => "{sketch_all(commands)} &"
+    :group(commands) => "group({sketch_all(commands)})"
+    :subshell(commands) => "subshell({sketch_all(commands)})"
+    :branches(branches, otherwise) => {
+      arms = branches.map(branch => "if({sketch_all(branch.condition)}: {sketch_all(branch.body)})")
+      "{arms.join(" ")} else({sketch_all(otherwise)})"
+    }
+    :cases(arms) => arms
+      .map(arm => {
+        "{if arm.falls_through { "falling " } else { "" }}arm({sketch_all(arm.body)})"
+      })
+      .join(" ")
+    :repeat(repeat) => "{sketch_header(repeat.header)}: {sketch_all(repeat.body)})"
+    :function(name, body) => "{name} = {sketch_all(body)}"
   }
 
   for redirect in command.redirects {
@@ -77,4 +99,94 @@ test "what comes before unreadable text is kept" {
     script = parse("a\n{rest}")
     expect script.statements.size == 1 and script.unread_from == 2
   }
+}
+
+test "branches" {
+  expect sketch("if a; then b\nelif ! c; then d; else e fi; fi >f")
+    == "if([a]: [b]) if([c]: [d]) else([e,fi]) 1>f"
+  expect sketch("case $(a) in\n (b|c) d;;\n # note\n *.e) ;& f) g\nesac")
+    == "$([a]) arm([d]) falling arm() arm([g])"
+  expect sketch("a $(case b in c) d;; esac)") == "$(arm([d])) [a,*]"
+}
+
+test "loops" {
+  expect sketch("for a in b *.c\ndo d; done") == "for(a in b,*.c: [d])"
+  expect sketch("for a do b; done") == "for(a in *: [b])"
+  expect sketch("for ((i = 0; i < (3); i++)); do a; done") == "count(i: [a])"
+  expect sketch("until a; do b & done <c") == "while([a]: [b] &) 0>c"
+  expect sketch(`select a in b; { c; }`) == "menu(a: [c])"
+}
+
+test "groups, functions and tests" {
+  expect sketch(`a-b () { c; }; function d { (e); }`)
+    == "a-b = group([c]); d = group(subshell([e]))"
+  expect sketch(`[[ a < $(b) && c =~ ^(#|d)$ ]] && ((e > 1))`) == "$([b]) [] and-or []"
+  expect sketch("((a); b)") == "subshell(subshell([a]); [b])"
+  expect sketch(`time -p { a; }; time b; coproc C { d; }`) == "group([a]); [time,b]; group([d]) &"
+}
+
+test "a compound command is one statement" {
+  script = parse("a; b\nif c\nthen d\nfi\n\ne")
+  expect script.statements.map(statement => statement.last_line) == [1, 4, 6]
+  for text in ["if a; then b", "fi", "a;; b", "case a in b) c", "for", "a() ", `{ `.repeat(999)] {
+    expect parse(text).unread_from == 1
+  }
+}
+
+const tokens: List<Text> = [
+  "if",
+  "then",
+  "else",
+  "fi",
+  "for",
+  "in",
+  "do",
+  "done",
+  "while",
+  "case",
+  "esac",
+  "function",
+  "time",
+  "coproc",
+  "!",
+  "[[",
+  "]]",
+  "(",
+  ")",
+  "((",
+  "))",
+  `{`,
+  "}",
+  ";",
+  ";;",
+  "&",
+  "|",
+  "&&",
+  "<",
+  "<<",
+  ">&",
+  "2",
+  "$",
+  "$(",
+  `${`,
+  "`",
+  "'",
+  "\"",
+  "\\",
+  "#",
+  "a",
+  "a=",
+  "@",
+  "é",
+  " ",
+  " ",
+  "\n",
+  "\n",
+]
+
+test "any text is read to its end, or to a line that's reported" (choices: List<u8>) {
+  text = choices.map(choice => tokens[Int(choice) % tokens.size]).join("")
+  script = parse(text)
+  last_lines = script.statements.map(statement => statement.last_line)
+  expect last_lines.is_sorted() and last_lines.all(line => 1 <= line <= text.count("\n") + 1)
 }

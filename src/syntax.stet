@@ -23,6 +23,25 @@ pub type Form =
   | pipeline(List<Command>)
   | chain(List<Command>)  // joined by && or ||
   | background(List<Command>)
+  | group(List<Command>)
+  | subshell(List<Command>)
+  | branches(List<Branch>, otherwise: List<Command>)
+  | cases(List<Arm>)
+  | repeat(Loop)
+  | function(name: Text, body: List<Command>)
+
+pub data Branch { condition: List<Command>, body: List<Command> }
+
+// An arm that ends with `;&` or `;;&` can go on to a later one.
+pub data Arm { body: List<Command>, falls_through: Bool }
+
+pub data Loop { header: Header, body: List<Command> }
+
+pub type Header =
+  | condition(List<Command>)  // while or until
+  | items(variable: Text, words: List<Word>)
+  | counter(variable: Text?)  // for ((…))
+  | menu(variable: Text)      // select
 
 // A test in double brackets and an assignment have no words.
 pub data Simple { assignments: List<Word> = [], words: List<Word> = [] }
