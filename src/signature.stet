@@ -1,0 +1,96 @@
+// What a command's process looks like in /proc, with its variables as wildcards.
+import ./pattern { Pattern }
+import ./words { Word, add_pieces, has_text }
+
+// How well a process fits a command, from worst to best.
+pub type Fit =
+  | hidden    // the command runs text that isn't in the script, so it could be anything
+  | wildcard  // the arguments fit, but the program's name is a variable
+  | indirect  // it fits once an interpreter or a folder is taken off the front
+  | exact
+
+pub type Signature {
+  pub readonly words: List<Word>,
+  pattern: Pattern,  // for the arguments, each followed by a zero byte
+  count: Size?,      // of the arguments, if that's known
+  is_named: Bool,
+}
+
+fn Signature.new(words: [Word], globs_can_vanish: Bool) -> Signature {
+  var pattern = Pattern.new()
+  for word in words {
+    pieces = word.pieces()
+    is_present =
+      word.is_one_argument() or (has_text(pieces) and not (globs_can_vanish and word.is_glob()))
+    if is_present {
+      add_pieces(edit pattern, pieces)
+      pattern.add_text("\0")
+    } else {
+      pattern.add_gap()
+    }
+  }
+
+  count = if words.all(word => word.is_one_argument()) { words.size } else { none }
+  Signature { words, pattern, count, is_named: has_text(words[0].pieces()) }
+}
+
+pub fn file_name(path: Str) -> Str { path.cut_last('/').1 else path }
+
+// These may turn into the program that their arguments name, or aren't programs at all.
+fn is_wrapper(name: Str) -> Bool {
+  file_name(name) is "chrt" | "command" | "env" | "exec" | "ionice" | "nice" | "nohup" | "setsid"
+    | "stdbuf" | "sudo" | "taskset" | "time"
+}
+
+// One for the command as it's written, and one for each program that a wrapper may turn into.
+// `globs_can_vanish` is for scripts that use bash's nullglob.
+pub fn signatures_of(words: [Word], globs_can_vanish: Bool) -> List<Signature> {
+  require not words.is_empty()
+
+  var signatures: List<Signature> = [Signature.new(words, globs_can_vanish)]
+  if not is_wrapper(words[0].source()) { return signatures }
+  for i in 1..words.size {
+    text = words[i].source()
+    if text.starts_with("-") or text.has('=') or text.bytes.all(c => c.is_digit()) { continue }
+    signatures.push(Signature.new(words[i..], globs_can_vanish))
+
+    may_be_option_value = words[i - 1].source().starts_with("-") or words[i].literal() is none
+    if not may_be_option_value and not is_wrapper(text) { break }
+  }
+
+  signatures
+}
+
+// One guess at the arguments that the shell gave to a process.
+pub type Reading { pub readonly arguments: List<Text>, text: Text, is_exact: Bool }
+
+fn Reading.new(take arguments: List<Text>, is_exact: Bool) -> Reading {
+  text = arguments.join("\0") + "\0"
+  Reading { arguments, text, is_exact }
+}
+
+// As in `#!/usr/bin/env -S python3 -u`, which leaves `python3 -u` before the script's path.
+const max_interpreter_words = 3
+
+// The kernel puts a script's interpreter in front of it, and names the script by its path.
+pub fn readings_of(arguments: [Text]) -> List<Reading> {
+  var readings: List<Reading> = [Reading.new(arguments, is_exact: true)]
+  for first, path in arguments.first_items(max_interpreter_words + 1) {
+    if not path.has('/') { continue }
+    var rest = copy arguments[first..]
+    if first > 0 { readings.push(Reading.new(rest, is_exact: false)) }
+    rest[0] = file_name(path)
+    readings.push(Reading.new(rest, is_exact: false))
+  }
+
+  readings
+}
+
+pub fn Signature.accepts(self, reading: Reading) -> Bool {
+  (@count is none or @count == reading.arguments.size) and @pattern.matches(reading.text)
+}
+
+pub fn Signature.fit(self, readings: [Reading]) -> Fit? {
+  reading = try readings.first_where(reading => @accepts(reading))
+  if not @is_named { :wildcard } else if reading.is_exact { :exact } else { :indirect }
+}
