@@ -1,0 +1,77 @@
+// A rough outline of a script: its steps, and which can follow which.
+//
+// No condition is evaluated, so any branch may be taken and any loop may end. Commands that run
+// side by side, as in a pipeline, are laid out one after the other in the order that the shell
+// starts them. That's also the order of their processes in /proc.
+part outline_builder
+
+import ./graph { Graph }
+import ./parser
+import ./signature { Signature, signatures_of }
+import ./syntax { Arm, Branch, Command, Header, Loop, Simple, Substitution }
+import ./words { Word }
+
+pub type Kind =
+  | junction  // where paths meet, which isn't a command
+  | builtin(name: Text)
+  | program(List<Signature>)
+  | hidden  // runs text that the outline doesn't have, as `eval` and `source` do
+
+pub data Step { kind: Kind, line: Int, last_line: Int, place: Place }
+
+// What a step is inside. All but the statement are indexes of frames.
+pub data Place {
+  statement: Size = 0,
+  frame: Size? = none,     // the innermost of any kind
+  subshell: Size? = none,  // the innermost
+  job: Size? = none,       // the innermost subshell that runs in the background
+  pipeline: Size? = none,  // the outermost
+}
+
+pub type FrameKind = subshell | pipeline | repeat(Header)
+
+// A run of steps that belong together. A frame's index is greater than its parent's.
+pub data Frame { kind: FrameKind, line: Int, parent: Size?, first_step: Size, end_step: Size }
+
+pub fn Frame.holds(self, step: Size) -> Bool { @first_step <= step < @end_step }
+
+// The script starts at this junction.
+pub const first_step: Size = 0
+
+pub type Outline {
+  pub readonly steps: List<Step> = [],
+  pub readonly frames: List<Frame> = [],
+  pub readonly graph: Graph = Graph.new(),
+  pub readonly forward_graph: Graph = Graph.new(),  // without the links that repeat a loop
+  pub readonly statement_ends: List<Int> = [],      // the last line of each
+  pub readonly unread_from: Int? = none,
+}
+
+// The frames around a step, innermost first.
+pub fn Outline.frames_around(self, step: Size) -> List<Size> {
+  var frames = List<Size>(), next = @steps[step].place.frame
+  while next is some(frame) {
+    frames.push(frame)
+    next = @frames[frame].parent
+  }
+
+  frames
+}
+
+pub fn Outline.new(text: Str) -> Outline {
+  script = parser.parse(text)
+  var builder = Builder { documents: script.documents, globs_can_vanish: text.contains("nullglob") }
+  builder.at = builder.add_junction()
+  for statement in script.statements {
+    builder.start_statement(statement.last_line)
+    builder.add_all(statement.commands)
+  }
+
+  if script.unread_from is some(line) {
+    builder.start_statement(line)
+    builder.add_hidden(line, line)
+  }
+
+  builder.end_shell(0)
+  Outline { ..builder.outline, unread_from: script.unread_from }
+}

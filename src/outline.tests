@@ -1,0 +1,52 @@
+// The programs that can run after the first one named `name`. Each is named by its first word.
+fn after(text: Str, name: Str) -> Text {
+  outline = Outline.new(text)
+  names = outline.steps.map(step => match step.kind {
+    :program(signatures) => signatures[0].words[0].source()
+    :hidden => "hidden"
+    :junction | :builtin(_) => ""
+  })
+
+  start = names.find(name) else panic("no such step")
+  var found = List<Text>()
+  for step, can_follow in outline.graph.after([start]) {
+    if can_follow and not names[step].is_empty() { found.push(names[step]) }
+  }
+
+  found.join(" ")
+}
+
+test "commands follow in the order that the shell starts them" {
+  expect after("a; b | c; d & echo; e $(f)", "a") == "b c d f e"
+  expect after("a; b", "b") == ""
+  expect after("a $(b) $(c)", "c") == "b c a"
+  expect after("a; b <<X\n$(c)\nX", "a") == "c b"
+}
+
+test "one branch doesn't lead to another" {
+  text = "if a; then b; elif c; then d; else e; fi; f"
+  expect after(text, "a") == "b c d e f"
+  expect after(text, "b") == "f"
+  expect after("case x in 1) a;; 2) b;& 3) c;; esac; d", "a") == "d"
+  expect after("case x in 1) a;; 2) b;& 3) c;; esac; d", "b") == "c d"
+}
+
+test "a loop repeats, and may always end" {
+  expect after("a; while b; do c; done; d", "c") == "b c d"
+  expect after("a; for x in $(b); do c; done; d", "c") == "c d"
+}
+
+test "break, continue and exit" {
+  expect after("while a; do b; break; c; done; d", "b") == "d"
+  expect after("while a; do b; continue; c; done; d", "b") == "a b d"
+  expect after("while a; do for x; do b; break 2; done; exit; done; c", "b") == "c"
+  expect after("if a; then b; exit 1; fi; c", "b") == ""
+  expect after("a || exit; b", "a") == "b"
+  expect after("(a; exit; b); c", "a") == "c"
+  expect after("a; break; return; b", "a") == "b"
+}
+
+test "text that the outline doesn't have is a hidden step" {
+  expect after(`a; . ./library; b`, "hidden") == "hidden b"
+  expect after("a\nb 'c", "a") == "hidden"
+}

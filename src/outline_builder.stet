@@ -1,0 +1,250 @@
+// Lays out each kind of command as steps.
+part of outline
+
+type Destination = after_loop(levels: Int) | next_round(levels: Int) | after_shell
+
+// A `break` or the like, which is linked once the step that it leads to exists.
+type Jump { from: Size, to: Destination }
+
+type Builder {
+  outline: Outline = Outline {},
+  documents: List<List<Substitution>>,
+  globs_can_vanish: Bool,
+  at: Size = 0,  // the step that the next one follows
+  place: Place = Place {},
+  jumps: List<Jump> = [],
+}
+
+fn Builder.link(edit self, from: Size, to: Size) {
+  @outline.graph.link(from, to)
+  if from < to { @outline.forward_graph.link(from, to) }
+}
+
+fn Builder.add_unlinked(edit self, take kind: Kind, line: Int, last_line: Int) -> Size {
+  @outline.steps.push(Step { kind, line, last_line, place: @place })
+  _ = @outline.forward_graph.add_step()
+  @outline.graph.add_step()
+}
+
+fn Builder.add_junction(edit self) -> Size { @add_unlinked(:junction, 0, 0) }
+
+fn Builder.add_step(edit self, take kind: Kind, line: Int, last_line: Int) {
+  step = @add_unlinked(kind, line, last_line)
+  @link(@at, step)
+  @at = step
+}
+
+// Hidden text can run any number of commands, so the step can follow itself.
+fn Builder.add_hidden(edit self, line: Int, last_line: Int) {
+  @add_step(:hidden, line, last_line)
+  @link(@at, @at)
+}
+
+// Carries on from a junction that the current step and each of `others` lead to.
+fn Builder.join(edit self, others: [Size]) {
+  @add_step(:junction, 0, 0)
+  for other in others { @link(other, @at) }
+}
+
+fn Builder.start_statement(edit self, last_line: Int) {
+  @place.statement = @outline.statement_ends.size
+  @outline.statement_ends.push(last_line)
+}
+
+// Returns the place that `leave` goes back to.
+fn Builder.enter(edit self, take kind: FrameKind, line: Int) -> Place {
+  outer = @place
+  start = @outline.steps.size
+  @place.frame = @outline.frames.size
+  @outline.frames.push(Frame {
+    kind,
+    line,
+    parent: outer.frame,
+    first_step: start,
+    end_step: start,
+  })
+
+  outer
+}
+
+fn Builder.leave(edit self, outer: Place) {
+  frame = @place.frame else panic("no frame was entered")
+  @outline.frames[frame].end_step = @outline.steps.size
+  @place = outer
+}
+
+fn Builder.add_all(edit self, commands: [Command]) {
+  for command in commands { @add(command) }
+}
+
+fn Builder.add(edit self, command: Command) {
+  @add_substitutions(command)
+  match command.form {
+    :simple(simple) => @add_simple(simple, command)
+    :pipeline(members) => @add_pipeline(members, command.line)
+    :chain(commands) => @add_chain(commands)
+    :background(commands) => @add_subshell(commands, command.line, is_background: true)
+    :group(commands) => @add_all(commands)
+    :subshell(commands) => @add_subshell(commands, command.line, is_background: false)
+    :branches(branches, otherwise) => @add_branches(branches, otherwise)
+    :cases(arms) => @add_cases(arms, command.line)
+    :repeat(repeat) => @add_loop(repeat, command.line)
+    :function(_, _) => {}
+  }
+}
+
+// Shells differ in the order that they expand a command's parts, so any order is allowed.
+fn Builder.add_substitutions(edit self, command: Command) {
+  var substitutions = copy command.substitutions
+  for redirect in command.redirects {
+    if redirect.target is :document(index) { substitutions.extend(@documents[index]) }
+  }
+
+  if substitutions.is_empty() { return }
+  @join([])
+  start = @at
+  for inner in substitutions {
+    @add_subshell(inner.commands, command.line, inner.is_background)
+  }
+
+  if substitutions.size > 1 { @link(@at, start) }
+}
+
+// Ends a shell, where all the jumps from `first_jump` on stop.
+fn Builder.end_shell(edit self, first_jump: Size) {
+  @join(@jumps.split_off(first_jump).map(jump => jump.from))
+}
+
+fn Builder.add_subshell(edit self, commands: [Command], line: Int, is_background: Bool) {
+  outer = @enter(:subshell, line)
+  @place.subshell = @place.frame
+  if is_background { @place.job = @place.frame }
+  first_jump = @jumps.size
+  @add_all(commands)
+  @end_shell(first_jump)
+  @leave(outer)
+}
+
+fn Builder.add_pipeline(edit self, members: [Command], line: Int) {
+  outer = @enter(:pipeline, line)
+  @place.pipeline = outer.pipeline else @place.frame
+  for i in 0..members.size { @add_subshell(members[i..=i], line, is_background: false) }
+  @leave(outer)
+}
+
+fn Builder.add_chain(edit self, commands: [Command]) {
+  @add(commands[0])
+  for command in commands[1..] {
+    skipped_from = @at
+    @add(command)
+    @join([skipped_from])
+  }
+}
+
+fn Builder.add_branches(edit self, branches: [Branch], otherwise: [Command]) {
+  var ends = List<Size>()
+  for branch in branches {
+    @add_all(branch.condition)
+    decision = @at
+    @add_all(branch.body)
+    ends.push(replace(edit @at, decision))
+  }
+
+  @add_all(otherwise)
+  @join(ends)
+}
+
+fn Builder.add_cases(edit self, arms: [Arm], line: Int) {
+  @add_step(:builtin("case"), line, line)
+  var ends = List<Size>()
+  for arm in arms {
+    decision = @at
+    @add_all(arm.body)
+    if arm.falls_through { @join([decision]) } else { ends.push(replace(edit @at, decision)) }
+  }
+
+  @join(ends)
+}
+
+fn Builder.add_loop(edit self, repeat: Loop, line: Int) {
+  outer = @enter(:repeat(repeat.header), line)
+  first_jump = @jumps.size
+  @join([])
+  start = @at
+  match repeat.header {
+    :condition(commands) => @add_all(commands)
+    :items(_, _) | :counter(_) => @add_step(:builtin("for"), line, line)
+    :menu(_) => @add_step(:builtin("select"), line, line)
+  }
+
+  var breaks: List<Size> = [@at], continues = List<Size>()
+  @add_all(repeat.body)
+  for jump in @jumps.split_off(first_jump) {
+    // There may be fewer loops than `break 3` names, so it can end at any of them.
+    match jump.to {
+      :after_loop(levels) => {
+        breaks.push(jump.from)
+        if levels > 1 { @jumps.push(Jump { ..jump, to: :after_loop(levels - 1) }) }
+      }
+      :next_round(levels) => {
+        continues.push(jump.from)
+        if levels > 1 { @jumps.push(Jump { ..jump, to: :next_round(levels - 1) }) }
+      }
+      :after_shell => @jumps.push(jump)
+    }
+  }
+
+  @join(continues)
+  @link(@at, start)
+  @leave(outer)
+  @join(breaks)
+}
+
+fn is_builtin(name: Str) -> Bool {
+  name is ":" | "[" | "alias" | "bg" | "break" | "caller" | "cd" | "command" | "continue"
+    | "declare" | "dirs" | "disown" | "echo" | "exit" | "export" | "false" | "fg" | "getopts"
+    | "hash" | "jobs" | "kill" | "let" | "local" | "mapfile" | "popd" | "printf" | "pushd" | "pwd"
+    | "read" | "readarray" | "readonly" | "return" | "set" | "shift" | "shopt" | "test" | "times"
+    | "trap" | "true" | "type" | "typeset" | "ulimit" | "umask" | "unalias" | "unset" | "wait"
+}
+
+fn Builder.add_simple(edit self, simple: Simple, command: Command) {
+  (line, last_line) = (command.line, command.last_line)
+  words = without_prefix(simple.words)
+  name = if words.first() is some(first) { first.literal() } else { ":" }
+  if name is some("." | "source" | "eval") { return @add_hidden(line, last_line) }
+  if name is some(builtin) and (is_builtin(builtin) or (builtin == "exec" and words.size == 1)) {
+    @add_step(:builtin(builtin), line, last_line)
+    return @add_jump(builtin, words.get(1))
+  }
+
+  @add_step(:program(signatures_of(simple.words, @globs_can_vanish)), line, last_line)
+}
+
+// Drops a word that only changes how the name after it is run. `command -v` runs nothing.
+fn without_prefix(words: [Word]) -> [Word] {
+  [first, second, ..] = words else return words
+  is_prefix = first.literal() is some("builtin" | "command" | "time")
+  if is_prefix and second.literal() is not some("-v" | "-V") { words[1..] } else { words }
+}
+
+fn Builder.add_jump(edit self, builtin: Str, operand: read Word?) {
+  levels = if operand is some(word) { word.source().to_int() else Int.max_value() } else { 1 }
+  to: Destination = match builtin {
+    "break" => :after_loop(levels)
+    "continue" => :next_round(levels)
+    "exit" | "return" => :after_shell
+    else => return
+  }
+
+  @jumps.push(Jump { from: @at, to })
+
+  // Out of place, such a command may do nothing, and then the next one follows it.
+  is_in_loop = @place.frame is some(frame) and @outline.frames[frame].kind is :repeat(_)
+  is_certain = match to {
+    :after_loop(_) | :next_round(_) => is_in_loop
+    :after_shell => builtin == "exit"
+  }
+
+  if is_certain { @at = @add_junction() }
+}
