@@ -3,7 +3,7 @@
 // No condition is evaluated, so any branch may be taken and any loop may end. Commands that run
 // side by side, as in a pipeline, are laid out one after the other in the order that the shell
 // starts them. That's also the order of their processes in /proc.
-part outline_builder
+part outline_builder, outline_functions
 
 import ./graph { Graph }
 import ./parser
@@ -19,16 +19,17 @@ pub type Kind =
 
 pub data Step { kind: Kind, line: Int, last_line: Int, place: Place }
 
-// What a step is inside. All but the statement are indexes of frames.
+// What a step is inside. The optional fields are indexes of frames.
 pub data Place {
   statement: Size = 0,
   frame: Size? = none,     // the innermost of any kind
   subshell: Size? = none,  // the innermost
   job: Size? = none,       // the innermost subshell that runs in the background
   pipeline: Size? = none,  // the outermost
+  is_in_trap: Bool = false,
 }
 
-pub type FrameKind = subshell | pipeline | repeat(Header)
+pub type FrameKind = subshell | pipeline | repeat(Header) | call(words: List<Word>)
 
 // A run of steps that belong together. A frame's index is greater than its parent's.
 pub data Frame { kind: FrameKind, line: Int, parent: Size?, first_step: Size, end_step: Size }
@@ -64,7 +65,7 @@ pub fn Outline.new(text: Str) -> Outline {
   builder.at = builder.add_junction()
   for statement in script.statements {
     builder.start_statement(statement.last_line)
-    builder.add_all(statement.commands)
+    for command in statement.commands { builder.add_outermost(command) }
   }
 
   if script.unread_from is some(line) {
@@ -73,5 +74,6 @@ pub fn Outline.new(text: Str) -> Outline {
   }
 
   builder.end_shell(0)
+  builder.add_traps()
   Outline { ..builder.outline, unread_from: script.unread_from }
 }

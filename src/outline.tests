@@ -50,3 +50,36 @@ test "text that the outline doesn't have is a hidden step" {
   expect after(`a; . ./library; b`, "hidden") == "hidden b"
   expect after("a\nb 'c", "a") == "hidden"
 }
+
+test "a function is laid out at each call" {
+  text = "f() (a; b)\ng() ( c )\nf; d; f"
+  expect after(text, "a") == "b d a b"
+  expect after(`f() { a; return; b; }; f; c`, "a") == "c"
+  expect after(`die() { a; exit; }; die; b`, "a") == ""
+  expect after(`f() { a; }; f() { b; }; c; time f`, "c") == "b"
+}
+
+test "a function that may not be defined may also be a program" {
+  expect after(`if a; then f() { b; }; else f() { c; }; fi; f; d`, "a") == "b c f d"
+}
+
+test "a call that can't be followed is a hidden step" {
+  expect after(`f() { a; f; }; f; b`, "a") == "hidden b"
+  expect after(`f() { a; }; b; "$step" 1`, "b") == "hidden $step"
+}
+
+test "a trap's commands come after the rest" {
+  text = `tidy() { c; }; trap 'tidy; d' EXIT; trap - INT; a; exit; b`
+  expect after(text, "a") == "c d"
+  expect Outline.new(text).steps.count(step => step.kind is :program(_) and step.place.is_in_trap)
+    == 2
+  expect after("f() (trap f INT; b)\na; f", "a") == "b b"
+}
+
+test "calls that multiply or nest without end leave the outline small" {
+  var doubling = "f0() (a)\n", nesting = "f0() (a)\n"
+  for i in 1..=60 { doubling += "f{i}() (f{i - 1}; f{i - 1})\n" }
+  for i in 1..=5000 { nesting += "f{i}() (f{i - 1})\n" }
+  expect Outline.new(doubling + "f60").steps.size < 2 * max_inlined_size
+  expect after(nesting + "b; f5000", "b") == "hidden"
+}

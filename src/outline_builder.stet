@@ -1,7 +1,7 @@
 // Lays out each kind of command as steps.
 part of outline
 
-type Destination = after_loop(levels: Int) | next_round(levels: Int) | after_shell
+type Destination = after_loop(levels: Int) | next_round(levels: Int) | after_call | after_shell
 
 // A `break` or the like, which is linked once the step that it leads to exists.
 type Jump { from: Size, to: Destination }
@@ -13,6 +13,11 @@ type Builder {
   at: Size = 0,  // the step that the next one follows
   place: Place = Place {},
   jumps: List<Jump> = [],
+  functions: Map<Text, Function> = Map(),
+  open_calls: List<Text> = [],
+  traps: List<Trap> = [],
+  depth: Int = 0,       // of the command that's being laid out, counting through calls
+  word_count: Int = 0,  // in all the steps so far
 }
 
 fn Builder.link(edit self, from: Size, to: Size) {
@@ -78,6 +83,7 @@ fn Builder.add_all(edit self, commands: [Command]) {
 }
 
 fn Builder.add(edit self, command: Command) {
+  @depth += 1
   @add_substitutions(command)
   match command.form {
     :simple(simple) => @add_simple(simple, command)
@@ -89,8 +95,10 @@ fn Builder.add(edit self, command: Command) {
     :branches(branches, otherwise) => @add_branches(branches, otherwise)
     :cases(arms) => @add_cases(arms, command.line)
     :repeat(repeat) => @add_loop(repeat, command.line)
-    :function(_, _) => {}
+    :function(name, body) => @define(name, body, command.line)
   }
+
+  @depth -= 1
 }
 
 // Shells differ in the order that they expand a command's parts, so any order is allowed.
@@ -190,7 +198,7 @@ fn Builder.add_loop(edit self, repeat: Loop, line: Int) {
         continues.push(jump.from)
         if levels > 1 { @jumps.push(Jump { ..jump, to: :next_round(levels - 1) }) }
       }
-      :after_shell => @jumps.push(jump)
+      :after_call | :after_shell => @jumps.push(jump)
     }
   }
 
@@ -209,12 +217,24 @@ fn is_builtin(name: Str) -> Bool {
 }
 
 fn Builder.add_simple(edit self, simple: Simple, command: Command) {
-  (line, last_line) = (command.line, command.last_line)
+  @word_count += simple.words.size + 1
+  start = @at
+  call = @add_call(simple.words, command)
+  if call is :certain { return }
+
+  call_end = replace(edit @at, start)
+  @add_plain(simple, command.line, command.last_line)
+  if call is :possible { @join([call_end]) }
+}
+
+// Adds a command that doesn't call one of the script's functions.
+fn Builder.add_plain(edit self, simple: Simple, line: Int, last_line: Int) {
   words = without_prefix(simple.words)
   name = if words.first() is some(first) { first.literal() } else { ":" }
   if name is some("." | "source" | "eval") { return @add_hidden(line, last_line) }
   if name is some(builtin) and (is_builtin(builtin) or (builtin == "exec" and words.size == 1)) {
     @add_step(:builtin(builtin), line, last_line)
+    if builtin == "trap" { @note_trap(words[1..], line) }
     return @add_jump(builtin, words.get(1))
   }
 
@@ -233,7 +253,8 @@ fn Builder.add_jump(edit self, builtin: Str, operand: read Word?) {
   to: Destination = match builtin {
     "break" => :after_loop(levels)
     "continue" => :next_round(levels)
-    "exit" | "return" => :after_shell
+    "return" => :after_call
+    "exit" => :after_shell
     else => return
   }
 
@@ -243,7 +264,8 @@ fn Builder.add_jump(edit self, builtin: Str, operand: read Word?) {
   is_in_loop = @place.frame is some(frame) and @outline.frames[frame].kind is :repeat(_)
   is_certain = match to {
     :after_loop(_) | :next_round(_) => is_in_loop
-    :after_shell => builtin == "exit"
+    :after_call => not @open_calls.is_empty()
+    :after_shell => true
   }
 
   if is_certain { @at = @add_junction() }

@@ -32,8 +32,13 @@ fn Parser.new(text: Str, first_line: Int) -> Parser {
 }
 
 // Like a shell, this keeps the statements that come before one that it can't read.
-pub fn parse(text: Str, first_line: Int = 1) -> Script {
-  var parser = Parser.new(text, first_line), statements = List<Statement>()
+// If the text is a piece of another script, its here-documents are numbered after that one's.
+pub fn parse(
+  text: Str,
+  first_line: Int = 1,
+  take documents: List<List<Substitution>> = [],
+) -> Script {
+  var parser = Parser { ..Parser.new(text, first_line), documents }, statements = List<Statement>()
   var unread_from: Int? = none
   loop {
     parser.skip_blanks()

@@ -1,0 +1,91 @@
+// Functions and traps. A function's body is laid out afresh at each call, so that a step knows
+// where it was called from and what comes after it.
+part of outline
+
+// Past these limits a call becomes a hidden step, which is less precise but rules nothing out.
+const max_inlined_size = 200_000  // in steps and words
+const max_inlined_depth = 300
+
+type Definition { line: Int, body: Frozen<List<Command>> }
+
+// There's more than one definition if the script may have run any of them.
+type Function { definitions: List<Definition> = [], is_certain: Bool = false }
+
+type Trap { text: Text, line: Int }
+
+// Whether a command calls one of the script's functions.
+type Call = no | possible | certain
+
+// A definition that's outside every other command is sure to run, and replaces those before it.
+fn Builder.add_outermost(edit self, command: Command) {
+  if command.form is :function(name, _) { @functions[name] = Function { is_certain: true } }
+  @add(command)
+}
+
+fn Builder.define(edit self, name: Str, body: [Command], line: Int) {
+  edit function = @functions.get_or_insert(name, Function {})
+  if function.definitions.any(known => known.line == line and known.body[..] == body) { return }
+  function.definitions.push(Definition { line, body: Frozen.of(copy body) })
+}
+
+// Adds the steps that the command runs if it's a call.
+fn Builder.add_call(edit self, written: [Word], command: Command) -> Call {
+  words = if written.size > 1 and written[0].literal() == "time" { written[1..] } else { written }
+  if words.is_empty() or @functions.is_empty() { return :no }
+  name = words[0].literal() else {
+    @add_hidden(command.line, command.last_line)
+    return :possible
+  }
+
+  function = copy (@functions.get(name) else return :no)
+  is_too_large = @outline.steps.size + @word_count > max_inlined_size or @depth > max_inlined_depth
+  if is_too_large or @open_calls.has(name) {
+    @add_hidden(command.line, command.last_line)
+    return :certain
+  }
+
+  @add_step(:builtin("call"), command.line, command.last_line)
+  outer = @enter(:call(words), command.line)
+  @open_calls.push(name)
+  @add_bodies(function.definitions)
+  _ = @open_calls.pop()
+  @leave(outer)
+  if function.is_certain { :certain } else { :possible }
+}
+
+fn Builder.add_bodies(edit self, definitions: [Definition]) {
+  (start, first_jump) = (@at, @jumps.size)
+  var ends = List<Size>()
+  for definition in definitions {
+    @at = start
+    @add_all(definition.body)
+    ends.push(@at)
+  }
+
+  for jump in @jumps.split_off(first_jump) {
+    if jump.to is :after_call { ends.push(jump.from) } else { @jumps.push(jump) }
+  }
+
+  @join(ends)
+}
+
+fn Builder.note_trap(edit self, operands: [Word], line: Int) {
+  [action, _, ..] = operands.filter(word => word.source() != "--")[..] else return
+  text = action.source()
+  if not text.starts_with("-") { @traps.push_unique(Trap { text, line }) }
+}
+
+// A trap can run at any time. It's laid out after the script's end, which every step leads to.
+fn Builder.add_traps(edit self) {
+  @place.is_in_trap = true
+  var done = 0
+  while @traps.get(done) is some(trap) {
+    script = parser.parse(trap.text, trap.line, replace(edit @documents, []))
+    @documents = script.documents
+    start = @at
+    for statement in script.statements { @add_all(statement.commands) }
+    @end_shell(0)
+    @link(start, @at)
+    done += 1
+  }
+}
