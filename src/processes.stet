@@ -1,0 +1,63 @@
+// What one look at a running script finds.
+
+// `started` counts ticks from boot. It tells a process from a later one that has the same pid.
+pub data ProcessId { pid: Int, started: Int }
+
+pub const ticks_per_second = 100
+
+// Pids wrap around at 32,768 or later, and no machine uses half of those in one tick.
+const pid_wrap_gap = 16_384
+
+pub fn ProcessId.is_older_than(self, other: ProcessId) -> Bool {
+  if @started != other.started { return @started < other.started }
+  if (@pid - other.pid).abs() > pid_wrap_gap { @pid > other.pid } else { @pid < other.pid }
+}
+
+// The subshells that lead from the script's own shell to a process, and then that process. The
+// script's own shell has an empty lineage.
+pub type Lineage = List<ProcessId>
+
+// The order that the outline has their steps in. A shell comes after the commands that it started.
+pub fn comes_before(first: [ProcessId], second: [ProcessId]) -> Bool {
+  for i in 0..min(first.size, second.size) {
+    if first[i] != second[i] { return first[i].is_older_than(second[i]) }
+  }
+
+  first.size > second.size
+}
+
+pub fn is_below(lineage: [ProcessId], ancestor: [ProcessId]) -> Bool {
+  lineage.size > ancestor.size and lineage[..ancestor.size] == ancestor
+}
+
+pub type FileKind = regular | pipe | other
+
+pub data Descriptor {
+  number: Int,
+  kind: FileKind,
+  identity: (Int, Int),  // the device and the inode
+  path: Text? = none,    // a pipe or a removed file has none
+  offset: Int? = none,   // only read for a shell's regular files
+  closes_on_exec: Bool = false,
+}
+
+pub type ShellState = running | waiting_for_child | blocked
+
+pub type Role = program(arguments: List<Text>) | shell(ShellState)
+
+pub data Process { id: ProcessId, lineage: Lineage, role: Role, descriptors: List<Descriptor> = [] }
+
+pub fn Process.descriptor(self, number: Int) -> read Descriptor? {
+  @descriptors.first_where(descriptor => descriptor.number == number)
+}
+
+// The processes are in the order of `comes_before`, so the script's own shell is the last.
+pub data Look { processes: List<Process> } where not processes.is_empty()
+
+pub fn Look.shell(self) -> read Process { @processes[@processes.size - 1] }
+
+test "processes are ordered by when they started, even where pids wrap" {
+  expect ProcessId { pid: 900, started: 1 }.is_older_than(ProcessId { pid: 800, started: 2 })
+  expect ProcessId { pid: 800, started: 2 }.is_older_than(ProcessId { pid: 801, started: 2 })
+  expect ProcessId { pid: 32_767, started: 2 }.is_older_than(ProcessId { pid: 300, started: 2 })
+}

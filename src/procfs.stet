@@ -1,0 +1,172 @@
+// Reads processes from /proc. They can end or change between any two reads.
+import io
+import system
+import ./processes {
+  Descriptor, FileKind, Lineage, Look, Process, ProcessId, Role, ShellState, comes_before,
+  ticks_per_second,
+}
+
+// A fork is a copy of its parent that hasn't become another program, as a subshell is.
+pub data Status { id: ProcessId, parent: Int, state: u8, is_fork: Bool }
+
+const forked_without_exec = 0x40  // the kernel's PF_FORKNOEXEC
+const close_on_exec = 0o2000000
+
+// The name in parentheses can have anything in it, so the fields are counted from its end.
+fn parse_status(pid: Int, text: [u8]) -> Status? {
+  fields = (try text.cut_last(')').1).words().list()
+  if fields.size < 20 { return none }
+  Status {
+    id: ProcessId { pid, started: try fields[19].to_int() },
+    parent: try fields[1].to_int(),
+    state: fields[0][0],
+    is_fork: ((try fields[6].to_int()) & forked_without_exec) != 0,
+  }
+}
+
+// A process that ends during a read makes it fail in more ways than one.
+fn read_if_there(path: Path) -> List<u8>? {
+  io.read(path) catch _ { none }
+}
+
+// Returns none if the process has ended.
+pub fn status(pid: Int) -> Status? {
+  found = try parse_status(pid, try read_if_there("/proc/{pid}/stat"))
+  if found.state is 'Z' | 'X' { none } else { found }
+}
+
+// Returns none if the process has ended, or is in the middle of becoming another program.
+pub fn arguments(pid: Int) -> List<Text>? {
+  text = system.decode_file_name(try read_if_there("/proc/{pid}/cmdline"))
+  if text.is_empty() { return none }
+  text.trim_suffix("\0").split('\0').map(argument => "{argument}")
+}
+
+// These are links out of /proc, which the kernel makes.
+pub fn link(pid: Int, name: Str) -> Path {
+  path: Path = "/proc/{pid}/{name}"
+  path.any_links()
+}
+
+pub fn open_file(pid: Int, descriptor: Int) -> Path {
+  path: Path = "/proc/{pid}/fd/{descriptor}"
+  path.any_links()
+}
+
+pub fn target_of(path: Path) -> Text? {
+  io.real_path(path) catch _ { none }
+}
+
+fn field_of(text: [u8], name: Str, radix: Int) -> Int? {
+  line = try text.split('\n').first_where(line => line.starts_with(name))
+  Int.of(try line[name.size..].trim().parse_digits(radix))
+}
+
+fn descriptor(pid: Int, number: Int, is_shell: Bool) -> Descriptor? {
+  stat = try (io.stat(open_file(pid, number)) catch _ { none })
+  kind: FileKind = match stat.kind {
+    :file => :regular
+    :pipe => :pipe
+    else => :other
+  }
+
+  path = target_of(open_file(pid, number))
+  var found = Descriptor { number, kind, identity: (stat.device, stat.inode), path }
+  if is_shell and kind is :regular {
+    info = try read_if_there("/proc/{pid}/fdinfo/{number}")
+    found.offset = field_of(info, "pos:", 10)
+    found.closes_on_exec = ((try field_of(info, "flags:", 8)) & close_on_exec) != 0
+  }
+
+  found
+}
+
+// A program's higher descriptors are its own business, but a shell keeps its script in one.
+pub fn descriptors(pid: Int, is_shell: Bool) -> List<Descriptor> {
+  numbers = io.list_names("/proc/{pid}/fd").filter_map(name => name.to_int()).sorted()
+  numbers
+    .filter(number => is_shell or number < 10)
+    .filter_map(number => descriptor(pid, number, is_shell))
+}
+
+// Some kernels are built without the list of children, and then every process has to be asked.
+fn children(pid: Int) -> List<Status> {
+  pids = if read_if_there("/proc/{pid}/task/{pid}/children") is some(listed) {
+    listed.words().filter_map(word => word.to_int())
+  } else {
+    io.list_names("/proc").filter_map(name => name.to_int())
+  }
+
+  pids.filter_map(child => status(child)).filter(child => child.parent == pid)
+}
+
+type Member { id: ProcessId, lineage: Lineage, is_shell: Bool }
+
+// A shell, its subshells and their programs. What a program starts isn't in the script.
+fn family(shell: ProcessId) -> List<Member> {
+  var members: List<Member> = [Member { id: shell, lineage: [], is_shell: true }], done = 0
+  while done < members.size {
+    member = copy members[done]
+    done += 1
+    if not member.is_shell { continue }
+    for child in children(member.id.pid) {
+      lineage = member.lineage + [child.id]
+      members.push(Member { id: child.id, lineage, is_shell: child.is_fork })
+    }
+  }
+
+  members.sort_with((first, second) => comes_before(first.lineage, second.lineage))
+  members
+}
+
+fn shell_state(pid: Int) -> ShellState {
+  if status(pid)?.state != 'S' { return :running }
+  channel = read_if_there("/proc/{pid}/wchan") else return :blocked
+  is_for_child = ["do_wait", "wait4", "sigsuspend"].any(name => channel.contains(name))
+  if is_for_child { :waiting_for_child } else { :blocked }
+}
+
+fn inspect(member: Member) -> Process? {
+  pid = member.id.pid
+  role: Role = if member.is_shell { :shell(shell_state(pid)) } else { :program(try arguments(pid)) }
+
+  // The descriptors of a program such as sudo are private, but its arguments still count.
+  open = descriptors(pid, member.is_shell) catch _ { [] }
+  Process { id: member.id, lineage: member.lineage, role, descriptors: open }
+}
+
+// Returns none if the shell has ended.
+//
+// The family is listed before and after the rest is read, and only a process that's in both lists
+// is kept. So all that's returned, including the read position, was true while each of them ran.
+pub fn look(shell: ProcessId) -> Look? {
+  before = family(shell)
+  var found = before.filter_map(member => inspect(member))
+  after = family(shell)
+  if status(shell.pid)?.id != shell { return none }
+
+  steady = Set.of(before).intersection(Set.of(after))
+  kept = Set.of(steady.map(member => member.id)).intersection(Set.of(found.map(one => one.id)))
+  found.retain(process => kept.has(process.id))
+
+  // A shell whose children came or went wasn't at rest, whatever state it was read in.
+  for member in before + after {
+    if kept.has(member.id) { continue }
+    parent = member.lineage[..member.lineage.size - 1]
+    if edit found.first_where(process => process.lineage[..] == parent) is some(process) {
+      process.role = :shell(:running)
+    }
+  }
+
+  Look { processes: found }
+}
+
+// The time since the machine was started.
+pub fn uptime() -> Duration {
+  seconds = io.read_text("/proc/uptime").cut(' ').0.to_float() else panic("/proc/uptime is odd")
+  Duration.from_ms((seconds * 1000.0).to_int() else panic("/proc/uptime is odd"))
+}
+
+pub fn age(id: ProcessId, uptime: Duration) -> Duration {
+  uptime - Duration.from_ms(id.started * (1000 / ticks_per_second))
+}
