@@ -62,7 +62,7 @@ fn field_of(text: [u8], name: Str, radix: Int) -> Int? {
   Int.of(try line[name.size..].trim().parse_digits(radix))
 }
 
-fn descriptor(pid: Int, number: Int, is_shell: Bool) -> Descriptor? {
+pub fn descriptor(pid: Int, number: Int, is_shell: Bool) -> Descriptor? {
   stat = try (io.stat(open_file(pid, number)) catch _ { none })
   kind: FileKind = match stat.kind {
     :file => :regular

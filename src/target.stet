@@ -1,0 +1,144 @@
+// Finds out which script a process is running.
+import io
+import system
+import ./processes { Descriptor, ProcessId }
+import ./procfs
+import ./signature { file_name }
+
+pub type Dialect = bash | dash | other
+
+// The file that the shell reads its script from.
+pub data Source { descriptor: Int, identity: (Int, Int), line_ends: List<Int> }
+
+pub data Target {
+  shell: ProcessId,
+  dialect: Dialect = :other,
+  name: Text,
+  text: Text,
+  arguments: List<Text> = [],  // the script's own
+  source: Source? = none,      // if its read position can be trusted
+  was_edited: Bool = false,
+}
+
+pub table Refusal | message: Str {
+  no_process      | "there's no such process"
+  not_a_shell     | "it isn't a shell that's running a script"
+  private         | "it belongs to another user; try again as that user or as root"
+  no_script_file  | "its script doesn't come from a file that can be read again"
+}
+
+const shells: List<Text> = ["sh", "bash", "rbash", "dash", "ash", "ksh", "mksh"]
+
+type Invocation = file(operands: List<Text>) | inline(text: Text) | standard_input
+
+// Reads a shell's own command line, such as `bash -eo pipefail export.sh north`.
+fn invocation_of(arguments: [Text]) -> Invocation {
+  var at = 1, letters = ""
+  while arguments.get(at) is some(option) and option.get(0) is some('-' | '+') {
+    at += 1
+    if option is "-" | "--" { break }
+    if option is "--rcfile" | "--init-file" { at += 1 }
+    if option.starts_with("--") { continue }
+    letters += option
+    at += option.count("o") + option.count("O")
+  }
+
+  if at >= arguments.size or letters.has('s') { return :standard_input }
+  if letters.has('c') { :inline(arguments[at]) } else { :file(arguments[at..]) }
+}
+
+const bash_script_descriptor = 255
+
+// Shells keep the script at 10 or above, among the descriptors that a redirection has set aside.
+fn script_descriptor(open: [Descriptor], operand: Str, dialect: Dialect) -> Descriptor? {
+  kept = open.filter(file => file.number >= 10 and file.closes_on_exec)
+  if dialect is :bash
+      and kept.first_where(file => file.number == bash_script_descriptor) is some(file) {
+    return file
+  }
+
+  // A script may have been renamed or removed since, or have been started through a link.
+  kept.first_where(file => file.path is some(path) and file_name(path) == file_name(operand))
+    else if dialect is :bash { kept.last() } else { kept.first() }
+}
+
+// bash runs a script that has no `#!` line in a fork. Unlike a subshell, that has the script open.
+fn is_forked_script(status: procfs.Status) -> Bool {
+  status.is_fork
+    and procfs.descriptor(status.id.pid, bash_script_descriptor, is_shell: true)
+      is some(Descriptor { closes_on_exec: true, .. })
+}
+
+// A subshell has the same command line as its script, so it's easily picked by mistake.
+fn outermost_shell(pid: Int) -> procfs.Status {
+  var status = procfs.status(pid) else fail Refusal.no_process
+  while status.is_fork and not is_forked_script(status) {
+    parent = procfs.status(status.parent) else break
+    if procfs.arguments(parent.id.pid) != procfs.arguments(status.id.pid) { break }
+    status = parent
+  }
+
+  status
+}
+
+fn line_ends_of(bytes: [u8]) -> List<Int> {
+  var ends = List<Int>()
+  for at, byte in bytes {
+    if byte == '\n' or at == bytes.size - 1 { ends.push(at + 1) }
+  }
+
+  ends
+}
+
+// The times of a file and of a process come from different clocks.
+const clock_margin = 1s
+
+pub fn find(pid: Int) -> Target {
+  status = outermost_shell(pid)
+  shell = status.id
+  arguments = procfs.arguments(shell.pid) else fail Refusal.not_a_shell
+  program = procfs.target_of(procfs.link(shell.pid, "exe")) else arguments[0]
+  dialect = Dialect.from_name(file_name(program)) else :other
+  if dialect is :other and not shells.has(file_name(arguments[0])) { fail Refusal.not_a_shell }
+
+  open = procfs.descriptors(shell.pid, is_shell: true) catch e {
+    if e.reason is :denied { fail Refusal.private }
+    if e.reason is :missing { fail Refusal.no_process }
+    fail e
+  }
+
+  invocation = if is_forked_script(status) {
+    :file(["the script"])
+  } else {
+    invocation_of(arguments)
+  }
+
+  operands = match invocation {
+    :file(operands) => operands
+    :inline(text) => return Target { shell, dialect, name: "the -c text", text }
+    :standard_input => fail Refusal.no_script_file
+  }
+
+  script = script_descriptor(open, operands[0], dialect) else fail Refusal.no_script_file
+
+  // This opens the file afresh, so the shell's own position in it doesn't move.
+  file = io.open(procfs.open_file(shell.pid, script.number))
+  bytes = file.read_all()
+  started = Clock.now() - procfs.age(shell, procfs.uptime())
+  was_edited = file.stat().modified > system.FileTime.of(started + clock_margin)
+  source = Source {
+    descriptor: script.number,
+    identity: script.identity,
+    line_ends: line_ends_of(bytes),
+  }
+
+  Target {
+    shell,
+    dialect,
+    name: script.path else operands[0],
+    text: system.decode_file_name(bytes),
+    arguments: operands[1..],
+    source: if was_edited { none } else { source },
+    was_edited,
+  }
+}

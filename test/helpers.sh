@@ -1,0 +1,47 @@
+# Shared by the scripts here, which run real shells and look at them with the built $PROGRAM.
+
+# A job's commands are all `hold`, which reports that it has started and then waits to be released.
+mkdir bin
+mkfifo started released
+cat > bin/hold <<END
+#!/bin/sh
+echo > "$PWD/started"
+read -r _ < "$PWD/released"
+END
+chmod +x bin/hold
+PATH=$PWD/bin:$PATH
+
+job=
+stop_job() {
+  if [ -n "$job" ]; then
+    kill -9 "-$job" 2> /dev/null || true
+    wait "$job" 2> /dev/null || true
+  fi
+  job=
+}
+trap stop_job EXIT
+
+await_hold() { timeout 60 cat started > /dev/null; }
+release() { timeout 60 sh -c 'echo > released'; }
+next_hold() { release; await_hold; }
+
+# Starts a command in a process group of its own, and waits for its first `hold`.
+start_job() {
+  stop_job
+  setsid "$@" < /dev/null > job.log 2>&1 &
+  job=$!
+  await_hold
+}
+
+# Runs the tool, saves what it prints in the file out, and checks its exit code.
+expect_exit() {
+  expected_code=$1
+  shift
+  code=0
+  "$PROGRAM" "$@" > out 2>&1 || code=$?
+  [ "$code" = "$expected_code" ] || { echo "$*: exit code $code, with: $(cat out)"; exit 1; }
+}
+
+expect_text() {
+  grep -qF -- "$1" out || { echo "expected '$1', but got:"; head -n 100 out; exit 1; }
+}
