@@ -1,0 +1,28 @@
+fn allowed(
+  dialect: Dialect,
+  offset: Int,
+  is_child: Bool = true,
+  place: Place = Place {},
+) -> List<Int> {
+  position = ReadPosition { offset, dialect, statement_ends: [10, 20, 30, 9000, 9010] }
+  List
+    .filled_by(5, i => i)
+    .filter(statement => position.allows(Place { ..place, statement }, is_child))
+}
+
+test "bash's position is exact while it has a child" {
+  expect allowed(:bash, 20) == [1]
+  expect allowed(:bash, 9010) == [4]
+  expect allowed(:bash, 8172, is_child: false) == [0, 1, 2]
+}
+
+test "other shells read ahead" {
+  expect allowed(:dash, 8192) == [0, 1, 2]
+  expect allowed(:dash, 9010) == [3, 4]
+  expect allowed(:other, 9000) == [0, 1, 2, 3]
+}
+
+test "a background job can be from any earlier statement, and a trap from any at all" {
+  expect allowed(:bash, 30, place: Place { job: 0 }) == [0, 1, 2]
+  expect allowed(:bash, 30, place: Place { is_in_trap: true }) == [0, 1, 2, 3, 4]
+}
