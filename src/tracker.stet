@@ -1,0 +1,154 @@
+// Keeps what has been seen of a script, and works out which steps its processes can be.
+import ./evidence { Match, best }
+import ./outline { Outline, first_step }
+import ./processes { Lineage, Look, Process, ProcessId, comes_before, is_below }
+import ./read_position { ReadPosition }
+import ./target { Target }
+
+// A program that was recognized. `likely` has the best of its matches.
+type Sighting { id: ProcessId, lineage: Lineage, matches: List<Match>, likely: List<Size> = [] }
+
+fn Sighting.possible(self) -> List<Size> { @matches.map(found => found.step) }
+
+// What one process is doing. The likely steps are joint candidates, and are among the possible.
+pub data Activity {
+  process: Process,
+  likely: List<Size>,
+  possible: List<Size>,
+  is_recognized: Bool = true,
+}
+
+pub type Tracker {
+  pub readonly target: Target,
+  pub readonly outline: Outline,
+  history: List<Sighting> = [],  // in the order of `comes_before`
+  position: ReadPosition? = none,
+}
+
+pub fn Tracker.new(take target: Target) -> Tracker {
+  outline = Outline.new(target.text)
+  Tracker { target, outline }
+}
+
+pub fn Tracker.observe(edit self, look: Look) -> List<Activity> {
+  @position = ReadPosition.of(@target, @outline, look)
+  @record(look)
+  if not @narrow_possible() {
+    // No path fits, so an earlier program must have been mistaken for another.
+    @history.clear()
+    @record(look)
+    _ = @narrow_possible()
+  }
+
+  @narrow_likely()
+  @forget_finished(look)
+  @activities(look)
+}
+
+fn Tracker.allowed(self, take matches: List<Match>, process: Process) -> List<Match> {
+  position = @position else return matches
+  is_child = not process.lineage.is_empty()
+  matches.retain(found => position.allows(@outline.steps[found.step].place, is_child))
+  matches
+}
+
+// A trap interrupts the script wherever it is, so what may be in one says nothing about the order.
+fn Tracker.has_order(self, matches: [Match]) -> Bool {
+  evidence.is_recognized(matches)
+    and not matches.any(found => @outline.steps[found.step].place.is_in_trap)
+}
+
+// A program keeps the matches that it had when it was first recognized, since it may go on to
+// change its arguments or its files.
+fn Tracker.record(edit self, look: Look) {
+  reachable = @outline.graph.after([first_step])
+  for process in look.processes {
+    :program(arguments) = process.role else continue
+    var sighting = if @history.find_where(known => known.id == process.id) is some(at) {
+      @history.remove(at)
+    } else {
+      matches = evidence.program_matches(@outline, arguments).filter(found => reachable[found.step])
+      Sighting { id: process.id, lineage: process.lineage, matches }
+    }
+
+    sighting.matches = @allowed(sighting.matches, process)
+    if not @has_order(sighting.matches) { continue }
+    @history.insert(@count_before(sighting.lineage), sighting)
+  }
+}
+
+fn Tracker.count_before(self, lineage: Lineage) -> Size {
+  @history.partition_point(sighting => comes_before(sighting.lineage, lineage))
+}
+
+// Returns false, having changed nothing, if the sightings can't have happened in their order.
+fn Tracker.narrow_possible(edit self) -> Bool {
+  var candidates = @history.map(sighting => sighting.possible())
+  @outline.graph.narrow(edit candidates)
+  if candidates.any(steps => steps.is_empty()) { return false }
+  for i, steps in candidates {
+    kept = Set.of(steps)
+    @history[i].matches.retain(found => kept.has(found.step))
+    @history[i].likely.retain(step => kept.has(step))
+  }
+
+  true
+}
+
+// The likely steps are narrowed among themselves. Otherwise one `eval` near the top, which could
+// be any program, would keep the order from ever separating anything.
+fn Tracker.narrow_likely(edit self) {
+  var candidates = @history.map(sighting => {
+    if sighting.likely.is_empty() { best(sighting.matches) } else { sighting.likely }
+  })
+
+  @outline.graph.narrow(edit candidates)
+  is_consistent = not candidates.any(steps => steps.is_empty())
+  for i, steps in candidates {
+    @history[i].likely = if is_consistent { steps } else { best(@history[i].matches) }
+  }
+}
+
+// A finished program is only needed while the next one to start could come straight after it.
+fn Tracker.forget_finished(edit self, look: Look) {
+  living = Set.of(look.processes.map(process => process.id))
+  for i in reverse 1..@history.size {
+    lineage = @history[i - 1].lineage
+    first_finished = lineage.find_where(id => not living.has(id)) else continue
+    if is_below(@history[i].lineage, lineage[..first_finished]) { _ = @history.remove(i - 1) }
+  }
+}
+
+fn Tracker.activities(self, look: Look) -> List<Activity> {
+  var activities = List<Activity>()
+  for process in look.processes {
+    :program(arguments) = process.role else continue
+    activities.push(@program_activity(process, arguments))
+  }
+
+  activities
+}
+
+fn Tracker.program_activity(self, process: Process, arguments: [Text]) -> Activity {
+  if @history.first_where(sighting => sighting.id == process.id) is some(sighting) {
+    return Activity { process, likely: sighting.likely, possible: sighting.possible() }
+  }
+
+  matches = @allowed(evidence.program_matches(@outline, arguments), process)
+  activity = @after_history(process, matches)
+  if evidence.is_recognized(matches) and not activity.likely.is_empty() { return activity }
+
+  guesses = @allowed(evidence.stranger_matches(@outline, arguments), process)
+  Activity { ..@after_history(process, guesses), is_recognized: false }
+}
+
+// For a process that isn't in the history itself, but has to come after what is.
+fn Tracker.after_history(self, process: Process, matches: [Match]) -> Activity {
+  previous = @history.get(@count_before(process.lineage) - 1)
+  can_follow = @outline.graph.after(previous?.possible() else [first_step])
+  likely_follows = @outline.graph.after(previous?.likely else [first_step])
+  possible = matches.filter(found => can_follow[found.step])
+  preferred = possible.filter(found => likely_follows[found.step])
+  likely = best(if preferred.is_empty() { possible } else { preferred })
+  Activity { process, likely, possible: possible.map(found => found.step) }
+}

@@ -1,0 +1,75 @@
+import ./fake_looks { look_of, program, shell, tracker_of }
+
+fn Tracker.lines_of(self, steps: [Size]) -> Text {
+  steps.map(step => "{@outline.steps[step].line}").join(",")
+}
+
+// The likely lines of each activity, with any less likely ones in parentheses.
+fn Tracker.lines_in(edit self, look: Look) -> Text {
+  @observe(look)
+    .map(activity => {
+      others = activity.possible.filter(step => not activity.likely.has(step))
+      @lines_of(activity.likely) + if others.is_empty() { "" } else { "({@lines_of(others)})" }
+    })
+    .join(" ")
+}
+
+fn Tracker.see(edit self, pid: Int, command: Str) -> Text {
+  @lines_in(look_of([program([pid], command)]))
+}
+
+test "identical commands stay joint until the order separates them" {
+  var tracker = tracker_of("sleep 5\nrender\nsleep 5\nzip\nsleep 5")
+  expect tracker.see(10, "sleep 5") == "1,3,5"
+  expect tracker.see(10, "sleep 5") == "1,3,5"
+  expect tracker.see(11, "render") == "2"
+  expect tracker.see(12, "sleep 5") == "3,5"
+  expect tracker.see(13, "sleep 5") == "5"
+  expect tracker.history.size == 1
+}
+
+test "a command that wasn't seen rules nothing out" {
+  var tracker = tracker_of("start\nif a; then\n b; render\nelse\n c; render\nfi\nrender")
+  expect tracker.see(10, "start") == "1"
+  expect tracker.see(11, "render") == "3,5,7"
+}
+
+test "a branch that was seen rules out the other" {
+  var tracker = tracker_of("if a; then\n b; render\nelse\n c; render\nfi")
+  expect tracker.see(10, "c") == "4"
+  expect tracker.see(11, "render") == "4"
+}
+
+test "a command that's named is likelier than one that's a variable" {
+  var tracker = tracker_of(". ./settings\nsleep 5\n$tool 5\nrender\nsleep 5")
+  expect tracker.see(10, "sleep 5") == "2,5(1,3)"
+  expect tracker.see(11, "render") == "4(1)"
+  expect tracker.see(12, "sleep 5") == "5(1,2,3)"
+}
+
+test "each side of a pipeline keeps its own order" {
+  var tracker = tracker_of("(\nsleep 5\nrender\nsleep 5\n) |\ntee log")
+  tee = program([11], "tee log")
+  expect tracker.lines_in(look_of([program([10, 12], "render"), shell([10]), tee])) == "3 6"
+  expect tracker.lines_in(look_of([program([10, 13], "sleep 5"), shell([10]), tee])) == "4 6"
+}
+
+test "a program that isn't in the script is placed by the arguments that it shares" {
+  var tracker = tracker_of("mkdir out\noffice --convert pdf \"$plot\"\nzip out")
+  expect tracker.see(10, "mkdir out") == "1"
+  expect tracker.see(11, "splash --convert pdf 7") == "2(3)"
+  expect not tracker.observe(look_of([program([11], "splash")]))[0].is_recognized
+}
+
+test "a trap doesn't disturb the order" {
+  var tracker = tracker_of("trap note USR1\nsleep 5\nrender\nsleep 5")
+  expect tracker.see(10, "render") == "3"
+  expect tracker.see(11, "note") == "1"
+  expect tracker.see(12, "sleep 5") == "4"
+}
+
+test "an order that can't be right is forgotten" {
+  var tracker = tracker_of("render\nzip")
+  expect tracker.see(10, "zip") == "2"
+  expect tracker.see(11, "render") == "1"
+}
