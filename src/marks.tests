@@ -1,0 +1,36 @@
+import ./fake_looks { look_of, program, tracker_of }
+
+// The mark of each line while `commands` run, with a dot for none.
+fn marked(lines: [Text], commands: [Text]) -> Text {
+  var tracker = tracker_of(lines.join("\n"))
+  children = List.filled_by(commands.size, i => program([10 + i], commands[i]))
+  activities = tracker.observe(look_of(children))
+  marks_of(tracker.outline, lines.size, activities)
+    .map(line => {
+      (if line.is_less_likely { "?" } else { "" }) + line.mark.sign.replace(" ", ".")
+    })
+    .join(" ")
+}
+
+test "what's behind, running and still to come" {
+  expect marked(["a", "b \\", "  --pdf", "# note", "c"], ["b --pdf"]) == ". => => . +"
+  expect marked(["if a; then", "b", "else", "c", "fi", "d"], ["b"]) == ". => . . . +"
+}
+
+test "the rest of a loop comes in a later round" {
+  lines: List<Text> = ["for x; do", "a", "if b; then", "c", "else", "d", "fi", "e", "done", "f"]
+  expect marked(lines, ["c"]) == "~ ~ ~ => . ~ . + . +"
+}
+
+test "joint candidates leave all that follows either of them" {
+  expect marked(["a", "sleep 5", "b", "sleep 5", "$c 5"], ["sleep 5"]) == ". =? + =? ?+"
+}
+
+test "a function's line is marked along with its call" {
+  expect marked(["f() (", "a", ")", "b", "f", "c"], ["a"]) == ". => . . -> +"
+  expect marked(["f() (", "a", ")", "f", "b", "f"], ["a"]) == ". => . =? + =?"
+}
+
+test "a background job doesn't bring back the lines after it" {
+  expect marked(["(a", "b) &", "c", "d", "e"], ["a", "d"]) == "& + . => +"
+}
