@@ -163,7 +163,7 @@ fn Parser.pipeline(edit self) -> Command {
 }
 
 fn Parser.command(edit self) -> Command {
-  max_depth 200
+  max_depth 100
 
   @skip_blanks()
   outer = replace(edit @substitutions, [])

@@ -88,7 +88,7 @@ fn Parser.double_quoted(edit self, edit parts: List<Part>) {
 
 // Skips one expansion, if there's one here, and keeps any commands that it runs.
 fn Parser.eat_expansion(edit self) -> Bool {
-  max_depth 200
+  max_depth 100
 
   if @sees("$((") and @is_arithmetic(@at + 1) {
     @at += 1
