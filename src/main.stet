@@ -4,22 +4,63 @@
 import cli
 import io
 import system
+import tasks
+import ./marks { sites_of }
+import ./procfs
+import ./report { Progress }
 import ./target { Refusal }
+import ./tracker { Activity, Tracker }
 
 // The tool only ever reads.
 claim never uses programs
 claim never uses files except [files.read]
 
+const look_interval = 50ms
+
 type Pid = Int where it > 0
 
 // Works out where a running shell script has got to, without running any of it.
 data Options {
-  pid: Pid,  // the shell that's running the script
+  pid: Pid,              // the shell that's running the script
+  watch: Duration = 2s,  // how long to keep watching while several lines fit
+  context: Size?,        // only print this many lines around the running ones
 }
 
-Options is cli.Cli { pid as "PID" }
+Options is cli.Cli {
+  pid as "PID", watch as "-w --watch TIME", context as "-C --context LINES"
+}
 
-fn run(options: Options) { io.write_stdout(target.find(options.pid).text) }
+type OutputLost { cause: io.Error }
+
+fn print(text: Str) {
+  io.write_stdout(text) catch cause { fail OutputLost { cause } }
+}
+
+// Returns none once the script has ended.
+fn next_look(edit tracker: Tracker) -> List<Activity>? {
+  tracker.observe(try tracker.target.look())
+}
+
+fn is_settled(tracker: Tracker, activities: [Activity]) -> Bool {
+  not activities.is_empty()
+    and activities.all(activity => sites_of(tracker.outline, activity.likely).size <= 1)
+}
+
+fn watch(edit tracker: Tracker, limit: Duration) -> List<Activity> {
+  start = Clock.monotonic()
+  loop {
+    activities = next_look(edit tracker) else fail Refusal.ended
+    if is_settled(tracker, activities) or Clock.monotonic() - start >= limit { return activities }
+    _ = tasks.sleep(look_interval)
+  }
+}
+
+fn run(options: Options) {
+  var tracker = Tracker.new(target.find(options.pid))
+  activities = watch(edit tracker, options.watch)
+  progress = Progress { activities, uptime: procfs.uptime() }
+  print(report.full(tracker.target, tracker.outline, progress, options.context))
+}
 
 fn main() -> u8 {
   options = cli.read<Options>("whatline") catch e { return cli.report(e) }
@@ -27,6 +68,10 @@ fn main() -> u8 {
     message: Text = match e {
       Refusal(refusal) => refusal.message
       io.Error(error) => "{error}"
+      OutputLost(lost) => {
+        if lost.cause.reason is :closed { return 141 }
+        return io.report(3, "whatline: output was lost: {lost.cause}")
+      }
     }
 
     return io.report(1, "whatline: process {options.pid}: {system.unquoted_line(message)}")

@@ -1,12 +1,16 @@
 // These tests run the real main on a simulated machine. The scripts in test/ try real shells.
-import server/scenarios { CommandResult, main_host, run_command }
-import ./fake_proc { add_file, add_process }
+import file_details
+import tasks
+import server/scenarios { CommandResult, run_command, start_command }
+import ./fake_proc { add_file, add_process, end_process, set_offset }
 
 // Starts with a bash whose pid is 100, and which has read all of `script`.
 fn with_script(script: Str, scene: fn()) {
   scenarios.run(main, autostart: false, files: [("/proc/uptime", "61.00 9.00\n")], () => {
     add_process(100, 1, ["bash", "export.sh"])
     add_file(100, 255, "export.sh", script, offset: script.size)
+    long_ago = system.FileTime.from_seconds(0)
+    file_details.set_times("/job/export.sh", long_ago, long_ago)
     scene()
   })
 }
@@ -18,7 +22,8 @@ fn refusal(message: Str) -> CommandResult {
 test "the script is found from its shell or a subshell" with scenarios {
   with_script("render\n", () => {
     add_process(101, 100, ["bash", "export.sh"], is_fork: true)
-    expect run_command(each("100", "101")) == CommandResult { stdout: "render\n" }
+    add_process(102, 101, ["render"])
+    expect run_command(each("100", "101")).stdout.starts_with("/job/export.sh (pid 100, 1m00s)\n")
   })
 }
 
@@ -31,5 +36,92 @@ test "a process that isn't running a script is refused" with scenarios {
     expect run_command("201")
       == refusal("process 201: its script doesn't come from a file that can be read again")
     expect run_command("0").exit_code == 2
+  })
+}
+
+const export = """
+  mkdir -p out
+  draw() (
+  \trender "$1"
+  )
+  for floor in ground first; do
+    note
+    draw "$floor"
+  done
+  zip -r out
+
+  """
+
+test "the script is printed with its marks" with scenarios {
+  with_script(export, () => {
+    set_offset(100, 255, export.size - "zip -r out\n".size)
+    add_process(4900, 100, ["render", "first floor"])
+    expected = """
+      /job/export.sh (pid 100, 1m00s)
+      At line 3 (called from 7): render 'first floor' (pid 4900, 12s)
+
+         1  mkdir -p out
+         2  draw() (
+      => 3      render "$1"
+         4  )
+       ~ 5  for floor in ground first; do
+       ~ 6    note
+      -> 7    draw "$floor"
+         8  done
+       + 9  zip -r out
+
+      => running now   -> called from here   + still to come   ~ in a later round
+
+      """
+    expect run_command("100") == CommandResult { stdout: expected }
+    expect run_command("100 --context 0").stdout
+      .contains("\n  ...\n=> 3      render \"$1\"\n  ...\n-> 7    draw \"$floor\"\n  ...\n")
+  })
+}
+
+const twins = "(\nsleep 5\nrender\nsleep 5\n)\n"
+
+test "a tie is watched until the order breaks it" with scenarios {
+  with_script(twins, () => {
+    add_process(200, 100, ["sleep", "5"])
+    expect run_command("100").stdout.contains("At line 2 or 4: sleep 5")
+
+    tool = start_command("100 --watch 1h")
+    _ = tasks.sleep(1025ms)
+    end_process(200)
+    add_process(201, 100, ["sleep", "5"])
+    expect tool.wait_for_exit(1m) == 0
+    expect tool.stdout().contains("At line 4: sleep 5")
+  })
+}
+
+test "a script can end while it's watched" with scenarios {
+  with_script(twins, () => {
+    add_process(200, 100, ["sleep", "5"])
+    tool = start_command("100 --watch 1h")
+    _ = tasks.sleep(1025ms)
+    if each(true, false) { end_process(100) } else { add_process(100, 1, ["zip"]) }
+    expect tool.wait_for_exit(1m) == 1
+  })
+}
+
+test "nothing that's printed can control a terminal" with scenarios {
+  with_script("render \"$1\" # \u{1b}[2J\r\n", () => {
+    add_process(200, 100, ["render", "\u{1b}]0;title\u{7}\n"])
+    output = run_command("100").stdout
+    expect output.contains("At line 1: render")
+    expect output.chars.all(c => c == '\n' or not c.is_unsafe_to_print())
+  })
+}
+
+test "the read position separates identical commands, unless the script was edited" with scenarios {
+  script = "sleep 5\nrender\nsleep 5\n"
+  with_script(script, () => {
+    add_process(200, 100, ["sleep", "5"])
+    expect run_command("100").stdout.contains("At line 3: sleep 5")
+
+    io.save("/job/export.sh", script)
+    output = run_command("100").stdout
+    expect output.contains("At line 1 or 3: sleep 5") and output.contains("has been edited")
   })
 }

@@ -1,7 +1,7 @@
 // Finds out which script a process is running.
 import io
 import system
-import ./processes { Descriptor, ProcessId }
+import ./processes { Descriptor, Look, ProcessId }
 import ./procfs
 import ./signature { file_name }
 
@@ -12,6 +12,7 @@ pub data Source { descriptor: Int, identity: (Int, Int), line_ends: List<Int> }
 
 pub data Target {
   shell: ProcessId,
+  command_line: List<Text> = [],
   dialect: Dialect = :other,
   name: Text,
   text: Text,
@@ -25,6 +26,7 @@ pub table Refusal | message: Str {
   not_a_shell     | "it isn't a shell that's running a script"
   private         | "it belongs to another user; try again as that user or as root"
   no_script_file  | "its script doesn't come from a file that can be read again"
+  ended           | "its script ended while it was being watched"
 }
 
 const shells: List<Text> = ["sh", "bash", "rbash", "dash", "ash", "ksh", "mksh"]
@@ -115,7 +117,13 @@ pub fn find(pid: Int) -> Target {
 
   operands = match invocation {
     :file(operands) => operands
-    :inline(text) => return Target { shell, dialect, name: "the -c text", text }
+    :inline(text) => return Target {
+      shell,
+      command_line: arguments,
+      dialect,
+      name: "the -c text",
+      text,
+    }
     :standard_input => fail Refusal.no_script_file
   }
 
@@ -134,6 +142,7 @@ pub fn find(pid: Int) -> Target {
 
   Target {
     shell,
+    command_line: arguments,
     dialect,
     name: script.path else operands[0],
     text: system.decode_file_name(bytes),
@@ -141,4 +150,10 @@ pub fn find(pid: Int) -> Target {
     source: if was_edited { none } else { source },
     was_edited,
   }
+}
+
+// Returns none once the shell has ended, or has become another program.
+pub fn Target.look(self) -> Look? {
+  look = try procfs.look(@shell)
+  if procfs.arguments(@shell.pid) == @command_line { look } else { none }
 }

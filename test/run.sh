@@ -7,17 +7,18 @@ for shell in bash dash; do
   printf 'hold first\nhold second\n' > export.sh
   start_job $shell -e export.sh north
   expect_exit 0 $job
-  expect_text 'hold second'
+  expect_text '=> 1  hold first'
+  expect_text ' + 2  hold second'
 
   # The shell still has the old text open.
   rm export.sh
   echo 'hold other' > export.sh
   expect_exit 0 $job
-  expect_text 'hold second'
+  expect_text '=> 1  hold first'
 
   start_job $shell -c 'hold inline; true'
   expect_exit 0 $job
-  expect_text 'hold inline'
+  expect_text '=> 1  hold inline; true'
 done
 
 # With no #! line, bash runs the script in a copy of itself.
@@ -25,7 +26,7 @@ printf 'echo $$ > pid\nhold bare\n' > bare
 chmod +x bare
 start_job bash -c './bare; true'
 expect_exit 0 "$(cat pid)"
-expect_text 'hold bare'
+expect_text '=> 2  hold bare'
 
 start_job timeout 60 hold
 expect_exit 1 $job

@@ -1,0 +1,141 @@
+// What the tool prints.
+import printf
+import shlex
+import ./marks { LineMarks, Mark, Site, is_in_background, marks_of, sites_of }
+import ./outline { Outline }
+import ./processes { Process }
+import ./procfs
+import ./target { Target }
+import ./tracker { Activity }
+
+// `uptime` is the machine's, at the time of the look.
+pub data Progress { activities: List<Activity>, uptime: Duration }
+
+// The listing has them all, so the summary only names this many.
+const max_sites_named = 6
+const max_command_bytes = 120
+
+fn duration_text(duration: Duration) -> Text {
+  seconds = max(duration.seconds(), 0)
+  if seconds < 60 { return "{seconds}s" }
+  if seconds < 3600 { return "{seconds / 60}m{(seconds % 60).zero_pad(2)}s" }
+  "{seconds / 3600}h{(seconds / 60 % 60).zero_pad(2)}m"
+}
+
+fn site_text(site: Site) -> Text {
+  if site.size == 1 { return "{site[0]}" }
+  "{site[0]} (called from {site[1..].map(line => "{line}").join(", from ")})"
+}
+
+fn sites_text(sites: [Site]) -> Text {
+  var names = sites.first_items(max_sites_named).map(site => site_text(site))
+  if sites.size > names.size { names.push("{sites.size - names.size} more") }
+  "line {names.join(" or ")}"
+}
+
+fn command_text(process: Process) -> Text {
+  :program(arguments) = process.role else return "the shell itself"
+  text = arguments.map(argument => shlex.quote(argument)).join(" ")
+  if text.size > max_command_bytes { "{text.first_bytes(max_command_bytes)}..." } else { text }
+}
+
+fn activity_text(outline: Outline, activity: Activity) -> Text {
+  command = command_text(activity.process)
+  if activity.likely.is_empty() { return "Not found in the script: {command}" }
+
+  sites = sites_text(sites_of(outline, activity.likely))
+  if not activity.is_recognized {
+    return "Not in the script, but perhaps from {sites}: {command}"
+  }
+
+  "{if is_in_background(outline, activity) { "In the background at" } else { "At" }} {sites}: {command}"
+}
+
+fn summary(target: Target, outline: Outline, progress: Progress) -> List<Text> {
+  age = duration_text(procfs.age(target.shell, progress.uptime))
+  var lines: List<Text> = ["{target.name} (pid {target.shell.pid}, {age})"]
+  for activity in progress.activities {
+    id = activity.process.id
+    age_text = duration_text(procfs.age(id, progress.uptime))
+    lines.push("{activity_text(outline, activity)} (pid {id.pid}, {age_text})")
+
+    likely = Set.of(sites_of(outline, activity.likely))
+    others = sites_of(outline, activity.possible).filter(site => not likely.has(site))
+    if not others.is_empty() { lines.push("  less likely at {sites_text(others)}") }
+  }
+
+  lines + warnings(target, outline)
+}
+
+fn warnings(target: Target, outline: Outline) -> List<Text> {
+  var lines = List<Text>()
+  if target.was_edited {
+    lines.push(
+      "Note: the script has been edited since it started, so the shell may have other text."
+    )
+  }
+
+  if outline.unread_from is some(line) {
+    lines.push("Note: the script couldn't be outlined from line {line} on.")
+  }
+
+  lines
+}
+
+const less_likely_sign = "?"
+
+fn legend(marks: [LineMarks]) -> Text {
+  var entries = Mark.all.reversed()
+    .filter(mark => mark is not :blank and marks.any(line => line.mark == mark))
+    .map(mark => "{mark.sign} {mark.meaning}")
+  if marks.any(line => line.is_less_likely) { entries.push("{less_likely_sign} less likely") }
+  entries.join("   ")
+}
+
+// Which lines are within `context` of one that's running.
+fn lines_shown(marks: [LineMarks], context: Size?) -> List<Bool> {
+  reach = context else return List.filled(marks.size, true)
+  var shown = List.filled(marks.size, false), next = 0
+  for at, line in marks {
+    if not line.mark.is_running { continue }
+    end = min(at + reach + 1, marks.size)
+    for near in max(at - reach, next)..end { shown[near] = true }
+    next = end
+  }
+
+  shown
+}
+
+fn listing(texts: [Str], marks: [LineMarks], context: Size?) -> List<Text> {
+  width = "{texts.size}".size
+  shown = lines_shown(marks, context)
+  var lines = List<Text>()
+  for at, text in texts {
+    // An installer can have an archive after its last command.
+    if text.has('\0') { return lines + ["(the rest isn't text)"] }
+    if not shown[at] {
+      if at == 0 or shown[at - 1] { lines.push("...".pad_start(width + 4)) }
+      continue
+    }
+
+    signs = (if marks[at].is_less_likely { less_likely_sign } else { "" }) + marks[at].mark.sign
+    number = "{at + 1}".pad_start(width)
+    lines.push("{signs.pad_start(2)} {number}  {text.replace("\t", "    ")}".trim_end())
+  }
+
+  lines
+}
+
+// Scripts, arguments and file names can all hold escape codes, so every line goes through this.
+fn printable(lines: [Text]) -> Text {
+  lines.map(line => printf.replace_control_chars(line) + "\n").join("")
+}
+
+// A summary, and then the script with its marks.
+pub fn full(target: Target, outline: Outline, progress: Progress, context: Size?) -> Text {
+  texts = target.text.trim_suffix("\n").split('\n').list()
+  marks = marks_of(outline, texts.size, progress.activities)
+  printable(
+    summary(target, outline, progress) + [""] + listing(texts, marks, context) + ["", legend(marks)]
+  )
+}
