@@ -1,5 +1,6 @@
 // Matches one process against the steps of the outline, without regard to order.
 import ./outline { Outline, Step }
+import ./processes { ShellState }
 import ./signature { Fit, Reading, readings_of }
 
 // Scores are compared from the left. A low one makes a step less likely, and never rules it out.
@@ -57,6 +58,40 @@ pub fn stranger_matches(outline: Outline, arguments: [Text]) -> List<Match> {
     }
 
     matches.push(Match { step: index, score: (shared, 0) })
+  }
+
+  matches
+}
+
+// How well a step explains a shell that isn't waiting for a command in the foreground.
+fn idle_rank(step: Step, state: ShellState, has_children: Bool) -> Int? {
+  if step.kind is :junction { return none }
+  if state is :waiting_for_child and has_children {
+    return if step.kind == :builtin("wait") { 1 } else { none }
+  }
+
+  :builtin(name) = step.kind else return 0
+  if state is not :blocked { return 1 }
+
+  // Some kernels don't say what a process is blocked on, so it may be a child after all.
+  is_blocking =
+    name is "read" | "mapfile" | "readarray" | "select" or (name == "wait" and has_children)
+  if is_blocking { 1 } else { 0 }
+}
+
+// The steps that a shell can be at by itself. Those include a program that it's about to start.
+pub fn shell_matches(
+  outline: Outline,
+  state: ShellState,
+  is_subshell: Bool,
+  has_children: Bool,
+) -> List<Match> {
+  var matches = List<Match>()
+  for index, step in outline.steps {
+    is_about_to_start = is_subshell and not has_children and step.kind is not :builtin(_)
+    if (step.place.subshell is not none) != is_subshell and not is_about_to_start { continue }
+    rank = idle_rank(step, state, has_children) else continue
+    matches.push(Match { step: index, score: (rank, 0) })
   }
 
   matches

@@ -17,6 +17,10 @@ claim never uses files except [files.read]
 
 const look_interval = 50ms
 
+// A look that finds the shell between commands is soon repeated, even a little past the limit.
+const retry_interval = 5ms
+const retry_limit = 250ms
+
 type Pid = Int where it > 0
 
 // Works out where a running shell script has got to, without running any of it.
@@ -50,8 +54,10 @@ fn watch(edit tracker: Tracker, limit: Duration) -> List<Activity> {
   start = Clock.monotonic()
   loop {
     activities = next_look(edit tracker) else fail Refusal.ended
-    if is_settled(tracker, activities) or Clock.monotonic() - start >= limit { return activities }
-    _ = tasks.sleep(look_interval)
+    is_passing = activities.any(activity => activity.is_passing())
+    is_late = Clock.monotonic() - start >= if is_passing { limit + retry_limit } else { limit }
+    if is_late or (not is_passing and is_settled(tracker, activities)) { return activities }
+    _ = tasks.sleep(if is_passing { retry_interval } else { look_interval })
   }
 }
 

@@ -2,7 +2,7 @@
 import io
 import system
 import ./processes {
-  Descriptor, FileKind, Lineage, Look, Process, ProcessId, Role, ShellState, comes_before,
+  Descriptor, FileKind, Lineage, Look, Process, ProcessId, Role, ShellState, comes_before, is_below,
   ticks_per_second,
 }
 
@@ -155,6 +155,14 @@ pub fn look(shell: ProcessId) -> Look? {
     parent = member.lineage[..member.lineage.size - 1]
     if edit found.first_where(process => process.lineage[..] == parent) is some(process) {
       process.role = :shell(:running)
+    }
+  }
+
+  // Nor is one that waits for a child when it has none left.
+  for at in 0..found.size {
+    has_child = at > 0 and is_below(found[at - 1].lineage, found[at].lineage)
+    if found[at].role is :shell(:waiting_for_child) and not has_child {
+      found[at].role = :shell(:running)
     }
   }
 

@@ -34,7 +34,13 @@ fn sites_text(sites: [Site]) -> Text {
 }
 
 fn command_text(process: Process) -> Text {
-  :program(arguments) = process.role else return "the shell itself"
+  arguments = match process.role {
+    :program(arguments) => arguments
+    :shell(:running) => return "the shell is busy by itself"
+    :shell(:waiting_for_child) => return "the shell is waiting for its jobs"
+    :shell(:blocked) => return "the shell is waiting to read or write"
+  }
+
   text = arguments.map(argument => shlex.quote(argument)).join(" ")
   if text.size > max_command_bytes { "{text.first_bytes(max_command_bytes)}..." } else { text }
 }

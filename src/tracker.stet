@@ -1,7 +1,8 @@
 // Keeps what has been seen of a script, and works out which steps its processes can be.
 import ./evidence { Match, best }
 import ./outline { Outline, first_step }
-import ./processes { Lineage, Look, Process, ProcessId, comes_before, is_below }
+import ./overlap
+import ./processes { Lineage, Look, Process, ProcessId, ShellState, comes_before, is_below }
 import ./read_position { ReadPosition }
 import ./target { Target }
 
@@ -17,6 +18,9 @@ pub data Activity {
   possible: List<Size>,
   is_recognized: Bool = true,
 }
+
+// A shell that's computing is usually between two commands, and another look will say more.
+pub fn Activity.is_passing(self) -> Bool { @process.role is :shell(:running) }
 
 pub type Tracker {
   pub readonly target: Target,
@@ -120,13 +124,78 @@ fn Tracker.forget_finished(edit self, look: Look) {
 }
 
 fn Tracker.activities(self, look: Look) -> List<Activity> {
+  parents = Set.of(
+    look.processes
+      .filter(process => not process.lineage.is_empty())
+      .map(process => copy process.lineage[..process.lineage.size - 1])
+  )
   var activities = List<Activity>()
   for process in look.processes {
-    :program(arguments) = process.role else continue
-    activities.push(@program_activity(process, arguments))
+    match process.role {
+      :program(arguments) => activities.push(@program_activity(process, arguments))
+      :shell(state) => if not parents.has(process.lineage) {
+        activities.push(@shell_activity(process, state, []))
+      }
+    }
+  }
+
+  @keep_overlapping(edit activities)
+  for process in look.processes {
+    :shell(state) = process.role else continue
+    if not parents.has(process.lineage) { continue }
+    below = activities.filter(activity => is_below(activity.process.lineage, process.lineage))
+    activity = @shell_activity(process, state, below)
+    if not activity.likely.is_empty() { activities.push(activity) }
   }
 
   activities
+}
+
+// Narrows each activity by the one beside it, since all are running at once.
+fn Tracker.keep_overlapping(self, edit activities: [Activity]) {
+  for i in reverse 1..activities.size {
+    (earlier, later) = (copy activities[i - 1], copy activities[i])
+    activities[i - 1].narrow_to(
+      overlap.still_running(@outline, earlier.possible, later.possible),
+      overlap.still_running(@outline, earlier.likely, later.likely),
+    )
+  }
+
+  for i in 1..activities.size {
+    (earlier, later) = (copy activities[i - 1], copy activities[i])
+    if not earlier.is_recognized { continue }
+    activities[i].narrow_to(
+      overlap.started_beside(@outline, earlier.possible, later.possible),
+      overlap.started_beside(@outline, earlier.likely, later.likely),
+    )
+  }
+}
+
+// Only a guess can be narrowed to nothing. What was recognized is running, whatever's beside it.
+fn Activity.narrow_to(edit self, take possible: List<Size>, likely: [Size]) {
+  if possible.is_empty() and @is_recognized { return }
+  kept = Set.of(possible)
+  @possible = possible
+  @likely = likely.filter(step => kept.has(step))
+  if @likely.is_empty() { @likely = @possible }
+}
+
+// `below` is what the shell's children and their own children are doing.
+fn Tracker.shell_activity(
+  self,
+  process: Process,
+  state: ShellState,
+  below: [Activity],
+) -> Activity {
+  is_subshell = not process.lineage.is_empty()
+  var matches = evidence.shell_matches(@outline, state, is_subshell, not below.is_empty())
+  for activity in below {
+    if activity.likely.is_empty() { continue }
+    free = overlap.free_shells(@outline, activity.likely)
+    matches.retain(found => free.has(@outline.steps[found.step].place.subshell))
+  }
+
+  @after_history(process, @allowed(matches, process))
 }
 
 fn Tracker.program_activity(self, process: Process, arguments: [Text]) -> Activity {

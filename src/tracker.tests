@@ -73,3 +73,34 @@ test "an order that can't be right is forgotten" {
   expect tracker.see(10, "zip") == "2"
   expect tracker.see(11, "render") == "1"
 }
+
+test "commands that run at once are in one pipeline, or in the background" {
+  var piped = tracker_of("sort\nsort | head\nsort | uniq\nuniq")
+  expect piped.lines_in(look_of([program([10], "sort"), program([11], "uniq")])) == "3 3"
+
+  var jobs = tracker_of("sleep 5\nsleep 5 &\nrender")
+  expect jobs.lines_in(look_of([program([10], "sleep 5"), program([11], "render")])) == "2 3"
+}
+
+test "a child that the script didn't start isn't given a line" {
+  var tracker = tracker_of("mkdir out\nrender")
+  expect tracker.lines_in(look_of([program([10], "agent"), program([11], "render")])) == " 2"
+}
+
+test "a shell with only background jobs is at a step of its own" {
+  var tracker = tracker_of("wait\nrender &\necho\nwait\nread x\nzip")
+  render = program([10], "render")
+  expect tracker.lines_in(look_of([render])) == "2 4"
+  expect tracker.lines_in(look_of([render], :blocked)) == "2 4,5(3,6)"
+  expect tracker.lines_in(look_of([], :blocked)) == "5(3,4,6)"
+  expect tracker.lines_in(look_of([], :running)) == "3,4,5(6)"
+}
+
+test "a subshell can be at a step of its own" {
+  var reading = tracker_of("read a\nfind |\nwhile read b; do :; done\nread c")
+  expect reading.lines_in(look_of([program([10], "find"), shell([11], :blocked)])) == "2 3(3)"
+
+  var waiting = tracker_of("(\nrender &\nwait\n) | tee\nwait")
+  children = [program([10, 12], "render"), shell([10]), program([11], "tee")]
+  expect waiting.lines_in(look_of(children)) == "2 4 3"
+}
