@@ -1,9 +1,11 @@
 // Matches one process against the steps of the outline, without regard to order.
 import ./outline { Outline, Step }
-import ./processes { ShellState }
+import ./processes { Process, ShellState }
+import ./redirections
 import ./signature { Fit, Reading, readings_of }
 
-// Scores are compared from the left. A low one makes a step less likely, and never rules it out.
+// How well the command fits, and then how well its redirections do. A low score makes a step less
+// likely, and never rules it out.
 pub type Score = (Int, Int)
 
 pub data Match { step: Size, score: Score }
@@ -16,6 +18,13 @@ pub fn best(matches: [Match]) -> List<Size> {
 
   top = matches.max_by(found => found.score)?.score else return []
   matches.filter(found => found.score == top).map(found => found.step)
+}
+
+// Adds what the process's open files say to each score.
+pub fn rank_by_files(edit matches: [Match], outline: Outline, process: Process, shell: Process) {
+  for edit found in matches {
+    found.score.1 += redirections.score(outline.steps[found.step].streams, process, shell)
+  }
 }
 
 fn fit_of(step: Step, readings: [Reading]) -> Fit? {

@@ -7,6 +7,7 @@ part outline_builder, outline_functions
 
 import ./graph { Graph }
 import ./parser
+import ./redirections { Stream, Streams }
 import ./signature { Signature, signatures_of }
 import ./syntax { Arm, Branch, Command, Header, Loop, Simple, Substitution }
 import ./words { Word }
@@ -17,7 +18,7 @@ pub type Kind =
   | program(List<Signature>)
   | hidden  // runs text that the outline doesn't have, as `eval` and `source` do
 
-pub data Step { kind: Kind, line: Int, last_line: Int, place: Place }
+pub data Step { kind: Kind, line: Int, last_line: Int, place: Place, streams: Frozen<Streams> }
 
 // What a step is inside. The optional fields are indexes of frames.
 pub data Place {

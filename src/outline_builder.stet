@@ -12,6 +12,7 @@ type Builder {
   globs_can_vanish: Bool,
   at: Size = 0,  // the step that the next one follows
   place: Place = Place {},
+  streams: Frozen<Streams> = Frozen.of(Streams()),
   jumps: List<Jump> = [],
   functions: Map<Text, Function> = Map(),
   open_calls: List<Text> = [],
@@ -26,7 +27,7 @@ fn Builder.link(edit self, from: Size, to: Size) {
 }
 
 fn Builder.add_unlinked(edit self, take kind: Kind, line: Int, last_line: Int) -> Size {
-  @outline.steps.push(Step { kind, line, last_line, place: @place })
+  @outline.steps.push(Step { kind, line, last_line, place: @place, streams: @streams })
   _ = @outline.forward_graph.add_step()
   @outline.graph.add_step()
 }
@@ -85,11 +86,17 @@ fn Builder.add_all(edit self, commands: [Command]) {
 fn Builder.add(edit self, command: Command) {
   @depth += 1
   @add_substitutions(command)
+  outer = @streams
+  if not command.redirects.is_empty() {
+    @streams.edit_value(streams => redirections.redirect(edit streams, command.redirects))
+  }
+
   match command.form {
     :simple(simple) => @add_simple(simple, command)
     :pipeline(members) => @add_pipeline(members, command.line)
     :chain(commands) => @add_chain(commands)
-    :background(commands) => @add_subshell(commands, command.line, is_background: true)
+    :background(commands) =>
+      @add_subshell(commands, command.line, is_background: true, input: :unknown)
     :group(commands) => @add_all(commands)
     :subshell(commands) => @add_subshell(commands, command.line, is_background: false)
     :branches(branches, otherwise) => @add_branches(branches, otherwise)
@@ -98,7 +105,22 @@ fn Builder.add(edit self, command: Command) {
     :function(name, body) => @define(name, body, command.line)
   }
 
+  @undo_redirects(command, outer)
   @depth -= 1
+}
+
+// A redirection ends with its command, unless that's `exec` by itself.
+fn Builder.undo_redirects(edit self, command: Command, outer: Streams) {
+  if command.form is :simple(simple) and simple.words[..] is [word] and word.literal() == "exec" {
+    return
+  }
+
+  for redirect in command.redirects {
+    @streams.edit_value(streams => {
+      _ = streams.swap_remove(redirect.descriptor)
+      if outer.get(redirect.descriptor) is some(stream) { streams[redirect.descriptor] = stream }
+    })
+  }
 }
 
 // Shells differ in the order that they expand a command's parts, so any order is allowed.
@@ -112,7 +134,14 @@ fn Builder.add_substitutions(edit self, command: Command) {
   @join([])
   start = @at
   for inner in substitutions {
-    @add_subshell(inner.commands, command.line, inner.is_background)
+    input: Stream? = if inner.is_background { :unknown } else { none }
+    @add_subshell(
+      inner.commands,
+      command.line,
+      inner.is_background,
+      input,
+      output: input else :pipe,
+    )
   }
 
   if substitutions.size > 1 { @link(@at, start) }
@@ -123,7 +152,18 @@ fn Builder.end_shell(edit self, first_jump: Size) {
   @join(@jumps.split_off(first_jump).map(jump => jump.from))
 }
 
-fn Builder.add_subshell(edit self, commands: [Command], line: Int, is_background: Bool) {
+fn Builder.add_subshell(
+  edit self,
+  commands: [Command],
+  line: Int,
+  is_background: Bool,
+  input: Stream? = none,
+  output: Stream? = none,
+) {
+  outer_streams = @streams
+  if input is some(stream) { @streams.edit_value(streams => streams[0] = stream) }
+  if output is some(stream) { @streams.edit_value(streams => streams[1] = stream) }
+
   outer = @enter(:subshell, line)
   @place.subshell = @place.frame
   if is_background { @place.job = @place.frame }
@@ -131,12 +171,18 @@ fn Builder.add_subshell(edit self, commands: [Command], line: Int, is_background
   @add_all(commands)
   @end_shell(first_jump)
   @leave(outer)
+  @streams = outer_streams
 }
 
 fn Builder.add_pipeline(edit self, members: [Command], line: Int) {
   outer = @enter(:pipeline, line)
   @place.pipeline = outer.pipeline else @place.frame
-  for i in 0..members.size { @add_subshell(members[i..=i], line, is_background: false) }
+  for i in 0..members.size {
+    input: Stream? = if i > 0 { :pipe } else { none }
+    output: Stream? = if i < members.size - 1 { :pipe } else { none }
+    @add_subshell(members[i..=i], line, is_background: false, input, output)
+  }
+
   @leave(outer)
 }
 

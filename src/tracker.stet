@@ -27,6 +27,7 @@ pub type Tracker {
   pub readonly outline: Outline,
   history: List<Sighting> = [],  // in the order of `comes_before`
   position: ReadPosition? = none,
+  shell: Process? = none,  // the script's own, at the latest look
 }
 
 pub fn Tracker.new(take target: Target) -> Tracker {
@@ -36,6 +37,7 @@ pub fn Tracker.new(take target: Target) -> Tracker {
 
 pub fn Tracker.observe(edit self, look: Look) -> List<Activity> {
   @position = ReadPosition.of(@target, @outline, look)
+  @shell = look.shell()
   @record(look)
   if not @narrow_possible() {
     // No path fits, so an earlier program must have been mistaken for another.
@@ -56,6 +58,12 @@ fn Tracker.allowed(self, take matches: List<Match>, process: Process) -> List<Ma
   matches
 }
 
+fn Tracker.ranked(self, take matches: List<Match>, process: Process) -> List<Match> {
+  shell = @shell else panic("nothing has been observed")
+  evidence.rank_by_files(edit matches, @outline, process, shell)
+  matches
+}
+
 // A trap interrupts the script wherever it is, so what may be in one says nothing about the order.
 fn Tracker.has_order(self, matches: [Match]) -> Bool {
   evidence.is_recognized(matches)
@@ -72,7 +80,7 @@ fn Tracker.record(edit self, look: Look) {
       @history.remove(at)
     } else {
       matches = evidence.program_matches(@outline, arguments).filter(found => reachable[found.step])
-      Sighting { id: process.id, lineage: process.lineage, matches }
+      Sighting { id: process.id, lineage: process.lineage, matches: @ranked(matches, process) }
     }
 
     sighting.matches = @allowed(sighting.matches, process)
@@ -216,7 +224,7 @@ fn Tracker.after_history(self, process: Process, matches: [Match]) -> Activity {
   previous = @history.get(@count_before(process.lineage) - 1)
   can_follow = @outline.graph.after(previous?.possible() else [first_step])
   likely_follows = @outline.graph.after(previous?.likely else [first_step])
-  possible = matches.filter(found => can_follow[found.step])
+  possible = @ranked(matches.filter(found => can_follow[found.step]), process)
   preferred = possible.filter(found => likely_follows[found.step])
   likely = best(if preferred.is_empty() { possible } else { preferred })
   Activity { process, likely, possible: possible.map(found => found.step) }

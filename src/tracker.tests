@@ -1,4 +1,5 @@
 import ./fake_looks { look_of, program, shell, tracker_of }
+import ./processes { Descriptor, FileKind }
 
 fn Tracker.lines_of(self, steps: [Size]) -> Text {
   steps.map(step => "{@outline.steps[step].line}").join(",")
@@ -103,4 +104,31 @@ test "a subshell can be at a step of its own" {
   var waiting = tracker_of("(\nrender &\nwait\n) | tee\nwait")
   children = [program([10, 12], "render"), shell([10]), program([11], "tee")]
   expect waiting.lines_in(look_of(children)) == "2 4 3"
+}
+
+// The lines for `render`, when it has this file as its output.
+fn lines_writing(script: Str, path: Text?, kind: FileKind = :regular, number: Int = 1) -> Text {
+  var tracker = tracker_of(script), render = program([10], "render")
+  render.descriptors.push(Descriptor { number, kind, identity: (1, 2), path })
+  tracker.lines_in(look_of([render]))
+}
+
+test "redirections rank commands that are otherwise the same" {
+  script = "render >a/$x.log\nrender >>./b/$x.log\nrender\nrender | zip\nrender >\"$out\""
+  expect lines_writing(script, "/job/a/7.log") == "1(2,3,4,5)"
+  expect lines_writing(script, "/job/b/7.log") == "2(1,3,4,5)"
+  expect lines_writing(script, "/job/linked/7.log") == "1,2(3,4,5)"
+  expect lines_writing(script, "/job/7.pdf") == "5(1,2,3,4)"
+  expect lines_writing(script, none, :pipe) == "4(1,2,3,5)"
+}
+
+test "a command has the redirections of what it's inside" {
+  script = "f() (render)\nf >a\nf >b 2>&1\nexec >c\nrender\nfor x; do render; done >d\nrender"
+  expect lines_writing(script, "/job/c") == "5,7(1,1,6)"
+  expect lines_writing(script, "/job/d") == "6(1,1,5,7)"
+  expect lines_writing(script, "/job/b", number: 2) == "1(1,5,6,7)"
+}
+
+test "a file that fits no redirection rules nothing out" {
+  expect lines_writing("render >a.log", "/job/a.log.1") == "1"
 }
