@@ -5,6 +5,7 @@ import cli
 import io
 import system
 import tasks
+import ./loops
 import ./marks { sites_of }
 import ./procfs
 import ./report { Progress }
@@ -61,10 +62,15 @@ fn watch(edit tracker: Tracker, limit: Duration) -> List<Activity> {
   }
 }
 
+fn progress_of(tracker: Tracker, take activities: List<Activity>) -> Progress {
+  items = activities.map(activity => loops.items_of(tracker.outline, activity))
+  Progress { activities, items, uptime: procfs.uptime() }
+}
+
 fn run(options: Options) {
   var tracker = Tracker.new(target.find(options.pid))
   activities = watch(edit tracker, options.watch)
-  progress = Progress { activities, uptime: procfs.uptime() }
+  progress = progress_of(tracker, activities)
   print(report.full(tracker.target, tracker.outline, progress, options.context))
 }
 

@@ -6,6 +6,8 @@
 part outline_builder, outline_functions
 
 import ./graph { Graph }
+import ./loops
+import ./origins { Origins, assignments_of }
 import ./parser
 import ./redirections { Stream, Streams }
 import ./signature { Signature, signatures_of }
@@ -18,7 +20,14 @@ pub type Kind =
   | program(List<Signature>)
   | hidden  // runs text that the outline doesn't have, as `eval` and `source` do
 
-pub data Step { kind: Kind, line: Int, last_line: Int, place: Place, streams: Frozen<Streams> }
+pub data Step {
+  kind: Kind,
+  line: Int,
+  last_line: Int,
+  place: Place,
+  streams: Frozen<Streams>,
+  origins: Frozen<Origins>,
+}
 
 // What a step is inside. The optional fields are indexes of frames.
 pub data Place {

@@ -13,6 +13,7 @@ type Builder {
   at: Size = 0,  // the step that the next one follows
   place: Place = Place {},
   streams: Frozen<Streams> = Frozen.of(Streams()),
+  origins: Frozen<Origins> = Frozen.of(Origins.new()),
   jumps: List<Jump> = [],
   functions: Map<Text, Function> = Map(),
   open_calls: List<Text> = [],
@@ -27,7 +28,15 @@ fn Builder.link(edit self, from: Size, to: Size) {
 }
 
 fn Builder.add_unlinked(edit self, take kind: Kind, line: Int, last_line: Int) -> Size {
-  @outline.steps.push(Step { kind, line, last_line, place: @place, streams: @streams })
+  @outline.steps.push(Step {
+    kind,
+    line,
+    last_line,
+    place: @place,
+    streams: @streams,
+    origins: @origins,
+  })
+
   _ = @outline.forward_graph.add_step()
   @outline.graph.add_step()
 }
@@ -221,6 +230,11 @@ fn Builder.add_cases(edit self, arms: [Arm], line: Int) {
 }
 
 fn Builder.add_loop(edit self, repeat: Loop, line: Int) {
+  outer_origins = @origins
+  for variable in loops.variables_of(repeat.header) {
+    @origins.edit_value(origins => origins.add_loop_variable(variable))
+  }
+
   outer = @enter(:repeat(repeat.header), line)
   first_jump = @jumps.size
   @join([])
@@ -251,6 +265,7 @@ fn Builder.add_loop(edit self, repeat: Loop, line: Int) {
   @join(continues)
   @link(@at, start)
   @leave(outer)
+  @origins = outer_origins
   @join(breaks)
 }
 
@@ -264,6 +279,10 @@ fn is_builtin(name: Str) -> Bool {
 
 fn Builder.add_simple(edit self, simple: Simple, command: Command) {
   @word_count += simple.words.size + 1
+  for assignment in assignments_of(simple) {
+    @origins.edit_value(origins => origins.assign(assignment))
+  }
+
   start = @at
   call = @add_call(simple.words, command)
   if call is :certain { return }
@@ -280,6 +299,7 @@ fn Builder.add_plain(edit self, simple: Simple, line: Int, last_line: Int) {
   if name is some("." | "source" | "eval") { return @add_hidden(line, last_line) }
   if name is some(builtin) and (is_builtin(builtin) or (builtin == "exec" and words.size == 1)) {
     @add_step(:builtin(builtin), line, last_line)
+    if builtin == "shift" { @origins.edit_value(origins => origins.shift()) }
     if builtin == "trap" { @note_trap(words[1..], line) }
     return @add_jump(builtin, words.get(1))
   }

@@ -47,7 +47,10 @@ fn Builder.add_call(edit self, written: [Word], command: Command) -> Call {
   @add_step(:builtin("call"), command.line, command.last_line)
   outer = @enter(:call(words), command.line)
   @open_calls.push(name)
+  caller = @origins
+  @origins.edit_value(origins => origins.pass(words[1..]))
   @add_bodies(function.definitions)
+  @origins.edit_value(origins => origins.restore_parameters(caller))
   _ = @open_calls.pop()
   @leave(outer)
   if function.is_certain { :certain } else { :possible }

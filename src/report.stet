@@ -1,6 +1,7 @@
 // What the tool prints.
 import printf
 import shlex
+import ./loops { LoopItem }
 import ./marks { LineMarks, Mark, Site, is_in_background, marks_of, sites_of }
 import ./outline { Outline }
 import ./processes { Process }
@@ -8,12 +9,15 @@ import ./procfs
 import ./target { Target }
 import ./tracker { Activity }
 
-// `uptime` is the machine's, at the time of the look.
-pub data Progress { activities: List<Activity>, uptime: Duration }
+pub data Progress {
+  activities: List<Activity>,
+  items: List<List<LoopItem>>,  // for each activity
+  uptime: Duration,             // the machine's, at the time of the look
+}
 
 // The listing has them all, so the summary only names this many.
 const max_sites_named = 6
-const max_command_bytes = 120
+const max_quoted_bytes = 120
 
 fn duration_text(duration: Duration) -> Text {
   seconds = max(duration.seconds(), 0)
@@ -33,6 +37,10 @@ fn sites_text(sites: [Site]) -> Text {
   "line {names.join(" or ")}"
 }
 
+fn shortened(text: Str) -> Text {
+  if text.size > max_quoted_bytes { "{text.first_bytes(max_quoted_bytes)}..." } else { text }
+}
+
 fn command_text(process: Process) -> Text {
   arguments = match process.role {
     :program(arguments) => arguments
@@ -41,8 +49,7 @@ fn command_text(process: Process) -> Text {
     :shell(:blocked) => return "the shell is waiting to read or write"
   }
 
-  text = arguments.map(argument => shlex.quote(argument)).join(" ")
-  if text.size > max_command_bytes { "{text.first_bytes(max_command_bytes)}..." } else { text }
+  shortened(arguments.map(argument => shlex.quote(argument)).join(" "))
 }
 
 fn activity_text(outline: Outline, activity: Activity) -> Text {
@@ -57,13 +64,16 @@ fn activity_text(outline: Outline, activity: Activity) -> Text {
   "{if is_in_background(outline, activity) { "In the background at" } else { "At" }} {sites}: {command}"
 }
 
+fn item_text(item: LoopItem) -> Text { "likely item: {shortened(item.value)}" }
+
 fn summary(target: Target, outline: Outline, progress: Progress) -> List<Text> {
   age = duration_text(procfs.age(target.shell, progress.uptime))
   var lines: List<Text> = ["{target.name} (pid {target.shell.pid}, {age})"]
-  for activity in progress.activities {
+  for at, activity in progress.activities {
     id = activity.process.id
     age_text = duration_text(procfs.age(id, progress.uptime))
     lines.push("{activity_text(outline, activity)} (pid {id.pid}, {age_text})")
+    for item in progress.items[at] { lines.push("  loop at line {item.line}, {item_text(item)}") }
 
     likely = Set.of(sites_of(outline, activity.likely))
     others = sites_of(outline, activity.possible).filter(site => not likely.has(site))
@@ -112,7 +122,17 @@ fn lines_shown(marks: [LineMarks], context: Size?) -> List<Bool> {
   shown
 }
 
-fn listing(texts: [Str], marks: [LineMarks], context: Size?) -> List<Text> {
+// The item of the loop on each line. Where jobs are on different items, it's the latest job's.
+fn notes_of(progress: Progress) -> Map<Int, Text> {
+  var notes = Map<Int, Text>()
+  for items in progress.items {
+    for item in items { notes[item.line] = "   <- {item_text(item)}" }
+  }
+
+  notes
+}
+
+fn listing(texts: [Str], marks: [LineMarks], notes: Map<Int, Text>, context: Size?) -> List<Text> {
   width = "{texts.size}".size
   shown = lines_shown(marks, context)
   var lines = List<Text>()
@@ -126,7 +146,8 @@ fn listing(texts: [Str], marks: [LineMarks], context: Size?) -> List<Text> {
 
     signs = (if marks[at].is_less_likely { less_likely_sign } else { "" }) + marks[at].mark.sign
     number = "{at + 1}".pad_start(width)
-    lines.push("{signs.pad_start(2)} {number}  {text.replace("\t", "    ")}".trim_end())
+    shown_text = text.replace("\t", "    ") + (notes.get(at + 1) else "")
+    lines.push("{signs.pad_start(2)} {number}  {shown_text}".trim_end())
   }
 
   lines
@@ -141,7 +162,6 @@ fn printable(lines: [Text]) -> Text {
 pub fn full(target: Target, outline: Outline, progress: Progress, context: Size?) -> Text {
   texts = target.text.trim_suffix("\n").split('\n').list()
   marks = marks_of(outline, texts.size, progress.activities)
-  printable(
-    summary(target, outline, progress) + [""] + listing(texts, marks, context) + ["", legend(marks)]
-  )
+  script = listing(texts, marks, notes_of(progress), context)
+  printable(summary(target, outline, progress) + [""] + script + ["", legend(marks)])
 }

@@ -1,0 +1,42 @@
+import ./fake_looks { look_of, program, tracker_of }
+import ./processes { Descriptor, Process }
+
+fn items_for(script: Str, process: Process) -> List<Text> {
+  var tracker = tracker_of(script)
+  activities = tracker.observe(look_of([process]))
+  items_of(tracker.outline, activities[0]).map(item => item.value)
+}
+
+fn items(script: Str, command: Str) -> List<Text> { items_for(script, program([10], command)) }
+
+test "an item is read from the arguments" {
+  expect items(`for p in $plots; do render "$out/$p.pdf"; done`, "render /a/b/7.pdf") == ["7"]
+  expect items("for a in $x; do for b in $y; do render $b $a; done; done", "render 1 2")
+    == ["2", "1"]
+  expect items("for ((i = 0; ; i++)); do render $options -n$i; done", "render -a -b -n4") == ["4"]
+  expect items(`find | while read -r -d '' p kind; do render $p $kind; done`, "render 7 semi")
+    == ["7 semi"]
+}
+
+test "an item is read from a redirection" {
+  var render = program([10], "render")
+  render.descriptors.push(Descriptor {
+    number: 1,
+    kind: :regular,
+    identity: (1, 2),
+    path: "/a/7.log",
+  })
+
+  expect items_for(`for p in $plots; do render >"logs/$p.log"; done`, render) == ["7"]
+}
+
+test "an item is followed through calls and copies" {
+  script = `f() { shift; local plot="$1"; render "$plot"; }; for p in $plots; do f -v "$p"; done`
+  expect items(script, "render 7") == ["7"]
+}
+
+test "no item is made up" {
+  expect items("for p in $plots; do render $other; done", "render 7") == []
+  expect items("for p in $plots; do render $a$p; done", "render 17") == []
+  expect items("for p in $a; do render $p; done\nfor p in $b; do render $p; done", "render 7") == []
+}

@@ -1,0 +1,77 @@
+// Which variables were made from a loop's, so that its item can be followed into a command.
+// This goes by the order of the text, and it's only used to guess the item.
+import ./parser { assigned_name }
+import ./syntax { Simple }
+import ./words { Word, name_bytes }
+
+// The sources are loop variables. A copy has the very value of its one source.
+pub data Origin { sources: Set<Text>, is_copy: Bool }
+
+pub type Origins { by_name: Map<Text, Origin> = Map() }
+
+pub fn Origins.new() -> Origins { Origins {} }
+
+pub fn Origins.of_variable(self, name: Str) -> Origin {
+  @by_name.get(name) else Origin { sources: Set(), is_copy: false }
+}
+
+pub fn Origins.of_word(self, word: Word) -> Origin {
+  if word.variable() is some(name) { return @of_variable(name) }
+  var sources = Set<Text>()
+  for part in word.parts {
+    :expansion(source, _) = part else continue
+    for rest in source.split('$').list()[1..] {
+      name = rest.trim_prefix(`{`)
+      sources.add_all(@of_variable(name[..name.skip(0, name_bytes)]).sources)
+    }
+  }
+
+  Origin { sources, is_copy: false }
+}
+
+pub fn Origins.add_loop_variable(edit self, name: Str) {
+  @by_name[name] = Origin { sources: Set.of([name]), is_copy: true }
+}
+
+fn Origins.reset(edit self, name: Str) { _ = @by_name.swap_remove(name) }
+
+pub fn assignments_of(simple: Simple) -> List<Word> {
+  first = simple.words.first() else return simple.assignments
+  is_declaration = first.source() is "local" | "declare" | "typeset" | "export" | "readonly"
+  if is_declaration { simple.words[1..] } else { [] }
+}
+
+pub fn Origins.assign(edit self, assignment: Word) {
+  name = assigned_name(assignment) else return
+  var value = copy assignment
+  if value.parts[0] == :plain("{name}=") { _ = value.parts.remove(0) }
+  origin = @of_word(value)
+  if origin.sources.is_empty() { @reset(name) } else { @by_name[name] = origin }
+}
+
+const parameters: List<Text> = ["1", "2", "3", "4", "5", "6", "7", "8", "9"]
+
+// Sets `$1` and so on for a call.
+pub fn Origins.pass(edit self, arguments: [Word]) {
+  origins = arguments.first_items(parameters.size).map(word => @of_word(word))
+  for at, name in parameters {
+    if origins.get(at) is some(origin) { @by_name[name] = origin } else { @reset(name) }
+  }
+}
+
+pub fn Origins.shift(edit self) {
+  for at, name in parameters {
+    next = @by_name.get("{at + 2}") else {
+      @reset(name)
+      continue
+    }
+
+    @by_name[name] = next
+  }
+}
+
+pub fn Origins.restore_parameters(edit self, caller: Origins) {
+  for name in parameters {
+    if caller.by_name.get(name) is some(origin) { @by_name[name] = origin } else { @reset(name) }
+  }
+}
