@@ -4,4 +4,4 @@ stet 55 sha384:26ddffcae810c9e652173bd82c143449b901fbec22662ef3d37be99e9c436ea6b
 limits src/main.stet
   // The links in /proc lead to the script and its files, wherever those are.
   may read anything
-  only src/procfs may use Path.any_links
+  only src/procfs may use Path.any_links, system.any_path

@@ -1,11 +1,15 @@
 // Guesses which item each loop has got to.
 import ./clues { Clues, clues_to }
+import ./loop_lists { Surroundings, list_of }
 import ./outline { Outline }
+import ./signature { file_name }
 import ./syntax { Command, Header }
-import ./tracker { Activity }
-import ./words { is_name }
+import ./tracker { Activity, Tracker }
+import ./words { Word, is_name }
 
-pub data LoopItem { line: Int, value: Text }
+pub data Rank { number: Int, count: Int }  // the first is number 1
+
+pub data LoopItem { line: Int, value: Text, rank: Rank? = none }
 
 // The `read` in a loop's condition.
 type LineReader { descriptor: Int, variables: List<Text> }
@@ -62,18 +66,66 @@ fn shared_clues(outline: Outline, activity: Activity, variable: Str) -> Clues {
   }
 }
 
-fn item_of(outline: Outline, activity: Activity, frame: Size) -> LoopItem? {
-  :repeat(header) = outline.frames[frame].kind else panic("the frame isn't a loop")
-  line = outline.frames[frame].line
-  values = variables_of(header).filter_map(variable => {
-    copy shared_clues(outline, activity, variable).values.first()
-  })
+fn is_alphanumeric(byte: u8?) -> Bool { byte is some(c) and (c.is_letter() or c.is_digit()) }
 
+// So that plot 1 isn't found in plot-12.pdf.
+fn has_token(text: Str, token: Str) -> Bool {
+  if token.is_empty() { return false }
+  for at in 0..=text.size - token.size {
+    is_whole =
+      not is_alphanumeric(text.get(at - 1)) and not is_alphanumeric(text.get(at + token.size))
+    if is_whole and text.bytes[at..].starts_with(token) { return true }
+  }
+
+  false
+}
+
+// A file's name without its folder and its extension, which is what a script tends to keep.
+fn stem_of(item: Str) -> Str { file_name(item.trim_suffix("/")).cut_last('.').0 }
+
+// The indexes of the items that fit the clues best.
+fn fitting(items: [Text], clues: Clues) -> List<Size> {
+  indexes = List.filled_by(items.size, i => Size(i))
+  equal = indexes.filter(i => clues.values.has(items[i]))
+  if not equal.is_empty() { return equal }
+
+  texts = clues.values + clues.traces
+  traced = indexes.filter(i => texts.any(text => has_token(text, stem_of(items[i]))))
+  longest = traced.map(i => stem_of(items[i]).size).max()
+  traced.filter(i => stem_of(items[i]).size == longest)
+}
+
+fn listed_item(line: Int, words: [Word], clues: Clues, around: Surroundings) -> LoopItem? {
+  if clues == Clues {} { return none }
+  items = try list_of(words, Surroundings { ..around, sample: copy clues.values.first() })
+  [index] = fitting(items, clues)[..] else return none
+  LoopItem { line, value: items[index], rank: Rank { number: index + 1, count: items.size } }
+}
+
+fn item_of(tracker: Tracker, activity: Activity, frame: Size) -> LoopItem? {
+  outline = tracker.outline
+  line = outline.frames[frame].line
+  :repeat(header) = outline.frames[frame].kind else panic("the frame isn't a loop")
+  clues = variables_of(header).map(variable => shared_clues(outline, activity, variable))
+  if header is :items(_, words) {
+    lineage = activity.process.lineage
+    pid = (lineage.get(lineage.size - 2) else tracker.target.shell).pid
+    is_in_call = outline.frames_around(outline.frames[frame].first_step)
+      .any(outer => outline.frames[outer].kind is :call(_))
+    has_arguments = not is_in_call and not tracker.target.text.contains("shift")
+    arguments = if has_arguments { tracker.target.arguments } else { none }
+    if listed_item(line, words, clues[0], Surroundings { pid, arguments }) is some(item) {
+      return item
+    }
+  }
+
+  values = clues.filter_map(found => copy found.values.first())
   if values.is_empty() { none } else { LoopItem { line, value: values.join(" ") } }
 }
 
 // For the loops that all of an activity's joint candidates are in, outermost first.
-pub fn items_of(outline: Outline, activity: Activity) -> List<LoopItem> {
+pub fn items_of(tracker: Tracker, activity: Activity) -> List<LoopItem> {
+  outline = tracker.outline
   first = activity.likely.first() else return []
   loops_around(outline, first).reversed().filter_map(frame => {
     line = outline.frames[frame].line
@@ -81,6 +133,6 @@ pub fn items_of(outline: Outline, activity: Activity) -> List<LoopItem> {
       loops_around(outline, step).any(other => outline.frames[other].line == line)
     })
 
-    if is_shared { item_of(outline, activity, frame) } else { none }
+    if is_shared { item_of(tracker, activity, frame) } else { none }
   })
 }

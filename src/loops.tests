@@ -1,10 +1,15 @@
+import system { FakeDisk }
 import ./fake_looks { look_of, program, tracker_of }
 import ./processes { Descriptor, Process }
+
+with Fs, Disk, FileInfo, FileControl = FakeDisk.new()
 
 fn items_for(script: Str, process: Process) -> List<Text> {
   var tracker = tracker_of(script)
   activities = tracker.observe(look_of([process]))
-  items_of(tracker.outline, activities[0]).map(item => item.value)
+  items_of(tracker, activities[0]).map(item => {
+    if item.rank is some(rank) { "{item.value} {rank.number}/{rank.count}" } else { item.value }
+  })
 }
 
 fn items(script: Str, command: Str) -> List<Text> { items_for(script, program([10], command)) }
@@ -39,4 +44,17 @@ test "no item is made up" {
   expect items("for p in $plots; do render $other; done", "render 7") == []
   expect items("for p in $plots; do render $a$p; done", "render 17") == []
   expect items("for p in $a; do render $p; done\nfor p in $b; do render $p; done", "render 7") == []
+}
+
+test "an item is given its place in a known list" {
+  expect items(`for p in {1..40}; do render plot-$p; done`, "render plot-7") == ["7 7/40"]
+  expect items(`for p in 7 8 7; do render $p; done`, "render 7") == ["7"]
+  expect items(`for p in 1 2 3; do sleep 2; done`, "sleep 2") == []
+}
+
+test "an item is found from a name that was made from it" {
+  script =
+    `for f in a/1.dwg a/12.dwg a/12-b.dwg; do name=$(basename $f .dwg); render $name.pdf; done`
+  expect items(script, "render 12.pdf") == ["a/12.dwg 2/3"]
+  expect items(script, "render 12-b.pdf") == ["a/12-b.dwg 3/3"]
 }

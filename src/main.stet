@@ -63,7 +63,7 @@ fn watch(edit tracker: Tracker, limit: Duration) -> List<Activity> {
 }
 
 fn progress_of(tracker: Tracker, take activities: List<Activity>) -> Progress {
-  items = activities.map(activity => loops.items_of(tracker.outline, activity))
+  items = activities.map(activity => loops.items_of(tracker, activity))
   Progress { activities, items, uptime: procfs.uptime() }
 }
 

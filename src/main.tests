@@ -59,13 +59,13 @@ test "the script is printed with its marks" with scenarios {
     expected = """
       /job/export.sh (pid 100, 1m00s)
       At line 3 (called from 7): render 'first floor' (pid 4900, 12s)
-        loop at line 5, likely item: first floor
+        loop at line 5, likely item 2 of 2: first floor
 
          1  mkdir -p out
          2  draw() (
       => 3      render "$1"
          4  )
-       ~ 5  for floor in ground "first floor"; do   <- likely item: first floor
+       ~ 5  for floor in ground "first floor"; do   <- likely item 2 of 2: first floor
        ~ 6    note
       -> 7    draw "$floor"
          8  done

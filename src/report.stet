@@ -64,7 +64,10 @@ fn activity_text(outline: Outline, activity: Activity) -> Text {
   "{if is_in_background(outline, activity) { "In the background at" } else { "At" }} {sites}: {command}"
 }
 
-fn item_text(item: LoopItem) -> Text { "likely item: {shortened(item.value)}" }
+fn item_text(item: LoopItem) -> Text {
+  rank_text = if item.rank is some(rank) { " {rank.number} of {rank.count}" } else { "" }
+  "likely item{rank_text}: {shortened(item.value)}"
+}
 
 fn summary(target: Target, outline: Outline, progress: Progress) -> List<Text> {
   age = duration_text(procfs.age(target.shell, progress.uptime))
