@@ -1,7 +1,8 @@
 // Guesses which item each loop has got to.
 import ./clues { Clues, clues_to }
+import ./loop_input { Input, current_line }
 import ./loop_lists { Surroundings, list_of }
-import ./outline { Outline }
+import ./outline { Frame, Outline }
 import ./signature { file_name }
 import ./syntax { Command, Header }
 import ./tracker { Activity, Tracker }
@@ -95,6 +96,17 @@ fn fitting(items: [Text], clues: Clues) -> List<Size> {
   traced.filter(i => stem_of(items[i]).size == longest)
 }
 
+fn surroundings_of(tracker: Tracker, activity: Activity, frame: Frame) -> Surroundings {
+  lineage = activity.process.lineage
+  is_in_call = tracker.outline.frames_around(frame.first_step)
+    .any(outer => tracker.outline.frames[outer].kind is :call(_))
+  has_arguments = not is_in_call and not tracker.target.text.contains("shift")
+  Surroundings {
+    pid: (lineage.get(lineage.size - 2) else tracker.target.shell).pid,
+    arguments: if has_arguments { tracker.target.arguments } else { none },
+  }
+}
+
 fn listed_item(line: Int, words: [Word], clues: Clues, around: Surroundings) -> LoopItem? {
   if clues == Clues {} { return none }
   items = try list_of(words, Surroundings { ..around, sample: copy clues.values.first() })
@@ -102,25 +114,44 @@ fn listed_item(line: Int, words: [Word], clues: Clues, around: Surroundings) -> 
   LoopItem { line, value: items[index], rank: Rank { number: index + 1, count: items.size } }
 }
 
-fn item_of(tracker: Tracker, activity: Activity, frame: Size) -> LoopItem? {
-  outline = tracker.outline
-  line = outline.frames[frame].line
-  :repeat(header) = outline.frames[frame].kind else panic("the frame isn't a loop")
-  clues = variables_of(header).map(variable => shared_clues(outline, activity, variable))
-  if header is :items(_, words) {
-    lineage = activity.process.lineage
-    pid = (lineage.get(lineage.size - 2) else tracker.target.shell).pid
-    is_in_call = outline.frames_around(outline.frames[frame].first_step)
-      .any(outer => outline.frames[outer].kind is :call(_))
-    has_arguments = not is_in_call and not tracker.target.text.contains("shift")
-    arguments = if has_arguments { tracker.target.arguments } else { none }
-    if listed_item(line, words, clues[0], Surroundings { pid, arguments }) is some(item) {
-      return item
+fn input_item(tracker: Tracker, activity: Activity, frame: Frame, reader: LineReader) -> LoopItem? {
+  steps = tracker.outline.steps
+  start = steps[frame.first_step]
+
+  // The loop has read on since it left a job in the background.
+  if activity.likely.any(step => steps[step].place.job != start.place.job) { return none }
+
+  at_step = steps[activity.likely[0]].streams
+  input = Input { number: reader.descriptor, at_loop: start.streams, at_step }
+  script = tracker.target.source?.identity
+  found = try current_line(tracker.latest_look(), activity.process, input, script)
+  rank = Rank { number: found.number, count: found.count }
+  LoopItem { line: frame.line, value: found.text, rank }
+}
+
+fn item_of(tracker: Tracker, activity: Activity, frame: Frame) -> LoopItem? {
+  :repeat(header) = frame.kind else panic("the frame isn't a loop")
+  clues = variables_of(header).map(variable => shared_clues(tracker.outline, activity, variable))
+  values = clues.filter_map(found => copy found.values.first())
+  ranked = match header {
+    :items(_, words) => {
+      listed_item(frame.line, words, clues[0], surroundings_of(tracker, activity, frame))
     }
+    :condition(commands) => {
+      item = input_item(tracker, activity, frame, try reader_in(commands))
+
+      // A command that reads the loop's input moves the position too, so the arguments win.
+      if item is some(read_last) and values.all(value => read_last.value.contains(value)) {
+        item
+      } else {
+        none
+      }
+    }
+    :counter(_) | :menu(_) => none
   }
 
-  values = clues.filter_map(found => copy found.values.first())
-  if values.is_empty() { none } else { LoopItem { line, value: values.join(" ") } }
+  if ranked is not none or values.is_empty() { return ranked }
+  LoopItem { line: frame.line, value: values.join(" ") }
 }
 
 // For the loops that all of an activity's joint candidates are in, outermost first.
@@ -133,6 +164,6 @@ pub fn items_of(tracker: Tracker, activity: Activity) -> List<LoopItem> {
       loops_around(outline, step).any(other => outline.frames[other].line == line)
     })
 
-    if is_shared { item_of(tracker, activity, frame) } else { none }
+    if is_shared { item_of(tracker, activity, outline.frames[frame]) } else { none }
   })
 }

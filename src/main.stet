@@ -7,6 +7,7 @@ import system
 import tasks
 import ./loops
 import ./marks { sites_of }
+import ./processes { ProcessId }
 import ./procfs
 import ./report { Progress }
 import ./target { Refusal }
@@ -28,11 +29,12 @@ type Pid = Int where it > 0
 data Options {
   pid: Pid,              // the shell that's running the script
   watch: Duration = 2s,  // how long to keep watching while several lines fit
+  follow: Bool,          // print a line for each new command, until the script ends
   context: Size?,        // only print this many lines around the running ones
 }
 
 Options is cli.Cli {
-  pid as "PID", watch as "-w --watch TIME", context as "-C --context LINES"
+  pid as "PID", watch as "-w --watch TIME", follow as "-f --follow", context as "-C --context LINES"
 }
 
 type OutputLost { cause: io.Error }
@@ -67,8 +69,31 @@ fn progress_of(tracker: Tracker, take activities: List<Activity>) -> Progress {
   Progress { activities, items, uptime: procfs.uptime() }
 }
 
+fn announce(tracker: Tracker, lines: [Text]) {
+  if not lines.is_empty() {
+    print(report.stamped(tracker.target, procfs.uptime(), lines))
+  }
+}
+
+// Prints each activity when it starts, and again whenever more is known of it.
+fn follow(edit tracker: Tracker) {
+  announce(tracker, report.warnings(tracker.target, tracker.outline))
+  var announced = Map<ProcessId, List<Size>>()
+  while next_look(edit tracker) is some(activities) {
+    at_rest = activities.filter(activity => not activity.is_passing())
+    fresh = at_rest.filter(activity => announced.get(activity.process.id) != activity.likely)
+    announce(tracker, report.brief(tracker.outline, progress_of(tracker, fresh)))
+    announced = Map.of(at_rest, activity => (activity.process.id, activity.likely))
+    _ = tasks.sleep(look_interval)
+  }
+
+  announce(tracker, ["The script has ended."])
+}
+
 fn run(options: Options) {
   var tracker = Tracker.new(target.find(options.pid))
+  if options.follow { return follow(edit tracker) }
+
   activities = watch(edit tracker, options.watch)
   progress = progress_of(tracker, activities)
   print(report.full(tracker.target, tracker.outline, progress, options.context))

@@ -126,3 +126,60 @@ test "the read position separates identical commands, unless the script was edit
     expect output.contains("At line 1 or 3: sleep 5") and output.contains("has been edited")
   })
 }
+
+const reading = "while read -r plot; do\nrender \"$plot\" </dev/null\nsleep 5\ndone <plots.txt\n"
+
+test "a loop that reads a file is placed by the shell's position in it" with scenarios {
+  with_script(reading, () => {
+    add_file(100, 0, "plots.txt", "7\n8\n9", offset: 4)
+    add_process(200, 100, ["sleep", "5"])
+    expect run_command("100").stdout.contains("loop at line 1, likely item 2 of 3: 8\n")
+    set_offset(100, 0, 5)
+    expect run_command("100").stdout.contains("loop at line 1, likely item 3 of 3: 9\n")
+    set_offset(100, 0, each(0, 1))
+    expect not run_command("100").stdout.contains("likely item")
+  })
+}
+
+test "the file is found where it was set aside, and is checked by the arguments" with scenarios {
+  with_script(reading, () => {
+    add_file(100, 10, "plots.txt", "7\n8\n9\n", offset: 2)
+    add_process(200, 100, ["render", "7"])
+    expect run_command("100").stdout.contains("likely item 1 of 3: 7\n")
+    set_offset(100, 10, 6)
+    expect run_command("100").stdout.contains("likely item: 7\n")
+  })
+}
+
+test "--follow prints each command once, until the script ends" with scenarios {
+  with_script("(\nfor p in 7 8; do\nrender $p\ndone\nzip\n)\n", () => {
+    add_process(200, 100, ["render", "7"])
+    tool = start_command("100 --follow")
+    for at, command in ["render 8", "zip"] {
+      _ = tasks.sleep(1025ms)
+      end_process(200 + at)
+      add_process(201 + at, 100, command.words().map(word => "{word}"))
+    }
+
+    _ = tasks.sleep(1025ms)
+    end_process(100)
+    expect tool.wait_for_exit(1m) == 0
+    expected = """
+      [1m00s] At line 3: render 7; likely item 1 of 2: 7
+      [1m00s] At line 3: render 8; likely item 2 of 2: 8
+      [1m00s] At line 5: zip
+      [1m00s] The script has ended.
+
+      """
+    expect tool.stdout() == expected
+  })
+}
+
+test "a reader that goes away ends the tool with 141" with scenarios {
+  with_script("render\n", () => {
+    add_process(200, 100, ["render"])
+    tool = start_command(each("100", "100 --follow"))
+    tool.close_output()
+    expect tool.wait_for_exit(1m) == 141
+  })
+}

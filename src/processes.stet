@@ -37,8 +37,9 @@ pub data Descriptor {
   kind: FileKind,
   identity: (Int, Int),  // the device and the inode
   path: Text? = none,    // a pipe or a removed file has none
-  offset: Int? = none,   // only read for a shell's regular files
+  offset: Int? = none,   // this and the flags are only read for a shell's regular files
   closes_on_exec: Bool = false,
+  is_read_only: Bool = false,
 }
 
 pub type ShellState = running | waiting_for_child | blocked

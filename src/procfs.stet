@@ -11,6 +11,7 @@ pub data Status { id: ProcessId, parent: Int, state: u8, is_fork: Bool }
 
 const forked_without_exec = 0x40  // the kernel's PF_FORKNOEXEC
 const close_on_exec = 0o2000000
+const access_mode = 0o3
 
 // The name in parentheses can have anything in it, so the fields are counted from its end.
 fn parse_status(pid: Int, text: [u8]) -> Status? {
@@ -75,7 +76,9 @@ pub fn descriptor(pid: Int, number: Int, is_shell: Bool) -> Descriptor? {
   if is_shell and kind is :regular {
     info = try read_if_there("/proc/{pid}/fdinfo/{number}")
     found.offset = field_of(info, "pos:", 10)
-    found.closes_on_exec = ((try field_of(info, "flags:", 8)) & close_on_exec) != 0
+    flags = try field_of(info, "flags:", 8)
+    found.closes_on_exec = (flags & close_on_exec) != 0
+    found.is_read_only = (flags & access_mode) == 0
   }
 
   found

@@ -86,7 +86,7 @@ fn summary(target: Target, outline: Outline, progress: Progress) -> List<Text> {
   lines + warnings(target, outline)
 }
 
-fn warnings(target: Target, outline: Outline) -> List<Text> {
+pub fn warnings(target: Target, outline: Outline) -> List<Text> {
   var lines = List<Text>()
   if target.was_edited {
     lines.push(
@@ -167,4 +167,18 @@ pub fn full(target: Target, outline: Outline, progress: Progress, context: Size?
   marks = marks_of(outline, texts.size, progress.activities)
   script = listing(texts, marks, notes_of(progress), context)
   printable(summary(target, outline, progress) + [""] + script + ["", legend(marks)])
+}
+
+// One line for each activity.
+pub fn brief(outline: Outline, progress: Progress) -> List<Text> {
+  List.filled_by(progress.activities.size, at => {
+    items = progress.items[at].map(item => "; {item_text(item)}")
+    activity_text(outline, progress.activities[at]) + items.join("")
+  })
+}
+
+// Puts the script's age in front of each line.
+pub fn stamped(target: Target, uptime: Duration, lines: [Text]) -> Text {
+  age = duration_text(procfs.age(target.shell, uptime))
+  printable(lines.map(line => "[{age}] {line}"))
 }

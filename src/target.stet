@@ -53,7 +53,7 @@ const bash_script_descriptor = 255
 
 // Shells keep the script at 10 or above, among the descriptors that a redirection has set aside.
 fn script_descriptor(open: [Descriptor], operand: Str, dialect: Dialect) -> Descriptor? {
-  kept = open.filter(file => file.number >= 10 and file.closes_on_exec)
+  kept = open.filter(file => file.number >= 10 and file.closes_on_exec and file.is_read_only)
   if dialect is :bash
       and kept.first_where(file => file.number == bash_script_descriptor) is some(file) {
     return file

@@ -7,7 +7,14 @@ test "a shell's options are told from its script" {
 }
 
 fn kept_file(number: Int, take path: Text?) -> Descriptor {
-  Descriptor { number, kind: :regular, identity: (1, number), path, closes_on_exec: true }
+  Descriptor {
+    number,
+    kind: :regular,
+    identity: (1, number),
+    path,
+    closes_on_exec: true,
+    is_read_only: true,
+  }
 }
 
 test "the script is told from an input that was set aside" {

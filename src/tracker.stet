@@ -27,7 +27,7 @@ pub type Tracker {
   pub readonly outline: Outline,
   history: List<Sighting> = [],  // in the order of `comes_before`
   position: ReadPosition? = none,
-  shell: Process? = none,  // the script's own, at the latest look
+  latest: Look? = none,
 }
 
 pub fn Tracker.new(take target: Target) -> Tracker {
@@ -37,7 +37,7 @@ pub fn Tracker.new(take target: Target) -> Tracker {
 
 pub fn Tracker.observe(edit self, look: Look) -> List<Activity> {
   @position = ReadPosition.of(@target, @outline, look)
-  @shell = look.shell()
+  @latest = look
   @record(look)
   if not @narrow_possible() {
     // No path fits, so an earlier program must have been mistaken for another.
@@ -51,6 +51,8 @@ pub fn Tracker.observe(edit self, look: Look) -> List<Activity> {
   @activities(look)
 }
 
+pub fn Tracker.latest_look(self) -> read Look { @latest else panic("nothing has been observed") }
+
 fn Tracker.allowed(self, take matches: List<Match>, process: Process) -> List<Match> {
   position = @position else return matches
   is_child = not process.lineage.is_empty()
@@ -59,8 +61,7 @@ fn Tracker.allowed(self, take matches: List<Match>, process: Process) -> List<Ma
 }
 
 fn Tracker.ranked(self, take matches: List<Match>, process: Process) -> List<Match> {
-  shell = @shell else panic("nothing has been observed")
-  evidence.rank_by_files(edit matches, @outline, process, shell)
+  evidence.rank_by_files(edit matches, @outline, process, @latest_look().shell())
   matches
 }
 
