@@ -1,11 +1,12 @@
 // Matches one process against the steps of the outline, without regard to order.
+import ./clues { has_token }
 import ./outline { Outline, Step }
 import ./processes { Process, ShellState }
 import ./redirections
 import ./signature { Fit, Reading, readings_of }
 
-// How well the command fits, and then how well its redirections do. A low score makes a step less
-// likely, and never rules it out.
+// How well the command fits, and then how well its redirections and calls do. A low score makes a
+// step less likely, and never rules it out.
 pub type Score = (Int, Int)
 
 pub data Match { step: Size, score: Score }
@@ -24,6 +25,33 @@ pub fn best(matches: [Match]) -> List<Size> {
 pub fn rank_by_files(edit matches: [Match], outline: Outline, process: Process, shell: Process) {
   for edit found in matches {
     found.score.1 += redirections.score(outline.steps[found.step].streams, process, shell)
+  }
+}
+
+// How many of the fixed words that were passed down to a step show up in its arguments.
+fn passed_words(outline: Outline, step: Size, arguments: [Text]) -> Int {
+  :program(signatures) = outline.steps[step].kind else return 0
+  if signatures[0].words.all(word => word.literal() is not none) { return 0 }
+  outline.frames_around(step).sum(frame => {
+    :call(words) = outline.frames[frame].kind else return 0
+    words[1..]
+      .filter_map(word => word.literal())
+      .count(text => arguments.any(argument => has_token(argument, text)))
+  })
+}
+
+// Tells `draw ground` from `draw roof`, when both lead to one line. This says nothing about other
+// lines, so the best call for each line keeps its score.
+pub fn rank_by_calls(edit matches: [Match], outline: Outline, arguments: [Text]) {
+  counts = matches.map(found => passed_words(outline, found.step, arguments))
+  var most = Map<Int, Int>()
+  for at, found in matches {
+    edit line_most = most.get_or_insert(outline.steps[found.step].line, 0)
+    line_most = max(line_most, counts[at])
+  }
+
+  for at in 0..matches.size {
+    matches[at].score.1 += counts[at] - most[outline.steps[matches[at].step].line]
   }
 }
 

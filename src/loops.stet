@@ -1,5 +1,5 @@
 // Guesses which item each loop has got to.
-import ./clues { Clues, clues_to }
+import ./clues { Clues, clues_to, has_token }
 import ./loop_input { Input, current_line }
 import ./loop_lists { Surroundings, list_of }
 import ./outline { Frame, Outline }
@@ -65,20 +65,6 @@ fn shared_clues(outline: Outline, activity: Activity, variable: Str) -> Clues {
     values: each[0].values.filter(value => each.all(clues => clues.values.has(value))),
     traces: each[0].traces.filter(trace => each.all(clues => clues.traces.has(trace))),
   }
-}
-
-fn is_alphanumeric(byte: u8?) -> Bool { byte is some(c) and (c.is_letter() or c.is_digit()) }
-
-// So that plot 1 isn't found in plot-12.pdf.
-fn has_token(text: Str, token: Str) -> Bool {
-  if token.is_empty() { return false }
-  for at in 0..=text.size - token.size {
-    is_whole =
-      not is_alphanumeric(text.get(at - 1)) and not is_alphanumeric(text.get(at + token.size))
-    if is_whole and text.bytes[at..].starts_with(token) { return true }
-  }
-
-  false
 }
 
 // A file's name without its folder and its extension, which is what a script tends to keep.

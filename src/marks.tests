@@ -34,3 +34,9 @@ test "a function's line is marked along with its call" {
 test "a background job doesn't bring back the lines after it" {
   expect marked(["(a", "b) &", "c", "d", "e"], ["a", "d"]) == "& + . => +"
 }
+
+test "a call is picked out by the words that it passes" {
+  lines: List<Text> = ["try() (", `"$@"`, "sleep 5", ")", "try render 5", "try zip"]
+  expect marked(lines, ["zip"]) == ". => + . . ->"
+  expect marked(lines, ["sleep 5"]) == ". ?+ => . =? =?"
+}

@@ -62,6 +62,10 @@ fn Tracker.allowed(self, take matches: List<Match>, process: Process) -> List<Ma
 
 fn Tracker.ranked(self, take matches: List<Match>, process: Process) -> List<Match> {
   evidence.rank_by_files(edit matches, @outline, process, @latest_look().shell())
+  if process.role is :program(arguments) {
+    evidence.rank_by_calls(edit matches, @outline, arguments)
+  }
+
   matches
 }
 
