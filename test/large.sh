@@ -1,0 +1,42 @@
+#!/bin/sh
+# Far larger scripts, lists and families of processes than anyone is likely to have.
+set -e
+. "$(dirname "$0")/helpers.sh"
+
+for shell in bash dash; do
+  # 50,000 lines, of which 200 are the same command.
+  awk 'BEGIN {
+    for (i = 1; i <= 50000; i++) {
+      if (i == 30000) print "hold middle"
+      else if (i % 250 == 1) print "[ -z \"$x\" ] || hold middle"
+      else print "[ -z \"$x\" ] || render --plot " i " \"$x/" i ".dwg\" > logs/" i
+    }
+  }' > long.sh
+  start_job $shell long.sh
+  expect_exit 0 $job --watch 0s
+  expect_text '30000  hold middle'
+  grep -q '^=[>?] 30000' out
+  grep -q '^   29001' out
+  grep -q '^ + 50000' out
+
+  seq 1000000 > list
+  cat > wide.sh <<'END'
+for i in $(seq 300); do
+  sleep 600 "$i" &
+done
+while read -r n; do
+  [ "$n" != 1000 ] || hold
+done < list
+END
+  start_job $shell wide.sh
+  expect_exit 0 $job
+  expect_text 'likely item 300 of 300: 300'
+  expect_text 'likely item 1000 of 1000000: 1000'
+
+  { printf 'hold installer\nexit\n'; head -c 20000000 /dev/zero | tr '\0' '\377'; } > packed.sh
+  printf '\0' >> packed.sh
+  start_job $shell packed.sh
+  expect_exit 0 $job
+  expect_text '=> 1  hold installer'
+  expect_text "(the rest isn't text)"
+done
