@@ -69,32 +69,44 @@ pub fn program_matches(outline: Outline, arguments: [Text]) -> List<Match> {
   readings = readings_of(arguments)
   var matches = List<Match>()
   for index, step in outline.steps {
-    fit = fit_of(step, readings) else continue
+    var fit = fit_of(step, readings) else continue
+    if fit is :anything and passed_words(outline, index, arguments) > 0 { fit = :wildcard }
     matches.push(Match { step: index, score: (Int(fit), 0) })
   }
 
   matches
 }
 
-// A program that only fits hidden steps may as well have come from anywhere.
+// A program that only fits steps that any program would fit may have come from anywhere.
 pub fn is_recognized(matches: [Match]) -> Bool {
-  matches.any(found => found.score.0 > Int(Fit.hidden))
+  matches.any(found => found.score.0 > Int(Fit.anything))
+}
+
+fn is_passed_fixed_words(outline: Outline, step: Size) -> Bool {
+  for frame in outline.frames_around(step) {
+    :call(words) = outline.frames[frame].kind else continue
+    return words[1..].any(word => word.literal() is not none)
+  }
+
+  false
 }
 
 // For a program that isn't recognized. Any command may have turned into it, or be a function from
 // another file that runs it. Either way, some of its arguments were probably passed along.
 pub fn stranger_matches(outline: Outline, arguments: [Text]) -> List<Match> {
   given = Set.of(arguments)
+  readings = readings_of(arguments)
   var matches = List<Match>()
   for index, step in outline.steps {
     shared = match step.kind {
       :program(signatures) =>
-        signatures[0].words.count(word => word.literal() is some(text) and given.has(text))
+        signatures[0].words[1..].count(word => word.literal() is some(text) and given.has(text))
       :hidden => 0
       :junction | :builtin(_) => continue
     }
 
-    matches.push(Match { step: index, score: (shared, 0) })
+    fits = fit_of(step, readings) == :anything and not is_passed_fixed_words(outline, index)
+    matches.push(Match { step: index, score: (2 * shared + if fits { 1 } else { 0 }, 0) })
   }
 
   matches

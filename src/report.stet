@@ -57,9 +57,7 @@ fn activity_text(outline: Outline, activity: Activity) -> Text {
   if activity.likely.is_empty() { return "Not found in the script: {command}" }
 
   sites = sites_text(sites_of(outline, activity.likely))
-  if not activity.is_recognized {
-    return "Not in the script, but perhaps from {sites}: {command}"
-  }
+  if not activity.is_recognized { return "Perhaps at {sites}: {command}" }
 
   "{if is_in_background(outline, activity) { "In the background at" } else { "At" }} {sites}: {command}"
 }

@@ -5,6 +5,7 @@ import ./words { Word, add_pieces, has_text }
 // How well a process fits a command, from worst to best.
 pub type Fit =
   | hidden    // the command runs text that isn't in the script, so it could be anything
+  | anything  // the command is nothing but variables
   | wildcard  // the arguments fit, but the program's name is a variable
   | indirect  // it fits once an interpreter or a folder is taken off the front
   | exact
@@ -13,7 +14,7 @@ pub type Signature {
   pub readonly words: List<Word>,
   pattern: Pattern,  // for the arguments, each followed by a zero byte
   count: Size?,      // of the arguments, if that's known
-  is_named: Bool,
+  best_fit: Fit,
 }
 
 fn Signature.new(words: [Word], globs_can_vanish: Bool) -> Signature {
@@ -31,7 +32,13 @@ fn Signature.new(words: [Word], globs_can_vanish: Bool) -> Signature {
   }
 
   count = if words.all(word => word.is_one_argument()) { words.size } else { none }
-  Signature { words, pattern, count, is_named: has_text(words[0].pieces()) }
+  best_fit: Fit = match words.find_where(word => has_text(word.pieces())) {
+    some(0) => :exact
+    some(_) => :wildcard
+    none => :anything
+  }
+
+  Signature { words, pattern, count, best_fit }
 }
 
 pub fn file_name(path: Str) -> Str { path.cut_last('/').1 else path }
@@ -92,5 +99,5 @@ pub fn Signature.accepts(self, reading: Reading) -> Bool {
 
 pub fn Signature.fit(self, readings: [Reading]) -> Fit? {
   reading = try readings.first_where(reading => @accepts(reading))
-  if not @is_named { :wildcard } else if reading.is_exact { :exact } else { :indirect }
+  if @best_fit is :exact and not reading.is_exact { :indirect } else { @best_fit }
 }

@@ -11,6 +11,7 @@ test "variables are wildcards" {
   expect fit_of(`dwg2pdf "$plot.dwg"`, ["dwg2pdf", "plot 7.dwg"]) == :exact
   expect fit_of(`dwg2pdf "$plot.dwg"`, ["dwg2pdf", "plot 7.dxf"]) is none
   expect fit_of(`"$tool" --pdf`, ["dwg2pdf", "--pdf"]) == :wildcard
+  expect fit_of(`"$@"`, ["dwg2pdf", "--pdf"]) == :anything
 }
 
 test "a quoted variable is one argument, and an unquoted one is any number" {

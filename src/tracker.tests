@@ -132,3 +132,15 @@ test "a command has the redirections of what it's inside" {
 test "a file that fits no redirection rules nothing out" {
   expect lines_writing("render >a.log", "/job/a.log.1") == "1"
 }
+
+test "a program that only fits a bare variable says nothing about the order" {
+  script = ". ./library\nrun() (\"$@\")\nfrom_library\nsleep 5\nrun zip\nsleep 5"
+  var tracker = tracker_of(script)
+  expect tracker.see(10, "sleep 7") == "1,3,4,2,2,6"
+  expect tracker.see(11, "sleep 5") == "4,6(1,2,2)"
+  expect tracker.see(12, "zip") == "2(1,2)"
+  expect tracker.see(13, "sleep 5").starts_with("6(")
+
+  var bare = tracker_of("mkdir out\n\"$tool\" \"$plot\"\nzip")
+  expect bare.see(10, "render 7") == "2(1,3)"
+}
