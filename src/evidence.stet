@@ -78,9 +78,9 @@ pub fn program_matches(outline: Outline, arguments: [Text]) -> List<Match> {
 }
 
 // A program that only fits steps that any program would fit may have come from anywhere.
-pub fn is_recognized(matches: [Match]) -> Bool {
-  matches.any(found => found.score.0 > Int(Fit.anything))
-}
+pub fn is_recognized(matches: [Match]) -> Bool { matches.any(found => is_specific(found)) }
+
+pub fn is_specific(found: Match) -> Bool { found.score.0 > Int(Fit.anything) }
 
 fn is_passed_fixed_words(outline: Outline, step: Size) -> Bool {
   for frame in outline.frames_around(step) {

@@ -71,8 +71,9 @@ fn Tracker.ranked(self, take matches: List<Match>, process: Process) -> List<Mat
 
 // A trap interrupts the script wherever it is, so what may be in one says nothing about the order.
 fn Tracker.has_order(self, matches: [Match]) -> Bool {
-  evidence.is_recognized(matches)
-    and not matches.any(found => @outline.steps[found.step].place.is_in_trap)
+  evidence.is_recognized(matches) and not matches.any(found => {
+    @outline.steps[found.step].place.is_in_trap and evidence.is_specific(found)
+  })
 }
 
 // A program keeps the matches that it had when it was first recognized, since it may go on to

@@ -144,3 +144,9 @@ test "a program that only fits a bare variable says nothing about the order" {
   var bare = tracker_of("mkdir out\n\"$tool\" \"$plot\"\nzip")
   expect bare.see(10, "render 7") == "2(1,3)"
 }
+
+test "a trap that could run anything still lets the order count" {
+  var tracker = tracker_of("trap 'eval \"$tidy\"' EXIT\nsleep 5\nrender\nsleep 5")
+  expect tracker.see(10, "render") == "3(1)"
+  expect tracker.see(11, "sleep 5") == "4(1)"
+}
