@@ -1,7 +1,7 @@
 // These tests run the real main on a simulated machine. The scripts in test/ try real shells.
 import file_details
 import tasks
-import server/scenarios { CommandResult, run_command, start_command }
+import server/scenarios { CommandResult, main_host, run_command, start_command }
 import ./fake_proc { add_file, add_process, end_process, set_offset }
 
 // Starts with a bash whose pid is 100, and which has read all of `script`.
@@ -181,5 +181,22 @@ test "a reader that goes away ends the tool with 141" with scenarios {
     tool = start_command(each("100", "100 --follow"))
     tool.close_output()
     expect tool.wait_for_exit(1m) == 141
+  })
+}
+
+test "calls are only named when there's a single line" with scenarios {
+  with_script("(\nf() (sleep 5)\nf\nf\nrender\ng() (render)\ng\n)\n", () => {
+    add_process(200, 100, ["sleep", "5"])
+    expect run_command("100").stdout.contains("At line 2 (called from 3) or 2 (called from 4): ")
+    add_process(200, 100, ["render"])
+    expect run_command("100").stdout.contains("At line 5 or 6: ")
+  })
+}
+
+test "another user's process is refused" with scenarios {
+  with_script("", () => {
+    main_host().edit_disk(disk => { disk.denied = ["/proc/100/fd"] })
+    expect run_command("100")
+      == refusal("process 100: it belongs to another user; try again as that user or as root")
   })
 }
