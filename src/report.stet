@@ -34,7 +34,7 @@ fn site_text(site: Site) -> Text {
 // The calls are only spelled out for a single line, since they'd crowd out a choice of lines.
 fn sites_text(all: [Site]) -> Text {
   lines = Set.of(all.map(site => site[0])).keys().sorted()
-  sites: List<Site> = if lines.size == 1 { all } else { lines.map(line => [line]) }
+  sites: List<Site> = if lines.size == 1 { copy all } else { lines.map(line => [line]) }
   var names = sites.first_items(max_sites_named).map(site => site_text(site))
   if sites.size > names.size { names.push("{sites.size - names.size} more") }
   "line {names.join(" or ")}"
