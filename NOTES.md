@@ -16,3 +16,25 @@
 5. A step that can still follow the current line is marked as remaining.
 6. Whatever is in a script or a command line, the tool doesn't crash, and nothing that it prints can
    control my terminal.
+
+## Other rules that a user would notice
+- The tool answers at once if one line fits each process. If a look finds the shell between two
+  commands, it may look for a quarter of a second longer than `--watch` says.
+- It looks 20 times a second, and remembers nothing from one run to the next.
+- The pid of a subshell stands for its whole script. `sh -c TEXT` is treated as a script.
+- ash, ksh and mksh are accepted, but their read position only rules out what they haven't read.
+- A script that was removed or replaced is shown as its shell has it. If it was edited in place
+  more than a second after it started, there's a note and the read position is ignored.
+- If part of a script can't be parsed, there's a note, and all from there on counts as one step.
+- A command whose name is written out is likelier than one whose name is a variable. A recursive
+  call, `eval` and `source` can be any program.
+- Remaining steps are those that can follow the running lines and the joint candidates, and not the
+  less likely ones. A trap's commands always remain. While a trap runs, the steps that the script
+  would go back to afterward aren't marked.
+- If no path fits the order that was seen, the earlier sightings are forgotten.
+- A loop's item is only shown if the running command's arguments or files show it, or if the loop
+  reads a regular file. It gets a number if the list is made of fixed words, braces, globs, `"$@"`,
+  `$(seq …)` or `$(cat FILE)`, and has at most a million items. Globs and files are taken as they
+  are now, and names are sorted by their bytes.
+- The summary names at most six lines for a process, and the first 120 bytes of a command or an item.
+- The listing stops at the first line that has a zero byte.
