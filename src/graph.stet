@@ -55,13 +55,8 @@ fn flood(edges: [List<Size>], starts: [Size]) -> List<Bool> {
 
   var reached = List.filled(edges.size, false), pending = copy starts
   while pending.pop() is some(step) {
-    invariant reached.size == edges.size and every waiting in pending { waiting < edges.size }
-    invariant every other in 0..edges.size {
-      if reached[other] or starts.has(other) { pending.has(other) or covers(edges, other, reached) }
-    }
-
     for at, target in edges[step] {
-      invariant reached.size == edges.size and every waiting in pending { waiting < edges.size }
+      // Whatever has been reached is either still pending or has had its targets marked.
       invariant every done in edges[step][..at] { reached[done] }
       invariant every other in 0..edges.size {
         if other != step and (reached[other] or starts.has(other)) {

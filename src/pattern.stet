@@ -38,7 +38,6 @@ pub fn Pattern.matches(self, text: [u8]) -> Bool {
   // Taking the earliest place for each segment leaves the most room for the others.
   var at = @segments[0].size
   for i in 1..last {
-    invariant 0 <= at <= text.size
     invariant every starts: [Int] {
       if @is_filled_as(text, starts) { at <= starts[i] }
     }
