@@ -200,3 +200,11 @@ test "another user's process is refused" with scenarios {
       == refusal("process 100: it belongs to another user; try again as that user or as root")
   })
 }
+
+test "a masked /proc/uptime is an error" with scenarios {
+  with_script("render\n", () => {
+    io.save("/proc/uptime", "")
+    failed = run_command("100")
+    expect failed.exit_code == 1 and failed.stderr.contains("/proc/uptime")
+  })
+}

@@ -195,10 +195,11 @@ pub fn file_text(pid: Int, path: Str) -> Text? {
   system.decode_file_name(try read_if_there(path_for(pid, path)))
 }
 
-// The time since the machine was started.
+// The time since the machine was started. A container can put something else in this file's place.
 pub fn uptime() -> Duration {
-  seconds = io.read_text("/proc/uptime").cut(' ').0.to_float() else panic("/proc/uptime is odd")
-  Duration.from_ms((seconds * 1000.0).to_int() else panic("/proc/uptime is odd"))
+  seconds = io.read("/proc/uptime").cut(' ').0.to_float()
+  ms = seconds.map(value => value * 1000.0)?.to_int() else fail io.error("/proc/uptime", :invalid)
+  Duration.from_ms(ms)
 }
 
 pub fn age(id: ProcessId, uptime: Duration) -> Duration {
