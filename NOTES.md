@@ -18,8 +18,8 @@
    control my terminal.
 
 ## Other rules that a user would notice
-- The tool answers at once if one line fits each process. If a look finds the shell between two
-  commands, it may look for a quarter of a second longer than `--watch` says.
+- The tool answers at once if one line fits each process, and none is just starting or ending. While
+  a shell is busy, it may look for a quarter of a second longer than `--watch` says.
 - It looks 20 times a second, and remembers nothing from one run to the next.
 - The pid of a subshell stands for its whole script. `sh -c TEXT` is treated as a script.
 - ash, ksh and mksh are accepted, but their read position only rules out what they haven't read.

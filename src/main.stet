@@ -19,7 +19,7 @@ claim never uses files except [files.read]
 
 const look_interval = 50ms
 
-// A look that finds the shell between commands is soon repeated, even a little past the limit.
+// A look that finds a shell starting commands is soon repeated, even a little past the limit.
 const retry_interval = 5ms
 const retry_limit = 250ms
 
@@ -57,7 +57,7 @@ fn watch(edit tracker: Tracker, limit: Duration) -> List<Activity> {
   start = Clock.monotonic()
   loop {
     activities = next_look(edit tracker) else fail Refusal.ended
-    is_passing = activities.any(activity => activity.is_passing())
+    is_passing = not tracker.latest_look().is_at_rest()
     is_late = Clock.monotonic() - start >= if is_passing { limit + retry_limit } else { limit }
     if is_late or (not is_passing and is_settled(tracker, activities)) { return activities }
     _ = tasks.sleep(if is_passing { retry_interval } else { look_interval })

@@ -208,3 +208,16 @@ test "a masked /proc/uptime is an error" with scenarios {
     expect failed.exit_code == 1 and failed.stderr.contains("/proc/uptime")
   })
 }
+
+test "a job that's still starting is waited for" with scenarios {
+  with_script("render &\nzip\n", () => {
+    add_process(200, 100, ["render"])
+    add_process(201, 100, ["zip"])
+    io.save("/proc/200/cmdline", "")
+    tool = start_command("100")
+    _ = tasks.sleep(1s)
+    io.save("/proc/200/cmdline", "render\0")
+    expect tool.wait_for_exit(1m) == 0
+    expect tool.stdout().contains("In the background at line 1: render")
+  })
+}

@@ -57,6 +57,11 @@ pub data Look { processes: List<Process> } where not processes.is_empty()
 
 pub fn Look.shell(self) -> read Process { @processes[@processes.size - 1] }
 
+// False if a shell was busy, or its children were changing, so that some may have been left out.
+pub fn Look.is_at_rest(self) -> Bool {
+  not @processes.any(process => process.role is :shell(:running))
+}
+
 test "processes are ordered by when they started, even where pids wrap" {
   expect ProcessId { pid: 900, started: 1 }.is_older_than(ProcessId { pid: 800, started: 2 })
   expect ProcessId { pid: 800, started: 2 }.is_older_than(ProcessId { pid: 801, started: 2 })

@@ -29,7 +29,8 @@ while read -r n; do
 done < list
 END
   start_job $shell wide.sh
-  expect_exit 0 $job
+  expect_exit 0 $job --watch 1m
+  [ "$(grep -c '^In the background at line 2: sleep' out)" = 300 ]
   expect_text 'likely item 300 of 300: 300'
   expect_text 'likely item 1000 of 1000000: 1000'
 
