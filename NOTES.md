@@ -1,10 +1,7 @@
 # Notes
 
 ## Open questions
-- SPEC.md says that identical commands stay joint candidates until the observed order separates
-  them, and also that redirections and the read position are matched. So may those two separate
-  identical commands as well? For now the read position does, since it shows how far the shell has
-  got. Redirections only make one of them less likely.
+None.
 
 ## Rules that must always hold
 1. No part of my script is ever run by the tool, and the running job isn't disturbed: nothing is
@@ -18,6 +15,7 @@
    control my terminal.
 
 ## Other rules that a user would notice
+- The read position may separate identical commands. Redirections only make one less likely.
 - The tool answers at once if one line fits each process, and none is just starting or ending. While
   a shell is busy, it may look for a quarter of a second longer than `--watch` says.
 - It looks 20 times a second, and remembers nothing from one run to the next.
