@@ -1,0 +1,100 @@
+// What the summary says of a loop's item, through the real main on a simulated machine.
+import file_details
+import io
+import system
+import server/scenarios { run_command }
+import ./main
+import ./fake_proc { add_file, add_process }
+
+const variables = `site=oakfield; today=2027-11-08; out=/srv/exports/2027; opts="--scale 50"; more=`
+
+// Starts with a bash whose pid is 100, and which is in /job.
+fn with_loop(text: Str, scene: fn()) {
+  scenarios.run(main.main, autostart: false, files: [("/proc/uptime", "61.00 9.00\n")], () => {
+    script = "{variables}\n{text}\n"
+    add_process(100, 1, ["bash", "export.sh"])
+    add_file(100, 255, "export.sh", script, offset: script.size)
+    file_details.make_symlink("/job", "/proc/100/cwd")
+    file_details.make_symlink("/", "/proc/100/root")
+    scene()
+  })
+}
+
+// Runs the command as pid 200. A plus sign stands for a space inside an argument.
+fn start(command: Str) {
+  add_process(200, 100, command.words().map(word => word.replace("+", " ")))
+}
+
+fn answer() -> Text {
+  output = run_command("100 --watch 0s").stdout
+  expect output.contains("At line 2")
+  output.lines().filter_map(line => line.strip_prefix("  loop at line 2, ")).join("; ")
+}
+
+fn answer_to(command: Str) -> Text {
+  start(command)
+  answer()
+}
+
+test "a date after the item isn't taken for it" with scenarios {
+  with_loop(`for plot in $(seq 40); do dwg2pdf "out/plot-$plot-$today.pdf"; done`, () => {
+    for plot in 1..=40 {
+      expect answer_to("dwg2pdf out/plot-{plot}-2027-11-08.pdf")
+        == "likely item {plot} of 40: {plot}"
+    }
+  })
+}
+
+test "every item that fits is named" with scenarios {
+  with_loop(`for plot in {01..40}; do dwg2pdf "out/$site-$plot-$today.pdf"; done`, () => {
+    expect answer_to("dwg2pdf out/oakfield-07-2027-11-08.pdf")
+      == "likely item 7 or 11 of 40: 07 or 11"
+    expect answer_to("dwg2pdf out/oakfield-11-2027-11-08.pdf") == "likely item 11 of 40: 11"
+  })
+}
+
+test "an item has to fit every argument" with scenarios {
+  text = `for plot in {01..40}; do dwg2pdf "plots/$plot.dwg" "out/$site-$plot-$today.pdf"; done`
+  with_loop(text, () => {
+    expect answer_to("dwg2pdf plots/07.dwg out/oakfield-07-2027-11-08.pdf")
+      == "likely item 7 of 40: 07"
+  })
+}
+
+test "a date in a redirection isn't taken for the item" with scenarios {
+  with_loop(`for plot in {01..40}; do dwg2pdf > "$plot-$today.log"; done`, () => {
+    start("dwg2pdf")
+    add_file(200, 1, "02-2027-11-08.log", "")
+    expect answer() == "likely item 2 of 40: 02"
+  })
+}
+
+test "the line that was read is shown if it fits" with scenarios {
+  with_loop(`while read -r plot; do dwg2pdf "out/$plot-$today.pdf"; done < plots.txt`, () => {
+    lines = List.filled_by(12, i => "{(i + 1).zero_pad(2)}\n").join("")
+    add_file(100, 0, "plots.txt", lines, offset: 6)
+    expect answer_to("dwg2pdf out/02-2027-11-08.pdf") == "likely item 2 of 12: 02"
+  })
+}
+
+test "without a list, a value is only shown if no other fits" with scenarios {
+  (word, argument, expected) = each(
+    ("out/$plot-$today.pdf", "out/12-2027-11-08.pdf", ""),
+    ("$out/$plot.pdf", "/srv/exports/2027/12.pdf", "likely item: 12"),
+  )
+  with_loop("printf '12\\n14\\n' | while read -r plot; do dwg2pdf \"{word}\"; done", () => {
+    expect answer_to("dwg2pdf {argument}") == expected
+  })
+}
+
+test "an item can be any argument that other variables leave room for" with scenarios {
+  with_loop(`for plot in $(seq 48 52); do stamp $opts "$plot" $more; done`, () => {
+    expect answer_to("stamp --scale 50 48") == "likely item 1 or 3 of 5: 48 or 50"
+  })
+}
+
+test "a variable made from the item fits every item that it names" with scenarios {
+  with_loop(`for plot in $(seq 40); do pdf="out/$plot-$today.pdf"; stamp "$pdf"; done`, () => {
+    expect answer_to("stamp out/7-2027-11-08.pdf") == "likely item 7 or 11 of 40: 7 or 11"
+  })
+}
