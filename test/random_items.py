@@ -1,0 +1,74 @@
+#!/usr/bin/env python3
+"""Runs random loops under real shells, and checks that the true item is always named.
+
+Each command uses the loop's variable itself, and no list has more than six items, so there's
+always something to name. To search further, give the first seed and the number of scripts.
+"""
+import os
+import random
+import re
+import subprocess
+import sys
+from concurrent.futures import ThreadPoolExecutor
+
+PROGRAM = os.environ["PROGRAM"]
+
+ITEMS = ["1", "7", "11", "17", "7-11", "7 11", " 7", "7,11", "é", "a/7", "./a/11", "a/", "link/7"]
+ITEMS += ["a/1*", "a/../7"]
+VALUES = ["", "11", "2027-11-7", "7 1", "a/11-", "/7/"]
+ITEM_USES = ['"$p"', '"${p}"', "${p}"]
+OTHER_BITS = ["-", "-", "/", "1", '"$x"', '"$y"', "${x}", "${y}", "{1,7}", "*", "''"]
+SETTINGS = ["", "", "", "IFS=,", "IFS=", "shopt -s nullglob 2> /dev/null"]
+FILES = ['> "$p.log"', '> "./$p-$day.log"', '> "$PWD/a/../$p.$day"', '< "$p.dwg"']
+
+
+def command_of(rng):
+    words = [rng.choices(OTHER_BITS, k=rng.randint(1, 3)) for _ in range(rng.randint(1, 3))]
+    file = rng.choice(FILES + [""] * 8)
+    for _ in range(rng.randint(0 if file else 1, 2)):
+        word = rng.choice(words)
+        word.insert(rng.randint(0, len(word)), rng.choice(ITEM_USES))
+    return " ".join(["./step", *map("".join, words), file])
+
+
+def watch(seed, shell):
+    rng = random.Random(seed)
+    folder = f"{shell}{seed}"
+    os.makedirs(f"{folder}/a/b")
+    os.symlink("a/b", f"{folder}/link")
+    os.symlink("11.dwg", f"{folder}/17.dwg")
+    for item in ITEMS:
+        open(f"{folder}/{item}.dwg", "a").close()
+    with open(f"{folder}/step", "w") as step:
+        step.write('#!/bin/sh\nprintf "%s\\n" "$truth" >&3\nread -r _ <&4\n')
+    os.chmod(f"{folder}/step", 0o755)
+
+    setting = rng.choice(SETTINGS)
+    lines = ["exec 3>&1 4<&0; day=2027-11-7", setting]
+    for _ in range(4):
+        items = " ".join(f"'{item}'" for item in rng.sample(ITEMS, 6))
+        lines.append(f"x='{rng.choice(VALUES)}' y='{rng.choice(VALUES)}'")
+        lines.append(f"for p in {items}; do truth=$p {command_of(rng)}; done")
+    with open(f"{folder}/job.sh", "w") as script:
+        script.write("\n".join(lines + [""]))
+
+    pipe = subprocess.PIPE
+    with subprocess.Popen([shell, "job.sh"], cwd=folder, stdin=pipe, stdout=pipe, text=True) as job:
+        for _ in range(4 * 6):
+            truth = job.stdout.readline()[:-1]
+            output = subprocess.check_output([PROGRAM, str(job.pid), "-w", "0s"], text=True)
+            named = re.search(r"^  loop at line \d+, likely item [^:]+ of 6: (.*)", output, re.M)
+            problem = f"{folder}: the item was '{truth}' in\n{output}"
+            if named:
+                assert truth in named[1].split(" or "), problem
+            else:
+                # With nullglob, the only word that has the item may have vanished.
+                assert "nullglob" in setting and "likely item" not in output, problem
+            print(file=job.stdin, flush=True)
+    assert job.returncode == 0, folder
+
+
+first_seed, count = map(int, sys.argv[1:] or [0, 12])
+seeds = [*range(first_seed, first_seed + count)]
+with ThreadPoolExecutor(4) as pool:
+    list(pool.map(watch, seeds * 2, ["bash"] * count + ["dash"] * count))
