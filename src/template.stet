@@ -1,0 +1,105 @@
+// Matches a command's text against its arguments, in every way that they could have come from it.
+//
+// The arguments are one text, with a zero byte after each. Unlike a Pattern, a template knows where
+// an argument ends, so that `$options "$plot"` doesn't find plot 8 in 48.
+
+// What a gap holds. `variable` counts among the variables of one loop, and a trace is something
+// that was made from one of them.
+pub type Content = anything | value(variable: Size) | trace
+
+pub type Token =
+  | text(Text)
+  | gap(Content, can_split: Bool)  // it stays inside one argument, unless it can split
+  | split                          // ends the argument, if one has begun
+
+// Places between the bytes of a text, in increasing order.
+type Places = List<Size>
+
+// The place before the zero byte that ends the argument which `at` is in.
+fn argument_end(text: [u8], at: Size) -> Size { at + text[at..].find_or_end('\0') }
+
+fn argument_start(text: [u8], at: Size) -> Size { (text[..at].find_last('\0') else -1) + 1 }
+
+fn is_between_arguments(text: [u8], at: Size) -> Bool { at == 0 or text[at - 1] == '\0' }
+
+fn merged(first: [Size], second: [Size]) -> Places {
+  var places = (first + second).sorted()
+  places.dedup()
+  places
+}
+
+// Where a token can end, if it begins at one of `starts`.
+fn after(token: Token, text: [u8], starts: [Size]) -> Places {
+  match token {
+    :text(known) => starts.filter(at => text[at..].starts_with(known)).map(at => at + known.size)
+    :split => {
+      merged(starts.filter(at => is_between_arguments(text, at)), after(:text("\0"), text, starts))
+    }
+    :gap(_, can_split) => {
+      var ends = Places()
+      for start in starts {
+        if ends.last() is some(last) and start <= last { continue }
+        for at in start..=(if can_split { text.size } else { argument_end(text, start) }) {
+          ends.push(at)
+        }
+      }
+
+      ends
+    }
+  }
+}
+
+// Where a token can begin, if it ends at one of `ends`.
+fn before(token: Token, text: [u8], ends: [Size]) -> Places {
+  match token {
+    :text(known) => ends.filter(at => text[..at].ends_with(known)).map(at => at - known.size)
+    :split => {
+      merged(ends.filter(at => is_between_arguments(text, at)), before(:text("\0"), text, ends))
+    }
+    :gap(_, can_split) => {
+      var starts = Places()
+      for end in reverse ends {
+        if starts.last() is some(last) and end >= last { continue }
+        for at in reverse (if can_split { 0 } else { argument_start(text, end) })..=end {
+          starts.push(at)
+        }
+      }
+
+      starts.reversed()
+    }
+  }
+}
+
+pub fn matches(tokens: [Token], text: [u8]) -> Bool {
+  var places: Places = [0]
+  for token in tokens { places = after(token, text, places) }
+  places.last() == text.size
+}
+
+// Where one gap can begin and end, with anything in the others.
+pub data Slot { starts: Places, ends: Places, can_split: Bool }
+
+// One for each gap that holds `content`, from left to right.
+pub fn slots(tokens: [Token], text: [u8], content: Content) -> List<Slot> {
+  var found = List<Slot>(), places: Places = [0]
+  for token in tokens {
+    if token is :gap(held, can_split) and held == content {
+      found.push(Slot { starts: places, ends: [], can_split })
+    }
+
+    places = after(token, text, places)
+  }
+
+  var left = found.size
+  places = [text.size]
+  for token in reverse tokens {
+    if token is :gap(held, _) and held == content {
+      left -= 1
+      found[left].ends = places
+    }
+
+    places = before(token, text, places)
+  }
+
+  found
+}
