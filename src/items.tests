@@ -1,7 +1,5 @@
 // What the summary says of a loop's item, through the real main on a simulated machine.
 import file_details
-import io
-import system
 import server/scenarios { run_command }
 import ./main
 import ./fake_proc { add_file, add_process }

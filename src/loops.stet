@@ -8,9 +8,14 @@ import ./syntax { Command, Header }
 import ./tracker { Activity, Tracker }
 import ./words { Word, is_name }
 
-pub data Rank { number: Int, count: Int }  // the first is number 1
+// There's a number for each value, and the list's first item is number 1.
+pub data Rank { numbers: List<Int>, count: Int }
 
-pub data LoopItem { line: Int, value: Text, rank: Rank? = none }
+// There's more than one value if nothing tells them apart.
+pub data LoopItem { line: Int, values: List<Text>, rank: Rank? = none }
+
+// If more items than this fit, none is shown.
+const max_items_named = 6
 
 // The `read` in a loop's condition.
 type LineReader { descriptor: Int, variables: List<Text> }
@@ -96,8 +101,21 @@ fn surroundings_of(tracker: Tracker, activity: Activity, frame: Frame) -> Surrou
 fn listed_item(line: Int, words: [Word], clues: Clues, around: Surroundings) -> LoopItem? {
   if clues == Clues {} { return none }
   items = try list_of(words, Surroundings { ..around, sample: copy clues.values.first() })
-  [index] = fitting(items, clues)[..] else return none
-  LoopItem { line, value: items[index], rank: Rank { number: index + 1, count: items.size } }
+  named_items(line, items, Set.of(fitting(items, clues).map(index => items[index])))
+}
+
+// An item that's in the list twice has no one place, and then no places are given.
+fn named_items(line: Int, items: [Text], fitting: Set<Text>) -> LoopItem? {
+  if fitting.is_empty() or fitting.size > max_items_named { return none }
+  var values = List<Text>(), numbers = List<Int>()
+  for at, item in items {
+    if not fitting.has(item) { continue }
+    values.push_unique(item)
+    numbers.push(at + 1)
+  }
+
+  rank = if numbers.size == values.size { Rank { numbers, count: items.size } } else { none }
+  LoopItem { line, values, rank }
 }
 
 fn input_item(tracker: Tracker, activity: Activity, frame: Frame, reader: LineReader) -> LoopItem? {
@@ -111,8 +129,8 @@ fn input_item(tracker: Tracker, activity: Activity, frame: Frame, reader: LineRe
   input = Input { number: reader.descriptor, at_loop: start.streams, at_step }
   script = tracker.target.source?.identity
   found = try current_line(tracker.latest_look(), activity.process, input, script)
-  rank = Rank { number: found.number, count: found.count }
-  LoopItem { line: frame.line, value: found.text, rank }
+  rank = Rank { numbers: [found.number], count: found.count }
+  LoopItem { line: frame.line, values: [found.text], rank }
 }
 
 fn item_of(tracker: Tracker, activity: Activity, frame: Frame) -> LoopItem? {
@@ -127,7 +145,7 @@ fn item_of(tracker: Tracker, activity: Activity, frame: Frame) -> LoopItem? {
       item = input_item(tracker, activity, frame, try reader_in(commands))
 
       // A command that reads the loop's input moves the position too, so the arguments win.
-      if item is some(read_last) and values.all(value => read_last.value.contains(value)) {
+      if item is some(read_last) and values.all(value => read_last.values[0].contains(value)) {
         item
       } else {
         none
@@ -137,7 +155,7 @@ fn item_of(tracker: Tracker, activity: Activity, frame: Frame) -> LoopItem? {
   }
 
   if ranked is not none or values.is_empty() { return ranked }
-  LoopItem { line: frame.line, value: values.join(" ") }
+  LoopItem { line: frame.line, values: [values.join(" ")] }
 }
 
 // For the loops that all of an activity's joint candidates are in, outermost first.

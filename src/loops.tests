@@ -8,7 +8,9 @@ fn items_for(script: Str, process: Process) -> List<Text> {
   var tracker = tracker_of(script)
   activities = tracker.observe(look_of([process]))
   items_of(tracker, activities[0]).map(item => {
-    if item.rank is some(rank) { "{item.value} {rank.number}/{rank.count}" } else { item.value }
+    values = item.values.join("|")
+    rank = item.rank else return values
+    "{values} {rank.numbers.map(number => "{number}").join("|")}/{rank.count}"
   })
 }
 
@@ -57,4 +59,11 @@ test "an item is found from a name that was made from it" {
     `for f in a/1.dwg a/12.dwg a/12-b.dwg; do name=$(basename $f .dwg); render $name.pdf; done`
   expect items(script, "render 12.pdf") == ["a/12.dwg 2/3"]
   expect items(script, "render 12-b.pdf") == ["a/12-b.dwg 3/3"]
+}
+
+test "up to six items that fit are named, in the list's order" {
+  script = `for p in {9..1}; do name=x-$p; render "$name"; done`
+  expect items(script, "render 1-2-3-4-5-6") == ["6|5|4|3|2|1 4|5|6|7|8|9/9"]
+  expect items(script, "render 1-2-3-4-5-6-7") == []
+  expect items(`for p in 7 8 7; do name=x-$p; render "$name"; done`, "render 8-7") == ["7|8"]
 }

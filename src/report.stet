@@ -66,8 +66,9 @@ fn activity_text(outline: Outline, activity: Activity) -> Text {
 }
 
 fn item_text(item: LoopItem) -> Text {
-  rank_text = if item.rank is some(rank) { " {rank.number} of {rank.count}" } else { "" }
-  "likely item{rank_text}: {shortened(item.value)}"
+  values = item.values.map(value => shortened(value)).join(" or ")
+  rank = item.rank else return "likely item: {values}"
+  "likely item {rank.numbers.map(number => "{number}").join(" or ")} of {rank.count}: {values}"
 }
 
 fn summary(target: Target, outline: Outline, progress: Progress) -> List<Text> {
