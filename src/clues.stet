@@ -15,7 +15,8 @@ fn fillings(pieces: [Piece], text: Str) -> List<(Text?, Text)>? {
   for at, piece in reverse pieces {
     match piece {
       :text(known) => rest = try rest.strip_suffix(known)
-      :gap(variable) => {
+      :gap(expansion) => {
+        variable = if expansion is some(part) { Word { parts: [part] }.variable() } else { none }
         var start = 0
         if at > 0 {
           :text(known) = pieces[at - 1] else return none

@@ -6,6 +6,7 @@ import ./outline { Frame, Outline }
 import ./signature { file_name }
 import ./syntax { Command, Header }
 import ./tracker { Activity, Tracker }
+import ./usage { Usage, usage_of }
 import ./words { Word, is_name }
 
 // There's a number for each value, and the list's first item is number 1.
@@ -98,10 +99,24 @@ fn surroundings_of(tracker: Tracker, activity: Activity, frame: Frame) -> Surrou
   }
 }
 
-fn listed_item(line: Int, words: [Word], clues: Clues, around: Surroundings) -> LoopItem? {
-  if clues == Clues {} { return none }
+// An item fits if it fits any of the joint candidates, which each have a usage.
+fn listed_item(
+  line: Int,
+  words: [Word],
+  usages: [Usage],
+  clues: Clues,
+  around: Surroundings,
+) -> LoopItem? {
+  is_shown = usages.all(usage => usage.shows_value())
+  if not is_shown and clues == Clues {} { return none }
   items = try list_of(words, Surroundings { ..around, sample: copy clues.values.first() })
-  named_items(line, items, Set.of(fitting(items, clues).map(index => items[index])))
+  if not is_shown {
+    return named_items(line, items, Set.of(fitting(items, clues).map(index => items[index])))
+  }
+
+  var found = Set<Text>()
+  for usage in usages { found.add_all(usage.fitting(items, max_items_named + 1)) }
+  named_items(line, items, found)
 }
 
 // An item that's in the list twice has no one place, and then no places are given.
@@ -137,9 +152,16 @@ fn item_of(tracker: Tracker, activity: Activity, frame: Frame) -> LoopItem? {
   :repeat(header) = frame.kind else panic("the frame isn't a loop")
   clues = variables_of(header).map(variable => shared_clues(tracker.outline, activity, variable))
   values = clues.filter_map(found => copy found.values.first())
+  var usages = List<Usage>()
+  for step in activity.likely {
+    usages.push_unique(
+      usage_of(variables_of(header), tracker.outline.steps[step], activity.process)
+    )
+  }
+
   ranked = match header {
     :items(_, words) => {
-      listed_item(frame.line, words, clues[0], surroundings_of(tracker, activity, frame))
+      listed_item(frame.line, words, usages, clues[0], surroundings_of(tracker, activity, frame))
     }
     :condition(commands) => {
       item = input_item(tracker, activity, frame, try reader_in(commands))

@@ -67,3 +67,37 @@ test "up to six items that fit are named, in the list's order" {
   expect items(script, "render 1-2-3-4-5-6-7") == []
   expect items(`for p in 7 8 7; do name=x-$p; render "$name"; done`, "render 8-7") == ["7|8"]
 }
+
+test "an item fits whole arguments, and is split or expanded if it isn't quoted" {
+  expect items(`for p in {1..52}; do render $a "$p" $b; done`, "render -s 48") == ["48 48/52"]
+  expect items(`for p in a 'a b' b; do render $p; done`, "render a b") == ["a b 2/3"]
+  expect items(`for p in a ''; do render x $p; done`, "render x") == [" 2/2"]
+  expect items(`for p in '*.a' '*.b'; do render $p; done`, "render 1.b 2.b") == ["*.b 2/2"]
+  expect items(`for p in 1 12; do cp "$p".{a,b} {c,d}/$p.{e,f}; done`, "cp 12.a 12.b c/12.e")
+    == ["12 2/2"]
+}
+
+test "an item fits if it fits any of the joint candidates" {
+  script = `for p in 1 2 3; do render "$p" "$a"; render "$a" "$p"; done`
+  expect items(script, "render 3 1") == ["1|3 1|3/3"]
+  expect items(`for p in 1 2 3; do sleep "$p"; sleep 2; done`, "sleep 2") == []
+}
+
+test "an item is found behind a wrapper or an interpreter" {
+  expect items(`for p in 1 2; do nice "$tool" "$p" "$out"; done`, "render 2 /srv") == ["2 2/2"]
+  expect items(`for p in cut stamp; do "$p" $a; done`, "/bin/sh /bin/stamp") == ["stamp 2/2"]
+}
+
+fn items_with_file(script: Str, command: Str, path: Str) -> List<Text> {
+  var process = program([10], command)
+  process.descriptors.push(Descriptor { number: 1, kind: :regular, identity: (1, 2), path })
+  items_for(script, process)
+}
+
+test "an item has to fit a redirection's file too" {
+  script = `for p in 7 11; do render "$a-$p-$b" > "logs/$p/run.log"; done`
+  expect items_with_file(script, "render x-7-11-8", "/mnt/linked/7/run.log") == ["7 1/2"]
+  expect items_with_file(script, "render x-7-11-8", "/job/renamed") == ["7|11 1|2/2"]
+  expect items_with_file(`for d in ./a/7/ ../b/7/; do x > "$d/$e/log"; done`, "x", "/b/7/log")
+    == ["../b/7/ 2/2"]
+}

@@ -69,7 +69,7 @@ pub fn signatures_of(words: [Word], globs_can_vanish: Bool) -> List<Signature> {
 }
 
 // One guess at the arguments that the shell gave to a process.
-pub type Reading { pub readonly arguments: List<Text>, text: Text, is_exact: Bool }
+pub type Reading { pub readonly arguments: List<Text>, pub readonly text: Text, is_exact: Bool }
 
 fn Reading.new(take arguments: List<Text>, is_exact: Bool) -> Reading {
   text = arguments.join("\0") + "\0"

@@ -2,6 +2,8 @@
 //
 // The arguments are one text, with a zero byte after each. Unlike a Pattern, a template knows where
 // an argument ends, so that `$options "$plot"` doesn't find plot 8 in 48.
+import ./origins { Origins }
+import ./words { Piece, Word }
 
 // What a gap holds. `variable` counts among the variables of one loop, and a trace is something
 // that was made from one of them.
@@ -11,6 +13,30 @@ pub type Token =
   | text(Text)
   | gap(Content, can_split: Bool)  // it stays inside one argument, unless it can split
   | split                          // ends the argument, if one has begun
+
+fn content_of(origins: Origins, word: Word, variables: [Text]) -> Content {
+  origin = origins.of_word(word)
+  variable = variables.find_where(name => origin.sources.has(name)) else return :anything
+  if origin.is_copy { :value(variable) } else { :trace }
+}
+
+// There's a token for each piece. A glob can become several arguments, so its gaps can split.
+pub fn tokens_of(
+  pieces: [Piece],
+  is_glob: Bool,
+  origins: Origins,
+  variables: [Text],
+) -> List<Token> {
+  pieces.map(piece => match piece {
+    :text(text) => :text(text)
+    :gap(none) => :gap(:anything, is_glob)
+    :gap(some(part)) => {
+      :gap(content_of(origins, Word { parts: [part] }, variables), part is :expansion(_, true))
+    }
+  })
+}
+
+pub fn has_value(tokens: [Token]) -> Bool { tokens.any(token => token is :gap(:value(_), _)) }
 
 // Places between the bytes of a text, in increasing order.
 type Places = List<Size>
@@ -78,6 +104,8 @@ pub fn matches(tokens: [Token], text: [u8]) -> Bool {
 
 // Where one gap can begin and end, with anything in the others.
 pub data Slot { starts: Places, ends: Places, can_split: Bool }
+
+pub fn Slot.choices(self) -> Int { @starts.size * @ends.size }
 
 // One for each gap that holds `content`, from left to right.
 pub fn slots(tokens: [Token], text: [u8], content: Content) -> List<Slot> {

@@ -1,5 +1,5 @@
 // A star stays in its argument, a plus sign can split, a comma is a split and a bar is a zero byte.
-fn tokens_of(pattern: Str) -> List<Token> {
+fn template_of(pattern: Str) -> List<Token> {
   pattern.char_list().map(c => match c {
     'P' => :gap(:value(0), false)
     '*' => :gap(:anything, false)
@@ -11,7 +11,7 @@ fn tokens_of(pattern: Str) -> List<Token> {
 }
 
 fn is_match(pattern: Str, text: Str) -> Bool {
-  matches(tokens_of(pattern), text.replace("|", "\0"))
+  matches(template_of(pattern), text.replace("|", "\0"))
 }
 
 test is_match {
@@ -28,7 +28,7 @@ test "a slot has just the places that let the rest match" {
   pattern = [0; 4].map(_ => each("a", "*", "+", ",", "|"))
   (left, right) = (pattern[..2].join(""), pattern[2..].join(""))
   for text in ["a|", "aa|a|", "|ab|", "a|a|a|"] {
-    slot = slots(tokens_of("{left}P{right}"), text.replace("|", "\0"), :value(0))[0]
+    slot = slots(template_of("{left}P{right}"), text.replace("|", "\0"), :value(0))[0]
     for at in 0..=text.size {
       expect slot.starts.has(at) == is_match(left, text[..at])
       expect slot.ends.has(at) == is_match(text[..at] + right, text)

@@ -8,8 +8,8 @@ pub type Part =
 
 pub data Word { parts: List<Part> }
 
-// A gap has a variable's name if it's just that variable's value.
-pub type Piece = text(Text) | gap(variable: Text?)
+// A gap has the expansion that fills it. A glob, braces or a tilde has none.
+pub type Piece = text(Text) | gap(expansion: Part?)
 
 pub const name_bytes = ascii_set_where(c => c is 'a'..='z' | 'A'..='Z' | '0'..='9' | '_')
 
@@ -61,14 +61,17 @@ fn add_unquoted(edit pieces: List<Piece>, text: Str) {
 const openers = ascii_set(`[{`)
 
 // The text that the word's value must have, and the gaps in it. Everything from its first bracket
-// or brace to its last is one gap, even across quotes, as in `{a,"b c"}`.
+// or brace to its last is left open, even across quotes, as in `{a,"b c"}`.
 pub fn Word.pieces(self) -> List<Piece> {
   last_closer = @parts.find_last_where(part => part is :plain(text) and closer_in(text) is not none)
   var pieces = List<Piece>(), is_in_brackets = false
   for i, part in @parts {
     match part {
       :quoted(text) => if not is_in_brackets { add_piece(edit pieces, :text(text)) }
-      :expansion(source, _) => if not is_in_brackets { pieces.push(:gap(variable_of(source))) }
+      :expansion(_, _) => {
+        pieces.push(:gap(part))
+        if is_in_brackets { pieces.push(:gap(none)) }
+      }
       :plain(text) => {
         if not is_in_brackets
             and text != `{}`
@@ -106,8 +109,8 @@ pub fn Word.literal(self) -> Text? {
 
 // The variable that the word is a copy of, as for `"$plot"`.
 pub fn Word.variable(self) -> Text? {
-  [:gap(variable)] = @pieces()[..] else return none
-  variable
+  [:gap(some(:expansion(source, _)))] = @pieces()[..] else return none
+  variable_of(source)
 }
 
 pub fn has_text(pieces: [Piece]) -> Bool { pieces.any(piece => piece is :text(_)) }

@@ -3,7 +3,8 @@ fn outline_of(take parts: List<Part>) -> Text {
   Word { parts }.pieces()
     .map(piece => match piece {
       :text(text) => text
-      :gap(variable) => "<{variable else ""}>"
+      :gap(some(part)) => "<{Word { parts: [part] }.variable() else ""}>"
+      :gap(none) => "<>"
     })
     .join("")
 }

@@ -1,0 +1,57 @@
+// Which of a loop's items a redirection's file could have come from.
+//
+// /proc gives a file's whole path, with its links followed. So the folders that a redirection names
+// before the variable may not be in the path, and are left out of the comparison.
+import ./outline { Step }
+import ./pattern { Pattern }
+import ./processes { Process }
+import ./redirections { last_name }
+import ./template { Token, tokens_of }
+
+// `ending` is the redirection's word, from the name that has the variable in it.
+pub type OpenFile { ending: List<Token>, path: Text }
+
+// A zero byte stands for whatever isn't known.
+fn spelled(tokens: [Token], values: [Text]) -> Text {
+  var text = ""
+  for token in tokens {
+    match token {
+      :text(known) => text.add(known)
+      :gap(:value(variable), _) if variable < values.size => text.add(values[variable])
+      else => text.push('\0')
+    }
+  }
+
+  text
+}
+
+fn is_end_of(written: Str, path: Str) -> Bool {
+  var tidy = ""
+  for name in written.split('/') {
+    if name == ".." { tidy.clear() } else if name is not "" | "." { tidy.add("/{name}") }
+  }
+
+  // An unknown folder may be empty, and then its slash isn't there either.
+  var pattern = Pattern.new()
+  for known in tidy.replace("/\0/", "/\0").split('\0') {
+    pattern.add_gap()
+    pattern.add_text(known)
+  }
+
+  pattern.matches(path)
+}
+
+pub fn OpenFile.fits(self, values: [Text]) -> Bool { is_end_of(spelled(@ending, values), @path) }
+
+// A file that no value would explain was renamed or opened by the program, and is left out.
+pub fn open_files(variables: [Text], step: Step, process: Process) -> List<OpenFile> {
+  process.descriptors.filter_map(descriptor => {
+    some(:file(word)) = step.streams.get(descriptor.number) else return none
+    pieces = word.pieces()
+    tokens = tokens_of(pieces, false, step.origins, variables)
+    first = try tokens.find_where(token => token is :gap(:value(_), _))
+    ending = tokens_of(last_name(pieces[..first]), false, step.origins, variables) + tokens[first..]
+    file = OpenFile { ending, path: try descriptor.path }
+    if file.fits([]) { file } else { none }
+  })
+}

@@ -1,0 +1,101 @@
+// Which of a loop's items a running command could have come from.
+import ./file_usage { OpenFile }
+import ./origins { Origins }
+import ./outline { Step }
+import ./processes { Process }
+import ./signature { readings_of }
+import ./template { Token, has_value, matches, slots, tokens_of }
+import ./words { Word }
+
+// One way to take a process's arguments as a step's words. A wrapper or an interpreter adds others.
+type Command { tokens: List<Token>, text: Text }
+
+// Where a step's running process shows the loop's variables themselves.
+pub type Usage { commands: List<Command> = [], files: List<OpenFile> = [] }
+
+fn command_tokens(words: [Word], origins: Origins, variables: [Text]) -> List<Token> {
+  words.flat_map(word => {
+    ending: Token = if word.is_one_argument() { :text("\0") } else { :split }
+    tokens_of(word.pieces(), word.is_glob(), origins, variables) + [ending]
+  })
+}
+
+pub fn usage_of(variables: [Text], step: Step, process: Process) -> Usage {
+  var usage = Usage {}
+  :program(signatures) = step.kind else return usage
+  :program(arguments) = process.role else return usage
+  readings = readings_of(arguments)
+  for signature in signatures {
+    tokens = command_tokens(signature.words, step.origins, variables)
+    if not has_value(tokens) { continue }
+    for reading in readings {
+      if not matches(tokens, reading.text) { continue }
+      usage.commands.push(Command { tokens, text: reading.text })
+    }
+  }
+
+  usage.files = file_usage.open_files(variables, step, process)
+  usage
+}
+
+pub fn Usage.shows_value(self) -> Bool { not @commands.is_empty() or not @files.is_empty() }
+
+// The shell splits an unquoted value at its blanks, and expands it if it's a glob.
+const unstable_bytes = ascii_set(" \t\n*?[")
+
+fn unquoted(value: Str) -> List<Token> {
+  if value.find_in(unstable_bytes) is none { return [:text(value)] }
+  Word { parts: [:plain(value)] }.pieces().flat_map(piece => {
+    :text(text) = piece else return List<Token>() + [:gap(:anything, true)]
+    text.char_list().map(c => if c is ' ' | '\t' | '\n' { :split } else { :text("{c}") })
+  })
+}
+
+fn filled(tokens: [Token], values: [Text]) -> List<Token> {
+  tokens.flat_map(token => match token {
+    :gap(:value(variable), true) => unquoted(values[variable])
+    :gap(:value(variable), false) => [:text(values[variable])]
+    else => [token]
+  })
+}
+
+fn Usage.fits(self, values: [Text]) -> Bool {
+  @files.all(file => file.fits(values))
+    and (@commands.is_empty()
+      or @commands.any(command => matches(filled(command.tokens, values), command.text)))
+}
+
+// Each part of the arguments that has the size of an item, and is where the variable could be.
+fn Usage.spellings(self, items: [Text]) -> Set<List<u8>> {
+  var sizes = Set<Size>(), found = Set<List<u8>>()
+  for item in items { sizes.add(item.size) }
+  for command in @commands {
+    slot = slots(command.tokens, command.text, :value(0)).min_by(slot => slot.choices())
+      else panic("the command doesn't use the variable")
+    ends = Set.of(slot.ends)
+    for start in slot.starts {
+      for size in sizes {
+        if ends.has(start + size) { found.add(command.text.bytes[start..start + size]) }
+      }
+    }
+  }
+
+  found
+}
+
+// The items that fit a loop with one variable, or the first `limit` different ones.
+pub fn Usage.fitting(self, items: [Text], limit: Size) -> Set<Text> {
+  // There can be a million items and as many arguments, so most are ruled out by one lookup.
+  spellings = @spellings(items)
+  is_unquoted = @commands.any(command => command.tokens.has(:gap(:value(0), true)))
+  var found = Set<Text>()
+  for at, item in items {
+    may_fit = @commands.is_empty()
+      or spellings.has(item.bytes)
+      or (is_unquoted and item.find_in(unstable_bytes) is not none)
+    if may_fit and not found.has(item) and @fits(items[at..=at]) { found.add(item) }
+    if found.size == limit { break }
+  }
+
+  found
+}
