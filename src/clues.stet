@@ -85,17 +85,3 @@ pub fn clues_to(variable: Str, step: Step, process: Process) -> Clues {
 
   clues
 }
-
-fn is_alphanumeric(byte: u8?) -> Bool { byte is some(c) and (c.is_letter() or c.is_digit()) }
-
-// So that plot 1 isn't found in plot-12.pdf.
-pub fn has_token(text: Str, token: Str) -> Bool {
-  if token.is_empty() { return false }
-  for at in 0..=text.size - token.size {
-    is_whole =
-      not is_alphanumeric(text.get(at - 1)) and not is_alphanumeric(text.get(at + token.size))
-    if is_whole and text.bytes[at..].starts_with(token) { return true }
-  }
-
-  false
-}

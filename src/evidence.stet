@@ -1,9 +1,9 @@
 // Matches one process against the steps of the outline, without regard to order.
-import ./clues { has_token }
 import ./outline { Outline, Step }
 import ./processes { Process, ShellState }
 import ./redirections
 import ./signature { Fit, Reading, readings_of }
+import ./traces { has_token }
 
 // How well the command fits, and then how well its redirections and calls do. A low score makes a
 // step less likely, and never rules it out.

@@ -23,7 +23,7 @@ pub fn set_offset(pid: Int, descriptor: Int, offset: Int) {
 // Has the process hold a file in /job open.
 pub fn add_file(pid: Int, descriptor: Int, name: Str, text: Str, offset: Int = 0) {
   io.make_folders("/job")
-  io.save("/job/{name}", text)
+  io.save(system.any_path("/job/{name}"), text)
   file_details.make_symlink(system.any_path("/job/{name}"), "/proc/{pid}/fd/{descriptor}")
   set_offset(pid, descriptor, offset)
 }

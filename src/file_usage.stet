@@ -6,7 +6,7 @@ import ./outline { Step }
 import ./pattern { Pattern }
 import ./processes { Process }
 import ./redirections { last_name }
-import ./template { Token, tokens_of }
+import ./template { Content, Token, matches, tokens_of, traces_in }
 
 // `ending` is the redirection's word, from the name that has the variable in it.
 pub type OpenFile { ending: List<Token>, path: Text }
@@ -43,13 +43,31 @@ fn is_end_of(written: Str, path: Str) -> Bool {
 
 pub fn OpenFile.fits(self, values: [Text]) -> Bool { is_end_of(spelled(@ending, values), @path) }
 
-// A file that no value would explain was renamed or opened by the program, and is left out.
-pub fn open_files(variables: [Text], step: Step, process: Process) -> List<OpenFile> {
+// The file's path has to match these, which begin with its folders.
+fn OpenFile.tokens(self) -> List<Token> {
+  List<Token>() + [:gap(:anything, false), :text("/")] + @ending
+}
+
+// The shell's own folder is left out if it can be, since the script needn't have named it.
+pub fn OpenFile.traces(self, working_folder: Text?) -> List<List<u8>> {
+  tokens = @tokens()
+  below = @path.trim_prefix(working_folder else "")
+  traces_in(tokens, if below.starts_with("/") and matches(tokens, below) { below } else { @path })
+}
+
+// Those whose redirection has a gap that `is_wanted` picks. A file that no value would explain was
+// renamed or opened by the program, and is left out.
+pub fn open_files(
+  variables: [Text],
+  step: Step,
+  process: Process,
+  is_wanted: fn(Content) -> Bool,
+) -> List<OpenFile> {
   process.descriptors.filter_map(descriptor => {
     some(:file(word)) = step.streams.get(descriptor.number) else return none
     pieces = word.pieces()
     tokens = tokens_of(pieces, false, step.origins, variables)
-    first = try tokens.find_where(token => token is :gap(:value(_), _))
+    first = try tokens.find_where(token => token is :gap(content, _) and is_wanted(content))
     ending = tokens_of(last_name(pieces[..first]), false, step.origins, variables) + tokens[first..]
     file = OpenFile { ending, path: try descriptor.path }
     if file.fits([]) { file } else { none }

@@ -1,5 +1,6 @@
 // What the summary says of a loop's item, through the real main on a simulated machine.
 import file_details
+import io
 import server/scenarios { run_command }
 import ./main
 import ./fake_proc { add_file, add_process }
@@ -94,5 +95,14 @@ test "an item can be any argument that other variables leave room for" with scen
 test "a variable made from the item fits every item that it names" with scenarios {
   with_loop(`for plot in $(seq 40); do pdf="out/$plot-$today.pdf"; stamp "$pdf"; done`, () => {
     expect answer_to("stamp out/7-2027-11-08.pdf") == "likely item 7 or 11 of 40: 7 or 11"
+  })
+}
+
+test "the shell's own folder isn't searched for an item's name" with scenarios {
+  with_loop(`for plot in job a b; do log=$plot/$today.log; dwg2pdf > "$log"; done`, () => {
+    start("dwg2pdf")
+    io.make_folders("/job/b")
+    add_file(200, 1, "b/2027-11-08.log", "")
+    expect answer() == "likely item 3 of 3: b"
   })
 }

@@ -1,9 +1,8 @@
 // Guesses which item each loop has got to.
-import ./clues { Clues, clues_to, has_token }
+import ./clues { Clues, clues_to }
 import ./loop_input { Input, current_line }
 import ./loop_lists { Surroundings, list_of }
 import ./outline { Frame, Outline }
-import ./signature { file_name }
 import ./syntax { Command, Header }
 import ./tracker { Activity, Tracker }
 import ./usage { Usage, usage_of }
@@ -73,21 +72,6 @@ fn shared_clues(outline: Outline, activity: Activity, variable: Str) -> Clues {
   }
 }
 
-// A file's name without its folder and its extension, which is what a script tends to keep.
-fn stem_of(item: Str) -> Str { file_name(item.trim_suffix("/")).cut_last('.').0 }
-
-// The indexes of the items that fit the clues best.
-fn fitting(items: [Text], clues: Clues) -> List<Size> {
-  indexes = List.filled_by(items.size, i => Size(i))
-  equal = indexes.filter(i => clues.values.has(items[i]))
-  if not equal.is_empty() { return equal }
-
-  texts = clues.values + clues.traces
-  traced = indexes.filter(i => texts.any(text => has_token(text, stem_of(items[i]))))
-  longest = traced.map(i => stem_of(items[i]).size).max()
-  traced.filter(i => stem_of(items[i]).size == longest)
-}
-
 fn surroundings_of(tracker: Tracker, activity: Activity, frame: Frame) -> Surroundings {
   lineage = activity.process.lineage
   is_in_call = tracker.outline.frames_around(frame.first_step)
@@ -107,13 +91,8 @@ fn listed_item(
   clues: Clues,
   around: Surroundings,
 ) -> LoopItem? {
-  is_shown = usages.all(usage => usage.shows_value())
-  if not is_shown and clues == Clues {} { return none }
+  if not usages.all(usage => usage.shows_item()) { return none }
   items = try list_of(words, Surroundings { ..around, sample: copy clues.values.first() })
-  if not is_shown {
-    return named_items(line, items, Set.of(fitting(items, clues).map(index => items[index])))
-  }
-
   var found = Set<Text>()
   for usage in usages { found.add_all(usage.fitting(items, max_items_named + 1)) }
   named_items(line, items, found)
@@ -152,17 +131,16 @@ fn item_of(tracker: Tracker, activity: Activity, frame: Frame) -> LoopItem? {
   :repeat(header) = frame.kind else panic("the frame isn't a loop")
   clues = variables_of(header).map(variable => shared_clues(tracker.outline, activity, variable))
   values = clues.filter_map(found => copy found.values.first())
+  around = surroundings_of(tracker, activity, frame)
   var usages = List<Usage>()
   for step in activity.likely {
     usages.push_unique(
-      usage_of(variables_of(header), tracker.outline.steps[step], activity.process)
+      usage_of(variables_of(header), tracker.outline.steps[step], activity.process, around.pid)
     )
   }
 
   ranked = match header {
-    :items(_, words) => {
-      listed_item(frame.line, words, usages, clues[0], surroundings_of(tracker, activity, frame))
-    }
+    :items(_, words) => { listed_item(frame.line, words, usages, clues[0], around) }
     :condition(commands) => {
       item = input_item(tracker, activity, frame, try reader_in(commands))
 

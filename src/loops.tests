@@ -59,6 +59,17 @@ test "an item is found from a name that was made from it" {
     `for f in a/1.dwg a/12.dwg a/12-b.dwg; do name=$(basename $f .dwg); render $name.pdf; done`
   expect items(script, "render 12.pdf") == ["a/12.dwg 2/3"]
   expect items(script, "render 12-b.pdf") == ["a/12-b.dwg 3/3"]
+  expect items(script, "render 12-b-12.pdf") == ["a/12.dwg|a/12-b.dwg 2|3/3"]
+  expect items(script, "render 1-12.pdf") == ["a/1.dwg|a/12.dwg 1|2/3"]
+}
+
+test "a name is only looked for in the variable that was made from the item" {
+  script = `for p in 1 2 3; do n=x$p; render -j 2 "3/plot$n" "$other"; done`
+  expect items(script, "render -j 2 3/plot1 2") == ["1 1/3"]
+}
+
+test "a variable made from the item doesn't count where the item itself shows" {
+  expect items(`for p in 1 2 3; do render "$p" "$(($p + 1))"; done`, "render 1 2") == ["1 1/3"]
 }
 
 test "up to six items that fit are named, in the list's order" {

@@ -58,6 +58,8 @@ pub fn target_of(path: Path) -> Text? {
   io.real_path(path) catch _ { none }
 }
 
+pub fn working_folder(pid: Int) -> Text? { target_of(link(pid, "cwd")) }
+
 fn field_of(text: [u8], name: Str, radix: Int) -> Int? {
   line = try text.split('\n').first_where(line => line.starts_with(name))
   Int.of(try line[name.size..].trim().parse_digits(radix))

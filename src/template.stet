@@ -107,6 +107,15 @@ pub data Slot { starts: Places, ends: Places, can_split: Bool }
 
 pub fn Slot.choices(self) -> Int { @starts.size * @ends.size }
 
+// How far the gap can reach from `start`.
+fn Slot.limit(self, text: [u8], start: Size) -> Size {
+  if @can_split { text.size } else { argument_end(text, start) }
+}
+
+fn Slot.ends_between(self, first: Int, last: Int) -> [Size] {
+  @ends[@ends.partition_point(at => at < first)..@ends.partition_point(at => at <= last)]
+}
+
 // One for each gap that holds `content`, from left to right.
 pub fn slots(tokens: [Token], text: [u8], content: Content) -> List<Slot> {
   var found = List<Slot>(), places: Places = [0]
@@ -130,4 +139,19 @@ pub fn slots(tokens: [Token], text: [u8], content: Content) -> List<Slot> {
   }
 
   found
+}
+
+// The most that each trace can have held. It's once for each argument, unless the trace can split.
+pub fn traces_in(tokens: [Token], text: [u8]) -> List<List<u8>> {
+  var traces = List<List<u8>>()
+  for slot in slots(tokens, text, :trace) {
+    var limit = -1
+    for start in slot.starts {
+      if start <= limit { continue }
+      limit = slot.limit(text, start)
+      if slot.ends_between(start, limit).last() is some(end) { traces.push(text[start..end]) }
+    }
+  }
+
+  traces
 }

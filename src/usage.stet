@@ -1,17 +1,23 @@
 // Which of a loop's items a running command could have come from.
-import ./file_usage { OpenFile }
+import ./file_usage { OpenFile, open_files }
 import ./origins { Origins }
 import ./outline { Step }
 import ./processes { Process }
+import ./procfs
 import ./signature { readings_of }
-import ./template { Token, has_value, matches, slots, tokens_of }
+import ./template { Token, has_value, matches, slots, tokens_of, traces_in }
+import ./traces { stem_of, stems_in }
 import ./words { Word }
 
 // One way to take a process's arguments as a step's words. A wrapper or an interpreter adds others.
 type Command { tokens: List<Token>, text: Text }
 
-// Where a step's running process shows the loop's variables themselves.
-pub type Usage { commands: List<Command> = [], files: List<OpenFile> = [] }
+// What a step's running process shows of a loop's variables.
+pub type Usage {
+  commands: List<Command> = [],  // these and the files have a variable itself
+  files: List<OpenFile> = [],
+  traces: List<List<u8>> = [],  // what was made from one, which only counts if none shows itself
+}
 
 fn command_tokens(words: [Word], origins: Origins, variables: [Text]) -> List<Token> {
   words.flat_map(word => {
@@ -20,25 +26,35 @@ fn command_tokens(words: [Word], origins: Origins, variables: [Text]) -> List<To
   })
 }
 
-pub fn usage_of(variables: [Text], step: Step, process: Process) -> Usage {
+// `shell` is the pid of the one that started the process.
+pub fn usage_of(variables: [Text], step: Step, process: Process, shell: Int) -> Usage {
   var usage = Usage {}
   :program(signatures) = step.kind else return usage
   :program(arguments) = process.role else return usage
   readings = readings_of(arguments)
   for signature in signatures {
     tokens = command_tokens(signature.words, step.origins, variables)
-    if not has_value(tokens) { continue }
     for reading in readings {
       if not matches(tokens, reading.text) { continue }
-      usage.commands.push(Command { tokens, text: reading.text })
+      if has_value(tokens) {
+        usage.commands.push(Command { tokens, text: reading.text })
+      } else {
+        usage.traces += traces_in(tokens, reading.text)
+      }
     }
   }
 
-  usage.files = file_usage.open_files(variables, step, process)
+  usage.files = open_files(variables, step, process, content => content is :value(_))
+  for file in open_files(variables, step, process, content => content is :trace) {
+    usage.traces += file.traces(procfs.working_folder(shell))
+  }
+
   usage
 }
 
-pub fn Usage.shows_value(self) -> Bool { not @commands.is_empty() or not @files.is_empty() }
+fn Usage.shows_value(self) -> Bool { not @commands.is_empty() or not @files.is_empty() }
+
+pub fn Usage.shows_item(self) -> Bool { @shows_value() or not @traces.is_empty() }
 
 // The shell splits an unquoted value at its blanks, and expands it if it's a glob.
 const unstable_bytes = ascii_set(" \t\n*?[")
@@ -83,19 +99,30 @@ fn Usage.spellings(self, items: [Text]) -> Set<List<u8>> {
   found
 }
 
-// The items that fit a loop with one variable, or the first `limit` different ones.
-pub fn Usage.fitting(self, items: [Text], limit: Size) -> Set<Text> {
-  // There can be a million items and as many arguments, so most are ruled out by one lookup.
-  spellings = @spellings(items)
-  is_unquoted = @commands.any(command => command.tokens.has(:gap(:value(0), true)))
+fn first_different(items: [Text], limit: Size, is_wanted: fn(Text) -> Bool) -> Set<Text> {
   var found = Set<Text>()
-  for at, item in items {
-    may_fit = @commands.is_empty()
-      or spellings.has(item.bytes)
-      or (is_unquoted and item.find_in(unstable_bytes) is not none)
-    if may_fit and not found.has(item) and @fits(items[at..=at]) { found.add(item) }
+  for item in items {
     if found.size == limit { break }
+    if not found.has(item) and is_wanted(item) { found.add(item) }
   }
 
   found
+}
+
+// The items that fit a loop with one variable, or the first `limit` different ones.
+pub fn Usage.fitting(self, items: [Text], limit: Size) -> Set<Text> {
+  if not @shows_value() {
+    stems = stems_in(@traces, items)
+    return first_different(items, limit, item => stems.has(stem_of(item).bytes))
+  }
+
+  // There can be a million items and as many arguments, so most are ruled out by one lookup.
+  spellings = @spellings(items)
+  is_unquoted = @commands.any(command => command.tokens.has(:gap(:value(0), true)))
+  first_different(items, limit, item => {
+    may_fit = @commands.is_empty()
+      or spellings.has(item.bytes)
+      or (is_unquoted and item.find_in(unstable_bytes) is not none)
+    may_fit and @fits([item])
+  })
 }
