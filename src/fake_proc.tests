@@ -24,6 +24,7 @@ pub fn set_offset(pid: Int, descriptor: Int, offset: Int) {
 pub fn add_file(pid: Int, descriptor: Int, name: Str, text: Str, offset: Int = 0) {
   io.make_folders("/job")
   io.save(system.any_path("/job/{name}"), text)
+  io.remove("/proc/{pid}/fd/{descriptor}")
   file_details.make_symlink(system.any_path("/job/{name}"), "/proc/{pid}/fd/{descriptor}")
   set_offset(pid, descriptor, offset)
 }

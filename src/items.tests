@@ -106,3 +106,40 @@ test "the shell's own folder isn't searched for an item's name" with scenarios {
     expect answer() == "likely item 3 of 3: b"
   })
 }
+
+// The file's position is at the end of its one line.
+fn answer_at(line: Str, command: Str) -> Text {
+  add_file(100, 0, "plots.txt", "{line}\n", offset: line.size + 1)
+  answer_to(command)
+}
+
+test "a line that only contains the item doesn't fit" with scenarios {
+  with_loop(`while read -r plot; do stamp "$plot"; done < plots.txt`, () => {
+    expect answer_at("17", "stamp 7") == "likely item: 7"
+    expect answer_at(" 7 ", "stamp 7") == "likely item 1 of 1:  7 "
+  })
+}
+
+test "a line is split among its variables as IFS says" with scenarios {
+  (reader, line) = each(
+    ("while read -r", "7  semi"),
+    ("while read", `7 se\mi`),
+    ("while IFS=, read -r", "7,semi"),
+    (`while IFS=$'\t' read -r`, "7\tsemi"),
+    ("IFS=';'; while read -r", "7;semi"),
+  )
+  with_loop("{reader} plot kind; do stamp \"$kind\" \"$plot\"; done < plots.txt", () => {
+    expect answer_at(line, "stamp semi 7") == "likely item 1 of 1: {line.replace("\t", "\u{fffd}")}"
+    expect answer_at(line, "stamp 7 semi") == "likely item: semi 7"
+  })
+}
+
+test "a line has to be named by a variable that was made from it" with scenarios {
+  with_loop(`while read -r plot; do stamp "$(basename "$plot" .dwg)"; done < plots.txt`, () => {
+    expect answer_at("plots/7.dwg", "stamp 7") == "likely item 1 of 1: plots/7.dwg"
+    expect answer_at("plots/7.dwg", "stamp 17") == ""
+
+    add_file(100, 0, "plots.txt", "7-b.dwg\n7.dwg\n", offset: 14)
+    expect answer_to("stamp 7-b") == ""
+  })
+}

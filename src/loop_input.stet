@@ -5,13 +5,23 @@ import ./processes { Descriptor, Look, Process, is_below }
 import ./procfs
 import ./redirections { Streams, file_score }
 
-pub data InputLine { text: Text, number: Int, count: Int }
+pub data InputLine { text: Text, number: Int, count: Int, file: io.File }
+
+// The file's lines that have `part` in them.
+pub fn InputLine.lines_with(self, part: Str) -> List<Text> {
+  var lines = List<Text>()
+  @file.each_line(line => {
+    if line.contains(part) { lines.push(system.decode_file_name(line)) }
+  })
+
+  lines
+}
 
 // Only the end of a longer line is shown.
 const max_line_bytes = 4096
 
 // The line that ends at `offset`. If none does, something other than `read` has moved the position.
-fn line_before(file: io.File, offset: Int) -> InputLine? {
+fn line_before(take file: io.File, offset: Int) -> InputLine? {
   if offset <= 0 { return none }
   start = max(offset - max_line_bytes, 0)
   tail = try file.read_exact(start, offset - start)
@@ -29,6 +39,7 @@ fn line_before(file: io.File, offset: Int) -> InputLine? {
     text: system.decode_file_name(line.cut_last('\n').1 else line),
     number: earlier_breaks + 1,
     count: if ends_with_break { breaks } else { breaks + 1 },
+    file,
   }
 }
 

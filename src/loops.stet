@@ -3,6 +3,8 @@ import ./clues { Clues, clues_to }
 import ./loop_input { Input, current_line }
 import ./loop_lists { Surroundings, list_of }
 import ./outline { Frame, Outline }
+import ./parser { assigned_name }
+import ./read_fields { default_separators, splits_of }
 import ./syntax { Command, Header }
 import ./tracker { Activity, Tracker }
 import ./usage { Usage, usage_of }
@@ -18,7 +20,16 @@ pub data LoopItem { line: Int, values: List<Text>, rank: Rank? = none }
 const max_items_named = 6
 
 // The `read` in a loop's condition.
-type LineReader { descriptor: Int, variables: List<Text> }
+type LineReader { descriptor: Int, variables: List<Text>, assignments: List<Word> }
+
+// What IFS is for the `read`, if that's known.
+fn LineReader.separators(self, outline: Outline) -> Text? {
+  own = @assignments.last_where(word => assigned_name(word) == "IFS") else {
+    return if outline.sets_separators { none } else { default_separators }
+  }
+
+  try (try own.literal()).strip_prefix("IFS=")
+}
 
 const options_with_values = ascii_set("adinNptu")
 
@@ -29,7 +40,7 @@ fn reader_in(commands: [Command]) -> LineReader? {
     words = simple.words.map(word => word.source())
     if words.first() != "read" { continue }
 
-    var reader = LineReader { descriptor: 0, variables: [] }
+    var reader = LineReader { descriptor: 0, variables: [], assignments: simple.assignments }
     for at in 1..words.size {
       previous = words[at - 1]
       option = if previous.starts_with("-") { previous[previous.size - 1] } else { ' ' }
@@ -112,7 +123,13 @@ fn named_items(line: Int, items: [Text], fitting: Set<Text>) -> LoopItem? {
   LoopItem { line, values, rank }
 }
 
-fn input_item(tracker: Tracker, activity: Activity, frame: Frame, reader: LineReader) -> LoopItem? {
+fn input_item(
+  tracker: Tracker,
+  activity: Activity,
+  frame: Frame,
+  reader: LineReader,
+  usages: [Usage],
+) -> LoopItem? {
   steps = tracker.outline.steps
   start = steps[frame.first_step]
 
@@ -123,6 +140,16 @@ fn input_item(tracker: Tracker, activity: Activity, frame: Frame, reader: LineRe
   input = Input { number: reader.descriptor, at_loop: start.streams, at_step }
   script = tracker.target.source?.identity
   found = try current_line(tracker.latest_look(), activity.process, input, script)
+
+  // A command that reads the loop's input moves the position too, so the line has to fit.
+  splits = splits_of(found.text, reader.separators(tracker.outline), reader.variables.size)
+  fits = splits.any(values => {
+    usages.any(usage => usage.fits_line(values, part => found.lines_with(part)))
+  }) catch _ {
+    false
+  }  // The file can't be read any more.
+
+  if not fits { return none }
   rank = Rank { numbers: [found.number], count: found.count }
   LoopItem { line: frame.line, values: [found.text], rank }
 }
@@ -141,16 +168,7 @@ fn item_of(tracker: Tracker, activity: Activity, frame: Frame) -> LoopItem? {
 
   ranked = match header {
     :items(_, words) => { listed_item(frame.line, words, usages, clues[0], around) }
-    :condition(commands) => {
-      item = input_item(tracker, activity, frame, try reader_in(commands))
-
-      // A command that reads the loop's input moves the position too, so the arguments win.
-      if item is some(read_last) and values.all(value => read_last.values[0].contains(value)) {
-        item
-      } else {
-        none
-      }
-    }
+    :condition(commands) => input_item(tracker, activity, frame, try reader_in(commands), usages)
     :counter(_) | :menu(_) => none
   }
 

@@ -56,6 +56,7 @@ pub type Outline {
   pub readonly forward_graph: Graph = Graph.new(),  // without the links that repeat a loop
   pub readonly statement_ends: List<Int> = [],      // the last line of each
   pub readonly unread_from: Int? = none,
+  pub readonly sets_separators: Bool = false,  // whether IFS is set for more than one command
 }
 
 // The frames around a step, innermost first.

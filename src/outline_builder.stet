@@ -281,6 +281,7 @@ fn Builder.add_simple(edit self, simple: Simple, command: Command) {
   @word_count += simple.words.size + 1
   for assignment in assignments_of(simple) {
     @origins.edit_value(origins => origins.assign(assignment))
+    if parser.assigned_name(assignment) == "IFS" { @outline.sets_separators = true }
   }
 
   start = @at

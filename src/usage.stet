@@ -81,6 +81,17 @@ fn Usage.fits(self, values: [Text]) -> Bool {
       or @commands.any(command => matches(filled(command.tokens, values), command.text)))
 }
 
+// For a line that gave the variables these values. A command that doesn't show them fits any line.
+// `lines_with` finds other items, since a name doesn't count inside a longer one's.
+pub fn Usage.fits_line<E>(self, values: [Text], lines_with: fn(Str) -> List<Text> fails E) -> Bool {
+  if @shows_value() { return @fits(values) }
+  @traces.is_empty() or values.any(value => {
+    stem = stem_of(value.trim())
+    is_named = not stems_in(@traces, [value.trim()]).is_empty()
+    is_named and stems_in(@traces, lines_with(stem) + [value.trim()]).has(stem.bytes)
+  })
+}
+
 // Each part of the arguments that has the size of an item, and is where the variable could be.
 fn Usage.spellings(self, items: [Text]) -> Set<List<u8>> {
   var sizes = Set<Size>(), found = Set<List<u8>>()
