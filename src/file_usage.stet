@@ -6,18 +6,18 @@ import ./outline { Step }
 import ./pattern { Pattern }
 import ./processes { Process }
 import ./redirections { last_name }
-import ./template { Content, Token, matches, tokens_of, traces_in }
+import ./template { Content, Slot, Token, matches, slots, tokens_of, traces_in }
 
 // `ending` is the redirection's word, from the name that has the variable in it.
-pub type OpenFile { ending: List<Token>, path: Text }
+pub type OpenFile { ending: List<Token>, pub readonly path: Text }
 
 // A zero byte stands for whatever isn't known.
-fn spelled(tokens: [Token], values: [Text]) -> Text {
+fn spelled(tokens: [Token], values: [Text?]) -> Text {
   var text = ""
   for token in tokens {
     match token {
       :text(known) => text.add(known)
-      :gap(:value(variable), _) if variable < values.size => text.add(values[variable])
+      :gap(:value(variable), _) if values.get(variable) is some(some(value)) => text.add(value)
       else => text.push('\0')
     }
   }
@@ -41,11 +41,15 @@ fn is_end_of(written: Str, path: Str) -> Bool {
   pattern.matches(path)
 }
 
-pub fn OpenFile.fits(self, values: [Text]) -> Bool { is_end_of(spelled(@ending, values), @path) }
+pub fn OpenFile.fits(self, values: [Text?]) -> Bool { is_end_of(spelled(@ending, values), @path) }
 
 // The file's path has to match these, which begin with its folders.
 fn OpenFile.tokens(self) -> List<Token> {
   List<Token>() + [:gap(:anything, false), :text("/")] + @ending
+}
+
+pub fn OpenFile.slots(self, variable: Size) -> List<Slot> {
+  slots(@tokens(), @path, :value(variable)).filter(slot => slot.choices() > 0)
 }
 
 // The shell's own folder is left out if it can be, since the script needn't have named it.

@@ -143,3 +143,15 @@ test "a line has to be named by a variable that was made from it" with scenarios
     expect answer_to("stamp 7-b") == ""
   })
 }
+
+test "a glob in an unknown folder is still worked out from the arguments" with scenarios {
+  (words, arguments) = each(
+    (`"$plot-$today.pdf"`, "/job/plots/2.dwg-2027-11-08.pdf"),
+    (`$opts "$plot" $more`, "--scale /job/plots/2.dwg /job/logo.png"),
+  )
+  with_loop("for plot in \"$folder\"/*.dwg; do stamp {words}; done", () => {
+    io.make_folders("/job/plots")
+    for name in ["1.dwg", "2.dwg"] { io.save("/job/plots/{name}", "") }
+    expect answer_to("stamp {arguments}") == "likely item 2 of 2: /job/plots/2.dwg"
+  })
+}

@@ -114,7 +114,7 @@ fn sequence(operands: [Str], is_padded: Bool) -> List<Text>? {
   }
 }
 
-const wildcards = ascii_set("*?[")
+pub const wildcards = ascii_set("*?[")
 
 fn unescaped(pattern: Str) -> Text {
   pattern.split_text(`\\`).map(piece => piece.replace(`\`, "")).join(`\`)

@@ -1,7 +1,6 @@
 // Guesses which item each loop has got to.
-import ./clues { Clues, clues_to }
 import ./loop_input { Input, current_line }
-import ./loop_lists { Surroundings, list_of }
+import ./loop_lists { Surroundings, list_of, wildcards }
 import ./outline { Frame, Outline }
 import ./parser { assigned_name }
 import ./read_fields { default_separators, splits_of }
@@ -74,15 +73,6 @@ fn loops_around(outline: Outline, step: Size) -> List<Size> {
   outline.frames_around(step).filter(frame => outline.frames[frame].kind is :repeat(_))
 }
 
-// The clues that all of an activity's joint candidates agree on.
-fn shared_clues(outline: Outline, activity: Activity, variable: Str) -> Clues {
-  each = activity.likely.map(step => clues_to(variable, outline.steps[step], activity.process))
-  Clues {
-    values: each[0].values.filter(value => each.all(clues => clues.values.has(value))),
-    traces: each[0].traces.filter(trace => each.all(clues => clues.traces.has(trace))),
-  }
-}
-
 fn surroundings_of(tracker: Tracker, activity: Activity, frame: Frame) -> Surroundings {
   lineage = activity.process.lineage
   is_in_call = tracker.outline.frames_around(frame.first_step)
@@ -94,24 +84,35 @@ fn surroundings_of(tracker: Tracker, activity: Activity, frame: Frame) -> Surrou
   }
 }
 
-// An item fits if it fits any of the joint candidates, which each have a usage.
-fn listed_item(
-  line: Int,
-  words: [Word],
-  usages: [Usage],
-  clues: Clues,
-  around: Surroundings,
-) -> LoopItem? {
+// A glob in an unknown folder has a list for each folder that the arguments suggest.
+fn lists_of(words: [Word], usages: [Usage], around: Surroundings) -> List<List<Text>> {
+  if list_of(words, around) is some(items) { return [items] }
+  by_folder = Map.of(
+    usages.flat_map(usage => usage.samples()),
+    sample => ("{sample.cut_last('/').0}", sample),
+  )
+  by_folder.filter_map((_, sample) => list_of(words, Surroundings { ..around, sample }))
+}
+
+type Listed { items: List<Text>, fitting: Set<Text> }
+
+// An item fits if it fits any of the joint candidates, which each have a usage. Returns none if the
+// list isn't known, or nothing in it fits.
+fn listed(words: [Word], usages: [Usage], around: Surroundings) -> Listed? {
   if not usages.all(usage => usage.shows_item()) { return none }
-  items = try list_of(words, Surroundings { ..around, sample: copy clues.values.first() })
-  var found = Set<Text>()
-  for usage in usages { found.add_all(usage.fitting(items, max_items_named + 1)) }
-  named_items(line, items, found)
+  var found = List<Listed>()
+  for items in take lists_of(words, usages, around) {
+    var fitting = Set<Text>()
+    for usage in usages { fitting.add_all(usage.fitting(items, max_items_named + 1)) }
+    if not fitting.is_empty() { found.push(Listed { items, fitting }) }
+  }
+
+  if found.size == 1 { found.pop() } else { none }
 }
 
 // An item that's in the list twice has no one place, and then no places are given.
 fn named_items(line: Int, items: [Text], fitting: Set<Text>) -> LoopItem? {
-  if fitting.is_empty() or fitting.size > max_items_named { return none }
+  if fitting.size > max_items_named { return none }
   var values = List<Text>(), numbers = List<Int>()
   for at, item in items {
     if not fitting.has(item) { continue }
@@ -154,26 +155,63 @@ fn input_item(
   LoopItem { line: frame.line, values: [found.text], rank }
 }
 
+// Whether the loop can only give the variable a value that isn't empty and has no blanks.
+fn is_one_field(outline: Outline, header: Header, variable: Size) -> Bool {
+  match header {
+    :counter(_) => true
+    :menu(_) => false
+    :condition(commands) => {
+      reader_in(commands) is some(reader)
+        and variable < reader.variables.size - 1
+        and reader.separators(outline) == default_separators
+    }
+    :items(_, words) => {
+      not outline.sets_separators and words.all(word => word.parts.all(part => match part {
+        :plain(text) => text.find_in(wildcards) is none
+        :quoted(_) => false
+        :expansion(source, _) => source != "$@"
+      }))
+    }
+  }
+}
+
+// The values of those variables that only one value fits.
+fn sole_values(outline: Outline, header: Header, usages: [Usage]) -> List<Text> {
+  var known: List<Text?> = variables_of(header).map(_ => none)
+  for variable in 0..known.size {
+    is_whole = is_one_field(outline, header, variable)
+    each = usages.filter_map(usage => usage.values(variable, known, is_whole))
+    values = Set.of(each.flat_map(found => found.keys()))
+    if each.size == usages.size and values.size == 1 { known[variable] = values.key_at(0) }
+  }
+
+  known.filter_map(value => value)
+}
+
 fn item_of(tracker: Tracker, activity: Activity, frame: Frame) -> LoopItem? {
   :repeat(header) = frame.kind else panic("the frame isn't a loop")
-  clues = variables_of(header).map(variable => shared_clues(tracker.outline, activity, variable))
-  values = clues.filter_map(found => copy found.values.first())
   around = surroundings_of(tracker, activity, frame)
+  variables = variables_of(header)
   var usages = List<Usage>()
   for step in activity.likely {
     usages.push_unique(
-      usage_of(variables_of(header), tracker.outline.steps[step], activity.process, around.pid)
+      usage_of(variables, tracker.outline.steps[step], activity.process, around.pid)
     )
   }
 
-  ranked = match header {
-    :items(_, words) => { listed_item(frame.line, words, usages, clues[0], around) }
-    :condition(commands) => input_item(tracker, activity, frame, try reader_in(commands), usages)
-    :counter(_) | :menu(_) => none
+  match header {
+    :items(_, words) => if listed(words, usages, around) is some(found) {
+      return named_items(frame.line, found.items, found.fitting)
+    }
+    :condition(commands) => {
+      item = input_item(tracker, activity, frame, try reader_in(commands), usages)
+      if item is not none { return item }
+    }
+    :counter(_) | :menu(_) => {}
   }
 
-  if ranked is not none or values.is_empty() { return ranked }
-  LoopItem { line: frame.line, values: [values.join(" ")] }
+  value = sole_values(tracker.outline, header, usages).join(" ")
+  if value.is_empty() { none } else { LoopItem { line: frame.line, values: [value] } }
 }
 
 // For the loops that all of an activity's joint candidates are in, outermost first.

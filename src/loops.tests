@@ -112,3 +112,30 @@ test "an item has to fit a redirection's file too" {
   expect items_with_file(`for d in ./a/7/ ../b/7/; do x > "$d/$e/log"; done`, "x", "/b/7/log")
     == ["../b/7/ 2/2"]
 }
+
+test "spare slashes belong to the variable on the left" {
+  script = `for p in $plots; do render WORDS; done`
+  for (words, arguments, value) in [
+    (`"$a/$p/$b"`, "/x/y/7/z", "7"),
+    (`"$p/$b"`, "x/7/z", "x/7"),
+    (`"$a-$p.pdf"`, "x-y/z-7.pdf", "7"),
+    (`"out/$p.pdf"`, "out/x/7.pdf", "x/7"),
+    (`"$a/$p" "$b/$p"`, "x/y/7 z/y/7", "7"),
+    (`"$a/$p" "$p"`, "x/y/7 y/7", "y/7"),
+  ] {
+    expect items(script.replace("WORDS", words), "render {arguments}") == [value]
+  }
+
+  expect items(`for p in $plots; do render $a "$p" $b; done`, "render x/7 7") == []
+  expect items(`for p in $steps; do "$p"; done`, "/bin/sh ./steps/7") == ["./steps/7"]
+}
+
+test "a line from a pipe may have been split into several arguments" {
+  expect items("find | while read -r p; do render $p; done", "render a é") == ["a é"]
+  expect items("find | while read -r p; do render $p $more; done", "render a/b c/d") == []
+}
+
+test "no value is shown if too many of the list's items fit" {
+  list = "7 6/7 5/6/7 4/5/6/7 3/4/5/6/7 2/3/4/5/6/7 1/2/3/4/5/6/7"
+  expect items("for p in {list}; do render \"$out/$p\"; done", "render /1/2/3/4/5/6/7") == []
+}

@@ -155,3 +155,43 @@ pub fn traces_in(tokens: [Token], text: [u8]) -> List<List<u8>> {
 
   traces
 }
+
+// For each argument, what the gap has if doubtful text goes to the gap on the left.
+pub fn Slot.samples(self, text: [u8]) -> List<Text> {
+  var samples = List<Text>(), done = text.size + 1
+  for start in reverse @starts {
+    if start >= done { continue }
+    end = @ends_between(start, argument_end(text, start)).last() else continue
+    samples.push(text[start..end].utf8_lossy())
+    done = argument_start(text, start)
+  }
+
+  samples
+}
+
+fn has_slash_in_argument(text: [u8]) -> Bool { text.has('/') and not text.has('\0') }
+
+// The values that the gap can have and that `fits` accepts, or two of them if there are more. Spare
+// slashes go to the gap on the left, as its folders. If `is_one_field`, the shell doesn't split the
+// value or drop it, even where it's unquoted.
+pub fn Slot.values(self, text: [u8], is_one_field: Bool, fits: fn(Text) -> Bool) -> Set<Text> {
+  var values = Set<Text>(), latest: (Size, Size)? = none
+  for start in reverse @starts {
+    if latest is some((later, _)) and has_slash_in_argument(text[start..later]) { continue }
+    limit = if is_one_field { argument_end(text, start) } else { @limit(text, start) }
+    for end in reverse @ends_between(start, limit) {
+      if latest is some((_, later)) and end < later and has_slash_in_argument(text[end..later]) {
+        continue
+      }
+
+      written = text[start..end].utf8() else continue
+      value: Text = if @can_split { written.trim_chars("\0").replace("\0", " ") } else { written }
+      if (is_one_field and value.is_empty()) or not fits(value) { continue }
+      values.add(value)
+      if values.size == 2 { return values }
+      latest = (start, end)
+    }
+  }
+
+  values
+}

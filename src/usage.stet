@@ -5,12 +5,16 @@ import ./outline { Step }
 import ./processes { Process }
 import ./procfs
 import ./signature { readings_of }
-import ./template { Token, has_value, matches, slots, tokens_of, traces_in }
+import ./template { Slot, Token, has_value, matches, slots, tokens_of, traces_in }
 import ./traces { stem_of, stems_in }
 import ./words { Word }
 
 // One way to take a process's arguments as a step's words. A wrapper or an interpreter adds others.
-type Command { tokens: List<Token>, text: Text }
+type Command {
+  tokens: List<Token>,
+  text: Text,
+  is_without_folder: Bool,  // it's the same as another, but for the folder of the program's name
+}
 
 // What a step's running process shows of a loop's variables.
 pub type Usage {
@@ -34,10 +38,13 @@ pub fn usage_of(variables: [Text], step: Step, process: Process, shell: Int) -> 
   readings = readings_of(arguments)
   for signature in signatures {
     tokens = command_tokens(signature.words, step.origins, variables)
+    var last_count = 0
     for reading in readings {
       if not matches(tokens, reading.text) { continue }
       if has_value(tokens) {
-        usage.commands.push(Command { tokens, text: reading.text })
+        is_without_folder =
+          replace(edit last_count, reading.arguments.size) == reading.arguments.size
+        usage.commands.push(Command { tokens, text: reading.text, is_without_folder })
       } else {
         usage.traces += traces_in(tokens, reading.text)
       }
@@ -67,15 +74,16 @@ fn unquoted(value: Str) -> List<Token> {
   })
 }
 
-fn filled(tokens: [Token], values: [Text]) -> List<Token> {
-  tokens.flat_map(token => match token {
-    :gap(:value(variable), true) => unquoted(values[variable])
-    :gap(:value(variable), false) => [:text(values[variable])]
-    else => [token]
+// A variable whose value is none can hold anything.
+fn filled(tokens: [Token], values: [Text?]) -> List<Token> {
+  tokens.flat_map(token => {
+    :gap(:value(variable), can_split) = token else return List<Token>() + [token]
+    value = values[variable] else return List<Token>() + [token]
+    if can_split { unquoted(value) } else { List<Token>() + [:text(value)] }
   })
 }
 
-fn Usage.fits(self, values: [Text]) -> Bool {
+fn Usage.fits(self, values: [Text?]) -> Bool {
   @files.all(file => file.fits(values))
     and (@commands.is_empty()
       or @commands.any(command => matches(filled(command.tokens, values), command.text)))
@@ -84,7 +92,7 @@ fn Usage.fits(self, values: [Text]) -> Bool {
 // For a line that gave the variables these values. A command that doesn't show them fits any line.
 // `lines_with` finds other items, since a name doesn't count inside a longer one's.
 pub fn Usage.fits_line<E>(self, values: [Text], lines_with: fn(Str) -> List<Text> fails E) -> Bool {
-  if @shows_value() { return @fits(values) }
+  if @shows_value() { return @fits(values.map(value => some(value))) }
   @traces.is_empty() or values.any(value => {
     stem = stem_of(value.trim())
     is_named = not stems_in(@traces, [value.trim()]).is_empty()
@@ -136,4 +144,46 @@ pub fn Usage.fitting(self, items: [Text], limit: Size) -> Set<Text> {
       or (is_unquoted and item.find_in(unstable_bytes) is not none)
     may_fit and @fits([item])
   })
+}
+
+// Paths that the variable may hold, which say where to look for a glob's other files.
+pub fn Usage.samples(self) -> List<Text> {
+  @commands.flat_map(command => {
+    slots(command.tokens, command.text, :value(0)).flat_map(slot => slot.samples(command.text))
+  })
+}
+
+// A slot, and the arguments or the path that it's in.
+type Use { slot: Slot, text: Text }
+
+fn narrowest(uses: [Use]) -> Use? { copy uses.min_by(use => use.slot.choices()) }
+
+// Every use of a variable has its value, so for each command it's enough to search one.
+fn Usage.uses_to_search(self, variable: Size, known: [Text?]) -> List<Use> {
+  in_files =
+    @files.flat_map(file => file.slots(variable).map(slot => Use { slot, text: file.path }))
+  in_commands = @commands.filter_map(command => {
+    if command.is_without_folder { return none }
+    found = slots(filled(command.tokens, known), command.text, :value(variable))
+    if found.is_empty() { return none }
+    narrowest(found.map(slot => Use { slot, text: command.text }) + in_files)
+  })
+
+  if in_commands.is_empty() and narrowest(in_files) is some(use) { [use] } else { in_commands }
+}
+
+// The values that fit a variable, given the `known` ones. If there are several, only some are
+// found. Returns none if the variable doesn't show itself.
+pub fn Usage.values(self, variable: Size, known: [Text?], is_one_field: Bool) -> Set<Text>? {
+  uses = @uses_to_search(variable, known)
+  if uses.is_empty() { return none }
+  var values = Set<Text>(), tried = copy known
+  for use in uses {
+    values.add_all(use.slot.values(use.text, is_one_field, value => {
+      tried[variable] = value
+      @fits(tried)
+    }))
+  }
+
+  values
 }
