@@ -24,7 +24,7 @@ type LineReader { descriptor: Int, variables: List<Text>, assignments: List<Word
 // What IFS is for the `read`, if that's known.
 fn LineReader.separators(self, outline: Outline) -> Text? {
   own = @assignments.last_where(word => assigned_name(word) == "IFS") else {
-    return if outline.sets_separators { none } else { default_separators }
+    return if outline.settings.sets_separators { none } else { default_separators }
   }
 
   try (try own.literal()).strip_prefix("IFS=")
@@ -166,7 +166,7 @@ fn is_one_field(outline: Outline, header: Header, variable: Size) -> Bool {
         and reader.separators(outline) == default_separators
     }
     :items(_, words) => {
-      not outline.sets_separators and words.all(word => word.parts.all(part => match part {
+      not outline.settings.sets_separators and words.all(word => word.parts.all(part => match part {
         :plain(text) => text.find_in(wildcards) is none
         :quoted(_) => false
         :expansion(source, _) => source != "$@"
@@ -194,9 +194,7 @@ fn item_of(tracker: Tracker, activity: Activity, frame: Frame) -> LoopItem? {
   variables = variables_of(header)
   var usages = List<Usage>()
   for step in activity.likely {
-    usages.push_unique(
-      usage_of(variables, tracker.outline.steps[step], activity.process, around.pid)
-    )
+    usages.push_unique(usage_of(variables, tracker.outline, step, activity.process, around.pid))
   }
 
   match header {

@@ -139,3 +139,16 @@ test "no value is shown if too many of the list's items fit" {
   list = "7 6/7 5/6/7 4/5/6/7 3/4/5/6/7 2/3/4/5/6/7 1/2/3/4/5/6/7"
   expect items("for p in {list}; do render \"$out/$p\"; done", "render /1/2/3/4/5/6/7") == []
 }
+
+test "an unquoted item may be split elsewhere once IFS is set" {
+  script = "for p in a,b a 'a b'; do render $p $more; done"
+  expect items(script, "render a b") == ["a|a b 2|3/3"]
+  expect items("IFS=,; {script}", "render a b") == ["a,b|a|a b 1|2|3/3"]
+}
+
+test "with nullglob, a word that may have vanished rules nothing out" {
+  script = "shopt -s nullglob; for p in 7 8; do zip WORDS; done"
+  expect items(script.replace("WORDS", `*.a "$p"`), "zip 7") == ["7 1/2"]
+  expect items(script.replace("WORDS", `"$p"/*.a "$p"/*.b`), "zip 7/x.b") == ["7 1/2"]
+  expect items(script.replace("WORDS", `"$p"/*.a $more`), "zip 8/x.a") == []
+}

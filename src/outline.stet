@@ -49,6 +49,12 @@ pub fn Frame.holds(self, step: Size) -> Bool { @first_step <= step < @end_step }
 // The script starts at this junction.
 pub const first_step: Size = 0
 
+// What the script may do, anywhere in it, that changes how words are expanded.
+pub data Settings {
+  globs_can_vanish: Bool = false,  // as they do with bash's nullglob
+  sets_separators: Bool = false,   // IFS is set for more than one command
+}
+
 pub type Outline {
   pub readonly steps: List<Step> = [],
   pub readonly frames: List<Frame> = [],
@@ -56,7 +62,7 @@ pub type Outline {
   pub readonly forward_graph: Graph = Graph.new(),  // without the links that repeat a loop
   pub readonly statement_ends: List<Int> = [],      // the last line of each
   pub readonly unread_from: Int? = none,
-  pub readonly sets_separators: Bool = false,  // whether IFS is set for more than one command
+  pub readonly settings: Settings = Settings {},
 }
 
 // The frames around a step, innermost first.
@@ -72,7 +78,8 @@ pub fn Outline.frames_around(self, step: Size) -> List<Size> {
 
 pub fn Outline.new(text: Str) -> Outline {
   script = parser.parse(text)
-  var builder = Builder { documents: script.documents, globs_can_vanish: text.contains("nullglob") }
+  var builder = Builder { documents: script.documents }
+  builder.outline.settings.globs_can_vanish = text.contains("nullglob")
   builder.at = builder.add_junction()
   for statement in script.statements {
     builder.start_statement(statement.last_line)

@@ -9,7 +9,6 @@ type Jump { from: Size, to: Destination }
 type Builder {
   outline: Outline = Outline {},
   documents: List<List<Substitution>>,
-  globs_can_vanish: Bool,
   at: Size = 0,  // the step that the next one follows
   place: Place = Place {},
   streams: Frozen<Streams> = Frozen.of(Streams()),
@@ -281,7 +280,7 @@ fn Builder.add_simple(edit self, simple: Simple, command: Command) {
   @word_count += simple.words.size + 1
   for assignment in assignments_of(simple) {
     @origins.edit_value(origins => origins.assign(assignment))
-    if parser.assigned_name(assignment) == "IFS" { @outline.sets_separators = true }
+    if parser.assigned_name(assignment) == "IFS" { @outline.settings.sets_separators = true }
   }
 
   start = @at
@@ -305,7 +304,8 @@ fn Builder.add_plain(edit self, simple: Simple, line: Int, last_line: Int) {
     return @add_jump(builtin, words.get(1))
   }
 
-  @add_step(:program(signatures_of(simple.words, @globs_can_vanish)), line, last_line)
+  signatures = signatures_of(simple.words, @outline.settings.globs_can_vanish)
+  @add_step(:program(signatures), line, last_line)
 }
 
 // Drops a word that only changes how the name after it is run. `command -v` runs nothing.

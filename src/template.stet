@@ -13,6 +13,7 @@ pub type Token =
   | text(Text)
   | gap(Content, can_split: Bool)  // it stays inside one argument, unless it can split
   | split                          // ends the argument, if one has begun
+  | text_or_split(Text)            // a character that may be in IFS
 
 fn content_of(origins: Origins, word: Word, variables: [Text]) -> Content {
   origin = origins.of_word(word)
@@ -61,6 +62,7 @@ fn after(token: Token, text: [u8], starts: [Size]) -> Places {
     :split => {
       merged(starts.filter(at => is_between_arguments(text, at)), after(:text("\0"), text, starts))
     }
+    :text_or_split(known) => merged(after(:text(known), text, starts), after(:split, text, starts))
     :gap(_, can_split) => {
       var ends = Places()
       for start in starts {
@@ -82,6 +84,7 @@ fn before(token: Token, text: [u8], ends: [Size]) -> Places {
     :split => {
       merged(ends.filter(at => is_between_arguments(text, at)), before(:text("\0"), text, ends))
     }
+    :text_or_split(known) => merged(before(:text(known), text, ends), before(:split, text, ends))
     :gap(_, can_split) => {
       var starts = Places()
       for end in reverse ends {

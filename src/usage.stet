@@ -1,20 +1,11 @@
 // Which of a loop's items a running command could have come from.
+import ./command_usage { Command, commands_of }
 import ./file_usage { OpenFile, open_files }
-import ./origins { Origins }
-import ./outline { Step }
+import ./outline { Outline }
 import ./processes { Process }
 import ./procfs
-import ./signature { readings_of }
-import ./template { Slot, Token, has_value, matches, slots, tokens_of, traces_in }
+import ./template { Slot, has_value, traces_in }
 import ./traces { stem_of, stems_in }
-import ./words { Word }
-
-// One way to take a process's arguments as a step's words. A wrapper or an interpreter adds others.
-type Command {
-  tokens: List<Token>,
-  text: Text,
-  is_without_folder: Bool,  // it's the same as another, but for the folder of the program's name
-}
 
 // What a step's running process shows of a loop's variables.
 pub type Usage {
@@ -23,31 +14,23 @@ pub type Usage {
   traces: List<List<u8>> = [],  // what was made from one, which only counts if none shows itself
 }
 
-fn command_tokens(words: [Word], origins: Origins, variables: [Text]) -> List<Token> {
-  words.flat_map(word => {
-    ending: Token = if word.is_one_argument() { :text("\0") } else { :split }
-    tokens_of(word.pieces(), word.is_glob(), origins, variables) + [ending]
-  })
-}
-
 // `shell` is the pid of the one that started the process.
-pub fn usage_of(variables: [Text], step: Step, process: Process, shell: Int) -> Usage {
+pub fn usage_of(
+  variables: [Text],
+  outline: Outline,
+  step_index: Size,
+  process: Process,
+  shell: Int,
+) -> Usage {
   var usage = Usage {}
-  :program(signatures) = step.kind else return usage
+  step = outline.steps[step_index]
+  :program(_) = step.kind else return usage
   :program(arguments) = process.role else return usage
-  readings = readings_of(arguments)
-  for signature in signatures {
-    tokens = command_tokens(signature.words, step.origins, variables)
-    var last_count = 0
-    for reading in readings {
-      if not matches(tokens, reading.text) { continue }
-      if has_value(tokens) {
-        is_without_folder =
-          replace(edit last_count, reading.arguments.size) == reading.arguments.size
-        usage.commands.push(Command { tokens, text: reading.text, is_without_folder })
-      } else {
-        usage.traces += traces_in(tokens, reading.text)
-      }
+  for command in take commands_of(variables, step, arguments, outline.settings) {
+    if has_value(command.tokens) {
+      usage.commands.push(command)
+    } else {
+      usage.traces += traces_in(command.tokens, command.text)
     }
   }
 
@@ -63,30 +46,9 @@ fn Usage.shows_value(self) -> Bool { not @commands.is_empty() or not @files.is_e
 
 pub fn Usage.shows_item(self) -> Bool { @shows_value() or not @traces.is_empty() }
 
-// The shell splits an unquoted value at its blanks, and expands it if it's a glob.
-const unstable_bytes = ascii_set(" \t\n*?[")
-
-fn unquoted(value: Str) -> List<Token> {
-  if value.find_in(unstable_bytes) is none { return [:text(value)] }
-  Word { parts: [:plain(value)] }.pieces().flat_map(piece => {
-    :text(text) = piece else return List<Token>() + [:gap(:anything, true)]
-    text.char_list().map(c => if c is ' ' | '\t' | '\n' { :split } else { :text("{c}") })
-  })
-}
-
-// A variable whose value is none can hold anything.
-fn filled(tokens: [Token], values: [Text?]) -> List<Token> {
-  tokens.flat_map(token => {
-    :gap(:value(variable), can_split) = token else return List<Token>() + [token]
-    value = values[variable] else return List<Token>() + [token]
-    if can_split { unquoted(value) } else { List<Token>() + [:text(value)] }
-  })
-}
-
 fn Usage.fits(self, values: [Text?]) -> Bool {
   @files.all(file => file.fits(values))
-    and (@commands.is_empty()
-      or @commands.any(command => matches(filled(command.tokens, values), command.text)))
+    and (@commands.is_empty() or @commands.any(command => command.fits(values)))
 }
 
 // For a line that gave the variables these values. A command that doesn't show them fits any line.
@@ -105,7 +67,7 @@ fn Usage.spellings(self, items: [Text]) -> Set<List<u8>> {
   var sizes = Set<Size>(), found = Set<List<u8>>()
   for item in items { sizes.add(item.size) }
   for command in @commands {
-    slot = slots(command.tokens, command.text, :value(0)).min_by(slot => slot.choices())
+    slot = command.slots(0, [none]).min_by(slot => slot.choices())
       else panic("the command doesn't use the variable")
     ends = Set.of(slot.ends)
     for start in slot.starts {
@@ -137,11 +99,11 @@ pub fn Usage.fitting(self, items: [Text], limit: Size) -> Set<Text> {
 
   // There can be a million items and as many arguments, so most are ruled out by one lookup.
   spellings = @spellings(items)
-  is_unquoted = @commands.any(command => command.tokens.has(:gap(:value(0), true)))
+  unquoted = @commands.first_where(command => command.tokens.has(:gap(:value(0), true)))
   first_different(items, limit, item => {
     may_fit = @commands.is_empty()
       or spellings.has(item.bytes)
-      or (is_unquoted and item.find_in(unstable_bytes) is not none)
+      or (unquoted is some(command) and command.may_change(item))
     may_fit and @fits([item])
   })
 }
@@ -149,7 +111,7 @@ pub fn Usage.fitting(self, items: [Text], limit: Size) -> Set<Text> {
 // Paths that the variable may hold, which say where to look for a glob's other files.
 pub fn Usage.samples(self) -> List<Text> {
   @commands.flat_map(command => {
-    slots(command.tokens, command.text, :value(0)).flat_map(slot => slot.samples(command.text))
+    command.slots(0, [none]).flat_map(slot => slot.samples(command.text))
   })
 }
 
@@ -164,9 +126,11 @@ fn Usage.uses_to_search(self, variable: Size, known: [Text?]) -> List<Use> {
     @files.flat_map(file => file.slots(variable).map(slot => Use { slot, text: file.path }))
   in_commands = @commands.filter_map(command => {
     if command.is_without_folder { return none }
-    found = slots(filled(command.tokens, known), command.text, :value(variable))
+    found = command.slots(variable, known)
     if found.is_empty() { return none }
-    narrowest(found.map(slot => Use { slot, text: command.text }) + in_files)
+    var uses = found.map(slot => Use { slot, text: command.text })
+    uses.extend(in_files)
+    narrowest(uses)
   })
 
   if in_commands.is_empty() and narrowest(in_files) is some(use) { [use] } else { in_commands }

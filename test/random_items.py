@@ -40,7 +40,8 @@ def watch(seed, shell):
     for item in ITEMS:
         open(f"{folder}/{item}.dwg", "a").close()
     with open(f"{folder}/step", "w") as step:
-        step.write('#!/bin/sh\nprintf "%s\\n" "$truth" >&3\nread -r _ <&4\n')
+        # The subshell leaves the step's own descriptors as the script gave them.
+        step.write('#!/bin/sh\n(printf "%s\\n" "$truth" >&3; read -r _ <&4)\nexit\n')
     os.chmod(f"{folder}/step", 0o755)
 
     setting = rng.choice(SETTINGS)
