@@ -5,11 +5,17 @@
 import ./outline { Step }
 import ./pattern { Pattern }
 import ./processes { Process }
+import ./procfs
 import ./redirections { last_name }
 import ./template { Content, Slot, Token, matches, slots, tokens_of, traces_in }
 
-// `ending` is the redirection's word, from the name that has the variable in it.
-pub type OpenFile { ending: List<Token>, pub readonly path: Text }
+// A redirection's word is its folder and then its ending, whose first name has the variable in it.
+pub type OpenFile {
+  folder: Text,  // the shell's own stands in for one that isn't known
+  ending: List<Token>,
+  pub readonly path: Text,
+  shell: Int,
+}
 
 // A zero byte stands for whatever isn't known.
 fn spelled(tokens: [Token], values: [Text?]) -> Text {
@@ -41,7 +47,31 @@ fn is_end_of(written: Str, path: Str) -> Bool {
   pattern.matches(path)
 }
 
-pub fn OpenFile.fits(self, values: [Text?]) -> Bool { is_end_of(spelled(@ending, values), @path) }
+// A link can give the file another item's name, so as much of the path as is known is looked up
+// too.
+pub fn OpenFile.fits(self, values: [Text?]) -> Bool {
+  ending = spelled(@ending, values)
+  if is_end_of(ending, @path) { return true }
+  known = if ending.find('\0') is some(gap) {
+    ending[..gap].find_last('/') else return false
+  } else {
+    ending.size
+  }
+
+  real = procfs.real_path(@shell, @folder + ending[..known]) else return false
+  is_end_of(real + ending[known..], @path)
+}
+
+// The first names that an ending can have, if it's to lead anywhere.
+pub fn OpenFile.first_names(self) -> Set<Text> {
+  Set.of(procfs.names_in(@shell, @folder) + ["", ".", ".."])
+}
+
+// Rules out most of a long list without asking the disk about each item.
+pub fn OpenFile.may_fit(self, item: Str, first_names: Set<Text>) -> Bool {
+  ending = spelled(@ending, [item])
+  first_names.has(ending.cut('/').0) or is_end_of(ending, @path)
+}
 
 // The file's path has to match these, which begin with its folders.
 fn OpenFile.tokens(self) -> List<Token> {
@@ -65,6 +95,7 @@ pub fn open_files(
   variables: [Text],
   step: Step,
   process: Process,
+  shell: Int,
   is_wanted: fn(Content) -> Bool,
 ) -> List<OpenFile> {
   process.descriptors.filter_map(descriptor => {
@@ -73,7 +104,15 @@ pub fn open_files(
     tokens = tokens_of(pieces, false, step.origins, variables)
     first = try tokens.find_where(token => token is :gap(content, _) and is_wanted(content))
     ending = tokens_of(last_name(pieces[..first]), false, step.origins, variables) + tokens[first..]
-    file = OpenFile { ending, path: try descriptor.path }
+    start = spelled(tokens[..first], [])
+    folder = start[..(start.find_last('/') else -1) + 1]
+    file = OpenFile {
+      folder: if folder.has('\0') { "" } else { folder },
+      ending,
+      path: try descriptor.path,
+      shell,
+    }
+
     if file.fits([]) { file } else { none }
   })
 }

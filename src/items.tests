@@ -155,3 +155,17 @@ test "a glob in an unknown folder is still worked out from the arguments" with s
     expect answer_to("stamp {arguments}") == "likely item 2 of 2: /job/plots/2.dwg"
   })
 }
+
+test "a link to another item's file doesn't hide the true item" with scenarios {
+  (command, arguments, expected) = each(
+    (`dwg2pdf < "$plot.dwg"`, "", "likely item 3 or 7 of 9: 3 or 7"),
+    (`dwg2pdf "$plot" < "$plot.dwg"`, "7", "likely item 7 of 9: 7"),
+    (`dwg2pdf "$plot" < "$folder/$plot.dwg"`, "7", "likely item 7 of 9: 7"),
+  )
+  with_loop("for plot in $(seq 9); do {command}; done", () => {
+    start("dwg2pdf {arguments}")
+    add_file(200, 0, "3.dwg", "")
+    file_details.make_symlink("3.dwg", "/job/7.dwg")
+    expect answer() == expected
+  })
+}

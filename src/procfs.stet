@@ -189,6 +189,8 @@ pub fn has_path(pid: Int, path: Str) -> Bool {
   stat.kind is :folder or not path.ends_with("/")
 }
 
+pub fn real_path(pid: Int, path: Str) -> Text? { target_of(path_for(pid, path)) }
+
 // Reading a pipe, a device or one of the kernel's files, which have no size, could take data that
 // was meant for the script.
 pub fn file_text(pid: Int, path: Str) -> Text? {

@@ -34,8 +34,16 @@ pub fn usage_of(
     }
   }
 
-  usage.files = open_files(variables, step, process, content => content is :value(_))
-  for file in open_files(variables, step, process, content => content is :trace) {
+  for file in take open_files(variables, step, process, shell, content => content is :value(_)) {
+    usage.files.push(file)
+
+    // A file that no value fits along with the arguments has been renamed, or is behind a link.
+    if not usage.commands.is_empty() and not usage.has_values(variables.size) {
+      _ = usage.files.pop()
+    }
+  }
+
+  for file in open_files(variables, step, process, shell, content => content is :trace) {
     usage.traces += file.traces(procfs.working_folder(shell))
   }
 
@@ -97,13 +105,16 @@ pub fn Usage.fitting(self, items: [Text], limit: Size) -> Set<Text> {
     return first_different(items, limit, item => stems.has(stem_of(item).bytes))
   }
 
+  if @commands.is_empty() {
+    names = @files[0].first_names()
+    return first_different(items, limit, item => @files[0].may_fit(item, names) and @fits([item]))
+  }
+
   // There can be a million items and as many arguments, so most are ruled out by one lookup.
   spellings = @spellings(items)
   unquoted = @commands.first_where(command => command.tokens.has(:gap(:value(0), true)))
   first_different(items, limit, item => {
-    may_fit = @commands.is_empty()
-      or spellings.has(item.bytes)
-      or (unquoted is some(command) and command.may_change(item))
+    may_fit = spellings.has(item.bytes) or (unquoted is some(command) and command.may_change(item))
     may_fit and @fits([item])
   })
 }
@@ -150,4 +161,15 @@ pub fn Usage.values(self, variable: Size, known: [Text?], is_one_field: Bool) ->
   }
 
   values
+}
+
+fn Usage.has_values(self, variable_count: Size) -> Bool {
+  unknown: List<Text?> = List.filled(variable_count, none)
+  for variable in 0..variable_count {
+    if @values(variable, unknown, is_one_field: false) is some(values) and values.is_empty() {
+      return false
+    }
+  }
+
+  true
 }

@@ -28,7 +28,7 @@ def command_of(rng):
     for _ in range(rng.randint(0 if file else 1, 2)):
         word = rng.choice(words)
         word.insert(rng.randint(0, len(word)), rng.choice(ITEM_USES))
-    return " ".join(["./step", *map("".join, words), file])
+    return " ".join([*map("".join, words), file])
 
 
 def watch(seed, shell):
@@ -46,10 +46,10 @@ def watch(seed, shell):
 
     setting = rng.choice(SETTINGS)
     lines = ["exec 3>&1 4<&0; day=2027-11-7", setting]
-    for _ in range(4):
+    for loop in range(4):
         items = " ".join(f"'{item}'" for item in rng.sample(ITEMS, 6))
         lines.append(f"x='{rng.choice(VALUES)}' y='{rng.choice(VALUES)}'")
-        lines.append(f"for p in {items}; do truth=$p {command_of(rng)}; done")
+        lines.append(f"for p in {items}; do truth=$p ./step loop{loop} {command_of(rng)}; done")
     with open(f"{folder}/job.sh", "w") as script:
         script.write("\n".join(lines + [""]))
 
