@@ -12,34 +12,37 @@ pub type Command {
   pub readonly text: Text,
   pub readonly is_without_folder: Bool,  // the same as another, but for its program's folder
   settings: Settings,
+  has_unquoted_glob: Bool,  // some glob has the variable in it, unquoted
 }
 
-// Where globs can vanish, each that has the variable gets a version that's sure to have it. The
-// first version has none of those.
-fn versions_of(
-  words: [Word],
-  step: Step,
-  variables: [Text],
-  settings: Settings,
-) -> List<List<Token>> {
-  each = words.map(word => {
-    ending: Token = if word.is_one_argument() { :text("\0") } else { :split }
-    tokens_of(word.pieces(), word.is_glob(), step.origins, variables) + [ending]
-  })
+// A word's tokens, and how often it has something unquoted, which can split it.
+type Written { tokens: List<Token>, is_glob: Bool, unquoted_values: Int, unquoted_others: Int }
 
-  if not settings.globs_can_vanish { return [each.join([])] }
-  uses = each.map(tokens => tokens.any(token => token is :gap(:value(_) | :trace, _)))
+fn Written.of(word: Word, step: Step, variables: [Text]) -> Written {
+  var tokens = tokens_of(word.pieces(), word.is_glob(), step.origins, variables)
+  tokens.push(if word.is_one_argument() { :text("\0") } else { :split })
+  unquoted_values = tokens.count(token => token is :gap(:value(_), true))
+  unquoted_others = word.parts.count(part => part is :expansion(_, true)) - unquoted_values
+  Written { tokens, is_glob: word.is_glob(), unquoted_values, unquoted_others }
+}
+
+fn Written.has_variable(self) -> Bool { @tokens.any(token => token is :gap(:value(_) | :trace, _)) }
+
+// Where globs can vanish, each that has the variable gets a version that's sure to have it. In the
+// first version they have all vanished, and left only what was split off them.
+fn versions_of(words: [Written], settings: Settings) -> List<List<Token>> {
+  if not settings.globs_can_vanish { return [words.flat_map(word => word.tokens)] }
   var choices: List<Size?> = [none]
   for at, word in words {
-    if word.is_glob() and uses[at] { choices.push(at) }
+    if word.is_glob and word.has_variable() { choices.push(at) }
   }
 
   choices.map(kept => {
     var version = List<Token>()
     for at, word in words {
-      if not word.is_glob() or at == kept {
-        version.extend(each[at])
-      } else if kept is not none or not uses[at] {
+      if not word.is_glob or at == kept {
+        version.extend(word.tokens)
+      } else if kept is not none or not word.has_variable() or word.unquoted_others > 0 {
         version += [:gap(:anything, true), :split]
       }
     }
@@ -58,7 +61,9 @@ pub fn commands_of(
   readings = readings_of(arguments)
   var commands = List<Command>()
   for signature in signatures {
-    versions = versions_of(signature.words, step, variables, settings)
+    words = signature.words.map(word => Written.of(word, step, variables))
+    has_unquoted_glob = words.any(word => word.is_glob and word.unquoted_values > 0)
+    versions = versions_of(words, settings)
     var last_count = 0
     for reading in readings {
       var fitting = versions.filter(tokens => matches(tokens, reading.text))
@@ -72,6 +77,7 @@ pub fn commands_of(
         text: reading.text,
         is_without_folder,
         settings,
+        has_unquoted_glob,
       })
     }
   }
@@ -113,12 +119,24 @@ fn Command.filled(self, values: [Text?]) -> List<Token> {
   tokens
 }
 
-pub fn Command.fits(self, values: [Text?]) -> Bool {
-  may_vanish = @settings.globs_can_vanish and @tokens.any(token => {
+// Whether a value that's unquoted may be missing, as part of a glob that matched nothing.
+fn Command.may_have_lost(self, values: [Text?]) -> Bool {
+  if not @settings.globs_can_vanish { return false }
+  if @has_unquoted_glob and values.any(value => value is some(text) and @may_change(text)) {
+    return true
+  }
+
+  @tokens.any(token => {
     token is :gap(:value(variable), true) and values[variable]?.find_in(wildcards) is not none
   })
+}
 
-  may_vanish or matches(@filled(values), @text)
+pub fn Command.fits(self, values: [Text?]) -> Bool {
+  @may_have_lost(values) or matches(@filled(values), @text)
+}
+
+pub fn Command.has_unquoted_value(self) -> Bool {
+  @has_unquoted_glob or @tokens.any(token => token is :gap(:value(_), true))
 }
 
 // Where a variable can be, given the `known` ones.

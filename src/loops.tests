@@ -151,4 +151,10 @@ test "with nullglob, a word that may have vanished rules nothing out" {
   expect items(script.replace("WORDS", `*.a "$p"`), "zip 7") == ["7 1/2"]
   expect items(script.replace("WORDS", `"$p"/*.a "$p"/*.b`), "zip 7/x.b") == ["7 1/2"]
   expect items(script.replace("WORDS", `"$p"/*.a $more`), "zip 8/x.a") == []
+  expect items(script.replace("WORDS", `$p/*.a`), "zip 7/x.a") == ["7 1/2"]
+
+  // The word is split first, so just a part of it can vanish.
+  expect items(script.replace("WORDS", `*"$p"$more`), "zip 8") == []
+  expect items("shopt -s nullglob; for p in 1 '7 11'; do zip *$p; done", "zip 11")
+    == ["1|7 11 1|2/2"]
 }
