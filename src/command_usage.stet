@@ -4,7 +4,7 @@ import ./outline { Settings, Step }
 import ./read_fields { separator_bytes }
 import ./signature { readings_of }
 import ./template { Slot, Token, has_value, matches, slots, tokens_of }
-import ./words { Word }
+import ./words { Part, Word }
 
 // One way to take a process's arguments as a step's words. A wrapper or an interpreter adds others.
 pub type Command {
@@ -12,7 +12,7 @@ pub type Command {
   pub readonly text: Text,
   pub readonly is_without_folder: Bool,  // the same as another, but for its program's folder
   settings: Settings,
-  has_unquoted_glob: Bool,  // some glob has the variable in it, unquoted
+  globs: List<Written>,  // those that have the variable itself in them
 }
 
 // A word's tokens, and how often it has something unquoted, which can split it.
@@ -62,7 +62,7 @@ pub fn commands_of(
   var commands = List<Command>()
   for signature in signatures {
     words = signature.words.map(word => Written.of(word, step, variables))
-    has_unquoted_glob = words.any(word => word.is_glob and word.unquoted_values > 0)
+    globs = words.filter(word => word.is_glob and has_value(word.tokens))
     versions = versions_of(words, settings)
     var last_count = 0
     for reading in readings {
@@ -77,7 +77,7 @@ pub fn commands_of(
         text: reading.text,
         is_without_folder,
         settings,
-        has_unquoted_glob,
+        globs,
       })
     }
   }
@@ -88,18 +88,44 @@ pub fn commands_of(
 const blanks = ascii_set(" \t\n")
 
 // Whether the shell may split the value, or expand it as a glob, where it isn't quoted.
-pub fn Command.may_change(self, value: Str) -> Bool {
+fn Command.is_unstable(self, value: Str) -> Bool {
   separators = if @settings.sets_separators { separator_bytes } else { blanks }
   value.bytes.any(c => separators.has(c) or wildcards.has(c))
 }
 
-fn Command.unquoted(self, value: Str) -> List<Token> {
-  if not @may_change(value) { return [:text(value)] }
-  Word { parts: [:plain(value)] }.pieces().flat_map(piece => {
+fn Command.has_unquoted_value(self) -> Bool { @tokens.any(token => token is :gap(:value(_), true)) }
+
+// Whether an unquoted value may be missing, as part of a glob that matched nothing.
+fn Command.may_have_lost(self, value: Str) -> Bool {
+  if not @settings.globs_can_vanish { return false }
+  (@is_unstable(value) and @globs.any(word => word.unquoted_values > 0))
+    or (value.find_in(wildcards) is not none and @has_unquoted_value())
+}
+
+// bash tidies doubled slashes in what a glob becomes.
+fn Command.may_merge_slashes(self, value: Str) -> Bool {
+  not @globs.is_empty() and (value.starts_with("/") or value.ends_with("/") or value.contains("//"))
+}
+
+// If it's false, a value that fits is in the arguments just as it is.
+pub fn Command.may_alter(self, value: Str) -> Bool {
+  (@has_unquoted_value() and @is_unstable(value))
+    or @may_have_lost(value)
+    or @may_merge_slashes(value)
+}
+
+fn Command.expanded(self, value: Str, can_split: Bool) -> List<Token> {
+  is_unstable = can_split and @is_unstable(value)
+  may_merge = @may_merge_slashes(value)
+  if not is_unstable and not may_merge { return [:text(value)] }
+
+  part: Part = if is_unstable { :plain(value) } else { :quoted(value) }
+  Word { parts: [part] }.pieces().flat_map(piece => {
     :text(text) = piece else return List<Token>() + [:gap(:anything, true)]
     text.char_list().map(c => {
       letter = "{c}"
-      if not @may_change(letter) or wildcards.has(letter[0]) { return :text(letter) }
+      if c == '/' and may_merge { return :slash }
+      if not is_unstable or not @is_unstable(letter) or c == '[' { return :text(letter) }
       if @settings.sets_separators { :text_or_split(letter) } else { :split }
     })
   })
@@ -110,7 +136,7 @@ fn Command.filled(self, values: [Text?]) -> List<Token> {
   var tokens = List<Token>()
   for token in @tokens {
     if token is :gap(:value(variable), can_split) and values[variable] is some(value) {
-      if can_split { tokens += @unquoted(value) } else { tokens.push(:text(value)) }
+      tokens += @expanded(value, can_split)
     } else {
       tokens.push(token)
     }
@@ -119,24 +145,9 @@ fn Command.filled(self, values: [Text?]) -> List<Token> {
   tokens
 }
 
-// Whether a value that's unquoted may be missing, as part of a glob that matched nothing.
-fn Command.may_have_lost(self, values: [Text?]) -> Bool {
-  if not @settings.globs_can_vanish { return false }
-  if @has_unquoted_glob and values.any(value => value is some(text) and @may_change(text)) {
-    return true
-  }
-
-  @tokens.any(token => {
-    token is :gap(:value(variable), true) and values[variable]?.find_in(wildcards) is not none
-  })
-}
-
 pub fn Command.fits(self, values: [Text?]) -> Bool {
-  @may_have_lost(values) or matches(@filled(values), @text)
-}
-
-pub fn Command.has_unquoted_value(self) -> Bool {
-  @has_unquoted_glob or @tokens.any(token => token is :gap(:value(_), true))
+  values.any(value => value is some(text) and @may_have_lost(text))
+    or matches(@filled(values), @text)
 }
 
 // Where a variable can be, given the `known` ones.

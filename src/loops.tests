@@ -140,6 +140,11 @@ test "no value is shown if too many of the list's items fit" {
   expect items("for p in {list}; do render \"$out/$p\"; done", "render /1/2/3/4/5/6/7") == []
 }
 
+test "a glob may merge the item's slash with its own" {
+  expect items(`for p in a/ ab/; do zip *"$p"/; done`, "zip a/") == ["a/ 1/2"]
+  expect items(`for p in a/ ab/; do zip "$p"*; done`, "zip ab/1") == ["ab/ 2/2"]
+}
+
 test "an unquoted item may be split elsewhere once IFS is set" {
   script = "for p in a,b a 'a b'; do render $p $more; done"
   expect items(script, "render a b") == ["a|a b 2|3/3"]

@@ -14,6 +14,7 @@ pub type Token =
   | gap(Content, can_split: Bool)  // it stays inside one argument, unless it can split
   | split                          // ends the argument, if one has begun
   | text_or_split(Text)            // a character that may be in IFS
+  | slash                          // one that may have been merged with the slash beside it
 
 fn content_of(origins: Origins, word: Word, variables: [Text]) -> Content {
   origin = origins.of_word(word)
@@ -55,6 +56,10 @@ fn merged(first: [Size], second: [Size]) -> Places {
   places
 }
 
+fn beside_slashes(text: [u8], places: [Size]) -> Places {
+  places.filter(at => text.get(at - 1) == '/' or text.get(at) == '/')
+}
+
 // Where a token can end, if it begins at one of `starts`.
 fn after(token: Token, text: [u8], starts: [Size]) -> Places {
   match token {
@@ -63,6 +68,7 @@ fn after(token: Token, text: [u8], starts: [Size]) -> Places {
       merged(starts.filter(at => is_between_arguments(text, at)), after(:text("\0"), text, starts))
     }
     :text_or_split(known) => merged(after(:text(known), text, starts), after(:split, text, starts))
+    :slash => merged(after(:text("/"), text, starts), beside_slashes(text, starts))
     :gap(_, can_split) => {
       var ends = Places()
       for start in starts {
@@ -85,6 +91,7 @@ fn before(token: Token, text: [u8], ends: [Size]) -> Places {
       merged(ends.filter(at => is_between_arguments(text, at)), before(:text("\0"), text, ends))
     }
     :text_or_split(known) => merged(before(:text(known), text, ends), before(:split, text, ends))
+    :slash => merged(before(:text("/"), text, ends), beside_slashes(text, ends))
     :gap(_, can_split) => {
       var starts = Places()
       for end in reverse ends {

@@ -112,9 +112,8 @@ pub fn Usage.fitting(self, items: [Text], limit: Size) -> Set<Text> {
 
   // There can be a million items and as many arguments, so most are ruled out by one lookup.
   spellings = @spellings(items)
-  unquoted = @commands.first_where(command => command.has_unquoted_value())
   first_different(items, limit, item => {
-    may_fit = spellings.has(item.bytes) or (unquoted is some(command) and command.may_change(item))
+    may_fit = spellings.has(item.bytes) or @commands.any(command => command.may_alter(item))
     may_fit and @fits([item])
   })
 }

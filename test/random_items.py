@@ -63,8 +63,11 @@ def watch(seed, shell):
             if named:
                 assert truth in named[1].split(" or "), problem
             else:
-                # With nullglob, the only word that has the item may have vanished.
-                assert "nullglob" in setting and "likely item" not in output, problem
+                # With nullglob, the only word that has the item may have vanished. And a command
+                # with a glob such as `*//` isn't recognized, since bash tidies its slashes.
+                is_untidy = re.search(r"^Perhaps at(?s:.*)^=>.*do .*\*\S*/('')*/", output, re.M)
+                assert "nullglob" in setting or is_untidy, problem
+                assert "likely item" not in output, problem
             print(file=job.stdin, flush=True)
     assert job.returncode == 0, folder
 
