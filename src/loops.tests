@@ -163,3 +163,18 @@ test "with nullglob, a word that may have vanished rules nothing out" {
   expect items("shopt -s nullglob; for p in 1 '7 11'; do zip *$p; done", "zip 11")
     == ["1|7 11 1|2/2"]
 }
+
+test "a variable is only the loop's where it has the loop's value" {
+  name = each("p", "q")
+  inner = "f() \{ local {name}; for {name} in 1 2 3; do render \"$1\" \"${name}\"; done; }"
+  expect items("{inner}\nfor p in 1 2 3; do f $p; done", "render 1 2") == ["1 1/3", "2 2/3"]
+}
+
+test "a redirection has the values from when it was made" {
+  script = each(
+    `for p in 7 11; do render "$a-$p-$b"; done > "$p.log"`,
+    `exec > "$p.log"; for p in 7 11; do render "$a-$p-$b"; done`,
+    `f() { render "$a-$1-$b"; }; for p in 7 11; do f "$p" > "$1.log"; done`,
+  )
+  expect items_with_file(script, "render x-7-11-8", "/job/11.log") == ["7|11 1|2/2"]
+}
