@@ -1,5 +1,6 @@
 // Which of a loop's items a command's arguments could have come from.
 import ./loop_lists { wildcards }
+import ./origins { LoopVariable }
 import ./outline { Settings, Step }
 import ./read_fields { separator_bytes }
 import ./signature { readings_of }
@@ -18,7 +19,7 @@ pub type Command {
 // A word's tokens, and how often it has something unquoted, which can split it.
 type Written { tokens: List<Token>, is_glob: Bool, unquoted_values: Int, unquoted_others: Int }
 
-fn Written.of(word: Word, step: Step, variables: [Text]) -> Written {
+fn Written.of(word: Word, step: Step, variables: [LoopVariable]) -> Written {
   var tokens = tokens_of(word.pieces(), word.is_glob(), step.origins, variables)
   tokens.push(if word.is_one_argument() { :text("\0") } else { :split })
   unquoted_values = tokens.count(token => token is :gap(:value(_), true))
@@ -52,7 +53,7 @@ fn versions_of(words: [Written], settings: Settings) -> List<List<Token>> {
 }
 
 pub fn commands_of(
-  variables: [Text],
+  variables: [LoopVariable],
   step: Step,
   arguments: [Text],
   settings: Settings,

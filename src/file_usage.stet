@@ -2,6 +2,7 @@
 //
 // /proc gives a file's whole path, with its links followed. So the folders that a redirection names
 // before the variable may not be in the path, and are left out of the comparison.
+import ./origins { LoopVariable }
 import ./outline { Step }
 import ./pattern { Pattern }
 import ./processes { Process }
@@ -92,18 +93,18 @@ pub fn OpenFile.traces(self, working_folder: Text?) -> List<List<u8>> {
 // Those whose redirection has a gap that `is_wanted` picks. A file that no value would explain was
 // renamed or opened by the program, and is left out.
 pub fn open_files(
-  variables: [Text],
+  variables: [LoopVariable],
   step: Step,
   process: Process,
   shell: Int,
   is_wanted: fn(Content) -> Bool,
 ) -> List<OpenFile> {
   process.descriptors.filter_map(descriptor => {
-    some(:file(word)) = step.streams.get(descriptor.number) else return none
+    some(:file(word, origins)) = step.streams.get(descriptor.number) else return none
     pieces = word.pieces()
-    tokens = tokens_of(pieces, false, step.origins, variables)
+    tokens = tokens_of(pieces, false, origins, variables)
     first = try tokens.find_where(token => token is :gap(content, _) and is_wanted(content))
-    ending = tokens_of(last_name(pieces[..first]), false, step.origins, variables) + tokens[first..]
+    ending = tokens_of(last_name(pieces[..first]), false, origins, variables) + tokens[first..]
     start = spelled(tokens[..first], [])
     folder = start[..(start.find_last('/') else -1) + 1]
     file = OpenFile {

@@ -48,7 +48,7 @@ pub data Input { number: Int, at_loop: Streams, at_step: Streams }
 
 // A redirection inside the loop may have set the file aside, under a number that the shell chose.
 fn held_input(shell: Process, input: Input, script: (Int, Int)?) -> Descriptor? {
-  some(:file(word)) = input.at_loop.get(input.number) else return none
+  some(:file(word, _)) = input.at_loop.get(input.number) else return none
   files = shell.descriptors.filter(file => {
     file.is_read_only and file.identity != script and file_score(word, file) >= 0
   })
@@ -60,7 +60,7 @@ fn held_input(shell: Process, input: Input, script: (Int, Int)?) -> Descriptor? 
   // bash redirects a simple command in its child, which leaves the file where it was.
   fitting = files.filter(file => {
     is_inner =
-      input.at_step.get(input.number) is some(:file(inner)) and file_score(inner, file) >= 0
+      input.at_step.get(input.number) is some(:file(inner, _)) and file_score(inner, file) >= 0
     file.closes_on_exec or (file.number == input.number and not is_inner)
   })
 

@@ -1,6 +1,7 @@
 // Guesses which item each loop has got to.
 import ./loop_input { Input, current_line }
 import ./loop_lists { Surroundings, list_of, wildcards }
+import ./origins { LoopVariable }
 import ./outline { Frame, Outline }
 import ./parser { assigned_name }
 import ./read_fields { default_separators, splits_of }
@@ -191,7 +192,7 @@ fn sole_values(outline: Outline, header: Header, usages: [Usage]) -> List<Text> 
 fn item_of(tracker: Tracker, activity: Activity, frame: Frame) -> LoopItem? {
   :repeat(header) = frame.kind else panic("the frame isn't a loop")
   around = surroundings_of(tracker, activity, frame)
-  variables = variables_of(header)
+  variables = variables_of(header).map(name => LoopVariable { name, line: frame.line })
   var usages = List<Usage>()
   for step in activity.likely {
     usages.push_unique(usage_of(variables, tracker.outline, step, activity.process, around.pid))

@@ -4,8 +4,11 @@ import ./parser { assigned_name }
 import ./syntax { Simple }
 import ./words { Word, name_bytes }
 
-// The sources are loop variables. A copy has the very value of its one source.
-pub data Origin { sources: Set<Text>, is_copy: Bool }
+// `line` is the loop's, since another loop may use the same name.
+pub data LoopVariable { name: Text, line: Int }
+
+// A copy has the very value of its one source.
+pub data Origin { sources: Set<LoopVariable>, is_copy: Bool }
 
 pub type Origins { by_name: Map<Text, Origin> = Map() }
 
@@ -17,7 +20,7 @@ pub fn Origins.of_variable(self, name: Str) -> Origin {
 
 pub fn Origins.of_word(self, word: Word) -> Origin {
   if word.variable() is some(name) { return @of_variable(name) }
-  var sources = Set<Text>()
+  var sources = Set<LoopVariable>()
   for part in word.parts {
     :expansion(source, _) = part else continue
     for rest in source.split('$').list()[1..] {
@@ -29,8 +32,8 @@ pub fn Origins.of_word(self, word: Word) -> Origin {
   Origin { sources, is_copy: false }
 }
 
-pub fn Origins.add_loop_variable(edit self, name: Str) {
-  @by_name[name] = Origin { sources: Set.of([name]), is_copy: true }
+pub fn Origins.add_loop_variable(edit self, name: Str, line: Int) {
+  @by_name[name] = Origin { sources: Set.of([LoopVariable { name, line }]), is_copy: true }
 }
 
 fn Origins.reset(edit self, name: Str) { _ = @by_name.swap_remove(name) }

@@ -96,7 +96,7 @@ fn Builder.add(edit self, command: Command) {
   @add_substitutions(command)
   outer = @streams
   if not command.redirects.is_empty() {
-    @streams.edit_value(streams => redirections.redirect(edit streams, command.redirects))
+    @streams.edit_value(streams => redirections.redirect(edit streams, command.redirects, @origins))
   }
 
   match command.form {
@@ -231,7 +231,7 @@ fn Builder.add_cases(edit self, arms: [Arm], line: Int) {
 fn Builder.add_loop(edit self, repeat: Loop, line: Int) {
   outer_origins = @origins
   for variable in loops.variables_of(repeat.header) {
-    @origins.edit_value(origins => origins.add_loop_variable(variable))
+    @origins.edit_value(origins => origins.add_loop_variable(variable, line))
   }
 
   outer = @enter(:repeat(repeat.header), line)

@@ -2,20 +2,27 @@
 //
 // This only ever ranks steps. A file may have been renamed or reached through a link, and a program
 // may move its descriptors, so a mismatch proves nothing.
+import ./origins { Origins }
 import ./pattern { Pattern }
 import ./processes { Descriptor, Process }
 import ./syntax { Redirect }
 import ./words { Piece, Word, add_pieces, has_text }
 
-pub type Stream = file(Word) | pipe | unknown
+// A file's word was expanded where the redirection is written, which may be outside a loop or a
+// call.
+pub type Stream = file(Word, Frozen<Origins>) | pipe | unknown
 
 // What the script has done to each descriptor. The others are as the script inherited them.
 pub type Streams = Map<Int, Stream>
 
-pub fn redirect(edit streams: Streams, redirects: [Redirect]) {
+pub fn redirect(edit streams: Streams, redirects: [Redirect], origins: Frozen<Origins>) {
   for change in redirects {
     streams[change.descriptor] = match change.target {
-      :file(word) => if is_another_descriptor(word.source()) { :unknown } else { :file(word) }
+      :file(word) => if is_another_descriptor(word.source()) {
+        :unknown
+      } else {
+        :file(word, origins)
+      }
       :same_as(other) => streams.get(other) else :unknown
       :document(_) | :unknown => :unknown
     }
@@ -66,7 +73,7 @@ const standard_descriptors = 3
 // `shell` is the script's own, which keeps a copy of all that it inherited.
 pub fn score(streams: Streams, process: Process, shell: Process) -> Int {
   process.descriptors.sum(file => match streams.get(file.number) {
-    some(:file(word)) => file_score(word, file)
+    some(:file(word, _)) => file_score(word, file)
     some(:pipe) => if file.kind is :pipe { 0 } else { -1 }
     some(:unknown) => 0
     none => {

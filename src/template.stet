@@ -2,7 +2,7 @@
 //
 // The arguments are one text, with a zero byte after each. Unlike a Pattern, a template knows where
 // an argument ends, so that `$options "$plot"` doesn't find plot 8 in 48.
-import ./origins { Origins }
+import ./origins { LoopVariable, Origins }
 import ./words { Piece, Word }
 
 // What a gap holds. `variable` counts among the variables of one loop, and a trace is something
@@ -16,9 +16,9 @@ pub type Token =
   | text_or_split(Text)            // a character that may be in IFS
   | slash                          // one that may have been merged with the slash beside it
 
-fn content_of(origins: Origins, word: Word, variables: [Text]) -> Content {
+fn content_of(origins: Origins, word: Word, variables: [LoopVariable]) -> Content {
   origin = origins.of_word(word)
-  variable = variables.find_where(name => origin.sources.has(name)) else return :anything
+  variable = variables.find_where(one => origin.sources.has(one)) else return :anything
   if origin.is_copy { :value(variable) } else { :trace }
 }
 
@@ -27,7 +27,7 @@ pub fn tokens_of(
   pieces: [Piece],
   is_glob: Bool,
   origins: Origins,
-  variables: [Text],
+  variables: [LoopVariable],
 ) -> List<Token> {
   pieces.map(piece => match piece {
     :text(text) => :text(text)

@@ -1,6 +1,7 @@
 // Which of a loop's items a running command could have come from.
 import ./command_usage { Command, commands_of }
 import ./file_usage { OpenFile, open_files }
+import ./origins { LoopVariable }
 import ./outline { Outline }
 import ./processes { Process }
 import ./procfs
@@ -16,7 +17,7 @@ pub type Usage {
 
 // `shell` is the pid of the one that started the process.
 pub fn usage_of(
-  variables: [Text],
+  variables: [LoopVariable],
   outline: Outline,
   step_index: Size,
   process: Process,
