@@ -178,3 +178,8 @@ test "a redirection has the values from when it was made" {
   )
   expect items_with_file(script, "render x-7-11-8", "/job/11.log") == ["7|11 1|2/2"]
 }
+
+test "a copy may be stale, so it doesn't count where the variable itself shows" {
+  script = `for p in 11 7; do [ "$first" ] || first=$p; render "$first" "$a-$p-$b"; done`
+  expect items(script, "render 11 x-7-11-8") == ["11|7 1|2/2"]
+}
