@@ -1,10 +1,9 @@
 // Which of a loop's items a command's arguments could have come from.
 import ./loop_lists { wildcards }
-import ./origins { LoopVariable }
 import ./outline { Settings, Step }
 import ./read_fields { separator_bytes }
 import ./signature { readings_of }
-import ./template { Slot, Token, has_value, matches, slots, tokens_of }
+import ./template { Slot, Sought, Token, has_value, matches, slots, tokens_of }
 import ./words { Part, Word }
 
 // One way to take a process's arguments as a step's words. A wrapper or an interpreter adds others.
@@ -19,8 +18,8 @@ pub type Command {
 // A word's tokens, and how often it has something unquoted, which can split it.
 type Written { tokens: List<Token>, is_glob: Bool, unquoted_values: Int, unquoted_others: Int }
 
-fn Written.of(word: Word, step: Step, variables: [LoopVariable]) -> Written {
-  var tokens = tokens_of(word.pieces(), word.is_glob(), step.origins, variables)
+fn Written.of(word: Word, step: Step, sought: Sought) -> Written {
+  var tokens = tokens_of(word.pieces(), word.is_glob(), step.origins, sought)
   tokens.push(if word.is_one_argument() { :text("\0") } else { :split })
   unquoted_values = tokens.count(token => token is :gap(:value(_), true))
   unquoted_others = word.parts.count(part => part is :expansion(_, true)) - unquoted_values
@@ -53,7 +52,7 @@ fn versions_of(words: [Written], settings: Settings) -> List<List<Token>> {
 }
 
 pub fn commands_of(
-  variables: [LoopVariable],
+  sought: Sought,
   step: Step,
   arguments: [Text],
   settings: Settings,
@@ -62,7 +61,7 @@ pub fn commands_of(
   readings = readings_of(arguments)
   var commands = List<Command>()
   for signature in signatures {
-    words = signature.words.map(word => Written.of(word, step, variables))
+    words = signature.words.map(word => Written.of(word, step, sought))
     globs = words.filter(word => word.is_glob and has_value(word.tokens))
     versions = versions_of(words, settings)
     var last_count = 0

@@ -191,11 +191,13 @@ fn sole_values(outline: Outline, header: Header, usages: [Usage]) -> List<Text> 
 
 fn item_of(tracker: Tracker, activity: Activity, frame: Frame) -> LoopItem? {
   :repeat(header) = frame.kind else panic("the frame isn't a loop")
+  outline = tracker.outline
   around = surroundings_of(tracker, activity, frame)
   variables = variables_of(header).map(name => LoopVariable { name, line: frame.line })
   var usages = List<Usage>()
   for step in activity.likely {
-    usages.push_unique(usage_of(variables, tracker.outline, step, activity.process, around.pid))
+    usage = usage_of(variables, outline.steps[step], activity.process, around.pid, outline.settings)
+    usages.push_unique(usage)
   }
 
   match header {
@@ -209,7 +211,7 @@ fn item_of(tracker: Tracker, activity: Activity, frame: Frame) -> LoopItem? {
     :counter(_) | :menu(_) => {}
   }
 
-  value = sole_values(tracker.outline, header, usages).join(" ")
+  value = sole_values(outline, header, usages).join(" ")
   if value.is_empty() { none } else { LoopItem { line: frame.line, values: [value] } }
 }
 

@@ -16,24 +16,23 @@ pub type Token =
   | text_or_split(Text)            // a character that may be in IFS
   | slash                          // one that may have been merged with the slash beside it
 
-fn content_of(origins: Origins, word: Word, variables: [LoopVariable]) -> Content {
+// One loop's variables. If `trusts_copies` is false, a copy of one is just a trace.
+pub data Sought { variables: List<LoopVariable>, trusts_copies: Bool }
+
+fn content_of(origins: Origins, word: Word, sought: Sought) -> Content {
   origin = origins.of_word(word)
-  variable = variables.find_where(one => origin.sources.has(one)) else return :anything
-  if origin.is_copy { :value(variable) } else { :trace }
+  at = sought.variables.find_where(variable => origin.sources.has(variable)) else return :anything
+  is_trusted = sought.trusts_copies or word.variable() == sought.variables[at].name
+  if origin.is_copy and is_trusted { :value(at) } else { :trace }
 }
 
 // There's a token for each piece. A glob can become several arguments, so its gaps can split.
-pub fn tokens_of(
-  pieces: [Piece],
-  is_glob: Bool,
-  origins: Origins,
-  variables: [LoopVariable],
-) -> List<Token> {
+pub fn tokens_of(pieces: [Piece], is_glob: Bool, origins: Origins, sought: Sought) -> List<Token> {
   pieces.map(piece => match piece {
     :text(text) => :text(text)
     :gap(none) => :gap(:anything, is_glob)
     :gap(some(part)) => {
-      :gap(content_of(origins, Word { parts: [part] }, variables), part is :expansion(_, true))
+      :gap(content_of(origins, Word { parts: [part] }, sought), part is :expansion(_, true))
     }
   })
 }

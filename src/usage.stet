@@ -2,10 +2,10 @@
 import ./command_usage { Command, commands_of }
 import ./file_usage { OpenFile, open_files }
 import ./origins { LoopVariable }
-import ./outline { Outline }
+import ./outline { Settings, Step }
 import ./processes { Process }
 import ./procfs
-import ./template { Slot, has_value, traces_in }
+import ./template { Slot, Sought, has_value, traces_in }
 import ./traces { stem_of, stems_in }
 
 // What a step's running process shows of a loop's variables.
@@ -18,16 +18,28 @@ pub type Usage {
 // `shell` is the pid of the one that started the process.
 pub fn usage_of(
   variables: [LoopVariable],
-  outline: Outline,
-  step_index: Size,
+  step: Step,
   process: Process,
   shell: Int,
+  settings: Settings,
+) -> Usage {
+  // A copy may have been made in an earlier round, so it only counts if there's nothing better.
+  direct = find_usage(Sought { variables, trusts_copies: false }, step, process, shell, settings)
+  if direct.shows_value() { return direct }
+  find_usage(Sought { variables, trusts_copies: true }, step, process, shell, settings)
+}
+
+fn find_usage(
+  sought: Sought,
+  step: Step,
+  process: Process,
+  shell: Int,
+  settings: Settings,
 ) -> Usage {
   var usage = Usage {}
-  step = outline.steps[step_index]
   :program(_) = step.kind else return usage
   :program(arguments) = process.role else return usage
-  for command in take commands_of(variables, step, arguments, outline.settings) {
+  for command in take commands_of(sought, step, arguments, settings) {
     if has_value(command.tokens) {
       usage.commands.push(command)
     } else {
@@ -35,16 +47,16 @@ pub fn usage_of(
     }
   }
 
-  for file in take open_files(variables, step, process, shell, content => content is :value(_)) {
+  for file in take open_files(sought, step, process, shell, content => content is :value(_)) {
     usage.files.push(file)
 
     // A file that no value fits along with the arguments has been renamed, or is behind a link.
-    if not usage.commands.is_empty() and not usage.has_values(variables.size) {
+    if not usage.commands.is_empty() and not usage.has_values(sought.variables.size) {
       _ = usage.files.pop()
     }
   }
 
-  for file in open_files(variables, step, process, shell, content => content is :trace) {
+  for file in open_files(sought, step, process, shell, content => content is :trace) {
     usage.traces += file.traces(procfs.working_folder(shell))
   }
 
