@@ -107,11 +107,9 @@ fn Command.may_merge_slashes(self, value: Str) -> Bool {
   not @globs.is_empty() and (value.starts_with("/") or value.ends_with("/") or value.contains("//"))
 }
 
-// If it's false, a value that fits is in the arguments just as it is.
-pub fn Command.may_alter(self, value: Str) -> Bool {
-  (@has_unquoted_value() and @is_unstable(value))
-    or @may_have_lost(value)
-    or @may_merge_slashes(value)
+// If it's false, a value that fits has its letters in the arguments.
+pub fn Command.may_hide(self, value: Str) -> Bool {
+  (@has_unquoted_value() and value.find_in(wildcards) is not none) or @may_have_lost(value)
 }
 
 fn Command.expanded(self, value: Str, can_split: Bool) -> List<Token> {

@@ -1,9 +1,10 @@
 // What the summary says of a loop's item, through the real main on a simulated machine.
 import file_details
 import io
-import server/scenarios { run_command }
+import tasks
+import server/scenarios { run_command, start_command }
 import ./main
-import ./fake_proc { add_file, add_process }
+import ./fake_proc { add_file, add_process, end_process }
 
 const variables = `site=oakfield; today=2027-11-08; out=/srv/exports/2027; opts="--scale 50"; more=`
 
@@ -19,10 +20,7 @@ fn with_loop(text: Str, scene: fn()) {
   })
 }
 
-// Runs the command as pid 200. A plus sign stands for a space inside an argument.
-fn start(command: Str) {
-  add_process(200, 100, command.words().map(word => word.replace("+", " ")))
-}
+fn start(command: Str) { add_process(200, 100, command.words().map(word => "{word}")) }
 
 fn answer() -> Text {
   output = run_command("100 --watch 0s").stdout
@@ -49,6 +47,19 @@ test "every item that fits is named" with scenarios {
     expect answer_to("dwg2pdf out/oakfield-07-2027-11-08.pdf")
       == "likely item 7 or 11 of 40: 07 or 11"
     expect answer_to("dwg2pdf out/oakfield-11-2027-11-08.pdf") == "likely item 11 of 40: 11"
+  })
+}
+
+test "the note beside the loop and --follow say the same as the summary" with scenarios {
+  with_loop(`for plot in {01..40}; do dwg2pdf "out/$site-$plot-$today.pdf"; done`, () => {
+    start("dwg2pdf out/oakfield-07-2027-11-08.pdf")
+    expect run_command("100").stdout.contains("done   <- likely item 7 or 11 of 40: 07 or 11\n")
+
+    tool = start_command("100 --follow")
+    _ = tasks.sleep(1025ms)
+    end_process(100)
+    expect tool.wait_for_exit(1m) == 0
+    expect tool.stdout().contains(".pdf; likely item 7 or 11 of 40: 07 or 11\n")
   })
 }
 

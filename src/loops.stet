@@ -101,14 +101,11 @@ type Listed { items: List<Text>, fitting: Set<Text> }
 // list isn't known, or nothing in it fits.
 fn listed(words: [Word], usages: [Usage], around: Surroundings) -> Listed? {
   if not usages.all(usage => usage.shows_item()) { return none }
-  var found = List<Listed>()
-  for items in take lists_of(words, usages, around) {
-    var fitting = Set<Text>()
-    for usage in usages { fitting.add_all(usage.fitting(items, max_items_named + 1)) }
-    if not fitting.is_empty() { found.push(Listed { items, fitting }) }
-  }
-
-  if found.size == 1 { found.pop() } else { none }
+  var lists = lists_of(words, usages, around), fitting = Set<Text>()
+  all = if lists.size == 1 { lists[0] } else { lists.join([]) }
+  for usage in usages { fitting.add_all(usage.fitting(all, max_items_named + 1)) }
+  lists.retain(items => items.any(item => fitting.has(item)))
+  if lists.size == 1 { Listed { items: lists.remove(0), fitting } } else { none }
 }
 
 // An item that's in the list twice has no one place, and then no places are given.

@@ -3,6 +3,7 @@
 // The arguments are one text, with a zero byte after each. Unlike a Pattern, a template knows where
 // an argument ends, so that `$options "$plot"` doesn't find plot 8 in 48.
 import ./origins { LoopVariable, Origins }
+import ./read_fields { separator_bytes }
 import ./words { Piece, Word }
 
 // What a gap holds. `variable` counts among the variables of one loop, and a trace is something
@@ -178,24 +179,64 @@ pub fn Slot.samples(self, text: [u8]) -> List<Text> {
   samples
 }
 
+// Splitting only touches blanks and punctuation, so it leaves a value with the same letters.
+pub fn letters_of(text: [u8]) -> List<u8> { text.filter(c => not separator_bytes.has(c)) }
+
+// The letters of all that the gap can cover.
+pub fn Slot.letters(self, text: [u8]) -> List<u8> {
+  start = @starts.first() else return []
+  letters_of(text[start..@ends_between(start, text.size).last() else start])
+}
+
+// The letters of each thing that the gap can hold, if there are as many as one of `counts`.
+pub fn Slot.spellings(self, text: [u8], counts: Set<Size>) -> Set<List<u8>> {
+  var letters = List<u8>(), counts_before: List<Size> = [0], found = Set<List<u8>>()
+  for c in text {
+    if not separator_bytes.has(c) { letters.push(c) }
+    counts_before.push(letters.size)
+  }
+
+  ends = Set.of(@ends.map(at => counts_before[at]))
+  for start in Set.of(@starts.map(at => counts_before[at])) {
+    for count in counts {
+      if ends.has(start + count) { found.add(letters[start..start + count]) }
+    }
+  }
+
+  found
+}
+
 fn has_slash_in_argument(text: [u8]) -> Bool { text.has('/') and not text.has('\0') }
 
 // The values that the gap can have and that `fits` accepts, or two of them if there are more. Spare
 // slashes go to the gap on the left, as its folders. If `is_one_field`, the shell doesn't split the
-// value or drop it, even where it's unquoted.
-pub fn Slot.values(self, text: [u8], is_one_field: Bool, fits: fn(Text) -> Bool) -> Set<Text> {
+// value or drop it, even where it's unquoted. Its letters have to be in each of `elsewhere`, which
+// cuts the search short.
+pub fn Slot.values(
+  self,
+  text: [u8],
+  is_one_field: Bool,
+  elsewhere: [List<u8>],
+  fits: fn(Text) -> Bool,
+) -> Set<Text> {
   var values = Set<Text>(), latest: (Size, Size)? = none
   for start in reverse @starts {
     if latest is some((later, _)) and has_slash_in_argument(text[start..later]) { continue }
     limit = if is_one_field { argument_end(text, start) } else { @limit(text, start) }
-    for end in reverse @ends_between(start, limit) {
+    ends = @ends_between(start, limit)
+    count = ends.find_where(end => {
+      elsewhere.any(letters => not letters.contains(letters_of(text[start..end])))
+    }) else ends.size
+
+    for end in reverse ends[..count] {
       if latest is some((_, later)) and end < later and has_slash_in_argument(text[end..later]) {
         continue
       }
 
       written = text[start..end].utf8() else continue
       value: Text = if @can_split { written.trim_chars("\0").replace("\0", " ") } else { written }
-      if (is_one_field and value.is_empty()) or not fits(value) { continue }
+      if is_one_field and value.is_empty() { continue }
+      if not values.has(value) and not fits(value) { continue }
       values.add(value)
       if values.size == 2 { return values }
       latest = (start, end)

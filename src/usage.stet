@@ -5,7 +5,7 @@ import ./origins { LoopVariable }
 import ./outline { Settings, Step }
 import ./processes { Process }
 import ./procfs
-import ./template { Slot, Sought, has_value, traces_in }
+import ./template { Slot, Sought, has_value, letters_of, traces_in }
 import ./traces { stem_of, stems_in }
 
 // What a step's running process shows of a loop's variables.
@@ -83,19 +83,14 @@ pub fn Usage.fits_line<E>(self, values: [Text], lines_with: fn(Str) -> List<Text
   })
 }
 
-// Each part of the arguments that has the size of an item, and is where the variable could be.
+// The letters that an item can have, if it's to be where the variable is in the arguments.
 fn Usage.spellings(self, items: [Text]) -> Set<List<u8>> {
-  var sizes = Set<Size>(), found = Set<List<u8>>()
-  for item in items { sizes.add(item.size) }
+  var counts = Set<Size>(), found = Set<List<u8>>()
+  for item in items { counts.add(letters_of(item).size) }
   for command in @commands {
     slot = command.slots(0, [none]).min_by(slot => slot.choices())
       else panic("the command doesn't use the variable")
-    ends = Set.of(slot.ends)
-    for start in slot.starts {
-      for size in sizes {
-        if ends.has(start + size) { found.add(command.text.bytes[start..start + size]) }
-      }
-    }
+    found.add_all(slot.spellings(command.text, counts))
   }
 
   found
@@ -126,7 +121,7 @@ pub fn Usage.fitting(self, items: [Text], limit: Size) -> Set<Text> {
   // There can be a million items and as many arguments, so most are ruled out by one lookup.
   spellings = @spellings(items)
   first_different(items, limit, item => {
-    may_fit = spellings.has(item.bytes) or @commands.any(command => command.may_alter(item))
+    may_fit = spellings.has(letters_of(item)) or @commands.any(command => command.may_hide(item))
     may_fit and @fits([item])
   })
 }
@@ -138,35 +133,38 @@ pub fn Usage.samples(self) -> List<Text> {
   })
 }
 
-// A slot, and the arguments or the path that it's in.
-type Use { slot: Slot, text: Text }
+// A slot, and the arguments or the path that it's in. `elsewhere` has the other uses' letters.
+type Search { slot: Slot, text: Text, elsewhere: List<List<u8>> = [] }
 
-fn narrowest(uses: [Use]) -> Use? { copy uses.min_by(use => use.slot.choices()) }
-
-// Every use of a variable has its value, so for each command it's enough to search one.
-fn Usage.uses_to_search(self, variable: Size, known: [Text?]) -> List<Use> {
+// Every use of a variable has its value, so for each command it's enough to search the narrowest.
+fn Usage.searches(self, variable: Size, known: [Text?]) -> List<Search> {
   in_files =
-    @files.flat_map(file => file.slots(variable).map(slot => Use { slot, text: file.path }))
+    @files.flat_map(file => file.slots(variable).map(slot => Search { slot, text: file.path }))
+  in_file = in_files.min_by(search => search.slot.choices())
   in_commands = @commands.filter_map(command => {
     if command.is_without_folder { return none }
     found = command.slots(variable, known)
-    if found.is_empty() { return none }
-    var uses = found.map(slot => Use { slot, text: command.text })
-    uses.extend(in_files)
-    narrowest(uses)
+    narrowest = try found.find_min_by(slot => slot.choices())
+    var elsewhere = found.map(slot => slot.letters(command.text))
+    if in_file is some(search) and search.slot.choices() < found[narrowest].choices() {
+      return Search { ..search, elsewhere }
+    }
+
+    _ = elsewhere.remove(narrowest)
+    Search { slot: found[narrowest], text: command.text, elsewhere }
   })
 
-  if in_commands.is_empty() and narrowest(in_files) is some(use) { [use] } else { in_commands }
+  if in_commands.is_empty() and in_file is some(search) { [search] } else { in_commands }
 }
 
 // The values that fit a variable, given the `known` ones. If there are several, only some are
 // found. Returns none if the variable doesn't show itself.
 pub fn Usage.values(self, variable: Size, known: [Text?], is_one_field: Bool) -> Set<Text>? {
-  uses = @uses_to_search(variable, known)
-  if uses.is_empty() { return none }
+  searches = @searches(variable, known)
+  if searches.is_empty() { return none }
   var values = Set<Text>(), tried = copy known
-  for use in uses {
-    values.add_all(use.slot.values(use.text, is_one_field, value => {
+  for search in searches {
+    values.add_all(search.slot.values(search.text, is_one_field, search.elsewhere, value => {
       tried[variable] = value
       @fits(tried)
     }))

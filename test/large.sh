@@ -34,6 +34,29 @@ END
   expect_text 'likely item 300 of 300: 300'
   expect_text 'likely item 1000 of 1000000: 1000'
 
+  # A million items, and 50,000 arguments that could each be one.
+  cat > items.sh <<'END'
+many=$(seq 50000) day=2027-11-08
+for n in $(seq 1000000); do
+  [ "$n" = 777 ] || continue
+  hold draw $many $n $more > "$n-$day.log"
+  hold > "$n-$day.log"
+  break
+done
+echo Z | while read -r n; do
+  hold zip $many $n $more -- $(seq 9999 | tr 0-9 a-j) $n $more
+done
+END
+  start_job $shell items.sh
+  for _ in 1 2; do
+    expect_exit 0 $job --watch 0s
+    expect_text 'likely item 777 of 1000000: 777'
+    next_hold
+  done
+  timeout 30 "$PROGRAM" $job --watch 0s > out
+  expect_text 'At line 9: '
+  [ "$(grep -c 'likely item' out)" = 0 ]
+
   { printf 'hold installer\nexit\n'; head -c 20000000 /dev/zero | tr '\0' '\377'; } > packed.sh
   printf '\0' >> packed.sh
   start_job $shell packed.sh
