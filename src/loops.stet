@@ -145,8 +145,8 @@ fn input_item(
   fits = splits.any(values => {
     usages.any(usage => usage.fits_line(values, part => found.lines_with(part)))
   }) catch _ {
-    false
-  }  // The file can't be read any more.
+    return none  // As in `current_line`, a file that can't be read has no line.
+  }
 
   if not fits { return none }
   rank = Rank { numbers: [found.number], count: found.count }

@@ -93,7 +93,7 @@ pub fn readings_of(arguments: [Text]) -> List<Reading> {
   readings
 }
 
-pub fn Signature.accepts(self, reading: Reading) -> Bool {
+fn Signature.accepts(self, reading: Reading) -> Bool {
   (@count is none or @count == reading.arguments.size) and @pattern.matches(reading.text)
 }
 
