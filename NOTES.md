@@ -1,7 +1,10 @@
 # Notes
 
 ## Open questions
-None.
+- What should be shown when several items fit and one of them is in the list twice? It has no one
+  place, so for now no places are given: "likely item: 7 or 11".
+- Is a plain copy of the loop's variable, such as a function's `$1`, "a variable made from it"? For
+  now it stands for the variable itself, unless the command also uses the variable by its own name.
 
 ## Rules that must always hold
 1. No part of my script is ever run by the tool, and the running job isn't disturbed: nothing is
@@ -13,6 +16,8 @@ None.
 5. A step that can still follow the current line is marked as remaining.
 6. Whatever is in a script or a command line, the tool doesn't crash, and nothing that it prints can
    control my terminal.
+7. When my command uses the loop's variable itself, and the list is worked out as the shell had it,
+   the true item is among any that are named. README.md gives the cases that the tool can't see.
 
 ## Other rules that a user would notice
 - The read position may separate identical commands. Redirections only make one less likely.
@@ -34,5 +39,14 @@ None.
   reads a regular file. It gets a number if the list is made of fixed words, braces, globs, `"$@"`,
   `$(seq …)` or `$(cat FILE)`, and has at most a million items. Globs and files are taken as they
   are now, and names are sorted by their bytes.
+- An item fits joint candidates if it fits any of them. If one doesn't use it, no item is named.
+- A file that no value would explain, alone or along with the arguments, is ignored. So are the
+  folders that a redirection names before the variable, since they may be links.
+- A glob or braces in the command can stand for anything, as another variable can.
+- If the script sets IFS, any punctuation may split an unquoted item or a line that's read. If it
+  mentions nullglob, a word with a glob may have vanished, and then it rules no item out.
+- Without a list, a value is taken to be one word that isn't empty if it comes from a counter, from
+  unquoted words such as `$plots`, or from any of `read`'s variables but the last. Of several
+  variables, those that only one value fits are shown.
 - The summary names at most six lines for a process, and the first 120 bytes of a command or an item.
 - The listing stops at the first line that has a zero byte.
