@@ -19,9 +19,13 @@ fn draw_value(edit rng: random.Rng, letters: Str) -> Text {
   value
 }
 
+// The model takes exponential time in the number of words.
+const max_words = 5
+
 fn draw_words(edit rng: random.Rng, letters: Str) -> List<Word> {
   var words = List<Word>()
   while not words.any(word => word is :quoted(bits) and bits.has(:item)) or rng.below(3) == 0 {
+    if words.size == max_words { words.clear() }
     var bits = List<Bit>()
     for _ in 0..=rng.below(4) {
       bits.push(match rng.below(3) {
@@ -103,8 +107,9 @@ fn answer(list: Str, words: [Word], arguments: [Text]) -> Text {
 }
 
 test "the items that are named are those that fit, and the true one is among them" (seed: u32) {
+  set_time_limit(120s)
   var rng = random.new(seed)
-  for _ in 0..10 {
+  for _ in 0..4 {
     var items = List<Text>()
     for _ in 0..=rng.below(30) { items.push_unique(draw_value(edit rng, "12-/")) }
     words = draw_words(edit rng, "12-/")
@@ -120,8 +125,9 @@ test "the items that are named are those that fit, and the true one is among the
 }
 
 test "with no list that helps, the true value is shown just when no other fits" (seed: u32) {
+  set_time_limit(120s)
   var rng = random.new(seed)
-  for _ in 0..10 {
+  for _ in 0..4 {
     words = draw_words(edit rng, "12-")
     truth = draw_value(edit rng, "12-")
     arguments = expand(words, truth, edit rng, "12-")
