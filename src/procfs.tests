@@ -50,3 +50,7 @@ test "a shell's files have paths and offsets" {
   expect descriptors(100, is_shell: true)[..]
     is [Descriptor { number: 255, path: some("/job/export.sh"), offset: some(7), .. }]
 }
+
+test "a start time that no machine could have reached isn't believed" {
+  expect parse_status(1, ") S 1 1 1 0 1 4 0 0 0 0 0 0 0 0 0 0 1 0 923372036854775807") is none
+}
