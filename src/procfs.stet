@@ -18,7 +18,7 @@ fn parse_status(pid: Int, text: [u8]) -> Status? {
   fields = (try text.cut_last(')').1).words().list()
   if fields.size < 20 { return none }
   Status {
-    id: ProcessId { pid, started: try fields[19].to_int() },
+    id: ProcessId { pid, started: try Size.of(try fields[19].to_int()) },
     parent: try fields[1].to_int(),
     state: fields[0][0],
     is_fork: ((try fields[6].to_int()) & forked_without_exec) != 0,
