@@ -36,13 +36,10 @@ def watch(seed, shell):
     folder = f"{shell}{seed}"
     os.makedirs(f"{folder}/a/b")
     os.symlink("a/b", f"{folder}/link")
+    os.symlink("../step", f"{folder}/step")
     os.symlink("11.dwg", f"{folder}/17.dwg")
     for item in ITEMS:
         open(f"{folder}/{item}.dwg", "a").close()
-    with open(f"{folder}/step", "w") as step:
-        # The subshell leaves the step's own descriptors as the script gave them.
-        step.write('#!/bin/sh\n(printf "%s\\n" "$truth" >&3; read -r _ <&4)\nexit\n')
-    os.chmod(f"{folder}/step", 0o755)
 
     setting = rng.choice(SETTINGS)
     lines = ["exec 3>&1 4<&0; day=2027-11-7", setting]
@@ -71,6 +68,13 @@ def watch(seed, shell):
             print(file=job.stdin, flush=True)
     assert job.returncode == 0, folder
 
+
+# This is written before there are threads. A fork by another thread would inherit the open file,
+# and a file that's open for writing can't be run.
+with open("step", "w") as step:
+    # The subshell leaves the step's own descriptors as the script gave them.
+    step.write('#!/bin/sh\n(printf "%s\\n" "$truth" >&3; read -r _ <&4)\nexit\n')
+os.chmod("step", 0o755)
 
 first_seed, count = map(int, sys.argv[1:] or [0, 12])
 seeds = [*range(first_seed, first_seed + count)]
