@@ -9,15 +9,22 @@ import ./fake_proc { add_file, add_process, end_process }
 const variables = `site=oakfield; today=2027-11-08; out=/srv/exports/2027; opts="--scale 50"; more=`
 
 // Starts with a bash whose pid is 100, and which is in /job.
-fn with_loop(text: Str, scene: fn()) {
+fn with_script(first_line: Str, text: Str, scene: fn()) {
   scenarios.run(main.main, autostart: false, files: [("/proc/uptime", "61.00 9.00\n")], () => {
-    script = "{variables}\n{text}\n"
+    script = "{first_line}\n{text}\n"
     add_process(100, 1, ["bash", "export.sh"])
     add_file(100, 255, "export.sh", script, offset: script.size)
     file_details.make_symlink("/job", "/proc/100/cwd")
     file_details.make_symlink("/", "/proc/100/root")
     scene()
   })
+}
+
+fn with_loop(text: Str, scene: fn()) { with_script(variables, text, scene) }
+
+// Its folders have numbers in them that are plots too.
+fn with_export(text: Str, scene: fn()) {
+  with_script(`today=2027-11-15; out=out/$today; dir=out/phase-2; P=(3 1 7 2)`, text, scene)
 }
 
 fn start(command: Str) { add_process(200, 100, command.words().map(word => "{word}")) }
@@ -179,4 +186,17 @@ test "a link to another item's file doesn't hide the true item" with scenarios {
     file_details.make_symlink("3.dwg", "/job/7.dwg")
     expect answer() == expected
   })
+}
+
+test "an element that the item picks, or a sum with it, doesn't show the item" with scenarios {
+  (body, command, expected) = each(
+    (`render "plots/${P[$i]}.dwg"`, "render plots/3.dwg", ""),
+    (`stamp --page $(($i + 1))`, "stamp --page 1", ""),
+    (
+      `page=$(($i + 1)); stamp --page "$page" "sheet$i.pdf"`,
+      "stamp --page 1 sheet0.pdf",
+      "likely item 1 of 4: 0",
+    ),
+  )
+  with_export("for i in 0 1 2 3; do {body}; done", () => { expect answer_to(command) == expected })
 }
