@@ -183,3 +183,61 @@ test "a copy may be stale, so it doesn't count where the variable itself shows" 
   script = `for p in 11 7; do [ "$first" ] || first=$p; render "$first" "$a-$p-$b"; done`
   expect items(script, "render 11 x-7-11-8") == ["11|7 1|2/2"]
 }
+
+// Each leaves in `$v` a value that depends on `$i`, and has nothing of its text.
+const unrelated_values: List<Text> = [
+  `v=${P[$i]}`,
+  `v=${M["k-${i}"]%.dwg}`,
+  `v=${P[${Q[$i]}]}`,
+  `v=${P[@]:$i:1}`,
+  `v=${digits:$i:1}`,
+  `v=${@:$i:1}`,
+  `P=("$i" 3 1); v=${P[i]}`,
+  `M[$i]=3; v=${M[0]}`,
+  `v=$(($i + 1))`,
+  `v=$(( (2 * (1)) + ${i} ))`,
+  `v=$[$i + 1]`,
+  `v=$(printf %d $(($i + 1)))`,
+  `v=$(basename "${P[$i]}" .dwg)`,
+  `v=$i; ((v++))`,
+  `v=$i; ((w = 1, -- v))`,
+  `v=$i; let "v <<= 1"`,
+  `v=$i; : $((v *= 2))`,
+  `declare -i v=$i+1`,
+  `declare -i v; v=$i*2`,
+]
+
+// Each has a command show `$v` in its last argument.
+const routes: List<Text> = [
+  `render "$j" "$v"`,
+  `w=plots/$v; render "$j" "$w"`,
+  `render "$j" "${v%.dwg}"`,
+  `render "$j" "$(basename "$v")"`,
+  `f() { render "$j" "$1"; }; f "$v"`,
+]
+
+test "what the item only picks or is summed into is like any other variable" {
+  (setting, route) = (each(unrelated_values), each(routes))
+  for (first, expected) in [("j=$other", List<Text>()), ("j=$i", ["0 1/4"])] {
+    script = "for i in 0 1 2 3; do {first}; {setting}; {route}; done"
+    expect items(script, "render 0 plots/3") == expected
+  }
+}
+
+test "what a command or a trimming makes from the item is still searched for its name" {
+  setting = each(
+    `v=${i%.dwg}`,
+    `v=${i:0:${#i}-4}`,
+    `v=${other:-$i}`,
+    `v=${P[0]/x/$i}`,
+    `v=$(printf %s-%s "${P[$i]}" $((1)) "$i")`,
+    `v=$((echo "$i") | sort)`,
+    `parts=($i); v=${parts[k]}`,
+    `parts=($i); v=${parts[${#parts[@]} - 1]}`,
+    `parts[0]=$i; parts[1]=x; v=${parts[@]}`,
+    `declare -u v=plots/$i`,
+    `v=${i%.dwg}; ((v == 1 || v <= 2 || v != 3 || w++ < v))`,
+  )
+  script = "for i in 0 1 2 3; do {setting}; {each(routes)}; done"
+  expect items(script, "render 0 plots/3") == ["3 4/4"]
+}
