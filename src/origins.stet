@@ -1,8 +1,8 @@
 // Which variables were made from a loop's, so that its item can be followed into a command.
 // This goes by the order of the text, and it's only used to guess the item.
-import ./parser { assigned_name }
-import ./syntax { Simple }
-import ./words { Word, name_bytes }
+import ./assignments { Assignment }
+import ./mentions { mentions_in }
+import ./words { Word }
 
 // `line` is the loop's, since another loop may use the same name.
 pub data LoopVariable { name: Text, line: Int }
@@ -23,9 +23,10 @@ pub fn Origins.of_word(self, word: Word) -> Origin {
   var sources = Set<LoopVariable>()
   for part in word.parts {
     :expansion(source, _) = part else continue
-    for rest in source.split('$').list()[1..] {
-      name = rest.trim_prefix(`{`)
-      sources.add_all(@of_variable(name[..name.skip(0, name_bytes)]).sources)
+    for mention in mentions_in(source) {
+      var kept = @of_variable(mention.name).sources
+      for name in mention.index { kept = kept.difference(@of_variable(name).sources) }
+      sources.add_all(kept)
     }
   }
 
@@ -38,17 +39,9 @@ pub fn Origins.add_loop_variable(edit self, name: Str, line: Int) {
 
 fn Origins.reset(edit self, name: Str) { _ = @by_name.swap_remove(name) }
 
-pub fn assignments_of(simple: Simple) -> List<Word> {
-  first = simple.words.first() else return simple.assignments
-  is_declaration = first.source() is "local" | "declare" | "typeset" | "export" | "readonly"
-  if is_declaration { simple.words[1..] } else { [] }
-}
-
-pub fn Origins.assign(edit self, assignment: Word) {
-  name = assigned_name(assignment) else return
-  var value = copy assignment
-  if value.parts[0] == :plain("{name}=") { _ = value.parts.remove(0) }
-  origin = @of_word(value)
+pub fn Origins.assign(edit self, assignment: Assignment) {
+  name = assignment.name
+  origin = @of_word(assignment.value)
   if origin.sources.is_empty() { @reset(name) } else { @by_name[name] = origin }
 }
 

@@ -5,9 +5,10 @@
 // starts them. That's also the order of their processes in /proc.
 part outline_builder, outline_functions
 
+import ./assignments { Conversions, assignments_of }
 import ./graph { Graph }
 import ./loops
-import ./origins { Origins, assignments_of }
+import ./origins { Origins }
 import ./parser
 import ./redirections { Stream, Streams }
 import ./signature { Signature, signatures_of }

@@ -13,6 +13,7 @@ type Builder {
   place: Place = Place {},
   streams: Frozen<Streams> = Frozen.of(Streams()),
   origins: Frozen<Origins> = Frozen.of(Origins.new()),
+  conversions: Conversions = Map(),
   jumps: List<Jump> = [],
   functions: Map<Text, Function> = Map(),
   open_calls: List<Text> = [],
@@ -278,9 +279,9 @@ fn is_builtin(name: Str) -> Bool {
 
 fn Builder.add_simple(edit self, simple: Simple, command: Command) {
   @word_count += simple.words.size + 1
-  for assignment in assignments_of(simple) {
+  for assignment in assignments_of(simple, edit @conversions) {
     @origins.edit_value(origins => origins.assign(assignment))
-    if parser.assigned_name(assignment) == "IFS" { @outline.settings.sets_separators = true }
+    if assignment.name == "IFS" { @outline.settings.sets_separators = true }
   }
 
   start = @at

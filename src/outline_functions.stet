@@ -47,10 +47,11 @@ fn Builder.add_call(edit self, written: [Word], command: Command) -> Call {
   @add_step(:builtin("call"), command.line, command.last_line)
   outer = @enter(:call(words), command.line)
   @open_calls.push(name)
-  caller = @origins
+  (caller, conversions) = (@origins, @conversions)
   @origins.edit_value(origins => origins.pass(words[1..]))
   @add_bodies(function.definitions)
   @origins.edit_value(origins => origins.restore_parameters(caller))
+  @conversions = conversions
   _ = @open_calls.pop()
   @leave(outer)
   if function.is_certain { :certain } else { :possible }

@@ -48,8 +48,9 @@ fn Parser.skip_prefixes(edit self) {
 fn Parser.compound(edit self) -> Form? {
   if @sees_closer() { fail Unreadable {} }
   if @sees("((") and @is_arithmetic(@at) {
+    start = @at
     @skip_group(has_comments: false)
-    return :simple(Simple {})
+    return :simple(Simple { sum: @text[start..@at] })
   }
 
   if @eat("(") {

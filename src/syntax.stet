@@ -43,8 +43,8 @@ pub type Header =
   | counter(variable: Text?)  // for ((…))
   | menu(variable: Text)      // select
 
-// A test in double brackets and an assignment have no words.
-pub data Simple { assignments: List<Word> = [], words: List<Word> = [] }
+// A test in double brackets and an assignment have no words, and nor has `((sum))`.
+pub data Simple { assignments: List<Word> = [], words: List<Word> = [], sum: Text = "" }
 
 pub data Redirect { descriptor: Int, target: Target }
 

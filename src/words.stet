@@ -6,6 +6,9 @@ pub type Part =
   | quoted(Text)
   | expansion(source: Text, can_split: Bool)  // such as `$name` or `$(date)`, as it's written
 
+// Stands for any text.
+pub fn unknown_part() -> Part { :expansion("$_", false) }
+
 pub data Word { parts: List<Part> }
 
 // A gap has the expansion that fills it. A glob, braces or a tilde has none.
