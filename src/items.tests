@@ -110,9 +110,64 @@ test "an item can be any argument that other variables leave room for" with scen
   })
 }
 
-test "a variable made from the item fits every item that it names" with scenarios {
-  with_loop(`for plot in $(seq 40); do pdf="out/$plot-$today.pdf"; stamp "$pdf"; done`, () => {
-    expect answer_to("stamp out/7-2027-11-08.pdf") == "likely item 7 or 11 of 40: 7 or 11"
+test "a name that's built in a variable shows each plot's own number" with scenarios {
+  with_export(`for plot in $(seq 40); do pdf="$out/plot$plot.pdf"; dwg2pdf "$pdf"; done`, () => {
+    for plot in 1..=40 {
+      expect answer_to("dwg2pdf out/2027-11-15/plot{plot}.pdf")
+        == "likely item {plot} of 40: {plot}"
+    }
+  })
+}
+
+test "a variable's text fits the items that it would in the command" with scenarios {
+  (text, argument, expected) = each(
+    ("out/$plot-$today.pdf", "out/7-2027-11-15.pdf", "7 of 40: 7"),
+    (
+      "$out-$plot-$today.pdf",
+      "out/2027-11-15-7-2027-11-15.pdf",
+      "7 or 11 or 15 of 40: 7 or 11 or 15",
+    ),
+  )
+  with_export("for plot in $(seq 40); do pdf=\"{text}\"; stamp \"$pdf\"; done", () => {
+    expect answer_to("stamp {argument}") == "likely item {expected}"
+  })
+}
+
+test "text is followed through a call and a local into a redirection" with scenarios {
+  function = `export_one() { local log="$1.log"; dwg2pdf > "$log"; }`
+  with_export(function + `; for plot in $(seq 40); do export_one "$out/P$plot"; done`, () => {
+    start("dwg2pdf")
+    io.make_folders("/job/out/2027-11-15")
+    add_file(200, 1, "out/2027-11-15/P7.log", "")
+    expect answer() == "likely item 7 of 40: 7"
+  })
+}
+
+test "an item fits if it fits the text of any arm" with scenarios {
+  arms = `if [ "$plot" -lt 3 ]; then pdf="$out/show$plot.pdf"; else pdf="$out/plot$plot.pdf"; fi`
+  with_export("for plot in $(seq 40); do {arms}; dwg2pdf \"$pdf\"; done", () => {
+    expect answer_to("dwg2pdf out/2027-11-15/show2.pdf") == "likely item 2 of 40: 2"
+    expect answer_to("dwg2pdf out/2027-11-15/plot7.pdf") == "likely item 7 of 40: 7"
+  })
+}
+
+test "a name is only looked for where the text has what a command made" with scenarios {
+  body = `n=$(basename "$f" .dwg); pdf="$dir/plot$n.pdf"; dwg2pdf "$pdf"`
+  with_export("for f in plots/*.dwg; do {body}; done", () => {
+    io.make_folders("/job/plots")
+    for plot in 1..=5 { io.save("/job/plots/{plot}.dwg", "") }
+    expect answer_to("dwg2pdf out/phase-2/plot4.pdf") == "likely item 4 of 5: plots/4.dwg"
+  })
+}
+
+test "text is followed from a line that was read, or without a list" with scenarios {
+  (header, input, expected) = each(
+    ("while read -r plot", " < plots.txt", "likely item 7 of 12: 7"),
+    (`for plot in "${P[@]}"`, "", "likely item: 7"),
+  )
+  with_export("{header}; do pdf=\"$out/plot$plot.pdf\"; dwg2pdf \"$pdf\"; done{input}", () => {
+    add_file(100, 0, "plots.txt", List.filled_by(12, i => "{i + 1}\n").join(""), offset: 14)
+    expect answer_to("dwg2pdf out/2027-11-15/plot7.pdf") == expected
   })
 }
 
