@@ -2,12 +2,16 @@
 import ./mentions { changed_by, sum_size }
 import ./parser { assigned_name }
 import ./syntax { Simple }
-import ./words { Part, Word, unknown_part }
+import ./words { Part, Word, is_name, joined, unknown_part }
 
 pub data Assignment { name: Text, value: Word }
 
-// The options of the variables that were declared to convert what they're given.
-pub type Conversions = Map<Text, Text>
+// A call sets this name to its arguments, with an unquoted blank between each and the next.
+pub const parameters = "@"
+
+// What the script has declared. `conversions` has the options of the variables that change what
+// they're given, and `locals` the variables of the innermost call.
+pub data Scope { conversions: Map<Text, Text> = Map(), locals: Set<Text> = Set() }
 
 const converting_options = ascii_set("ilnu")
 
@@ -19,7 +23,7 @@ fn made_from(parts: [Part]) -> Word {
   Word { parts: [:expansion("({sources.join(" ")})", false)] }
 }
 
-fn assignment_of(word: Word, conversions: Conversions) -> Assignment? {
+fn assignment_of(word: Word, scope: Scope) -> Assignment? {
   name = try assigned_name(word)
   equals = try word.parts.find_where(part => part is :plain(text) and text.has('='))
   :plain(text) = word.parts[equals] else panic("the sign is in plain text")
@@ -29,7 +33,7 @@ fn assignment_of(word: Word, conversions: Conversions) -> Assignment? {
 
   // `+=` keeps the old text, and setting one element keeps the others.
   if target != name { value.parts.insert(0, :expansion("${name}", false)) }
-  options = conversions.get(name) else ""
+  options = scope.conversions.get(name) else ""
   if options.has('n') or (options.has('i') and value.variable() is none) { return unknown(name) }
   is_element = target.trim_suffix("+") != name
   if is_element or options.has('l') or options.has('u') { value = made_from(value.parts) }
@@ -49,22 +53,64 @@ fn sums_in(simple: Simple) -> List<Text> {
   sums
 }
 
-fn declare(operands: [Word], edit conversions: Conversions) -> List<Assignment> {
-  options = operands.map(word => word.source()).filter(text => text.starts_with("-")).join("")
-  if options.find_in(converting_options) is not none {
-    for word in operands {
-      conversions[assigned_name(word) else word.source()] = options
-    }
+// The shell takes the quotes off `"name=text"` before it declares it.
+fn with_plain_name(take word: Word) -> Word {
+  if word.parts[0] is :quoted(text) and text.cut('=') is (name, some(rest)) {
+    return Word { parts: List<Part>() + [:plain("{name}="), :quoted(rest)] + word.parts[1..] }
   }
 
-  operands.filter_map(word => assignment_of(word, conversions))
+  word
 }
 
-pub fn assignments_of(simple: Simple, edit conversions: Conversions) -> List<Assignment> {
-  counted = sums_in(simple).flat_map(sum => changed_by(sum)).map(name => unknown(name))
-  first = simple.words.first()
-    else return counted + simple.assignments.filter_map(word => assignment_of(word, conversions))
+fn declare(operands: [Word], is_local: Bool, edit scope: Scope) -> List<Assignment> {
+  options = operands.map(word => word.source()).filter(text => text.starts_with("-")).join("")
+  operands.filter_map(operand => {
+    word = with_plain_name(operand)
+    name: Text = assigned_name(word) else word.source()
+    if is_local and not options.has('g') { scope.locals.add(name) }
+    if options.find_in(converting_options) is not none { scope.conversions[name] = options }
+    assignment_of(word, scope)
+  })
+}
 
-  is_declaration = first.source() is "local" | "declare" | "typeset" | "export" | "readonly"
-  if is_declaration { counted + declare(simple.words[1..], edit conversions) } else { counted }
+fn names_among(operands: [Word]) -> List<Text> {
+  operands.map(word => word.source()).filter(text => is_name(text))
+}
+
+fn set_by(builtin: Str, operands: [Word], edit scope: Scope) -> List<Assignment> {
+  first = operands.first() else return []
+  match builtin {
+    "local" | "declare" | "typeset" => declare(operands, is_local: true, edit scope)
+    "export" | "readonly" => declare(operands, is_local: false, edit scope)
+    "read" | "mapfile" | "readarray" | "getopts" => names_among(operands).map(name => unknown(name))
+    "printf" if first.source() == "-v" =>
+      names_among(operands.first_items(2)).map(name => unknown(name))
+    "unset" => {
+      // Without IFS, words are split as usual.
+      names = names_among(operands).filter(name => name != "IFS")
+      names.map(name => Assignment { name, value: Word { parts: [] } })
+    }
+    "set"
+        if first.source().get(0) is not some('-' | '+')
+          or operands.any(word => word.source() == "--") => {
+      [Assignment { name: parameters, value: Word { parts: [:expansion("$_", true)] } }]
+    }
+    else => []
+  }
+}
+
+// Those that are written before the command's name, if it has one.
+pub fn leading_assignments(simple: Simple, scope: Scope) -> List<Assignment> {
+  simple.assignments.filter_map(word => assignment_of(word, scope))
+}
+
+// Those that outlast the command.
+pub fn assignments_of(simple: Simple, edit scope: Scope) -> List<Assignment> {
+  counted = sums_in(simple).flat_map(sum => changed_by(sum)).map(name => unknown(name))
+  first = simple.words.first() else return counted + leading_assignments(simple, scope)
+  counted + set_by(first.source(), simple.words[1..], edit scope)
+}
+
+pub fn passing(arguments: [Word]) -> Assignment {
+  Assignment { name: parameters, value: joined(arguments) }
 }

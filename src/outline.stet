@@ -5,8 +5,9 @@
 // starts them. That's also the order of their processes in /proc.
 part outline_builder, outline_functions
 
-import ./assignments { Conversions, assignments_of }
+import ./assignments { Scope, assignments_of, leading_assignments, passing }
 import ./graph { Graph }
+import ./history { History, Point, beginning }
 import ./loops
 import ./origins { Origins }
 import ./parser
@@ -28,6 +29,7 @@ pub data Step {
   place: Place,
   streams: Frozen<Streams>,
   origins: Frozen<Origins>,
+  point: Point = beginning,  // in the history, once the step has run
 }
 
 // What a step is inside. The optional fields are indexes of frames.
@@ -63,6 +65,7 @@ pub type Outline {
   pub readonly forward_graph: Graph = Graph.new(),  // without the links that repeat a loop
   pub readonly statement_ends: List<Int> = [],      // the last line of each
   pub readonly unread_from: Int? = none,
+  pub readonly history: History = History.new(),
   pub readonly settings: Settings = Settings {},
 }
 

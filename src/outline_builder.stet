@@ -13,7 +13,7 @@ type Builder {
   place: Place = Place {},
   streams: Frozen<Streams> = Frozen.of(Streams()),
   origins: Frozen<Origins> = Frozen.of(Origins.new()),
-  conversions: Conversions = Map(),
+  scope: Scope = Scope {},
   jumps: List<Jump> = [],
   functions: Map<Text, Function> = Map(),
   open_calls: List<Text> = [],
@@ -43,8 +43,18 @@ fn Builder.add_unlinked(edit self, take kind: Kind, line: Int, last_line: Int) -
 
 fn Builder.add_junction(edit self) -> Size { @add_unlinked(:junction, 0, 0) }
 
+fn Builder.point(self) -> Point { @outline.steps[@at].point }
+
+// Says what the variables are after the step that was just added.
+fn Builder.move_to(edit self, point: Point) { @outline.steps[@at].point = point }
+
+fn Builder.meeting_of(edit self, steps: [Size]) -> Point {
+  @outline.history.meet(steps.map(step => @outline.steps[step].point))
+}
+
 fn Builder.add_step(edit self, take kind: Kind, line: Int, last_line: Int) {
   step = @add_unlinked(kind, line, last_line)
+  @outline.steps[step].point = @point()
   @link(@at, step)
   @at = step
 }
@@ -59,6 +69,7 @@ fn Builder.add_hidden(edit self, line: Int, last_line: Int) {
 fn Builder.join(edit self, others: [Size]) {
   @add_step(:junction, 0, 0)
   for other in others { @link(other, @at) }
+  @move_to(@meeting_of(others + [@at]))
 }
 
 fn Builder.start_statement(edit self, last_line: Int) {
@@ -176,9 +187,10 @@ fn Builder.add_subshell(
   outer = @enter(:subshell, line)
   @place.subshell = @place.frame
   if is_background { @place.job = @place.frame }
-  first_jump = @jumps.size
+  (first_jump, outer_point) = (@jumps.size, @point())
   @add_all(commands)
   @end_shell(first_jump)
+  @move_to(outer_point)
   @leave(outer)
   @streams = outer_streams
 }
@@ -195,12 +207,26 @@ fn Builder.add_pipeline(edit self, members: [Command], line: Int) {
   @leave(outer)
 }
 
+// The steps let any command be skipped, but in `a && v=1 && b`, the history has `v` set for `b`.
 fn Builder.add_chain(edit self, commands: [Command]) {
   @add(commands[0])
+  var succeeded = @point(), failed = @point()
   for command in commands[1..] {
+    (start, skipping) = if command.follows_failure {
+      (failed, succeeded)
+    } else {
+      (succeeded, failed)
+    }
+
+    @move_to(start)
     skipped_from = @at
     @add(command)
+    ran = @point()
+    either = @outline.history.meet([ran, skipping])
+    succeeded = if command.follows_failure { either } else { ran }
+    failed = if command.follows_failure { ran } else { either }
     @join([skipped_from])
+    @move_to(either)
   }
 }
 
@@ -227,6 +253,9 @@ fn Builder.add_cases(edit self, arms: [Arm], line: Int) {
   }
 
   @join(ends)
+  if arms.last() is some(arm) and arm.is_default and not arm.falls_through {
+    @move_to(@meeting_of(ends))
+  }
 }
 
 fn Builder.add_loop(edit self, repeat: Loop, line: Int) {
@@ -239,6 +268,8 @@ fn Builder.add_loop(edit self, repeat: Loop, line: Int) {
   first_jump = @jumps.size
   @join([])
   start = @at
+  round = @outline.history.start_round(@point(), loops.variables_of(repeat.header))
+  @move_to(round)
   match repeat.header {
     :condition(commands) => @add_all(commands)
     :items(_, _) | :counter(_) => @add_step(:builtin("for"), line, line)
@@ -264,6 +295,7 @@ fn Builder.add_loop(edit self, repeat: Loop, line: Int) {
 
   @join(continues)
   @link(@at, start)
+  @outline.history.end_round(@point(), round)
   @leave(outer)
   @origins = outer_origins
   @join(breaks)
@@ -279,18 +311,36 @@ fn is_builtin(name: Str) -> Bool {
 
 fn Builder.add_simple(edit self, simple: Simple, command: Command) {
   @word_count += simple.words.size + 1
-  for assignment in assignments_of(simple, edit @conversions) {
-    @origins.edit_value(origins => origins.assign(assignment))
-    if assignment.name == "IFS" { @outline.settings.sets_separators = true }
+  start = @at
+  call = @add_call(simple, command)
+  if call is not :certain {
+    call_end = replace(edit @at, start)
+    @add_plain(simple, command.line, command.last_line)
+    if call is :possible { @join([call_end]) }
   }
 
-  start = @at
-  call = @add_call(simple.words, command)
-  if call is :certain { return }
+  @assign(simple)
+}
 
-  call_end = replace(edit @at, start)
-  @add_plain(simple, command.line, command.last_line)
-  if call is :possible { @join([call_end]) }
+// The variables of the loop that's being laid out, if `simple` is a `read` that gives them items.
+fn Builder.items_read_by(self, simple: Simple) -> List<Text> {
+  if simple.words.first()?.source() != "read" { return [] }
+  frame = @place.frame else return []
+  :repeat(header) = @outline.frames[frame].kind else return []
+  loops.variables_of(header)
+}
+
+fn Builder.assign(edit self, simple: Simple) {
+  (start, items) = (@point(), @items_read_by(simple))
+  for assignment in take assignments_of(simple, edit @scope) {
+    if items.has(assignment.name) { continue }
+    @origins.edit_value(origins => origins.assign(assignment))
+    if assignment.name == "IFS" { @outline.settings.sets_separators = true }
+
+    // A builtin's operands are all expanded before it sets any variable.
+    expanded_at = if simple.words.is_empty() { @point() } else { start }
+    @move_to(@outline.history.set(@point(), assignment, expanded_at))
+  }
 }
 
 // Adds a command that doesn't call one of the script's functions.
@@ -300,7 +350,12 @@ fn Builder.add_plain(edit self, simple: Simple, line: Int, last_line: Int) {
   if name is some("." | "source" | "eval") { return @add_hidden(line, last_line) }
   if name is some(builtin) and (is_builtin(builtin) or (builtin == "exec" and words.size == 1)) {
     @add_step(:builtin(builtin), line, last_line)
-    if builtin == "shift" { @origins.edit_value(origins => origins.shift()) }
+    if builtin == "shift" {
+      @origins.edit_value(origins => origins.shift())
+      count = if words.get(1) is some(word) { Size.of(word.source().to_int() else -1) } else { 1 }
+      @move_to(@outline.history.shift(@point(), count))
+    }
+
     if builtin == "trap" { @note_trap(words[1..], line) }
     return @add_jump(builtin, words.get(1))
   }

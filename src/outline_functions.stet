@@ -29,7 +29,8 @@ fn Builder.define(edit self, name: Str, body: [Command], line: Int) {
 }
 
 // Adds the steps that the command runs if it's a call.
-fn Builder.add_call(edit self, written: [Word], command: Command) -> Call {
+fn Builder.add_call(edit self, simple: Simple, command: Command) -> Call {
+  written = simple.words[..]
   words = if written.size > 1 and written[0].literal() == "time" { written[1..] } else { written }
   if words.is_empty() or @functions.is_empty() { return :no }
   name = words[0].literal() else {
@@ -47,11 +48,19 @@ fn Builder.add_call(edit self, written: [Word], command: Command) -> Call {
   @add_step(:builtin("call"), command.line, command.last_line)
   outer = @enter(:call(words), command.line)
   @open_calls.push(name)
-  (caller, conversions) = (@origins, @conversions)
+  caller = @origins
+  (start, scope) = (@point(), @scope)
+  @scope.locals.clear()
+  for assignment in take leading_assignments(simple, scope) {
+    @scope.locals.add(assignment.name)
+    @move_to(@outline.history.set(@point(), assignment, @point()))
+  }
+
+  @move_to(@outline.history.set(@point(), passing(words[1..]), start))
   @origins.edit_value(origins => origins.pass(words[1..]))
   @add_bodies(function.definitions)
   @origins.edit_value(origins => origins.restore_parameters(caller))
-  @conversions = conversions
+  @move_to(@outline.history.end_call(@point(), start, replace(edit @scope, scope).locals))
   _ = @open_calls.pop()
   @leave(outer)
   if function.is_certain { :certain } else { :possible }

@@ -126,9 +126,11 @@ fn Parser.block(edit self) -> List<Command> {
 
 fn Parser.list_item(edit self) -> Command {
   var commands: List<Command> = [@pipeline()]
-  while @eat("&&") or @eat("||") {
+  loop {
+    follows_failure = @eat("||")
+    if not follows_failure and not @eat("&&") { break }
     @skip_lines()
-    commands.push(@pipeline())
+    commands.push(Command { ..@pipeline(), follows_failure })
   }
 
   command = if commands.size == 1 {

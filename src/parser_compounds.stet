@@ -109,13 +109,13 @@ fn Parser.cases(edit self) -> Form {
     @skip_lines()
     if @eat_keyword("esac") { return :cases(arms) }
     _ = @eat("(")
-    _ = @require_word()
-    while @eat("|") { _ = @require_word() }
+    var patterns: List<Word> = [@require_word()]
+    while @eat("|") { patterns.push(@require_word()) }
     @require_token(")")
     body = @block()
     falls_through = @eat(";;&") or @eat(";&")
     if not falls_through { _ = @eat(";;") }
-    arms.push(Arm { body, falls_through })
+    arms.push(Arm { body, falls_through, is_default: patterns.has(Word { parts: [:plain("*")] }) })
   }
 }
 

@@ -16,6 +16,7 @@ pub data Command {
   last_line: Int,
   redirects: List<Redirect> = [],
   substitutions: List<Substitution> = [],  // these run before the command itself
+  follows_failure: Bool = false,           // in a chain, it comes after || and not &&
 }
 
 pub type Form =
@@ -32,8 +33,8 @@ pub type Form =
 
 pub data Branch { condition: List<Command>, body: List<Command> }
 
-// An arm that ends with `;&` or `;;&` can go on to a later one.
-pub data Arm { body: List<Command>, falls_through: Bool }
+// An arm that ends with `;&` or `;;&` can go on to a later one. The default is `*)`.
+pub data Arm { body: List<Command>, falls_through: Bool, is_default: Bool }
 
 pub data Loop { header: Header, body: List<Command> }
 

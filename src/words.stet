@@ -11,6 +11,11 @@ pub fn unknown_part() -> Part { :expansion("$_", false) }
 
 pub data Word { parts: List<Part> }
 
+// The parser never leaves an unquoted blank in a word, so one can stand between words.
+pub fn joined(words: [Word]) -> Word {
+  Word { parts: words.map(word => word.parts).join([:plain(" ")]) }
+}
+
 // A gap has the expansion that fills it. A glob, braces or a tilde has none.
 pub type Piece = text(Text) | gap(expansion: Part?)
 
