@@ -1,9 +1,9 @@
 // Which of a loop's items a command's arguments could have come from.
 import ./loop_lists { wildcards }
-import ./outline { Settings, Step }
-import ./read_fields { separator_bytes }
-import ./signature { readings_of }
-import ./template { Slot, Sought, Token, has_value, matches, slots, tokens_of }
+import ./outline { Settings }
+import ./read_fields { blanks, separator_bytes }
+import ./signature { readings_of, signatures_of }
+import ./template { Slot, Token, has_value, matches, slots, tokens_of }
 import ./words { Part, Word }
 
 // One way to take a process's arguments as a step's words. A wrapper or an interpreter adds others.
@@ -18,11 +18,11 @@ pub type Command {
 // A word's tokens, and how often it has something unquoted, which can split it.
 type Written { tokens: List<Token>, is_glob: Bool, unquoted_values: Int, unquoted_others: Int }
 
-fn Written.of(word: Word, step: Step, sought: Sought) -> Written {
-  var tokens = tokens_of(word.pieces(), word.is_glob(), step.origins, sought)
+fn Written.of(word: Word) -> Written {
+  var tokens = tokens_of(word.pieces(), word.is_glob())
   tokens.push(if word.is_one_argument() { :text("\0") } else { :split })
   unquoted_values = tokens.count(token => token is :gap(:value(_), true))
-  unquoted_others = word.parts.count(part => part is :expansion(_, true)) - unquoted_values
+  unquoted_others = word.parts.count(part => part.can_split()) - unquoted_values
   Written { tokens, is_glob: word.is_glob(), unquoted_values, unquoted_others }
 }
 
@@ -51,17 +51,12 @@ fn versions_of(words: [Written], settings: Settings) -> List<List<Token>> {
   })
 }
 
-pub fn commands_of(
-  sought: Sought,
-  step: Step,
-  arguments: [Text],
-  settings: Settings,
-) -> List<Command> {
-  :program(signatures) = step.kind else return []
+pub fn commands_of(written: [Word], arguments: [Text], settings: Settings) -> List<Command> {
+  if written.is_empty() { return [] }
   readings = readings_of(arguments)
   var commands = List<Command>()
-  for signature in signatures {
-    words = signature.words.map(word => Written.of(word, step, sought))
+  for signature in signatures_of(written, settings.globs_can_vanish) {
+    words = signature.words.map(word => Written.of(word))
     globs = words.filter(word => word.is_glob and has_value(word.tokens))
     versions = versions_of(words, settings)
     var last_count = 0
@@ -84,8 +79,6 @@ pub fn commands_of(
 
   commands
 }
-
-const blanks = ascii_set(" \t\n")
 
 // Whether the shell may split the value, or expand it as a glob, where it isn't quoted.
 fn Command.is_unstable(self, value: Str) -> Bool {

@@ -2,12 +2,12 @@
 //
 // /proc gives a file's whole path, with its links followed. So the folders that a redirection names
 // before the variable may not be in the path, and are left out of the comparison.
-import ./outline { Step }
 import ./pattern { Pattern }
 import ./processes { Process }
 import ./procfs
 import ./redirections { last_name }
-import ./template { Content, Slot, Sought, Token, matches, slots, tokens_of, traces_in }
+import ./template { Content, Slot, Token, matches, slots, tokens_of, traces_in }
+import ./words { Word }
 
 // A redirection's word is its folder and then its ending, whose first name has the variable in it.
 pub type OpenFile {
@@ -92,18 +92,16 @@ pub fn OpenFile.traces(self, working_folder: Text?) -> List<List<u8>> {
 // Those whose redirection has a gap that `is_wanted` picks. A file that no value would explain was
 // renamed or opened by the program, and is left out.
 pub fn open_files(
-  sought: Sought,
-  step: Step,
+  files: Map<Int, Word>,
   process: Process,
   shell: Int,
   is_wanted: fn(Content) -> Bool,
 ) -> List<OpenFile> {
   process.descriptors.filter_map(descriptor => {
-    some(:file(word, origins)) = step.streams.get(descriptor.number) else return none
-    pieces = word.pieces()
-    tokens = tokens_of(pieces, false, origins, sought)
+    pieces = (try files.get(descriptor.number)).pieces()
+    tokens = tokens_of(pieces, false)
     first = try tokens.find_where(token => token is :gap(content, _) and is_wanted(content))
-    ending = tokens_of(last_name(pieces[..first]), false, origins, sought) + tokens[first..]
+    ending = tokens_of(last_name(pieces[..first]), false) + tokens[first..]
     start = spelled(tokens[..first], [])
     folder = start[..(start.find_last('/') else -1) + 1]
     file = OpenFile {

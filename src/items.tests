@@ -172,7 +172,7 @@ test "text is followed from a line that was read, or without a list" with scenar
 }
 
 test "the shell's own folder isn't searched for an item's name" with scenarios {
-  with_loop(`for plot in job a b; do log=$plot/$today.log; dwg2pdf > "$log"; done`, () => {
+  with_loop(`for plot in job a b; do log=$(echo $plot/$today.log); dwg2pdf > "$log"; done`, () => {
     start("dwg2pdf")
     io.make_folders("/job/b")
     add_file(200, 1, "b/2027-11-08.log", "")

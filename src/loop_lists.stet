@@ -44,7 +44,7 @@ fn glob_of(word: Word) -> Text? {
     match part {
       :plain(text) => pattern += text
       :quoted(text) => pattern += glob.escape(text)
-      :expansion(_, _) => return none
+      :expansion(_, _) | :token(_) => return none
     }
   }
 

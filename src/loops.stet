@@ -1,13 +1,13 @@
 // Guesses which item each loop has got to.
 import ./loop_input { Input, current_line }
 import ./loop_lists { Surroundings, list_of, wildcards }
-import ./origins { LoopVariable }
 import ./outline { Frame, Outline }
 import ./parser { assigned_name }
 import ./read_fields { default_separators, splits_of }
+import ./substitution { Round }
 import ./syntax { Command, Header }
 import ./tracker { Activity, Tracker }
-import ./usage { Usage, usage_of }
+import ./usage { Usage, usages_of }
 import ./words { Word, is_name }
 
 // There's a number for each value, and the list's first item is number 1.
@@ -166,7 +166,7 @@ fn is_one_field(outline: Outline, header: Header, variable: Size) -> Bool {
     :items(_, words) => {
       not outline.settings.sets_separators and words.all(word => word.parts.all(part => match part {
         :plain(text) => text.find_in(wildcards) is none
-        :quoted(_) => false
+        :quoted(_) | :token(_) => false
         :expansion(source, _) => source != "$@"
       }))
     }
@@ -186,15 +186,26 @@ fn sole_values(outline: Outline, header: Header, usages: [Usage]) -> List<Text> 
   known.filter_map(value => value)
 }
 
+// A joint candidate may be in another call's copy of the loop.
+fn round_of(outline: Outline, step: Size, frame: Frame, variables: [Text]) -> Round? {
+  copies = loops_around(outline, step).map(index => outline.frames[index]).filter(other => {
+    other.line == frame.line and other.kind is :repeat(header) and variables_of(header) == variables
+  })
+
+  start = if frame.holds(step) { frame.first_step } else { (try copies.first()).first_step }
+  Round { start: outline.steps[start].point, variables }
+}
+
 fn item_of(tracker: Tracker, activity: Activity, frame: Frame) -> LoopItem? {
   :repeat(header) = frame.kind else panic("the frame isn't a loop")
   outline = tracker.outline
   around = surroundings_of(tracker, activity, frame)
-  variables = variables_of(header).map(name => LoopVariable { name, line: frame.line })
   var usages = List<Usage>()
   for step in activity.likely {
-    usage = usage_of(variables, outline.steps[step], activity.process, around.pid, outline.settings)
-    usages.push_unique(usage)
+    round = try round_of(outline, step, frame, variables_of(header))
+    for usage in take usages_of(outline, outline.steps[step], round, activity.process, around.pid) {
+      usages.push_unique(usage)
+    }
   }
 
   match header {

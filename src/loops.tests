@@ -64,7 +64,7 @@ test "an item is found from a name that was made from it" {
 }
 
 test "a name is only looked for in the variable that was made from the item" {
-  script = `for p in 1 2 3; do n=x$p; render -j 2 "3/plot$n" "$other"; done`
+  script = `for p in 1 2 3; do n=$(echo x$p); render -j 2 "3/plot$n" "$other"; done`
   expect items(script, "render -j 2 3/plot1 2") == ["1 1/3"]
 }
 
@@ -73,10 +73,11 @@ test "a variable made from the item doesn't count where the item itself shows" {
 }
 
 test "up to six items that fit are named, in the list's order" {
-  script = `for p in {9..1}; do name=x-$p; render "$name"; done`
+  script = `for p in {9..1}; do name=$(echo x-$p); render "$name"; done`
   expect items(script, "render 1-2-3-4-5-6") == ["6|5|4|3|2|1 4|5|6|7|8|9/9"]
   expect items(script, "render 1-2-3-4-5-6-7") == []
-  expect items(`for p in 7 8 7; do name=x-$p; render "$name"; done`, "render 8-7") == ["7|8"]
+  expect items(`for p in 7 8 7; do name=$(echo x-$p); render "$name"; done`, "render 8-7")
+    == ["7|8"]
 }
 
 test "an item fits whole arguments, and is split or expanded if it isn't quoted" {
@@ -240,4 +241,51 @@ test "what a command or a trimming makes from the item is still searched for its
   )
   script = "for i in 0 1 2 3; do {setting}; {each(routes)}; done"
   expect items(script, "render 0 plots/3") == ["3 4/4"]
+}
+
+// What a loop from 1 to 20 is said to be at.
+fn plots(body: Str, command: Str) -> Text {
+  items("for p in \{1..20}; do {body}; done", command).map(item => "{item.cut(' ').0}").join("")
+}
+
+test "a variable's text is only split where the command leaves it unquoted" {
+  expect plots(`v="-n 1$p"; render $v`, "render -n 17") == "7"
+  expect plots(`v="-n 1$p"; render $more "$v"`, "render -n 17") == ""
+  expect plots(`v="-n 1$p"; f() { render "$2"; }; f $v`, "render 17") == "7"
+  expect plots(`IFS=,; v=-n,1$p; render $v`, "render -n 17") == "7"
+  expect plots(`v=$p-*.dwg; render $v`, "render 7-1.dwg 7-2.dwg") == "7"
+  expect plots(`v=$p-*.dwg; render "$v"`, "render 7-1.dwg") == ""
+  expect plots(`v=~/$p.dwg; render "$v"`, "render /home/1/7.dwg") == "7"
+}
+
+test "text is followed as the shell puts it together" {
+  expect plots(`v=$p-; v+=$day; render "$v"`, "render 7-11") == "7"
+  expect plots(`p=$p-$day; render "$p"`, "render 7-11") == "7"
+  expect plots(`v=1$p; export v=2$v w=$v; render "$w"`, "render 17") == "7"
+  expect plots(`v=1$p; v=2$v w=$v; render "$w"`, "render 217") == "7"
+  expect plots(`f() { render "${10}"; }; f a b c d e f g h i 1$p`, "render 17") == "7"
+  expect plots(`f() { while x; do render "$1"; shift; done; }; f -v 1$p`, "render 17") == "7"
+}
+
+test "a way that doesn't have the item only hides it if that way fits" {
+  body = `if x; then v=plot$p; else v=plot9; fi; render "$v"`
+  expect plots(body, "render plot7") == "7"
+  expect plots(body, "render plot9") == ""
+  expect plots(`if x; then v=plot$p; else v=$(date); fi; render "$v"`, "render plot7") == ""
+  expect plots(`if x; then v=plot$p; else v=a$(echo $p); fi; render "$v"`, "render a3-8") == "3|8"
+  expect plots(`if x; then v=$p-$a; else v=$a-$p; fi; render "$v"`, "render 3-5-8") == "3|8"
+}
+
+test "what was set before the round is one of the ways, without the item" {
+  script = `v=plot9; for p in {1..20}; do x && v=plot$p; render "$v"; v=old$p; done`
+  expect items(script, "render plot7") == ["7 7/20"]
+  expect items(script, "render plot9") == []
+  expect items(script, "render old7") == []
+  expect plots(`render "$last"; last=plot$p`, "render plot7") == ""
+  expect plots(`all="$all $p"; render $all`, "render 1 2 3") == "3"
+}
+
+test "each loop finds its own item in the text" {
+  script = `for a in 1 2; do d=$out/$a; for b in 1 2; do v=$d-$b; render "$v"; done; done`
+  expect items(script, "render /1/2-1") == ["2 2/2", "1 1/2"]
 }

@@ -9,7 +9,6 @@ import ./assignments { Scope, assignments_of, leading_assignments, passing }
 import ./graph { Graph }
 import ./history { History, Point, beginning }
 import ./loops
-import ./origins { Origins }
 import ./parser
 import ./redirections { Stream, Streams }
 import ./signature { Signature, signatures_of }
@@ -28,7 +27,6 @@ pub data Step {
   last_line: Int,
   place: Place,
   streams: Frozen<Streams>,
-  origins: Frozen<Origins>,
   point: Point = beginning,  // in the history, once the step has run
 }
 

@@ -12,7 +12,6 @@ type Builder {
   at: Size = 0,  // the step that the next one follows
   place: Place = Place {},
   streams: Frozen<Streams> = Frozen.of(Streams()),
-  origins: Frozen<Origins> = Frozen.of(Origins.new()),
   scope: Scope = Scope {},
   jumps: List<Jump> = [],
   functions: Map<Text, Function> = Map(),
@@ -28,14 +27,7 @@ fn Builder.link(edit self, from: Size, to: Size) {
 }
 
 fn Builder.add_unlinked(edit self, take kind: Kind, line: Int, last_line: Int) -> Size {
-  @outline.steps.push(Step {
-    kind,
-    line,
-    last_line,
-    place: @place,
-    streams: @streams,
-    origins: @origins,
-  })
+  @outline.steps.push(Step { kind, line, last_line, place: @place, streams: @streams })
 
   _ = @outline.forward_graph.add_step()
   @outline.graph.add_step()
@@ -108,7 +100,8 @@ fn Builder.add(edit self, command: Command) {
   @add_substitutions(command)
   outer = @streams
   if not command.redirects.is_empty() {
-    @streams.edit_value(streams => redirections.redirect(edit streams, command.redirects, @origins))
+    point = @point()
+    @streams.edit_value(streams => redirections.redirect(edit streams, command.redirects, point))
   }
 
   match command.form {
@@ -259,11 +252,6 @@ fn Builder.add_cases(edit self, arms: [Arm], line: Int) {
 }
 
 fn Builder.add_loop(edit self, repeat: Loop, line: Int) {
-  outer_origins = @origins
-  for variable in loops.variables_of(repeat.header) {
-    @origins.edit_value(origins => origins.add_loop_variable(variable, line))
-  }
-
   outer = @enter(:repeat(repeat.header), line)
   first_jump = @jumps.size
   @join([])
@@ -297,7 +285,6 @@ fn Builder.add_loop(edit self, repeat: Loop, line: Int) {
   @link(@at, start)
   @outline.history.end_round(@point(), round)
   @leave(outer)
-  @origins = outer_origins
   @join(breaks)
 }
 
@@ -334,7 +321,6 @@ fn Builder.assign(edit self, simple: Simple) {
   (start, items) = (@point(), @items_read_by(simple))
   for assignment in take assignments_of(simple, edit @scope) {
     if items.has(assignment.name) { continue }
-    @origins.edit_value(origins => origins.assign(assignment))
     if assignment.name == "IFS" { @outline.settings.sets_separators = true }
 
     // A builtin's operands are all expanded before it sets any variable.
@@ -351,7 +337,6 @@ fn Builder.add_plain(edit self, simple: Simple, line: Int, last_line: Int) {
   if name is some(builtin) and (is_builtin(builtin) or (builtin == "exec" and words.size == 1)) {
     @add_step(:builtin(builtin), line, last_line)
     if builtin == "shift" {
-      @origins.edit_value(origins => origins.shift())
       count = if words.get(1) is some(word) { Size.of(word.source().to_int() else -1) } else { 1 }
       @move_to(@outline.history.shift(@point(), count))
     }

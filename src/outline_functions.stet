@@ -48,7 +48,6 @@ fn Builder.add_call(edit self, simple: Simple, command: Command) -> Call {
   @add_step(:builtin("call"), command.line, command.last_line)
   outer = @enter(:call(words), command.line)
   @open_calls.push(name)
-  caller = @origins
   (start, scope) = (@point(), @scope)
   @scope.locals.clear()
   for assignment in take leading_assignments(simple, scope) {
@@ -57,9 +56,7 @@ fn Builder.add_call(edit self, simple: Simple, command: Command) -> Call {
   }
 
   @move_to(@outline.history.set(@point(), passing(words[1..]), start))
-  @origins.edit_value(origins => origins.pass(words[1..]))
   @add_bodies(function.definitions)
-  @origins.edit_value(origins => origins.restore_parameters(caller))
   @move_to(@outline.history.end_call(@point(), start, replace(edit @scope, scope).locals))
   _ = @open_calls.pop()
   @leave(outer)

@@ -1,6 +1,7 @@
 // What `read` puts in its variables, given a line.
 
 pub const default_separators = " \t\n"
+pub const blanks = ascii_set(default_separators)
 
 // Splits as IFS says. The last variable takes what's left.
 fn fields_of(line: Str, separators: Str, count: Size) -> List<Text> {

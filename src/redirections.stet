@@ -2,7 +2,7 @@
 //
 // This only ever ranks steps. A file may have been renamed or reached through a link, and a program
 // may move its descriptors, so a mismatch proves nothing.
-import ./origins { Origins }
+import ./history { Point }
 import ./pattern { Pattern }
 import ./processes { Descriptor, Process }
 import ./syntax { Redirect }
@@ -10,19 +10,15 @@ import ./words { Piece, Word, add_pieces, has_text }
 
 // A file's word was expanded where the redirection is written, which may be outside a loop or a
 // call.
-pub type Stream = file(Word, Frozen<Origins>) | pipe | unknown
+pub type Stream = file(Word, Point) | pipe | unknown
 
 // What the script has done to each descriptor. The others are as the script inherited them.
 pub type Streams = Map<Int, Stream>
 
-pub fn redirect(edit streams: Streams, redirects: [Redirect], origins: Frozen<Origins>) {
+pub fn redirect(edit streams: Streams, redirects: [Redirect], at: Point) {
   for change in redirects {
     streams[change.descriptor] = match change.target {
-      :file(word) => if is_another_descriptor(word.source()) {
-        :unknown
-      } else {
-        :file(word, origins)
-      }
+      :file(word) => if is_another_descriptor(word.source()) { :unknown } else { :file(word, at) }
       :same_as(other) => streams.get(other) else :unknown
       :document(_) | :unknown => :unknown
     }

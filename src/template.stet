@@ -2,9 +2,8 @@
 //
 // The arguments are one text, with a zero byte after each. Unlike a Pattern, a template knows where
 // an argument ends, so that `$options "$plot"` doesn't find plot 8 in 48.
-import ./origins { LoopVariable, Origins }
 import ./read_fields { separator_bytes }
-import ./words { Piece, Word }
+import ./words { Piece }
 
 // What a gap holds. `variable` counts among the variables of one loop, and a trace is something
 // that was made from one of them.
@@ -17,24 +16,13 @@ pub type Token =
   | text_or_split(Text)            // a character that may be in IFS
   | slash                          // one that may have been merged with the slash beside it
 
-// One loop's variables. If `trusts_copies` is false, a copy of one is just a trace.
-pub data Sought { variables: List<LoopVariable>, trusts_copies: Bool }
-
-fn content_of(origins: Origins, word: Word, sought: Sought) -> Content {
-  origin = origins.of_word(word)
-  at = sought.variables.find_where(variable => origin.sources.has(variable)) else return :anything
-  is_trusted = sought.trusts_copies or word.variable() == sought.variables[at].name
-  if origin.is_copy and is_trusted { :value(at) } else { :trace }
-}
-
 // There's a token for each piece. A glob can become several arguments, so its gaps can split.
-pub fn tokens_of(pieces: [Piece], is_glob: Bool, origins: Origins, sought: Sought) -> List<Token> {
+pub fn tokens_of(pieces: [Piece], is_glob: Bool) -> List<Token> {
   pieces.map(piece => match piece {
     :text(text) => :text(text)
     :gap(none) => :gap(:anything, is_glob)
-    :gap(some(part)) => {
-      :gap(content_of(origins, Word { parts: [part] }, sought), part is :expansion(_, true))
-    }
+    :gap(some(:token(token))) => token
+    :gap(some(part)) => :gap(:anything, part.can_split())
   })
 }
 

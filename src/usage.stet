@@ -1,11 +1,11 @@
 // Which of a loop's items a running command could have come from.
 import ./command_usage { Command, commands_of }
 import ./file_usage { OpenFile, open_files }
-import ./origins { LoopVariable }
-import ./outline { Settings, Step }
+import ./outline { Outline, Step }
 import ./processes { Process }
 import ./procfs
-import ./template { Slot, Sought, has_value, letters_of, traces_in }
+import ./substitution { Round, Spelling, with_item, with_text }
+import ./template { Slot, has_value, letters_of, traces_in }
 import ./traces { stem_of, stems_in }
 
 // What a step's running process shows of a loop's variables.
@@ -15,31 +15,43 @@ pub type Usage {
   traces: List<List<u8>> = [],  // what was made from one, which only counts if none shows itself
 }
 
-// `shell` is the pid of the one that started the process.
-pub fn usage_of(
-  variables: [LoopVariable],
+// There's a usage for each way that the step's variables may have been set. `shell` is the pid of
+// the one that started the process.
+pub fn usages_of(
+  outline: Outline,
   step: Step,
+  round: Round,
   process: Process,
   shell: Int,
-  settings: Settings,
-) -> Usage {
-  // A copy may have been made in an earlier round, so it only counts if there's nothing better.
-  direct = find_usage(Sought { variables, trusts_copies: false }, step, process, shell, settings)
-  if direct.shows_value() { return direct }
-  find_usage(Sought { variables, trusts_copies: true }, step, process, shell, settings)
+) -> List<Usage> {
+  :program(_) = step.kind else return [Usage {}]
+  :program(arguments) = process.role else return [Usage {}]
+  (settings, count) = (outline.settings, round.variables.size)
+
+  // Another variable may have been set in an earlier round, so it only counts if there's no better.
+  spelling = with_item(outline, step, round)
+  direct =
+    usage_of(spelling, commands_of(spelling.words, arguments, settings), process, shell, count)
+  if direct.shows_value() { return [direct] }
+
+  usages = with_text(outline, step, round).filter_map(way => {
+    commands = commands_of(way.words, arguments, settings)
+    if commands.is_empty() and way.words != spelling.words { return none }
+    usage_of(way, commands, process, shell, count)
+  })
+
+  if usages.is_empty() { [Usage {}] } else { usages }
 }
 
-fn find_usage(
-  sought: Sought,
-  step: Step,
+fn usage_of(
+  spelling: Spelling,
+  take commands: List<Command>,
   process: Process,
   shell: Int,
-  settings: Settings,
+  variable_count: Size,
 ) -> Usage {
   var usage = Usage {}
-  :program(_) = step.kind else return usage
-  :program(arguments) = process.role else return usage
-  for command in take commands_of(sought, step, arguments, settings) {
+  for command in take commands {
     if has_value(command.tokens) {
       usage.commands.push(command)
     } else {
@@ -47,16 +59,16 @@ fn find_usage(
     }
   }
 
-  for file in take open_files(sought, step, process, shell, content => content is :value(_)) {
+  for file in take open_files(spelling.files, process, shell, content => content is :value(_)) {
     usage.files.push(file)
 
     // A file that no value fits along with the arguments has been renamed, or is behind a link.
-    if not usage.commands.is_empty() and not usage.has_values(sought.variables.size) {
+    if not usage.commands.is_empty() and not usage.has_values(variable_count) {
       _ = usage.files.pop()
     }
   }
 
-  for file in open_files(sought, step, process, shell, content => content is :trace) {
+  for file in open_files(spelling.files, process, shell, content => content is :trace) {
     usage.traces += file.traces(procfs.working_folder(shell))
   }
 

@@ -1,10 +1,16 @@
 // A word of a shell command, and what can be said about its value without expanding it.
 import ./pattern { Pattern }
+import ./template { Token }
 
 pub type Part =
   | plain(Text)  // unquoted, so it may have a glob, braces or a tilde
   | quoted(Text)
   | expansion(source: Text, can_split: Bool)  // such as `$name` or `$(date)`, as it's written
+  | token(Token)  // what's known of an expansion, once it has been traced to a loop's item
+
+pub fn Part.can_split(self) -> Bool {
+  self is :expansion(_, true) | :token(:gap(_, true) | :split | :text_or_split(_))
+}
 
 // Stands for any text.
 pub fn unknown_part() -> Part { :expansion("$_", false) }
@@ -12,8 +18,17 @@ pub fn unknown_part() -> Part { :expansion("$_", false) }
 pub data Word { parts: List<Part> }
 
 // The parser never leaves an unquoted blank in a word, so one can stand between words.
+pub fn blank() -> Part { :plain(" ") }
+
 pub fn joined(words: [Word]) -> Word {
-  Word { parts: words.map(word => word.parts).join([:plain(" ")]) }
+  Word { parts: words.map(word => word.parts).join([blank()]) }
+}
+
+// The words that were joined.
+pub fn Word.split(self) -> List<Word> {
+  @parts
+    .split_where(part => part == blank())
+    .filter_map(parts => if parts.is_empty() { none } else { Word { parts } })
 }
 
 // A gap has the expansion that fills it. A glob, braces or a tilde has none.
@@ -38,10 +53,10 @@ pub fn Word.is_glob(self) -> Bool {
 }
 
 pub fn Word.is_one_argument(self) -> Bool {
-  not @is_glob() and not @parts.any(part => part is :expansion(_, true))
+  not @is_glob() and not @parts.any(part => part.can_split())
 }
 
-fn variable_of(source: Str) -> Text? {
+pub fn variable_of(source: Str) -> Text? {
   rest = try source.strip_prefix("$")
   name = rest.strip_prefix("\{")?.strip_suffix("}") else rest
   if is_name(name) { name } else { none }
@@ -76,7 +91,7 @@ pub fn Word.pieces(self) -> List<Piece> {
   for i, part in @parts {
     match part {
       :quoted(text) => if not is_in_brackets { add_piece(edit pieces, :text(text)) }
-      :expansion(_, _) => {
+      :expansion(_, _) | :token(_) => {
         pieces.push(:gap(part))
         if is_in_brackets { pieces.push(:gap(none)) }
       }
@@ -137,6 +152,7 @@ pub fn Word.source(self) -> Text {
   @parts
     .map(part => match part {
       :plain(text) | :quoted(text) | :expansion(text, _) => text
+      :token(_) => "$_"
     })
     .join("")
 }

@@ -1,0 +1,192 @@
+// Writes a loop's item into a step's words, along with the text of the variables made from it.
+// Any other expansion is left as it is, so it can be anything.
+import ./assignments { parameters }
+import ./history { History, Point, Source }
+import ./mentions { mentions_in }
+import ./outline { Outline, Step }
+import ./template { Content }
+import ./variable_text { Position, as_text, assigned_text, placed }
+import ./words { Part, Word, joined, unknown_part, variable_of }
+
+// Where a loop's round begins, and the variables that then have its item.
+pub data Round { start: Point, variables: List<Text> }
+
+// One way to write out a step. The files are by their descriptors.
+pub data Spelling { words: List<Word>, files: Map<Int, Word> }
+
+// A word, or several that are joined, and the point where the shell expands it.
+type Site { word: Word, at: Point, position: Position }
+
+// Each text that a variable may have.
+type Ways = List<Word>
+
+type Follower {
+  history: read History,
+  round: Round,
+  sets_separators: Bool,
+  open: Set<Point> = Set(),  // the assignments that are being followed
+  known: Map<Point, Ways> = Map(),
+}
+
+fn Follower.new(outline: Outline, round: Round) -> Follower {
+  Follower { history: outline.history, round, sets_separators: outline.settings.sets_separators }
+}
+
+fn holding(content: Content) -> Word { Word { parts: [:token(:gap(content, false))] } }
+
+fn unknown_text() -> Word { Word { parts: [unknown_part()] } }
+
+fn has_item(way: Word) -> Bool { way.parts.any(part => part is :token(:gap(_, _))) }
+
+// What the assignment at a point gives its variable.
+fn Follower.assigned(edit self, point: Point) -> Ways {
+  if @known.get(point) is some(ways) { return ways }
+  (assignment, at) = @history.assignment_at(point) else return [unknown_text()]
+  if not @open.add(point) { return [unknown_text()] }
+
+  is_call = assignment.name == parameters
+  site = Site { word: assignment.value, at, position: if is_call { :arguments } else { :value } }
+  ways = @versions([site]).map(words => if is_call { words[0] } else { assigned_text(words[0]) })
+  _ = @open.swap_remove(point)
+  @known[point] = ways
+  ways
+}
+
+// What was set before this round can't have its item.
+fn Follower.left_over(self, source: Source) -> Word {
+  (assignment, _) = @history.assignment_at(source.point) else return unknown_text()
+  assigned_text(assignment.value)
+}
+
+// Returns none for a variable that wasn't made from the item. A path that doesn't set the variable
+// adds no way of its own, since the script's conditions have most likely ruled it out.
+fn Follower.ways_of(edit self, name: Str, at: Point) -> Ways? {
+  if at < @round.start { return none }
+  sources = Set.of(@history.sources(name, at, @round.start))
+  var ways = Set<Word>(), may_be_left_over = false
+  for source in sources {
+    if source.point != @round.start {
+      for way in @assigned(source.point) {
+        ways.add(if source.shifted == 0 { way } else { joined(shifted(way, source.shifted)) })
+      }
+    } else if @round.variables.find(name) is some(variable) {
+      ways.add(holding(:value(variable)))
+    } else {
+      may_be_left_over = true
+    }
+  }
+
+  if not ways.any(way => has_item(way)) { return none }
+  if may_be_left_over {
+    for source in @history.sources_before(name, @round.start) {
+      if not sources.has(source) { ways.add(@left_over(source)) }
+    }
+  }
+
+  ways.keys()
+}
+
+fn shifted(arguments: Word, count: Size) -> List<Word> {
+  var words = arguments.split()
+  words.remove_range(0, min(count, words.size))
+  words
+}
+
+// Each of a call's words counts as one parameter.
+fn Follower.variable(edit self, name: Str, at: Point) -> Ways? {
+  number = name.to_int() else return @ways_of(name, at)
+  ways = (try @ways_of(parameters, at)).map(arguments => {
+    as_text(arguments.split().get(number - 1) else Word { parts: [] })
+  })
+
+  if ways.any(way => has_item(way)) { Set.of(ways).keys() } else { none }
+}
+
+fn Follower.expansion(edit self, source: Str, at: Point) -> Ways? {
+  if source is "$@" | "$*" | `${@}` | `${*}` { return @ways_of(parameters, at) }
+  if variable_of(source) is some(name) { return @variable(name, at) }
+  is_trace = mentions_in(source).any(mention => {
+    @variable(mention.name, at) is not none
+      and mention.index.all(name => @variable(name, at) is none)
+  })
+
+  if is_trace { [holding(:trace)] } else { none }
+}
+
+// A variable has one value at a point, however often it's used there and however it's written.
+type Use { name: Text, at: Point }
+
+fn use_of(source: Str, at: Point) -> Use { Use { name: variable_of(source) else source, at } }
+
+// Version n has way number n / stride, counting round.
+type Choice { ways: Ways, stride: Int }
+
+// The sites' words, for each way that their variables may have been set.
+fn Follower.versions(edit self, sites: [Site]) -> List<List<Word>> {
+  var sources = Map<Use, Text>(), choices = Map<Use, Choice>(), count = 1
+  for site in sites {
+    for part in site.word.parts {
+      if part is :expansion(source, _) { sources[use_of(source, site.at)] = source }
+    }
+  }
+
+  for use, source in sources {
+    ways = @expansion(source, use.at) else continue
+    choices[use] = Choice { ways, stride: count }
+    count *= ways.size
+  }
+
+  List.filled_by(count, version => sites.map(site => {
+    var parts = List<Part>()
+    for at, part in site.word.parts {
+      if part is :expansion(source, _) and choices.get(use_of(source, site.at)) is some(choice) {
+        way = choice.ways[version / choice.stride % choice.ways.size]
+        parts += placed(way, site.word.parts[..=at], site.position, @sets_separators)
+      } else {
+        parts.push(part)
+      }
+    }
+
+    Word { parts }
+  }))
+}
+
+// The step's words come first, and then its files.
+fn sites_of(step: Step) -> List<Site> {
+  words = if step.kind is :program(signatures) { signatures[0].words } else { [] }
+  var sites: List<Site> = [Site { word: joined(words), at: step.point, position: :arguments }]
+  for _, stream in step.streams.value {
+    if stream is :file(word, at) { sites.push(Site { word, at, position: :file }) }
+  }
+
+  sites
+}
+
+fn spelling_of(step: Step, words: [Word]) -> Spelling {
+  var files = Map<Int, Word>()
+  for descriptor, stream in step.streams.value {
+    if stream is :file(_, _) { files[descriptor] = words[files.size + 1] }
+  }
+
+  Spelling { words: words[0].split(), files }
+}
+
+// The step with the item wherever it uses the loop's variable by its own name.
+pub fn with_item(outline: Outline, step: Step, round: Round) -> Spelling {
+  var follower = Follower.new(outline, round)
+  spelling_of(step, sites_of(step).map(site => Word {
+    parts: site.word.parts.map(part => {
+      :expansion(source, can_split) = part else return part
+      name = variable_of(source) else return part
+      variable = round.variables.find(name) else return part
+      is_item = follower.ways_of(name, site.at) == [holding(:value(variable))]
+      if is_item { :token(:gap(:value(variable), can_split)) } else { part }
+    }),
+  }))
+}
+
+// The step with the text of each variable that was made from the item, in each way that it may be.
+pub fn with_text(outline: Outline, step: Step, round: Round) -> List<Spelling> {
+  var follower = Follower.new(outline, round)
+  follower.versions(sites_of(step)).map(words => spelling_of(step, words))
+}
