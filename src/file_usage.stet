@@ -3,9 +3,9 @@
 // /proc gives a file's whole path, with its links followed. So the folders that a redirection names
 // before the variable may not be in the path, and are left out of the comparison.
 import ./pattern { Pattern }
-import ./processes { Process }
+import ./processes { Descriptor, Process }
 import ./procfs
-import ./redirections { last_name }
+import ./redirections { is_another_descriptor, last_name }
 import ./template { Content, Slot, Token, matches, slots, tokens_of, traces_in }
 import ./words { Word }
 
@@ -89,6 +89,32 @@ pub fn OpenFile.traces(self, working_folder: Text?) -> List<List<u8>> {
   traces_in(tokens, if below.starts_with("/") and matches(tokens, below) { below } else { @path })
 }
 
+// The ending begins with the name that has the word's piece number `first`.
+fn file_of(word: Word, path: Str, shell: Int, first: Size) -> OpenFile {
+  pieces = word.pieces()
+  tokens = tokens_of(pieces, false)
+  start = spelled(tokens[..first], [])
+  folder = start[..(start.find_last('/') else -1) + 1]
+  OpenFile {
+    folder: if folder.has('\0') { "" } else { folder },
+    ending: tokens_of(last_name(pieces[..first]), false) + tokens[first..],
+    path,
+    shell,
+  }
+}
+
+fn first_gap(word: Word, is_wanted: fn(Content) -> Bool) -> Size? {
+  tokens_of(word.pieces(), false)
+    .find_where(token => token is :gap(content, _) and is_wanted(content))
+}
+
+// Whether the descriptor could have been opened by that word, for any item.
+pub fn could_open(word: Word, descriptor: Descriptor, shell: Int) -> Bool {
+  if is_another_descriptor(word.source()) { return true }
+  path = descriptor.path else return false
+  file_of(word, path, shell, first_gap(word, content => content is not :anything) else 0).fits([])
+}
+
 // Those whose redirection has a gap that `is_wanted` picks. A file that no value would explain was
 // renamed or opened by the program, and is left out.
 pub fn open_files(
@@ -98,19 +124,8 @@ pub fn open_files(
   is_wanted: fn(Content) -> Bool,
 ) -> List<OpenFile> {
   process.descriptors.filter_map(descriptor => {
-    pieces = (try files.get(descriptor.number)).pieces()
-    tokens = tokens_of(pieces, false)
-    first = try tokens.find_where(token => token is :gap(content, _) and is_wanted(content))
-    ending = tokens_of(last_name(pieces[..first]), false) + tokens[first..]
-    start = spelled(tokens[..first], [])
-    folder = start[..(start.find_last('/') else -1) + 1]
-    file = OpenFile {
-      folder: if folder.has('\0') { "" } else { folder },
-      ending,
-      path: try descriptor.path,
-      shell,
-    }
-
+    word = try files.get(descriptor.number)
+    file = file_of(word, try descriptor.path, shell, try first_gap(word, is_wanted))
     if file.fits([]) { file } else { none }
   })
 }

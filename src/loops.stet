@@ -7,7 +7,7 @@ import ./read_fields { default_separators, splits_of }
 import ./substitution { Round }
 import ./syntax { Command, Header }
 import ./tracker { Activity, Tracker }
-import ./usage { Usage, usages_of }
+import ./usage { Candidate, Usage, usages_of }
 import ./words { Word, is_name }
 
 // There's a number for each value, and the list's first item is number 1.
@@ -97,8 +97,8 @@ fn lists_of(words: [Word], usages: [Usage], around: Surroundings) -> List<List<T
 
 type Listed { items: List<Text>, fitting: Set<Text> }
 
-// An item fits if it fits any of the joint candidates, which each have a usage. Returns none if the
-// list isn't known, or nothing in it fits.
+// An item fits if it fits any of the usages. Returns none if the list isn't known, or nothing in it
+// fits.
 fn listed(words: [Word], usages: [Usage], around: Surroundings) -> Listed? {
   if not usages.all(usage => usage.shows_item()) { return none }
   var lists = lists_of(words, usages, around), fitting = Set<Text>()
@@ -200,14 +200,15 @@ fn item_of(tracker: Tracker, activity: Activity, frame: Frame) -> LoopItem? {
   :repeat(header) = frame.kind else panic("the frame isn't a loop")
   outline = tracker.outline
   around = surroundings_of(tracker, activity, frame)
-  var usages = List<Usage>()
+  var candidates = List<Candidate>()
   for step in activity.likely {
-    round = try round_of(outline, step, frame, variables_of(header))
-    for usage in take usages_of(outline, outline.steps[step], round, activity.process, around.pid) {
-      usages.push_unique(usage)
-    }
+    candidates.push(Candidate {
+      step,
+      round: try round_of(outline, step, frame, variables_of(header)),
+    })
   }
 
+  usages = usages_of(outline, candidates, activity.process, around.pid)
   match header {
     :items(_, words) => if listed(words, usages, around) is some(found) {
       return named_items(frame.line, found.items, found.fitting)

@@ -289,3 +289,24 @@ test "each loop finds its own item in the text" {
   script = `for a in 1 2; do d=$out/$a; for b in 1 2; do v=$d-$b; render "$v"; done; done`
   expect items(script, "render /1/2-1") == ["2 2/2", "1 1/2"]
 }
+
+test "a joint candidate whose text doesn't fit leaves the item to the others" {
+  body = `a=plan$p; b=roof1$p; render "$a"; render "$b"`
+  expect plots(body, "render plan7") == "7"
+  expect plots(body, "render roof17") == "7"
+  expect plots(`run() { "$@"; }; run render plan$p; run render roof1$p`, "render roof17") == "7"
+  expect plots(body + `; render "$other"`, "render plan7") == ""
+}
+
+test "a file tells the ways apart, unless none of them explains it" {
+  body = each(
+    `if x; then log=plot$p/run.log; else log=cover/run.log; fi; render > "$log"`,
+    `a=plot$p/run.log; b=roof$p/run.log; render > "$a"; render > "$b"`,
+  )
+  script = "for p in 7 11; do {body}; done"
+  expect items_with_file(script, "render", "/job/plot7/run.log") == ["7 1/2"]
+  expect items_with_file(script, "render", "/job/cover/run.log") == []
+
+  renamed = `for p in 7 11; do pdf=$p.pdf; log=$p.log; render "$pdf" > "$log"; done`
+  expect items_with_file(renamed, "render 7.pdf", "/job/11.old") == ["7 1/2"]
+}

@@ -25,7 +25,7 @@ pub fn redirect(edit streams: Streams, redirects: [Redirect], at: Point) {
   }
 }
 
-fn is_another_descriptor(path: Str) -> Bool {
+pub fn is_another_descriptor(path: Str) -> Bool {
   ["/dev/std", "/dev/fd/", "/dev/tcp/", "/proc/", "<(", ">("].any(start => path.starts_with(start))
 }
 

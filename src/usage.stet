@@ -1,7 +1,7 @@
 // Which of a loop's items a running command could have come from.
 import ./command_usage { Command, commands_of }
-import ./file_usage { OpenFile, open_files }
-import ./outline { Outline, Step }
+import ./file_usage { OpenFile, could_open, open_files }
+import ./outline { Outline }
 import ./processes { Process }
 import ./procfs
 import ./substitution { Round, Spelling, with_item, with_text }
@@ -15,32 +15,59 @@ pub type Usage {
   traces: List<List<u8>> = [],  // what was made from one, which only counts if none shows itself
 }
 
-// There's a usage for each way that the step's variables may have been set. `shell` is the pid of
-// the one that started the process.
+// A step that the process may be at, and the round of the loop that it's in.
+pub data Candidate { step: Size, round: Round }
+
+// `odd_files` counts the open files that the variables' text doesn't explain.
+type Account { usage: Usage, odd_files: Int = 0 }
+
+// There's one for each way that the step's variables may have been set, if the arguments allow it.
+fn accounts_of(
+  outline: Outline,
+  candidate: Candidate,
+  process: Process,
+  shell: Int,
+) -> List<Account> {
+  (step, round) = (outline.steps[candidate.step], candidate.round)
+  :program(_) = step.kind else return [Account { usage: Usage {} }]
+  :program(arguments) = process.role else return [Account { usage: Usage {} }]
+  written = with_item(outline, step, round)
+  own_commands = commands_of(written.words, arguments, outline.settings)
+  is_recognized = not own_commands.is_empty()
+
+  // Another variable may have been set in an earlier round, so it only counts if there's no better.
+  direct = usage_of(written, own_commands, process, shell, round.variables.size)
+  if direct.shows_value() { return [Account { usage: direct }] }
+
+  with_text(outline, step, round).filter_map(way => {
+    commands = commands_of(way.words, arguments, outline.settings)
+    if is_recognized and commands.is_empty() { return none }
+    odd_files = process.descriptors.count(file => {
+      way.files.get(file.number) is some(word)
+        and word != written.files[file.number]
+        and not could_open(word, file, shell)
+    })
+
+    Account { usage: usage_of(way, commands, process, shell, round.variables.size), odd_files }
+  })
+}
+
+// An item fits if it fits any of these. A file may have been renamed, so it only rules an account
+// out if another explains more. `shell` is the pid of the one that started the process.
 pub fn usages_of(
   outline: Outline,
-  step: Step,
-  round: Round,
+  candidates: [Candidate],
   process: Process,
   shell: Int,
 ) -> List<Usage> {
-  :program(_) = step.kind else return [Usage {}]
-  :program(arguments) = process.role else return [Usage {}]
-  (settings, count) = (outline.settings, round.variables.size)
+  accounts = candidates.flat_map(candidate => accounts_of(outline, candidate, process, shell))
+  fewest = accounts.map(account => account.odd_files).min() else return [Usage {}]
+  var usages = List<Usage>()
+  for account in accounts {
+    if account.odd_files == fewest { usages.push_unique(account.usage) }
+  }
 
-  // Another variable may have been set in an earlier round, so it only counts if there's no better.
-  spelling = with_item(outline, step, round)
-  direct =
-    usage_of(spelling, commands_of(spelling.words, arguments, settings), process, shell, count)
-  if direct.shows_value() { return [direct] }
-
-  usages = with_text(outline, step, round).filter_map(way => {
-    commands = commands_of(way.words, arguments, settings)
-    if commands.is_empty() and way.words != spelling.words { return none }
-    usage_of(way, commands, process, shell, count)
-  })
-
-  if usages.is_empty() { [Usage {}] } else { usages }
+  usages
 }
 
 fn usage_of(
