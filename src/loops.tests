@@ -252,6 +252,7 @@ test "a variable's text is only split where the command leaves it unquoted" {
   expect plots(`v="-n 1$p"; render $v`, "render -n 17") == "7"
   expect plots(`v="-n 1$p"; render $more "$v"`, "render -n 17") == ""
   expect plots(`v="-n 1$p"; f() { render "$2"; }; f $v`, "render 17") == "7"
+  expect plots(`v=" -n 1$p "; f() { render "$@"; }; f $v`, "render -n 17") == "7"
   expect plots(`IFS=,; v=-n,1$p; render $v`, "render -n 17") == "7"
   expect plots(`v=$p-*.dwg; render $v`, "render 7-1.dwg 7-2.dwg") == "7"
   expect plots(`v=$p-*.dwg; render "$v"`, "render 7-1.dwg") == ""

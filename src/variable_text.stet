@@ -3,7 +3,7 @@
 // A variable's text is a word in which everything is quoted. The parameters are a call's words as
 // they were written, joined by blanks.
 import ./read_fields { blanks, separator_bytes }
-import ./words { Part, Word, blank, unknown_part }
+import ./words { Part, Word, blank, joined, unknown_part }
 
 // Where a word is, which says what becomes of an unquoted variable in it.
 pub type Position =
@@ -66,7 +66,8 @@ pub fn placed(value: Word, parts: [Part], position: Position, sets_separators: B
   // The parser lets "$@" split even in quotes, so only the part before it shows them.
   is_each = source is "$@" | `${@}` and parts.get(parts.size - 2) is some(:quoted(_))
   if is_each and position is :arguments {
-    return if value.parts.is_empty() { [:token(:split)] } else { value.parts }
+    arguments = value.split()
+    return if arguments.is_empty() { [:token(:split)] } else { joined(arguments).parts }
   }
 
   // "$*" has the first character of IFS between the parameters.
