@@ -37,7 +37,7 @@ fn Word.expand(self, truth: Str, edit rng: random.Rng) -> List<Text> {
   if @is_quoted { [text] } else { text.words().map(word => "{word}") }
 }
 
-// Each sets NAME to TEXT, or to something that no drawn argument has in it.
+// Each sets NAME to TEXT, or to a DECOY that can't fit.
 const settings: List<Text> = [
   `NAME=TEXT`,
   `NAME=$other; export NAME=TEXT`,
@@ -46,15 +46,15 @@ const settings: List<Text> = [
   `NAME_f() { local text="$2"; NAME=$text; }; NAME_f "$other" TEXT`,
   `NAME_f() { shift 2; NAME="$*"; }; NAME_f -a -b TEXT`,
   `NAME_f() { NAME=$given; }; given=TEXT NAME_f`,
-  `NAME_f() { NAME=TEXT; [ "$a" ] && return; NAME=cover; }; NAME_f`,
-  `NAME=$other; if [ "$a" ]; then NAME=TEXT; else NAME=cover; fi`,
-  `NAME=$other; case $a in a) NAME=cover;; *) NAME=TEXT;; esac`,
-  `NAME=$other; [ "$a" ] && NAME=TEXT || NAME=cover`,
+  `NAME_f() { NAME=TEXT; [ "$a" ] && return; NAME=DECOY; }; NAME_f`,
+  `NAME=$other; if [ "$a" ]; then NAME=TEXT; else NAME=DECOY; fi`,
+  `NAME=$other; case $a in a) NAME=DECOY;; *) NAME=TEXT;; esac`,
+  `NAME=$other; [ "$a" ] && NAME=TEXT || NAME=DECOY`,
   `NAME=TEXT; [ "$a" ] || { NAME=$other; continue; }`,
 ]
 
-// Puts each use of the item in a variable, with some of the text around it, and does so again.
-fn Word.hide(edit self, edit setup: List<Text>, edit rng: random.Rng) {
+// Puts each use of the item in a variable, with some of the text around it.
+fn Word.hide(edit self, decoy: Str, edit setup: List<Text>, edit rng: random.Rng) {
   var at = 0
   while at < @bits.size {
     if @bits[at].size == 1 or @bits[at] == other {
@@ -65,7 +65,8 @@ fn Word.hide(edit self, edit setup: List<Text>, edit rng: random.Rng) {
     (start, end) = (rng.below(at + 1), at + 1 + rng.below(@bits.size - at))
     name = "v{setup.size}"
     text = Word { bits: @bits[start..end], is_quoted: true }.source()
-    setup.push(pick(edit rng, settings).replace("NAME", name).replace("TEXT", text))
+    setting = pick(edit rng, settings).replace("NAME", name).replace("DECOY", decoy)
+    setup.push(setting.replace("TEXT", text))
     @bits.remove_range(start, end)
     @bits.insert(start, "$\{{name}}")
     at = start + 1
@@ -108,8 +109,10 @@ test "the answer is the same as with the variables' text in the command" (seed: 
   list = pick(edit rng, [values.map(value => "'{value}'").join(" "), `"${plots[@]}"`])
   expected = answer(list, body_of("render", words, log), process)
   for _ in 0..=rng.below(2) {
-    for edit word in words { word.hide(edit setup, edit rng) }
-    if edit log is some(file) { file.hide(edit setup, edit rng) }
+    for edit word in words { word.hide("cover", edit setup, edit rng) }
+
+    // A folder before the item may be a link, so any name would fit there.
+    if edit log is some(file) { file.hide(item + "cover", edit setup, edit rng) }
   }
 
   body = (setup + [body_of(pick(edit rng, runners), words, log)]).join("; ")
