@@ -311,3 +311,27 @@ test "a file tells the ways apart, unless none of them explains it" {
   renamed = `for p in 7 11; do pdf=$p.pdf; log=$p.log; render "$pdf" > "$log"; done`
   expect items_with_file(renamed, "render 7.pdf", "/job/11.old") == ["7 1/2"]
 }
+
+// A loop's body and its command at plot 7, where `size` is how much there is of one kind.
+fn much_text(kind: Str, size: Size) -> (Text, Text) {
+  match kind {
+    "assignments" => ("v=a$p; " + "v=$v; ".repeat(size - 1), "a7")
+    "ways" => (List.filled_by(size, n => "x && v={n}-$p; ").join(""), "0-7")
+    "gaps" => ("v=$p-{"$a".repeat(size)}; ", "7-")
+    else => ("v={"a".repeat(size)}$p; ", "a".repeat(size) + "7")
+  }
+}
+
+test "past a limit, a variable can be anything" {
+  (kind, limit) = each(("assignments", 500), ("ways", 100), ("gaps", 50), ("bytes", 10_000))
+  for (size, expected) in [(limit, "7"), (limit + 1, "")] {
+    (setup, argument) = much_text(kind, size)
+    expect plots(setup + `render "$v"`, "render {argument}") == expected
+    expect plots(setup + `w=b$p; render "$w" "$v"`, "render b7 {argument}") == "7"
+  }
+}
+
+test "text that doubles at each step is given up on" {
+  step = each(`v=$v$v; `, `x && v=$v-a || v=b-$v; `, `w=$v; v=$w$v; `, `x && v=$v-a; x && v=$v-b; `)
+  expect plots("v=$p; {step.repeat(60)}render \"$v\"", "render 7") == ""
+}

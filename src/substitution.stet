@@ -8,6 +8,13 @@ import ./template { Content }
 import ./variable_text { Position, as_text, assigned_text, placed }
 import ./words { Part, Word, joined, unknown_part, variable_of }
 
+// Past these limits a variable can be anything. The first is for all that one command's variables
+// go through, and the others for what they add to one command or assignment.
+const max_assignments = 500
+const max_ways = 100
+const max_gaps = 50
+const max_bytes = 10_000
+
 // Where a loop's round begins, and the variables that then have its item.
 pub data Round { start: Point, variables: List<Text> }
 
@@ -42,7 +49,7 @@ fn has_item(way: Word) -> Bool { way.parts.any(part => part is :token(:gap(_, _)
 fn Follower.assigned(edit self, point: Point) -> Ways {
   if @known.get(point) is some(ways) { return ways }
   (assignment, at) = @history.assignment_at(point) else return [unknown_text()]
-  if not @open.add(point) { return [unknown_text()] }
+  if @open.size + @known.size == max_assignments or not @open.add(point) { return [unknown_text()] }
 
   is_call = assignment.name == parameters
   site = Site { word: assignment.value, at, position: if is_call { :arguments } else { :value } }
@@ -121,19 +128,44 @@ fn use_of(source: Str, at: Point) -> Use { Use { name: variable_of(source) else 
 // Version n has way number n / stride, counting round.
 type Choice { ways: Ways, stride: Int }
 
+// A variable takes the place of a gap, so a plain copy adds none.
+fn added_gaps(way: Word) -> Int {
+  way.parts.count(part => part is :expansion(_, _) | :token(:gap(_, _))) - 1
+}
+
+fn bytes_in(way: Word) -> Int {
+  way.parts.sum(part => match part {
+    :plain(text) | :quoted(text) | :token(:text_or_split(text)) => text.size
+    :expansion(_, _) | :token(_) => 0
+  })
+}
+
 // The sites' words, for each way that their variables may have been set.
 fn Follower.versions(edit self, sites: [Site]) -> List<List<Word>> {
-  var sources = Map<Use, Text>(), choices = Map<Use, Choice>(), count = 1
+  var uses = Map<Use, List<Text>>()
   for site in sites {
     for part in site.word.parts {
-      if part is :expansion(source, _) { sources[use_of(source, site.at)] = source }
+      if part is :expansion(source, _) {
+        uses.get_or_insert(use_of(source, site.at), []).push(source)
+      }
     }
   }
 
-  for use, source in sources {
-    ways = @expansion(source, use.at) else continue
+  var choices = Map<Use, Choice>(), count = 1, gaps = 0, bytes = 0
+  for use, sources in uses {
+    ways = @expansion(sources[0], use.at) else continue
+    more_gaps = sources.size * (ways.map(added_gaps).max() else 0)
+    more_bytes = sources.size * (ways.map(bytes_in).max() else 0)
+    if count * ways.size > max_ways
+        or gaps + more_gaps > max_gaps
+        or bytes + more_bytes > max_bytes {
+      continue
+    }
+
     choices[use] = Choice { ways, stride: count }
     count *= ways.size
+    gaps += more_gaps
+    bytes += more_bytes
   }
 
   List.filled_by(count, version => sites.map(site => {
