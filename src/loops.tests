@@ -335,3 +335,12 @@ test "text that doubles at each step is given up on" {
   step = each(`v=$v$v; `, `x && v=$v-a || v=b-$v; `, `w=$v; v=$w$v; `, `x && v=$v-a; x && v=$v-b; `)
   expect plots("v=$p; {step.repeat(60)}render \"$v\"", "render 7") == ""
 }
+
+test "text that an inner loop adds to still has the item" {
+  layers = `v="-n $p"; for layer in $layers; do v="$v -l $layer"; done; render $v`
+  expect plots(layers, "render -n 17") == "17"
+  expect plots(layers, "render -n 17 -l 2 -l 3") == "17"
+
+  both = `v=a$p.; while x; do w=b$v; v=${w}c; done; render "$w" "$v"`
+  expect plots(both, "render bbba17.cc bbba17.ccc") == "17"
+}

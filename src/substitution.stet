@@ -31,8 +31,10 @@ type Follower {
   history: read History,
   round: Round,
   sets_separators: Bool,
-  open: Set<Point> = Set(),  // the assignments that are being followed
+  open: Set<Point> = Set(),      // the assignments that are being followed
+  repeated: Set<Point> = Set(),  // those of them that have been found to use their own result
   known: Map<Point, Ways> = Map(),
+  followed: Int = 0,
 }
 
 fn Follower.new(outline: Outline, round: Round) -> Follower {
@@ -45,17 +47,30 @@ fn unknown_text() -> Word { Word { parts: [unknown_part()] } }
 
 fn has_item(way: Word) -> Bool { way.parts.any(part => part is :token(:gap(_, _))) }
 
-// What the assignment at a point gives its variable.
+// What the assignment at a point gives its variable. In an inner loop it may add to its own result,
+// and then it gives what it gave the first time, with anything around that.
 fn Follower.assigned(edit self, point: Point) -> Ways {
   if @known.get(point) is some(ways) { return ways }
+  if @open.has(point) {
+    @repeated.add(point)
+    return []
+  }
+
   (assignment, at) = @history.assignment_at(point) else return [unknown_text()]
-  if @open.size + @known.size == max_assignments or not @open.add(point) { return [unknown_text()] }
+  if @followed == max_assignments { return [unknown_text()] }
+  @followed += 1
 
   is_call = assignment.name == parameters
+  if not is_call { @open.add(point) }
   site = Site { word: assignment.value, at, position: if is_call { :arguments } else { :value } }
-  ways = @versions([site]).map(words => if is_call { words[0] } else { assigned_text(words[0]) })
+  var ways =
+    @versions([site]).map(words => if is_call { words[0] } else { assigned_text(words[0]) })
   _ = @open.swap_remove(point)
-  @known[point] = ways
+  if @repeated.swap_remove(point) {
+    for edit way in ways { way.parts = [unknown_part()] + way.parts + [unknown_part()] }
+  }
+
+  if @repeated.is_empty() { @known[point] = ways }
   ways
 }
 
@@ -83,6 +98,8 @@ fn Follower.ways_of(edit self, name: Str, at: Point) -> Ways? {
     }
   }
 
+  // It's only set from an assignment that's being followed, whose own ways allow for that.
+  if ways.is_empty() and not sources.is_empty() and not may_be_left_over { return [] }
   if not ways.any(way => has_item(way)) { return none }
   if may_be_left_over {
     for source in @history.sources_before(name, @round.start) {
@@ -109,12 +126,15 @@ fn Follower.variable(edit self, name: Str, at: Point) -> Ways? {
   if ways.any(way => has_item(way)) { Set.of(ways).keys() } else { none }
 }
 
+fn Follower.is_from_item(edit self, name: Str, at: Point) -> Bool {
+  @variable(name, at) is some(ways) and not ways.is_empty()
+}
+
 fn Follower.expansion(edit self, source: Str, at: Point) -> Ways? {
   if source is "$@" | "$*" | `${@}` | `${*}` { return @ways_of(parameters, at) }
   if variable_of(source) is some(name) { return @variable(name, at) }
   is_trace = mentions_in(source).any(mention => {
-    @variable(mention.name, at) is not none
-      and mention.index.all(name => @variable(name, at) is none)
+    @is_from_item(mention.name, at) and not mention.index.any(name => @is_from_item(name, at))
   })
 
   if is_trace { [holding(:trace)] } else { none }
