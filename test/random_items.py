@@ -1,8 +1,9 @@
 #!/usr/bin/env python3
 """Runs random loops under real shells, and checks that the true item is always named.
 
-Each command uses the loop's variable itself, and no list has more than six items, so there's
-always something to name. To search further, give the first seed and the number of scripts.
+Each command uses the loop's variable, by itself or in the text of other variables, and no list has
+more than six items, so there's always something to name. To search further, give the first seed
+and the number of scripts.
 """
 import os
 import random
@@ -21,14 +22,44 @@ OTHER_BITS = ["-", "-", "/", "1", '"$x"', '"$y"', "${x}", "${y}", "{1,7}", "*", 
 SETTINGS = ["", "", "", "IFS=,", "IFS=", "shopt -s nullglob 2> /dev/null"]
 FILES = ['> "$p.log"', '> "./$p-$day.log"', '> "$PWD/a/../$p.$day"', '< "$p.dwg"']
 
+# Each sets the variable v to TEXT.
+ASSIGNMENTS = [
+    "v=TEXT",
+    "w=TEXT; v=$w",
+    "v=$x; [ -n \"$day\" ] && v=TEXT || v=cover",
+    "v=$x; case $day in '') v=cover;; *) v=TEXT;; esac",
+    "v=TEXT; (v=$y); v=$y | :",
+    "w=TEXT; copy -q \"$w\"",
+]
+COPY = 'copy() { shift; local w="$1"; v=$w; }'
 
-def command_of(rng):
+
+def words_of(rng):
     words = [rng.choices(OTHER_BITS, k=rng.randint(1, 3)) for _ in range(rng.randint(1, 3))]
     file = rng.choice(FILES + [""] * 8)
     for _ in range(rng.randint(0 if file else 1, 2)):
         word = rng.choice(words)
         word.insert(rng.randint(0, len(word)), rng.choice(ITEM_USES))
-    return " ".join([*map("".join, words), file])
+    return [*map("".join, words)], file
+
+
+def direct_body(rng, loop):
+    words, file = words_of(rng)
+    return f"truth=$p ./step loop{loop} {' '.join(words)} {file}"
+
+
+def indirect_body(rng, loop):
+    words, file = words_of(rng)
+    commands = []
+    for at, word in enumerate(words):
+        commands.append(rng.choice(ASSIGNMENTS).replace("TEXT", word) + f"; word{at}=$v")
+        words[at] = rng.choice([f'"$word{at}"', f"$word{at}"])
+    if file:
+        commands.append(f"file={file[2:]}")
+        file = f'{file[0]} "$file"'
+    step = f"truth=$p ./step loop{loop}"
+    runner = rng.choice([step, f'run{loop}() {{ {step} "$@"; }}; run{loop}'])
+    return "; ".join([*commands, f"{runner} {' '.join(words)} {file}"])
 
 
 def watch(seed, shell):
@@ -42,17 +73,18 @@ def watch(seed, shell):
         open(f"{folder}/{item}.dwg", "a").close()
 
     setting = rng.choice(SETTINGS)
-    lines = ["exec 3>&1 4<&0; day=2027-11-7", setting]
-    for loop in range(4):
+    lines = ["exec 3>&1 4<&0; day=2027-11-7", setting, COPY]
+    bodies = [direct_body] * 4 + [indirect_body] * 4
+    for loop, body_of in enumerate(bodies):
         items = " ".join(f"'{item}'" for item in rng.sample(ITEMS, 6))
         lines.append(f"x='{rng.choice(VALUES)}' y='{rng.choice(VALUES)}'")
-        lines.append(f"for p in {items}; do truth=$p ./step loop{loop} {command_of(rng)}; done")
+        lines.append(f"for p in {items}; do {body_of(rng, loop)}; done")
     with open(f"{folder}/job.sh", "w") as script:
         script.write("\n".join(lines + [""]))
 
     pipe = subprocess.PIPE
     with subprocess.Popen([shell, "job.sh"], cwd=folder, stdin=pipe, stdout=pipe, text=True) as job:
-        for _ in range(4 * 6):
+        for _ in range(len(bodies) * 6):
             truth = job.stdout.readline()[:-1]
             output = subprocess.check_output([PROGRAM, str(job.pid), "-w", "0s"], text=True)
             named = re.search(r"^  loop at line \d+, likely item [^:]+ of 6: (.*)", output, re.M)
