@@ -28,7 +28,6 @@ fn Builder.link(edit self, from: Size, to: Size) {
 
 fn Builder.add_unlinked(edit self, take kind: Kind, line: Int, last_line: Int) -> Size {
   @outline.steps.push(Step { kind, line, last_line, place: @place, streams: @streams })
-
   _ = @outline.forward_graph.add_step()
   @outline.graph.add_step()
 }

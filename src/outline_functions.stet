@@ -48,16 +48,19 @@ fn Builder.add_call(edit self, simple: Simple, command: Command) -> Call {
   @add_step(:builtin("call"), command.line, command.last_line)
   outer = @enter(:call(words), command.line)
   @open_calls.push(name)
-  (start, scope) = (@point(), @scope)
-  @scope.locals.clear()
-  for assignment in take leading_assignments(simple, scope) {
+  start = @point()
+  outer_locals = replace(edit @scope.locals, Set())
+  outer_conversions = @scope.conversions
+  for assignment in take leading_assignments(simple, @scope) {
     @scope.locals.add(assignment.name)
     @move_to(@outline.history.set(@point(), assignment, @point()))
   }
 
   @move_to(@outline.history.set(@point(), passing(words[1..]), start))
   @add_bodies(function.definitions)
-  @move_to(@outline.history.end_call(@point(), start, replace(edit @scope, scope).locals))
+  locals = replace(edit @scope.locals, outer_locals)
+  @scope.conversions = outer_conversions
+  @move_to(@outline.history.end_call(@point(), start, locals))
   _ = @open_calls.pop()
   @leave(outer)
   if function.is_certain { :certain } else { :possible }

@@ -57,6 +57,17 @@ END
   expect_text 'At line 9: '
   [ "$(grep -c 'likely item' out)" = 0 ]
 
+  # A million items behind a name that's built in 64 ways, beside text that's too much to follow.
+  awk 'BEGIN {
+    print "out=out/2027-11-15\nfor n in $(seq 777 1000776); do\npdf=$out/plot$n.pdf v0=$n"
+    for (i = 1; i <= 6; i++) print "[ -z \"$x\" ] || pdf=$pdf-" i
+    for (i = 1; i <= 5000; i++) print "[ -z \"$x\" ] || v" i "=$v" i - 1 "$v" i - 1
+    print "hold \"$pdf\" \"$v5000\"\ndone"
+  }' > names.sh
+  start_job $shell names.sh
+  timeout 30 "$PROGRAM" $job --watch 0s > out
+  expect_text 'likely item 1 of 1000000: 777'
+
   { printf 'hold installer\nexit\n'; head -c 20000000 /dev/zero | tr '\0' '\377'; } > packed.sh
   printf '\0' >> packed.sh
   start_job $shell packed.sh
