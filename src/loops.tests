@@ -328,6 +328,7 @@ test "past a limit, a variable can be anything" {
     (setup, argument) = much_text(kind, size)
     expect plots(setup + `render "$v"`, "render {argument}") == expected
     expect plots(setup + `w=b$p; render "$w" "$v"`, "render b7 {argument}") == "7"
+    expect plots(setup + `w=b$p; render "$v" "$w"`, "render {argument} b7") == "7"
   }
 }
 

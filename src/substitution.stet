@@ -8,8 +8,8 @@ import ./template { Content }
 import ./variable_text { Position, as_text, assigned_text, placed }
 import ./words { Part, Word, joined, unknown_part, variable_of }
 
-// Past these limits a variable can be anything. The first is for all that one command's variables
-// go through, and the others for what they add to one command or assignment.
+// Past these limits a variable can be anything. The first is for all that one of a command's
+// variables goes through, and the others for what's added to one command or assignment.
 const max_assignments = 500
 const max_ways = 100
 const max_gaps = 50
@@ -161,7 +161,7 @@ fn bytes_in(way: Word) -> Int {
 }
 
 // The sites' words, for each way that their variables may have been set.
-fn Follower.versions(edit self, sites: [Site]) -> List<List<Word>> {
+fn Follower.versions(edit self, sites: [Site], is_command: Bool = false) -> List<List<Word>> {
   var uses = Map<Use, List<Text>>()
   for site in sites {
     for part in site.word.parts {
@@ -173,6 +173,11 @@ fn Follower.versions(edit self, sites: [Site]) -> List<List<Word>> {
 
   var choices = Map<Use, Choice>(), count = 1, gaps = 0, bytes = 0
   for use, sources in uses {
+    if is_command {
+      @followed = 0
+      @known.clear()
+    }
+
     ways = @expansion(sources[0], use.at) else continue
     more_gaps = sources.size * (ways.map(added_gaps).max() else 0)
     more_bytes = sources.size * (ways.map(bytes_in).max() else 0)
@@ -240,5 +245,5 @@ pub fn with_item(outline: Outline, step: Step, round: Round) -> Spelling {
 // The step with the text of each variable that was made from the item, in each way that it may be.
 pub fn with_text(outline: Outline, step: Step, round: Round) -> List<Spelling> {
   var follower = Follower.new(outline, round)
-  follower.versions(sites_of(step)).map(words => spelling_of(step, words))
+  follower.versions(sites_of(step), is_command: true).map(words => spelling_of(step, words))
 }
