@@ -1,10 +1,11 @@
 # Notes
 
 ## Open questions
-- What should be shown when several items fit and one of them is in the list twice? It has no one
-  place, so for now no places are given: "likely item: 7 or 11".
-- Is a plain copy of the loop's variable, such as a function's `$1`, "a variable made from it"? For
-  now it stands for the variable itself, unless the command also uses the variable by its own name.
+- If only some paths of a round set a variable from the item, as with a `case` that has no `*)`, it
+  may still have an earlier round's item. Should that hide the item? For now it doesn't, since the
+  conditions may well cover every round. So a variable that really is stale names the earlier item.
+- Should a variable's text separate lines too? `dwg2pdf "$pdf"` in two different loops stays a pair
+  of joint candidates, and then no item is named, though the text would say which loop it is.
 
 ## Rules that must always hold
 1. No part of my script is ever run by the tool, and the running job isn't disturbed: nothing is
@@ -18,6 +19,8 @@
    control my terminal.
 7. When my command uses the loop's variable itself, and the list is worked out as the shell had it,
    the true item is among any that are named. README.md gives the cases that the tool can't see.
+8. When my command shows the item only through variables that are set once a round from plain text,
+   the answer is the same as with their text written in the command, within README.md's limits.
 
 ## Other rules that a user would notice
 - The read position may separate identical commands. Redirections only make one less likely.
@@ -39,7 +42,16 @@
   reads a regular file. It gets a number if the list is made of fixed words, braces, globs, `"$@"`,
   `$(seq …)` or `$(cat FILE)`, and has at most a million items. Globs and files are taken as they
   are now, and names are sorted by their bytes.
-- An item fits joint candidates if it fits any of them. If one doesn't use it, no item is named.
+- If an item that fits is in the list twice, no places are given: "likely item: 7 or 11".
+- An item fits joint candidates if it fits any of them. If one doesn't use it, no item is named,
+  unless its variables' text rules it out. A file rules out a candidate, or a way that a variable
+  was set, only if another explains more of the files.
+- What a variable may hold from before the round is one of its ways, with anything for the item. A
+  path that never sets it isn't one.
+- If an inner loop adds to a variable, it has the first addition with anything around it.
+- `"$@"` and `$*` in a function stand for the call's words. After `set --` they can be anything, as
+  can a variable that `read` or `printf -v` has set, and text that the item picks by an offset.
+- An array that the item was put in goes by the whole-word name, unless the item picks the element.
 - A file that no value would explain, alone or along with the arguments, is ignored. So are the
   folders that a redirection names before the variable, since they may be links.
 - A glob or braces in the command can stand for anything, as another variable can.
