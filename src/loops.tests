@@ -345,3 +345,21 @@ test "text that an inner loop adds to still has the item" {
   both = `v=a$p.; while x; do w=b$v; v=${w}c; done; render "$w" "$v"`
   expect plots(both, "render bbba17.cc bbba17.ccc") == "17"
 }
+
+const fragments =
+  `$p,$v,$1,"$@",$*,${,${v,},[,],(,),$((,)),$[,:,=,+=,++,",é,~,*,v=,p=,v, ,; ,local ,let ,shift ,f `
+
+test "no text in a variable makes the search for an item crash" (
+  first: List<u8>,
+  second: List<u8>,
+) {
+  all = fragments.split(',').list()
+  texts = [first, second].map(
+    choices => choices.first_items(8).map(at => all[Int(at) % all.size]).join("")
+  )
+  script = "f() \{ v={texts[0]}; render \"$v\" $@; }\nfor p in 1 2; do v={texts[1]}; f $v; done"
+  var tracker = tracker_of(script)
+  for activity in tracker.observe(look_of([program([10], "render é 1")])) {
+    expect items_of(tracker, activity).size <= 1
+  }
+}
