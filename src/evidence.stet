@@ -17,6 +17,13 @@ pub fn best(matches: [Match]) -> List<Size> {
     if matches.all(other => other.score <= found.score) { result.has(found.step) }
   }
 
+  // A step that another beats is left out.
+  claim every step in result {
+    any found in matches {
+      found.step == step and matches.all(other => other.score <= found.score)
+    }
+  }
+
   top = matches.max_by(found => found.score)?.score else return []
   matches.filter(found => found.score == top).map(found => found.step)
 }

@@ -31,18 +31,33 @@ pub fn Pattern.matches(self, text: [u8]) -> Bool {
     if @is_filled_as(text, starts) { result }
   }
 
+  // And nothing else matches.
+  claim if result {
+    any starts: [Int] { @is_filled_as(text, starts) }
+  }
+
   last = @segments.size - 1
+  prove if last == 0 and text == @segments[0].bytes { @is_filled_as(text, [0]) }
   if last == 0 { return text == @segments[0].bytes }
   if not text.starts_with(@segments[0]) { return false }
 
   // Taking the earliest place for each segment leaves the most room for the others.
   var at = @segments[0].size
+  spec var found: List<Int> = [0]
   for i in 1..last {
+    invariant found.size == i and found[0] == 0 and at == found[i - 1] + @segments[i - 1].size
+    invariant every j in 0..i { is_at(text, found[j], @segments[j].bytes) }
+    invariant every j in 0..i - 1 { found[j] + @segments[j].size <= found[j + 1] }
     invariant every starts: [Int] {
       if @is_filled_as(text, starts) { at <= starts[i] }
     }
 
     at = find_end(text, at, @segments[i].bytes) else return false
+    spec found = found + [at - @segments[i].size]
+  }
+
+  prove if text.size - at >= @segments[last].size and text.ends_with(@segments[last]) {
+    @is_filled_as(text, found + [text.size - @segments[last].size])
   }
 
   text.size - at >= @segments[last].size and text.ends_with(@segments[last])
@@ -51,7 +66,10 @@ pub fn Pattern.matches(self, text: [u8]) -> Bool {
 // Where the first `segment` at or after `from` ends.
 fn find_end(text: [u8], from: Size, segment: [u8]) -> Size? {
   require from <= text.size
-  claim if result is some(end) { end <= text.size }
+  claim if result is some(end) {
+    from + segment.size <= end <= text.size and is_at(text, end - segment.size, segment)
+  }
+
   claim every at: Int {
     if from <= at and is_at(text, at, segment) { result is some(end) and end <= at + segment.size }
   }
