@@ -1,11 +1,16 @@
 // Which steps of a script can follow which, and what that says about the order of sightings.
 // Steps are numbers here, so nothing in this module knows about shells.
+part proofs/graph
 
 pub type Graph { next: List<List<Size>> = [], previous: List<List<Size>> = [] }
   claim @previous.size == @next.size
   claim stays_inside(@next) and stays_inside(@previous)
   claim every from in 0..@next.size {
     every to in @next[from] { @previous[to].has(from) }
+  }
+
+  claim every to in 0..@next.size {
+    every from in @previous[to] { @next[from].has(to) }
   }
 
 spec fn stays_inside(edges: [List<Size>]) -> Bool {
@@ -19,6 +24,9 @@ pub fn Graph.new() -> Graph { Graph {} }
 pub fn Graph.size(self) -> Size { @next.size }
 
 pub fn Graph.add_step(edit self) -> Size {
+  claim result == (old self).size() and @size() == result + 1
+  claim every from: Size, to: Size { @has_link(from, to) == (old self).has_link(from, to) }
+
   @next.push([])
   @previous.push([])
   @next.size - 1
@@ -27,34 +35,63 @@ pub fn Graph.add_step(edit self) -> Size {
 // Records that `to` can come straight after `from`.
 pub fn Graph.link(edit self, from: Size, to: Size) {
   require from < @size() and to < @size()
+  claim @size() == (old self).size()
+  claim every a: Size, b: Size {
+    @has_link(a, b) == ((old self).has_link(a, b) or (a == from and b == to))
+  }
 
   @next[from].push(to)
   @previous[to].push(from)
 }
 
-// Whether each step of `path` can come straight after the one before it.
-pub spec fn Graph.is_path(self, path: [Size]) -> Bool {
-  path.size >= 2
-    and (every step in path { step < @next.size })
-    and (every i in 1..path.size { @next[path[i - 1]].has(path[i]) })
+pub spec fn Graph.has_link(self, from: Size, to: Size) -> Bool {
+  from < @next.size and @next[from].has(to)
+}
+
+// Steps that run one straight after another. There's no limit on how many.
+spec data Route { steps: List<Size> }
+
+spec fn Graph.is_route(self, route: Route, from: Int, to: Int) -> Bool {
+  steps = route.steps
+  steps.size >= 2
+    and steps[0] == from
+    and steps[steps.size - 1] == to
+    and every i in 1..steps.size { @has_link(steps[i - 1], steps[i]) }
+}
+
+// Whether `to` can run some time after `from`, with any number of steps between them.
+pub spec fn Graph.leads_to(self, from: Int, to: Int) -> Bool {
+  opaque
+
+  any route: Route { @is_route(route, from, to) }
 }
 
 spec fn covers(edges: [List<Size>], step: Size, reached: [Bool]) -> Bool {
   every target in edges[step] { reached[target] }
 }
 
+// Whether `reached` has all that's one edge away from any of `starts`, or from itself.
+spec fn is_closed(edges: [List<Size>], starts: [Size], reached: [Bool]) -> Bool {
+  reached.size == edges.size
+    and (every step in starts { step < edges.size and covers(edges, step, reached) })
+    and every step in 0..edges.size {
+      if reached[step] { covers(edges, step, reached) }
+    }
+}
+
 // Marks all that is one or more edges away from any of `starts`.
-fn flood(edges: [List<Size>], starts: [Size]) -> List<Bool> {
-  proved require stays_inside(edges)
+fn flood(edges: [List<Size>], starts: [Size], bound: ProofOnly<List<Bool>>) -> List<Bool> {
+  proved require stays_inside(edges) and is_closed(edges, starts, bound)
   require starts.all(step => step < edges.size)
-  claim result.size == edges.size
-  claim every step in starts { covers(edges, step, result) }
+  claim is_closed(edges, starts, result)
   claim every step in 0..edges.size {
-    if result[step] { covers(edges, step, result) }
+    if result[step] { bound[step] }
   }
 
   var reached = List.filled(edges.size, false), pending = copy starts
   while pending.pop() is some(step) {
+    invariant every other in pending { other < edges.size and covers(edges, other, bound) }
+
     for at, target in edges[step] {
       // Whatever has been reached is either still pending or has had its targets marked.
       invariant every done in edges[step][..at] { reached[done] }
@@ -78,55 +115,45 @@ fn flood(edges: [List<Size>], starts: [Size]) -> List<Bool> {
 pub fn Graph.after(self, steps: [Size]) -> List<Bool> {
   require steps.all(step => step < @size())
   claim result.size == @size()
-  claim every path: [Size] {
-    if @is_path(path) and steps.has(path[0]) { result[path[path.size - 1]] }
+  claim every to in 0..@size() {
+    result[to] == any from in steps { @leads_to(from, to) }
   }
 
-  flood(@next, steps)
+  proof followers_are_closed(self, steps)
+  reached = flood(@next, steps, proof_only(@followers(steps)))
+  proof has_followers(self, steps, reached)
+  reached
 }
 
 // For each step, whether it can run some time before one of `steps`.
 pub fn Graph.before(self, steps: [Size]) -> List<Bool> {
   require steps.all(step => step < @size())
   claim result.size == @size()
-  claim every path: [Size] {
-    if @is_path(path) and steps.has(path[path.size - 1]) { result[path[0]] }
+  claim every from in 0..@size() {
+    result[from] == any to in steps { @leads_to(from, to) }
   }
 
-  reached = flood(@previous, steps)
-  prove every path: [Size] {
-    if @is_path(path) and steps.has(path[path.size - 1]) { reached[path[0]] }
-  } by {
-    reaches_back(self, path, reached)
-  }
-
+  proof leaders_are_closed(self, steps)
+  reached = flood(@previous, steps, proof_only(@leaders(steps)))
+  proof has_leaders(self, steps, reached)
   reached
-}
-
-proof fn reaches_back(graph: Graph, path: [Size], reached: [Bool]) {
-  require graph.is_path(path) and reached.size == graph.next.size
-  require covers(graph.previous, path[path.size - 1], reached)
-  require every step in 0..reached.size {
-    if reached[step] { covers(graph.previous, step, reached) }
-  }
-
-  claim reached[path[0]]
-
-  if path.size > 2 { reaches_back(graph, path[1..], reached) }
 }
 
 // Whether the script could have run `steps` in that order, with any number of others between them.
 pub spec fn Graph.can_run(self, steps: [Size]) -> Bool {
-  every i in 1..steps.size {
-    any path: [Size] {
-      @is_path(path) and path[0] == steps[i - 1] and path[path.size - 1] == steps[i]
-    }
-  }
+  every i in 1..steps.size { @leads_to(steps[i - 1], steps[i]) }
 }
 
 // Whether each of `steps` is among the candidates for its sighting.
 pub spec fn is_among(steps: [Size], sightings: [List<Size>]) -> Bool {
   steps.size == sightings.size and every i in 0..steps.size { sightings[i].has(steps[i]) }
+}
+
+// Whether some run through the sightings' candidates has `step` for sighting number `at`.
+pub spec fn Graph.can_be(self, sightings: [List<Size>], at: Size, step: Size) -> Bool {
+  any run: [Size] {
+    @can_run(run) and is_among(run, sightings) and run.get(at) == step
+  }
 }
 
 // `sightings` has the candidate steps for each command that was seen, oldest first. This drops the
@@ -140,13 +167,31 @@ pub fn Graph.narrow(self, edit sightings: List<List<Size>>) {
     if @can_run(truth) and is_among(truth, old sightings) { is_among(truth, sightings) }
   }
 
+  // And nothing else is, so the order separates all that it can.
+  claim every at in 0..sightings.size {
+    every step in sightings[at] { @can_be(old sightings, at, step) }
+  }
+
   for i in 1..sightings.size {
+    invariant is_within(sightings, old sightings)
+    invariant every j in 1..i { @all_follow(sightings[j - 1], sightings[j]) }
+
     can_follow = @after(sightings[i - 1])
     sightings[i].retain(step => can_follow[step])
   }
 
   for i in reverse 1..sightings.size {
+    invariant is_within(sightings, old sightings)
+    invariant every j in 1..sightings.size { @all_follow(sightings[j - 1], sightings[j]) }
+    invariant every j in i..sightings.size { @all_precede(sightings[j - 1], sightings[j]) }
+
     can_precede = @before(sightings[i])
     sightings[i - 1].retain(step => can_precede[step])
+  }
+
+  prove every at in 0..sightings.size {
+    every step in sightings[at] { @can_be(old sightings, at, step) }
+  } by {
+    all_can_be(self, sightings, old sightings)
   }
 }
