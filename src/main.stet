@@ -7,6 +7,7 @@ import system
 import tasks
 import ./loops
 import ./marks { sites_of }
+import ./printable { Printable, is_harmless }
 import ./processes { ProcessId }
 import ./procfs
 import ./report { Progress }
@@ -16,6 +17,11 @@ import ./tracker { Activity, Tracker }
 // The tool only ever reads.
 claim never uses programs
 claim never uses files except [files.read]
+
+// Nothing that it prints can control a terminal. The library escapes its own help and messages.
+claim before io.write_stdout(bytes) { is_harmless(bytes) }
+claim never uses Stdout except [io.write_stdout, cli.read, cli.report]
+claim never uses Log except [io.report, cli.report]
 
 const look_interval = 50ms
 
@@ -39,8 +45,8 @@ Options is cli.Cli {
 
 type OutputLost { cause: io.Error }
 
-fn print(text: Str) {
-  io.write_stdout(text) catch cause { fail OutputLost { cause } }
+fn print(output: Printable) {
+  io.write_stdout(output.text) catch cause { fail OutputLost { cause } }
 }
 
 // Returns none once the script has ended.

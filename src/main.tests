@@ -115,6 +115,14 @@ test "nothing that's printed can control a terminal" with scenarios {
   })
 }
 
+test "nor can the message for a wrong option" with scenarios {
+  with_script("", () => {
+    failed = run_command(each("--\u{1b}c", "\u{9b}2J", "100 --watch \u{202e}\u{7}"))
+    expect failed.exit_code == 2
+    expect failed.stderr.chars.all(c => c == '\n' or not c.is_unsafe_to_print())
+  })
+}
+
 test "the read position separates identical commands, unless the script was edited" with scenarios {
   script = "sleep 5\nrender\nsleep 5\n"
   with_script(script, () => {

@@ -1,9 +1,9 @@
 // What the tool prints.
-import printf
 import shlex
 import ./loops { LoopItem }
 import ./marks { LineMarks, Mark, Site, is_in_background, marks_of, sites_of }
 import ./outline { Outline }
+import ./printable { Printable }
 import ./processes { Process }
 import ./procfs
 import ./target { Target }
@@ -158,17 +158,12 @@ fn listing(texts: [Str], marks: [LineMarks], notes: Map<Int, Text>, context: Siz
   lines
 }
 
-// Scripts, arguments and file names can all hold escape codes, so every line goes through this.
-fn printable(lines: [Text]) -> Text {
-  lines.map(line => printf.replace_control_chars(line) + "\n").join("")
-}
-
 // A summary, and then the script with its marks.
-pub fn full(target: Target, outline: Outline, progress: Progress, context: Size?) -> Text {
+pub fn full(target: Target, outline: Outline, progress: Progress, context: Size?) -> Printable {
   texts = target.text.trim_suffix("\n").split('\n').list()
   marks = marks_of(outline, texts.size, progress.activities)
   script = listing(texts, marks, notes_of(progress), context)
-  printable(summary(target, outline, progress) + [""] + script + ["", legend(marks)])
+  Printable(summary(target, outline, progress) + [""] + script + ["", legend(marks)])
 }
 
 // One line for each activity.
@@ -180,7 +175,7 @@ pub fn brief(outline: Outline, progress: Progress) -> List<Text> {
 }
 
 // Puts the script's age in front of each line.
-pub fn stamped(target: Target, uptime: Duration, lines: [Text]) -> Text {
+pub fn stamped(target: Target, uptime: Duration, lines: [Text]) -> Printable {
   age = duration_text(procfs.age(target.shell, uptime))
-  printable(lines.map(line => "[{age}] {line}"))
+  Printable(lines.map(line => "[{age}] {line}"))
 }

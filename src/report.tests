@@ -69,8 +69,8 @@ test "no script or command line crashes the tool, or gets a control code printed
     activities = tracker.observe(look)
     items = activities.map(activity => loops.items_of(tracker, activity))
     progress = Progress { activities, items, uptime: 1h }
-    text = full(tracker.target, tracker.outline, progress, context.map(lines => Size(lines)))
-      + stamped(tracker.target, 1h, brief(tracker.outline, progress))
+    text = full(tracker.target, tracker.outline, progress, context.map(lines => Size(lines))).text
+      + stamped(tracker.target, 1h, brief(tracker.outline, progress)).text
     expect text.chars.all(c => c == '\n' or not c.is_unsafe_to_print())
   }
 }
