@@ -57,6 +57,7 @@ test "a function is laid out at each call" {
   expect after(`f() { a; return; b; }; f; c`, "a") == "c"
   expect after(`die() { a; exit; }; die; b`, "a") == ""
   expect after(`f() { a; }; f() { b; }; c; time f`, "c") == "b"
+  expect after(`f() { a; }; b; time -p f`, "b") == "a"
 }
 
 test "a function that may not be defined may also be a program" {

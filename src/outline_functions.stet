@@ -28,10 +28,14 @@ fn Builder.define(edit self, name: Str, body: [Command], line: Int) {
   function.definitions.push(Definition { line, body: Frozen.of(copy body) })
 }
 
+fn without_timing(words: [Word]) -> [Word] {
+  if words.size < 2 or words[0].literal() != "time" { return words }
+  if words[1].literal() == "-p" { words[2..] } else { words[1..] }
+}
+
 // Adds the steps that the command runs if it's a call.
 fn Builder.add_call(edit self, simple: Simple, command: Command) -> Call {
-  written = simple.words[..]
-  words = if written.size > 1 and written[0].literal() == "time" { written[1..] } else { written }
+  words = without_timing(simple.words)
   if words.is_empty() or @functions.is_empty() { return :no }
   name = words[0].literal() else {
     @add_hidden(command.line, command.last_line)

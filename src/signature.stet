@@ -61,7 +61,9 @@ pub fn signatures_of(words: [Word], globs_can_vanish: Bool) -> List<Signature> {
     if text.starts_with("-") or text.has('=') or text.bytes.all(c => c.is_digit()) { continue }
     signatures.push(Signature.new(words[i..], globs_can_vanish))
 
-    may_be_option_value = words[i - 1].source().starts_with("-") or words[i].literal() is none
+    previous = words[i - 1].source()
+    is_mask = file_name(previous) == "taskset"
+    may_be_option_value = is_mask or previous.starts_with("-") or words[i].literal() is none
     if not may_be_option_value and not is_wrapper(text) { break }
   }
 

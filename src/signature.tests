@@ -37,6 +37,7 @@ test "a wrapper is seen as itself or as its program" {
   expect fit_of(line, ["render", "7"]) == :exact
   expect fit_of(line, ["env", "-u", "HOME", "A=1", "render", "7"]) == :exact
   expect fit_of(`nice render "$plot"`, ["zip"]) is none
+  expect fit_of("taskset 0x3 render 7", ["render", "7"]) == :exact
 }
 
 type Sample = text | quoted | unquoted | prefixed | suffixed | all
