@@ -77,6 +77,10 @@ test "a trap's commands come after the rest" {
   expect after("f() (trap f INT; b)\na; f", "a") == "b b"
 }
 
+test "a trap may run a function as it was before it was replaced" {
+  expect after("f() (a)\nf() (b)\ntrap f INT\nc\nf() (d)", "c") == "d b"
+}
+
 test "calls that multiply or nest without end leave the outline small" {
   var doubling = "f0() (a)\n", nesting = "f0() (a)\n"
   for i in 1..=60 { doubling += "f{i}() (f{i - 1}; f{i - 1})\n" }

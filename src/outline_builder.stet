@@ -15,6 +15,7 @@ type Builder {
   scope: Scope = Scope {},
   jumps: List<Jump> = [],
   functions: Map<Text, Function> = Map(),
+  replaced: Map<Text, List<Definition>> = Map(),  // since a trap was set, which may have run them
   open_calls: List<Text> = [],
   traps: List<Trap> = [],
   depth: Int = 0,       // of the command that's being laid out, counting through calls

@@ -18,7 +18,14 @@ type Call = no | possible | certain
 
 // A definition that's outside every other command is sure to run, and replaces those before it.
 fn Builder.add_outermost(edit self, command: Command) {
-  if command.form is :function(name, _) { @functions[name] = Function { is_certain: true } }
+  if command.form is :function(name, _) {
+    earlier =
+      replace(edit @functions.get_or_insert(name, Function {}), Function { is_certain: true })
+    if not @traps.is_empty() {
+      @replaced.get_or_insert(name, []).append(earlier.definitions)
+    }
+  }
+
   @add(command)
 }
 
@@ -95,6 +102,7 @@ fn Builder.note_trap(edit self, operands: [Word], line: Int) {
 // A trap can run at any time. It's laid out after the script's end, which every step leads to.
 fn Builder.add_traps(edit self) {
   @place.is_in_trap = true
+  for name, definitions in @replaced { @functions[name].definitions.extend(definitions) }
   var done = 0
   while @traps.get(done) is some(trap) {
     script = parser.parse(trap.text, trap.line, replace(edit @documents, []))
