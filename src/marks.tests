@@ -35,6 +35,12 @@ test "a background job doesn't bring back the lines after it" {
   expect marked(["(a", "b) &", "c", "d", "e"], ["a", "d"]) == "& + . => +"
 }
 
+test "while a trap runs, the traps that can still run remain" {
+  expect marked(["trap a EXIT", "trap b INT", "c"], ["b"]) == "~ => ."
+  expect marked(["trap 'a", "b' INT", "c"], ["b"]) == "~ => ."
+  expect marked(["trap 'a", "b' EXIT", "c"], ["b"]) == ". => ."
+}
+
 test "a call is picked out by the words that it passes" {
   lines: List<Text> = ["try() (", `"$@"`, "sleep 5", ")", "try render 5", "try zip"]
   expect marked(lines, ["zip"]) == ". => + . . ->"

@@ -11,7 +11,7 @@ type Definition { line: Int, body: Frozen<List<Command>> }
 // There's more than one definition if the script may have run any of them.
 type Function { definitions: List<Definition> = [], is_certain: Bool = false }
 
-type Trap { text: Text, line: Int }
+type Trap { text: Text, line: Int, can_repeat: Bool }
 
 // Whether a command calls one of the script's functions.
 type Call = no | possible | certain
@@ -94,15 +94,17 @@ fn Builder.add_bodies(edit self, definitions: [Definition]) {
 }
 
 fn Builder.note_trap(edit self, operands: [Word], line: Int) {
-  [action, _, ..] = operands.filter(word => word.source() != "--")[..] else return
-  text = action.source()
-  if not text.starts_with("-") { @traps.push_unique(Trap { text, line }) }
+  texts = operands.map(word => word.source()).filter(text => text != "--")
+  [text, _, ..] = texts[..] else return
+  can_repeat = @place.subshell is not none or texts[1..].any(signal => signal is not "EXIT" | "0")
+  if not text.starts_with("-") { @traps.push_unique(Trap { text, line, can_repeat }) }
 }
 
 // A trap can run at any time. It's laid out after the script's end, which every step leads to.
 fn Builder.add_traps(edit self) {
   @place.is_in_trap = true
   for name, definitions in @replaced { @functions[name].definitions.extend(definitions) }
+  first = @at
   var done = 0
   while @traps.get(done) is some(trap) {
     script = parser.parse(trap.text, trap.line, replace(edit @documents, []))
@@ -113,4 +115,7 @@ fn Builder.add_traps(edit self) {
     @link(start, @at)
     done += 1
   }
+
+  // Signals come in any order, and can come again.
+  if @traps.size > 1 or @traps.any(trap => trap.can_repeat) { @link(@at, first) }
 }
