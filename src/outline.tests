@@ -64,6 +64,12 @@ test "a function that may not be defined may also be a program" {
   expect after(`if a; then f() { b; }; else f() { c; }; fi; f; d`, "a") == "b c f d"
 }
 
+test "a later round of a loop calls what an earlier one defined" {
+  expect after("f() (a)\nb; for x; do f; f() (c); done", "b") == "a a c"
+  expect after("g() \{ f() (c); }\nb; for x; do f; g; done", "b") == "f c f"
+  expect after("b; for x; do f() (c); f; done", "b") == "c f"
+}
+
 test "a call that can't be followed is a hidden step" {
   expect after(`f() { a; f; }; f; b`, "a") == "hidden b"
   expect after(`f() { a; }; b; "$step" 1`, "b") == "hidden $step"
@@ -86,5 +92,7 @@ test "calls that multiply or nest without end leave the outline small" {
   for i in 1..=60 { doubling += "f{i}() (f{i - 1}; f{i - 1})\n" }
   for i in 1..=5000 { nesting += "f{i}() (f{i - 1})\n" }
   expect Outline.new(doubling + "f60").steps.size < 2 * max_inlined_size
+  late = "for x; do ".repeat(60) + "f; ".repeat(5000) + "f() (a); " + "done; ".repeat(60)
+  expect Outline.new(late).steps.size < 2 * max_inlined_size
   expect after(nesting + "b; f5000", "b") == "hidden"
 }

@@ -16,6 +16,8 @@ type Builder {
   jumps: List<Jump> = [],
   functions: Map<Text, Function> = Map(),
   replaced: Map<Text, List<Definition>> = Map(),  // since a trap was set, which may have run them
+  latest_uses: Map<Text, Size> = Map(),  // the step where each command's name was last used
+  outdated_use: Size = 0,  // the latest of those whose name has been given a definition since
   open_calls: List<Text> = [],
   traps: List<Trap> = [],
   depth: Int = 0,       // of the command that's being laid out, counting through calls
@@ -114,7 +116,7 @@ fn Builder.add(edit self, command: Command) {
     :subshell(commands) => @add_subshell(commands, command.line, is_background: false)
     :branches(branches, otherwise) => @add_branches(branches, otherwise)
     :cases(arms) => @add_cases(arms, command.line)
-    :repeat(repeat) => @add_loop(repeat, command.line)
+    :repeat(repeat) => @add_rounds(repeat, command.line)
     :function(name, body) => @define(name, body, command.line)
   }
 

@@ -33,6 +33,21 @@ fn Builder.define(edit self, name: Str, body: [Command], line: Int) {
   edit function = @functions.get_or_insert(name, Function {})
   if function.definitions.any(known => known.line == line and known.body[..] == body) { return }
   function.definitions.push(Definition { line, body: Frozen.of(copy body) })
+  @outdated_use = max(@outdated_use, @latest_uses.get(name) else 0)
+}
+
+fn Builder.is_too_large(self) -> Bool {
+  @outline.steps.size + @word_count > max_inlined_size or @depth > max_inlined_depth
+}
+
+// If a loop defines a function after it has used the name, its later rounds are laid out afresh.
+fn Builder.add_rounds(edit self, repeat: Loop, line: Int) {
+  loop {
+    start = @outline.steps.size
+    @add_loop(repeat, line)
+    if @outdated_use <= start { return }
+    if @is_too_large() { return @add_hidden(line, line) }
+  }
 }
 
 fn without_timing(words: [Word]) -> [Word] {
@@ -43,15 +58,16 @@ fn without_timing(words: [Word]) -> [Word] {
 // Adds the steps that the command runs if it's a call.
 fn Builder.add_call(edit self, simple: Simple, command: Command) -> Call {
   words = without_timing(simple.words)
-  if words.is_empty() or @functions.is_empty() { return :no }
+  if words.is_empty() { return :no }
   name = words[0].literal() else {
+    if @functions.is_empty() { return :no }
     @add_hidden(command.line, command.last_line)
     return :possible
   }
 
+  @latest_uses[name] = @outline.steps.size
   function = copy (@functions.get(name) else return :no)
-  is_too_large = @outline.steps.size + @word_count > max_inlined_size or @depth > max_inlined_depth
-  if is_too_large or @open_calls.has(name) {
+  if @is_too_large() or @open_calls.has(name) {
     @add_hidden(command.line, command.last_line)
     return :certain
   }
