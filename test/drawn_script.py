@@ -1,0 +1,120 @@
+"""Draws a script that bash and dash can both run, whose commands are all ./step.
+
+Each passes its own line number as an expansion, which the tool sees only as a wildcard.
+"""
+import random
+from dataclasses import dataclass, replace
+
+COIN = "[ $(((r = r * 75 % 65537) % 2)) = 0 ]"
+
+# An opening line, then the line after each block of commands.
+BRANCHES = [
+    [f"if {COIN}; then", "else", "fi"],
+    ["case a in a)", ";; b)", "esac"],
+    ["{", "} > /dev/null && {", "}"],
+]
+LOOPS = [["for x in 1 2; do", "done"]]
+SUBSHELLS = [
+    ["(", ")"],
+    ["{", "} | {", "}"],
+    ["{", "} &", "wait"],
+    ["x=$(", ")"],
+    ["echo 1 | while read -r x; do", "done"],
+]
+DOCUMENT = [": <<END\n$(", ")\nEND"]
+
+WRAPPERS = ["timeout 600", "env", "env -u HOME A=1", "nice -n 1", "nice -1", "nohup", "command"]
+WRAPPERS += ["command -p", "stdbuf -o L", "A=1", "!", "env timeout 600", "timeout 600 env"]
+WRAPPERS += ['env "$setting"', "nice env --", "$launcher", "taskset 0xffffffffffffffff"]
+FUNCTIONS = "fgh"
+SIGNALS = ["USR1", "ALRM"]
+
+
+@dataclass
+class Within:
+    depth: int = 0
+    loops: int = 0
+    callable: str = FUNCTIONS  # a function only calls those before it, so none recurses
+    is_function: bool = False
+
+
+class Writer:
+    def __init__(self, seed):
+        self.rng = random.Random(seed)
+        self.lines = ["echo ready; read -r _"]
+        self.lines.append(f"r={self.rng.randint(1, 65536)} setting=A=1 launcher=nice")
+
+    def step(self):
+        wrapper = self.rng.choice(WRAPPERS) + " " if self.rng.random() < 0.3 else ""
+
+        # A command that's written out would be likelier than one behind a variable.
+        letter = self.rng.choice("abc") if "$launcher" not in wrapper else "d"
+        return f'{wrapper}./step {letter} "$(({len(self.lines) + 1}))"'
+
+    def add_shape(self, shape, within):
+        self.lines += shape[0].split("\n")
+        for closer in shape[1:]:
+            self.add_block(replace(within, depth=within.depth + 1))
+            self.lines += closer.split("\n")
+
+    def add_function(self, name, depth):
+        before = FUNCTIONS[: FUNCTIONS.index(name)]
+        self.add_shape([f"{name}() {{", "}"], Within(depth, callable=before, is_function=True))
+
+    def add_jump(self, within):
+        # A level too many is allowed, and means the outermost loop.
+        levels = range(1, within.loops + 2) if within.loops else []
+        jumps = [f"{word} {level}" for word in ["break", "continue"] for level in levels]
+        jumps += ["return"] * within.is_function
+        condition = self.rng.choice([f"{COIN} || ", f"{COIN} || ", ""])
+        self.lines.append(condition + self.rng.choice(jumps or ["exit 0"]))
+
+    def add_command(self, within):
+        rng, is_shallow = self.rng, within.depth < 3
+        kind = rng.randrange(20)
+        if kind < 2 and is_shallow:
+            self.add_shape(rng.choice(BRANCHES), within)
+        elif kind < 5 and is_shallow:
+            self.add_shape(rng.choice(LOOPS), replace(within, loops=within.loops + 1))
+        elif kind < 8 and is_shallow:
+            shape = rng.choice(SUBSHELLS + [DOCUMENT] * (within.depth == 0))
+            self.add_shape(shape, replace(within, loops=0))
+        elif kind in (8, 9) and within.callable:
+            self.lines.append(rng.choice(within.callable))
+        elif kind == 10 and within.callable:
+            self.add_function(rng.choice(within.callable), max(within.depth, 2))
+        elif kind in (11, 12) and within.depth > 1:
+            self.add_jump(within)
+        elif kind == 13 and not within.is_function:
+            self.lines.append(f"kill -{rng.choice(SIGNALS)} $$")
+        else:
+            self.lines.append(self.step() + rng.choice(["", "", "", " &", " 2> /dev/null"]))
+
+    def add_block(self, within):
+        for _ in range(self.rng.randint(1, 2 if within.depth else 4)):
+            self.add_command(within)
+
+    def add_traps(self):
+        for signal in self.rng.sample(SIGNALS + ["EXIT"], 3):
+            action = self.rng.choice([self.step(), self.step(), "tidy", ":", ":"])
+            self.lines.append(f"trap '{action}' {signal}")
+
+    def add_tidy(self):
+        self.lines.append("tidy() {")
+        for _ in range(2):
+            self.lines.append(self.step())
+        self.lines.append("}")
+
+
+def draw_script(seed):
+    writer = Writer(seed)
+    for name in FUNCTIONS:
+        writer.add_function(name, 2 if name == "f" else 1)
+    writer.add_tidy()
+    writer.add_traps()
+    for _ in range(2):
+        writer.add_block(Within())
+        writer.lines.append("#" * writer.rng.choice([1, 8000, 9000]))  # around a shell's buffer
+        if writer.rng.random() < 0.3:
+            writer.add_tidy()
+    return writer.lines + ["wait", "exit 0"]

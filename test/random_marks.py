@@ -1,0 +1,133 @@
+#!/usr/bin/env python3
+"""Holds random scripts at each command under real shells, and checks the whole listing's marks.
+
+The commands that are held have to be marked as running, and all that run later as remaining. To
+search further, give the first seed and the number of scripts.
+"""
+import os
+import random
+import re
+import signal
+import subprocess
+import sys
+import time
+from concurrent.futures import ProcessPoolExecutor
+
+sys.dont_write_bytecode = True
+from drawn_script import draw_script
+
+PROGRAM = os.environ["PROGRAM"]
+MAX_LOOKS = 40
+
+
+def read(path):
+    try:
+        with open(path, errors="replace") as file:
+            return file.read()
+    except OSError:
+        return ""  # The process has ended.
+
+
+def session_of(leader):
+    """Each living process's state and parent, and how often it has been switched out."""
+    found = {}
+    for pid in filter(str.isdigit, os.listdir("/proc")):
+        fields = read(f"/proc/{pid}/stat").rpartition(")")[2].split()
+        if fields and int(fields[3]) == leader and fields[0] != "Z":
+            switches = re.findall(r"ctxt_switches:.*", read(f"/proc/{pid}/status"))
+            found[int(pid)] = (fields[0], int(fields[1]), switches)
+    return found
+
+
+def await_rest(leader):
+    """Returns each process's parent, once all of them are asleep."""
+    deadline, last = time.monotonic() + 60, None
+    while time.monotonic() < deadline:
+        now = session_of(leader)
+        if now == last and all(state == "S" for state, _, _ in now.values()):
+            return {pid: parent for pid, (_, parent, _) in now.items()}
+        last = now
+        time.sleep(0.001)
+    raise TimeoutError(last)
+
+
+def is_all_in_sight(leader, parents):
+    """False if a job has outlived its subshell, which may have ended or become a program."""
+    if leader not in parents:
+        return False
+
+    # That's the script's name for a shell, and the line for a step or its `timeout`.
+    last = {pid: read(f"/proc/{pid}/cmdline").split("\0")[-2] for pid in parents}
+    others = [pid for pid in parents if pid != leader]
+    return all(last.get(parents[pid]) in (last[leader], last[pid]) for pid in others)
+
+
+def look(leader):
+    output = subprocess.check_output([PROGRAM, str(leader), "-w", "0s"], text=True)
+    listing = re.findall(r"^([ ?+~&=>-]{2}) +(\d+)  ", output, re.M)
+    return {int(line): mark.strip() for mark, line in listing}, re.sub("#+", "#", output)
+
+
+def trap_lines(lines):
+    found, is_tidy = set(), False
+    for number, line in enumerate(lines, 1):
+        is_tidy = line == "tidy() {" or (is_tidy and line != "}")
+        if is_tidy or line.startswith("trap"):
+            found.add(number)
+    return found
+
+
+def run(leader, log, rng):
+    """Lets one held command end at a time. Returns the lines that ran, and the looks on the way."""
+    looks = []
+    while parents := await_rest(leader):
+        started = [tuple(map(int, entry.split())) for entry in read(log).splitlines()]
+        held = {pid: line for pid, line in started if pid in parents}
+        assert held, "the script is stuck"
+
+        if len(looks) < MAX_LOOKS and is_all_in_sight(leader, parents):
+            looks.append((set(held.values()), len(started), *look(leader)))
+        os.kill(rng.choice(list(held)), signal.SIGUSR2)
+    return [int(entry.split()[1]) for entry in read(log).splitlines()], looks
+
+
+def watch(seed, shell):
+    """Returns how many marks it checked."""
+    name, lines = f"{shell}{seed}", draw_script(seed)
+    with open(f"{name}.sh", "w") as script:
+        script.write("\n".join(lines + [""]))
+
+    null, variables = subprocess.DEVNULL, {**os.environ, "LOG": f"{name}.log"}
+    options = dict(stdin=null, stdout=null, stderr=null, env=variables, start_new_session=True)
+    with subprocess.Popen([shell, f"{name}.sh"], **options) as job:
+        try:
+            ran, looks = run(job.pid, f"{name}.log", random.Random(seed))
+        finally:
+            for pid in session_of(job.pid):
+                os.kill(pid, signal.SIGKILL)
+
+    checked, traps = 0, trap_lines(lines)
+    for running, count, marks, output in looks:
+        for line in running:
+            assert marks[line] in ("=>", "=?", "&"), f"{name}: line {line} was running in\n{output}"
+
+        # While a trap runs, what the script goes back to isn't marked.
+        later = set(ran[count:]) & traps if running & traps else set(ran[count:])
+        for line in later:
+            assert marks[line] not in ("", "?"), f"{name}: line {line} ran after\n{output}"
+        checked += len(running) + len(later)
+    return checked
+
+
+if __name__ == "__main__":
+    os.mkfifo("never")
+    with open("step", "w") as step:
+        step.write('#!/bin/sh\ntrap "exit 0" USR2\necho $$ $2 >> "$LOG"\nread -r _ < never\n')
+    os.chmod("step", 0o755)
+
+    first_seed, count = map(int, sys.argv[1:] or [0, 40])
+    seeds = [*range(first_seed, first_seed + count)]
+    with ProcessPoolExecutor(4) as pool:
+        total = sum(pool.map(watch, seeds * 2, ["bash"] * count + ["dash"] * count))
+    print(f"checked {total} marks")
+    assert total >= 20 * count
