@@ -1,23 +1,31 @@
 // Generates scripts, runs them in a tiny interpreter that shares nothing with the outline, and
 // shows the tracker only some of their commands.
 import random
-import ./fake_looks { look_of, program, shell, tracker_of }
+import ./fake_looks { id_of, program, shell }
 import ./marks { marks_of }
-import ./processes { Process }
+import ./processes { Descriptor, Look, comes_before }
+import ./target { Source, Target }
+import ./tracker { Tracker }
+
+// `shown` is the command as /proc has it.
+data Command { shown: Text, line: Int }
 
 type Node =
-  | run(name: Text, line: Int)
+  | run(Command)
+  | background(Command)
+  | piped(List<Node>, into: Command)
   | either(List<Node>, List<Node>)
   | repeat(List<Node>)
   | subshell(List<Node>)
-  | call
+  | call(function: Size)
   | jump(Jump)
 
-type Jump = leave_loop | next_round | leave_call | leave_shell
+type Jump = leave_loop(levels: Int) | next_round(levels: Int) | leave_call | leave_shell
 
-type Writer { rng: random.Rng, lines: List<Text> = [] }
+type Writer { rng: random.Rng, lines: List<Text> = [], shown: Map<Int, Text> = Map() }
 
-data Within { depth: Int = 0, is_loop: Bool = false, is_function: Bool = false }
+// The first `functions` can be called.
+data Within { depth: Int = 0, loops: Int = 0, functions: Size, is_function: Bool = false }
 
 fn Writer.enclosed(edit self, opener: Str, within: Within, closer: Str) -> List<Node> {
   @lines.push(opener)
@@ -35,43 +43,92 @@ fn Writer.single(edit self, text: Str, take node: Node) -> Node {
   node
 }
 
+// What's written before a command, and what's left of that once it runs.
+const wrappers: List<(Text, Text)> = [
+  ("timeout 9 ", "timeout 9 "),
+  ("env A=1 ", ""),
+  ("nice -n 5 timeout 9 ", "timeout 9 "),
+]
+
+fn Writer.command(edit self, ending: Str = "", first_tool: Int = 0) -> Command {
+  name = "tool{first_tool + @rng.below(3)}"
+  (written, kept) = wrappers.get(@rng.below(12)) else ("", "")
+  @lines.push(written + name + ending)
+  @shown[@lines.size] = kept + name
+  Command { shown: kept + name, line: @lines.size }
+}
+
 fn Writer.node(edit self, within: Within) -> Node {
-  match @rng.below(14) {
+  levels = 1 + @rng.below(max(within.loops, 1))
+  match @rng.below(20) {
     0 | 1 if within.depth < 4 => {
       first = @enclosed("if [ $x ]; then", within, "else")
       :either(first, @enclosed("", within, "fi"))
     }
-    2 if within.depth < 4 => {
-      :repeat(@enclosed("for x in $y; do", Within { ..within, is_loop: true }, "done"))
+    2 | 3 | 4 if within.depth < 4 => {
+      :repeat(@enclosed("for x in $y; do", Within { ..within, loops: within.loops + 1 }, "done"))
     }
-    3 if within.depth < 4 => :subshell(@enclosed("(", Within { ..within, is_loop: false }, ")"))
-    4 | 5 if not within.is_function => @single("f", :call)
-    6 if within.is_loop => @single("break", :jump(:leave_loop))
-    7 if within.is_loop => @single("continue", :jump(:next_round))
-    8 if within.is_function => @single("return", :jump(:leave_call))
-    9 if within.depth > 1 => @single("exit", :jump(:leave_shell))
-    else => {
-      name = "tool{@rng.below(3)}"
-      @single(name, :run(name, @lines.size + 1))
+    5 if within.depth < 4 => :subshell(@enclosed("(", Within { ..within, loops: 0 }, ")"))
+    6 if within.depth < 4 => {
+      first = @enclosed("(", Within { ..within, loops: 0 }, ") |")
+      :piped(first, @command())
     }
+    7 | 8 if within.functions > 0 => {
+      function = @rng.below(within.functions)
+      @single("f{function}", :call(function))
+    }
+    9 if within.loops > 0 => @single("break {levels}", :jump(:leave_loop(levels)))
+    10 if within.loops > 0 => @single("continue {levels}", :jump(:next_round(levels)))
+    11 if within.is_function => @single("return", :jump(:leave_call))
+    12 if within.depth > 1 => @single("exit", :jump(:leave_shell))
+    13 => :background(@command(" &"))
+    else => :run(@command())
   }
 }
 
 // `pids` has the subshells, and then the program.
-data Event { name: Text, line: Int, pids: List<Int> }
+data Program { command: Command, pids: List<Int> }
 
-type Machine { rng: random.Rng, function: List<Node>, events: List<Event> = [], last_pid: Int = 1 }
+// The first of `programs` is in the foreground. The shell has read as far as line `read_to`.
+data Event { programs: List<Program>, read_to: Int, is_in_trap: Bool }
+
+type Machine {
+  rng: random.Rng,
+  functions: List<List<Node>>,
+  traps: List<Command>,  // the first is for EXIT
+  events: List<Event> = [],
+  jobs: List<Program> = [],
+  readers: List<Program> = [],  // of pipes
+  read_to: Int = 0,
+  last_pid: Int = 1,
+}
 
 fn Machine.fork(edit self, pids: [Int]) -> List<Int> {
   @last_pid += 1
   pids + [@last_pid]
 }
 
+// A job is out of sight once its subshell has ended.
+fn Machine.start(edit self, command: Command, pids: [Int], is_in_trap: Bool = false) {
+  if @rng.below(4) == 0 and not @jobs.is_empty() { _ = @jobs.remove(@rng.below(@jobs.size)) }
+  @jobs.retain(
+    job => job.pids.size - 1 <= pids.size
+      and job.pids[..job.pids.size - 1] == pids[..job.pids.size - 1]
+  )
+  var programs: List<Program> = [Program { command, pids: @fork(pids) }]
+  @events.push(Event { programs: programs + @jobs + @readers, read_to: @read_to, is_in_trap })
+}
+
 fn Machine.run_loop(edit self, body: [Node], pids: [Int]) -> Jump? {
   for _ in 0..@rng.below(3) {
-    jump = @run(body, pids)
-    if jump == :leave_loop { break }
-    if jump is some(:leave_call | :leave_shell) { return jump }
+    match @run(body, pids) else continue {
+      :leave_loop(1) => break
+      :next_round(1) => {}
+      :leave_loop(levels) => return :leave_loop(levels - 1)
+      :next_round(levels) => return :next_round(levels - 1)
+      :leave_call => return :leave_call
+      :leave_shell => return :leave_shell
+    }
   }
 
   none
@@ -79,16 +136,30 @@ fn Machine.run_loop(edit self, body: [Node], pids: [Int]) -> Jump? {
 
 fn Machine.run(edit self, nodes: [Node], pids: [Int]) -> Jump? {
   for node in nodes {
+    if pids.is_empty() and @traps.size > 1 and @rng.below(8) == 0 {
+      @start(copy @traps[1], [], is_in_trap: true)
+    }
+
     var jump: Jump? = none
     match node {
-      :run(name, line) => {
-        event = Event { name, line, pids: @fork(pids) }
-        @events.push(event)
+      :run(command) => @start(command, pids)
+      :background(command) => {
+        job = Program { command, pids: @fork(pids) }
+        @jobs.push(job)
+      }
+      :piped(body, command) => {
+        writer = @fork(pids)
+        reader = Program { command, pids: @fork(pids) }
+        @readers.push(reader)
+        _ = @run(body, writer)
+        _ = @readers.pop()
       }
       :either(first, second) => jump = @run(if @rng.below(2) == 0 { first } else { second }, pids)
       :repeat(body) => jump = @run_loop(body, pids)
       :subshell(body) => _ = @run(body, @fork(pids))
-      :call => if @run(copy @function, pids) == :leave_shell { jump = :leave_shell }
+      :call(function) => if @run(copy @functions[function], pids) == :leave_shell {
+        jump = :leave_shell
+      }
       :jump(kind) => jump = kind
     }
 
@@ -98,31 +169,92 @@ fn Machine.run(edit self, nodes: [Node], pids: [Int]) -> Jump? {
   none
 }
 
-fn processes_at(event: Event) -> List<Process> {
-  var processes: List<Process> = [program(event.pids, event.name)]
-  for depth in reverse 1..event.pids.size { processes.push(shell(event.pids[..depth])) }
-  processes
+fn drawn_run(edit writer: Writer) -> List<Event> {
+  var functions = List<List<Node>>(), traps = List<Command>()
+  for at in 0..3 {
+    functions.push(
+      writer.enclosed("f{at}() \{", Within { depth: 1, functions: at, is_function: true }, "}")
+    )
+  }
+
+  // A trap's command may or may not be one that the rest of the script has.
+  for signal in ["EXIT", "USR1"].first_items(writer.rng.below(3)) {
+    writer.lines.push("trap '")
+    traps.push(writer.command("' {signal}", first_tool: 2))
+  }
+
+  var machine = Machine { rng: random.new(u32(writer.rng.below(1 << 32))), functions, traps }
+  var has_exited = false
+  for _ in 0..6 {
+    statement = writer.node(Within { depth: 1, functions: 3 })
+    if has_exited { continue }
+    machine.read_to = writer.lines.size
+    has_exited = machine.run([statement], []) is not none
+  }
+
+  if traps.first() is some(last) { machine.start(last, [], is_in_trap: true) }
+  machine.events
+}
+
+fn look_at(event: Event, source: Source) -> Look {
+  var subshells = Set<List<Int>>(), own = shell([])
+  for running in event.programs {
+    for depth in 1..running.pids.size { subshells.add(running.pids[..depth]) }
+  }
+
+  offset = source.line_ends[event.read_to - 1]
+  own.descriptors.push(Descriptor { number: 255, kind: :regular, identity: (1, 2), offset })
+  var processes = event.programs.map(running => program(running.pids, running.command.shown))
+    + subshells.map(pids => shell(pids))
+    + [own]
+  processes.sort_with((first, second) => comes_before(first.lineage, second.lineage))
+  Look { processes }
+}
+
+fn source_of(lines: [Text]) -> Source {
+  var line_ends = List<Int>()
+  for line in lines { line_ends.push((line_ends.last() else 0) + line.size + 1) }
+  Source { descriptor: 255, identity: (1, 2), line_ends }
 }
 
 test "whatever is missed, the true line and all that runs after it are marked" (seed: u32) {
+  set_time_limit(120s)
   var writer = Writer { rng: random.new(seed) }
-  function = writer.enclosed(`f() {`, Within { is_function: true }, "}")
-  body = writer.enclosed("", Within {}, "") + writer.enclosed("", Within {}, "")
-  var machine = Machine { rng: writer.rng, function }
-  _ = machine.run(body, [])
+  events = drawn_run(edit writer)
+  source = source_of(writer.lines)
+  var target = Target {
+    shell: id_of(1),
+    name: "a.sh",
+    text: writer.lines.join("\n"),
+    dialect: :bash,
+  }
 
-  var tracker = tracker_of(writer.lines.join("\n"))
-  for at, event in machine.events {
+  if writer.rng.below(2) == 0 { target.source = source }
+
+  var tracker = Tracker.new(target)
+  for at, event in events {
     if writer.rng.below(2) == 0 { continue }
-    activities = tracker.observe(look_of(processes_at(event)))
+    activities = tracker.observe(look_at(event, source))
     marks = marks_of(tracker.outline, writer.lines.size, activities)
-    expect marks[event.line - 1].mark is :current | :joint
-    for later in machine.events[at..] { expect marks[later.line - 1].mark is not :blank }
+    expect marks[event.programs[0].command.line - 1].mark.is_running
 
-    // Nothing is marked that isn't the same command.
-    expect activities.size == 1 and activities[0].is_recognized
-    for step in activities[0].possible {
-      expect writer.lines[tracker.outline.steps[step].line - 1] == event.name
+    // While a trap runs, what the script goes back to isn't marked.
+    for later in events[at..].filter(later => later.is_in_trap or not event.is_in_trap) {
+      for running in if event.is_in_trap { later.programs[..1] } else { later.programs[..] } {
+        expect marks[running.command.line - 1].mark is not :blank
+      }
+    }
+
+    // Each program is at its own line, and at none that isn't the same command.
+    expect activities.size == event.programs.size
+    for running in event.programs {
+      id = id_of(running.pids[running.pids.size - 1])
+      activity = activities.first_where(one => one.process.id == id) else panic("it's missing")
+      expect activity.is_recognized
+      expect activity.likely.any(step => tracker.outline.steps[step].line == running.command.line)
+      for step in activity.possible {
+        expect writer.shown[tracker.outline.steps[step].line] == running.command.shown
+      }
     }
   }
 }
