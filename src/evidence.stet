@@ -28,8 +28,17 @@ pub fn best(matches: [Match]) -> List<Size> {
   matches.filter(found => found.score == top).map(found => found.step)
 }
 
+// Ranking drops no step, and leaves alone how well its command fits.
+pub spec fn keeps_fits(before: [Match], after: [Match]) -> Bool {
+  after.size == before.size and every i in 0..before.size {
+    after[i].step == before[i].step and after[i].score.0 == before[i].score.0
+  }
+}
+
 // Adds what the process's open files say to each score.
 pub fn rank_by_files(edit matches: [Match], outline: Outline, process: Process, shell: Process) {
+  claim keeps_fits(old matches, matches)
+
   for edit found in matches {
     found.score.1 += redirections.score(outline.steps[found.step].streams, process, shell)
   }
@@ -50,6 +59,8 @@ fn passed_words(outline: Outline, step: Size, arguments: [Text]) -> Int {
 // Tells `draw ground` from `draw roof`, when both lead to one line. This says nothing about other
 // lines, so the best call for each line keeps its score.
 pub fn rank_by_calls(edit matches: [Match], outline: Outline, arguments: [Text]) {
+  claim keeps_fits(old matches, matches)
+
   counts = matches.map(found => passed_words(outline, found.step, arguments))
   var most = Map<Int, Int>()
   for at, found in matches {

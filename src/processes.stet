@@ -8,7 +8,15 @@ pub const ticks_per_second = 100
 // Pids wrap around at 32,768 or later, and no machine uses half of those in one tick.
 const pid_wrap_gap = 16_384
 
+spec fn is_older(first: ProcessId, second: ProcessId) -> Bool {
+  gap = second.pid - first.pid
+  first.started < second.started
+    or (first.started == second.started and (0 < gap <= pid_wrap_gap or gap < -pid_wrap_gap))
+}
+
 pub fn ProcessId.is_older_than(self, other: ProcessId) -> Bool {
+  claim result == is_older(self, other)
+
   if @started != other.started { return @started < other.started }
   if (@pid - other.pid).abs() > pid_wrap_gap { @pid > other.pid } else { @pid < other.pid }
 }
@@ -18,8 +26,25 @@ pub fn ProcessId.is_older_than(self, other: ProcessId) -> Bool {
 pub type Lineage = List<ProcessId>
 
 // The order that the outline has their steps in. A shell comes after the commands that it started.
+pub spec fn is_before(first: [ProcessId], second: [ProcessId]) -> Bool {
+  if first.is_empty() or second.is_empty() { return not first.is_empty() }
+  if first[0] == second[0] {
+    is_before(first[1..], second[1..])
+  } else {
+    is_older(first[0], second[0])
+  }
+}
+
+pub proof fn one_is_before(first: [ProcessId], second: [ProcessId]) {
+  claim first == second or is_before(first, second) != is_before(second, first)
+}
+
 pub fn comes_before(first: [ProcessId], second: [ProcessId]) -> Bool {
+  claim result == is_before(first, second)
+
   for i in 0..min(first.size, second.size) {
+    invariant is_before(first, second) == is_before(first[i..], second[i..])
+
     if first[i] != second[i] { return first[i].is_older_than(second[i]) }
   }
 

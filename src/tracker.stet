@@ -1,8 +1,13 @@
 // Keeps what has been seen of a script, and works out which steps its processes can be.
+part tracker_truth, proofs/tracker
+
 import ./evidence { Match, best }
+import ./graph { is_among }
 import ./outline { Outline, first_step }
 import ./overlap
-import ./processes { Lineage, Look, Process, ProcessId, ShellState, comes_before, is_below }
+import ./processes {
+  Lineage, Look, Process, ProcessId, ShellState, comes_before, is_before, is_below,
+}
 import ./read_position { ReadPosition }
 import ./target { Target }
 
@@ -31,11 +36,22 @@ pub type Tracker {
 }
 
 pub fn Tracker.new(take target: Target) -> Tracker {
+  claim every truth: Truth { result.agrees_with(truth) }
+
   outline = Outline.new(target.text)
   Tracker { target, outline }
 }
 
 pub fn Tracker.observe(edit self, look: Look) -> List<Activity> {
+  // However much passes unseen, no program's true step is ever dropped from its sighting.
+  claim every truth: Truth {
+    if (old self).agrees_with(truth)
+        and follows_outline(truth, @outline)
+        and every process in look.processes { shows_program(truth, @outline, @position, process) } {
+      @agrees_with(truth)
+    }
+  }
+
   @position = ReadPosition.of(@target, @outline, look)
   @latest = look
   @record(look)
@@ -54,6 +70,15 @@ pub fn Tracker.observe(edit self, look: Look) -> List<Activity> {
 pub fn Tracker.latest_look(self) -> read Look { @latest else panic("nothing has been observed") }
 
 fn Tracker.allowed(self, take matches: List<Match>, process: Process) -> List<Match> {
+  claim every found in old matches {
+    if found.step < @outline.steps.size
+        and (@position is none
+          or (@position is some(known)
+            and known.explains(@outline.steps[found.step].place, not process.lineage.is_empty()))) {
+      result.has(found)
+    }
+  }
+
   position = @position else return matches
   is_child = not process.lineage.is_empty()
   matches.retain(found => position.allows(@outline.steps[found.step].place, is_child))
@@ -61,6 +86,8 @@ fn Tracker.allowed(self, take matches: List<Match>, process: Process) -> List<Ma
 }
 
 fn Tracker.ranked(self, take matches: List<Match>, process: Process) -> List<Match> {
+  claim evidence.keeps_fits(old matches, result)
+
   evidence.rank_by_files(edit matches, @outline, process, @latest_look().shell())
   if process.role is :program(arguments) {
     evidence.rank_by_calls(edit matches, @outline, arguments)
@@ -79,32 +106,128 @@ fn Tracker.has_order(self, matches: [Match]) -> Bool {
 // A program keeps the matches that it had when it was first recognized, since it may go on to
 // change its arguments or its files.
 fn Tracker.record(edit self, look: Look) {
+  claim every truth: Truth {
+    if (old self).agrees_with(truth)
+        and follows_outline(truth, @outline)
+        and every process in look.processes { shows_program(truth, @outline, @position, process) } {
+      @agrees_with(truth)
+    }
+  }
+
   reachable = @outline.graph.after([first_step])
   for process in look.processes {
-    :program(arguments) = process.role else continue
-    var sighting = if @history.find_where(known => known.id == process.id) is some(at) {
-      @history.remove(at)
-    } else {
-      matches = evidence.program_matches(@outline, arguments).filter(found => reachable[found.step])
-      Sighting { id: process.id, lineage: process.lineage, matches: @ranked(matches, process) }
+    invariant every truth: Truth {
+      if (old self).agrees_with(truth)
+          and follows_outline(truth, @outline)
+          and every other in look.processes { shows_program(truth, @outline, @position, other) } {
+        @agrees_with(truth)
+      }
     }
 
+    :program(arguments) = process.role else continue
+    var sighting = @take_sighting(process.id) else @new_sighting(process, arguments, reachable)
     sighting.matches = @allowed(sighting.matches, process)
-    if not @has_order(sighting.matches) { continue }
-    @history.insert(@count_before(sighting.lineage), sighting)
+    if @has_order(sighting.matches) { @remember(sighting) }
+  }
+}
+
+fn Tracker.take_sighting(edit self, id: ProcessId) -> Sighting? {
+  claim every truth: Truth {
+    if (old self).agrees_with(truth) {
+      @agrees_with(truth)
+        and (every known in @history { known.id != id })
+        and if result is some(sighting) {
+          sighting.id == id and is_right(sighting, truth, @outline)
+        }
+    }
+  }
+
+  @history.remove(try @history.find_where(known => known.id == id))
+}
+
+fn Tracker.new_sighting(self, process: Process, arguments: [Text], reachable: [Bool]) -> Sighting {
+  claim result.id == process.id and result.lineage == process.lineage
+  claim every step in 0..reachable.size {
+    if reachable[step] and is_recognized_at(@outline, arguments, step) {
+      is_found_at(@outline, result.matches, step)
+    }
+  }
+
+  matches = evidence.program_matches(@outline, arguments).filter(found => reachable[found.step])
+  Sighting { id: process.id, lineage: process.lineage, matches: @ranked(matches, process) }
+}
+
+fn Tracker.remember(edit self, take sighting: Sighting) {
+  claim every truth: Truth {
+    if (old self).agrees_with(truth)
+        and follows_outline(truth, @outline)
+        and is_right(old sighting, truth, @outline)
+        and every known in old @history { known.id != old sighting.id } {
+      @agrees_with(truth)
+    }
+  }
+
+  at = @count_before(sighting.lineage)
+  spec before = @history
+  @history.insert(at, sighting)
+  prove every truth: Truth {
+    if is_true(before, truth, @outline)
+        and follows_outline(truth, @outline)
+        and is_right(old sighting, truth, @outline)
+        and every known in before { known.id != old sighting.id } {
+      is_true(@history, truth, @outline)
+    }
+  } by {
+    insertion_is_true(before, at, old sighting, @history, truth, @outline)
   }
 }
 
 fn Tracker.count_before(self, lineage: Lineage) -> Size {
+  claim is_place_for(lineage, @history, result)
+
   @history.partition_point(sighting => comes_before(sighting.lineage, lineage))
 }
 
 // Returns false, having changed nothing, if the sightings can't have happened in their order.
 fn Tracker.narrow_possible(edit self) -> Bool {
+  // So a history that's true is never thrown away.
+  claim every truth: Truth {
+    if (old self).agrees_with(truth) { result and @agrees_with(truth) }
+  }
+
+  // What's left of each sighting is part of some run through them all.
+  claim if result {
+    every at, sighting in @history {
+      every found in sighting.matches {
+        @outline.graph.can_be(possible_steps(old @history), at, found.step)
+      }
+    }
+  }
+
   var candidates = @history.map(sighting => sighting.possible())
+  spec all = candidates
+  prove all == possible_steps(@history)
   @outline.graph.narrow(edit candidates)
+  prove every truth: Truth {
+    if @agrees_with(truth) { is_among(true_steps(@history, truth), candidates) }
+  } by {
+    prove @outline.graph.can_run(true_steps(@history, truth))
+    prove is_among(true_steps(@history, truth), all)
+  }
+
   if candidates.any(steps => steps.is_empty()) { return false }
   for i, steps in candidates {
+    invariant has_same_programs(@history, old @history)
+    invariant every j in 0..i {
+      every found in @history[j].matches { candidates[j].has(found.step) }
+    }
+
+    invariant every truth: Truth {
+      if (old self).agrees_with(truth) {
+        every sighting in @history { has_step(sighting.matches, step_of(truth, sighting.id)) }
+      }
+    }
+
     kept = Set.of(steps)
     @history[i].matches.retain(found => kept.has(found.step))
     @history[i].likely.retain(step => kept.has(step))
@@ -116,6 +239,10 @@ fn Tracker.narrow_possible(edit self) -> Bool {
 // The likely steps are narrowed among themselves. Otherwise one `eval` near the top, which could
 // be any program, would keep the order from ever separating anything.
 fn Tracker.narrow_likely(edit self) {
+  claim every truth: Truth {
+    if (old self).agrees_with(truth) { @agrees_with(truth) }
+  }
+
   var candidates = @history.map(sighting => {
     if sighting.likely.is_empty() { best(sighting.matches) } else { sighting.likely }
   })
@@ -123,14 +250,32 @@ fn Tracker.narrow_likely(edit self) {
   @outline.graph.narrow(edit candidates)
   is_consistent = not candidates.any(steps => steps.is_empty())
   for i, steps in candidates {
+    invariant has_same_programs(@history, old @history)
+    invariant every j in 0..@history.size { @history[j].matches == (old @history)[j].matches }
+
     @history[i].likely = if is_consistent { steps } else { best(@history[i].matches) }
   }
 }
 
 // A finished program is only needed while the next one to start could come straight after it.
 fn Tracker.forget_finished(edit self, look: Look) {
+  claim @history.last() == (old @history).last()
+  claim every sighting in old @history {
+    if every id in sighting.lineage { look.processes.any(process => process.id == id) } {
+      @history.has(sighting)
+    }
+  }
+
+  claim every truth: Truth {
+    if (old self).agrees_with(truth) { @agrees_with(truth) }
+  }
+
   living = Set.of(look.processes.map(process => process.id))
   for i in reverse 1..@history.size {
+    invariant every truth: Truth {
+      if (old self).agrees_with(truth) { @agrees_with(truth) }
+    }
+
     lineage = @history[i - 1].lineage
     first_finished = lineage.find_where(id => not living.has(id)) else continue
     if is_below(@history[i].lineage, lineage[..first_finished]) { _ = @history.remove(i - 1) }

@@ -1,0 +1,50 @@
+// Lemmas for the tracker's claims.
+part of tracker
+
+spec fn true_steps(history: [Sighting], truth: Truth) -> List<Size> {
+  history.map(sighting => step_of(truth, sighting.id))
+}
+
+spec fn has_same_programs(first: [Sighting], second: [Sighting]) -> Bool {
+  first.size == second.size and every i in 0..first.size {
+    first[i].id == second[i].id and first[i].lineage == second[i].lineage
+  }
+}
+
+spec fn is_place_for(lineage: [ProcessId], history: [Sighting], at: Size) -> Bool {
+  at <= history.size
+    and (at == 0 or is_before(history[at - 1].lineage, lineage))
+    and (at == history.size or not is_before(history[at].lineage, lineage))
+}
+
+proof fn insertion_is_true(
+  before: [Sighting],
+  at: Size,
+  sighting: Sighting,
+  after: [Sighting],
+  truth: Truth,
+  outline: Outline,
+) {
+  require is_place_for(sighting.lineage, before, at)
+    and after == before[..at] + [sighting] + before[at..]
+  require is_true(before, truth, outline) and follows_outline(truth, outline)
+  require is_right(sighting, truth, outline) and every known in before { known.id != sighting.id }
+  claim is_true(after, truth, outline)
+
+  spec step = step_of(truth, sighting.id)
+  spec steps = true_steps(before, truth)
+  prove if at > 0 { outline.graph.leads_to(steps[at - 1], step) }
+  prove if at < before.size { outline.graph.leads_to(step, steps[at]) } by {
+    processes.one_is_before(sighting.lineage, before[at].lineage)
+  }
+
+  prove every i in 0..at { outline.graph.leads_to(step_of(truth, before[i].id), step) } by {
+    if i < at - 1 { graph.leads_on(outline.graph, steps[i], steps[at - 1], step) }
+  }
+
+  prove every i in at..before.size {
+    outline.graph.leads_to(step, step_of(truth, before[i].id))
+  } by {
+    if i > at { graph.leads_on(outline.graph, step, steps[at], steps[i]) }
+  }
+}
