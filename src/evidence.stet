@@ -11,6 +11,10 @@ pub type Score = (Int, Int)
 
 pub data Match { step: Size, score: Score }
 
+pub spec fn has_step(matches: [Match], step: Size) -> Bool {
+  any found in matches { found.step == step }
+}
+
 // All the steps that have the best score, so that a tie is never broken here.
 pub fn best(matches: [Match]) -> List<Size> {
   claim every found in matches {
@@ -82,8 +86,14 @@ fn fit_of(step: Step, readings: [Reading]) -> Fit? {
   }
 }
 
+pub spec fn can_be_program(outline: Outline, step: Size) -> Bool {
+  step < outline.steps.size and outline.steps[step].kind is :program(_) | :hidden
+}
+
 // The steps that a program with these arguments can be.
 pub fn program_matches(outline: Outline, arguments: [Text]) -> List<Match> {
+  claim every found in result { can_be_program(outline, found.step) }
+
   readings = readings_of(arguments)
   var matches = List<Match>()
   for index, step in outline.steps {
@@ -112,6 +122,10 @@ fn is_passed_fixed_words(outline: Outline, step: Size) -> Bool {
 // For a program that isn't recognized. Any command may have turned into it, or be a function from
 // another file that runs it. Either way, some of its arguments were probably passed along.
 pub fn stranger_matches(outline: Outline, arguments: [Text]) -> List<Match> {
+  claim every step in 0..outline.steps.size {
+    if can_be_program(outline, step) { has_step(result, step) }
+  }
+
   given = Set.of(arguments)
   readings = readings_of(arguments)
   var matches = List<Match>()
@@ -146,6 +160,14 @@ fn idle_rank(step: Step, state: ShellState, has_children: Bool) -> Int? {
   if is_blocking { 1 } else { 0 }
 }
 
+// A subshell may also be a fork that's about to become one of its parent's programs.
+pub spec fn can_be_shell(outline: Outline, step: Size, is_subshell: Bool) -> Bool {
+  found = outline.steps.get(step) else return false
+  found.kind is not :junction
+    and ((found.place.subshell is not none) == is_subshell
+      or (is_subshell and can_be_program(outline, step)))
+}
+
 // The steps that a shell can be at by itself. Those include a program that it's about to start.
 pub fn shell_matches(
   outline: Outline,
@@ -153,6 +175,10 @@ pub fn shell_matches(
   is_subshell: Bool,
   has_children: Bool,
 ) -> List<Match> {
+  claim every step in 0..outline.steps.size {
+    if not has_children and can_be_shell(outline, step, is_subshell) { has_step(result, step) }
+  }
+
   var matches = List<Match>()
   for index, step in outline.steps {
     is_about_to_start = is_subshell and not has_children and step.kind is not :builtin(_)

@@ -1,9 +1,9 @@
 // Keeps what has been seen of a script, and works out which steps its processes can be.
 part tracker_truth, proofs/tracker
 
-import ./evidence { Match, best }
+import ./evidence { Match, best, has_step }
 import ./graph { is_among }
-import ./outline { Outline, first_step }
+import ./outline { Outline, Place, first_step }
 import ./overlap
 import ./processes {
   Lineage, Look, Process, ProcessId, ShellState, comes_before, is_before, is_below,
@@ -43,12 +43,10 @@ pub fn Tracker.new(take target: Target) -> Tracker {
 }
 
 pub fn Tracker.observe(edit self, look: Look) -> List<Activity> {
-  // However much passes unseen, no program's true step is ever dropped from its sighting.
+  // However much passes unseen, no true step is dropped, either now or for the looks to come.
   claim every truth: Truth {
-    if (old self).agrees_with(truth)
-        and follows_outline(truth, @outline)
-        and every process in look.processes { shows_program(truth, @outline, @position, process) } {
-      @agrees_with(truth)
+    if (old self).agrees_with(truth) and @could_see(truth, look) {
+      @agrees_with(truth) and has_true_steps(result, truth, leaves_of(look))
     }
   }
 
@@ -71,10 +69,8 @@ pub fn Tracker.latest_look(self) -> read Look { @latest else panic("nothing has 
 
 fn Tracker.allowed(self, take matches: List<Match>, process: Process) -> List<Match> {
   claim every found in old matches {
-    if found.step < @outline.steps.size
-        and (@position is none
-          or (@position is some(known)
-            and known.explains(@outline.steps[found.step].place, not process.lineage.is_empty()))) {
+    if @outline.steps.get(found.step) is some(step)
+        and can_be_read(@position, step.place, not process.lineage.is_empty()) {
       result.has(found)
     }
   }
@@ -109,7 +105,9 @@ fn Tracker.record(edit self, look: Look) {
   claim every truth: Truth {
     if (old self).agrees_with(truth)
         and follows_outline(truth, @outline)
-        and every process in look.processes { shows_program(truth, @outline, @position, process) } {
+        and every process in look.processes {
+          process.role is :shell(_) or shows_leaf(truth, @outline, @position, process)
+        } {
       @agrees_with(truth)
     }
   }
@@ -119,7 +117,9 @@ fn Tracker.record(edit self, look: Look) {
     invariant every truth: Truth {
       if (old self).agrees_with(truth)
           and follows_outline(truth, @outline)
-          and every other in look.processes { shows_program(truth, @outline, @position, other) } {
+          and every other in look.processes {
+            other.role is :shell(_) or shows_leaf(truth, @outline, @position, other)
+          } {
         @agrees_with(truth)
       }
     }
@@ -283,23 +283,32 @@ fn Tracker.forget_finished(edit self, look: Look) {
 }
 
 fn Tracker.activities(self, look: Look) -> List<Activity> {
+  claim every truth: Truth {
+    if @agrees_with(truth) and @could_see(truth, look) {
+      has_true_steps(result, truth, leaves_of(look))
+    }
+  }
+
   parents = Set.of(
     look.processes
       .filter(process => not process.lineage.is_empty())
       .map(process => copy process.lineage[..process.lineage.size - 1])
   )
-  var activities = List<Activity>()
-  for process in look.processes {
-    match process.role {
-      :program(arguments) => activities.push(@program_activity(process, arguments))
-      :shell(state) => if not parents.has(process.lineage) {
-        activities.push(@shell_activity(process, state, []))
-      }
-    }
-  }
-
+  prove every process in look.processes { parents.has(process.lineage) == has_child(look, process) }
+  leaves = look.processes.filter(
+    process => process.role is :program(_) or not parents.has(process.lineage)
+  )
+  prove leaves == leaves_of(look)
+  var activities = leaves.map(leaf => @leaf_activity(leaf))
+  prove activities.map(activity => activity.process) == leaves
   @keep_overlapping(edit activities)
   for process in look.processes {
+    invariant every truth: Truth {
+      if @agrees_with(truth) and @could_see(truth, look) {
+        has_true_steps(activities, truth, leaves)
+      }
+    }
+
     :shell(state) = process.role else continue
     if not parents.has(process.lineage) { continue }
     below = activities.filter(activity => is_below(activity.process.lineage, process.lineage))
@@ -310,9 +319,38 @@ fn Tracker.activities(self, look: Look) -> List<Activity> {
   activities
 }
 
+fn Tracker.leaf_activity(self, process: Process) -> Activity {
+  claim result.process == process
+  claim every truth: Truth {
+    if @agrees_with(truth)
+        and follows_outline(truth, @outline)
+        and shows_leaf(truth, @outline, @position, process) {
+      result.possible.has(step_of(truth, process.id))
+    }
+  }
+
+  match process.role {
+    :program(arguments) => @program_activity(process, arguments)
+    :shell(state) => @shell_activity(process, state, [])
+  }
+}
+
 // Narrows each activity by the one beside it, since all are running at once.
 fn Tracker.keep_overlapping(self, edit activities: [Activity]) {
+  spec leaves = (old activities).map(activity => activity.process)
+  claim every truth: Truth {
+    if has_true_steps(old activities, truth, leaves) and run_together(truth, @outline, leaves) {
+      has_true_steps(activities, truth, leaves)
+    }
+  }
+
   for i in reverse 1..activities.size {
+    invariant every truth: Truth {
+      if has_true_steps(old activities, truth, leaves) and run_together(truth, @outline, leaves) {
+        has_true_steps(activities, truth, leaves)
+      }
+    }
+
     (earlier, later) = (copy activities[i - 1], copy activities[i])
     activities[i - 1].narrow_to(
       overlap.still_running(@outline, earlier.possible, later.possible),
@@ -321,6 +359,12 @@ fn Tracker.keep_overlapping(self, edit activities: [Activity]) {
   }
 
   for i in 1..activities.size {
+    invariant every truth: Truth {
+      if has_true_steps(old activities, truth, leaves) and run_together(truth, @outline, leaves) {
+        has_true_steps(activities, truth, leaves)
+      }
+    }
+
     (earlier, later) = (copy activities[i - 1], copy activities[i])
     if not earlier.is_recognized { continue }
     activities[i].narrow_to(
@@ -372,6 +416,18 @@ fn Tracker.program_activity(self, process: Process, arguments: [Text]) -> Activi
 
 // For a process that isn't in the history itself, but has to come after what is.
 fn Tracker.after_history(self, process: Process, matches: [Match]) -> Activity {
+  claim result.process == process
+  claim every truth: Truth {
+    step = step_of(truth, process.id)
+    if @agrees_with(truth)
+        and follows_outline(truth, @outline)
+        and has_fact(truth, process.id, process.lineage)
+        and @outline.graph.leads_to(first_step, step)
+        and has_step(matches, step) {
+      result.possible.has(step)
+    }
+  }
+
   previous = @history.get(@count_before(process.lineage) - 1)
   can_follow = @outline.graph.after(previous?.possible() else [first_step])
   likely_follows = @outline.graph.after(previous?.likely else [first_step])

@@ -9,10 +9,6 @@ pub type Truth = Map<ProcessId, Fact>
 
 spec fn step_of(truth: Truth, id: ProcessId) -> Size { truth.get(id)?.step else 0 }
 
-spec fn has_step(matches: [Match], step: Size) -> Bool {
-  any found in matches { found.step == step }
-}
-
 spec fn is_outside_traps(outline: Outline, step: Size) -> Bool {
   step < outline.steps.size and not outline.steps[step].place.is_in_trap
 }
@@ -49,22 +45,8 @@ spec fn is_recognized_at(outline: Outline, arguments: [Text], step: Size) -> Boo
   }
 }
 
-// Whether the program's arguments and the read position fit its true step.
-spec fn shows_program(
-  truth: Truth,
-  outline: Outline,
-  position: ReadPosition?,
-  process: Process,
-) -> Bool {
-  step = step_of(truth, process.id)
-  :program(arguments) = process.role else return true
-  has_fact(truth, process.id, process.lineage)
-    and not process.lineage.is_empty()
-    and step < outline.steps.size
-    and outline.graph.leads_to(first_step, step)
-    and (position is none
-      or (position is some(known) and known.explains(outline.steps[step].place, true)))
-    and is_recognized_at(outline, arguments, step)
+spec fn can_be_read(position: ReadPosition?, place: Place, is_child: Bool) -> Bool {
+  if position is some(known) { known.explains(place, is_child) }
 }
 
 spec fn is_right(sighting: Sighting, truth: Truth, outline: Outline) -> Bool {
@@ -90,4 +72,55 @@ pub spec fn Tracker.agrees_with(self, truth: Truth) -> Bool { is_true(@history, 
 
 spec fn possible_steps(history: [Sighting]) -> List<List<Size>> {
   history.map(sighting => sighting.matches.map(found => found.step))
+}
+
+// The programs, and the shells that have no children.
+spec fn leaves_of(look: Look) -> List<Process> {
+  look.processes.filter(process => process.role is :program(_) or not has_child(look, process))
+}
+
+spec fn has_child(look: Look, parent: Process) -> Bool {
+  any other in look.processes {
+    not other.lineage.is_empty() and other.lineage[..other.lineage.size - 1] == parent.lineage
+  }
+}
+
+// Whether a leaf is at a step that fits all that's seen of it.
+spec fn shows_leaf(
+  truth: Truth,
+  outline: Outline,
+  position: ReadPosition?,
+  process: Process,
+) -> Bool {
+  step = step_of(truth, process.id)
+  is_child = not process.lineage.is_empty()
+  has_fact(truth, process.id, process.lineage)
+    and step < outline.steps.size
+    and outline.graph.leads_to(first_step, step)
+    and can_be_read(position, outline.steps[step].place, is_child)
+    and match process.role {
+      :program(arguments) => is_child and is_recognized_at(outline, arguments, step)
+      :shell(_) => evidence.can_be_shell(outline, step, is_child)
+    }
+}
+
+// Whether each of the leaves could have started while the one before it was running.
+spec fn run_together(truth: Truth, outline: Outline, leaves: [Process]) -> Bool {
+  every i in 1..leaves.size {
+    overlap.can_overlap(outline, step_of(truth, leaves[i - 1].id), step_of(truth, leaves[i].id))
+  }
+}
+
+// Whether the look could have been taken of a script that does as its outline says.
+spec fn Tracker.could_see(self, truth: Truth, look: Look) -> Bool {
+  follows_outline(truth, @outline)
+    and (every leaf in leaves_of(look) { shows_leaf(truth, @outline, @position, leaf) })
+    and run_together(truth, @outline, leaves_of(look))
+}
+
+// Whether the activities begin with one for each of the leaves, which has its true step.
+spec fn has_true_steps(activities: [Activity], truth: Truth, leaves: [Process]) -> Bool {
+  activities.size >= leaves.size and every i in 0..leaves.size {
+    activities[i].process == leaves[i] and activities[i].possible.has(step_of(truth, leaves[i].id))
+  }
 }
