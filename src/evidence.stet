@@ -15,18 +15,15 @@ pub spec fn has_step(matches: [Match], step: Size) -> Bool {
   any found in matches { found.step == step }
 }
 
+pub spec fn is_best(matches: [Match], step: Size) -> Bool {
+  any found in matches {
+    found.step == step and every other in matches { other.score <= found.score }
+  }
+}
+
 // All the steps that have the best score, so that a tie is never broken here.
 pub fn best(matches: [Match]) -> List<Size> {
-  claim every found in matches {
-    if matches.all(other => other.score <= found.score) { result.has(found.step) }
-  }
-
-  // A step that another beats is left out.
-  claim every step in result {
-    any found in matches {
-      found.step == step and matches.all(other => other.score <= found.score)
-    }
-  }
+  claim every step: Size { result.has(step) == is_best(matches, step) }
 
   top = matches.max_by(found => found.score)?.score else return []
   matches.filter(found => found.score == top).map(found => found.step)

@@ -34,36 +34,103 @@ pub fn is_in_background(outline: Outline, activity: Activity) -> Bool {
   activity.likely.all(step => outline.steps[step].place.job is not none)
 }
 
+// Whether each of the step's lines has that mark, or one that's later in the table.
+spec fn is_marked(lines: [LineMarks], outline: Outline, index: Size, mark: Mark) -> Bool {
+  step = outline.steps.get(index) else return false
+  step.kind is :junction or every line in step.line..=step.last_line {
+    1 <= line <= lines.size and Int(lines[line - 1].mark) >= Int(mark)
+  }
+}
+
+spec fn is_in_job(outline: Outline, step: Size, job: Size?) -> Bool {
+  if job is some(index) {
+    outline.frames.get(index) is some(frame) and frame.first_step <= step < frame.end_step
+  }
+}
+
+// A background job only leads to the rest of itself, since the script has gone on without it.
+spec fn has_rest_marked(lines: [LineMarks], outline: Outline, from: Size) -> Bool {
+  from < outline.steps.size and every to in 0..outline.graph.size() {
+    if outline.graph.leads_to(from, to) and is_in_job(outline, to, outline.steps[from].place.job) {
+      is_marked(lines, outline, to, :again)
+    }
+  }
+}
+
+spec fn only_rises(before: [LineMarks], after: [LineMarks]) -> Bool {
+  after.size == before.size
+    and every i in 0..before.size { Int(after[i].mark) >= Int(before[i].mark) }
+}
+
 fn raise(edit line: LineMarks, mark: Mark) {
   if Int(mark) > Int(line.mark) { line.mark = mark }
 }
 
 fn mark_step(edit lines: [LineMarks], outline: Outline, index: Size, mark: Mark) {
+  claim only_rises(old lines, lines) and is_marked(lines, outline, index, mark)
+
   step = outline.steps[index]
   if step.kind is :junction { return }
   for line in step.line..=step.last_line { raise(edit lines[line - 1], mark) }
 }
 
-// A background job only leads to the rest of itself, since the script has gone on without it.
+// `steps` are all in the same background job, or in none.
+fn mark_after(edit lines: [LineMarks], outline: Outline, steps: [Size], job: Size?) {
+  claim only_rises(old lines, lines)
+  claim every from in steps {
+    every to in 0..outline.graph.size() {
+      if outline.graph.leads_to(from, to) and is_in_job(outline, to, job) {
+        is_marked(lines, outline, to, :again)
+      }
+    }
+  }
+
+  is_ahead = outline.forward_graph.after(steps)
+  can_follow = outline.graph.after(steps)
+  for step in 0..can_follow.size {
+    invariant only_rises(old lines, lines)
+    invariant every to in 0..step {
+      if can_follow[to] and is_in_job(outline, to, job) { is_marked(lines, outline, to, :again) }
+    }
+
+    if not can_follow[step] or (job is some(frame) and not outline.frames[frame].holds(step)) {
+      continue
+    }
+
+    mark_step(edit lines, outline, step, if is_ahead[step] { :ahead } else { :again })
+  }
+}
+
 fn mark_remaining(edit lines: [LineMarks], outline: Outline, activities: [Activity]) {
+  claim every activity in activities {
+    every step in activity.likely { has_rest_marked(lines, outline, step) }
+  }
+
   var by_job = Map<Size?, List<Size>>()
-  for step in activities.flat_map(activity => activity.likely) {
+  likely = activities.flat_map(activity => activity.likely)
+  for at, step in likely {
+    invariant every done in likely[..at] {
+      done < outline.steps.size
+        and by_job.get(outline.steps[done].place.job) is some(steps)
+        and steps.has(done)
+    }
+
     by_job.get_or_insert(outline.steps[step].place.job, []).push(step)
   }
 
   for job, steps in by_job {
-    is_ahead = outline.forward_graph.after(steps)
-    for step, can_follow in outline.graph.after(steps) {
-      if not can_follow or (job is some(frame) and not outline.frames[frame].holds(step)) {
-        continue
-      }
-
-      mark_step(edit lines, outline, step, if is_ahead[step] { :ahead } else { :again })
+    invariant every step in likely {
+      if not _rest.has(outline.steps[step].place.job) { has_rest_marked(lines, outline, step) }
     }
+
+    mark_after(edit lines, outline, steps, job)
   }
 }
 
 fn mark_activity(edit lines: [LineMarks], outline: Outline, activity: Activity) {
+  claim only_rises(old lines, lines)
+  claim every step in activity.likely { is_marked(lines, outline, step, :background) }
+
   sites = sites_of(outline, activity.likely)
   is_one_line = sites.all(site => site[0] == sites[0][0])
   is_background = is_in_background(outline, activity)
@@ -85,6 +152,13 @@ fn mark_activity(edit lines: [LineMarks], outline: Outline, activity: Activity) 
 
 // The first line's marks are at index 0.
 pub fn marks_of(outline: Outline, line_count: Size, activities: [Activity]) -> List<LineMarks> {
+  // Each joint candidate is marked as running, and all that can follow it is marked too.
+  claim every activity in activities {
+    every step in activity.likely {
+      is_marked(result, outline, step, :background) and has_rest_marked(result, outline, step)
+    }
+  }
+
   var lines = List.filled(line_count, LineMarks {})
   mark_remaining(edit lines, outline, activities)
   for activity in activities { mark_activity(edit lines, outline, activity) }

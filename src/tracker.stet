@@ -239,6 +239,21 @@ fn Tracker.narrow_possible(edit self) -> Bool {
 // The likely steps are narrowed among themselves. Otherwise one `eval` near the top, which could
 // be any program, would keep the order from ever separating anything.
 fn Tracker.narrow_likely(edit self) {
+  // If the likeliest steps can have run in order, those that can stay joint, and the others go.
+  claim every run: [Size] {
+    if @outline.graph.can_run(run) and is_likeliest(run, old @history) {
+      every at, sighting in @history {
+        sighting.likely.has(run[at]) and every step in sighting.likely {
+          any other: [Size] {
+            @outline.graph.can_run(other)
+              and is_likeliest(other, old @history)
+              and other.get(at) == step
+          }
+        }
+      }
+    }
+  }
+
   claim every truth: Truth {
     if (old self).agrees_with(truth) { @agrees_with(truth) }
   }
@@ -247,11 +262,21 @@ fn Tracker.narrow_likely(edit self) {
     if sighting.likely.is_empty() { best(sighting.matches) } else { sighting.likely }
   })
 
+  spec all = candidates
+  prove every run: [Size] { is_likeliest(run, @history) == is_among(run, all) }
   @outline.graph.narrow(edit candidates)
   is_consistent = not candidates.any(steps => steps.is_empty())
+  prove every run: [Size] {
+    if is_among(run, candidates) { is_consistent }
+  }
+
   for i, steps in candidates {
     invariant has_same_programs(@history, old @history)
     invariant every j in 0..@history.size { @history[j].matches == (old @history)[j].matches }
+
+    invariant every j in 0..i {
+      if is_consistent { @history[j].likely == candidates[j] }
+    }
 
     @history[i].likely = if is_consistent { steps } else { best(@history[i].matches) }
   }
@@ -376,6 +401,10 @@ fn Tracker.keep_overlapping(self, edit activities: [Activity]) {
 
 // Only a guess can be narrowed to nothing. What was recognized is running, whatever's beside it.
 fn Activity.narrow_to(edit self, take possible: List<Size>, likely: [Size]) {
+  claim every step in likely {
+    if (old possible).has(step) { @likely.has(step) }
+  }
+
   if possible.is_empty() and @is_recognized { return }
   kept = Set.of(possible)
   @possible = possible

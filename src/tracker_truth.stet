@@ -124,3 +124,14 @@ spec fn has_true_steps(activities: [Activity], truth: Truth, leaves: [Process]) 
     activities[i].process == leaves[i] and activities[i].possible.has(step_of(truth, leaves[i].id))
   }
 }
+
+// Whether each step of `run` was likely before, or for a new sighting, has a score that none beats.
+spec fn is_likeliest(run: [Size], history: [Sighting]) -> Bool {
+  run.size == history.size and every at, sighting in history {
+    if sighting.likely.is_empty() {
+      evidence.is_best(sighting.matches, run[at])
+    } else {
+      sighting.likely.has(run[at])
+    }
+  }
+}
