@@ -57,6 +57,14 @@ spec fn has_rest_marked(lines: [LineMarks], outline: Outline, from: Size) -> Boo
   }
 }
 
+spec fn is_still_to_come(outline: Outline, running: [Size], line: Int) -> Bool {
+  any from in running {
+    any to, step in outline.steps {
+      outline.graph.leads_to(from, to) and step.line <= line <= step.last_line
+    }
+  }
+}
+
 spec fn only_rises(before: [LineMarks], after: [LineMarks]) -> Bool {
   after.size == before.size
     and every i in 0..before.size { Int(after[i].mark) >= Int(before[i].mark) }
@@ -68,6 +76,11 @@ fn raise(edit line: LineMarks, mark: Mark) {
 
 fn mark_step(edit lines: [LineMarks], outline: Outline, index: Size, mark: Mark) {
   claim only_rises(old lines, lines) and is_marked(lines, outline, index, mark)
+  claim every at in 0..lines.size {
+    lines[at].mark == (old lines)[at].mark
+      or (lines[at].mark == mark
+        and outline.steps[index].line <= at + 1 <= outline.steps[index].last_line)
+  }
 
   step = outline.steps[index]
   if step.kind is :junction { return }
@@ -85,10 +98,18 @@ fn mark_after(edit lines: [LineMarks], outline: Outline, steps: [Size], job: Siz
     }
   }
 
+  claim every at in 0..lines.size {
+    lines[at].mark == (old lines)[at].mark or is_still_to_come(outline, steps, at + 1)
+  }
+
   is_ahead = outline.forward_graph.after(steps)
   can_follow = outline.graph.after(steps)
   for step in 0..can_follow.size {
     invariant only_rises(old lines, lines)
+    invariant every at in 0..lines.size {
+      lines[at].mark == (old lines)[at].mark or is_still_to_come(outline, steps, at + 1)
+    }
+
     invariant every to in 0..step {
       if can_follow[to] and is_in_job(outline, to, job) { is_marked(lines, outline, to, :again) }
     }
@@ -106,9 +127,19 @@ fn mark_remaining(edit lines: [LineMarks], outline: Outline, activities: [Activi
     every step in activity.likely { has_rest_marked(lines, outline, step) }
   }
 
+  claim lines.size == (old lines).size
+  claim every at in 0..lines.size {
+    lines[at].mark == (old lines)[at].mark
+      or is_still_to_come(outline, activities.flat_map(activity => activity.likely), at + 1)
+  }
+
   var by_job = Map<Size?, List<Size>>()
   likely = activities.flat_map(activity => activity.likely)
   for at, step in likely {
+    invariant every _, steps in by_job {
+      every done in steps { likely.has(done) }
+    }
+
     invariant every done in likely[..at] {
       done < outline.steps.size
         and by_job.get(outline.steps[done].place.job) is some(steps)
@@ -119,6 +150,10 @@ fn mark_remaining(edit lines: [LineMarks], outline: Outline, activities: [Activi
   }
 
   for job, steps in by_job {
+    invariant every at in 0..lines.size {
+      lines[at].mark == (old lines)[at].mark or is_still_to_come(outline, likely, at + 1)
+    }
+
     invariant every step in likely {
       if not _rest.has(outline.steps[step].place.job) { has_rest_marked(lines, outline, step) }
     }
@@ -130,6 +165,9 @@ fn mark_remaining(edit lines: [LineMarks], outline: Outline, activities: [Activi
 fn mark_activity(edit lines: [LineMarks], outline: Outline, activity: Activity) {
   claim only_rises(old lines, lines)
   claim every step in activity.likely { is_marked(lines, outline, step, :background) }
+  claim every at in 0..lines.size {
+    lines[at].mark == (old lines)[at].mark or lines[at].mark.is_running
+  }
 
   sites = sites_of(outline, activity.likely)
   is_one_line = sites.all(site => site[0] == sites[0][0])
@@ -156,6 +194,13 @@ pub fn marks_of(outline: Outline, line_count: Size, activities: [Activity]) -> L
   claim every activity in activities {
     every step in activity.likely {
       is_marked(result, outline, step, :background) and has_rest_marked(result, outline, step)
+    }
+  }
+
+  // No other line is marked as remaining.
+  claim every at, line in result {
+    if line.mark is :again | :ahead {
+      is_still_to_come(outline, activities.flat_map(activity => activity.likely), at + 1)
     }
   }
 
