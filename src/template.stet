@@ -2,6 +2,8 @@
 //
 // The arguments are one text, with a zero byte after each. Unlike a Pattern, a template knows where
 // an argument ends, so that `$options "$plot"` doesn't find plot 8 in 48.
+part proofs/template
+
 import ./read_fields { separator_bytes }
 import ./words { Piece }
 
@@ -28,17 +30,64 @@ pub fn tokens_of(pieces: [Piece], is_glob: Bool) -> List<Token> {
 
 pub fn has_value(tokens: [Token]) -> Bool { tokens.any(token => token is :gap(:value(_), _)) }
 
+spec fn is_gap(can_split: Bool, text: [u8], from: Int, to: Int) -> Bool {
+  0 <= from <= to <= text.size and (can_split or every at in from..to { text[at] != '\0' })
+}
+
+// Whether the token can stand for the text between two places.
+pub spec fn spans(token: Token, text: [u8], from: Int, to: Int) -> Bool {
+  if not 0 <= from <= to <= text.size { return false }
+  is_split = (to == from + 1 and text[from] == '\0')
+    or (from == to and (from == 0 or text[from - 1] == '\0'))
+  match token {
+    :text(known) => text[from..to] == known.bytes
+    :gap(_, can_split) => is_gap(can_split, text, from, to)
+    :split => is_split
+    :text_or_split(known) => is_split or text[from..to] == known.bytes
+    :slash => (to == from + 1 and text[from] == '/')
+      or (from == to and (text.get(from - 1) == '/' or text.get(from) == '/'))
+  }
+}
+
+// Whether each token can stand for the text between its cut and the next.
+pub spec fn follow_cuts(tokens: [Token], text: [u8], cuts: [Size]) -> Bool {
+  cuts.size == tokens.size + 1
+    and every i in 0..tokens.size { spans(tokens[i], text, cuts[i], cuts[i + 1]) }
+}
+
+// Whether `cuts` shares out all of the text among the tokens.
+pub spec fn is_cut_as(tokens: [Token], text: [u8], cuts: Cuts) -> Bool {
+  follow_cuts(tokens, text, cuts.places)
+    and cuts.places[0] == 0
+    and cuts.places[tokens.size] == text.size
+}
+
+pub spec data Cuts { places: List<Size> }
+
 // Places between the bytes of a text, in increasing order.
 type Places = List<Size>
 
 // The place before the zero byte that ends the argument which `at` is in.
-fn argument_end(text: [u8], at: Size) -> Size { at + text[at..].find_or_end('\0') }
+fn argument_end(text: [u8], at: Size) -> Size {
+  claim at <= result <= text.size and (result == text.size or text[result] == '\0')
+  claim every i in at..result { text[i] != '\0' }
 
-fn argument_start(text: [u8], at: Size) -> Size { (text[..at].find_last('\0') else -1) + 1 }
+  at + text[at..].find_or_end('\0')
+}
+
+fn argument_start(text: [u8], at: Size) -> Size {
+  claim result <= at <= text.size and (result == 0 or text[result - 1] == '\0')
+  claim every i in result..at { text[i] != '\0' }
+
+  (text[..at].find_last('\0') else -1) + 1
+}
 
 fn is_between_arguments(text: [u8], at: Size) -> Bool { at == 0 or text[at - 1] == '\0' }
 
 fn merged(first: [Size], second: [Size]) -> Places {
+  claim is_rising(result)
+  claim every at: Size { result.has(at) == (first.has(at) or second.has(at)) }
+
   var places = (first + second).sorted()
   places.dedup()
   places
@@ -48,55 +97,162 @@ fn beside_slashes(text: [u8], places: [Size]) -> Places {
   places.filter(at => text.get(at - 1) == '/' or text.get(at) == '/')
 }
 
+fn after_text(known: Str, text: [u8], starts: [Size]) -> Places {
+  proved require are_places(starts, text)
+  claim are_places(result, text)
+  claim every to in 0..=text.size {
+    result.has(to)
+      == (to >= known.size
+        and starts.has(to - known.size)
+        and text[to - known.size..to] == known.bytes)
+  }
+
+  starts.filter(at => text[at..].starts_with(known)).map(at => at + known.size)
+}
+
+fn after_gap(can_split: Bool, text: [u8], starts: [Size]) -> Places {
+  proved require are_places(starts, text)
+  claim are_places(result, text)
+  claim every to in 0..=text.size {
+    result.has(to) == any from in starts { is_gap(can_split, text, from, to) }
+  }
+
+  var ends = Places()
+  for i, start in starts {
+    invariant are_places(ends, text) and (i == 0) == ends.is_empty()
+    invariant if ends.last() is some(last) {
+      is_gap(can_split, text, starts[i - 1], last)
+        and (last == text.size or (not can_split and text[last] == '\0'))
+    }
+
+    invariant every to in 0..=text.size {
+      ends.has(to) == any from in starts[..i] { is_gap(can_split, text, from, to) }
+    }
+
+    if ends.last() is some(last) and start <= last { continue }
+    spec earlier = ends
+    limit = if can_split { text.size } else { argument_end(text, start) }
+    for at in start..limit + 1 {
+      invariant are_places(ends, text)
+        and (every end in ends { end < at })
+        and (at == start or ends.last() == at - 1)
+      invariant every to in 0..=text.size { ends.has(to) == (earlier.has(to) or start <= to < at) }
+
+      ends.push(at)
+    }
+
+    prove every to in 0..=text.size { is_gap(can_split, text, start, to) == (start <= to <= limit) }
+  }
+
+  ends
+}
+
 // Where a token can end, if it begins at one of `starts`.
 fn after(token: Token, text: [u8], starts: [Size]) -> Places {
+  proved require are_places(starts, text)
+  claim are_places(result, text)
+  claim every to in 0..=text.size {
+    result.has(to) == any from in starts { spans(token, text, from, to) }
+  }
+
   match token {
-    :text(known) => starts.filter(at => text[at..].starts_with(known)).map(at => at + known.size)
+    :text(known) => after_text(known, text, starts)
     :split => {
       merged(starts.filter(at => is_between_arguments(text, at)), after(:text("\0"), text, starts))
     }
     :text_or_split(known) => merged(after(:text(known), text, starts), after(:split, text, starts))
     :slash => merged(after(:text("/"), text, starts), beside_slashes(text, starts))
-    :gap(_, can_split) => {
-      var ends = Places()
-      for start in starts {
-        if ends.last() is some(last) and start <= last { continue }
-        for at in start..=(if can_split { text.size } else { argument_end(text, start) }) {
-          ends.push(at)
-        }
+    :gap(_, can_split) => after_gap(can_split, text, starts)
+  }
+}
+
+fn before_text(known: Str, text: [u8], ends: [Size]) -> Places {
+  proved require are_places(ends, text)
+  claim are_places(result, text)
+  claim every from in 0..=text.size {
+    result.has(from)
+      == (from + known.size <= text.size
+        and ends.has(from + known.size)
+        and text[from..from + known.size] == known.bytes)
+  }
+
+  ends.filter(at => text[..at].ends_with(known)).map(at => at - known.size)
+}
+
+fn before_gap(can_split: Bool, text: [u8], ends: [Size]) -> Places {
+  proved require are_places(ends, text)
+  claim are_places(result, text)
+  claim every from in 0..=text.size {
+    result.has(from) == any to in ends { is_gap(can_split, text, from, to) }
+  }
+
+  var starts = Places()
+  for i, end in reverse ends {
+    invariant are_falling_places(starts, text) and (i == ends.size) == starts.is_empty()
+    invariant if starts.last() is some(last) {
+      is_gap(can_split, text, last, ends[i])
+        and (last == 0 or (not can_split and text[last - 1] == '\0'))
+    }
+
+    invariant every from in 0..=text.size {
+      starts.has(from) == any to in ends[i..] { is_gap(can_split, text, from, to) }
+    }
+
+    if starts.last() is some(last) and end >= last { continue }
+    spec later = starts
+    limit = if can_split { 0 } else { argument_start(text, end) }
+    for at in reverse limit..end + 1 {
+      invariant are_falling_places(starts, text)
+        and (every start in starts { start >= at })
+        and (at == end + 1 or starts.last() == at)
+      invariant every from in 0..=text.size {
+        starts.has(from) == (later.has(from) or at <= from <= end)
       }
 
-      ends
+      starts.push(at)
+    }
+
+    prove every from in 0..=text.size {
+      is_gap(can_split, text, from, end) == (limit <= from <= end)
     }
   }
+
+  starts.reversed()
 }
 
 // Where a token can begin, if it ends at one of `ends`.
 fn before(token: Token, text: [u8], ends: [Size]) -> Places {
+  proved require are_places(ends, text)
+  claim are_places(result, text)
+  claim every from in 0..=text.size {
+    result.has(from) == any to in ends { spans(token, text, from, to) }
+  }
+
   match token {
-    :text(known) => ends.filter(at => text[..at].ends_with(known)).map(at => at - known.size)
+    :text(known) => before_text(known, text, ends)
     :split => {
       merged(ends.filter(at => is_between_arguments(text, at)), before(:text("\0"), text, ends))
     }
     :text_or_split(known) => merged(before(:text(known), text, ends), before(:split, text, ends))
     :slash => merged(before(:text("/"), text, ends), beside_slashes(text, ends))
-    :gap(_, can_split) => {
-      var starts = Places()
-      for end in reverse ends {
-        if starts.last() is some(last) and end >= last { continue }
-        for at in reverse (if can_split { 0 } else { argument_start(text, end) })..=end {
-          starts.push(at)
-        }
-      }
-
-      starts.reversed()
-    }
+    :gap(_, can_split) => before_gap(can_split, text, ends)
   }
 }
 
 pub fn matches(tokens: [Token], text: [u8]) -> Bool {
+  claim result == any cuts: Cuts { is_cut_as(tokens, text, cuts) }
+
   var places: Places = [0]
-  for token in tokens { places = after(token, text, places) }
+  proof nothing_reaches(tokens, text)
+  for i, token in tokens {
+    invariant are_places(places, text)
+    invariant every to in 0..=text.size { places.has(to) == reaches(tokens[..i], text, to) }
+
+    proof reaches_further(tokens, i, text)
+    places = after(token, text, places)
+  }
+
+  prove reaches(tokens, text, text.size) == places.has(text.size)
   places.last() == text.size
 }
 
@@ -118,6 +274,8 @@ fn Slot.ends_between(self, first: Int, last: Int) -> [Size] {
 pub fn slots(tokens: [Token], text: [u8], content: Content) -> List<Slot> {
   var found = List<Slot>(), places: Places = [0]
   for token in tokens {
+    invariant are_places(places, text)
+
     if token is :gap(held, can_split) and held == content {
       found.push(Slot { starts: places, ends: [], can_split })
     }
@@ -128,6 +286,8 @@ pub fn slots(tokens: [Token], text: [u8], content: Content) -> List<Slot> {
   var left = found.size
   places = [text.size]
   for token in reverse tokens {
+    invariant are_places(places, text)
+
     if token is :gap(held, _) and held == content {
       left -= 1
       found[left].ends = places
