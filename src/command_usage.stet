@@ -3,7 +3,9 @@ import ./loop_lists { wildcards }
 import ./outline { Settings }
 import ./read_fields { blanks, separator_bytes }
 import ./signature { readings_of, signatures_of }
-import ./template { Slot, Token, has_value, matches, slots, tokens_of }
+import ./template {
+  Cuts, Slot, Token, has_value, holds, is_cut_as, letters_of, matches, slots, tokens_of,
+}
 import ./words { Part, Word }
 
 // One way to take a process's arguments as a step's words. A wrapper or an interpreter adds others.
@@ -80,6 +82,32 @@ pub fn commands_of(written: [Word], arguments: [Text], settings: Settings) -> Li
   commands
 }
 
+// Whether the item reaches the arguments just as it is. Either it's always quoted and in no glob,
+// or it has nothing that the shell would split at, expand or tidy.
+pub spec fn Command.is_left_whole(self, item: Str) -> Bool {
+  is_quoted = @globs.is_empty() and every token in @tokens { token is not :gap(:value(_), true) }
+  not item.bytes.has('\0')
+    and (is_quoted or every c in item.bytes {
+      not wildcards.has(c)
+        and (c != '/' or @globs.is_empty())
+        and not (if @settings.sets_separators { separator_bytes.has(c) } else { blanks.has(c) })
+    })
+}
+
+spec fn Command.has_item_at(self, item: Str, cuts: Cuts) -> Bool {
+  is_cut_as(@tokens, @text, cuts) and every i, token in @tokens {
+    if holds(token, :value(0)) {
+      @text.bytes[cuts.places[i]..cuts.places[i + 1]] == item.bytes
+    }
+  }
+}
+
+// Whether the arguments can be the command's words with the item for the loop's variable, and
+// anything in the other gaps.
+pub spec fn Command.comes_from(self, item: Str) -> Bool {
+  any cuts: Cuts { @has_item_at(item, cuts) }
+}
+
 // Whether the shell may split the value, or expand it as a glob, where it isn't quoted.
 fn Command.is_unstable(self, value: Str) -> Bool {
   separators = if @settings.sets_separators { separator_bytes } else { blanks }
@@ -106,6 +134,10 @@ pub fn Command.may_hide(self, value: Str) -> Bool {
 }
 
 fn Command.expanded(self, value: Str, can_split: Bool) -> List<Token> {
+  claim if @is_left_whole(value) and (not can_split or @has_unquoted_value()) {
+    result.size == 1 and result[0] is :text(text) and text == value
+  }
+
   is_unstable = can_split and @is_unstable(value)
   may_merge = @may_merge_slashes(value)
   if not is_unstable and not may_merge { return [:text(value)] }
@@ -122,10 +154,30 @@ fn Command.expanded(self, value: Str, can_split: Bool) -> List<Token> {
   })
 }
 
+spec fn is_filled(tokens: [Token], item: Str, filled: [Token]) -> Bool {
+  filled.size == tokens.size and every i, token in tokens {
+    if holds(token, :value(0)) {
+      filled[i] is :text(text) and text == item
+    } else {
+      filled[i] == token
+    }
+  }
+}
+
 // A variable whose value is none can hold anything.
 fn Command.filled(self, values: [Text?]) -> List<Token> {
+  claim if values.size == 1 and values[0] is none { result == @tokens }
+  claim if values.size == 1 and values[0] is some(item) and @is_left_whole(item) {
+    is_filled(@tokens, item, result)
+  }
+
   var tokens = List<Token>()
-  for token in @tokens {
+  for i, token in @tokens {
+    invariant if values.size == 1 and values[0] is none { tokens == @tokens[..i] }
+    invariant if values.size == 1 and values[0] is some(item) and @is_left_whole(item) {
+      is_filled(@tokens[..i], item, tokens)
+    }
+
     if token is :gap(:value(variable), can_split) and values[variable] is some(value) {
       tokens += @expanded(value, can_split)
     } else {
@@ -137,6 +189,10 @@ fn Command.filled(self, values: [Text?]) -> List<Token> {
 }
 
 pub fn Command.fits(self, values: [Text?]) -> Bool {
+  claim if values.size == 1 and values[0] is some(item) and @is_left_whole(item) {
+    result == @comes_from(item)
+  }
+
   values.any(value => value is some(text) and @may_have_lost(text))
     or matches(@filled(values), @text)
 }
@@ -144,4 +200,15 @@ pub fn Command.fits(self, values: [Text?]) -> Bool {
 // Where a variable can be, given the `known` ones.
 pub fn Command.slots(self, variable: Size, known: [Text?]) -> List<Slot> {
   slots(@filled(known), @text, :value(variable))
+}
+
+// The letters that an item can have, if there are as many as one of `counts`.
+pub fn Command.spellings(self, counts: Set<Size>) -> Set<List<u8>> {
+  claim every item: Text {
+    if @comes_from(item) and counts.has(letters_of(item).size) { result.has(letters_of(item)) }
+  }
+
+  slot = @slots(0, [none]).min_by(slot => slot.choices())
+    else panic("the command doesn't use the variable")
+  slot.spellings(@text, counts)
 }

@@ -100,16 +100,51 @@ type Listed { items: List<Text>, fitting: Set<Text> }
 // An item fits if it fits any of the usages. Returns none if the list isn't known, or nothing in it
 // fits.
 fn listed(words: [Word], usages: [Usage], around: Surroundings) -> Listed? {
+  claim if result is some(found) and found.fitting.size <= max_items_named {
+    every item in found.items {
+      if any usage in usages { usage.has_no_files() and usage.comes_from(item) } {
+        found.fitting.has(item)
+      }
+    }
+  }
+
   if not usages.all(usage => usage.shows_item()) { return none }
   var lists = lists_of(words, usages, around), fitting = Set<Text>()
   all = if lists.size == 1 { lists[0] } else { lists.join([]) }
-  for usage in usages { fitting.add_all(usage.fitting(all, max_items_named + 1)) }
+  prove every items in lists {
+    every item in items { all.has(item) }
+  }
+
+  for at, usage in usages {
+    invariant if fitting.size <= max_items_named {
+      every done in usages[..at] {
+        every item in all {
+          if done.has_no_files() and done.comes_from(item) { fitting.has(item) }
+        }
+      }
+    }
+
+    fitting.add_all(usage.fitting(all, max_items_named + 1))
+  }
+
   lists.retain(items => items.any(item => fitting.has(item)))
   if lists.size == 1 { Listed { items: lists.remove(0), fitting } } else { none }
 }
 
 // An item that's in the list twice has no one place, and then no places are given.
 fn named_items(line: Int, items: [Text], fitting: Set<Text>) -> LoopItem? {
+  claim (result is none) == (fitting.size > 6)
+  claim if result is some(named) {
+    (every item: Text {
+      named.values.has(item) == (items.has(item) and fitting.has(item))
+    })
+      and if named.rank is some(rank) {
+        rank.count == items.size
+          and rank.numbers.size == named.values.size
+          and every i, number in rank.numbers { items.get(number - 1) == named.values[i] }
+      }
+  }
+
   if fitting.size > max_items_named { return none }
   var values = List<Text>(), numbers = List<Int>()
   for at, item in items {

@@ -270,14 +270,41 @@ fn Slot.ends_between(self, first: Int, last: Int) -> [Size] {
   @ends[@ends.partition_point(at => at < first)..@ends.partition_point(at => at <= last)]
 }
 
+pub spec fn holds(token: Token, content: Content) -> Bool {
+  token is :gap(held, _) and held == content
+}
+
 // One for each gap that holds `content`, from left to right.
 pub fn slots(tokens: [Token], text: [u8], content: Content) -> List<Slot> {
+  // However the text is shared out, each slot has the ends of such a gap.
+  claim every cuts: Cuts {
+    if is_cut_as(tokens, text, cuts) {
+      every slot in result {
+        any i, token in tokens {
+          holds(token, content)
+            and slot.starts.has(cuts.places[i])
+            and slot.ends.has(cuts.places[i + 1])
+        }
+      }
+    }
+  }
+
   var found = List<Slot>(), places: Places = [0]
-  for token in tokens {
+  spec var gaps: List<Size> = []
+  for i, token in tokens {
     invariant are_places(places, text)
+      and lists_gaps(gaps, tokens, content, i)
+      and found.size == gaps.size
+    invariant every cuts: Cuts {
+      if is_cut_as(tokens, text, cuts) {
+        places.has(cuts.places[i])
+          and every k, gap in gaps { found[k].starts.has(cuts.places[gap]) }
+      }
+    }
 
     if token is :gap(held, can_split) and held == content {
       found.push(Slot { starts: places, ends: [], can_split })
+      spec gaps = gaps + [i]
     }
 
     places = after(token, text, places)
@@ -285,10 +312,21 @@ pub fn slots(tokens: [Token], text: [u8], content: Content) -> List<Slot> {
 
   var left = found.size
   places = [text.size]
-  for token in reverse tokens {
-    invariant are_places(places, text)
+  for i, token in reverse tokens {
+    invariant are_places(places, text) and found.size == gaps.size and 0 <= left <= gaps.size
+    invariant every k, gap in gaps { (k < left) == (gap < i) }
+    invariant every cuts: Cuts {
+      if is_cut_as(tokens, text, cuts) {
+        places.has(cuts.places[i]) and every k, gap in gaps {
+          found[k].starts.has(cuts.places[gap])
+            and (k < left or found[k].ends.has(cuts.places[gap + 1]))
+        }
+      }
+    }
 
     if token is :gap(held, _) and held == content {
+      prove gaps.has(i)
+      prove left > 0 and gaps[left - 1] == i
       left -= 1
       found[left].ends = places
     }
@@ -328,7 +366,11 @@ pub fn Slot.samples(self, text: [u8]) -> List<Text> {
 }
 
 // Splitting only touches blanks and punctuation, so it leaves a value with the same letters.
-pub fn letters_of(text: [u8]) -> List<u8> { text.filter(c => not separator_bytes.has(c)) }
+pub fn letters_of(text: [u8]) -> List<u8> {
+  claim result == letters_in(text)
+
+  text.filter(c => not separator_bytes.has(c))
+}
 
 // The letters of all that the gap can cover.
 pub fn Slot.letters(self, text: [u8]) -> List<u8> {
@@ -338,17 +380,67 @@ pub fn Slot.letters(self, text: [u8]) -> List<u8> {
 
 // The letters of each thing that the gap can hold, if there are as many as one of `counts`.
 pub fn Slot.spellings(self, text: [u8], counts: Set<Size>) -> Set<List<u8>> {
+  claim every start in @starts {
+    every end in @ends {
+      if start <= end <= text.size and counts.has(letters_of(text[start..end]).size) {
+        result.has(letters_of(text[start..end]))
+      }
+    }
+  }
+
   var letters = List<u8>(), counts_before: List<Size> = [0], found = Set<List<u8>>()
-  for c in text {
+  for i, c in text {
+    invariant letters == letters_in(text[..i]) and counts_before.size == i + 1
+    invariant every j in 0..=i { counts_before[j] == letters_in(text[..j]).size }
+
     if not separator_bytes.has(c) { letters.push(c) }
     counts_before.push(letters.size)
   }
 
+  prove every start in 0..=text.size {
+    every end in start..=text.size {
+      counts_before[start] <= counts_before[end] <= letters.size
+        and letters[counts_before[start]..counts_before[end]] == letters_in(text[start..end])
+    }
+  } by {
+    letters_between(text, start, end)
+  }
+
   ends = Set.of(@ends.map(at => counts_before[at]))
-  for start in Set.of(@starts.map(at => counts_before[at])) {
+  starts = Set.of(@starts.map(at => counts_before[at]))
+  for start in starts {
+    invariant every done in starts {
+      if not _rest.has(done) {
+        every count in counts { is_found(found, letters, ends, done, count) }
+      }
+    }
+
+    spec earlier = found
     for count in counts {
+      invariant every spelling in earlier { found.has(spelling) }
+      invariant every done in counts {
+        if not _rest.has(done) { is_found(found, letters, ends, start, done) }
+      }
+
       if ends.has(start + count) { found.add(letters[start..start + count]) }
     }
+  }
+
+  prove every start in @starts {
+    every end in @ends {
+      if start <= end <= text.size and counts.has(letters_in(text[start..end]).size) {
+        found.has(letters_in(text[start..end]))
+      }
+    }
+  } by {
+    prove starts.has(counts_before[start]) and ends.has(counts_before[end])
+    prove is_found(
+      found,
+      letters,
+      ends,
+      counts_before[start],
+      counts_before[end] - counts_before[start],
+    )
   }
 
   found

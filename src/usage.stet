@@ -107,6 +107,10 @@ fn Usage.shows_value(self) -> Bool { not @commands.is_empty() or not @files.is_e
 pub fn Usage.shows_item(self) -> Bool { @shows_value() or not @traces.is_empty() }
 
 fn Usage.fits(self, values: [Text?]) -> Bool {
+  claim if @has_no_files() and values.size == 1 and values[0] is some(item) and @comes_from(item) {
+    result
+  }
+
   @files.all(file => file.fits(values))
     and (@commands.is_empty() or @commands.any(command => command.fits(values)))
 }
@@ -122,14 +126,30 @@ pub fn Usage.fits_line<E>(self, values: [Text], lines_with: fn(Str) -> List<Text
   })
 }
 
+// Whether the arguments can have come from the item, with nothing split off it or expanded.
+pub spec fn Usage.comes_from(self, item: Str) -> Bool {
+  any command in @commands { command.is_left_whole(item) and command.comes_from(item) }
+}
+
+pub spec fn Usage.has_no_files(self) -> Bool { @files.is_empty() }
+
 // The letters that an item can have, if it's to be where the variable is in the arguments.
 fn Usage.spellings(self, items: [Text]) -> Set<List<u8>> {
+  claim every item in items {
+    if @comes_from(item) { result.has(letters_of(item)) }
+  }
+
   var counts = Set<Size>(), found = Set<List<u8>>()
   for item in items { counts.add(letters_of(item).size) }
-  for command in @commands {
-    slot = command.slots(0, [none]).min_by(slot => slot.choices())
-      else panic("the command doesn't use the variable")
-    found.add_all(slot.spellings(command.text, counts))
+  prove every item in items { counts.has(letters_of(item).size) }
+  for at, command in @commands {
+    invariant every done in @commands[..at] {
+      every item in items {
+        if done.comes_from(item) { found.has(letters_of(item)) }
+      }
+    }
+
+    found.add_all(command.spellings(counts))
   }
 
   found
@@ -147,6 +167,12 @@ fn first_different(items: [Text], limit: Size, is_wanted: fn(Text) -> Bool) -> S
 
 // The items that fit a loop with one variable, or the first `limit` different ones.
 pub fn Usage.fitting(self, items: [Text], limit: Size) -> Set<Text> {
+  claim if @has_no_files() and result.size != limit {
+    every item in items {
+      if @comes_from(item) { result.has(item) }
+    }
+  }
+
   if not @shows_value() {
     stems = stems_in(@traces, items)
     return first_different(items, limit, item => stems.has(stem_of(item).bytes))
@@ -159,10 +185,19 @@ pub fn Usage.fitting(self, items: [Text], limit: Size) -> Set<Text> {
 
   // There can be a million items and as many arguments, so most are ruled out by one lookup.
   spellings = @spellings(items)
-  first_different(items, limit, item => {
+  var found = Set<Text>()
+  for at, item in items {
+    invariant every done in items[..at] {
+      if @has_no_files() and @comes_from(done) { found.has(done) }
+    }
+
+    if found.size == limit { break }
+    if found.has(item) { continue }
     may_fit = spellings.has(letters_of(item)) or @commands.any(command => command.may_hide(item))
-    may_fit and @fits([item])
-  })
+    if may_fit and @fits([item]) { found.add(item) }
+  }
+
+  found
 }
 
 // Paths that the variable may hold, which say where to look for a glob's other files.

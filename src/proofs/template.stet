@@ -65,3 +65,40 @@ proof fn reached_by(tokens: [Token], text: [u8], cuts: Cuts) {
   require follow_cuts(tokens, text, cuts.places) and cuts.places[0] == 0
   claim reaches(tokens, text, cuts.places[tokens.size])
 }
+
+// Whether `gaps` has the index of each gap before `end` that holds `content`, in order.
+spec fn lists_gaps(gaps: [Size], tokens: [Token], content: Content, end: Size) -> Bool {
+  end <= tokens.size
+    and is_rising(gaps)
+    and (every gap in gaps { gap < end and holds(tokens[gap], content) })
+    and every i in 0..end {
+      if holds(tokens[i], content) { gaps.has(i) }
+    }
+}
+
+spec fn letters_in(text: [u8]) -> [u8] { text.filter(c => not separator_bytes.has(c)) }
+
+proof fn letters_between(text: [u8], start: Size, end: Size) {
+  require start <= end <= text.size
+
+  spec first = letters_in(text[..start]).size
+  spec last = letters_in(text[..end]).size
+  claim first <= last <= letters_in(text).size
+    and letters_in(text)[first..last] == letters_in(text[start..end])
+
+  filter_join(text[..start], text[start..end], c => not separator_bytes.has(c))
+  filter_join(text[..end], text[end..], c => not separator_bytes.has(c))
+  prove text[..start] + text[start..end] == text[..end] and text[..end] + text[end..] == text
+}
+
+spec fn is_found(
+  found: Set<List<u8>>,
+  letters: [u8],
+  ends: Set<Size>,
+  start: Size,
+  count: Size,
+) -> Bool {
+  if start + count <= letters.size and ends.has(start + count) {
+    found.has(letters[start..start + count])
+  }
+}
