@@ -1,6 +1,6 @@
 // A word of a shell command, and what can be said about its value without expanding it.
 import ./pattern { Pattern }
-import ./template { Token }
+import ./template { Content, Token }
 
 pub type Part =
   | plain(Text)  // unquoted, so it may have a glob, braces or a tilde
@@ -34,6 +34,43 @@ pub fn Word.split(self) -> List<Word> {
 // A gap has the expansion that fills it. A glob, braces or a tilde has none.
 pub type Piece = text(Text) | gap(expansion: Part?)
 
+// What each expansion holds, by its source, and what the item and its traces are.
+pub spec data Values { expansions: Map<Text, List<u8>>, contents: Map<Content, List<u8>> }
+
+pub spec fn Values.of_part(self, part: Part) -> [u8] {
+  match part {
+    :plain(text) | :quoted(text) | :token(:text(text) | :text_or_split(text)) => text.bytes
+    :expansion(source, _) => @expansions.get(source) else []
+    :token(:gap(content, _)) => @contents.get(content) else []
+    :token(:split) => []
+    :token(:slash) => ['/']
+  }
+}
+
+// The text that the parts become, if nothing in it is split or taken for a glob.
+pub spec fn Values.of(self, parts: [Part]) -> [u8] { parts.flat_map(part => @of_part(part)) }
+
+pub spec fn Values.of_piece(self, piece: Piece) -> [u8] {
+  match piece {
+    :text(text) => text.bytes
+    :gap(some(part)) => @of_part(part)
+    :gap(none) => []
+  }
+}
+
+pub spec fn Values.of_pieces(self, pieces: [Piece]) -> [u8] {
+  pieces.flat_map(piece => @of_piece(piece))
+}
+
+// Whether there's no text that the shell could take for a glob, braces or a tilde.
+pub spec fn is_quoted(parts: [Part]) -> Bool {
+  every part in parts { part is not :plain(_) }
+}
+
+pub spec fn has_only_expansions(pieces: [Piece]) -> Bool {
+  every piece in pieces { piece is :text(_) | :gap(some(:expansion(_, _) | :token(_))) }
+}
+
 pub const name_bytes = ascii_set_where(c => c is 'a'..='z' | 'A'..='Z' | '0'..='9' | '_')
 
 pub fn is_name(text: Str) -> Bool {
@@ -63,6 +100,14 @@ pub fn variable_of(source: Str) -> Text? {
 }
 
 fn add_piece(edit pieces: List<Piece>, take piece: Piece) {
+  claim if old piece is :text(more) {
+    every values: Values {
+      values.of_pieces(pieces) == values.of_pieces(old pieces) + more.bytes
+    }
+  }
+
+  claim if old piece is :text(_) and has_only_expansions(old pieces) { has_only_expansions(pieces) }
+
   if piece is :text(more) {
     if more.is_empty() { return }
     if edit pieces.last() is some(:text(text)) { return text.add(more) }
@@ -86,9 +131,20 @@ const openers = ascii_set(`[{`)
 // The text that the word's value must have, and the gaps in it. Everything from its first bracket
 // or brace to its last is left open, even across quotes, as in `{a,"b c"}`.
 pub fn Word.pieces(self) -> List<Piece> {
+  claim if is_quoted(@parts) {
+    has_only_expansions(result)
+      and every values: Values { values.of_pieces(result) == values.of(@parts) }
+  }
+
   last_closer = @parts.find_last_where(part => part is :plain(text) and closer_in(text) is not none)
   var pieces = List<Piece>(), is_in_brackets = false
   for i, part in @parts {
+    invariant if is_quoted(@parts) {
+      not is_in_brackets
+        and has_only_expansions(pieces)
+        and every values: Values { values.of_pieces(pieces) == values.of(@parts[..i]) }
+    }
+
     match part {
       :quoted(text) => if not is_in_brackets { add_piece(edit pieces, :text(text)) }
       :expansion(_, _) | :token(_) => {
