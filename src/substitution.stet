@@ -1,12 +1,13 @@
 // Writes a loop's item into a step's words, along with the text of the variables made from it.
 // Any other expansion is left as it is, so it can be anything.
 import ./assignments { parameters }
+import ./choices { Choices, Site, Use, use_of }
 import ./history { History, Point, Source }
 import ./mentions { mentions_in }
 import ./outline { Outline, Step }
 import ./template { Content }
-import ./variable_text { Position, as_text, assigned_text, placed }
-import ./words { Part, Word, joined, unknown_part, variable_of }
+import ./variable_text { as_text, assigned_text }
+import ./words { Word, joined, unknown_part, variable_of }
 
 // Past these limits a variable can be anything. The first is for all that one of a command's
 // variables goes through, and the others for what's added to one command or assignment.
@@ -20,9 +21,6 @@ pub data Round { start: Point, variables: List<Text> }
 
 // One way to write out a step. The files are by their descriptors.
 pub data Spelling { words: List<Word>, files: Map<Int, Word> }
-
-// A word, or several that are joined, and the point where the shell expands it.
-type Site { word: Word, at: Point, position: Position }
 
 // Each text that a variable may have.
 type Ways = List<Word>
@@ -140,14 +138,6 @@ fn Follower.expansion(edit self, source: Str, at: Point) -> Ways? {
   if is_trace { [holding(:trace)] } else { none }
 }
 
-// A variable has one value at a point, however often it's used there and however it's written.
-type Use { name: Text, at: Point }
-
-fn use_of(source: Str, at: Point) -> Use { Use { name: variable_of(source) else source, at } }
-
-// Version n has way number n / stride, counting round.
-type Choice { ways: Ways, stride: Int }
-
 // A variable takes the place of a gap, so a plain copy adds none.
 fn added_gaps(way: Word) -> Int {
   way.parts.count(part => part is :expansion(_, _) | :token(:gap(_, _))) - 1
@@ -171,7 +161,7 @@ fn Follower.versions(edit self, sites: [Site], is_command: Bool = false) -> List
     }
   }
 
-  var choices = Map<Use, Choice>(), count = 1, gaps = 0, bytes = 0
+  var choices = Choices.new(), gaps = 0, bytes = 0
   for use, sources in uses {
     if is_command {
       @followed = 0
@@ -181,31 +171,20 @@ fn Follower.versions(edit self, sites: [Site], is_command: Bool = false) -> List
     ways = @expansion(sources[0], use.at) else continue
     more_gaps = sources.size * (ways.map(added_gaps).max() else 0)
     more_bytes = sources.size * (ways.map(bytes_in).max() else 0)
-    if count * ways.size > max_ways
+    if choices.version_count * ways.size > max_ways
         or gaps + more_gaps > max_gaps
         or bytes + more_bytes > max_bytes {
       continue
     }
 
-    choices[use] = Choice { ways, stride: count }
-    count *= ways.size
+    choices.add(use, ways)
     gaps += more_gaps
     bytes += more_bytes
   }
 
-  List.filled_by(count, version => sites.map(site => {
-    var parts = List<Part>()
-    for at, part in site.word.parts {
-      if part is :expansion(source, _) and choices.get(use_of(source, site.at)) is some(choice) {
-        way = choice.ways[version / choice.stride % choice.ways.size]
-        parts += placed(way, site.word.parts[..=at], site.position, @sets_separators)
-      } else {
-        parts.push(part)
-      }
-    }
-
-    Word { parts }
-  }))
+  List.filled_by(choices.version_count, version => {
+    sites.map(site => choices.written(site, version, @sets_separators))
+  })
 }
 
 // The step's words come first, and then its files.
