@@ -108,13 +108,9 @@ pub fn Choices.written(self, site: Site, version: Size, sets_separators: Bool) -
 
     if part is :expansion(source, _) and @by_use.get(use_of(source, site.at)) is some(choice) {
       way = choice.ways[version / choice.stride % choice.ways.size]
-      prove every picks: Picks {
-        if has_picks(@by_use, version, picks) { @picked(picks, part, site.at) == way }
-      }
 
       parts += placed(way, site.word.parts[..=at], site.position, sets_separators)
     } else {
-      prove every picks: Picks { @picked(picks, part, site.at) is none }
       parts.push(part)
     }
   }

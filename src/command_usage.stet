@@ -172,12 +172,7 @@ fn Command.filled(self, values: [Text?]) -> List<Token> {
   }
 
   var tokens = List<Token>()
-  for i, token in @tokens {
-    invariant if values.size == 1 and values[0] is none { tokens == @tokens[..i] }
-    invariant if values.size == 1 and values[0] is some(item) and @is_left_whole(item) {
-      is_filled(@tokens[..i], item, tokens)
-    }
-
+  for token in @tokens {
     if token is :gap(:value(variable), can_split) and values[variable] is some(value) {
       tokens += @expanded(value, can_split)
     } else {

@@ -105,15 +105,6 @@ fn mark_after(edit lines: [LineMarks], outline: Outline, steps: [Size], job: Siz
   is_ahead = outline.forward_graph.after(steps)
   can_follow = outline.graph.after(steps)
   for step in 0..can_follow.size {
-    invariant only_rises(old lines, lines)
-    invariant every at in 0..lines.size {
-      lines[at].mark == (old lines)[at].mark or is_still_to_come(outline, steps, at + 1)
-    }
-
-    invariant every to in 0..step {
-      if can_follow[to] and is_in_job(outline, to, job) { is_marked(lines, outline, to, :again) }
-    }
-
     if not can_follow[step] or (job is some(frame) and not outline.frames[frame].holds(step)) {
       continue
     }

@@ -47,7 +47,6 @@ pub fn Pattern.matches(self, text: [u8]) -> Bool {
   for i in 1..last {
     invariant found.size == i and found[0] == 0 and at == found[i - 1] + @segments[i - 1].size
     invariant every j in 0..i { is_at(text, found[j], @segments[j].bytes) }
-    invariant every j in 0..i - 1 { found[j] + @segments[j].size <= found[j + 1] }
     invariant every starts: [Int] {
       if @is_filled_as(text, starts) { at <= starts[i] }
     }

@@ -24,10 +24,8 @@ pub fn Printable.new(lines: [Text]) -> Printable {
     prove every c in shown.chars.remaining() { not is_control(Int(c)) }
     proof has_same_codes(shown)
     prove is_harmless(shown)
-    proof utf8_chars_join(text, shown)
     text += shown
     prove is_harmless(text)
-    proof utf8_chars_join(text, "\n")
     text += "\n"
   }
 

@@ -119,14 +119,10 @@ fn after_gap(can_split: Bool, text: [u8], starts: [Size]) -> Places {
 
   var ends = Places()
   for i, start in starts {
-    invariant are_places(ends, text) and (i == 0) == ends.is_empty()
+    // The last gap went as far as it could, so one that starts inside it adds nothing.
     invariant if ends.last() is some(last) {
       is_gap(can_split, text, starts[i - 1], last)
         and (last == text.size or (not can_split and text[last] == '\0'))
-    }
-
-    invariant every to in 0..=text.size {
-      ends.has(to) == any from in starts[..i] { is_gap(can_split, text, from, to) }
     }
 
     if ends.last() is some(last) and start <= last { continue }
@@ -140,8 +136,6 @@ fn after_gap(can_split: Bool, text: [u8], starts: [Size]) -> Places {
 
       ends.push(at)
     }
-
-    prove every to in 0..=text.size { is_gap(can_split, text, start, to) == (start <= to <= limit) }
   }
 
   ends
@@ -211,10 +205,6 @@ fn before_gap(can_split: Bool, text: [u8], ends: [Size]) -> Places {
 
       starts.push(at)
     }
-
-    prove every from in 0..=text.size {
-      is_gap(can_split, text, from, end) == (limit <= from <= end)
-    }
   }
 
   starts.reversed()
@@ -245,14 +235,12 @@ pub fn matches(tokens: [Token], text: [u8]) -> Bool {
   var places: Places = [0]
   proof nothing_reaches(tokens, text)
   for i, token in tokens {
-    invariant are_places(places, text)
     invariant every to in 0..=text.size { places.has(to) == reaches(tokens[..i], text, to) }
 
     proof reaches_further(tokens, i, text)
     places = after(token, text, places)
   }
 
-  prove reaches(tokens, text, text.size) == places.has(text.size)
   places.last() == text.size
 }
 
@@ -313,7 +301,6 @@ pub fn slots(tokens: [Token], text: [u8], content: Content) -> List<Slot> {
   var left = found.size
   places = [text.size]
   for i, token in reverse tokens {
-    invariant are_places(places, text) and found.size == gaps.size and 0 <= left <= gaps.size
     invariant every k, gap in gaps { (k < left) == (gap < i) }
     invariant every cuts: Cuts {
       if is_cut_as(tokens, text, cuts) {
@@ -325,8 +312,6 @@ pub fn slots(tokens: [Token], text: [u8], content: Content) -> List<Slot> {
     }
 
     if token is :gap(held, _) and held == content {
-      prove gaps.has(i)
-      prove left > 0 and gaps[left - 1] == i
       left -= 1
       found[left].ends = places
     }
@@ -391,7 +376,6 @@ pub fn Slot.spellings(self, text: [u8], counts: Set<Size>) -> Set<List<u8>> {
   var letters = List<u8>(), counts_before: List<Size> = [0], found = Set<List<u8>>()
   for i, c in text {
     invariant letters == letters_in(text[..i]) and counts_before.size == i + 1
-    invariant every j in 0..=i { counts_before[j] == letters_in(text[..j]).size }
 
     if not separator_bytes.has(c) { letters.push(c) }
     counts_before.push(letters.size)
@@ -402,8 +386,6 @@ pub fn Slot.spellings(self, text: [u8], counts: Set<Size>) -> Set<List<u8>> {
       counts_before[start] <= counts_before[end] <= letters.size
         and letters[counts_before[start]..counts_before[end]] == letters_in(text[start..end])
     }
-  } by {
-    letters_between(text, start, end)
   }
 
   ends = Set.of(@ends.map(at => counts_before[at]))

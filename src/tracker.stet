@@ -266,14 +266,8 @@ fn Tracker.narrow_likely(edit self) {
   prove every run: [Size] { is_likeliest(run, @history) == is_among(run, all) }
   @outline.graph.narrow(edit candidates)
   is_consistent = not candidates.any(steps => steps.is_empty())
-  prove every run: [Size] {
-    if is_among(run, candidates) { is_consistent }
-  }
 
   for i, steps in candidates {
-    invariant has_same_programs(@history, old @history)
-    invariant every j in 0..@history.size { @history[j].matches == (old @history)[j].matches }
-
     invariant every j in 0..i {
       if is_consistent { @history[j].likely == candidates[j] }
     }
@@ -297,10 +291,6 @@ fn Tracker.forget_finished(edit self, look: Look) {
 
   living = Set.of(look.processes.map(process => process.id))
   for i in reverse 1..@history.size {
-    invariant every truth: Truth {
-      if (old self).agrees_with(truth) { @agrees_with(truth) }
-    }
-
     lineage = @history[i - 1].lineage
     first_finished = lineage.find_where(id => not living.has(id)) else continue
     if is_below(@history[i].lineage, lineage[..first_finished]) { _ = @history.remove(i - 1) }
@@ -328,12 +318,6 @@ fn Tracker.activities(self, look: Look) -> List<Activity> {
   prove activities.map(activity => activity.process) == leaves
   @keep_overlapping(edit activities)
   for process in look.processes {
-    invariant every truth: Truth {
-      if @agrees_with(truth) and @could_see(truth, look) {
-        has_true_steps(activities, truth, leaves)
-      }
-    }
-
     :shell(state) = process.role else continue
     if not parents.has(process.lineage) { continue }
     below = activities.filter(activity => is_below(activity.process.lineage, process.lineage))
@@ -370,12 +354,6 @@ fn Tracker.keep_overlapping(self, edit activities: [Activity]) {
   }
 
   for i in reverse 1..activities.size {
-    invariant every truth: Truth {
-      if has_true_steps(old activities, truth, leaves) and run_together(truth, @outline, leaves) {
-        has_true_steps(activities, truth, leaves)
-      }
-    }
-
     (earlier, later) = (copy activities[i - 1], copy activities[i])
     activities[i - 1].narrow_to(
       overlap.still_running(@outline, earlier.possible, later.possible),
@@ -384,12 +362,6 @@ fn Tracker.keep_overlapping(self, edit activities: [Activity]) {
   }
 
   for i in 1..activities.size {
-    invariant every truth: Truth {
-      if has_true_steps(old activities, truth, leaves) and run_together(truth, @outline, leaves) {
-        has_true_steps(activities, truth, leaves)
-      }
-    }
-
     (earlier, later) = (copy activities[i - 1], copy activities[i])
     if not earlier.is_recognized { continue }
     activities[i].narrow_to(

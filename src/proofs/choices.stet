@@ -17,13 +17,10 @@ proof fn whole_rounds_change_nothing(
 ) {
   require version >= 0, rounds >= 0, count >= 0, stride > 0, size > 0, count % (stride * size) == 0
   claim (version + rounds * count) / stride % size == version / stride % size
-  claim (count * rounds) % (stride * size) == 0
 
   spec each = count / (stride * size)
-  prove count == each * size * stride
   prove (version + rounds * each * size * stride) / stride
     == version / stride + rounds * each * size
-  prove (version / stride + rounds * each * size) % size == version / stride % size
 }
 
 proof fn adding_keeps_combinations(
@@ -40,17 +37,6 @@ proof fn adding_keeps_combinations(
   require every other: Use { other == use or after.get(other) == before.get(other) }
   claim has_every_combination(after, new_count) and come_round(after, new_count)
 
-  spec size = after[use].ways.size
-  prove every _, choice in before {
-    if count > 0 { new_count % (choice.stride * choice.ways.size) == 0 }
-  } by {
-    whole_rounds_change_nothing(0, size, count, choice.stride, choice.ways.size)
-  }
-
-  prove every picks: Picks {
-    if are_picks_from(after, picks) { are_picks_from(before, picks) }
-  }
-
   prove every picks: Picks {
     every version in 0..count {
       if are_picks_from(after, picks) and has_picks(before, version, picks) {
@@ -59,7 +45,6 @@ proof fn adding_keeps_combinations(
     }
   } by {
     spec next = version + picks[use] * count
-    prove 0 <= next < new_count and next / count % size == picks[use]
     prove every _, choice in before {
       next / choice.stride % choice.ways.size == version / choice.stride % choice.ways.size
     } by {

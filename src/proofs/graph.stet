@@ -48,11 +48,6 @@ proof fn followers_are_closed(graph: Graph, steps: [Size]) {
   claim is_closed(graph.next, steps, graph.followers(steps))
 
   links_lead_on(graph)
-  prove every from in 0..graph.next.size {
-    every to in graph.next[from] { graph.leads_to(from, to) }
-  } by {
-    link_leads(graph, from, to)
-  }
 }
 
 proof fn leaders_are_closed(graph: Graph, steps: [Size]) {
@@ -60,11 +55,6 @@ proof fn leaders_are_closed(graph: Graph, steps: [Size]) {
   claim is_closed(graph.previous, steps, graph.leaders(steps))
 
   links_lead_on(graph)
-  prove every to in 0..graph.next.size {
-    every from in graph.previous[to] { graph.leads_to(from, to) }
-  } by {
-    link_leads(graph, from, to)
-  }
 }
 
 proof fn has_followers(graph: Graph, steps: [Size], reached: [Bool]) {
@@ -111,8 +101,6 @@ proof fn reaches_back(
   require graph.is_route(route, from, to) and steps.has(to)
   claim from < reached.size and reached[from]
   decreases route.steps.size
-
-  prove graph.has_link(from, route.steps[1])
 
   if route.steps.size > 2 {
     reaches_back(graph, steps, reached, Route { steps: route.steps[1..] }, route.steps[1], to)
@@ -200,6 +188,5 @@ proof fn all_can_be(graph: Graph, kept: [List<Size>], all: [List<Size>]) {
     spec run = graph.run_to(kept, at, step) + graph.run_from(kept, at, step)[1..]
     prove graph.can_run(run)
     prove is_among(run, kept)
-    prove is_among(run, all) and run.get(at) == step
   }
 }

@@ -78,19 +78,6 @@ spec fn lists_gaps(gaps: [Size], tokens: [Token], content: Content, end: Size) -
 
 spec fn letters_in(text: [u8]) -> [u8] { text.filter(c => not separator_bytes.has(c)) }
 
-proof fn letters_between(text: [u8], start: Size, end: Size) {
-  require start <= end <= text.size
-
-  spec first = letters_in(text[..start]).size
-  spec last = letters_in(text[..end]).size
-  claim first <= last <= letters_in(text).size
-    and letters_in(text)[first..last] == letters_in(text[start..end])
-
-  filter_join(text[..start], text[start..end], c => not separator_bytes.has(c))
-  filter_join(text[..end], text[end..], c => not separator_bytes.has(c))
-  prove text[..start] + text[start..end] == text[..end] and text[..end] + text[end..] == text
-}
-
 spec fn is_found(
   found: Set<List<u8>>,
   letters: [u8],

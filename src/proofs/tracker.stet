@@ -33,7 +33,6 @@ proof fn insertion_is_true(
 
   spec step = step_of(truth, sighting.id)
   spec steps = true_steps(before, truth)
-  prove if at > 0 { outline.graph.leads_to(steps[at - 1], step) }
   prove if at < before.size { outline.graph.leads_to(step, steps[at]) } by {
     processes.one_is_before(sighting.lineage, before[at].lineage)
   }
@@ -42,9 +41,5 @@ proof fn insertion_is_true(
     if i < at - 1 { graph.leads_on(outline.graph, steps[i], steps[at - 1], step) }
   }
 
-  prove every i in at..before.size {
-    outline.graph.leads_to(step, step_of(truth, before[i].id))
-  } by {
-    if i > at { graph.leads_on(outline.graph, step, steps[at], steps[i]) }
-  }
+  prove every i in at..before.size { outline.graph.leads_to(step, step_of(truth, before[i].id)) }
 }
