@@ -135,6 +135,19 @@ test "the read position separates identical commands, unless the script was edit
   })
 }
 
+test "another file in the script's descriptor says nothing about the position" with scenarios {
+  with_script("sleep 5\nrender\nsleep 5\n", () => {
+    tool = start_command("100 --follow")
+    _ = tasks.sleep(1025ms)
+    add_file(100, 255, "other.sh", "sleep 5\n", offset: 8)
+    add_process(200, 100, ["sleep", "5"])
+    _ = tasks.sleep(1025ms)
+    end_process(100)
+    expect tool.wait_for_exit(1m) == 0
+    expect tool.stdout().contains("At line 1 or 3: sleep 5")
+  })
+}
+
 const reading = "while read -r plot; do\nrender \"$plot\" </dev/null\nsleep 5\ndone <plots.txt\n"
 
 test "a loop that reads a file is placed by the shell's position in it" with scenarios {

@@ -40,6 +40,7 @@ test "break, continue and exit" {
   expect after("while a; do b; break; c; done; d", "b") == "d"
   expect after("while a; do b; continue; c; done; d", "b") == "a b d"
   expect after("while a; do for x; do b; break 2; done; exit; done; c", "b") == "c"
+  expect after("while a; do for x; do b; continue 2; done; exit; done; c", "b") == "a b c"
   expect after("if a; then b; exit 1; fi; c", "b") == ""
   expect after("a || exit; b", "a") == "b"
   expect after("(a; exit; b); c", "a") == "c"

@@ -40,6 +40,24 @@ test "a wrapper is seen as itself or as its program" {
   expect fit_of("taskset 0x3 render 7", ["render", "7"]) == :exact
 }
 
+test "each wrapper is seen through, with its usual options" {
+  wrapper = each(
+    "chrt -i 0",
+    "command -p",
+    "/usr/bin/env -i",
+    "exec",
+    "ionice -c 3",
+    "nice -5",
+    "nohup",
+    "setsid -w",
+    "stdbuf -oL",
+    "sudo -u ann",
+    "taskset -c 0,1",
+    "time -p",
+  )
+  expect fit_of("{wrapper} render $plot", ["render", "7"]) == :exact
+}
+
 type Sample = text | quoted | unquoted | prefixed | suffixed | all
 
 test "a command is recognized whatever its variables hold" (samples: List<(Sample, Text)>) {

@@ -55,6 +55,14 @@ test "each side of a pipeline keeps its own order" {
   expect tracker.lines_in(look_of([program([10, 13], "sleep 5"), shell([10]), tee])) == "4 6"
 }
 
+test "one side of a pipeline is remembered while it's between commands" {
+  var tracker = tracker_of("(\nsleep 5\nrender\nsleep 5\n) |\ntee log")
+  tee = program([11], "tee log")
+  _ = tracker.observe(look_of([program([10, 12], "render"), shell([10]), tee]))
+  _ = tracker.observe(look_of([shell([10], :running), tee]))
+  expect tracker.lines_in(look_of([program([10, 13], "sleep 5"), shell([10]), tee])) == "4 6"
+}
+
 test "a program that isn't in the script is placed by the arguments that it shares" {
   var tracker = tracker_of("mkdir out\noffice --convert pdf \"$plot\"\nzip out")
   expect tracker.see(10, "mkdir out") == "1"
