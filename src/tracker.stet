@@ -50,6 +50,16 @@ pub fn Tracker.observe(edit self, look: Look) -> List<Activity> {
     }
   }
 
+  // A program that has finished since the last look still separates those that come after it.
+  claim every truth: Truth {
+    if (old self).agrees_with(truth) and @could_see(truth, look) {
+      every sighting in old @history {
+        has_process(look, sighting.id)
+          or (not @history.is_empty() and all_follow(sighting, @history, truth, @outline))
+      }
+    }
+  }
+
   @position = ReadPosition.of(@target, @outline, look)
   @latest = look
   @record(look)
@@ -112,6 +122,8 @@ fn Tracker.record(edit self, look: Look) {
     }
   }
 
+  claim every sighting in old @history { has_process(look, sighting.id) or @history.has(sighting) }
+
   reachable = @outline.graph.after([first_step])
   for process in look.processes {
     invariant every truth: Truth {
@@ -132,6 +144,7 @@ fn Tracker.record(edit self, look: Look) {
 }
 
 fn Tracker.take_sighting(edit self, id: ProcessId) -> Sighting? {
+  claim every known in old @history { known.id == id or @history.has(known) }
   claim every truth: Truth {
     if (old self).agrees_with(truth) {
       @agrees_with(truth)
@@ -158,6 +171,7 @@ fn Tracker.new_sighting(self, process: Process, arguments: [Text], reachable: [B
 }
 
 fn Tracker.remember(edit self, take sighting: Sighting) {
+  claim @history.has(old sighting) and every known in old @history { @history.has(known) }
   claim every truth: Truth {
     if (old self).agrees_with(truth)
         and follows_outline(truth, @outline)
@@ -204,6 +218,13 @@ fn Tracker.narrow_possible(edit self) -> Bool {
     }
   }
 
+  claim @history.size == (old @history).size
+  claim every truth: Truth {
+    if (old self).agrees_with(truth) {
+      every sighting in old @history { all_follow(sighting, @history, truth, @outline) }
+    }
+  }
+
   var candidates = @history.map(sighting => sighting.possible())
   spec all = candidates
   prove all == possible_steps(@history)
@@ -233,12 +254,23 @@ fn Tracker.narrow_possible(edit self) -> Bool {
     @history[i].likely.retain(step => kept.has(step))
   }
 
+  prove every truth: Truth {
+    if (old self).agrees_with(truth) {
+      every sighting in old @history { all_follow(sighting, @history, truth, @outline) }
+    }
+  } by {
+    narrowed_sightings_follow(old @history, @history, truth, @outline)
+  }
+
   true
 }
 
 // The likely steps are narrowed among themselves. Otherwise one `eval` near the top, which could
 // be any program, would keep the order from ever separating anything.
 fn Tracker.narrow_likely(edit self) {
+  claim has_same_programs(@history, old @history)
+  claim every at, sighting in @history { sighting.matches == (old @history)[at].matches }
+
   // If the likeliest steps can have run in order, those that can stay joint, and the others go.
   claim every run: [Size] {
     if @outline.graph.can_run(run) and is_likeliest(run, old @history) {
@@ -278,11 +310,10 @@ fn Tracker.narrow_likely(edit self) {
 
 // A finished program is only needed while the next one to start could come straight after it.
 fn Tracker.forget_finished(edit self, look: Look) {
+  claim every sighting in @history { (old @history).has(sighting) }
   claim @history.last() == (old @history).last()
   claim every sighting in old @history {
-    if every id in sighting.lineage { look.processes.any(process => process.id == id) } {
-      @history.has(sighting)
-    }
+    if every id in sighting.lineage { has_process(look, id) } { @history.has(sighting) }
   }
 
   claim every truth: Truth {

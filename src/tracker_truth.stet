@@ -135,3 +135,18 @@ spec fn is_likeliest(run: [Size], history: [Sighting]) -> Bool {
     }
   }
 }
+
+spec fn has_process(look: Look, id: ProcessId) -> Bool {
+  any process in look.processes { process.id == id }
+}
+
+// Whether each sighting that can't have come before `earlier` only has steps that can follow it.
+spec fn all_follow(earlier: Sighting, history: [Sighting], truth: Truth, outline: Outline) -> Bool {
+  every later in history {
+    later.id == earlier.id
+      or outline.graph.leads_to(step_of(truth, later.id), step_of(truth, earlier.id))
+      or every to in later.matches {
+        any from in earlier.matches { outline.graph.leads_to(from.step, to.step) }
+      }
+  }
+}

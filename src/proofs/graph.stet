@@ -21,6 +21,17 @@ pub proof fn leads_on(graph: Graph, from: Size, middle: Size, to: Size) {
   }
 }
 
+pub proof fn run_leads_on(graph: Graph, run: [Size], from: Size, to: Size) {
+  require graph.can_run(run) and from < to < run.size
+  claim graph.leads_to(run[from], run[to])
+  decreases to
+
+  if from + 1 < to {
+    run_leads_on(graph, run, from, to - 1)
+    leads_on(graph, run[from], run[to - 1], run[to])
+  }
+}
+
 spec fn Graph.followers(self, steps: [Size]) -> List<Bool> {
   range_list(0, @next.size).map(to => any from in steps { @leads_to(from, to) })
 }

@@ -43,3 +43,34 @@ proof fn insertion_is_true(
 
   prove every i in at..before.size { outline.graph.leads_to(step, step_of(truth, before[i].id)) }
 }
+
+proof fn narrowed_sightings_follow(
+  before: [Sighting],
+  after: [Sighting],
+  truth: Truth,
+  outline: Outline,
+) {
+  require is_true(before, truth, outline) and has_same_programs(after, before)
+  require every at, sighting in after {
+    every found in sighting.matches { outline.graph.can_be(possible_steps(before), at, found.step) }
+  }
+
+  claim every sighting in before { all_follow(sighting, after, truth, outline) }
+
+  prove every i in 0..before.size {
+    every j in i + 1..before.size {
+      every to in after[j].matches {
+        any from in before[i].matches { outline.graph.leads_to(from.step, to.step) }
+      }
+    }
+  } by {
+    prove outline.graph.can_be(possible_steps(before), j, to.step)
+    prove every run: [Size] {
+      if outline.graph.can_run(run) and is_among(run, possible_steps(before)) {
+        has_step(before[i].matches, run[i]) and outline.graph.leads_to(run[i], run[j])
+      }
+    } by {
+      graph.run_leads_on(outline.graph, run, i, j)
+    }
+  }
+}
