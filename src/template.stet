@@ -182,12 +182,6 @@ fn before_gap(can_split: Bool, text: [u8], ends: [Size]) -> Places {
 
   var starts = Places()
   for i, end in reverse ends {
-    invariant are_falling_places(starts, text) and (i == ends.size) == starts.is_empty()
-    invariant if starts.last() is some(last) {
-      is_gap(can_split, text, last, ends[i])
-        and (last == 0 or (not can_split and text[last - 1] == '\0'))
-    }
-
     invariant every from in 0..=text.size {
       starts.has(from) == any to in ends[i..] { is_gap(can_split, text, from, to) }
     }

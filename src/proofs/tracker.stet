@@ -64,7 +64,6 @@ proof fn narrowed_sightings_follow(
       }
     }
   } by {
-    prove outline.graph.can_be(possible_steps(before), j, to.step)
     prove every run: [Size] {
       if outline.graph.can_run(run) and is_among(run, possible_steps(before)) {
         has_step(before[i].matches, run[i]) and outline.graph.leads_to(run[i], run[j])
