@@ -58,7 +58,8 @@ fn without_timing(words: [Word]) -> [Word] {
 // Adds the steps that the command runs if it's a call.
 fn Builder.add_call(edit self, simple: Simple, command: Command) -> Call {
   words = without_timing(simple.words)
-  if words.is_empty() { return :no }
+  may_be_in_loop = @place.frame is not none
+  if words.is_empty() or (@functions.is_empty() and not may_be_in_loop) { return :no }
   name = words[0].literal() else {
     if @functions.is_empty() { return :no }
     @add_hidden(command.line, command.last_line)
