@@ -348,12 +348,24 @@ fn Tracker.activities(self, look: Look) -> List<Activity> {
   var activities = leaves.map(leaf => @leaf_activity(leaf))
   prove activities.map(activity => activity.process) == leaves
   @keep_overlapping(edit activities)
+
+  // A subshell that may just be waiting for its command says nothing about the shells above it.
+  var doubtful = Set<ProcessId>()
   for process in look.processes {
     :shell(state) = process.role else continue
     if not parents.has(process.lineage) { continue }
-    below = activities.filter(activity => is_below(activity.process.lineage, process.lineage))
+    below = activities.filter(
+      activity => is_below(activity.process.lineage, process.lineage)
+        and not doubtful.has(activity.process.id)
+    )
     activity = @shell_activity(process, state, below)
-    if not activity.likely.is_empty() { activities.push(activity) }
+    if activity.likely.is_empty() { continue }
+    steps_below = below.flat_map(other => other.likely)
+    if not overlap.is_always_free(@outline, activity.likely, steps_below) {
+      doubtful.add(process.id)
+    }
+
+    activities.push(activity)
   }
 
   activities

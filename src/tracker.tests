@@ -114,6 +114,11 @@ test "a subshell can be at a step of its own" {
   expect waiting.lines_in(look_of(children)) == "2 4 3"
 }
 
+test "a subshell that's only at a step for some joint candidates doesn't hide its parent" {
+  var tracker = tracker_of("(\nrender; echo\n) &\nwait\nzip\n(\nrender &\nwait\n)")
+  expect tracker.lines_in(look_of([program([10, 11], "render"), shell([10])])) == "2,7 8 4"
+}
+
 // The lines for `render`, when it has this file as its output.
 fn lines_writing(script: Str, path: Text?, kind: FileKind = :regular, number: Int = 1) -> Text {
   var tracker = tracker_of(script), render = program([10], "render")
