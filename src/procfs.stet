@@ -38,7 +38,10 @@ pub fn status(pid: Int) -> Status? {
 
 // Returns none if the process has ended, or is in the middle of becoming another program.
 pub fn arguments(pid: Int) -> List<Text>? {
-  text = system.decode_file_name(try read_if_there("/proc/{pid}/cmdline"))
+  // A read that spans that moment gets the old arguments with the end of the new ones.
+  bytes = try read_if_there("/proc/{pid}/cmdline")
+  if read_if_there("/proc/{pid}/cmdline") != bytes { return none }
+  text = system.decode_file_name(bytes)
   if text.is_empty() { return none }
   text.trim_suffix("\0").split('\0').map(argument => "{argument}")
 }

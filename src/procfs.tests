@@ -37,6 +37,13 @@ test "a child that can't be read yet goes unseen, and its shell isn't at rest" {
   expect look(shell)?.shell().role == :shell(:running)
 }
 
+test "a command line that changes as it's read isn't believed" {
+  add_process(101, 100, ["/bin/sh", "./step", "b"])
+  Fs.read.answer_next(:ok(copy "env\0--\0./step\0b\0\0".bytes))
+  expect arguments(101) is none
+  expect arguments(101) == ["/bin/sh", "./step", "b"]
+}
+
 test "a shell that has ended isn't mistaken for a later process with its pid" {
   add_process(100, 1, ["sh", "export.sh"])
   expect look(ProcessId { pid: 100, started: 7 }) is none
