@@ -67,12 +67,13 @@ fn Builder.add_call(edit self, simple: Simple, command: Command) -> Call {
   }
 
   @latest_uses[name] = @outline.steps.size
-  function = copy (@functions.get(name) else return :no)
+  if not @functions.has(name) { return :no }
   if @is_too_large() or @open_calls.has(name) {
     @add_hidden(command.line, command.last_line)
     return :certain
   }
 
+  function = copy @functions[name]
   @add_step(:builtin("call"), command.line, command.last_line)
   outer = @enter(:call(words), command.line)
   @open_calls.push(name)
