@@ -152,8 +152,8 @@ fn idle_rank(step: Step, state: ShellState, has_children: Bool) -> Int? {
   if state is not :blocked { return 1 }
 
   // Some kernels don't say what a process is blocked on, so it may be a child after all.
-  is_blocking =
-    name is "read" | "mapfile" | "readarray" | "select" or (name == "wait" and has_children)
+  is_blocking = name is "read" | "mapfile" | "readarray" | "select" | "substitution"
+    or (name == "wait" and has_children)
   if is_blocking { 1 } else { 0 }
 }
 

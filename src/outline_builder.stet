@@ -149,6 +149,7 @@ fn Builder.add_substitutions(edit self, command: Command) {
   @join([])
   start = @at
   for inner in substitutions {
+    first = @outline.steps.size
     input: Stream? = if inner.is_background { :unknown } else { none }
     @add_subshell(
       inner.commands,
@@ -157,6 +158,12 @@ fn Builder.add_substitutions(edit self, command: Command) {
       input,
       output: input else :pipe,
     )
+
+    // A job can outlive the subshell with its output open, and the shell goes on reading that.
+    has_job = @outline.steps[first..].any(step => step.place.job != @place.job)
+    if has_job and not inner.is_background {
+      @add_step(:builtin("substitution"), command.line, command.line)
+    }
   }
 
   if substitutions.size > 1 { @link(@at, start) }

@@ -119,6 +119,11 @@ test "a subshell that's only at a step for some joint candidates doesn't hide it
   expect tracker.lines_in(look_of([program([10, 11], "render"), shell([10])])) == "2,7 8 4"
 }
 
+test "a shell may be waiting for the output of a job that's out of sight" {
+  var tracker = tracker_of("read a\nb=$(render)\nc=$(render &)\nzip")
+  expect tracker.lines_in(look_of([], :blocked)) == "1,3(2,3,4)"
+}
+
 // The lines for `render`, when it has this file as its output.
 fn lines_writing(script: Str, path: Text?, kind: FileKind = :regular, number: Int = 1) -> Text {
   var tracker = tracker_of(script), render = program([10], "render")
