@@ -4,6 +4,7 @@
 The commands that are held have to be marked as running, and all that run later as remaining. To
 search further, give the first seed and the number of scripts.
 """
+import contextlib
 import os
 import random
 import re
@@ -41,14 +42,22 @@ def session_of(leader):
 
 def await_rest(leader):
     """Returns each process's parent, once all of them are asleep."""
-    deadline, last = time.monotonic() + 60, None
+    deadline, scans = time.monotonic() + 60, []
     while time.monotonic() < deadline:
+        # Two scans can both miss a brief child, and read its parent before that wakes.
         now = session_of(leader)
-        if now == last and all(state == "S" for state, _, _ in now.values()):
+        scans = scans[-3:] + [now]
+        if scans == [now] * 4 and all(state == "S" for state, _, _ in now.values()):
             return {pid: parent for pid, (_, parent, _) in now.items()}
-        last = now
         time.sleep(0.001)
-    raise TimeoutError(last)
+    raise TimeoutError(scans)
+
+
+def end_session(leader):
+    while left := session_of(leader):
+        for pid in left:
+            with contextlib.suppress(ProcessLookupError):
+                os.kill(pid, signal.SIGKILL)
 
 
 def is_all_in_sight(leader, parents):
@@ -103,8 +112,7 @@ def watch(seed, shell):
         try:
             ran, looks = run(job.pid, f"{name}.log", random.Random(seed))
         finally:
-            for pid in session_of(job.pid):
-                os.kill(pid, signal.SIGKILL)
+            end_session(job.pid)
 
     checked, traps = 0, trap_lines(lines)
     for running, count, marks, output in looks:
