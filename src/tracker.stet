@@ -387,7 +387,8 @@ fn Tracker.leaf_activity(self, process: Process) -> Activity {
   }
 }
 
-// Narrows each activity by the one beside it, since all are running at once.
+// Narrows each activity by the one beside it, since all are running at once. A busy subshell may be
+// starting or ending, and so be at no step at all.
 fn Tracker.keep_overlapping(self, edit activities: [Activity]) {
   spec leaves = (old activities).map(activity => activity.process)
   claim every truth: Truth {
@@ -398,6 +399,7 @@ fn Tracker.keep_overlapping(self, edit activities: [Activity]) {
 
   for i in reverse 1..activities.size {
     (earlier, later) = (copy activities[i - 1], copy activities[i])
+    if later.is_passing() { continue }
     activities[i - 1].narrow_to(
       overlap.still_running(@outline, earlier.possible, later.possible),
       overlap.still_running(@outline, earlier.likely, later.likely),
@@ -406,7 +408,7 @@ fn Tracker.keep_overlapping(self, edit activities: [Activity]) {
 
   for i in 1..activities.size {
     (earlier, later) = (copy activities[i - 1], copy activities[i])
-    if not earlier.is_recognized { continue }
+    if earlier.is_passing() or not earlier.is_recognized { continue }
     activities[i].narrow_to(
       overlap.started_beside(@outline, earlier.possible, later.possible),
       overlap.started_beside(@outline, earlier.likely, later.likely),

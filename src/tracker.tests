@@ -124,6 +124,16 @@ test "a shell may be waiting for the output of a job that's out of sight" {
   expect tracker.lines_in(look_of([], :blocked)) == "1,3(2,3,4)"
 }
 
+test "a subshell that's just starting or ending doesn't separate the commands beside it" {
+  var tracker = tracker_of("render | zip\nrender &\necho | zip")
+  expect tracker.lines_in(look_of([program([10], "render"), shell([11], :running)]))
+    .starts_with("1,2 ")
+
+  var ending = tracker_of("trap render EXIT\nzip | render\necho | zip")
+  expect ending.lines_in(look_of([shell([10], :running), program([11], "render")]))
+    .ends_with(" 2,1")
+}
+
 // The lines for `render`, when it has this file as its output.
 fn lines_writing(script: Str, path: Text?, kind: FileKind = :regular, number: Int = 1) -> Text {
   var tracker = tracker_of(script), render = program([10], "render")
