@@ -1,6 +1,8 @@
 # Notes
 
 ## Open questions
+- Should rule 5 hold while a trap runs? The script may go on afterward, but nothing shows where it
+  was interrupted, so nearly every line would be marked. For now only the traps are.
 - If only some paths of a round set a variable from the item, as with a `case` that has no `*)`, it
   may still have an earlier round's item. Should that hide the item? For now it doesn't, since the
   conditions may well cover every round. So a variable that really is stale names the earlier item.
@@ -23,7 +25,8 @@
    the answer is the same as with their text written in the command, within README.md's limits.
 
 ## Other rules that a user would notice
-- The read position may separate identical commands. Redirections only make one less likely.
+- The read position may separate identical commands. Redirections only make one less likely. A
+  subshell that's busy says nothing about the commands beside it.
 - The tool answers at once if one line fits each process, and none is just starting or ending. While
   a shell is busy, it may look for a quarter of a second longer than `--watch` says.
 - It looks 20 times a second, and remembers nothing from one run to the next.
@@ -35,8 +38,11 @@
 - A command whose name is written out is likelier than one whose name is a variable. A recursive
   call, `eval` and `source` can be any program.
 - Remaining steps are those that can follow the running lines and the joint candidates, and not the
-  less likely ones. A trap's commands always remain. While a trap runs, the steps that the script
-  would go back to afterward aren't marked.
+  less likely ones. A trap's commands always remain, except those that a script's only trap, for
+  EXIT, has already run. While a trap runs, the other traps get `+` or `~`, and the steps that the
+  script would go back to afterward aren't marked.
+- A trap may call any definition that a function has had since the first trap was set. If a loop
+  defines a function after using its name, the lines of its later rounds get `+` and not `~`.
 - If no path fits the order that was seen, the earlier sightings are forgotten.
 - A loop's item is only shown if the running command's arguments or files show it, or if the loop
   reads a regular file. It gets a number if the list is made of fixed words, braces, globs, `"$@"`,
