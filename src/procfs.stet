@@ -134,6 +134,10 @@ fn shell_state(pid: Int) -> ShellState {
   if is_for_child { :waiting_for_child } else { :blocked }
 }
 
+// The kernel may not say what a shell has only just begun to wait for, so one whose brief child was
+// missed looks blocked. By a second look it has gone on, or has another child.
+fn is_still_blocked(pid: Int) -> Bool { shell_state(pid) is :blocked and children(pid).is_empty() }
+
 fn inspect(member: Member) -> Process? {
   pid = member.id.pid
   role: Role = if member.is_shell { :shell(shell_state(pid)) } else { :program(try arguments(pid)) }
@@ -166,10 +170,12 @@ pub fn look(shell: ProcessId) -> Look? {
     }
   }
 
-  // Nor is one that waits for a child when it has none left.
+  // Nor is one that waits for a child when it has none left, or only seemed to be blocked.
   for at in 0..found.size {
     has_child = at > 0 and is_below(found[at - 1].lineage, found[at].lineage)
-    if found[at].role is :shell(:waiting_for_child) and not has_child {
+    if has_child { continue }
+    if found[at].role is :shell(:waiting_for_child)
+        or (found[at].role is :shell(:blocked) and not is_still_blocked(found[at].id.pid)) {
       found[at].role = :shell(:running)
     }
   }

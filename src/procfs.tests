@@ -37,6 +37,15 @@ test "a child that can't be read yet goes unseen, and its shell isn't at rest" {
   expect look(shell)?.shell().role == :shell(:running)
 }
 
+test "a shell only counts as blocked if it stays so, with no child" {
+  add_process(100, 1, ["sh", "export.sh"])
+  expect not is_still_blocked(100)
+  io.save("/proc/100/wchan", each("0", "pipe_read"))
+  expect look(shell)?.shell().role == :shell(:blocked)
+  add_process(101, 100, ["render"])
+  expect not is_still_blocked(100)
+}
+
 test "a command line that changes as it's read isn't believed" {
   add_process(101, 100, ["/bin/sh", "./step", "b"])
   Fs.read.answer_next(:ok(copy "env\0--\0./step\0b\0\0".bytes))
