@@ -3,7 +3,7 @@ part tracker_truth, proofs/tracker
 
 import ./evidence { Match, best, has_step }
 import ./graph { is_among }
-import ./outline { Outline, Place, first_step }
+import ./outline { Outline, Step, first_step }
 import ./overlap
 import ./processes {
   Lineage, Look, Process, ProcessId, ShellState, comes_before, is_before, is_below,
@@ -80,7 +80,7 @@ pub fn Tracker.latest_look(self) -> read Look { @latest else panic("nothing has 
 fn Tracker.allowed(self, take matches: List<Match>, process: Process) -> List<Match> {
   claim every found in old matches {
     if @outline.steps.get(found.step) is some(step)
-        and can_be_read(@position, step.place, not process.lineage.is_empty()) {
+        and can_be_read(@position, step, not process.lineage.is_empty()) {
       result.has(found)
     }
   }

@@ -2,6 +2,7 @@
 
 Each passes its own line number as an expansion, which the tool sees only as a wildcard.
 """
+import os
 import random
 from dataclasses import dataclass, replace
 
@@ -26,6 +27,9 @@ DOCUMENT = [": <<END\n$(", ")\nEND"]
 WRAPPERS = ["timeout 600", "env", "env -u HOME A=1", "nice -n 1", "nice -1", "nohup", "command"]
 WRAPPERS += ["command -p", "stdbuf -o L", "A=1", "!", "env timeout 600", "timeout 600 env"]
 WRAPPERS += ['env "$setting"', "nice env --", "$launcher", "taskset 0xffffffffffffffff"]
+
+# The tool can't see these commands, so they run ./step by a name that fits no other line.
+HIDDEN = ["eval './other e {line}'", "line={line}; . ./library"]
 FUNCTIONS = "fgh"
 SIGNALS = ["USR1", "ALRM"]
 
@@ -87,6 +91,8 @@ class Writer:
             self.add_jump(within)
         elif kind == 13 and not within.is_function:
             self.lines.append(f"kill -{rng.choice(SIGNALS)} $$")
+        elif kind == 14:
+            self.lines.append(rng.choice(HIDDEN).format(line=len(self.lines) + 1))
         else:
             self.lines.append(self.step() + rng.choice(["", "", "", " &", " 2> /dev/null"]))
 
@@ -104,6 +110,16 @@ class Writer:
         for _ in range(2):
             self.lines.append(self.step())
         self.lines.append("}")
+
+
+def write_files(step):
+    """Writes what the scripts need, given the commands of ./step."""
+    with open("step", "w") as file:
+        file.write(f"#!/bin/sh\n{step}\n")
+    os.chmod("step", 0o755)
+    os.symlink("step", "other")
+    with open("library", "w") as file:
+        file.write('./other e "$line"\n')
 
 
 def draw_script(seed):

@@ -15,7 +15,7 @@ import time
 from concurrent.futures import ProcessPoolExecutor
 
 sys.dont_write_bytecode = True
-from drawn_script import draw_script
+from drawn_script import draw_script, write_files
 
 PROGRAM = os.environ["PROGRAM"]
 MAX_LOOKS = 40
@@ -129,9 +129,7 @@ def watch(seed, shell):
 
 if __name__ == "__main__":
     os.mkfifo("never")
-    with open("step", "w") as step:
-        step.write('#!/bin/sh\ntrap "exit 0" USR2\necho $$ $2 >> "$LOG"\nread -r _ < never\n')
-    os.chmod("step", 0o755)
+    write_files('trap "exit 0" USR2\necho $$ $2 >> "$LOG"\nread -r _ < never')
 
     first_seed, count = map(int, sys.argv[1:] or [0, 40])
     seeds = [*range(first_seed, first_seed + count)]

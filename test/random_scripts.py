@@ -11,7 +11,7 @@ import sys
 from concurrent.futures import ThreadPoolExecutor
 
 sys.dont_write_bytecode = True
-from drawn_script import draw_script
+from drawn_script import draw_script, write_files
 
 PROGRAM = os.environ["PROGRAM"]
 
@@ -58,9 +58,7 @@ def watch(seed, shell):
     return checked + check(followed, name)
 
 
-with open("step", "w") as step:
-    step.write('#!/bin/sh\n[ "$1" = a ] || sleep 0.06\n')  # so `step a` mostly passes unseen
-os.chmod("step", 0o755)
+write_files('[ "$1" = a ] || sleep 0.06')  # so `step a` mostly passes unseen
 
 first_seed, count = map(int, sys.argv[1:] or [0, 12])
 seeds = range(first_seed, first_seed + count)
