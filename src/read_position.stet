@@ -3,42 +3,47 @@ import ./outline { Outline, Place }
 import ./processes { Look }
 import ./target { Dialect, Target }
 
-// bash and dash fill a buffer of at most this size at a time.
-const buffer_size = 8192
+// bash and dash fill a buffer at a time, whose size depends on their version.
+const min_buffer_size = 4096
+const max_buffer_size = 8192
 
-pub type ReadPosition { offset: Int, dialect: Dialect, statement_ends: List<Int> }
+pub type ReadPosition { offset: Int, file_size: Int, dialect: Dialect, statement_ends: List<Int> }
 
 pub fn ReadPosition.of(target: Target, outline: Outline, look: Look) -> ReadPosition? {
   source = try target.source
   file = try look.shell().descriptor(source.descriptor)
   if file.identity != source.identity { return none }
   statement_ends = outline.statement_ends.map(line => source.line_ends[line - 1])
-  ReadPosition { offset: try file.offset, dialect: target.dialect, statement_ends }
+  file_size = source.line_ends.last() else 0
+  ReadPosition { offset: try file.offset, file_size, dialect: target.dialect, statement_ends }
 }
 
 // Whether a shell can have this position while it runs statement number `current`. It has read all
-// of that, and at most a buffer more. While bash has a child, it hasn't read the next statement.
-spec fn ReadPosition.is_during(self, current: Size, has_child: Bool) -> Bool {
+// of that, and at most a buffer more. bash is only ahead if it has filled a buffer or come to the
+// end, and hasn't rewound since.
+spec fn ReadPosition.is_during(self, current: Size, has_rewound: Bool) -> Bool {
   ends = @statement_ends
+  bash_is_ahead = not has_rewound and (@offset >= 4096 or @offset == @file_size)
   current < ends.size
     and (every earlier in 0..current { ends[earlier] <= ends[current] })
     and ends[current] <= @offset
     and ((ends.get(current + 1) is none or @offset < ends[current + 1])
       or @dialect is :other
-      or (@offset <= ends[current] + 8192 and (@dialect is :dash or not has_child)))
+      or (@offset <= ends[current] + 8192 and (@dialect is :dash or bash_is_ahead)))
 }
 
 // A trap can run at any time, and a job goes on after its statement.
-pub spec fn ReadPosition.explains(self, place: Place, is_child: Bool) -> Bool {
+pub spec fn ReadPosition.explains(self, place: Place, has_rewound: Bool) -> Bool {
   place.is_in_trap
-    or @is_during(place.statement, is_child)
+    or @is_during(place.statement, has_rewound)
     or (place.job is not none
-      and any current in place.statement..@statement_ends.size { @is_during(current, is_child) })
+      and any current in place.statement..@statement_ends.size { @is_during(current, has_rewound) })
 }
 
-// Whether a step at `place` can be running. `is_child` says that it's in a child of the shell.
-pub fn ReadPosition.allows(self, place: Place, is_child: Bool) -> Bool {
-  claim if @explains(place, is_child) { result }
+// Whether a step at `place` can be running. `has_rewound` says that it's in a child which the
+// script's own text started, since bash then gives back what it has read ahead.
+pub fn ReadPosition.allows(self, place: Place, has_rewound: Bool) -> Bool {
+  claim if @explains(place, has_rewound) { result }
 
   // What hasn't been read is ruled out, and under bash, so is a foreground child of what's past.
   claim if result and not place.is_in_trap {
@@ -47,7 +52,7 @@ pub fn ReadPosition.allows(self, place: Place, is_child: Bool) -> Bool {
 
   claim if result
       and @dialect is :bash
-      and is_child
+      and has_rewound
       and place.job is none
       and not place.is_in_trap {
     @statement_ends.get(place.statement + 1) is none
@@ -62,10 +67,10 @@ pub fn ReadPosition.allows(self, place: Place, is_child: Bool) -> Bool {
 
   is_last_read = (@statement_ends.get(place.statement + 1) else return true) > @offset
   if is_last_read or place.job is not none { return true }
+  is_near = @offset - end <= max_buffer_size
   match @dialect {
-    // bash gives back what it has read ahead whenever it starts a child.
-    :bash => not is_child and @offset - end <= buffer_size
-    :dash => @offset - end <= buffer_size
+    :bash => is_near and not has_rewound and (@offset >= min_buffer_size or @offset == @file_size)
+    :dash => is_near
     :other => true
   }
 }

@@ -1,19 +1,30 @@
 fn allowed(
   dialect: Dialect,
   offset: Int,
-  is_child: Bool = true,
+  has_rewound: Bool = true,
   place: Place = Place {},
 ) -> List<Int> {
-  position = ReadPosition { offset, dialect, statement_ends: [10, 20, 30, 9000, 9010] }
+  position = ReadPosition {
+    offset,
+    file_size: 9010,
+    dialect,
+    statement_ends: [10, 20, 30, 9000, 9010],
+  }
+
   List
     .filled_by(5, i => i)
-    .filter(statement => position.allows(Place { ..place, statement }, is_child))
+    .filter(statement => position.allows(Place { ..place, statement }, has_rewound))
 }
 
 test "bash's position is exact while it has a child" {
   expect allowed(:bash, 20) == [1]
   expect allowed(:bash, 9010) == [4]
-  expect allowed(:bash, 8172, is_child: false) == [0, 1, 2]
+  expect allowed(:bash, 8172, has_rewound: false) == [0, 1, 2]
+  expect allowed(:bash, 9010, has_rewound: false) == [3, 4]
+}
+
+test "and where it can't have read a whole buffer" {
+  expect allowed(:bash, 20, has_rewound: false) == [1]
 }
 
 test "other shells read ahead" {

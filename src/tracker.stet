@@ -77,17 +77,21 @@ pub fn Tracker.observe(edit self, look: Look) -> List<Activity> {
 
 pub fn Tracker.latest_look(self) -> read Look { @latest else panic("nothing has been observed") }
 
-fn Tracker.allowed(self, take matches: List<Match>, process: Process) -> List<Match> {
+// `is_own_child` is false for the shell itself, and for a child that a sourced function may have
+// started. bash doesn't rewind for one that comes from `eval` or `source`.
+fn Tracker.allowed(self, take matches: List<Match>, is_own_child: Bool) -> List<Match> {
   claim every found in old matches {
-    if @outline.steps.get(found.step) is some(step)
-        and can_be_read(@position, step, not process.lineage.is_empty()) {
+    if @outline.steps.get(found.step) is some(step) and can_be_read(@position, step, is_own_child) {
       result.has(found)
     }
   }
 
   position = @position else return matches
-  is_child = not process.lineage.is_empty()
-  matches.retain(found => position.allows(@outline.steps[found.step].place, is_child))
+  matches.retain(found => {
+    step = @outline.steps[found.step]
+    position.allows(step.place, has_rewound: is_own_child and step.kind is not :hidden)
+  })
+
   matches
 }
 
@@ -138,7 +142,7 @@ fn Tracker.record(edit self, look: Look) {
 
     :program(arguments) = process.role else continue
     var sighting = @take_sighting(process.id) else @new_sighting(process, arguments, reachable)
-    sighting.matches = @allowed(sighting.matches, process)
+    sighting.matches = @allowed(sighting.matches, is_own_child: true)
     if @has_order(sighting.matches) { @remember(sighting) }
   }
 }
@@ -444,7 +448,7 @@ fn Tracker.shell_activity(
     matches.retain(found => free.has(@outline.steps[found.step].place.subshell))
   }
 
-  @after_history(process, @allowed(matches, process))
+  @after_history(process, @allowed(matches, is_own_child: is_subshell))
 }
 
 fn Tracker.program_activity(self, process: Process, arguments: [Text]) -> Activity {
@@ -452,11 +456,12 @@ fn Tracker.program_activity(self, process: Process, arguments: [Text]) -> Activi
     return Activity { process, likely: sighting.likely, possible: sighting.possible() }
   }
 
-  matches = @allowed(evidence.program_matches(@outline, arguments), process)
+  matches = @allowed(evidence.program_matches(@outline, arguments), is_own_child: true)
   activity = @after_history(process, matches)
   if evidence.is_recognized(matches) and not activity.likely.is_empty() { return activity }
 
-  guesses = @allowed(evidence.stranger_matches(@outline, arguments), process)
+  is_own_child = not @outline.steps.any(step => step.kind is :hidden)
+  guesses = @allowed(evidence.stranger_matches(@outline, arguments), is_own_child)
   Activity { ..@after_history(process, guesses), is_recognized: false }
 }
 

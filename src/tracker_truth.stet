@@ -47,7 +47,9 @@ spec fn is_recognized_at(outline: Outline, arguments: [Text], step: Size) -> Boo
 
 // bash doesn't rewind for a child that hidden text starts.
 spec fn can_be_read(position: ReadPosition?, step: Step, is_child: Bool) -> Bool {
-  if position is some(known) { known.explains(step.place, is_child and step.kind is not :hidden) }
+  if position is some(known) {
+    known.explains(step.place, is_child and step.kind is not :hidden)
+  }
 }
 
 spec fn is_right(sighting: Sighting, truth: Truth, outline: Outline) -> Bool {
