@@ -46,3 +46,16 @@ test "a call is picked out by the words that it passes" {
   expect marked(lines, ["zip"]) == ". => + . . ->"
   expect marked(lines, ["sleep 5"]) == ". ?+ => . =? =?"
 }
+
+test "a function is found when it's called through a variable" {
+  lines: List<Text> = ["draw() (", "a", "b", ")", `try() ("$@")`, `try draw "$p"`, "c"]
+  expect marked(lines, ["a"]) == ". => + . -> -> +"
+
+  twins: List<Text> = ["draft() (a)", "final() (a)", `for s in draft; do "$s"; done`, "final"]
+  expect marked(twins, ["a"]) == "=? =? =? =?"
+}
+
+test "a recursive call goes on with the calls around it" {
+  lines: List<Text> = ["walk() (", "a", `for d in */; do walk; done`, "b", ")", "walk"]
+  expect marked(lines, ["b"]) == ". ~ ?~ => . ->"
+}
