@@ -75,7 +75,9 @@ fn Writer.node(edit self, within: Within) -> Node {
     }
     7 | 8 if within.functions > 0 => {
       function = @rng.below(within.functions)
-      @single("f{function}", :call(function))
+      ways: List<Text> = ["f{function}", "f{function}", "try f{function}", "v=f{function}; $v"]
+      way = @rng.below(ways.size - if within.is_function { 1 } else { 0 })
+      @single(ways[way], :call(function))
     }
     9 if within.loops > 0 => @single("break {levels}", :jump(:leave_loop(levels)))
     10 if within.loops > 0 => @single("continue {levels}", :jump(:next_round(levels)))
@@ -171,6 +173,7 @@ fn Machine.run(edit self, nodes: [Node], pids: [Int]) -> Jump? {
 
 fn drawn_run(edit writer: Writer) -> List<Event> {
   var functions = List<List<Node>>(), traps = List<Command>()
+  writer.lines.push(`try() { "$@"; }`)
   for at in 0..3 {
     functions.push(
       writer.enclosed("f{at}() \{", Within { depth: 1, functions: at, is_function: true }, "}")
@@ -245,7 +248,7 @@ test "whatever is missed, the true line and all that runs after it are marked" (
       }
     }
 
-    // Each program is at its own line, and at none that isn't the same command.
+    // Each program is at its own line, and at none that isn't the same command or a bare variable.
     expect activities.size == event.programs.size
     for running in event.programs {
       id = id_of(running.pids[running.pids.size - 1])
@@ -253,7 +256,9 @@ test "whatever is missed, the true line and all that runs after it are marked" (
       expect activity.is_recognized
       expect activity.likely.any(step => tracker.outline.steps[step].line == running.command.line)
       for step in activity.possible {
-        expect writer.shown[tracker.outline.steps[step].line] == running.command.shown
+        line = tracker.outline.steps[step].line
+        is_variable = writer.lines[line - 1].ends_with("$v") or writer.lines[line - 1].has('@')
+        expect is_variable or writer.shown[line] == running.command.shown
       }
     }
   }

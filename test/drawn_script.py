@@ -65,6 +65,12 @@ class Writer:
         before = FUNCTIONS[: FUNCTIONS.index(name)]
         self.add_shape([f"{name}() {{", "}"], Within(depth, callable=before, is_function=True))
 
+    def add_call(self, within):
+        ways = ["NAME", "NAME", "try NAME", "try try NAME"]
+        if not within.is_function:
+            ways += ['call=NAME; "$call"', "call=NAME; try $call", "$unset NAME"]
+        self.lines.append(self.rng.choice(ways).replace("NAME", self.rng.choice(within.callable)))
+
     def add_jump(self, within):
         # A level too many is allowed, and means the outermost loop.
         levels = range(1, within.loops + 2) if within.loops else []
@@ -84,7 +90,7 @@ class Writer:
             shape = rng.choice(SUBSHELLS + [DOCUMENT] * (within.depth == 0))
             self.add_shape(shape, replace(within, loops=0))
         elif kind in (8, 9) and within.callable:
-            self.lines.append(rng.choice(within.callable))
+            self.add_call(within)
         elif kind == 10 and within.callable:
             self.add_function(rng.choice(within.callable), max(within.depth, 2))
         elif kind in (11, 12) and within.depth > 1:
@@ -93,6 +99,8 @@ class Writer:
             self.lines.append(f"kill -{rng.choice(SIGNALS)} $$")
         elif kind == 14:
             self.lines.append(rng.choice(HIDDEN).format(line=len(self.lines) + 1))
+        elif kind == 15 and within.depth == 0:
+            self.lines.append("walk 1")
         else:
             self.lines.append(self.step() + rng.choice(["", "", "", " &", " 2> /dev/null"]))
 
@@ -104,6 +112,13 @@ class Writer:
         for signal in self.rng.sample(SIGNALS + ["EXIT"], 3):
             action = self.rng.choice([self.step(), self.step(), "tidy", ":", ":"])
             self.lines.append(f"trap '{action}' {signal}")
+
+    def add_helpers(self):
+        self.lines += ['try() { "$@"; }', "walk() {"]
+        self.lines.append(self.step())
+        self.lines.append('[ "$1" = 0 ] || for x in 1 2; do walk 0; done')
+        self.lines.append(self.step())
+        self.lines.append("}")
 
     def add_tidy(self):
         self.lines.append("tidy() {")
@@ -126,6 +141,7 @@ def draw_script(seed):
     writer = Writer(seed)
     for name in FUNCTIONS:
         writer.add_function(name, 2 if name == "f" else 1)
+    writer.add_helpers()
     writer.add_tidy()
     writer.add_traps()
     for _ in range(2):
