@@ -37,7 +37,11 @@
   more than a second after it started, there's a note and the read position is ignored.
 - If part of a script can't be parsed, there's a note, and all from there on counts as one step.
 - A command whose name is written out is likelier than one whose name is a variable. A recursive
-  call, `eval` and `source` can be any program.
+  call, `eval` and `source` can be any program. What a recursive call can come back to gets `~`.
+- A command whose name is a variable may call a function. `"$@"` or `"$1"` calls the one that its
+  own call was passed, as in `retry export_plot`, and `step_$n` any that fits. Otherwise it may be
+  any whose name is in an assignment, a loop's list or an argument (but not `echo`'s or `printf`'s),
+  or that nothing calls by name. Past 50,000 steps and words, such calls aren't followed.
 - Remaining steps are those that can follow the running lines and the joint candidates, and not the
   less likely ones. A trap's commands always remain, except those that a script's only trap, for
   EXIT, has already run. While a trap runs, the other traps get `+` or `~`, and the steps that the

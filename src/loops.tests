@@ -42,6 +42,12 @@ test "an item is followed through calls and copies" {
   expect items(script, "render 7") == ["7"]
 }
 
+test "an item is followed through a call by a variable" {
+  functions = `f() { render "$1"; }; try() { "$@"; }; `
+  call = each(`try f "$p"`, `v=f; "$v" "$p"`)
+  expect items("{functions}for p in 7 8; do {call}; done", "render 8") == ["8 2/2"]
+}
+
 test "no item is made up" {
   expect items("for p in $plots; do render $other; done", "render 7") == []
   expect items("for p in $plots; do render $a$p; done", "render 17") == []

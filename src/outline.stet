@@ -6,14 +6,16 @@
 part outline_builder, outline_functions
 
 import ./assignments { Scope, assignments_of, leading_assignments, passing }
+import ./function_names { FunctionNames }
 import ./graph { Graph }
 import ./history { History, Point, beginning }
 import ./loops
 import ./parser
+import ./pattern { Pattern }
 import ./redirections { Stream, Streams }
 import ./signature { Signature, signatures_of }
 import ./syntax { Arm, Branch, Command, Header, Loop, Simple, Substitution }
-import ./words { Word }
+import ./words { Word, add_pieces, has_text }
 
 pub type Kind =
   | junction  // where paths meet, which isn't a command
@@ -80,7 +82,7 @@ pub fn Outline.frames_around(self, step: Size) -> List<Size> {
 
 pub fn Outline.new(text: Str) -> Outline {
   script = parser.parse(text)
-  var builder = Builder { documents: script.documents }
+  var builder = Builder { documents: script.documents, names: FunctionNames.of(script) }
   builder.outline.settings.globs_can_vanish = text.contains("nullglob")
   builder.at = builder.add_junction()
   for statement in script.statements {

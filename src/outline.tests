@@ -72,8 +72,8 @@ test "a later round of a loop calls what an earlier one defined" {
 }
 
 test "a call that can't be followed is a hidden step" {
-  expect after(`f() { a; f; }; f; b`, "a") == "hidden b"
-  expect after(`f() { a; }; b; "$step" 1`, "b") == "hidden $step"
+  expect after(`f() { a; f; }; f; b`, "a") == "a hidden b"
+  expect after(`f() { a; }; b; "$step" 1`, "b") == "hidden a $step"
 }
 
 test "a trap's commands come after the rest" {
@@ -96,4 +96,28 @@ test "calls that multiply or nest without end leave the outline small" {
   late = "for x; do ".repeat(60) + "f; ".repeat(5000) + "f() (a); " + "done; ".repeat(60)
   expect Outline.new(late).steps.size < 2 * max_inlined_size
   expect after(nesting + "b; f5000", "b") == "hidden"
+}
+
+test "a variable calls the functions that it may name" {
+  functions = "f() (a)\ng() (b)\nf; g; c\n"
+  expect after(functions + `"$v"`, "c") == "hidden $v"
+  expect after(functions + `"$v"; echo f; trap g INT`, "c") == "hidden $v b"
+  for mention in ["v=f", "v=(x f)", `v=${1:-f}`, "for v in 'x f'; do :; done", "set -- f"] {
+    expect after(functions + `"$v"; ` + mention, "c") == "hidden a $v"
+  }
+
+  expect after(functions + `"g$v"`, "c") == "hidden b g$v"
+  expect after("f() (a; f)\nc; $1", "c") == "hidden a a hidden $1"
+}
+
+test "a wrapper only calls the function that it was passed" {
+  functions = "try() (\"$@\")\nlogged() (try \"$@\")\nf() (a)\ng() (b; try f)\ntry g; c\n"
+  expect after(functions + "logged f", "c") == "hidden a $@"
+  expect after(functions + "try g", "c") == "hidden b hidden a $@ $@"
+}
+
+test "functions that may all call each other leave the outline small" {
+  var text = ""
+  for i in 1..=100 { text += "f{i}() ($tool; $tool)\n" }
+  expect Outline.new(text + "$1").steps.size < 2000
 }

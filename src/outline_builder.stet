@@ -9,6 +9,7 @@ type Jump { from: Size, to: Destination }
 type Builder {
   outline: Outline = Outline {},
   documents: List<List<Substitution>>,
+  names: FunctionNames,
   at: Size = 0,  // the step that the next one follows
   place: Place = Place {},
   streams: Frozen<Streams> = Frozen.of(Streams()),
@@ -18,7 +19,7 @@ type Builder {
   replaced: Map<Text, List<Definition>> = Map(),  // since a trap was set, which may have run them
   latest_uses: Map<Text, Size> = Map(),  // the step where each command's name was last used
   outdated_use: Size = 0,  // the latest of those whose name has been given a definition since
-  open_calls: List<Text> = [],
+  open_calls: List<OpenCall> = [],
   traps: List<Trap> = [],
   depth: Int = 0,       // of the command that's being laid out, counting through calls
   word_count: Int = 0,  // in all the steps so far

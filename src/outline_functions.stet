@@ -6,12 +6,24 @@ part of outline
 const max_inlined_size = 200_000  // in steps and words
 const max_inlined_depth = 300
 
+// Calls through variables stop being followed sooner, to leave room for those that are by name.
+const max_guessing_size = 50_000
+
 type Definition { line: Int, body: Frozen<List<Command>> }
 
 // There's more than one definition if the script may have run any of them.
 type Function { definitions: List<Definition> = [], is_certain: Bool = false }
 
 type Trap { text: Text, line: Int, can_repeat: Bool }
+
+// A call whose body is being laid out.
+type OpenCall {
+  callees: List<Text>,
+  is_by_name: Bool,
+  passed: Set<Text> = Set(),  // the functions that its arguments name
+  start: Size = 0,
+  reentries: List<Size> = [],  // the hidden steps inside it that may run it again
+}
 
 // Whether a command calls one of the script's functions.
 type Call = no | possible | certain
@@ -36,9 +48,9 @@ fn Builder.define(edit self, name: Str, body: [Command], line: Int) {
   @outdated_use = max(@outdated_use, @latest_uses.get(name) else 0)
 }
 
-fn Builder.is_too_large(self) -> Bool {
-  @outline.steps.size + @word_count > max_inlined_size or @depth > max_inlined_depth
-}
+fn Builder.size(self) -> Int { @outline.steps.size + @word_count }
+
+fn Builder.is_too_large(self) -> Bool { @size() > max_inlined_size or @depth > max_inlined_depth }
 
 // If a loop defines a function after it has used the name, its later rounds are laid out afresh.
 fn Builder.add_rounds(edit self, repeat: Loop, line: Int) {
@@ -62,21 +74,81 @@ fn Builder.add_call(edit self, simple: Simple, command: Command) -> Call {
   if words.is_empty() or (@functions.is_empty() and not may_be_in_loop) { return :no }
   name = words[0].literal() else {
     if @functions.is_empty() { return :no }
-    @add_hidden(command.line, command.last_line)
+    @add_variable_call(simple, words, command)
     return :possible
   }
 
   @latest_uses[name] = @outline.steps.size
-  if not @functions.has(name) { return :no }
-  if @is_too_large() or @open_calls.has(name) {
+  is_certain = (@functions.get(name) else return :no).is_certain
+  call = OpenCall { callees: [name], is_by_name: true, passed: @functions_among(words[1..]) }
+  same = @open_calls.find_where(open => {
+    open.is_by_name and open.callees == call.callees and open.passed == call.passed
+  })
+
+  if @is_too_large() or same is not none {
     @add_hidden(command.line, command.last_line)
+    if same is some(open) { @reenter(open) }
     return :certain
   }
 
-  function = copy @functions[name]
+  @add_callees(call, simple, words, command)
+  if is_certain { :certain } else { :possible }
+}
+
+// The current step is a hidden one, which may run an open call's body and then carry on.
+fn Builder.reenter(edit self, open: Size) {
+  @link(@at, @open_calls[open].start)
+  @open_calls[open].reentries.push(@at)
+}
+
+fn is_parameter(word: Word) -> Bool {
+  word.source() is "$@" | "$*" | `${@}` or word.variable()?.to_int() is not none
+}
+
+// Parameters hand on the functions that the innermost call was passed.
+fn Builder.functions_among(self, words: [Word]) -> Set<Text> {
+  var names = Set.of(words.filter_map(word => word.literal()).filter(name => @functions.has(name)))
+  if words.any(is_parameter) and @open_calls.last() is some(open) { names.add_all(open.passed) }
+  names
+}
+
+// The functions that a command's name can turn out to be, going by how it's written.
+fn Builder.functions_like(self, name: Word) -> List<Text> {
+  pieces = name.pieces()
+  var pattern = Pattern.new()
+  add_pieces(edit pattern, pieces)
+  @functions.keys().filter(function => {
+    if has_text(pieces) { pattern.matches(function) } else { @names.may_be_in_variable(function) }
+  })
+}
+
+// A wrapper, as in `retry export_plot`, calls the function that it was passed. Any other variable
+// may name many, so those that are already being laid out aren't laid out again.
+fn Builder.add_variable_call(edit self, simple: Simple, words: [Word], command: Command) {
+  @add_hidden(command.line, command.last_line)
+  hidden = @at
+  var callees = @functions_among(words[..1]).keys()
+  if callees.is_empty() {
+    for name in @functions_like(words[0]) {
+      if @open_calls.find_last_where(open => open.callees.has(name)) is some(open) {
+        @reenter(open)
+      } else {
+        callees.push(name)
+      }
+    }
+  }
+
+  if callees.is_empty() or @size() > max_guessing_size or @is_too_large() { return }
+  @add_callees(OpenCall { callees, is_by_name: false }, simple, words, command)
+  @join([hidden])
+}
+
+// Lays out a call that runs any one of its callees.
+fn Builder.add_callees(edit self, call: OpenCall, simple: Simple, words: [Word], command: Command) {
+  definitions = call.callees.flat_map(name => @functions[name].definitions)
   @add_step(:builtin("call"), command.line, command.last_line)
   outer = @enter(:call(words), command.line)
-  @open_calls.push(name)
+  @open_calls.push(OpenCall { ..call, start: @at })
   start = @point()
   outer_locals = replace(edit @scope.locals, Set())
   outer_conversions = @scope.conversions
@@ -85,14 +157,18 @@ fn Builder.add_call(edit self, simple: Simple, command: Command) -> Call {
     @move_to(@outline.history.set(@point(), assignment, @point()))
   }
 
-  @move_to(@outline.history.set(@point(), passing(words[1..]), start))
-  @add_bodies(function.definitions)
+  // The name may be the first of several parameters, as in `"$@"`.
+  @move_to(
+    @outline.history.set(@point(), passing(if call.is_by_name { words[1..] } else { words }), start)
+  )
+  if not call.is_by_name { @move_to(@outline.history.shift(@point(), 1)) }
+  @add_bodies(definitions)
   locals = replace(edit @scope.locals, outer_locals)
   @scope.conversions = outer_conversions
   @move_to(@outline.history.end_call(@point(), start, locals))
-  _ = @open_calls.pop()
+  finished = @open_calls.pop() else panic("the call is open")
+  for reentry in finished.reentries { @link(@at, reentry) }
   @leave(outer)
-  if function.is_certain { :certain } else { :possible }
 }
 
 fn Builder.add_bodies(edit self, definitions: [Definition]) {

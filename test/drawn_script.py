@@ -114,7 +114,8 @@ class Writer:
             self.lines.append(f"trap '{action}' {signal}")
 
     def add_helpers(self):
-        self.lines += ['try() { "$@"; }', "walk() {"]
+        # A bare "$@" would fit any program, and so be a likelier guess than a hidden line.
+        self.lines += ['try() { "$@" again; }', "walk() {"]
         self.lines.append(self.step())
         self.lines.append('[ "$1" = 0 ] || for x in 1 2; do walk 0; done')
         self.lines.append(self.step())
