@@ -59,3 +59,8 @@ test "a recursive call goes on with the calls around it" {
   lines: List<Text> = ["walk() (", "a", `for d in */; do walk; done`, "b", ")", "walk"]
   expect marked(lines, ["b"]) == ". ~ ?~ => . ->"
 }
+
+test "a word that the command has anyway doesn't pick out a call" {
+  lines: List<Text> = ["save() (", `zip -r pdf "$out"`, ")", "save dwg", "sync", "save pdf"]
+  expect marked(lines, ["zip -r pdf plots"]) == ". => . =? + =?"
+}
