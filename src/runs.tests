@@ -53,7 +53,7 @@ const wrappers: List<(Text, Text)> = [
 fn Writer.command(edit self, ending: Str = "", first_tool: Int = 0) -> Command {
   name = "tool{first_tool + @rng.below(3)}"
   (written, kept) = wrappers.get(@rng.below(12)) else ("", "")
-  @lines.push(written + name + ending)
+  @lines.push(written + name + " $unset" + ending)
   @shown[@lines.size] = kept + name
   Command { shown: kept + name, line: @lines.size }
 }
@@ -77,7 +77,7 @@ fn Writer.node(edit self, within: Within) -> Node {
       function = @rng.below(within.functions)
       ways: List<Text> = ["f{function}", "f{function}", "try f{function}", "v=f{function}; $v"]
       way = @rng.below(ways.size - if within.is_function { 1 } else { 0 })
-      @single(ways[way], :call(function))
+      @single(ways[way] + " tool{@rng.below(3)}", :call(function))
     }
     9 if within.loops > 0 => @single("break {levels}", :jump(:leave_loop(levels)))
     10 if within.loops > 0 => @single("continue {levels}", :jump(:next_round(levels)))
@@ -257,7 +257,7 @@ test "whatever is missed, the true line and all that runs after it are marked" (
       expect activity.likely.any(step => tracker.outline.steps[step].line == running.command.line)
       for step in activity.possible {
         line = tracker.outline.steps[step].line
-        is_variable = writer.lines[line - 1].ends_with("$v") or writer.lines[line - 1].has('@')
+        is_variable = writer.lines[line - 1].contains("$v") or writer.lines[line - 1].has('@')
         expect is_variable or writer.shown[line] == running.command.shown
       }
     }
