@@ -45,15 +45,19 @@ pub fn rank_by_files(edit matches: [Match], outline: Outline, process: Process, 
   }
 }
 
-// How many of the fixed words that were passed down to a step show up in its arguments.
+// How many of the fixed words that were passed down to a step show up in its arguments, more often
+// than in its own text.
 fn passed_words(outline: Outline, step: Size, arguments: [Text]) -> Int {
   :program(signatures) = outline.steps[step].kind else return 0
   if signatures[0].words.all(word => word.literal() is not none) { return 0 }
+  own = signatures[0].words.map(word => word.pieces())
   outline.frames_around(step).sum(frame => {
     :call(words) = outline.frames[frame].kind else return 0
-    words[1..]
-      .filter_map(word => word.literal())
-      .count(text => arguments.any(argument => has_token(argument, text)))
+    words[1..].filter_map(word => word.literal()).count(text => {
+      written =
+        own.count(pieces => pieces.any(piece => piece is :text(known) and has_token(known, text)))
+      arguments.count(argument => has_token(argument, text)) > written
+    })
   })
 }
 
