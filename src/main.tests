@@ -242,3 +242,10 @@ test "a job that's still starting is waited for" with scenarios {
     expect tool.stdout().contains("In the background at line 1: render")
   })
 }
+
+test "while a trap runs, what the script goes back to remains" with scenarios {
+  with_script("trap 'mail ann' ERR\nrender\nzip\n", () => {
+    add_process(200, 100, ["mail", "ann"])
+    expect run_command("100").stdout.contains(" + 2  render\n + 3  zip\n")
+  })
+}
