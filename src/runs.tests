@@ -92,7 +92,7 @@ fn Writer.node(edit self, within: Within) -> Node {
 data Program { command: Command, pids: List<Int> }
 
 // The first of `programs` is in the foreground. The shell has read as far as line `read_to`.
-data Event { programs: List<Program>, read_to: Int, is_in_trap: Bool }
+data Event { programs: List<Program>, read_to: Int }
 
 type Machine {
   rng: random.Rng,
@@ -111,14 +111,14 @@ fn Machine.fork(edit self, pids: [Int]) -> List<Int> {
 }
 
 // A job is out of sight once its subshell has ended.
-fn Machine.start(edit self, command: Command, pids: [Int], is_in_trap: Bool = false) {
+fn Machine.start(edit self, command: Command, pids: [Int]) {
   if @rng.below(4) == 0 and not @jobs.is_empty() { _ = @jobs.remove(@rng.below(@jobs.size)) }
   @jobs.retain(
     job => job.pids.size - 1 <= pids.size
       and job.pids[..job.pids.size - 1] == pids[..job.pids.size - 1]
   )
   var programs: List<Program> = [Program { command, pids: @fork(pids) }]
-  @events.push(Event { programs: programs + @jobs + @readers, read_to: @read_to, is_in_trap })
+  @events.push(Event { programs: programs + @jobs + @readers, read_to: @read_to })
 }
 
 fn Machine.run_loop(edit self, body: [Node], pids: [Int]) -> Jump? {
@@ -138,9 +138,7 @@ fn Machine.run_loop(edit self, body: [Node], pids: [Int]) -> Jump? {
 
 fn Machine.run(edit self, nodes: [Node], pids: [Int]) -> Jump? {
   for node in nodes {
-    if pids.is_empty() and @traps.size > 1 and @rng.below(8) == 0 {
-      @start(copy @traps[1], [], is_in_trap: true)
-    }
+    if pids.is_empty() and @traps.size > 1 and @rng.below(8) == 0 { @start(copy @traps[1], []) }
 
     var jump: Jump? = none
     match node {
@@ -195,7 +193,7 @@ fn drawn_run(edit writer: Writer) -> List<Event> {
     has_exited = machine.run([statement], []) is not none
   }
 
-  if traps.first() is some(last) { machine.start(last, [], is_in_trap: true) }
+  if traps.first() is some(last) { machine.start(last, []) }
   machine.events
 }
 
@@ -241,11 +239,8 @@ test "whatever is missed, the true line and all that runs after it are marked" (
     marks = marks_of(tracker.outline, writer.lines.size, activities)
     expect marks[event.programs[0].command.line - 1].mark.is_running
 
-    // While a trap runs, what the script goes back to isn't marked.
-    for later in events[at..].filter(later => later.is_in_trap or not event.is_in_trap) {
-      for running in if event.is_in_trap { later.programs[..1] } else { later.programs[..] } {
-        expect marks[running.command.line - 1].mark is not :blank
-      }
+    for later in events[at..] {
+      for running in later.programs { expect marks[running.command.line - 1].mark is not :blank }
     }
 
     // Each program is at its own line, and at none that isn't the same command or a bare variable.

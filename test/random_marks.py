@@ -77,15 +77,6 @@ def look(leader):
     return {int(line): mark.strip() for mark, line in listing}, re.sub("#+", "#", output)
 
 
-def trap_lines(lines):
-    found, is_tidy = set(), False
-    for number, line in enumerate(lines, 1):
-        is_tidy = line == "tidy() {" or (is_tidy and line != "}")
-        if is_tidy or line.startswith("trap"):
-            found.add(number)
-    return found
-
-
 def run(leader, log, rng):
     """Lets one held command end at a time. Returns the lines that ran, and the looks on the way."""
     looks = []
@@ -114,13 +105,12 @@ def watch(seed, shell):
         finally:
             end_session(job.pid)
 
-    checked, traps = 0, trap_lines(lines)
+    checked = 0
     for running, count, marks, output in looks:
         for line in running:
             assert marks[line] in ("=>", "=?", "&"), f"{name}: line {line} was running in\n{output}"
 
-        # While a trap runs, what the script goes back to isn't marked.
-        later = set(ran[count:]) & traps if running & traps else set(ran[count:])
+        later = set(ran[count:])
         for line in later:
             assert marks[line] not in ("", "?"), f"{name}: line {line} ran after\n{output}"
         checked += len(running) + len(later)
