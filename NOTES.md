@@ -1,8 +1,6 @@
 # Notes
 
 ## Open questions
-- Should rule 5 hold while a trap runs? The script may go on afterward, but nothing shows where it
-  was interrupted, so nearly every line would be marked. For now only the traps are.
 - If only some paths of a round set a variable from the item, as with a `case` that has no `*)`, it
   may still have an earlier round's item. Should that hide the item? For now it doesn't, since the
   conditions may well cover every round. So a variable that really is stale names the earlier item.
@@ -44,8 +42,8 @@
   or that nothing calls by name. Past 50,000 steps and words, such calls aren't followed.
 - Remaining steps are those that can follow the running lines and the joint candidates, and not the
   less likely ones. A trap's commands always remain, except those that a script's only trap, for
-  EXIT, has already run. While a trap runs, the other traps get `+` or `~`, and the steps that the
-  script would go back to afterward aren't marked.
+  EXIT, has already run. While a trap runs, the other traps get `+` or `~`. Unless it's sure to end
+  the script, so do all the steps that the order and the read position don't show to be past.
 - A trap may call any definition that a function has had since the first trap was set. If a loop
   defines a function after using its name, the lines of its later rounds get `+` and not `~`.
 - If no path fits the order that was seen, the earlier sightings are forgotten.

@@ -179,6 +179,27 @@ fn mark_activity(edit lines: [LineMarks], outline: Outline, activity: Activity) 
   for step in activity.possible { lines[outline.steps[step].line - 1].is_less_likely = true }
 }
 
+spec fn is_resumed(outline: Outline, activities: [Activity], line: Int) -> Bool {
+  any index in activities.flat_map(activity => activity.resumed) {
+    outline.steps.get(index) is some(step) and step.line <= line <= step.last_line
+  }
+}
+
+fn mark_resumed(edit lines: [LineMarks], outline: Outline, activities: [Activity]) {
+  claim only_rises(old lines, lines)
+  claim every activity in activities {
+    every step in activity.resumed { is_marked(lines, outline, step, :ahead) }
+  }
+
+  claim every at in 0..lines.size {
+    lines[at].mark == (old lines)[at].mark or is_resumed(outline, activities, at + 1)
+  }
+
+  for step in activities.flat_map(activity => activity.resumed) {
+    mark_step(edit lines, outline, step, :ahead)
+  }
+}
+
 // The first line's marks are at index 0.
 pub fn marks_of(outline: Outline, line_count: Size, activities: [Activity]) -> List<LineMarks> {
   // Each joint candidate is marked as running, and all that can follow it is marked too.
@@ -188,15 +209,22 @@ pub fn marks_of(outline: Outline, line_count: Size, activities: [Activity]) -> L
     }
   }
 
+  // So is all that the script may go on with after a trap.
+  claim every activity in activities {
+    every step in activity.resumed { is_marked(result, outline, step, :ahead) }
+  }
+
   // No other line is marked as remaining.
   claim every at, line in result {
     if line.mark is :again | :ahead {
       is_still_to_come(outline, activities.flat_map(activity => activity.likely), at + 1)
+        or is_resumed(outline, activities, at + 1)
     }
   }
 
   var lines = List.filled(line_count, LineMarks {})
   mark_remaining(edit lines, outline, activities)
+  mark_resumed(edit lines, outline, activities)
   for activity in activities { mark_activity(edit lines, outline, activity) }
   for edit line in lines {
     if line.mark.is_running { line.is_less_likely = false }

@@ -36,9 +36,15 @@ test "a background job doesn't bring back the lines after it" {
 }
 
 test "while a trap runs, the traps that can still run remain" {
-  expect marked(["trap a EXIT", "trap b INT", "c"], ["b"]) == "~ => ."
-  expect marked(["trap 'a", "b' INT", "c"], ["b"]) == "~ => ."
+  expect marked(["trap a EXIT", "trap b INT", "c"], ["b"]) == "+ => +"
+  expect marked(["trap 'a", "b' INT", "c"], ["b"]) == "+ => +"
   expect marked(["trap 'a", "b' EXIT", "c"], ["b"]) == ". => ."
+}
+
+test "the script only remains if the trap can go back to it" {
+  expect marked(["trap 'a; exit' INT", "b"], ["a"]) == "=> ."
+  expect marked(["trap 'a || exit' INT", "b"], ["a"]) == "=> +"
+  expect marked(["(trap 'a; exit' EXIT)", "b"], ["a"]) == "=> +"
 }
 
 test "a call is picked out by the words that it passes" {

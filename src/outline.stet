@@ -40,6 +40,7 @@ pub data Place {
   job: Size? = none,       // the innermost subshell that runs in the background
   pipeline: Size? = none,  // the outermost
   is_in_trap: Bool = false,
+  can_resume: Bool = false,  // it's in a trap that the script may go on from
 }
 
 pub type FrameKind = subshell | pipeline | repeat(Header) | call(words: List<Word>)

@@ -14,7 +14,11 @@ type Definition { line: Int, body: Frozen<List<Command>> }
 // There's more than one definition if the script may have run any of them.
 type Function { definitions: List<Definition> = [], is_certain: Bool = false }
 
-type Trap { text: Text, line: Int, can_repeat: Bool }
+type Trap { text: Text, line: Int, is_in_subshell: Bool, is_only_for_exit: Bool }
+
+// A trap's steps are between `start` and `end`. If it always exits, nothing leads to
+// `returns_from`.
+type TrapLayout { start: Size, returns_from: Size, end: Size }
 
 // A call whose body is being laid out.
 type OpenCall {
@@ -190,8 +194,10 @@ fn Builder.add_bodies(edit self, definitions: [Definition]) {
 fn Builder.note_trap(edit self, operands: [Word], line: Int) {
   texts = operands.map(word => word.source()).filter(text => text != "--")
   [text, _, ..] = texts[..] else return
-  can_repeat = @place.subshell is not none or texts[1..].any(signal => signal is not "EXIT" | "0")
-  if not text.starts_with("-") { @traps.push_unique(Trap { text, line, can_repeat }) }
+  if text.starts_with("-") { return }
+  is_only_for_exit = texts[1..].all(signal => signal.upper_ascii() is "EXIT" | "0")
+  is_in_subshell = @place.subshell is not none
+  @traps.push_unique(Trap { text, line, is_in_subshell, is_only_for_exit })
 }
 
 // A trap can run at any time. It's laid out after the script's end, which every step leads to.
@@ -199,17 +205,31 @@ fn Builder.add_traps(edit self) {
   @place.is_in_trap = true
   for name, definitions in @replaced { @functions[name].definitions.extend(definitions) }
   first = @at
-  var done = 0
-  while @traps.get(done) is some(trap) {
+  var layouts = List<TrapLayout>()
+  while @traps.get(layouts.size) is some(trap) {
     script = parser.parse(trap.text, trap.line, replace(edit @documents, []))
     @documents = script.documents
     start = @at
     for statement in script.statements { @add_all(statement.commands) }
+    returns_from = @at
     @end_shell(0)
     @link(start, @at)
-    done += 1
+    layouts.push(TrapLayout { start, returns_from, end: @at })
   }
 
   // Signals come in any order, and can come again.
-  if @traps.size > 1 or @traps.any(trap => trap.can_repeat) { @link(@at, first) }
+  can_repeat = @traps.any(trap => trap.is_in_subshell or not trap.is_only_for_exit)
+  if @traps.size > 1 or can_repeat { @link(@at, first) }
+  @note_resuming(layouts)
+}
+
+// The script goes on after a subshell's trap, and after one for a signal unless that always exits.
+fn Builder.note_resuming(edit self, layouts: [TrapLayout]) {
+  is_reached = @outline.graph.after([first_step])
+  for at, layout in layouts {
+    trap = @traps[at]
+    can_resume =
+      trap.is_in_subshell or (not trap.is_only_for_exit and is_reached[layout.returns_from])
+    for step in layout.start + 1..layout.end { @outline.steps[step].place.can_resume = can_resume }
+  }
 }

@@ -74,3 +74,8 @@ pub fn ReadPosition.allows(self, place: Place, has_rewound: Bool) -> Bool {
     :other => true
   }
 }
+
+// Whether the shell may be at that place, or have yet to come to it.
+pub fn ReadPosition.is_not_past(self, place: Place) -> Bool {
+  @statement_ends[place.statement] > @offset or @allows(place, has_rewound: false)
+}

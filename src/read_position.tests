@@ -27,6 +27,18 @@ test "and where it can't have read a whole buffer" {
   expect allowed(:bash, 20, has_rewound: false) == [1]
 }
 
+test "the shell isn't past what it may be running, or hasn't read" {
+  position = ReadPosition {
+    offset: 20,
+    file_size: 30,
+    dialect: :bash,
+    statement_ends: [10, 20, 30],
+  }
+
+  expect List.filled_by(3, statement => position.is_not_past(Place { statement }))
+    == [false, true, true]
+}
+
 test "other shells read ahead" {
   expect allowed(:dash, 8192) == [0, 1, 2]
   expect allowed(:dash, 9010) == [3, 4]

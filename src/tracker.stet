@@ -22,6 +22,7 @@ pub data Activity {
   likely: List<Size>,
   possible: List<Size>,
   is_recognized: Bool = true,
+  resumed: List<Size> = [],  // what the script may go on with, if this is in a trap
 }
 
 // A shell that's computing is usually between two commands, and another look will say more.
@@ -372,7 +373,22 @@ fn Tracker.activities(self, look: Look) -> List<Activity> {
     activities.push(activity)
   }
 
+  for at in 0..activities.size { activities[at].resumed = @resumed_after(activities[at]) }
   activities
+}
+
+// Nothing shows where a trap has interrupted the script, so that's anywhere that it isn't past.
+fn Tracker.resumed_after(self, activity: Activity) -> List<Size> {
+  if not activity.likely.any(step => @outline.steps[step].place.can_resume) { return [] }
+  previous = @history.get(@count_before(activity.process.lineage) - 1)
+  can_follow = @outline.graph.after(previous?.likely else [first_step])
+  var steps = List<Size>()
+  for index, step in @outline.steps {
+    if step.kind is :junction or step.place.is_in_trap or not can_follow[index] { continue }
+    if @position?.is_not_past(step.place) else true { steps.push(index) }
+  }
+
+  steps
 }
 
 fn Tracker.leaf_activity(self, process: Process) -> Activity {

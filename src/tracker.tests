@@ -77,6 +77,13 @@ test "a trap doesn't disturb the order" {
   expect tracker.see(12, "sleep 5") == "4"
 }
 
+test "a trap goes back to what follows the last sighting" {
+  var tracker = tracker_of("trap note USR1\nmkdir\nrender\nzip")
+  _ = tracker.see(10, "render")
+  activities = tracker.observe(look_of([program([11], "note")]))
+  expect tracker.lines_of(activities[0].resumed) == "4"
+}
+
 test "an order that can't be right is forgotten" {
   var tracker = tracker_of("render\nzip")
   expect tracker.see(10, "zip") == "2"
