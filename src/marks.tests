@@ -70,3 +70,7 @@ test "a word that the command has anyway doesn't pick out a call" {
   lines: List<Text> = ["save() (", `zip -r pdf "$out"`, ")", "save dwg", "sync", "save pdf"]
   expect marked(lines, ["zip -r pdf plots"]) == ". => . =? + =?"
 }
+
+test "a shell that waits for its jobs in a sourced function has steps to come" {
+  expect marked([". ./library", "a &", "wait_for_jobs", "b"], ["a"]) == "? & =? =?"
+}
