@@ -150,4 +150,9 @@ def draw_script(seed):
         writer.lines.append("#" * writer.rng.choice([1, 8000, 9000]))  # around a shell's buffer
         if writer.rng.random() < 0.3:
             writer.add_tidy()
-    return writer.lines + ["wait", "exit 0"]
+
+    # Where a script has a `wait` of its own, one that's hidden is taken for that.
+    wait = writer.rng.choice(["wait", "wait", "eval wait"])
+    writer.lines.append("wait")
+    writer.lines += [writer.step(), "exit 0"]
+    return [wait if line == "wait" else line for line in writer.lines]
