@@ -25,6 +25,8 @@
 ## Other rules that a user would notice
 - The read position may separate identical commands. Redirections only make one less likely. A
   subshell that's busy says nothing about the commands beside it.
+- If a shell's children can all be jobs and no `wait` fits, it's "Perhaps at" any command that may
+  have one, if the script uses `eval` or `source`.
 - Under bash, a program from `eval` or a sourced file has a rougher position than the script's own.
 - The tool answers at once if one line fits each process, and none is just starting or ending. While
   a shell is busy, it may look for a quarter of a second longer than `--watch` says.

@@ -190,3 +190,15 @@ pub fn shell_matches(
 
   matches
 }
+
+// The steps that may have a `wait` in them. Any command may be a function from another file.
+pub fn hidden_waits(outline: Outline, is_subshell: Bool) -> List<Match> {
+  var matches = List<Match>()
+  for index, step in outline.steps {
+    if step.kind is :program(_) | :hidden and (step.place.subshell is not none) == is_subshell {
+      matches.push(Match { step: index, score: (0, 0) })
+    }
+  }
+
+  matches
+}

@@ -72,5 +72,5 @@ test "a word that the command has anyway doesn't pick out a call" {
 }
 
 test "a shell that waits for its jobs in a sourced function has steps to come" {
-  expect marked([". ./library", "a &", "wait_for_jobs", "b"], ["a"]) == "? & =? =?"
+  expect marked([". ./library", "a &", "wait_for_jobs", "b"], ["a"]) == "?. & =? =?"
 }

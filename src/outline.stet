@@ -66,6 +66,7 @@ pub type Outline {
   pub readonly forward_graph: Graph = Graph.new(),  // without the links that repeat a loop
   pub readonly statement_ends: List<Int> = [],      // the last line of each
   pub readonly unread_from: Int? = none,
+  pub readonly runs_other_text: Bool = false,  // by `eval` or `source`
   pub readonly history: History = History.new(),
   pub readonly settings: Settings = Settings {},
 }

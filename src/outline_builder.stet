@@ -343,7 +343,11 @@ fn Builder.assign(edit self, simple: Simple) {
 fn Builder.add_plain(edit self, simple: Simple, line: Int, last_line: Int) {
   words = without_prefix(simple.words)
   name = if words.first() is some(first) { first.literal() } else { ":" }
-  if name is some("." | "source" | "eval") { return @add_hidden(line, last_line) }
+  if name is some("." | "source" | "eval") {
+    @outline.runs_other_text = true
+    return @add_hidden(line, last_line)
+  }
+
   if name is some(builtin) and (is_builtin(builtin) or (builtin == "exec" and words.size == 1)) {
     @add_step(:builtin(builtin), line, last_line)
     if builtin == "shift" {

@@ -457,14 +457,32 @@ fn Tracker.shell_activity(
   below: [Activity],
 ) -> Activity {
   is_subshell = not process.lineage.is_empty()
-  var matches = evidence.shell_matches(@outline, state, is_subshell, not below.is_empty())
+  matches = evidence.shell_matches(@outline, state, is_subshell, not below.is_empty())
+  activity = @after_history(process, @allowed(@free_of(matches, below), is_own_child: is_subshell))
+  if below.is_empty() or not activity.likely.is_empty() or not @outline.runs_other_text {
+    return activity
+  }
+
+  // No `wait` fits, but if its children can all be jobs, it may be at one that the outline lacks.
+  if below.any(child => child.likely.is_empty()) { return activity }
+  guesses = @free_of(evidence.hidden_waits(@outline, is_subshell), below)
+  Activity {
+    ..@after_history(process, @allowed(guesses, is_own_child: false)),
+    is_recognized: false,
+  }
+}
+
+// The steps that a shell can have gone on to while all that's `below` it runs.
+fn Tracker.free_of(self, take matches: List<Match>, below: [Activity]) -> List<Match> {
+  claim if below.is_empty() { result == old matches }
+
   for activity in below {
     if activity.likely.is_empty() { continue }
     free = overlap.free_shells(@outline, activity.likely)
     matches.retain(found => free.has(@outline.steps[found.step].place.subshell))
   }
 
-  @after_history(process, @allowed(matches, is_own_child: is_subshell))
+  matches
 }
 
 fn Tracker.program_activity(self, process: Process, arguments: [Text]) -> Activity {
@@ -476,7 +494,7 @@ fn Tracker.program_activity(self, process: Process, arguments: [Text]) -> Activi
   activity = @after_history(process, matches)
   if evidence.is_recognized(matches) and not activity.likely.is_empty() { return activity }
 
-  is_own_child = not @outline.steps.any(step => step.kind is :hidden)
+  is_own_child = not @outline.runs_other_text
   guesses = @allowed(evidence.stranger_matches(@outline, arguments), is_own_child)
   Activity { ..@after_history(process, guesses), is_recognized: false }
 }
