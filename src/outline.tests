@@ -69,6 +69,7 @@ test "a later round of a loop calls what an earlier one defined" {
   expect after("f() (a)\nb; for x; do f; f() (c); done", "b") == "a a c"
   expect after("g() \{ f() (c); }\nb; for x; do f; g; done", "b") == "f c f"
   expect after("b; for x; do f() (c); f; done", "b") == "c f"
+  expect after("b; for x; do $v; f() (c); done", "b") == "$v hidden c $v"
 }
 
 test "a call that can't be followed is a hidden step" {

@@ -18,6 +18,7 @@ type Builder {
   functions: Map<Text, Function> = Map(),
   replaced: Map<Text, List<Definition>> = Map(),  // since a trap was set, which may have run them
   latest_uses: Map<Text, Size> = Map(),  // the step where each command's name was last used
+  latest_variable_use: Size = 0,  // and where a variable last stood for one
   outdated_use: Size = 0,  // the latest of those whose name has been given a definition since
   open_calls: List<OpenCall> = [],
   traps: List<Trap> = [],

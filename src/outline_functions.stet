@@ -49,7 +49,8 @@ fn Builder.define(edit self, name: Str, body: [Command], line: Int) {
   edit function = @functions.get_or_insert(name, Function {})
   if function.definitions.any(known => known.line == line and known.body[..] == body) { return }
   function.definitions.push(Definition { line, body: Frozen.of(copy body) })
-  @outdated_use = max(@outdated_use, @latest_uses.get(name) else 0)
+  latest_use = max(@latest_uses.get(name) else 0, @latest_variable_use)
+  @outdated_use = max(@outdated_use, latest_use)
 }
 
 fn Builder.size(self) -> Int { @outline.steps.size + @word_count }
@@ -77,6 +78,7 @@ fn Builder.add_call(edit self, simple: Simple, command: Command) -> Call {
   may_be_in_loop = @place.frame is not none
   if words.is_empty() or (@functions.is_empty() and not may_be_in_loop) { return :no }
   name = words[0].literal() else {
+    @latest_variable_use = @outline.steps.size
     if @functions.is_empty() { return :no }
     @add_variable_call(simple, words, command)
     return :possible
