@@ -1,0 +1,78 @@
+#!/usr/bin/env python3
+"""Runs each kind of list under real shells, with each thing that can change what it holds.
+
+If the tool gives an item a number and a count, they have to be the shell's own. Where nothing is
+in the way, it has to give them.
+"""
+import itertools
+import os
+import re
+import subprocess
+from concurrent.futures import ThreadPoolExecutor
+
+PROGRAM = os.environ["PROGRAM"]
+
+FILES = ["a.dwg", "b c.dwg", "D.DWG", ".e.dwg", "work/a.dwg", "work/f.dwg", "work/g.dwg"]
+FILES += ["p/1/a.dwg", "p/1/b.dwg", "p/1-x/a.dwg", "p/2/a.dwg"]
+TEXTS = {"names": "7\n8\n9\n", "lines": "7\nplot 8\n9,10\n", "globs": "7\n*.dwg\n", "work/names": "7\n"}
+ARGUMENTS = ["7", "8 9", "10"]
+
+NUMBERED = ['7 "8 9"', '"$@"', "*.dwg", "p/*/*.dwg", '"$d"/1/*.dwg', "$(seq -w 8 10)"]
+NUMBERED += ["$(cat names)", "$(cat lines)"]
+BASH_NUMBERED = ["{7,8}", "plot{08..10}", "$(< names)"]
+OTHERS = ["$@", '6 "$*"', '"$d"/*/*.dwg', '"$d"/{1,2}/*.dwg', "**/*.dwg", "$(cat globs)"]
+
+SETTINGS = ["", 'set -- 6 "$@"', "shift", "IFS='\n'", "IFS=',\n'"]
+BASH_SETTINGS = ["shopt -s globstar", "shopt -s dotglob", "shopt -s nocaseglob", "GLOBIGNORE=a*"]
+
+# These leave the loop's shell where it is, and the others move it.
+STAYING = ["STEP", "(cd work; STEP; true)"]
+MOVING = ["cd work; STEP; cd ..", "away; STEP; cd ..", "(cd work; STEP; true) & wait"]
+
+
+def watch(name, shell, setting, words, body):
+    """Returns the number and the count that were given in each round, if any."""
+    body = body.replace("STEP", '"$step" step "$p"')
+    with open(f"{name}.sh", "w") as script:
+        script.write(f"exec 3<&0; d=p step=$PWD/step; away() {{ cd work; }}\n{setting}\n")
+        script.write(f"for p in {words}; do {body}; done\n")
+
+    pipe, places = subprocess.PIPE, []
+    with subprocess.Popen([shell, f"{name}.sh", *ARGUMENTS], stdin=pipe, stdout=pipe) as job:
+        while job.stdout.readline():
+            output = subprocess.check_output([PROGRAM, str(job.pid), "-w", "0s"], text=True)
+            found = re.search(r"^  loop at line \d+, likely item (\d+) of (\d+):", output, re.M)
+            places.append(found and (int(found[1]), int(found[2])))
+            os.write(job.stdin.fileno(), b"\n")
+    return places
+
+
+def check(at, case):
+    _, setting, words, body = case
+    places = watch(f"job{at}", *case)
+    needs_number = not setting and words not in OTHERS and body in STAYING
+    for number, place in enumerate(places, 1):
+        truth = (number, len(places))
+        if place != truth and (place or needs_number):
+            return f"{case}: item {truth} was given as {place}"
+
+
+for path, text in {**dict.fromkeys(FILES, ""), **TEXTS}.items():
+    os.makedirs(os.path.dirname(path) or ".", exist_ok=True)
+    with open(path, "w") as file:
+        file.write(text)
+with open("step", "w") as step:
+    step.write("#!/bin/sh\necho; read -r _ <&3\n")
+os.chmod("step", 0o755)
+os.environ["LC_ALL"] = "C"
+
+cases = []
+for shell, settings, lists in [
+    ("dash", SETTINGS, NUMBERED + OTHERS),
+    ("bash", SETTINGS + BASH_SETTINGS, NUMBERED + BASH_NUMBERED + OTHERS),
+]:
+    cases += itertools.product([shell], settings, lists, STAYING[:1])
+    cases += itertools.product([shell], [""], lists, STAYING[1:] + MOVING)
+with ThreadPoolExecutor(4) as pool:
+    problems = [problem for problem in pool.map(check, itertools.count(), cases) if problem]
+assert not problems, "\n".join([f"{len(problems)} of {len(cases)} loops:", *problems])
