@@ -52,7 +52,11 @@
 - A loop's item is only shown if the running command's arguments or files show it, or if the loop
   reads a regular file. It gets a number if the list is made of fixed words, braces, globs, `"$@"`,
   `$(seq …)` or `$(cat FILE)`, and has at most a million items. Globs and files are taken as they
-  are now, and names are sorted by their bytes.
+  are now, paths are sorted by their bytes, and a glob that matches nothing isn't counted.
+- A list isn't known if the shell may have made another of it: a glob, if the script mentions
+  dotglob, globstar, nocaseglob or GLOBIGNORE; `"$@"`, if it uses `shift` or `set --`; a relative
+  path, if the loop's shell may have changed folder since; `"$dir"/*/*.dwg`; and unquoted text that
+  has a wildcard in it or, if the script sets IFS, anything but letters, digits and `._-/` on a line.
 - If an item that fits is in the list twice, no places are given: "likely item: 7 or 11".
 - An item fits joint candidates if it fits any of them. If one doesn't use it, no item is named,
   unless its variables' text rules it out. A file rules out a candidate, or a way that a variable

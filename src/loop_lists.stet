@@ -1,16 +1,22 @@
 // Works out the list of a `for` loop, where that can be done without running anything.
 import glob
+import ./outline { Settings }
 import ./procfs
+import ./read_fields { blanks }
 import ./words { Word }
 
 // A longer list isn't worked out, so its item is shown without a place in it.
 const max_items = 1_000_000
 
 pub data Surroundings {
-  pid: Int,                // of the shell that runs the loop
-  arguments: List<Text>?,  // what `"$@"` is, if that's known
-  sample: Text? = none,    // what seems to be one of the items
+  pid: Int,                 // of the shell that runs the loop
+  arguments: List<Text>?,   // what `"$@"` is, if that's known
+  has_moved: Bool = false,  // the shell may be in another folder than when the loop began
+  settings: Settings = Settings {},
+  sample: Text? = none,  // what seems to be one of the items
 }
+
+fn Surroundings.can_find(self, path: Str) -> Bool { path.starts_with("/") or not @has_moved }
 
 pub fn list_of(words: [Word], around: Surroundings) -> List<Text>? {
   var items = List<Text>()
@@ -25,16 +31,34 @@ pub fn list_of(words: [Word], around: Surroundings) -> List<Text>? {
 
 fn expand(word: Word, around: Surroundings) -> List<Text>? {
   if word.literal() is some(text) { return [text] }
-  if word.source() is "$@" | "$*" | `${@}` { return around.arguments }
-  if word.parts[..] is [:expansion(source, true)] { return output_of(source, around) }
+  if word.parts[..] is [:quoted(""), :expansion("$@" | `${@}`, _)] { return around.arguments }
+  if word.parts[..] is [:expansion(source, true)] {
+    is_arguments = source is "$@" | "$*" | `${@}`
+    text = if is_arguments { around.arguments?.join("\n") } else { output_of(source, around) }
+    return items_in(try text, around.settings)
+  }
 
   var items = List<Text>()
   for pattern in try without_braces(try glob_of(word)) {
-    items += files_matching(pattern, around)
+    items += try files_matching(pattern, around)
     if items.size > max_items { return none }
   }
 
   items
+}
+
+// Scripts put all sorts of things in IFS, but hardly ever these.
+const plain_punctuation = ascii_set("\n._-/")
+
+// How the shell splits an unquoted expansion, if that's sure and leaves no glob.
+fn items_in(text: Str, settings: Settings) -> List<Text>? {
+  is_plain =
+    text.bytes.all(c => c >= 128 or c.is_letter() or c.is_digit() or plain_punctuation.has(c))
+  if text.find_in(wildcards) is not none or (settings.sets_separators and not is_plain) {
+    return none
+  }
+
+  text.split_in(blanks).filter_map(item => if item.is_empty() { none } else { "{item}" })
 }
 
 // None if the word has an expansion in it.
@@ -54,7 +78,8 @@ fn glob_of(word: Word) -> Text? {
 // For `"$folder"/*.dwg`, the folder is the one that the current item is in.
 fn beside_sample(word: Word, around: Surroundings) -> List<Text>? {
   some(:plain(ending)) = word.parts.last() else return none
-  (_, some(name)) = ending.cut_last('/') else return none
+  (folders, some(name)) = ending.cut_last('/') else return none
+  if Word { parts: word.parts[..word.parts.size - 1] + [:plain(folders)] }.is_glob() { return none }
   (folder, some(_)) = (try around.sample).cut_last('/') else return none
   if word.parts.size == 1 or name.has('{') or name.find_in(wildcards) is none { return none }
   files_matching("{glob.escape(folder)}/{name}", around)
@@ -90,14 +115,14 @@ fn without_braces(pattern: Str) -> List<Text>? {
 }
 
 // `seq` and `cat` are imitated here, and never run.
-fn output_of(source: Str, around: Surroundings) -> List<Text>? {
+fn output_of(source: Str, around: Surroundings) -> Text? {
   command = try (source.strip_prefix("$(")?.strip_suffix(")")
     else source.strip_prefix("`")?.strip_suffix("`"))
   words = command.replace("<", "cat ").words().list()
   match words[..] {
-    ["cat", path] => (try procfs.file_text(around.pid, path)).words().map(word => "{word}")
-    ["seq", "-w", ..] => sequence(words[2..], is_padded: true)
-    ["seq", ..] => sequence(words[1..], is_padded: false)
+    ["cat", path] if around.can_find(path) => procfs.file_text(around.pid, path)
+    ["seq", "-w", ..] => sequence(words[2..], is_padded: true)?.join("\n")
+    ["seq", ..] => sequence(words[1..], is_padded: false)?.join("\n")
     else => none
   }
 }
@@ -121,8 +146,9 @@ fn unescaped(pattern: Str) -> Text {
 }
 
 // The files that match now, in the order of their bytes. The shell may have seen others.
-fn files_matching(pattern: Str, around: Surroundings) -> List<Text> {
+fn files_matching(pattern: Str, around: Surroundings) -> List<Text>? {
   if pattern.find_in(wildcards) is none { return [unescaped(pattern)] }
+  if around.settings.changes_globs or not around.can_find(pattern) { return none }
   options = glob.Options { literal_leading_dot: true }
   var paths: List<Text> = [""]
   for at, name in pattern.split('/') {
@@ -139,5 +165,5 @@ fn files_matching(pattern: Str, around: Surroundings) -> List<Text> {
     })
   }
 
-  paths.filter(path => procfs.has_path(around.pid, path))
+  paths.filter(path => procfs.has_path(around.pid, path)).sorted()
 }

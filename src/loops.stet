@@ -74,14 +74,38 @@ fn loops_around(outline: Outline, step: Size) -> List<Size> {
   outline.frames_around(step).filter(frame => outline.frames[frame].kind is :repeat(_))
 }
 
-fn surroundings_of(tracker: Tracker, activity: Activity, frame: Frame) -> Surroundings {
+// The pid of the shell that started the process.
+fn parent_of(tracker: Tracker, activity: Activity) -> Int {
   lineage = activity.process.lineage
-  is_in_call = tracker.outline.frames_around(frame.first_step)
-    .any(outer => tracker.outline.frames[outer].kind is :call(_))
-  has_arguments = not is_in_call and not tracker.target.text.contains("shift")
+  (lineage.get(lineage.size - 2) else tracker.target.shell).pid
+}
+
+// Whether the shell that's asked for its folder may have left the one where the loop began. For a
+// loop in a subshell, that may be an inner subshell. A job can outlive its loop.
+fn may_have_moved(outline: Outline, activity: Activity, frame: Frame) -> Bool {
+  own = outline.steps[frame.first_step].place
+  is_job = activity.likely.any(step => outline.steps[step].place.job != own.job)
+  for index in frame.first_step..(if is_job { outline.steps.size } else { frame.end_step }) {
+    step = outline.steps[index]
+    is_asked =
+      step.place.subshell == own.subshell or (own.subshell is not none and frame.holds(index))
+    if is_asked and step.kind is :builtin("cd" | "pushd" | "popd") { return true }
+  }
+
+  false
+}
+
+fn surroundings_of(tracker: Tracker, activity: Activity, frame: Frame) -> Surroundings {
+  outline = tracker.outline
+  is_in_subshell = outline.steps[frame.first_step].place.subshell is not none
+  is_in_call =
+    outline.frames_around(frame.first_step).any(outer => outline.frames[outer].kind is :call(_))
+  has_arguments = not is_in_call and not outline.settings.changes_arguments
   Surroundings {
-    pid: (lineage.get(lineage.size - 2) else tracker.target.shell).pid,
+    pid: if is_in_subshell { parent_of(tracker, activity) } else { tracker.target.shell.pid },
+    has_moved: may_have_moved(outline, activity, frame),
     arguments: if has_arguments { tracker.target.arguments } else { none },
+    settings: outline.settings,
   }
 }
 
@@ -234,7 +258,6 @@ fn round_of(outline: Outline, step: Size, frame: Frame, variables: [Text]) -> Ro
 fn item_of(tracker: Tracker, activity: Activity, frame: Frame) -> LoopItem? {
   :repeat(header) = frame.kind else panic("the frame isn't a loop")
   outline = tracker.outline
-  around = surroundings_of(tracker, activity, frame)
   var candidates = List<Candidate>()
   for step in activity.likely {
     candidates.push(Candidate {
@@ -243,9 +266,10 @@ fn item_of(tracker: Tracker, activity: Activity, frame: Frame) -> LoopItem? {
     })
   }
 
-  usages = usages_of(outline, candidates, activity.process, around.pid)
+  usages = usages_of(outline, candidates, activity.process, parent_of(tracker, activity))
   match header {
-    :items(_, words) => if listed(words, usages, around) is some(found) {
+    :items(_, words) => if listed(words, usages, surroundings_of(tracker, activity, frame))
+        is some(found) {
       return named_items(frame.line, found.items, found.fitting)
     }
     :condition(commands) => {

@@ -5,7 +5,7 @@
 // starts them. That's also the order of their processes in /proc.
 part outline_builder, outline_functions
 
-import ./assignments { Scope, assignments_of, leading_assignments, passing }
+import ./assignments { Scope, assignments_of, leading_assignments, parameters, passing }
 import ./function_names { FunctionNames }
 import ./graph { Graph }
 import ./history { History, Point, beginning }
@@ -57,7 +57,11 @@ pub const first_step: Size = 0
 pub data Settings {
   globs_can_vanish: Bool = false,  // as they do with bash's nullglob
   sets_separators: Bool = false,   // IFS is set for more than one command
+  changes_globs: Bool = false,     // they may match other files than usual
+  changes_arguments: Bool = false,
 }
+
+const glob_options: List<Text> = ["dotglob", "globstar", "nocaseglob", "GLOBIGNORE"]
 
 pub type Outline {
   pub readonly steps: List<Step> = [],
@@ -85,7 +89,12 @@ pub fn Outline.frames_around(self, step: Size) -> List<Size> {
 pub fn Outline.new(text: Str) -> Outline {
   script = parser.parse(text)
   var builder = Builder { documents: script.documents, names: FunctionNames.of(script) }
-  builder.outline.settings.globs_can_vanish = text.contains("nullglob")
+  builder.outline.settings = Settings {
+    globs_can_vanish: text.contains("nullglob"),
+    changes_globs: glob_options.any(option => text.contains(option)),
+    changes_arguments: text.contains("shift"),
+  }
+
   builder.at = builder.add_junction()
   for statement in script.statements {
     builder.start_statement(statement.last_line)

@@ -333,6 +333,7 @@ fn Builder.assign(edit self, simple: Simple) {
   for assignment in take assignments_of(simple, edit @scope) {
     if items.has(assignment.name) { continue }
     if assignment.name == "IFS" { @outline.settings.sets_separators = true }
+    if assignment.name == parameters { @outline.settings.changes_arguments = true }
 
     // A builtin's operands are all expanded before it sets any variable.
     expanded_at = if simple.words.is_empty() { @point() } else { start }

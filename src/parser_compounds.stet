@@ -139,7 +139,7 @@ fn Parser.counter(edit self) -> Header {
 
 fn Parser.items(edit self, is_menu: Bool) -> Header {
   variable = @require_word().source()
-  var words: List<Word> = [Word { parts: [:expansion("$@", true)] }]
+  var words: List<Word> = [Word { parts: [:quoted(""), :expansion("$@", true)] }]
   @skip_lines()
   if @eat_keyword("in") {
     words.clear()

@@ -32,9 +32,9 @@ MOVING = ["cd work; STEP; cd ..", "away; STEP; cd ..", "(cd work; STEP; true) & 
 
 def watch(name, shell, setting, words, body):
     """Returns the number and the count that were given in each round, if any."""
-    body = body.replace("STEP", '"$step" step "$p"')
+    body = body.replace("STEP", '"$top/step" "$p"')
     with open(f"{name}.sh", "w") as script:
-        script.write(f"exec 3<&0; d=p step=$PWD/step; away() {{ cd work; }}\n{setting}\n")
+        script.write(f"exec 3<&0; d=p top=$PWD; away() {{ cd work; }}\n{setting}\n")
         script.write(f"for p in {words}; do {body}; done\n")
 
     pipe, places = subprocess.PIPE, []
