@@ -38,6 +38,11 @@ test "seq and cat" {
   expect list("$(cat plots.txt) $(<plots.txt)") == "7|8|9|7|8|9"
 }
 
+test "ranges of letters, several ranges, and quoted operands" {
+  expect list(`{c..a} {1..2}{a,b}-{1..1}`) == "c|b|a|1a-1|1b-1|2a-1|2b-1"
+  expect list(`$(cat "plots.txt") $(seq '2')`) == "7|8|9|1|2"
+}
+
 test "a list that only the shell knows isn't guessed" {
   unknown: List<Text> = [
     "a $plots",

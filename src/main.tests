@@ -162,6 +162,14 @@ test "a loop that reads a file is placed by the shell's position in it" with sce
   })
 }
 
+test "the descriptor that's read can be joined to its option" with scenarios {
+  with_script("while read -ru3 plot; do\nrender \"$plot\"\ndone 3<plots.txt\n", () => {
+    add_file(100, 3, "plots.txt", "7\n8\n9\n", offset: 4)
+    add_process(200, 100, ["render", "8"])
+    expect run_command("100").stdout.contains("likely item 2 of 3: 8\n")
+  })
+}
+
 test "the file is found where it was set aside, and is checked by the arguments" with scenarios {
   with_script(reading, () => {
     add_file(100, 10, "plots.txt", "7\n8\n9\n", offset: 2)
