@@ -18,8 +18,10 @@ TEXTS = {"names": "7\n8\n9\n", "lines": "7\nplot 8\n9,10\n", "globs": "7\n*.dwg\
 ARGUMENTS = ["7", "8 9", "10"]
 
 NUMBERED = ['7 "8 9"', '"$@"', "*.dwg", "p/*/*.dwg", '"$d"/1/*.dwg', "$(seq -w 8 10)"]
-NUMBERED += ["$(cat names)", "$(cat lines)"]
-BASH_NUMBERED = ["{7,8}", "plot{08..10}", "$(< names)"]
+NUMBERED += ["$(cat names)", "$(cat lines)", '$(cat "names")', "`cat 'names'`", '$(seq "2")']
+BASH_NUMBERED = ["{7,8}", "plot{08..10}", "$(< names)", '$(<"names")', "{A..C}", "{e..a..2}"]
+BASH_NUMBERED += ["{1..2}{a,b}", "{a,b}-{1..2}", "{x,y{1..2}}", "{-01..1}", "'{'{1..2}"]
+BASH_NUMBERED += ["read -u 4 p", "read -u4 p", "read -rt9 -u4 p", "read -ru 4 -- p", "read p <&4"]
 OTHERS = ["$@", '6 "$*"', '"$d"/*/*.dwg', '"$d"/{1,2}/*.dwg', "**/*.dwg", "$(cat globs)"]
 
 SETTINGS = ["", 'set -- 6 "$@"', "shift", "IFS='\n'", "IFS=',\n'"]
@@ -33,9 +35,12 @@ MOVING = ["cd work; STEP; cd ..", "away; STEP; cd ..", "(cd work; STEP; true) & 
 def watch(name, shell, setting, words, body):
     """Returns the number and the count that were given in each round, if any."""
     body = body.replace("STEP", '"$top/step" "$p"')
+    loop = f"for p in {words}; do {body}; done"
+    if words.startswith("read"):
+        loop = f"while {words}; do {body}; done 4< names"
     with open(f"{name}.sh", "w") as script:
         script.write(f"exec 3<&0; d=p top=$PWD; away() {{ cd work; }}\n{setting}\n")
-        script.write(f"for p in {words}; do {body}; done\n")
+        script.write(loop)
 
     pipe, places = subprocess.PIPE, []
     with subprocess.Popen([shell, f"{name}.sh", *ARGUMENTS], stdin=pipe, stdout=pipe) as job:
