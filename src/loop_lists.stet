@@ -1,8 +1,10 @@
 // Works out the list of a `for` loop, where that can be done without running anything.
 import glob
 import ./outline { Settings }
+import ./parser
 import ./procfs
 import ./read_fields { blanks }
+import ./syntax { Redirect }
 import ./words { Word }
 
 // A longer list isn't worked out, so its item is shown without a place in it.
@@ -85,40 +87,72 @@ fn beside_sample(word: Word, around: Surroundings) -> List<Text>? {
   files_matching("{glob.escape(folder)}/{name}", around)
 }
 
-fn numbers(first: Int, step: Int, last: Int, width: Size) -> List<Text>? {
+fn steps_between(first: Int, step: Int, last: Int) -> List<Int>? {
   if step == 0 { return none }
   count = (i128(last) - i128(first)) / i128(step) + 1
   if count < 1 or count > max_items { return none }
-  List.filled_by(Int(count), i => Int(i128(first) + i128(i) * i128(step)).zero_pad(width))
+  List.filled_by(Int(count), i => Int(i128(first) + i128(i) * i128(step)))
+}
+
+fn numbers(first: Int, step: Int, last: Int, width: Size) -> List<Text>? {
+  (try steps_between(first, step, last)).map(number => number.zero_pad(width))
 }
 
 // bash pads a range in braces to the width of a bound that starts with a zero.
 fn range_of(text: Str) -> List<Text>? {
   bounds = text.split_text("..").list()
   if bounds.size is not 2 | 3 { return none }
-  (first, last) = (try bounds[0].to_int(), try bounds[1].to_int())
   step = Int.of(try (bounds.get(2) else "1").parse_digits(10)) else return none
-  is_padded = bounds[..2].any(bound => bound.size > 1 and bound.starts_with("0"))
+  if bounds[0].bytes is [from] and bounds[1].bytes is [to] and from.is_letter() and to.is_letter() {
+    codes = try steps_between(Int(from), if from <= to { step } else { -step }, Int(to))
+    letters = codes.map(code => u8(code))
+    return if letters.all(c => c.is_letter()) { letters.map(c => "{Char(c)}") } else { none }
+  }
+
+  (first, last) = (try bounds[0].to_int(), try bounds[1].to_int())
+  is_padded = bounds[..2].any(bound => bound.trim_prefix("-").bytes is ['0', _, ..])
   width = if is_padded { max(bounds[0].size, bounds[1].size) } else { 0 }
   numbers(first, if first <= last { step } else { -step }, last, width)
 }
 
-const max_alternatives = 1000
-
-// Handles lists such as `{a,b}`, or one range such as `{1..40}`.
+// The library expands lists such as `{a,b}`, so each range is first written out as one.
 fn without_braces(pattern: Str) -> List<Text>? {
-  if glob.expand_braces(pattern, max_alternatives) is some(patterns) { return patterns }
-  (before, some(rest)) = pattern.cut('{') else return none
-  (range, some(after)) = rest.cut('}') else return none
-  if after.has('{') { return none }
-  (try range_of(range)).map(number => "{before}{number}{after}")
+  var listed = "", rest = pattern, count = 1
+  while rest.cut('}') is (before, some(after)) {
+    rest = after
+    (start, inside) = before.cut_last('{')
+    if not start.ends_with(`\`) and inside is some(text) and range_of(text) is some(items) {
+      count += items.size - 1
+      if count > max_items { return none }
+      listed += if items.size == 1 { start + items[0] } else { "{start}\{{items.join(",")}}" }
+    } else {
+      listed += before + "}"
+    }
+  }
+
+  glob.expand_braces(listed + rest, max_items)
+}
+
+// The words of a simple command, if they're all fixed. `< FILE` by itself stands for `cat FILE`.
+fn fixed_words(command: Str) -> List<Text>? {
+  script = parser.parse(command)
+  [statement] = script.statements[..] else return none
+  [only] = statement.commands[..] else return none
+  :simple(simple) = only.form else return none
+  if simple.words.is_empty()
+      and only.redirects[..] is [Redirect { descriptor: 0, target: :file(file) }] {
+    return ["cat", try file.literal()]
+  }
+
+  words = simple.words.filter_map(word => word.literal())
+  if only.redirects.is_empty() and words.size == simple.words.size { words } else { none }
 }
 
 // `seq` and `cat` are imitated here, and never run.
 fn output_of(source: Str, around: Surroundings) -> Text? {
   command = try (source.strip_prefix("$(")?.strip_suffix(")")
     else source.strip_prefix("`")?.strip_suffix("`"))
-  words = command.replace("<", "cat ").words().list()
+  words = try fixed_words(command)
   match words[..] {
     ["cat", path] if around.can_find(path) => procfs.file_text(around.pid, path)
     ["seq", "-w", ..] => sequence(words[2..], is_padded: true)?.join("\n")
@@ -127,7 +161,7 @@ fn output_of(source: Str, around: Surroundings) -> Text? {
   }
 }
 
-fn sequence(operands: [Str], is_padded: Bool) -> List<Text>? {
+fn sequence(operands: [Text], is_padded: Bool) -> List<Text>? {
   values = operands.filter_map(operand => operand.to_int())
   if values.size < operands.size { return none }
   width = if is_padded { operands.map(operand => operand.size).max() else 0 } else { 0 }

@@ -41,13 +41,21 @@ fn reader_in(commands: [Command]) -> LineReader? {
     if words.first() != "read" { continue }
 
     var reader = LineReader { descriptor: 0, variables: [], assignments: simple.assignments }
-    for at in 1..words.size {
-      previous = words[at - 1]
-      option = if previous.starts_with("-") { previous[previous.size - 1] } else { ' ' }
-      if option == 'u' { reader.descriptor = try words[at].to_int() }
-      if is_name(words[at]) and not options_with_values.has(option) {
-        reader.variables.push(words[at])
+    var at = 1
+    while words.get(at) is some(word) {
+      at += 1
+      if is_name(word) { reader.variables.push(word) }
+      if not word.starts_with("-") { continue }
+
+      // An option's value is the rest of its word, or else the next word.
+      option = word.find_in(options_with_values) else continue
+      var value = word[option + 1..]
+      if value.is_empty() {
+        value = try words.get(at)
+        at += 1
       }
+
+      if word[option] == 'u' { reader.descriptor = try value.to_int() }
     }
 
     for redirect in command.redirects {
