@@ -2,7 +2,7 @@
 import ./outline { Outline, Step }
 import ./processes { Process, ShellState }
 import ./redirections
-import ./signature { Fit, Reading, readings_of }
+import ./signature { Fit, Reading, file_name, readings_of }
 import ./traces { has_token }
 
 // How well the command fits, and then how well its redirections and calls do. A low score makes a
@@ -121,7 +121,8 @@ fn is_passed_fixed_words(outline: Outline, step: Size) -> Bool {
 }
 
 // For a program that isn't recognized. Any command may have turned into it, or be a function from
-// another file that runs it. Either way, some of its arguments were probably passed along.
+// another file that runs it. Either way, some of its arguments were probably passed along. An
+// inner script shows only its path.
 pub fn stranger_matches(outline: Outline, arguments: [Text]) -> List<Match> {
   claim every step in 0..outline.steps.size {
     if can_be_program(outline, step) { has_step(result, step) }
@@ -132,8 +133,13 @@ pub fn stranger_matches(outline: Outline, arguments: [Text]) -> List<Match> {
   var matches = List<Match>()
   for index, step in outline.steps {
     shared = match step.kind {
-      :program(signatures) =>
-        signatures[0].words[1..].count(word => word.literal() is some(text) and given.has(text))
+      :program(signatures) => {
+        words = signatures[0].words
+        has_name =
+          arguments is [path] and path.has('/') and file_name(path) == file_name(words[0].source())
+        words[1..].count(word => word.literal() is some(text) and given.has(text))
+          + if has_name { 1 } else { 0 }
+      }
       :hidden => 0
       :junction | :builtin(_) => continue
     }

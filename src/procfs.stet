@@ -108,7 +108,26 @@ fn children(pid: Int) -> List<Status> {
   pids.filter_map(child => status(child)).filter(child => child.parent == pid)
 }
 
-type Member { id: ProcessId, lineage: Lineage, is_shell: Bool }
+pub const bash_script_descriptor = 255
+
+// The script that a bash has open. A subshell closes it as soon as it has started.
+pub fn bash_script(pid: Int) -> Descriptor? {
+  file = try descriptor(pid, bash_script_descriptor, is_shell: true)
+  if file.closes_on_exec { file } else { none }
+}
+
+// bash runs a script that has no `#!` line in a fork, which is no part of `shell`'s own script.
+fn inner_script(fork: Int, shell: Int) -> Text? {
+  file = try bash_script(fork)
+  if file.identity == bash_script(shell)?.identity {
+    none
+  } else {
+    file.path else "a removed script"
+  }
+}
+
+// `script` is the path of another script, if the process is a fork that runs one.
+type Member { id: ProcessId, lineage: Lineage, is_shell: Bool, script: Text? = none }
 
 // A shell, its subshells and their programs. What a program starts isn't in the script.
 fn family(shell: ProcessId) -> List<Member> {
@@ -119,7 +138,13 @@ fn family(shell: ProcessId) -> List<Member> {
     if not member.is_shell { continue }
     for child in children(member.id.pid) {
       lineage = member.lineage + [child.id]
-      members.push(Member { id: child.id, lineage, is_shell: child.is_fork })
+      script = if child.is_fork { inner_script(child.id.pid, shell.pid) } else { none }
+      members.push(Member {
+        id: child.id,
+        lineage,
+        is_shell: child.is_fork and script is none,
+        script,
+      })
     }
   }
 
@@ -140,7 +165,15 @@ fn is_still_blocked(pid: Int) -> Bool { shell_state(pid) is :blocked and childre
 
 fn inspect(member: Member) -> Process? {
   pid = member.id.pid
-  role: Role = if member.is_shell { :shell(shell_state(pid)) } else { :program(try arguments(pid)) }
+
+  // A fork has its parent's command line, so an inner script's arguments can't be seen.
+  role: Role = if member.is_shell {
+    :shell(shell_state(pid))
+  } else if member.script is some(path) {
+    :program([path])
+  } else {
+    :program(try arguments(pid))
+  }
 
   // The descriptors of a program such as sudo are private, but its arguments still count.
   open = descriptors(pid, member.is_shell) catch _ { [] }

@@ -2,7 +2,7 @@
 import io
 import system
 import ./processes { Descriptor, Look, ProcessId }
-import ./procfs
+import ./procfs { bash_script_descriptor }
 import ./signature { file_name }
 
 pub type Dialect = bash | dash | other
@@ -49,8 +49,6 @@ fn invocation_of(arguments: [Text]) -> Invocation {
   if letters.has('c') { :inline(arguments[at]) } else { :file(arguments[at..]) }
 }
 
-const bash_script_descriptor = 255
-
 // Shells keep the script at 10 or above, among the descriptors that a redirection has set aside.
 fn script_descriptor(open: [Descriptor], operand: Str, dialect: Dialect) -> Descriptor? {
   kept = open.filter(file => file.number >= 10 and file.closes_on_exec and file.is_read_only)
@@ -66,9 +64,7 @@ fn script_descriptor(open: [Descriptor], operand: Str, dialect: Dialect) -> Desc
 
 // bash runs a script that has no `#!` line in a fork. Unlike a subshell, that has the script open.
 fn is_forked_script(status: procfs.Status) -> Bool {
-  status.is_fork
-    and procfs.descriptor(status.id.pid, bash_script_descriptor, is_shell: true)
-      is some(Descriptor { closes_on_exec: true, .. })
+  status.is_fork and procfs.bash_script(status.id.pid) is not none
 }
 
 // A subshell has the same command line as its script, so it's easily picked by mistake.

@@ -13,7 +13,7 @@ for first_line in '' '#!/bin/sh' '#!/bin/bash'; do
       start_job $shell export.sh
       expect_exit 0 $job --watch 0s
       expect_text "=> 2    $call"
-      expect_text ' + 3    sync'
+      expect_text '+ 3    sync'
     done
   done
 done
