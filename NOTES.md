@@ -34,7 +34,9 @@
 - The pid of a subshell stands for its whole script. `sh -c TEXT` is treated as a script.
 - ash, ksh and mksh are accepted, but their read position only rules out what they haven't read.
 - A script that was removed or replaced is shown as its shell has it. If it was edited in place
-  more than a second after it started, there's a note and the read position is ignored.
+  more than a second after it started, there's a note and the read position is ignored. So it is if
+  it was renamed or had its mode changed, since that looks the same as `cp -p`. After an edit,
+  `--follow` keeps to the text that it first read.
 - If part of a script can't be parsed, there's a note, and all from there on counts as one step.
 - A command whose name is written out is likelier than one whose name is a variable. A recursive
   call, `eval` and `source` can be any program. What a recursive call can come back to gets `~`.

@@ -83,9 +83,12 @@ fn announce(tracker: Tracker, lines: [Text]) {
 
 // Prints each activity when it starts, and again whenever more is known of it.
 fn follow(edit tracker: Tracker) {
-  announce(tracker, report.warnings(tracker.target, tracker.outline))
-  var announced = Map<ProcessId, List<Size>>()
+  var announced = Map<ProcessId, List<Size>>(), warned = Set<Text>()
   while next_look(edit tracker) is some(activities) {
+    warnings = report.warnings(tracker.target, tracker.outline)
+    announce(tracker, warnings.filter(warning => not warned.has(warning)))
+    warned.extend(warnings)
+
     at_rest = activities.filter(activity => not activity.is_passing())
     fresh = at_rest.filter(activity => announced.get(activity.process.id) != activity.likely)
     announce(tracker, report.brief(tracker.outline, progress_of(tracker, fresh)))

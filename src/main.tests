@@ -1,5 +1,4 @@
 // These tests run the real main on a simulated machine. The scripts in test/ try real shells.
-import file_details
 import tasks
 import server/scenarios { CommandResult, main_host, run_command, start_command }
 import ./fake_proc { add_file, add_process, end_process, set_offset }
@@ -9,8 +8,7 @@ fn with_script(script: Str, scene: fn()) {
   scenarios.run(main, autostart: false, files: [("/proc/uptime", "61.00 9.00\n")], () => {
     add_process(100, 1, ["bash", "export.sh"])
     add_file(100, 255, "export.sh", script, offset: script.size)
-    long_ago = system.FileTime.from_seconds(0)
-    file_details.set_times("/job/export.sh", long_ago, long_ago)
+    _ = tasks.sleep(2m)  // so that the script is older than its shell
     scene()
   })
 }
@@ -131,7 +129,7 @@ test "the read position separates identical commands, unless the script was edit
 
     io.save("/job/export.sh", script)
     output = run_command("100").stdout
-    expect output.contains("At line 1 or 3: sleep 5") and output.contains("has been edited")
+    expect output.contains("At line 1 or 3: sleep 5") and output.contains("have been edited")
   })
 }
 

@@ -1,4 +1,5 @@
 // What one look at a running script finds.
+import system { FileTime }
 
 // `started` counts ticks from boot. It tells a process from a later one that has the same pid.
 pub data ProcessId { pid: Int, started: Int }
@@ -65,6 +66,11 @@ pub data Descriptor {
   offset: Int? = none,   // this and the flags are only read for a shell's regular files
   closes_on_exec: Bool = false,
   is_read_only: Bool = false,
+  edited: FileTime? = none,  // the latest that its text can have changed
+}
+
+pub fn Descriptor.is_edited_since(self, time: FileTime) -> Bool {
+  @edited is some(edited) and edited > time
 }
 
 pub type ShellState = running | waiting_for_child | blocked

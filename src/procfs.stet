@@ -1,4 +1,5 @@
 // Reads processes from /proc. They can end or change between any two reads.
+import file_details
 import io
 import system
 import ./processes {
@@ -69,7 +70,7 @@ fn field_of(text: [u8], name: Str, radix: Int) -> Int? {
 }
 
 pub fn descriptor(pid: Int, number: Int, is_shell: Bool) -> Descriptor? {
-  stat = try (io.stat(open_file(pid, number)) catch _ { none })
+  stat = try (file_details.metadata(open_file(pid, number), follow: true) catch _ { none })
   kind: FileKind = match stat.kind {
     :file => :regular
     :pipe => :pipe
@@ -78,6 +79,10 @@ pub fn descriptor(pid: Int, number: Int, is_shell: Bool) -> Descriptor? {
 
   path = target_of(open_file(pid, number))
   var found = Descriptor { number, kind, identity: (stat.device, stat.inode), path }
+
+  // `cp -p` puts the time of modification back, but not the time of change. Removing a file sets
+  // that too, and is no edit.
+  found.edited = if stat.links == 0 { min(stat.modified, stat.changed) } else { stat.changed }
   if is_shell and kind is :regular {
     info = try read_if_there("/proc/{pid}/fdinfo/{number}")
     found.offset = field_of(info, "pos:", 10)

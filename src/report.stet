@@ -92,7 +92,7 @@ pub fn warnings(target: Target, outline: Outline) -> List<Text> {
   var lines = List<Text>()
   if target.was_edited {
     lines.push(
-      "Note: the script has been edited since it started, so the shell may have other text."
+      "Note: the script may have been edited since it started, so the shell may have other text."
     )
   }
 

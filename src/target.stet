@@ -8,7 +8,12 @@ import ./signature { file_name }
 pub type Dialect = bash | dash | other
 
 // The file that the shell reads its script from.
-pub data Source { descriptor: Int, identity: (Int, Int), line_ends: List<Int> }
+pub data Source {
+  descriptor: Int,
+  identity: (Int, Int),
+  line_ends: List<Int>,
+  edited: system.FileTime? = none,
+}
 
 pub data Target {
   shell: ProcessId,
@@ -129,11 +134,12 @@ pub fn find(pid: Int) -> Target {
   file = io.open(procfs.open_file(shell.pid, script.number))
   bytes = file.read_all()
   started = Clock.now() - procfs.age(shell, procfs.uptime())
-  was_edited = file.stat().modified > system.FileTime.of(started + clock_margin)
+  was_edited = script.is_edited_since(system.FileTime.of(started + clock_margin))
   source = Source {
     descriptor: script.number,
     identity: script.identity,
     line_ends: line_ends_of(bytes),
+    edited: script.edited,
   }
 
   Target {
@@ -145,6 +151,18 @@ pub fn find(pid: Int) -> Target {
     arguments: operands[1..],
     source: if was_edited { none } else { source },
     was_edited,
+  }
+}
+
+// The script can also be edited after it has been read here.
+pub fn Target.notice_edit(edit self, look: Look) {
+  source = @source else return
+  file = look.shell().descriptor(source.descriptor) else return
+  if file.identity == source.identity
+      and source.edited is some(time)
+      and file.is_edited_since(time) {
+    @source = none
+    @was_edited = true
   }
 }
 

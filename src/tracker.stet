@@ -61,6 +61,7 @@ pub fn Tracker.observe(edit self, look: Look) -> List<Activity> {
     }
   }
 
+  @target.notice_edit(look)
   @position = ReadPosition.of(@target, @outline, look)
   @latest = look
   @record(look)
