@@ -70,6 +70,11 @@ test "a program that isn't in the script is placed by the arguments that it shar
   expect not tracker.observe(look_of([program([11], "splash")]))[0].is_recognized
 }
 
+test "a variable that's expanded as a trap is set can hold anything" {
+  var tracker = tracker_of(`trap "rm -r '$folder'" EXIT` + "\nzip -r out")
+  expect tracker.see(10, "rm -r /tmp/7") == "1"
+}
+
 test "a trap doesn't disturb the order" {
   var tracker = tracker_of("trap note USR1\nsleep 5\nrender\nsleep 5")
   expect tracker.see(10, "render") == "3"
