@@ -75,6 +75,25 @@ test "a variable that's expanded as a trap is set can hold anything" {
   expect tracker.see(10, "rm -r /tmp/7") == "1"
 }
 
+// Each is written inside double quotes, and has the argument that it becomes.
+const trap_words: List<(Text, Text)> = [
+  ("$v", "7"),
+  ("'$v'", "7"),
+  (`'a${v}b$(echo 'c')'`, "a7bc"),
+  (`\"$v\"`, "7"),
+  (`\"it's\"`, "it's"),
+  (`\\'`, "'"),
+  (`'\"'`, `"`),
+  (`'\\'`, `\`),
+]
+
+test "however it's quoted, and whatever comes before it" {
+  (first, second) = (trap_words[each(0..trap_words.size)], trap_words[each(0..trap_words.size)])
+  var tracker = tracker_of("trap \"rm {first.0} {second.0}\" EXIT")
+  activities = tracker.observe(look_of([program([10], "rm {first.1} {second.1}")]))
+  expect activities[0].is_recognized
+}
+
 test "a trap doesn't disturb the order" {
   var tracker = tracker_of("trap note USR1\nsleep 5\nrender\nsleep 5")
   expect tracker.see(10, "render") == "3"
