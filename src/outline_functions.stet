@@ -193,8 +193,37 @@ fn Builder.add_bodies(edit self, definitions: [Definition]) {
   @join(ends)
 }
 
+type Quoting = unquoted | single | double
+
+// The text that a trap runs. What's expanded as it's set is kept out of the text's single quotes,
+// so that it's still a gap when that's parsed.
+fn trap_text(word: Word) -> Text {
+  var text = "", quoting = Quoting.unquoted, is_escaped = false
+  for part in word.parts {
+    source = Word { parts: [part] }.source()
+    if part is :expansion(_, _) {
+      text += if quoting is :single { "'\"{source}\"'" } else { source }
+      continue
+    }
+
+    text += source
+    for c in source.bytes {
+      if replace(edit is_escaped, false) { continue }
+      match (quoting, c) {
+        (:single, '\'') | (:double, '"') => quoting = :unquoted
+        (:unquoted, '\'') => quoting = :single
+        (:unquoted, '"') => quoting = :double
+        (:unquoted | :double, '\\') => is_escaped = true
+        else => {}
+      }
+    }
+  }
+
+  text
+}
+
 fn Builder.note_trap(edit self, operands: [Word], line: Int) {
-  texts = operands.map(word => word.source()).filter(text => text != "--")
+  texts = operands.map(trap_text).filter(text => text != "--")
   [text, _, ..] = texts[..] else return
   if text.starts_with("-") { return }
   is_only_for_exit = texts[1..].all(signal => signal.upper_ascii() is "EXIT" | "0")
