@@ -202,6 +202,20 @@ test "--follow prints each command once, until the script ends" with scenarios {
   })
 }
 
+test "a script hasn't ended while its shell has become its last command" with scenarios {
+  with_script("exec zip -r out\n", () => {
+    tool = start_command("100 --follow")
+    _ = tasks.sleep(1025ms)
+    add_process(100, 1, ["zip", "-r", "out"])
+    _ = tasks.sleep(1m)
+    expect tool.stdout().ends_with("] The shell has become its last command: zip -r out\n")
+
+    end_process(100)
+    expect tool.wait_for_exit(1m) == 0
+    expect tool.stdout().ends_with("zip -r out\n[1m00s] The script has ended.\n")
+  })
+}
+
 test "a reader that goes away ends the tool with 141" with scenarios {
   with_script("render\n", () => {
     add_process(200, 100, ["render"])
