@@ -35,3 +35,21 @@ expect_text "it isn't a shell"
 expect_exit 2 north
 expect_exit 0 --help
 expect_text usage
+
+# However a shell comes to its last command, --follow lasts as long as that does.
+printf 'hold first\nexec hold last\n' > export.sh
+for shell in bash dash; do
+  for operands in export.sh "-c 'hold first; hold last'" "-c 'hold first; exec env hold last'"; do
+    eval "start_job $shell $operands"
+    rm -f lines
+    mkfifo lines
+    timeout 60 "$PROGRAM" $job --follow > lines &
+    exec 3< lines
+    read -r _ <&3
+    next_hold
+    timeout 30 grep -q 'hold last' <&3 || { echo "$shell $operands: it ended early"; exit 1; }
+    release
+    cat <&3 > out
+    expect_text 'The script has ended.'
+  done
+done
