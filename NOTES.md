@@ -31,6 +31,8 @@
 - The tool answers at once if one line fits each process, and none is just starting or ending. While
   a shell is busy, it may look for a quarter of a second longer than `--watch` says.
 - It looks 20 times a second, and remembers nothing from one run to the next.
+- Once the shell has become another program, as by `exec`, there's no script to show. `--follow`
+  names that program, and waits for it to end.
 - The pid of a subshell stands for its whole script. `sh -c TEXT` is treated as a script.
 - ash, ksh and mksh are accepted, but their read position only rules out what they haven't read.
 - A script that was removed or replaced is shown as its shell has it. If it was edited in place

@@ -96,7 +96,22 @@ fn follow(edit tracker: Tracker) {
     _ = tasks.sleep(look_interval)
   }
 
+  await_last_command(tracker)
   announce(tracker, ["The script has ended."])
+}
+
+// A shell can turn into another program, as by `exec`, and the job goes on until that ends.
+fn await_last_command(tracker: Tracker) {
+  shell = tracker.target.shell
+  var announced = copy tracker.target.command_line
+  while procfs.status(shell.pid)?.id == shell {
+    if procfs.arguments(shell.pid) is some(arguments) and arguments != announced {
+      announce(tracker, [report.last_command(arguments)])
+      announced = arguments
+    }
+
+    _ = tasks.sleep(look_interval)
+  }
 }
 
 fn run(options: Options) {

@@ -44,15 +44,21 @@ fn shortened(text: Str) -> Text {
   if text.size > max_quoted_bytes { "{text.first_bytes(max_quoted_bytes)}..." } else { text }
 }
 
-fn command_text(process: Process) -> Text {
-  arguments = match process.role {
-    :program(arguments) => arguments
-    :shell(:running) => return "the shell is busy by itself"
-    :shell(:waiting_for_child) => return "the shell is waiting for its jobs"
-    :shell(:blocked) => return "the shell is waiting to read or write"
-  }
-
+fn quoted(arguments: [Text]) -> Text {
   shortened(arguments.map(argument => shlex.quote(argument)).join(" "))
+}
+
+fn command_text(process: Process) -> Text {
+  match process.role {
+    :program(arguments) => quoted(arguments)
+    :shell(:running) => "the shell is busy by itself"
+    :shell(:waiting_for_child) => "the shell is waiting for its jobs"
+    :shell(:blocked) => "the shell is waiting to read or write"
+  }
+}
+
+pub fn last_command(arguments: [Text]) -> Text {
+  "The shell has become its last command: {quoted(arguments)}"
 }
 
 fn activity_text(outline: Outline, activity: Activity) -> Text {

@@ -31,7 +31,7 @@ pub table Refusal | message: Str {
   not_a_shell     | "it isn't a shell that's running a script"
   private         | "it belongs to another user; try again as that user or as root"
   no_script_file  | "its script doesn't come from a file that can be read again"
-  ended           | "its script ended while it was being watched"
+  ended           | "it ended or became another program while it was being watched"
 }
 
 const shells: List<Text> = ["sh", "bash", "rbash", "dash", "ash", "ksh", "mksh"]
