@@ -22,7 +22,7 @@ type TrapLayout { start: Size, returns_from: Size, end: Size }
 
 // A call whose body is being laid out.
 type OpenCall {
-  callees: List<Text>,
+  callees: Set<Text>,
   is_by_name: Bool,
   passed: Set<Text> = Set(),  // the functions that its arguments name
   start: Size = 0,
@@ -86,7 +86,12 @@ fn Builder.add_call(edit self, simple: Simple, command: Command) -> Call {
 
   @latest_uses[name] = @outline.steps.size
   is_certain = (@functions.get(name) else return :no).is_certain
-  call = OpenCall { callees: [name], is_by_name: true, passed: @functions_among(words[1..]) }
+  call = OpenCall {
+    callees: Set.of([name]),
+    is_by_name: true,
+    passed: @functions_among(words[1..]),
+  }
+
   same = @open_calls.find_where(open => {
     open.is_by_name and open.callees == call.callees and open.passed == call.passed
   })
@@ -133,25 +138,26 @@ fn Builder.functions_like(self, name: Word) -> List<Text> {
 fn Builder.add_variable_call(edit self, simple: Simple, words: [Word], command: Command) {
   @add_hidden(command.line, command.last_line)
   hidden = @at
-  var callees = @functions_among(words[..1]).keys()
+  if @size() > max_guessing_size or @is_too_large() { return }
+  var callees = @functions_among(words[..1]), reentered = Set<Size>()
   if callees.is_empty() {
     for name in @functions_like(words[0]) {
       if @open_calls.find_last_where(open => open.callees.has(name)) is some(open) {
-        @reenter(open)
+        if reentered.add(open) { @reenter(open) }
       } else {
-        callees.push(name)
+        callees.add(name)
       }
     }
   }
 
-  if callees.is_empty() or @size() > max_guessing_size or @is_too_large() { return }
+  if callees.is_empty() { return }
   @add_callees(OpenCall { callees, is_by_name: false }, simple, words, command)
   @join([hidden])
 }
 
 // Lays out a call that runs any one of its callees.
 fn Builder.add_callees(edit self, call: OpenCall, simple: Simple, words: [Word], command: Command) {
-  definitions = call.callees.flat_map(name => @functions[name].definitions)
+  definitions = call.callees.keys().flat_map(name => @functions[name].definitions)
   @add_step(:builtin("call"), command.line, command.last_line)
   outer = @enter(:call(words), command.line)
   @open_calls.push(OpenCall { ..call, start: @at })

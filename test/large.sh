@@ -75,3 +75,12 @@ END
   expect_text '=> 1  hold installer'
   expect_text "(the rest isn't text)"
 done
+
+# 3,000 functions, each of which may call any other.
+awk 'BEGIN {
+  for (i = 1; i <= 3000; i++) print "f" i "() { $tool; hold " i "; }"
+  print "\"$1\""
+}' > calls.sh
+start_job bash calls.sh f7
+timeout 10 "$PROGRAM" $job --watch 0s > out
+expect_text 'At line 7 (called from 3001): '
