@@ -45,7 +45,8 @@
 - A command whose name is a variable may call a function. `"$@"` or `"$1"` calls the one that its
   own call was passed, as in `retry export_plot`, and `step_$n` any that fits. Otherwise it may be
   any whose name is in an assignment, a loop's list or an argument (but not `echo`'s or `printf`'s),
-  or that nothing calls by name. Past 50,000 steps and words, such calls aren't followed.
+  and if it has no fixed arguments, any that nothing calls by name. Past 50,000 steps and words,
+  such calls aren't followed.
 - Remaining steps are those that can follow the running lines and the joint candidates, and not the
   less likely ones. A trap's commands always remain, except those that a script's only trap, for
   EXIT, has already run. While a trap runs, the other traps get `+` or `~`. Unless it's sure to end

@@ -13,9 +13,10 @@ pub fn FunctionNames.of(script: Script) -> FunctionNames {
   names
 }
 
-// A function that nothing calls by name is there to be called some other way, as by `"$1"`.
-pub fn FunctionNames.may_be_in_variable(self, name: Str) -> Bool {
-  @mentioned.has(name) or not @called.has(name)
+// A function that nothing calls by name may be there for the user to choose, as by `"$1"`. It
+// wouldn't be given fixed arguments, so `$sudo mkdir out` doesn't bring in every unused helper.
+pub fn FunctionNames.may_be_in_variable(self, name: Str, has_fixed_arguments: Bool) -> Bool {
+  @mentioned.has(name) or not (@called.has(name) or has_fixed_arguments)
 }
 
 const name_enders = ascii_set(" \t\n=()\{},;&|'\"")

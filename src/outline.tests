@@ -74,7 +74,7 @@ test "a later round of a loop calls what an earlier one defined" {
 
 test "a call that can't be followed is a hidden step" {
   expect after(`f() { a; f; }; f; b`, "a") == "a hidden b"
-  expect after(`f() { a; }; b; "$step" 1`, "b") == "hidden a $step"
+  expect after(`f() { a; }; b; "$step" 1`, "b") == "hidden $step"
 }
 
 test "a trap's commands come after the rest" {
@@ -107,6 +107,7 @@ test "a variable calls the functions that it may name" {
     expect after(functions + `"$v"; ` + mention, "c") == "hidden a $v"
   }
 
+  expect after(functions + "$sudo mkdir; $v f", "c") == "hidden a $sudo hidden a $v"
   expect after(functions + `"g$v"`, "c") == "hidden b g$v"
   expect after("f() (a; f)\nc; $1", "c") == "hidden a a hidden $1"
 }

@@ -124,12 +124,14 @@ fn Builder.functions_among(self, words: [Word]) -> Set<Text> {
 }
 
 // The functions that a command's name can turn out to be, going by how it's written.
-fn Builder.functions_like(self, name: Word) -> List<Text> {
-  pieces = name.pieces()
+fn Builder.functions_like(self, words: [Word]) -> List<Text> {
+  pieces = words[0].pieces()
+  has_fixed_arguments = words[1..].any(word => has_text(word.pieces()))
   var pattern = Pattern.new()
   add_pieces(edit pattern, pieces)
   @functions.keys().filter(function => {
-    if has_text(pieces) { pattern.matches(function) } else { @names.may_be_in_variable(function) }
+    if has_text(pieces) { return pattern.matches(function) }
+    @names.may_be_in_variable(function, has_fixed_arguments)
   })
 }
 
@@ -141,7 +143,7 @@ fn Builder.add_variable_call(edit self, simple: Simple, words: [Word], command: 
   if @size() > max_guessing_size or @is_too_large() { return }
   var callees = @functions_among(words[..1]), reentered = Set<Size>()
   if callees.is_empty() {
-    for name in @functions_like(words[0]) {
+    for name in @functions_like(words) {
       if @open_calls.find_last_where(open => open.callees.has(name)) is some(open) {
         if reentered.add(open) { @reenter(open) }
       } else {
