@@ -10,6 +10,10 @@ pub type FunctionNames {
 pub fn FunctionNames.of(script: Script) -> FunctionNames {
   var names = FunctionNames {}
   for statement in script.statements { names.add_all(statement.commands, within: "") }
+  for document in script.documents {
+    for inner in document { names.add_all(inner.commands, within: "") }
+  }
+
   names
 }
 

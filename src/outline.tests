@@ -107,6 +107,7 @@ test "a variable calls the functions that it may name" {
     expect after(functions + `"$v"; ` + mention, "c") == "hidden a $v"
   }
 
+  expect after(functions + ": <<X\n$(v=f; $v)\nX", "c") == "hidden a $v"
   expect after(functions + "$sudo mkdir; $v f", "c") == "hidden a $sudo hidden a $v"
   expect after(functions + `"g$v"`, "c") == "hidden b g$v"
   expect after("f() (a; f)\nc; $1", "c") == "hidden a a hidden $1"
