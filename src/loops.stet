@@ -3,6 +3,7 @@ import ./loop_input { Input, current_line }
 import ./loop_lists { Surroundings, list_of, wildcards }
 import ./outline { Frame, Outline }
 import ./parser { assigned_name }
+import ./procfs
 import ./read_fields { default_separators, splits_of }
 import ./substitution { Round }
 import ./syntax { Command, Header }
@@ -89,11 +90,14 @@ fn parent_of(tracker: Tracker, activity: Activity) -> Int {
 }
 
 // Whether the shell that's asked for its folder may have left the one where the loop began. For a
-// loop in a subshell, that may be an inner subshell. A job can outlive its loop.
-fn may_have_moved(outline: Outline, activity: Activity, frame: Frame) -> Bool {
+// loop in a subshell, that may be an inner subshell. What comes after the loop only counts if the
+// shell has left a job behind in another folder.
+fn may_have_moved(outline: Outline, activity: Activity, frame: Frame, shell: Int) -> Bool {
   own = outline.steps[frame.first_step].place
   is_job = activity.likely.any(step => outline.steps[step].place.job != own.job)
-  for index in frame.first_step..(if is_job { outline.steps.size } else { frame.end_step }) {
+  is_left =
+    is_job and procfs.working_folder(activity.process.id.pid) != procfs.working_folder(shell)
+  for index in frame.first_step..(if is_left { outline.steps.size } else { frame.end_step }) {
     step = outline.steps[index]
     is_asked =
       step.place.subshell == own.subshell or (own.subshell is not none and frame.holds(index))
@@ -109,9 +113,10 @@ fn surroundings_of(tracker: Tracker, activity: Activity, frame: Frame) -> Surrou
   is_in_call =
     outline.frames_around(frame.first_step).any(outer => outline.frames[outer].kind is :call(_))
   has_arguments = not is_in_call and not outline.settings.changes_arguments
+  pid = if is_in_subshell { parent_of(tracker, activity) } else { tracker.target.shell.pid }
   Surroundings {
-    pid: if is_in_subshell { parent_of(tracker, activity) } else { tracker.target.shell.pid },
-    has_moved: may_have_moved(outline, activity, frame),
+    pid,
+    has_moved: may_have_moved(outline, activity, frame, pid),
     arguments: if has_arguments { tracker.target.arguments } else { none },
     settings: outline.settings,
   }

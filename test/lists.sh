@@ -23,4 +23,10 @@ expect_item 'd=plots; for p in "$d"/*/*.dwg; do hold "$p"; done' 'item: plots/1-
 expect_item 'shopt -s globstar; for p in cover **/*.dwg; do hold "$p"; done' 'item: cover'
 expect_item 'for p in *.dwg; do cd work; hold "$p"; cd ..; done' 'item: a.dwg'
 expect_item 'for p in *.dwg; do (cd work; hold "$p"; true); done' 'item 1 of 2: a.dwg'
+
+# A job can outlive its loop, and the shell may or may not have moved on.
+mkfifo moved
+job_loop='for p in *.dwg; do (read -r _ < moved; hold "$p") & break; done'
+expect_item "$job_loop; echo > moved; wait; cd work" 'item 1 of 2: a.dwg'
+expect_item "$job_loop; cd work; echo > ../moved; wait" 'item: a.dwg'
 exit $failed
