@@ -1,6 +1,20 @@
 # Notes
 
 ## Open questions
+- Should the whole-word guess be dropped, or be labeled as a guess? With `n=$(printf %03d "$plot")`
+  and a date in the same name, plot 3 is shown as "likely item 11 of 12". For now it stays, since
+  it's what finds the item behind `$(basename "$f")`.
+- Should a glob's item lose its number if the loop may move or remove files? One that moves each
+  drawing to done/ is always at "item 1 of" what's left. For now it keeps it. So does one whose
+  shell sorts by a locale, where capitals and punctuation can put the number out.
+- Should `sh < export.sh` be read, which is how `at` runs a job? For now it's refused, since a loop
+  can put another file in the place of the shell's input.
+- Should a job that's been stopped, as by Ctrl-Z, be called so? For now its command is shown as
+  running, or its shell as busy.
+- Should a job be looked for once its subshell has ended, as in `(render &)`? It could be found by
+  its process group, but so could other scripts' programs. For now it isn't shown.
+- Should `eval` and a sourced function be taken to call the script's functions, as a variable is?
+  For now they aren't, so rule 5 leaves out a function that's only called that way.
 - If only some paths of a round set a variable from the item, as with a `case` that has no `*)`, it
   may still have an earlier round's item. Should that hide the item? For now it doesn't, since the
   conditions may well cover every round. So a variable that really is stale names the earlier item.
@@ -14,7 +28,7 @@
 3. Identical commands stay joint candidates until something that was observed separates them. The
    tool never just picks one.
 4. A command is recognized whatever its variables hold.
-5. A step that can still follow the current line is marked as remaining.
+5. A step that can still follow the current line is marked as remaining, even while a trap runs.
 6. Whatever is in a script or a command line, the tool doesn't crash, and nothing that it prints can
    control my terminal.
 7. When my command uses the loop's variable itself, and the list is worked out as the shell had it,
@@ -61,7 +75,8 @@
 - A list isn't known if the shell may have made another of it: a glob, if the script mentions
   dotglob, globstar, nocaseglob or GLOBIGNORE; `"$@"`, if it uses `shift` or `set --`; a relative
   path, if the loop's shell may have changed folder since; `"$dir"/*/*.dwg`; and unquoted text that
-  has a wildcard in it or, if the script sets IFS, anything but letters, digits and `._-/` on a line.
+  has a wildcard in it or, if the script sets IFS, anything but letters, digits and `._-/` on a
+  line.
 - If an item that fits is in the list twice, no places are given: "likely item: 7 or 11".
 - An item fits joint candidates if it fits any of them. If one doesn't use it, no item is named,
   unless its variables' text rules it out. A file rules out a candidate, or a way that a variable
@@ -80,5 +95,6 @@
 - Without a list, a value is taken to be one word that isn't empty if it comes from a counter, from
   unquoted words such as `$plots`, or from any of `read`'s variables but the last. Of several
   variables, those that only one value fits are shown.
-- The summary names at most six lines for a process, and the first 120 bytes of a command or an item.
+- The summary names at most six lines for a process, and the first 120 bytes of a command or an
+  item.
 - The listing stops at the first line that has a zero byte.

@@ -14,7 +14,8 @@ PROGRAM = os.environ["PROGRAM"]
 
 FILES = ["a.dwg", "b c.dwg", "D.DWG", ".e.dwg", "work/a.dwg", "work/f.dwg", "work/g.dwg"]
 FILES += ["p/1/a.dwg", "p/1/b.dwg", "p/1-x/a.dwg", "p/2/a.dwg"]
-TEXTS = {"names": "7\n8\n9\n", "lines": "7\nplot 8\n9,10\n", "globs": "7\n*.dwg\n", "work/names": "7\n"}
+TEXTS = {"names": "7\n8\n9\n", "lines": "7\nplot 8\n9,10\n", "globs": "7\n*.dwg\n"}
+TEXTS["work/names"] = "7\n"
 ARGUMENTS = ["7", "8 9", "10"]
 
 NUMBERED = ['7 "8 9"', '"$@"', "*.dwg", "p/*/*.dwg", '"$d"/1/*.dwg', "$(seq -w 8 10)"]
