@@ -45,3 +45,8 @@ expect_exit() {
 expect_text() {
   grep -qF -- "$1" out || { echo "expected '$1', but got:"; head -n 100 out; exit 1; }
 }
+
+# Checks that a whole line matches a pattern.
+expect_line() {
+  grep -qx -- "$1" out || { echo "expected a line like '$1', but got:"; head -n 100 out; exit 1; }
+}

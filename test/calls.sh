@@ -1,0 +1,56 @@
+#!/bin/sh
+# Functions that are called by text which isn't among the script's own commands.
+set -e
+. "$(dirname "$0")/helpers.sh"
+
+for name in render dwg2pdf stamp mailout backup upload; do ln -s hold bin/$name; done
+echo 'retry() { "$@" || "$@"; }' > common.sh
+
+# Starts the export with these for its lines 1 and 8, and looks at it.
+start_export() {
+  cat > export.sh <<END
+$1
+export_plot() {
+  dwg2pdf "plot\$1.dwg"
+  stamp "plot\$1.pdf"
+}
+render start
+for p in 1 2 3; do
+  $2
+done
+mailout done
+END
+  start_job $shell export.sh
+  expect_exit 0 $job --watch 0s
+}
+
+expect_function_followed() {
+  expect_text ' +  3  '
+  expect_text ' +  4  '
+  for _ in 1 2 3; do next_hold; done
+  expect_exit 0 $job --watch 0s
+  expect_line 'At line 3 (called from 8): .*dwg2pdf plot2.dwg (.*'
+  expect_line '  loop at line 7, likely item 2 of 3: 2'
+  for mark in '=>  3' '->  8' '~  7' '+  4' '+ 10'; do expect_text "$mark  "; done
+}
+
+expect_function_unmarked() {
+  expect_line '    3  .*'
+  expect_line '    4  .*'
+}
+
+for shell in bash dash; do
+  start_export '. ./common.sh' 'retry export_plot "$p"'
+  expect_function_followed
+
+  start_export '. ./common.sh' 'echo export_plot'
+  expect_function_unmarked
+  start_export '# nothing is sourced' 'upload export_plot'
+  expect_function_unmarked
+
+  echo 'retry() { backup log; "$@" || "$@"; }' > backing.sh
+  start_export '. ./backing.sh' 'retry export_plot "$p"'
+  next_hold
+  expect_exit 0 $job --watch 0s
+  expect_line 'Perhaps at line \(.* \)\?8[ :].*backup log (.*'
+done
