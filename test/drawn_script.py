@@ -30,6 +30,16 @@ WRAPPERS += ['env "$setting"', "nice env --", "$launcher", "taskset 0xffffffffff
 
 # The tool can't see these commands, so they run ./step by a name that fits no other line.
 HIDDEN = ["eval './other e {line}'", "line={line}; . ./library"]
+
+# The sourced file has a helper for each way to run a function. Each is given its line first.
+HELPERS = {
+    "twice": '"$@"; "$@"',
+    "never": ":",
+    "apart": '("$@")',
+    "piped": '"$@" | cat',
+    "spawn": '"$@" &',
+    "evaluate": 'eval "$*"',
+}
 FUNCTIONS = "fgh"
 SIGNALS = ["USR1", "ALRM"]
 
@@ -45,7 +55,7 @@ class Within:
 class Writer:
     def __init__(self, seed):
         self.rng = random.Random(seed)
-        self.lines = ["echo ready; read -r _"]
+        self.lines = ["echo ready; read -r _", ". ./helpers"]
         self.lines.append(f"r={self.rng.randint(1, 65536)} setting=A=1 launcher=nice")
 
     def step(self):
@@ -69,6 +79,7 @@ class Writer:
         ways = ["NAME", "NAME", "try NAME", "try try NAME"]
         if not within.is_function:
             ways += ['call=NAME; "$call"', "call=NAME; try $call", "$unset NAME"]
+        ways += [f"{helper} {len(self.lines) + 1} NAME" for helper in self.rng.sample([*HELPERS], 3)]
         self.lines.append(self.rng.choice(ways).replace("NAME", self.rng.choice(within.callable)))
 
     def add_jump(self, within):
@@ -136,6 +147,9 @@ def write_files(step):
     os.symlink("step", "other")
     with open("library", "w") as file:
         file.write('./other e "$line"\n')
+    with open("helpers", "w") as file:
+        for name, body in HELPERS.items():
+            file.write(f'{name}() {{\n./other e "$1"; shift; {body}\n}}\n')
 
 
 def draw_script(seed):
