@@ -13,8 +13,9 @@
   running, or its shell as busy.
 - Should a job be looked for once its subshell has ended, as in `(render &)`? It could be found by
   its process group, but so could other scripts' programs. For now it isn't shown.
-- Should `eval` and a sourced function be taken to call the script's functions, as a variable is?
-  For now they aren't, so rule 5 leaves out a function that's only called that way.
+- Should a function count as handed to a sourced helper when its name only gets there in a variable,
+  as through `logged() { retry "$@"; }`? For now the name has to be written out, since otherwise
+  `log "$1"` would call it too.
 - If only some paths of a round set a variable from the item, as with a `case` that has no `*)`, it
   may still have an earlier round's item. Should that hide the item? For now it doesn't, since the
   conditions may well cover every round. So a variable that really is stale names the earlier item.
@@ -35,6 +36,7 @@
    the true item is among any that are named. README.md gives the cases that the tool can't see.
 8. When my command shows the item only through variables that are set once a round from plain text,
    the answer is the same as with their text written in the command, within README.md's limits.
+9. A function that I hand by name to a sourced helper is marked as remaining while it can still run.
 
 ## Other rules that a user would notice
 - The read position may separate identical commands. Redirections only make one less likely. A
@@ -61,6 +63,11 @@
   any whose name is in an assignment, a loop's list or an argument (but not `echo`'s or `printf`'s),
   and if it has no fixed arguments, any that nothing calls by name. Past 50,000 steps and words,
   such calls aren't followed.
+- If the script sources a file anywhere, a command can be a sourced function unless it's a builtin,
+  has a slash in its name, comes after `command` or `exec`, or is sure to be the script's own
+  function. It may call its functions in a subshell, a pipeline or the background, and with other
+  redirections. So the script remains even if one of them exits.
+- Calls by name are followed for 200,000 steps and words, and those by hidden text for as many more.
 - Remaining steps are those that can follow the running lines and the joint candidates, and not the
   less likely ones. A trap's commands always remain, except those that a script's only trap, for
   EXIT, has already run. While a trap runs, the other traps get `+` or `~`. Unless it's sure to end

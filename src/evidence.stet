@@ -41,7 +41,8 @@ pub fn rank_by_files(edit matches: [Match], outline: Outline, process: Process, 
   claim keeps_fits(old matches, matches)
 
   for edit found in matches {
-    found.score.1 += redirections.score(outline.steps[found.step].streams, process, shell)
+    step = outline.steps[found.step]
+    found.score.1 += redirections.score(step.streams, process, shell, step.place.is_under_hidden)
   }
 }
 

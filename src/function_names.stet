@@ -1,10 +1,11 @@
 // How a script uses its functions' names, which says whether a variable may hold one.
 import ./syntax { Command, Script, Simple }
-import ./words { Word }
+import ./words { Word, without_prefix }
 
 pub type FunctionNames {
-  called: Set<Text> = Set(),     // by a command that has the name written out, or by a trap
+  called: Set<Text> = Set(),  // by a command that has the name written out, or by a trap
   mentioned: Set<Text> = Set(),  // in a value, a loop's list or an argument
+  pub readonly sources_file: Bool = false,  // so there may be other functions, which can call these
 }
 
 pub fn FunctionNames.of(script: Script) -> FunctionNames {
@@ -43,6 +44,7 @@ fn FunctionNames.add_simple(edit self, simple: Simple, within: Str) {
   @mentioned.extend(names_in(simple.assignments))
   name = simple.words.first()?.source() else return
   if name != within { @called.add(name) }
+  if without_prefix(simple.words)[0].source() is "." | "source" { @sources_file = true }
   match name[..] {
     "echo" | "printf" => {}
     "trap" => @called.extend(names_in(simple.words[1..]))

@@ -48,6 +48,12 @@ test "an item is followed through a call by a variable" {
   expect items("{functions}for p in 7 8; do {call}; done", "render 8") == ["8 2/2"]
 }
 
+test "the words after a function that's handed to a helper are its arguments" {
+  call = each(`retry f "$p"`, `retry -n 7 f "$p" 7`, `"$helper" f "$p"`)
+  script = "f() (render \"$1\")\n. ./library; for p in 7 8; do {call}; done"
+  expect items(script, "render 8") == ["8 2/2"]
+}
+
 test "no item is made up" {
   expect items("for p in $plots; do render $other; done", "render 7") == []
   expect items("for p in $plots; do render $a$p; done", "render 17") == []

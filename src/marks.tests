@@ -71,6 +71,12 @@ test "a word that the command has anyway doesn't pick out a call" {
   expect marked(lines, ["zip -r pdf plots"]) == ". => . =? + =?"
 }
 
+test "a helper may call each of its functions again, or in a pipeline" {
+  lines: List<Text> = [". ./library", "f() (", "a", "b", ")", "g() (c)", "retry f g", "d"]
+  expect marked(lines, ["b"]) == "?. . ~ => . + -> +"
+  expect marked(lines, ["a", "tee g"]) == "?. . => ?+ . ?+ => ?+"
+}
+
 test "a shell that waits for its jobs in a sourced function has steps to come" {
   expect marked([". ./library", "a &", "wait_for_jobs", "b"], ["a"]) == "?. & =? =?"
 }

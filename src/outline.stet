@@ -3,7 +3,7 @@
 // No condition is evaluated, so any branch may be taken and any loop may end. Commands that run
 // side by side, as in a pipeline, are laid out one after the other in the order that the shell
 // starts them. That's also the order of their processes in /proc.
-part outline_builder, outline_functions
+part outline_builder, outline_functions, outline_hidden
 
 import ./assignments { Scope, assignments_of, leading_assignments, parameters, passing }
 import ./function_names { FunctionNames }
@@ -15,7 +15,7 @@ import ./pattern { Pattern }
 import ./redirections { Stream, Streams }
 import ./signature { Signature, signatures_of }
 import ./syntax { Arm, Branch, Command, Header, Loop, Simple, Substitution }
-import ./words { Word, add_pieces, has_text }
+import ./words { Word, add_pieces, has_text, without_prefix }
 
 pub type Kind =
   | junction  // where paths meet, which isn't a command
@@ -40,7 +40,8 @@ pub data Place {
   job: Size? = none,       // the innermost subshell that runs in the background
   pipeline: Size? = none,  // the outermost
   is_in_trap: Bool = false,
-  can_resume: Bool = false,  // it's in a trap that the script may go on from
+  can_resume: Bool = false,       // it's in a trap that the script may go on from
+  is_under_hidden: Bool = false,  // hidden text runs it, perhaps in a pipeline or in the background
 }
 
 pub type FrameKind = subshell | pipeline | repeat(Header) | call(words: List<Word>)

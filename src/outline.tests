@@ -119,6 +119,38 @@ test "a wrapper only calls the function that it was passed" {
   expect after(functions + "try g", "c") == "hidden b hidden a $@ $@"
 }
 
+test "a command that may be from a sourced file calls the functions that it's handed" {
+  functions = "f() (a)\ng() (b)\nc\n"
+  source = each(". ./library", "source library", "load() (command . $1)")
+  text = "{functions}COMMAND\nd; exit; {source}"
+  expect after(text.replace("COMMAND", "retry -n 3 g 'f' x"), "c") == "hidden retry b a d"
+  expect after(text.replace("COMMAND", "time retry_$mode f"), "c") == "hidden hidden time a d"
+  expect after(text.replace("COMMAND", "retry f"), "a") == "hidden retry a d"
+}
+
+test "no other command does" {
+  command = each("echo f", "printf f", "export -f f", "./retry f", "command retry f", "own f")
+  expect not after("f() (a)\nown() (b $1)\n. ./library\nc; {command}", "c").words().has("a")
+  expect after("f() (a)\nc; retry f", "c") == "retry"
+  expect after("f() (a)\n. ./library\nc; retry f.pdf $f", "c") == "retry"
+}
+
+test "a helper may call what a later round defines, and go on after an exit" {
+  expect after(". ./library; b; for x; do retry f; f() (a); done", "b") == "retry hidden retry a"
+  expect after("f() \{ a; exit; }\n. ./library; retry f; b", "a") == "hidden retry a b"
+}
+
+test "a function that logs its own name is laid out once" {
+  expect after("f() (log f; a)\n. ./library; b; f", "b") == "hidden log a"
+}
+
+test "calls by a helper that multiply leave the outline small, and room for other calls" {
+  names = List.filled_by(50, i => "f{i}")
+  text = names.map(name => "{name}() (retry {names.join(" ")})\n").join("") + ". ./library; f0\n"
+  expect Outline.new(text).steps.size < 2 * max_inlined_size
+  expect after(text + "g() (a)\nb; g", "b") == "a"
+}
+
 test "functions that may all call each other leave the outline small" {
   var text = ""
   for i in 1..=100 { text += "f{i}() ($tool; $tool)\n" }

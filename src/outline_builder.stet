@@ -24,6 +24,7 @@ type Builder {
   traps: List<Trap> = [],
   depth: Int = 0,       // of the command that's being laid out, counting through calls
   word_count: Int = 0,  // in all the steps so far
+  other_size: Int = 0,  // of what's under hidden text, or while that's laid out, of all the rest
 }
 
 fn Builder.link(edit self, from: Size, to: Size) {
@@ -313,7 +314,7 @@ fn Builder.add_simple(edit self, simple: Simple, command: Command) {
   call = @add_call(simple, command)
   if call is not :certain {
     call_end = replace(edit @at, start)
-    @add_plain(simple, command.line, command.last_line)
+    @add_plain(simple, command)
     if call is :possible { @join([call_end]) }
   }
 
@@ -342,7 +343,8 @@ fn Builder.assign(edit self, simple: Simple) {
 }
 
 // Adds a command that doesn't call one of the script's functions.
-fn Builder.add_plain(edit self, simple: Simple, line: Int, last_line: Int) {
+fn Builder.add_plain(edit self, simple: Simple, command: Command) {
+  (line, last_line) = (command.line, command.last_line)
   words = without_prefix(simple.words)
   name = if words.first() is some(first) { first.literal() } else { ":" }
   if name is some("." | "source" | "eval") {
@@ -361,15 +363,7 @@ fn Builder.add_plain(edit self, simple: Simple, line: Int, last_line: Int) {
     return @add_jump(builtin, words.get(1))
   }
 
-  signatures = signatures_of(simple.words, @outline.settings.globs_can_vanish)
-  @add_step(:program(signatures), line, last_line)
-}
-
-// Drops a word that only changes how the name after it is run. `command -v` runs nothing.
-fn without_prefix(words: [Word]) -> [Word] {
-  [first, second, ..] = words else return words
-  is_prefix = first.literal() is some("builtin" | "command" | "time")
-  if is_prefix and second.literal() is not some("-v" | "-V") { words[1..] } else { words }
+  @add_program(simple, command)
 }
 
 fn Builder.add_jump(edit self, builtin: Str, operand: read Word?) {

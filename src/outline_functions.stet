@@ -53,7 +53,10 @@ fn Builder.define(edit self, name: Str, body: [Command], line: Int) {
   @outdated_use = max(@outdated_use, latest_use)
 }
 
-fn Builder.size(self) -> Int { @outline.steps.size + @word_count }
+fn Builder.size(self) -> Int { @outline.steps.size + @word_count - @other_size }
+
+// What hidden text may call is counted apart, so that it never takes the room of the other calls.
+fn Builder.switch_budget(edit self) { @other_size = @size() }
 
 fn Builder.is_too_large(self) -> Bool { @size() > max_inlined_size or @depth > max_inlined_depth }
 
@@ -86,12 +89,7 @@ fn Builder.add_call(edit self, simple: Simple, command: Command) -> Call {
 
   @latest_uses[name] = @outline.steps.size
   is_certain = (@functions.get(name) else return :no).is_certain
-  call = OpenCall {
-    callees: Set.of([name]),
-    is_by_name: true,
-    passed: @functions_among(words[1..]),
-  }
-
+  call = @call_by_name(words)
   same = @open_calls.find_where(open => {
     open.is_by_name and open.callees == call.callees and open.passed == call.passed
   })
@@ -106,7 +104,15 @@ fn Builder.add_call(edit self, simple: Simple, command: Command) -> Call {
   if is_certain { :certain } else { :possible }
 }
 
-// The current step is a hidden one, which may run an open call's body and then carry on.
+fn Builder.call_by_name(self, words: [Word]) -> OpenCall {
+  OpenCall {
+    callees: Set.of([words[0].source()]),
+    is_by_name: true,
+    passed: @functions_among(words[1..]),
+  }
+}
+
+// The current step stands for hidden text, which may run an open call's body and then carry on.
 fn Builder.reenter(edit self, open: Size) {
   @link(@at, @open_calls[open].start)
   @open_calls[open].reentries.push(@at)
@@ -143,7 +149,9 @@ fn Builder.add_variable_call(edit self, simple: Simple, words: [Word], command: 
   if @size() > max_guessing_size or @is_too_large() { return }
   var callees = @functions_among(words[..1]), reentered = Set<Size>()
   if callees.is_empty() {
-    for name in @functions_like(words) {
+    // One that's named after a sourced function gets other arguments, and is laid out with those.
+    handed = Set.of(@handed_functions(words).map(at => words[at].source()))
+    for name in @functions_like(words).filter(name => not handed.has(name)) {
       if @open_calls.find_last_where(open => open.callees.has(name)) is some(open) {
         if reentered.add(open) { @reenter(open) }
       } else {
@@ -182,6 +190,10 @@ fn Builder.add_callees(edit self, call: OpenCall, simple: Simple, words: [Word],
   @move_to(@outline.history.end_call(@point(), start, locals))
   finished = @open_calls.pop() else panic("the call is open")
   for reentry in finished.reentries { @link(@at, reentry) }
+  if finished.reentries.any(reentry => @outline.steps[reentry].place.is_under_hidden) {
+    for edit step in @outline.steps[finished.start..] { step.place.is_under_hidden = true }
+  }
+
   @leave(outer)
 }
 

@@ -8,6 +8,7 @@ pub spec fn can_overlap(outline: Outline, earlier: Size, later: Size) -> Bool {
   second = outline.steps.get(later) else return false
   first.place.job is not none
     or first.kind is :hidden
+    or first.place.is_under_hidden
     or first.place.is_in_trap
     or second.place.is_in_trap
     or (first.place.pipeline is not none and first.place.pipeline == second.place.pipeline)
@@ -15,7 +16,10 @@ pub spec fn can_overlap(outline: Outline, earlier: Size, later: Size) -> Bool {
 
 fn may_be_left_running(outline: Outline, index: Size) -> Bool {
   step = outline.steps[index]
-  step.place.job is not none or step.place.is_in_trap or step.kind is :hidden
+  step.place.job is not none
+    or step.place.is_in_trap
+    or step.kind is :hidden
+    or step.place.is_under_hidden
 }
 
 spec fn is_in_outline(outline: Outline, steps: [Size]) -> Bool {

@@ -83,6 +83,11 @@ pub fn Process.descriptor(self, number: Int) -> read Descriptor? {
   @descriptors.first_where(descriptor => descriptor.number == number)
 }
 
+// Whether it's a subshell, or a program that one has started.
+pub fn Process.is_in_subshell(self) -> Bool {
+  @lineage.size > if @role is :program(_) { 1 } else { 0 }
+}
+
 // The processes are in the order of `comes_before`, so the script's own shell is the last.
 pub data Look { processes: List<Process> } where not processes.is_empty()
 

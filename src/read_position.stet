@@ -32,18 +32,29 @@ spec fn ReadPosition.is_during(self, current: Size, has_rewound: Bool) -> Bool {
       or (@offset <= ends[current] + 8192 and (@dialect is :dash or bash_is_ahead)))
 }
 
-// A trap can run at any time, and a job goes on after its statement.
-pub spec fn ReadPosition.explains(self, place: Place, has_rewound: Bool) -> Bool {
+// A trap can run at any time, and a job goes on after its statement. Any subshell that hidden text
+// starts may be a job.
+pub spec fn ReadPosition.explains(
+  self,
+  place: Place,
+  has_rewound: Bool,
+  is_in_subshell: Bool,
+) -> Bool {
   place.is_in_trap
     or @is_during(place.statement, has_rewound)
-    or (place.job is not none
+    or ((place.job is not none or (place.is_under_hidden and is_in_subshell))
       and any current in place.statement..@statement_ends.size { @is_during(current, has_rewound) })
 }
 
 // Whether a step at `place` can be running. `has_rewound` says that it's in a child which the
 // script's own text started, since bash then gives back what it has read ahead.
-pub fn ReadPosition.allows(self, place: Place, has_rewound: Bool) -> Bool {
-  claim if @explains(place, has_rewound) { result }
+pub fn ReadPosition.allows(
+  self,
+  place: Place,
+  has_rewound: Bool,
+  is_in_subshell: Bool = false,
+) -> Bool {
+  claim if @explains(place, has_rewound, is_in_subshell) { result }
 
   // What hasn't been read is ruled out, and under bash, so is a foreground child of what's past.
   claim if result and not place.is_in_trap {
@@ -54,6 +65,7 @@ pub fn ReadPosition.allows(self, place: Place, has_rewound: Bool) -> Bool {
       and @dialect is :bash
       and has_rewound
       and place.job is none
+      and not (place.is_under_hidden and is_in_subshell)
       and not place.is_in_trap {
     @statement_ends.get(place.statement + 1) is none
       or @offset < @statement_ends[place.statement + 1]
@@ -66,7 +78,8 @@ pub fn ReadPosition.allows(self, place: Place, has_rewound: Bool) -> Bool {
   if end > @offset { return false }
 
   is_last_read = (@statement_ends.get(place.statement + 1) else return true) > @offset
-  if is_last_read or place.job is not none { return true }
+  may_be_job = place.job is not none or (place.is_under_hidden and is_in_subshell)
+  if is_last_read or may_be_job { return true }
   is_near = @offset - end <= max_buffer_size
   match @dialect {
     :bash => is_near and not has_rewound and (@offset >= min_buffer_size or @offset == @file_size)

@@ -45,6 +45,19 @@ test "other shells read ahead" {
   expect allowed(:other, 9000) == [0, 1, 2, 3]
 }
 
+test "what hidden text runs in a subshell may have been left in the background" {
+  position = ReadPosition {
+    offset: 20,
+    file_size: 30,
+    dialect: :bash,
+    statement_ends: [10, 20, 30],
+  }
+
+  (is_under_hidden, is_in_subshell) = (each(true, false), each(true, false))
+  expect position.allows(Place { is_under_hidden }, has_rewound: false, is_in_subshell)
+    == (is_under_hidden and is_in_subshell)
+}
+
 test "a background job can be from any earlier statement, and a trap from any at all" {
   expect allowed(:bash, 30, place: Place { job: 0 }) == [0, 1, 2]
   expect allowed(:bash, 30, place: Place { is_in_trap: true }) == [0, 1, 2, 3, 4]

@@ -67,8 +67,8 @@ pub fn file_score(word: Word, file: Descriptor) -> Int {
 const standard_descriptors = 3
 
 // `shell` is the script's own, which keeps a copy of all that it inherited.
-pub fn score(streams: Streams, process: Process, shell: Process) -> Int {
-  process.descriptors.sum(file => match streams.get(file.number) {
+fn stream_score(streams: Streams, file: Descriptor, shell: Process) -> Int {
+  match streams.get(file.number) {
     some(:file(word, _)) => file_score(word, file)
     some(:pipe) => if file.kind is :pipe { 0 } else { -1 }
     some(:unknown) => 0
@@ -76,5 +76,11 @@ pub fn score(streams: Streams, process: Process, shell: Process) -> Int {
       is_inherited = shell.descriptors.any(kept => kept.identity == file.identity)
       if is_inherited or file.number >= standard_descriptors { 0 } else { -1 }
     }
-  })
+  }
+}
+
+// Hidden text may have made redirections of its own, so a mismatch under it doesn't count.
+pub fn score(streams: Streams, process: Process, shell: Process, is_under_hidden: Bool) -> Int {
+  scores = process.descriptors.map(file => stream_score(streams, file, shell))
+  scores.filter(points => points > 0 or not is_under_hidden).sum()
 }

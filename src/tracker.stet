@@ -81,9 +81,15 @@ pub fn Tracker.latest_look(self) -> read Look { @latest else panic("nothing has 
 
 // `is_own_child` is false for the shell itself, and for a child that a sourced function may have
 // started. bash doesn't rewind for one that comes from `eval` or `source`.
-fn Tracker.allowed(self, take matches: List<Match>, is_own_child: Bool) -> List<Match> {
+fn Tracker.allowed(
+  self,
+  take matches: List<Match>,
+  process: Process,
+  is_own_child: Bool,
+) -> List<Match> {
   claim every found in old matches {
-    if @outline.steps.get(found.step) is some(step) and can_be_read(@position, step, is_own_child) {
+    if @outline.steps.get(found.step) is some(step)
+        and can_be_read(@position, step, process, is_own_child) {
       result.has(found)
     }
   }
@@ -91,7 +97,8 @@ fn Tracker.allowed(self, take matches: List<Match>, is_own_child: Bool) -> List<
   position = @position else return matches
   matches.retain(found => {
     step = @outline.steps[found.step]
-    position.allows(step.place, has_rewound: is_own_child and step.kind is not :hidden)
+    has_rewound = is_own_child and step.kind is not :hidden and not step.place.is_under_hidden
+    position.allows(step.place, has_rewound, process.is_in_subshell())
   })
 
   matches
@@ -144,7 +151,7 @@ fn Tracker.record(edit self, look: Look) {
 
     :program(arguments) = process.role else continue
     var sighting = @take_sighting(process.id) else @new_sighting(process, arguments, reachable)
-    sighting.matches = @allowed(sighting.matches, is_own_child: true)
+    sighting.matches = @allowed(sighting.matches, process, is_own_child: true)
     if @has_order(sighting.matches) { @remember(sighting) }
   }
 }
@@ -459,7 +466,8 @@ fn Tracker.shell_activity(
 ) -> Activity {
   is_subshell = not process.lineage.is_empty()
   matches = evidence.shell_matches(@outline, state, is_subshell, not below.is_empty())
-  activity = @after_history(process, @allowed(@free_of(matches, below), is_own_child: is_subshell))
+  activity =
+    @after_history(process, @allowed(@free_of(matches, below), process, is_own_child: is_subshell))
   if below.is_empty() or not activity.likely.is_empty() or not @outline.runs_other_text {
     return activity
   }
@@ -468,7 +476,7 @@ fn Tracker.shell_activity(
   if below.any(child => child.likely.is_empty()) { return activity }
   guesses = @free_of(evidence.hidden_waits(@outline, is_subshell), below)
   Activity {
-    ..@after_history(process, @allowed(guesses, is_own_child: false)),
+    ..@after_history(process, @allowed(guesses, process, is_own_child: false)),
     is_recognized: false,
   }
 }
@@ -491,12 +499,12 @@ fn Tracker.program_activity(self, process: Process, arguments: [Text]) -> Activi
     return Activity { process, likely: sighting.likely, possible: sighting.possible() }
   }
 
-  matches = @allowed(evidence.program_matches(@outline, arguments), is_own_child: true)
+  matches = @allowed(evidence.program_matches(@outline, arguments), process, is_own_child: true)
   activity = @after_history(process, matches)
   if evidence.is_recognized(matches) and not activity.likely.is_empty() { return activity }
 
   is_own_child = not @outline.runs_other_text
-  guesses = @allowed(evidence.stranger_matches(@outline, arguments), is_own_child)
+  guesses = @allowed(evidence.stranger_matches(@outline, arguments), process, is_own_child)
   Activity { ..@after_history(process, guesses), is_recognized: false }
 }
 

@@ -188,6 +188,14 @@ test "a command has the redirections of what it's inside" {
   expect lines_writing(script, "/job/b", number: 2) == "1(1,5,6,7)"
 }
 
+test "a sourced helper may have redirected its function" {
+  script = ". ./library\nf() (render)\nretry f\nrender | zip\nrender"
+  expect lines_writing(script, none, :pipe).starts_with("2,4(")
+
+  recursive = ". ./library\nf() (render; retry f)\nf\nrender | zip\nrender"
+  expect lines_writing(recursive, none, :pipe).starts_with("2,4(")
+}
+
 test "a file that fits no redirection rules nothing out" {
   expect lines_writing("render >a.log", "/job/a.log.1") == "1"
 }

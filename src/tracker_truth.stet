@@ -46,9 +46,10 @@ spec fn is_recognized_at(outline: Outline, arguments: [Text], step: Size) -> Boo
 }
 
 // bash doesn't rewind for a child that hidden text starts.
-spec fn can_be_read(position: ReadPosition?, step: Step, is_child: Bool) -> Bool {
+spec fn can_be_read(position: ReadPosition?, step: Step, process: Process, is_child: Bool) -> Bool {
   if position is some(known) {
-    known.explains(step.place, is_child and step.kind is not :hidden)
+    has_rewound = is_child and step.kind is not :hidden and not step.place.is_under_hidden
+    known.explains(step.place, has_rewound, process.is_in_subshell())
   }
 }
 
@@ -100,7 +101,7 @@ spec fn shows_leaf(
   has_fact(truth, process.id, process.lineage)
     and step < outline.steps.size
     and outline.graph.leads_to(first_step, step)
-    and can_be_read(position, outline.steps[step], is_child)
+    and can_be_read(position, outline.steps[step], process, is_child)
     and match process.role {
       :program(arguments) => is_child and is_recognized_at(outline, arguments, step)
       :shell(_) => evidence.can_be_shell(outline, step, is_child)

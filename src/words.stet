@@ -212,3 +212,10 @@ pub fn Word.source(self) -> Text {
     })
     .join("")
 }
+
+// Drops a word that only changes how the name after it is run. `command -v` runs nothing.
+pub fn without_prefix(words: [Word]) -> [Word] {
+  [first, second, ..] = words else return words
+  is_prefix = first.literal() is some("builtin" | "command" | "time")
+  if is_prefix and second.literal() is not some("-v" | "-V") { words[1..] } else { words }
+}

@@ -1,0 +1,70 @@
+// Calls that hidden text makes to the script's functions.
+part of outline
+
+// Adds a hidden step, and then what it may run any number of times. The current step is the last.
+fn Builder.add_hidden_calls(edit self, command: Command, add_calls: fn(edit Builder)) {
+  @add_hidden(command.line, command.last_line)
+  hidden = @at
+  is_outermost = not replace(edit @place.is_under_hidden, true)
+  if is_outermost { @switch_budget() }
+  add_calls(edit self)
+  if is_outermost { @switch_budget() }
+  @place.is_under_hidden = not is_outermost
+  @join([hidden])
+  @link(@at, hidden)
+}
+
+// Whether the command that has this name can be a function from another file.
+fn Builder.may_be_sourced(self, name: Word) -> Bool {
+  if not @names.sources_file or name.pieces().any(piece => piece is :text(text) and text.has('/')) {
+    return false
+  }
+
+  not (name.literal() is some(text) and (is_builtin(text) or text is "builtin" | "exec"))
+}
+
+// Where the arguments name the script's functions, if a sourced function may be given them.
+fn Builder.handed_functions(edit self, words: [Word]) -> List<Size> {
+  if not @may_be_sourced(words[0]) { return [] }
+  var places = List<Size>()
+  for at in 1..words.size {
+    name = words[at].literal() else continue
+    if @place.frame is not none { @latest_uses[name] = @outline.steps.size }
+    if @functions.has(name) { places.push(at) }
+  }
+
+  places
+}
+
+// Adds a command that's a program, unless it's a function from another file.
+fn Builder.add_program(edit self, simple: Simple, command: Command) {
+  kind = Kind.program(signatures_of(simple.words, @outline.settings.globs_can_vanish))
+  words = without_timing(simple.words)
+  handed = if words.is_empty() { [] } else { @handed_functions(words) }
+  if handed.is_empty() { return @add_step(kind, command.line, command.last_line) }
+
+  first_jump = @jumps.size
+  @add_hidden_calls(command, (edit builder) => {
+    // The helper's own programs are likeliest to be taken for this step, so it leads to the calls.
+    builder.add_step(kind, command.line, command.last_line)
+    for at in handed { builder.add_handed_call(simple, words[at..], command) }
+  })
+
+  // The helper may use a subshell, and then the script goes on even if the function exits.
+  for jump in copy @jumps[first_jump..] { @link(jump.from, @at) }
+}
+
+// `words` begins with the function's name.
+fn Builder.add_handed_call(edit self, simple: Simple, words: [Word], command: Command) {
+  if @is_too_large() { return }
+  @word_count += words.size
+  call = @call_by_name(words)
+  same = @open_calls.find_last_where(open => {
+    open.callees == call.callees and open.passed == call.passed
+  })
+
+  if same is some(open) { return @reenter(open) }
+  skipped_from = @at
+  @add_callees(call, simple, words, command)
+  @join([skipped_from])
+}
