@@ -43,6 +43,9 @@ for shell in bash dash; do
   start_export '. ./common.sh' 'retry export_plot "$p"'
   expect_function_followed
 
+  start_export '# nothing is sourced' 'eval "export_plot $p"'
+  expect_function_followed
+
   start_export '. ./common.sh' 'echo export_plot'
   expect_function_unmarked
   start_export '# nothing is sourced' 'upload export_plot'
@@ -53,4 +56,15 @@ for shell in bash dash; do
   next_hold
   expect_exit 0 $job --watch 0s
   expect_line 'Perhaps at line \(.* \)\?8[ :].*backup log (.*'
+
+  cat > steps.sh <<'END'
+step_pdf() { dwg2pdf; }
+step_send() { mailout; }
+unused() { stamp; }
+render start
+for s in pdf send; do eval "step_$s"; done
+END
+  start_job $shell steps.sh
+  expect_exit 0 $job --watch 0s
+  for mark in '+ 1' '+ 2' '  3'; do expect_line " $mark  .*"; done
 done
