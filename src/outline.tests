@@ -151,6 +151,39 @@ test "calls by a helper that multiply leave the outline small, and room for othe
   expect after(text + "g() (a)\nb; g", "b") == "a"
 }
 
+const calling_texts: List<Text> = [
+  "f 1",
+  "x; f | g",
+  "(f) &",
+  "if x; then f; else v=$(g); fi",
+  "for x in 1 2; do\nf\ndone",
+  ": <<X\n$(g)\nX\n",
+  "$v",
+  "g$v 1",
+  `"$v"_pdf`,
+  "try f",
+  "retry g",
+  "h() (f); h",
+  "trap g EXIT",
+  "eval g",
+  "echo f; x # g",
+  "exit; f",
+]
+
+// Whether each of the functions can run in the script's last line, or after it.
+fn called_by(line: Str) -> List<Bool> {
+  functions = "f() (a)\ng() (b)\nto_pdf() (d)\ntry() (\"$@\")\n. ./library; to_pdf; c\n"
+  reached = after(functions + line, "c")
+  ["a", "b", "d"].map(name => reached.words().has(name))
+}
+
+test "eval calls the functions that its text would call" {
+  text = calling_texts[each(0..calling_texts.size)]
+  escaped = text.replace(`"`, `\"`).replace("$", `\$`)
+  line = each("eval '{text}'", "eval \"{escaped}\"", "command eval -- '' '{text}'")
+  expect called_by(line) == called_by(text)
+}
+
 test "functions that may all call each other leave the outline small" {
   var text = ""
   for i in 1..=100 { text += "f{i}() ($tool; $tool)\n" }

@@ -40,6 +40,10 @@ HELPERS = {
     "spawn": '"$@" &',
     "evaluate": 'eval "$*"',
 }
+
+# Each has a CALL somewhere in the text that it evaluates.
+EVALUATED = ["eval 'CALL'", "eval ':; CALL; :' > /dev/null", "eval 'x=$(CALL)'", "eval 'CALL &'"]
+EVALUATED += ["eval 'CALL | cat'", "eval 'for x in 1 2; do (CALL); done'", r"eval eval \''CALL'\'"]
 FUNCTIONS = "fgh"
 SIGNALS = ["USR1", "ALRM"]
 
@@ -80,7 +84,8 @@ class Writer:
         if not within.is_function:
             ways += ['call=NAME; "$call"', "call=NAME; try $call", "$unset NAME"]
         ways += [f"{helper} {len(self.lines) + 1} NAME" for helper in self.rng.sample([*HELPERS], 3)]
-        self.lines.append(self.rng.choice(ways).replace("NAME", self.rng.choice(within.callable)))
+        call = self.rng.choice(ways).replace("NAME", self.rng.choice(within.callable))
+        self.lines.append(self.rng.choice(EVALUATED + ["CALL"] * 14).replace("CALL", call))
 
     def add_jump(self, within):
         # A level too many is allowed, and means the outermost loop.
