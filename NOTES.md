@@ -36,7 +36,8 @@
    the true item is among any that are named. README.md gives the cases that the tool can't see.
 8. When my command shows the item only through variables that are set once a round from plain text,
    the answer is the same as with their text written in the command, within README.md's limits.
-9. A function that I hand by name to a sourced helper is marked as remaining while it can still run.
+9. A function that I hand by name to a sourced helper, or call by `eval`, is marked as remaining
+   while it can still run.
 
 ## Other rules that a user would notice
 - The read position may separate identical commands. Redirections only make one less likely. A
@@ -67,7 +68,10 @@
   has a slash in its name, comes after `command` or `exec`, or is sure to be the script's own
   function. It may call its functions in a subshell, a pipeline or the background, and with other
   redirections. So the script remains even if one of them exits.
-- Calls by name are followed for 200,000 steps and words, and those by hidden text for as many more.
+- `eval "$command"` may call whatever `$command` may. The assignments, definitions and traps that are
+  written out in an `eval` count as ones that may happen.
+- Calls by name are followed for 200,000 steps and words, and those by a sourced helper or `eval` for
+  as many more.
 - Remaining steps are those that can follow the running lines and the joint candidates, and not the
   less likely ones. A trap's commands always remain, except those that a script's only trap, for
   EXIT, has already run. While a trap runs, the other traps get `+` or `~`. Unless it's sure to end

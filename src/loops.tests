@@ -54,6 +54,11 @@ test "the words after a function that's handed to a helper are its arguments" {
   expect items(script, "render 8") == ["8 2/2"]
 }
 
+test "an item is followed through eval, however it's quoted" {
+  text = each(`"f $p"`, `f "$p"`, `'f "$p"'`, `"f '$p'"`, `"f \"\$p\""`, `"v=$p; f \$v"`)
+  expect items("f() (render \"$1\"); for p in 7 8; do eval {text}; done", "render 8") == ["8 2/2"]
+}
+
 test "no item is made up" {
   expect items("for p in $plots; do render $other; done", "render 7") == []
   expect items("for p in $plots; do render $a$p; done", "render 17") == []

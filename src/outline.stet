@@ -15,7 +15,7 @@ import ./pattern { Pattern }
 import ./redirections { Stream, Streams }
 import ./signature { Signature, signatures_of }
 import ./syntax { Arm, Branch, Command, Header, Loop, Simple, Substitution }
-import ./words { Word, add_pieces, has_text, without_prefix }
+import ./words { Word, add_pieces, has_text, variable_of, without_prefix }
 
 pub type Kind =
   | junction  // where paths meet, which isn't a command

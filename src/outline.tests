@@ -184,6 +184,20 @@ test "eval calls the functions that its text would call" {
   expect called_by(line) == called_by(text)
 }
 
+test "eval may skip its calls or repeat them, and its programs stay hidden" {
+  expect after("f() (a)\nb; eval 'x; f'; c", "a") == "hidden a c"
+  expect after("f() \{ a; exit; }\nb; eval f; c", "b") == "hidden a c"
+  expect after("f() (a)\neval '. ./library'; b; retry f", "b") == "hidden retry a"
+}
+
+test "what makes eval's text has run before it" {
+  expect after("f() (a)\neval \"x $(f)\"; b", "a") == "hidden b"
+}
+
+test "eval can nest without end" {
+  expect after("f() (a)\nb; {"eval ".repeat(2000)}f; c", "b").ends_with("hidden c")
+}
+
 test "functions that may all call each other leave the outline small" {
   var text = ""
   for i in 1..=100 { text += "f{i}() ($tool; $tool)\n" }

@@ -22,7 +22,8 @@ type Builder {
   outdated_use: Size = 0,  // the latest of those whose name has been given a definition since
   open_calls: List<OpenCall> = [],
   traps: List<Trap> = [],
-  depth: Int = 0,       // of the command that's being laid out, counting through calls
+  evaluation: Evaluation? = none,  // that the command being laid out is written in
+  depth: Int = 0,  // of the command that's being laid out, counting through calls
   word_count: Int = 0,  // in all the steps so far
   other_size: Int = 0,  // of what's under hidden text, or while that's laid out, of all the rest
 }
@@ -148,6 +149,7 @@ fn Builder.add_substitutions(edit self, command: Command) {
     if redirect.target is :document(index) { substitutions.extend(@documents[index]) }
   }
 
+  if @evaluation is some(text) { substitutions.retain(inner => not text.expanded.has(inner)) }
   if substitutions.is_empty() { return }
   @join([])
   start = @at
@@ -344,22 +346,23 @@ fn Builder.assign(edit self, simple: Simple) {
 
 // Adds a command that doesn't call one of the script's functions.
 fn Builder.add_plain(edit self, simple: Simple, command: Command) {
-  (line, last_line) = (command.line, command.last_line)
   words = without_prefix(simple.words)
   name = if words.first() is some(first) { first.literal() } else { ":" }
   if name is some("." | "source" | "eval") {
     @outline.runs_other_text = true
-    return @add_hidden(line, last_line)
+    if name == "eval" { return @add_eval(words[1..], command) }
+    @names.sources_file = true
+    return @add_hidden(command.line, command.last_line)
   }
 
   if name is some(builtin) and (is_builtin(builtin) or (builtin == "exec" and words.size == 1)) {
-    @add_step(:builtin(builtin), line, last_line)
+    @add_command(:builtin(builtin), command)
     if builtin == "shift" {
       count = if words.get(1) is some(word) { Size.of(word.source().to_int() else -1) } else { 1 }
       @move_to(@outline.history.shift(@point(), count))
     }
 
-    if builtin == "trap" { @note_trap(words[1..], line) }
+    if builtin == "trap" { @note_trap(words[1..], command.line) }
     return @add_jump(builtin, words.get(1))
   }
 

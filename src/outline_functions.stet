@@ -184,7 +184,9 @@ fn Builder.add_callees(edit self, call: OpenCall, simple: Simple, words: [Word],
     @outline.history.set(@point(), passing(if call.is_by_name { words[1..] } else { words }), start)
   )
   if not call.is_by_name { @move_to(@outline.history.shift(@point(), 1)) }
+  evaluation = @evaluation.take()
   @add_bodies(definitions)
+  @evaluation = evaluation
   locals = replace(edit @scope.locals, outer_locals)
   @scope.conversions = outer_conversions
   @move_to(@outline.history.end_call(@point(), start, locals))
@@ -215,14 +217,15 @@ fn Builder.add_bodies(edit self, definitions: [Definition]) {
 
 type Quoting = unquoted | single | double
 
-// The text that a trap runs. What's expanded as it's set is kept out of the text's single quotes,
-// so that it's still a gap when that's parsed.
-fn trap_text(word: Word) -> Text {
+// The text that a trap or `eval` is given. What's expanded on the way is kept out of the text's
+// single quotes, and apart from the letters after it, so that it's still a gap when that's parsed.
+fn evaluated_text(word: Word) -> Text {
   var text = "", quoting = Quoting.unquoted, is_escaped = false
   for part in word.parts {
     source = Word { parts: [part] }.source()
     if part is :expansion(_, _) {
-      text += if quoting is :single { "'\"{source}\"'" } else { source }
+      gap = if variable_of(source) is some(name) { "$\{{name}}" } else { source }
+      text += if quoting is :single { "'\"{gap}\"'" } else { gap }
       continue
     }
 
@@ -242,8 +245,14 @@ fn trap_text(word: Word) -> Text {
   text
 }
 
+fn Builder.add_text(edit self, text: Str, line: Int) {
+  script = parser.parse(text, line, replace(edit @documents, []))
+  @documents = take script.documents
+  for statement in script.statements { @add_all(statement.commands) }
+}
+
 fn Builder.note_trap(edit self, operands: [Word], line: Int) {
-  texts = operands.map(trap_text).filter(text => text != "--")
+  texts = operands.map(evaluated_text).filter(text => text != "--")
   [text, _, ..] = texts[..] else return
   if text.starts_with("-") { return }
   is_only_for_exit = texts[1..].all(signal => signal.upper_ascii() is "EXIT" | "0")
@@ -258,10 +267,8 @@ fn Builder.add_traps(edit self) {
   first = @at
   var layouts = List<TrapLayout>()
   while @traps.get(layouts.size) is some(trap) {
-    script = parser.parse(trap.text, trap.line, replace(edit @documents, []))
-    @documents = script.documents
     start = @at
-    for statement in script.statements { @add_all(statement.commands) }
+    @add_text(trap.text, trap.line)
     returns_from = @at
     @end_shell(0)
     @link(start, @at)

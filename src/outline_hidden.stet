@@ -1,6 +1,9 @@
 // Calls that hidden text makes to the script's functions.
 part of outline
 
+// The text of an `eval`. The commands in `expanded` have run before that text is read.
+type Evaluation { expanded: List<Substitution> }
+
 // Adds a hidden step, and then what it may run any number of times. The current step is the last.
 fn Builder.add_hidden_calls(edit self, command: Command, add_calls: fn(edit Builder)) {
   @add_hidden(command.line, command.last_line)
@@ -41,12 +44,12 @@ fn Builder.add_program(edit self, simple: Simple, command: Command) {
   kind = Kind.program(signatures_of(simple.words, @outline.settings.globs_can_vanish))
   words = without_timing(simple.words)
   handed = if words.is_empty() { [] } else { @handed_functions(words) }
-  if handed.is_empty() { return @add_step(kind, command.line, command.last_line) }
+  if handed.is_empty() { return @add_command(kind, command) }
 
   first_jump = @jumps.size
   @add_hidden_calls(command, (edit builder) => {
     // The helper's own programs are likeliest to be taken for this step, so it leads to the calls.
-    builder.add_step(kind, command.line, command.last_line)
+    builder.add_command(kind, command)
     for at in handed { builder.add_handed_call(simple, words[at..], command) }
   })
 
@@ -67,4 +70,21 @@ fn Builder.add_handed_call(edit self, simple: Simple, words: [Word], command: Co
   skipped_from = @at
   @add_callees(call, simple, words, command)
   @join([skipped_from])
+}
+
+// Variables can add anything to the text of an `eval`, so its commands are left to its hidden step.
+fn Builder.add_command(edit self, take kind: Kind, command: Command) {
+  @add_step(if @evaluation is none { kind } else { :junction }, command.line, command.last_line)
+}
+
+// The text is laid out as if it were in the script, for the sake of its calls.
+fn Builder.add_eval(edit self, operands: [Word], command: Command) {
+  texts = operands.map(evaluated_text)
+  text = texts[if texts.first() == "--" { 1 } else { 0 }..].join(" ")
+  outer = replace(edit @evaluation, Evaluation { expanded: command.substitutions })
+  @add_hidden_calls(command, (edit builder) => {
+    if not builder.is_too_large() { builder.add_text(text, command.line) }
+  })
+
+  @evaluation = outer
 }

@@ -40,6 +40,10 @@ const fragments: List<Text> = [
   " <<E\n$(a)\nE\n",
   "\nexec >é\n",
   "\neval a\n",
+  "\neval ",
+  "\neval 'f $x\na'\n",
+  "\n. a\n",
+  "\na f $x\n",
   "\nshift\n",
   "x=$x ",
   "\nnice -n ",

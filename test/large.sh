@@ -76,6 +76,16 @@ END
   expect_text "(the rest isn't text)"
 done
 
+# 10,000 calls by a helper and by eval.
+echo 'retry() { "$@"; }' > common.sh
+awk 'BEGIN {
+  print ". ./common.sh\nf() { [ $1 != 9999 ] || hold $1; }"
+  for (i = 1; i <= 10000; i += 2) print "retry f " i "\neval f " i + 1
+}' > handed.sh
+start_job bash handed.sh
+timeout 10 "$PROGRAM" $job --watch 0s > out
+expect_text 'At line 2 (called from 10001): '
+
 # 3,000 functions, each of which may call any other.
 awk 'BEGIN {
   for (i = 1; i <= 3000; i++) print "f" i "() { $tool; hold " i "; }"
