@@ -4,9 +4,6 @@
 - Should the whole-word guess be dropped, or be labeled as a guess? With `n=$(printf %03d "$plot")`
   and a date in the same name, plot 3 is shown as "likely item 11 of 12". For now it stays, since
   it's what finds the item behind `$(basename "$f")`.
-- Should a glob's item lose its number if the loop may move or remove files? One that moves each
-  drawing to done/ is always at "item 1 of" what's left. For now it keeps it. So does one whose
-  shell sorts by a locale, where capitals and punctuation can put the number out.
 - Should `sh < export.sh` be read, which is how `at` runs a job? For now it's refused, since a loop
   can put another file in the place of the shell's input.
 - Should a job that's been stopped, as by Ctrl-Z, be called so? For now its command is shown as
@@ -38,6 +35,7 @@
    the answer is the same as with their text written in the command, within README.md's limits.
 9. A function that I hand by name to a sourced helper, or call by `eval`, is marked as remaining
    while it can still run.
+10. An item's number, or the count after it, is true or is left out, within README.md's limits.
 
 ## Other rules that a user would notice
 - The read position may separate identical commands. Redirections only make one less likely. A
@@ -88,6 +86,11 @@
   path, if the loop's shell may have changed folder since; `"$dir"/*/*.dwg`; and unquoted text that
   has a wildcard in it or, if the script sets IFS, anything but letters, digits and `._-/` on a
   line.
+- A loop may give `mv` or `rm` its item as `./"$f"`, `"$f"/`, `"${f:?}"` or `"$f"{,.old}` too, and
+  through an inner loop, an `eval` or a variable that still has an earlier round's item. The command
+  may be in a variable, or anywhere after a variable, a possible sourced function, a wrapper such as
+  `sudo` or `timeout`, or `git`, `svn` or `busybox`. A recursive call that's given the item counts if
+  the script removes any bare variable.
 - If an item that fits is in the list twice, no places are given: "likely item: 7 or 11".
 - An item fits joint candidates if it fits any of them. If one doesn't use it, no item is named,
   unless its variables' text rules it out. A file rules out a candidate, or a way that a variable

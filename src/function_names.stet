@@ -3,9 +3,9 @@ import ./syntax { Command, Script, Simple }
 import ./words { Word, without_prefix }
 
 pub type FunctionNames {
-  called: Set<Text> = Set(),       // by a command that has the name written out, or by a trap
-  mentioned: Set<Text> = Set(),    // in a value, a loop's list or an argument
-  pub sources_file: Bool = false,  // so there may be other functions, which can call these
+  called: Set<Text> = Set(),  // by a command that has the name written out, or by a trap
+  mentioned: Set<Text> = Set(),  // in a value, a loop's list or an argument
+  pub readonly sources_file: Bool = false,  // so there may be other functions, which can call these
 }
 
 pub fn FunctionNames.of(script: Script) -> FunctionNames {

@@ -1,6 +1,7 @@
 // What happens to a script's variables along each of its paths, so that a variable can be traced
 // back from a command to the assignments that may have set it. It's only used to guess the item.
 import ./assignments { Assignment, parameters }
+import ./words { Word }
 
 // A point of the script, which is just after one of the events.
 pub type Point = Size
@@ -16,7 +17,7 @@ type Event =
   | set(Assignment, expanded_at: Point)
   | shift(count: Size?)
   | end_of_call(start: Point, locals: Set<Text>)
-  | round(variables: List<Text>, changed: Set<Text>)  // a loop's own, and those that its body sets
+  | round(variables: List<Text>, list: Word?, changed: Set<Text>)  // the last are set by its body
 
 type Entry { event: Event, previous: List<Point> }
 
@@ -45,8 +46,13 @@ pub fn History.end_call(edit self, at: Point, start: Point, take locals: Set<Tex
   if at == beginning { beginning } else { @add(:end_of_call(start, locals), [at]) }
 }
 
-pub fn History.start_round(edit self, at: Point, take variables: List<Text>) -> Point {
-  @add(:round(variables, Set()), [at])
+pub fn History.start_round(
+  edit self,
+  at: Point,
+  take variables: List<Text>,
+  take list: Word?,
+) -> Point {
+  @add(:round(variables, list, Set()), [at])
 }
 
 // All that was added since `round` is the loop's body, which leads back to it from `at`.
@@ -55,13 +61,13 @@ pub fn History.end_round(edit self, at: Point, round: Point) {
   for entry in @entries[round + 1..] {
     match entry.event {
       :set(assignment, _) => names.add(assignment.name)
-      :round(variables, _) => names.extend(variables)
+      :round(variables, _, _) => names.extend(variables)
       :meeting | :shift(_) | :end_of_call(_, _) => {}
     }
   }
 
   @entries[round].previous.push(at)
-  if edit @entries[round].event is :round(_, changed) { changed = names }
+  if edit @entries[round].event is :round(_, _, changed) { changed = names }
 }
 
 // Where a variable may have got its value. For the parameters, some may have been shifted off
@@ -73,6 +79,13 @@ pub fn History.assignment_at(self, point: Point) -> (Assignment, Point)? {
   if @entries[point].event is :set(assignment, at) { (assignment, at) } else { none }
 }
 
+// For a round of a `for` loop, its variable with all the words of its list.
+pub fn History.list_at(self, point: Point) -> (Assignment, Point)? {
+  entry = @entries[point]
+  :round(variables, some(list), _) = entry.event else return none
+  (Assignment { name: variables[0], value: list }, entry.previous[0])
+}
+
 fn History.search(self, name: Str, starts: [Point], round: Point) -> List<Source> {
   var pending = starts.map(point => Source { point }), seen = Set<Source>(), found = List<Source>()
   while pending.pop() is some(source) {
@@ -80,7 +93,7 @@ fn History.search(self, name: Str, starts: [Point], round: Point) -> List<Source
     entry = @entries[source.point]
     match entry.event {
       :set(assignment, _) if assignment.name == name => found.push(source)
-      :round(variables, _) if source.point == round or variables.has(name) => found.push(source)
+      :round(variables, _, _) if source.point == round or variables.has(name) => found.push(source)
       :end_of_call(start, locals) if name == parameters or locals.has(name) => {
         pending.push(Source { ..source, point: start })
       }
@@ -98,7 +111,7 @@ fn History.search(self, name: Str, starts: [Point], round: Point) -> List<Source
 // The sources of a variable at a point inside a loop. The loop's `round` is among them if the
 // variable may not have been set since the round began.
 pub fn History.sources(self, name: Str, at: Point, round: Point) -> List<Source> {
-  :round(_, changed) = @entries[round].event else panic("no round begins there")
+  :round(_, _, changed) = @entries[round].event else panic("no round begins there")
   if changed.has(name) { @search(name, [at], round) } else { [Source { point: round }] }
 }
 

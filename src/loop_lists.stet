@@ -175,6 +175,12 @@ fn sequence(operands: [Text], is_padded: Bool) -> List<Text>? {
 
 pub const wildcards = ascii_set("*?[")
 
+pub fn has_glob(words: [Word]) -> Bool {
+  words.any(
+    word => word.parts.any(part => part is :plain(text) and text.find_in(wildcards) is not none)
+  )
+}
+
 fn unescaped(pattern: Str) -> Text {
   pattern.split_text(`\\`).map(piece => piece.replace(`\`, "")).join(`\`)
 }

@@ -1,10 +1,11 @@
 // Guesses which item each loop has got to.
 import ./loop_input { Input, current_line }
-import ./loop_lists { Surroundings, list_of, wildcards }
+import ./loop_lists { Surroundings, has_glob, list_of, wildcards }
 import ./outline { Frame, Outline }
 import ./parser { assigned_name }
 import ./procfs
 import ./read_fields { default_separators, splits_of }
+import ./removals { may_remove_item }
 import ./substitution { Round }
 import ./syntax { Command, Header }
 import ./tracker { Activity, Tracker }
@@ -14,8 +15,9 @@ import ./words { Word, is_name }
 // There's a number for each value, and the list's first item is number 1.
 pub data Rank { numbers: List<Int>, count: Int }
 
-// There's more than one value if nothing tells them apart.
-pub data LoopItem { line: Int, values: List<Text>, rank: Rank? = none }
+// There's more than one value if nothing tells them apart. If earlier items may have left the
+// list, there's no rank, but it may be known how many are `following`.
+pub data LoopItem { line: Int, values: List<Text>, rank: Rank? = none, following: Size? = none }
 
 // If more items than this fit, none is shown.
 const max_items_named = 6
@@ -169,7 +171,7 @@ fn listed(words: [Word], usages: [Usage], around: Surroundings) -> Listed? {
 }
 
 // An item that's in the list twice has no one place, and then no places are given.
-fn named_items(line: Int, items: [Text], fitting: Set<Text>) -> LoopItem? {
+fn named_items(line: Int, items: [Text], fitting: Set<Text>, can_shrink: Bool) -> LoopItem? {
   claim (result is none) == (fitting.size > 6)
   claim if result is some(named) {
     (every item: Text {
@@ -182,12 +184,27 @@ fn named_items(line: Int, items: [Text], fitting: Set<Text>) -> LoopItem? {
       }
   }
 
+  // A list that can shrink gives no places. A count is of what follows the only item that fits.
+  claim if result is some(named) {
+    (named.rank is none or not can_shrink)
+      and if named.following is some(count) {
+        can_shrink
+          and count < items.size
+          and every at, item in items { fitting.has(item) == (at + 1 + count == items.size) }
+      }
+  }
+
   if fitting.size > max_items_named { return none }
   var values = List<Text>(), numbers = List<Int>()
   for at, item in items {
     if not fitting.has(item) { continue }
     values.push_unique(item)
     numbers.push(at + 1)
+  }
+
+  if can_shrink {
+    following = if numbers[..] is [number] { Size(items.size - number) } else { none }
+    return LoopItem { line, values, following }
   }
 
   rank = if numbers.size == values.size { Rank { numbers, count: items.size } } else { none }
@@ -259,31 +276,37 @@ fn sole_values(outline: Outline, header: Header, usages: [Usage]) -> List<Text> 
 }
 
 // A joint candidate may be in another call's copy of the loop.
-fn round_of(outline: Outline, step: Size, frame: Frame, variables: [Text]) -> Round? {
-  copies = loops_around(outline, step).map(index => outline.frames[index]).filter(other => {
-    other.line == frame.line and other.kind is :repeat(header) and variables_of(header) == variables
-  })
-
-  start = if frame.holds(step) { frame.first_step } else { (try copies.first()).first_step }
-  Round { start: outline.steps[start].point, variables }
+fn copy_around(outline: Outline, step: Size, frame: Frame, variables: [Text]) -> read Frame? {
+  if frame.holds(step) { return frame }
+  outline.frames[
+    try loops_around(outline, step).first_where(index => {
+      other = outline.frames[index]
+      other.line == frame.line
+        and other.kind is :repeat(header)
+        and variables_of(header) == variables
+    })
+  ]
 }
 
 fn item_of(tracker: Tracker, activity: Activity, frame: Frame) -> LoopItem? {
   :repeat(header) = frame.kind else panic("the frame isn't a loop")
   outline = tracker.outline
-  var candidates = List<Candidate>()
+  variables = variables_of(header)
+  var candidates = List<Candidate>(), copies = Map<Round, Frame>()
   for step in activity.likely {
-    candidates.push(Candidate {
-      step,
-      round: try round_of(outline, step, frame, variables_of(header)),
-    })
+    own = try copy_around(outline, step, frame, variables)
+    round = Round { start: outline.steps[own.first_step].point, variables }
+    if not copies.has(round) { copies[round] = own }
+    candidates.push(Candidate { step, round })
   }
 
   usages = usages_of(outline, candidates, activity.process, parent_of(tracker, activity))
   match header {
     :items(_, words) => if listed(words, usages, surroundings_of(tracker, activity, frame))
         is some(found) {
-      return named_items(frame.line, found.items, found.fitting)
+      can_shrink =
+        has_glob(words) and copies.any((round, own) => may_remove_item(outline, own, round))
+      return named_items(frame.line, found.items, found.fitting, can_shrink)
     }
     :condition(commands) => {
       item = input_item(tracker, activity, frame, try reader_in(commands), usages)

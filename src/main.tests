@@ -1,4 +1,5 @@
 // These tests run the real main on a simulated machine. The scripts in test/ try real shells.
+import file_details
 import tasks
 import server/scenarios { CommandResult, main_host, run_command, start_command }
 import ./fake_proc { add_file, add_process, end_process, set_offset }
@@ -195,6 +196,30 @@ test "--follow prints each command once, until the script ends" with scenarios {
       [1m00s] At line 3: render 7; likely item 1 of 2: 7
       [1m00s] At line 3: render 8; likely item 2 of 2: 8
       [1m00s] At line 5: zip
+      [1m00s] The script has ended.
+
+      """
+    expect tool.stdout() == expected
+  })
+}
+
+test "--follow counts the items after one that's moved away" with scenarios {
+  with_script("for f in inbox/*.dwg; do\nrender \"$f\"\nmv \"$f\" done/\ndone\n", () => {
+    io.make_folders("/job/inbox")
+    file_details.make_symlink("/job", "/proc/100/cwd")
+    for name in ["1.dwg", "2.dwg"] { io.save("/job/inbox/{name}", "") }
+    add_process(200, 100, ["render", "inbox/1.dwg"])
+    tool = start_command("100 --follow")
+    _ = tasks.sleep(1025ms)
+    end_process(200)
+    io.remove("/job/inbox/1.dwg")
+    add_process(201, 100, ["render", "inbox/2.dwg"])
+    _ = tasks.sleep(1025ms)
+    end_process(100)
+    expect tool.wait_for_exit(1m) == 0
+    expected = """
+      [1m00s] At line 2: render inbox/1.dwg; likely item: inbox/1.dwg (1 more after it)
+      [1m00s] At line 2: render inbox/2.dwg; likely item: inbox/2.dwg (0 more after it)
       [1m00s] The script has ended.
 
       """

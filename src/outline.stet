@@ -15,7 +15,7 @@ import ./pattern { Pattern }
 import ./redirections { Stream, Streams }
 import ./signature { Signature, signatures_of }
 import ./syntax { Arm, Branch, Command, Header, Loop, Simple, Substitution }
-import ./words { Word, add_pieces, has_text, variable_of, without_prefix }
+import ./words { Word, add_pieces, has_text, joined, variable_of, without_prefix }
 
 pub type Kind =
   | junction  // where paths meet, which isn't a command
@@ -72,6 +72,8 @@ pub type Outline {
   pub readonly statement_ends: List<Int> = [],      // the last line of each
   pub readonly unread_from: Int? = none,
   pub readonly runs_other_text: Bool = false,  // by `eval` or `source`
+  pub readonly sources_file: Bool = false,
+  unshown_words: Map<Size, List<Word>> = Map(),  // of a command in `eval`, or an unfollowed call
   pub readonly history: History = History.new(),
   pub readonly settings: Settings = Settings {},
 }
@@ -87,9 +89,16 @@ pub fn Outline.frames_around(self, step: Size) -> List<Size> {
   frames
 }
 
+// The command as it's written, if the step is a program or a call that isn't followed.
+pub fn Outline.words_of(self, step: Size) -> [Word] {
+  if @steps[step].kind is :program(signatures) { return signatures[0].words }
+  @unshown_words.get(step) else []
+}
+
 pub fn Outline.new(text: Str) -> Outline {
   script = parser.parse(text)
   var builder = Builder { documents: script.documents, names: FunctionNames.of(script) }
+  builder.outline.sources_file = builder.names.sources_file
   builder.outline.settings = Settings {
     globs_can_vanish: text.contains("nullglob"),
     changes_globs: glob_options.any(option => text.contains(option)),

@@ -270,7 +270,8 @@ fn Builder.add_loop(edit self, repeat: Loop, line: Int) {
   first_jump = @jumps.size
   @join([])
   start = @at
-  round = @outline.history.start_round(@point(), loops.variables_of(repeat.header))
+  list = if repeat.header is :items(_, words) { joined(words) } else { none }
+  round = @outline.history.start_round(@point(), loops.variables_of(repeat.header), list)
   @move_to(round)
   match repeat.header {
     :condition(commands) => @add_all(commands)
@@ -351,7 +352,7 @@ fn Builder.add_plain(edit self, simple: Simple, command: Command) {
   if name is some("." | "source" | "eval") {
     @outline.runs_other_text = true
     if name == "eval" { return @add_eval(words[1..], command) }
-    @names.sources_file = true
+    @outline.sources_file = true
     return @add_hidden(command.line, command.last_line)
   }
 

@@ -96,6 +96,7 @@ fn Builder.add_call(edit self, simple: Simple, command: Command) -> Call {
 
   if @is_too_large() or same is not none {
     @add_hidden(command.line, command.last_line)
+    @outline.unshown_words[@at] = words
     if same is some(open) { @reenter(open) }
     return :certain
   }
@@ -118,14 +119,13 @@ fn Builder.reenter(edit self, open: Size) {
   @open_calls[open].reentries.push(@at)
 }
 
-fn is_parameter(word: Word) -> Bool {
-  word.source() is "$@" | "$*" | `${@}` or word.variable()?.to_int() is not none
-}
-
 // Parameters hand on the functions that the innermost call was passed.
 fn Builder.functions_among(self, words: [Word]) -> Set<Text> {
   var names = Set.of(words.filter_map(word => word.literal()).filter(name => @functions.has(name)))
-  if words.any(is_parameter) and @open_calls.last() is some(open) { names.add_all(open.passed) }
+  if words.any(word => word.is_parameter()) and @open_calls.last() is some(open) {
+    names.add_all(open.passed)
+  }
+
   names
 }
 

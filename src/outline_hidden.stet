@@ -18,8 +18,8 @@ fn Builder.add_hidden_calls(edit self, command: Command, add_calls: fn(edit Buil
 }
 
 // Whether the command that has this name can be a function from another file.
-fn Builder.may_be_sourced(self, name: Word) -> Bool {
-  if not @names.sources_file or name.pieces().any(piece => piece is :text(text) and text.has('/')) {
+pub fn Outline.may_be_sourced(self, name: Word) -> Bool {
+  if not @sources_file or name.pieces().any(piece => piece is :text(text) and text.has('/')) {
     return false
   }
 
@@ -28,7 +28,7 @@ fn Builder.may_be_sourced(self, name: Word) -> Bool {
 
 // Where the arguments name the script's functions, if a sourced function may be given them.
 fn Builder.handed_functions(edit self, words: [Word]) -> List<Size> {
-  if not @may_be_sourced(words[0]) { return [] }
+  if not @outline.may_be_sourced(words[0]) { return [] }
   var places = List<Size>()
   for at in 1..words.size {
     name = words[at].literal() else continue
@@ -74,7 +74,9 @@ fn Builder.add_handed_call(edit self, simple: Simple, words: [Word], command: Co
 
 // Variables can add anything to the text of an `eval`, so its commands are left to its hidden step.
 fn Builder.add_command(edit self, take kind: Kind, command: Command) {
-  @add_step(if @evaluation is none { kind } else { :junction }, command.line, command.last_line)
+  if @evaluation is none { return @add_step(kind, command.line, command.last_line) }
+  @add_step(:junction, command.line, command.last_line)
+  if kind is :program(signatures) { @outline.unshown_words[@at] = signatures[0].words }
 }
 
 // The text is laid out as if it were in the script, for the sake of its calls.

@@ -73,6 +73,7 @@ fn activity_text(outline: Outline, activity: Activity) -> Text {
 
 fn item_text(item: LoopItem) -> Text {
   values = item.values.map(value => shortened(value)).join(" or ")
+  if item.following is some(count) { return "likely item: {values} ({count} more after it)" }
   rank = item.rank else return "likely item: {values}"
   "likely item {rank.numbers.map(number => "{number}").join(" or ")} of {rank.count}: {values}"
 }

@@ -44,7 +44,7 @@ fn Signature.new(words: [Word], globs_can_vanish: Bool) -> Signature {
 pub fn file_name(path: Str) -> Str { path.cut_last('/').1 else path }
 
 // These may turn into the program that their arguments name, or aren't programs at all.
-fn is_wrapper(name: Str) -> Bool {
+pub fn is_wrapper(name: Str) -> Bool {
   file_name(name) is "chrt" | "command" | "env" | "exec" | "ionice" | "nice" | "nohup" | "setsid"
     | "stdbuf" | "sudo" | "taskset" | "time"
 }

@@ -6,8 +6,8 @@ import ./history { History, Point, Source }
 import ./mentions { mentions_in }
 import ./outline { Outline, Step }
 import ./template { Content }
-import ./variable_text { as_text, assigned_text }
-import ./words { Word, joined, unknown_part, variable_of }
+import ./variable_text { Position, as_text, assigned_text }
+import ./words { Word, checked_variable_of, joined, unknown_part, variable_of }
 
 // Past these limits a variable can be anything. The first is for all that one of a command's
 // variables goes through, and the others for what's added to one command or assignment.
@@ -29,9 +29,11 @@ type Follower {
   history: read History,
   round: Round,
   sets_separators: Bool,
+  follows_all: Bool = false,     // and not just what's made from this round's item
   open: Set<Point> = Set(),      // the assignments that are being followed
   repeated: Set<Point> = Set(),  // those of them that have been found to use their own result
   known: Map<Point, Ways> = Map(),
+  earlier: Map<Text, List<Source>> = Map(),  // of each variable as the round begins
   followed: Int = 0,
 }
 
@@ -43,7 +45,9 @@ fn holding(content: Content) -> Word { Word { parts: [:token(:gap(content, false
 
 fn unknown_text() -> Word { Word { parts: [unknown_part()] } }
 
-fn has_item(way: Word) -> Bool { way.parts.any(part => part is :token(:gap(_, _))) }
+fn Follower.wants(self, ways: [Word]) -> Bool {
+  ways.any(way => @follows_all or way.parts.any(part => part is :token(:gap(_, _))))
+}
 
 // What the assignment at a point gives its variable. In an inner loop it may add to its own result,
 // and then it gives what it gave the first time, with anything around that.
@@ -54,17 +58,21 @@ fn Follower.assigned(edit self, point: Point) -> Ways {
     return []
   }
 
-  (assignment, at) = @history.assignment_at(point) else return [unknown_text()]
+  list = if @follows_all { @history.list_at(point) } else { none }
+  (assignment, at) = (@history.assignment_at(point) else list) else return [unknown_text()]
   if @followed == max_assignments { return [unknown_text()] }
   @followed += 1
 
   is_call = assignment.name == parameters
   if not is_call { @open.add(point) }
-  site = Site { word: assignment.value, at, position: if is_call { :arguments } else { :value } }
-  var ways =
-    @versions([site]).map(words => if is_call { words[0] } else { assigned_text(words[0]) })
+  position: Position = if is_call or list is not none { :arguments } else { :value }
+  var ways = @versions([Site { word: assignment.value, at, position }]).flat_map(words => {
+    if list is not none { return words[0].split().map(as_text) }
+    [if is_call { words[0] } else { assigned_text(words[0]) }]
+  })
+
   _ = @open.swap_remove(point)
-  if @repeated.swap_remove(point) {
+  if @repeated.swap_remove(point) and not @follows_all {
     for edit way in ways { way.parts = [unknown_part()] + way.parts + [unknown_part()] }
   }
 
@@ -82,7 +90,14 @@ fn Follower.left_over(self, source: Source) -> Word {
 // adds no way of its own, since the script's conditions have most likely ruled it out.
 fn Follower.ways_of(edit self, name: Str, at: Point) -> Ways? {
   if at < @round.start { return none }
-  sources = Set.of(@history.sources(name, at, @round.start))
+  var sources = Set.of(@history.sources(name, at, @round.start))
+  if @follows_all
+      and not @round.variables.has(name)
+      and sources.any(source => source.point == @round.start) {
+    if not @earlier.has(name) { @earlier[name] = @history.sources_before(name, @round.start) }
+    sources.extend(@earlier[name])
+  }
+
   var ways = Set<Word>(), may_be_left_over = false
   for source in sources {
     if source.point != @round.start {
@@ -98,8 +113,8 @@ fn Follower.ways_of(edit self, name: Str, at: Point) -> Ways? {
 
   // It's only set from an assignment that's being followed, whose own ways allow for that.
   if ways.is_empty() and not sources.is_empty() and not may_be_left_over { return [] }
-  if not ways.any(way => has_item(way)) { return none }
-  if may_be_left_over {
+  if not @wants(ways.keys()) { return none }
+  if may_be_left_over and not @follows_all {
     for source in @history.sources_before(name, @round.start) {
       if not sources.has(source) { ways.add(@left_over(source)) }
     }
@@ -121,7 +136,7 @@ fn Follower.variable(edit self, name: Str, at: Point) -> Ways? {
     as_text(arguments.split().get(number - 1) else Word { parts: [] })
   })
 
-  if ways.any(way => has_item(way)) { Set.of(ways).keys() } else { none }
+  if @wants(ways) { Set.of(ways).keys() } else { none }
 }
 
 fn Follower.is_from_item(edit self, name: Str, at: Point) -> Bool {
@@ -131,6 +146,7 @@ fn Follower.is_from_item(edit self, name: Str, at: Point) -> Bool {
 fn Follower.expansion(edit self, source: Str, at: Point) -> Ways? {
   if source is "$@" | "$*" | `${@}` | `${*}` { return @ways_of(parameters, at) }
   if variable_of(source) is some(name) { return @variable(name, at) }
+  if @follows_all { return @variable(try checked_variable_of(source), at) }
   is_trace = mentions_in(source).any(mention => {
     @is_from_item(mention.name, at) and not mention.index.any(name => @is_from_item(name, at))
   })
@@ -225,4 +241,24 @@ pub fn with_item(outline: Outline, step: Step, round: Round) -> Spelling {
 pub fn with_text(outline: Outline, step: Step, round: Round) -> List<Spelling> {
   var follower = Follower.new(outline, round)
   follower.versions(sites_of(step), is_command: true).map(words => spelling_of(step, words))
+}
+
+// Whether any of the steps may turn into a command that's wanted, in any round. All their variables
+// are written out, including an inner loop's, and one that still has an earlier round's item.
+pub fn may_become(
+  outline: Outline,
+  steps: [Size],
+  round: Round,
+  is_wanted: fn([Word]) -> Bool,
+) -> Bool {
+  var follower = Follower { ..Follower.new(outline, round), follows_all: true }
+  for step in steps {
+    word = joined(outline.words_of(step))
+    follower.followed = 0
+    versions =
+      follower.versions([Site { word, at: outline.steps[step].point, position: :arguments }])
+    if versions.any(version => is_wanted(version[0].split())) { return true }
+  }
+
+  false
 }

@@ -99,6 +99,14 @@ pub fn variable_of(source: Str) -> Text? {
   if is_name(name) { name } else { none }
 }
 
+// The variable in `${name:-default}` or `${name:?message}`, which is its value once it's set.
+pub fn checked_variable_of(source: Str) -> Text? {
+  rest = try source.strip_prefix(`${`)
+  end = rest.skip(0, name_bytes)
+  is_checked = end > 0 and rest[end..].trim_prefix(":").get(0) is some('-' | '=' | '?')
+  if is_checked { rest[..end] } else { none }
+}
+
 fn add_piece(edit pieces: List<Piece>, take piece: Piece) {
   claim if old piece is :text(more) {
     every values: Values {
@@ -190,6 +198,10 @@ pub fn Word.literal(self) -> Text? {
 pub fn Word.variable(self) -> Text? {
   [:gap(some(:expansion(source, _)))] = @pieces()[..] else return none
   variable_of(source)
+}
+
+pub fn Word.is_parameter(self) -> Bool {
+  @source() is "$@" | "$*" | `${@}` or @variable()?.to_int() is not none
 }
 
 pub fn has_text(pieces: [Piece]) -> Bool { pieces.any(piece => piece is :text(_)) }

@@ -76,6 +76,18 @@ END
   expect_text "(the rest isn't text)"
 done
 
+# A loop with 10,000 commands that could turn out to remove its item, of which only the last does.
+mkdir inbox
+(cd inbox; seq 100000 199999 | xargs touch)
+awk 'BEGIN {
+  print "out=out\nfor f in inbox/*; do\nhold \"$f\"; v0=$f"
+  for (i = 1; i <= 5000; i++) print "v" i "=$v" i - 1 "; $tool \"$v" i "\"; rm -f \"$out/" i "\""
+  print "mv \"$v5000\" done/\ndone"
+}' > inbox.sh
+start_job dash inbox.sh
+timeout 30 "$PROGRAM" $job --watch 0s > out
+expect_text 'likely item: inbox/100000 (99999 more after it)'
+
 # 10,000 calls by a helper and by eval.
 echo 'retry() { "$@"; }' > common.sh
 awk 'BEGIN {
