@@ -1,27 +1,13 @@
 # Notes
 
 ## Open questions
-- Should the whole-word guess be dropped, or be labeled as a guess? With `n=$(printf %03d "$plot")`
-  and a date in the same name, plot 3 is shown as "likely item 11 of 12". For now it stays, since
-  it's what finds the item behind `$(basename "$f")`.
-- Should `sh < export.sh` be read, which is how `at` runs a job? For now it's refused, since a loop
-  can put another file in the place of the shell's input.
-- Should a job that's been stopped, as by Ctrl-Z, be called so? For now its command is shown as
-  running, or its shell as busy.
-- Should a job be looked for once its subshell has ended, as in `(render &)`? It could be found by
-  its process group, but so could other scripts' programs. For now it isn't shown.
 - Should a function count as handed to a sourced helper when its name only gets there in a variable,
   as through `logged() { retry "$@"; }`? For now the name has to be written out, since otherwise
   `log "$1"` would call it too.
-- If only some paths of a round set a variable from the item, as with a `case` that has no `*)`, it
-  may still have an earlier round's item. Should that hide the item? For now it doesn't, since the
-  conditions may well cover every round. So a variable that really is stale names the earlier item.
-- Should a variable's text separate lines too? `dwg2pdf "$pdf"` in two different loops stays a pair
-  of joint candidates, and then no item is named, though the text would say which loop it is.
 
 ## Rules that must always hold
 1. No part of my script is ever run by the tool, and the running job isn't disturbed: nothing is
-   started, signaled or written.
+   started, signaled or written. A stopped job stays stopped.
 2. A command that passed unseen never rules out a path through my script.
 3. Identical commands stay joint candidates until something that was observed separates them. The
    tool never just picks one.
@@ -39,13 +25,17 @@
 
 ## Other rules that a user would notice
 - The read position may separate identical commands. Redirections only make one less likely. A
-  subshell that's busy says nothing about the commands beside it.
+  subshell that's busy says nothing about the commands beside it. A variable's text separates none.
 - If a shell's children can all be jobs and no `wait` fits, it's "Perhaps at" any command that may
   have one, if the script uses `eval` or `source`.
 - Under bash, a program from `eval` or a sourced file has a rougher position than the script's own.
 - The tool answers at once if one line fits each process, and none is just starting or ending. While
   a shell is busy, it may look for a quarter of a second longer than `--watch` says.
 - It looks 20 times a second, and remembers nothing from one run to the next.
+- A stopped shell that has children is also "stopped", unless it was waiting for its jobs. If a child
+  has ended since, the shell may still be at that command, or at any later one that waits.
+- `--follow` calls each stopped subshell "the shell" too, and names shells before their programs. It
+  only says "Continued" of a process that it sees going on, and so not of one that ends at once.
 - Once the shell has become another program, as by `exec`, there's no script to show. `--follow`
   names that program, and waits for it to end.
 - The pid of a subshell stands for its whole script. `sh -c TEXT` is treated as a script.

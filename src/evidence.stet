@@ -159,12 +159,12 @@ fn idle_rank(step: Step, state: ShellState, has_children: Bool) -> Int? {
     return if step.kind == :builtin("wait") { 1 } else { none }
   }
 
-  :builtin(name) = step.kind else return 0
-  if state is not :blocked { return 1 }
+  :builtin(name) = step.kind else return if state is :has_ended_child { 1 } else { 0 }
+  if state is :running | :waiting_for_child { return 1 }
 
   // Some kernels don't say what a process is blocked on, so it may be a child after all.
   is_blocking = name is "read" | "mapfile" | "readarray" | "select" | "substitution"
-    or (name == "wait" and has_children)
+    or (name == "wait" and (has_children or state is :has_ended_child))
   if is_blocking { 1 } else { 0 }
 }
 

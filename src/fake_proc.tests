@@ -13,6 +13,12 @@ pub fn add_process(pid: Int, parent: Int, arguments: [Text], is_fork: Bool = fal
   io.save("/proc/{pid}/wchan", "do_wait")
 }
 
+// Gives a process the letter that /proc has for its state.
+pub fn set_state(pid: Int, state: Str) {
+  (name, rest) = io.read_text("/proc/{pid}/stat").cut_last(')')
+  io.save("/proc/{pid}/stat", "{name}) {state}{(rest else panic("there's no state"))[2..]}")
+}
+
 pub fn end_process(pid: Int) { io.remove_tree("/proc/{pid}") }
 
 pub fn set_offset(pid: Int, descriptor: Int, offset: Int) {

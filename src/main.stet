@@ -8,9 +8,10 @@ import tasks
 import ./loops
 import ./marks { sites_of }
 import ./printable { Printable, is_harmless }
-import ./processes { ProcessId }
+import ./processes { Process, ProcessId }
 import ./procfs
 import ./report { Progress }
+import ./stops { Stops }
 import ./target { Refusal }
 import ./tracker { Activity, Tracker }
 
@@ -72,7 +73,8 @@ fn watch(edit tracker: Tracker, limit: Duration) -> List<Activity> {
 
 fn progress_of(tracker: Tracker, take activities: List<Activity>) -> Progress {
   items = activities.map(activity => loops.items_of(tracker, activity))
-  Progress { activities, items, uptime: procfs.uptime() }
+  is_shell_stopped = tracker.latest_look().shell().is_stopped
+  Progress { activities, items, uptime: procfs.uptime(), is_shell_stopped }
 }
 
 fn announce(tracker: Tracker, lines: [Text]) {
@@ -83,31 +85,44 @@ fn announce(tracker: Tracker, lines: [Text]) {
 
 // Prints each activity when it starts, and again whenever more is known of it.
 fn follow(edit tracker: Tracker) {
-  var announced = Map<ProcessId, List<Size>>(), warned = Set<Text>()
+  var announced = Map<ProcessId, List<Size>>(), warned = Set<Text>(), stops = Stops.new()
   while next_look(edit tracker) is some(activities) {
     warnings = report.warnings(tracker.target, tracker.outline)
     announce(tracker, warnings.filter(warning => not warned.has(warning)))
     warned.extend(warnings)
 
+    processes = tracker.latest_look().processes.sorted_by(process => process.lineage.size)
+    announce(tracker, stops.newly_continued(processes).map(report.continued))
+
     at_rest = activities.filter(activity => not activity.is_passing())
     fresh = at_rest.filter(activity => announced.get(activity.process.id) != activity.likely)
     announce(tracker, report.brief(tracker.outline, progress_of(tracker, fresh)))
     announced = Map.of(at_rest, activity => (activity.process.id, activity.likely))
+    announce(tracker, stops.newly_stopped(processes).map(report.stopped))
     _ = tasks.sleep(look_interval)
   }
 
-  await_last_command(tracker)
+  await_last_command(tracker, edit stops)
   announce(tracker, ["The script has ended."])
 }
 
 // A shell can turn into another program, as by `exec`, and the job goes on until that ends.
-fn await_last_command(tracker: Tracker) {
+fn await_last_command(tracker: Tracker, edit stops: Stops) {
   shell = tracker.target.shell
   var announced = copy tracker.target.command_line
-  while procfs.status(shell.pid)?.id == shell {
-    if procfs.arguments(shell.pid) is some(arguments) and arguments != announced {
-      announce(tracker, [report.last_command(arguments)])
+  while procfs.status(shell.pid) is some(status) and status.id == shell {
+    if procfs.arguments(shell.pid) is some(arguments) {
+      program = Process {
+        id: shell,
+        lineage: [],
+        role: :program(arguments),
+        is_stopped: status.is_stopped(),
+      }
+
+      announce(tracker, stops.newly_continued([program]).map(report.continued))
+      if arguments != announced { announce(tracker, [report.last_command(arguments)]) }
       announced = arguments
+      announce(tracker, stops.newly_stopped([program]).map(report.stopped))
     }
 
     _ = tasks.sleep(look_interval)

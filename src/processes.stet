@@ -73,11 +73,22 @@ pub fn Descriptor.is_edited_since(self, time: FileTime) -> Bool {
   @edited is some(edited) and edited > time
 }
 
-pub type ShellState = running | waiting_for_child | blocked
+// For a shell that's stopped, it's what the shell was doing.
+pub type ShellState =
+  | running
+  | waiting_for_child
+  | blocked
+  | has_ended_child  // which it can't collect while it's stopped
 
 pub type Role = program(arguments: List<Text>) | shell(ShellState)
 
-pub data Process { id: ProcessId, lineage: Lineage, role: Role, descriptors: List<Descriptor> = [] }
+pub data Process {
+  id: ProcessId,
+  lineage: Lineage,
+  role: Role,
+  descriptors: List<Descriptor> = [],
+  is_stopped: Bool = false,  // by a signal, and not by a tracer
+}
 
 pub fn Process.descriptor(self, number: Int) -> read Descriptor? {
   @descriptors.first_where(descriptor => descriptor.number == number)

@@ -10,6 +10,11 @@ import ./processes {
 // A fork is a copy of its parent that hasn't become another program, as a subshell is.
 pub data Status { id: ProcessId, parent: Int, state: u8, is_fork: Bool }
 
+// A process that's held by a tracer has a small t.
+pub fn Status.is_stopped(self) -> Bool { @state == 'T' }
+
+fn Status.has_ended(self) -> Bool { @state is 'Z' | 'X' }
+
 const forked_without_exec = 0x40  // the kernel's PF_FORKNOEXEC
 const close_on_exec = 0o2000000
 const access_mode = 0o3
@@ -31,10 +36,12 @@ fn read_if_there(path: Path) -> List<u8>? {
   io.read(path) catch _ { none }
 }
 
+fn read_status(pid: Int) -> Status? { parse_status(pid, try read_if_there("/proc/{pid}/stat")) }
+
 // Returns none if the process has ended.
 pub fn status(pid: Int) -> Status? {
-  found = try parse_status(pid, try read_if_there("/proc/{pid}/stat"))
-  if found.state is 'Z' | 'X' { none } else { found }
+  found = try read_status(pid)
+  if found.has_ended() { none } else { found }
 }
 
 // Returns none if the process has ended, or is in the middle of becoming another program.
@@ -103,15 +110,17 @@ pub fn descriptors(pid: Int, is_shell: Bool) -> List<Descriptor> {
 }
 
 // Some kernels are built without the list of children, and then every process has to be asked.
-fn children(pid: Int) -> List<Status> {
+fn all_children(pid: Int) -> List<Status> {
   pids = if read_if_there("/proc/{pid}/task/{pid}/children") is some(listed) {
     listed.words().filter_map(word => word.to_int())
   } else {
     io.list_names("/proc").filter_map(name => name.to_int())
   }
 
-  pids.filter_map(child => status(child)).filter(child => child.parent == pid)
+  pids.filter_map(child => read_status(child)).filter(child => child.parent == pid)
 }
+
+fn children(pid: Int) -> List<Status> { all_children(pid).filter(child => not child.has_ended()) }
 
 pub const bash_script_descriptor = 255
 
@@ -157,8 +166,26 @@ fn family(shell: ProcessId) -> List<Member> {
   members
 }
 
+// Each row has the numbers for x86-64, and then those for arm64.
+table state_in(system_call: Int) -> ShellState {
+  61 or 130 or 260 or 133 => :waiting_for_child  // wait4 and sigsuspend
+  0 or 1 or 63 or 64      => :blocked            // read and write
+  2 or 257 or 56          => :blocked            // open
+  23 or 270 or 72         => :blocked            // select
+  else                    => :running
+}
+
+// The kernel keeps the system call that the stop interrupted, but may not let its owner read that.
+fn state_before_stop(pid: Int) -> ShellState {
+  if all_children(pid).any(child => child.has_ended()) { return :has_ended_child }
+  text = read_if_there("/proc/{pid}/syscall") else return :blocked
+  state_in(text.cut(' ').0.to_int() else return :running)
+}
+
 fn shell_state(pid: Int) -> ShellState {
-  if status(pid)?.state != 'S' { return :running }
+  found = status(pid) else return :running
+  if found.is_stopped() { return state_before_stop(pid) }
+  if found.state != 'S' { return :running }
   channel = read_if_there("/proc/{pid}/wchan") else return :blocked
   is_for_child = ["do_wait", "wait4", "sigsuspend"].any(name => channel.contains(name))
   if is_for_child { :waiting_for_child } else { :blocked }
@@ -182,7 +209,8 @@ fn inspect(member: Member) -> Process? {
 
   // The descriptors of a program such as sudo are private, but its arguments still count.
   open = descriptors(pid, member.is_shell) catch _ { [] }
-  Process { id: member.id, lineage: member.lineage, role, descriptors: open }
+  is_stopped = status(pid) is some(found) and found.is_stopped()
+  Process { id: member.id, lineage: member.lineage, role, descriptors: open, is_stopped }
 }
 
 // Returns none if the shell has ended.

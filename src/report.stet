@@ -4,7 +4,7 @@ import ./loops { LoopItem }
 import ./marks { LineMarks, Mark, Site, is_in_background, marks_of, sites_of }
 import ./outline { Outline }
 import ./printable { Printable }
-import ./processes { Process }
+import ./processes { Process, ProcessId }
 import ./procfs
 import ./target { Target }
 import ./tracker { Activity }
@@ -13,6 +13,7 @@ pub data Progress {
   activities: List<Activity>,
   items: List<List<LoopItem>>,  // for each activity
   uptime: Duration,             // the machine's, at the time of the look
+  is_shell_stopped: Bool = false,
 }
 
 // The listing has them all, so the summary only names this many.
@@ -51,11 +52,20 @@ fn quoted(arguments: [Text]) -> Text {
 fn command_text(process: Process) -> Text {
   match process.role {
     :program(arguments) => quoted(arguments)
-    :shell(:running) => "the shell is busy by itself"
     :shell(:waiting_for_child) => "the shell is waiting for its jobs"
-    :shell(:blocked) => "the shell is waiting to read or write"
+    :shell(:running) if not process.is_stopped => "the shell is busy by itself"
+    :shell(:blocked) if not process.is_stopped => "the shell is waiting to read or write"
+    :shell(_) => "the shell is stopped"
   }
 }
+
+fn name_of(process: Process) -> Text {
+  if process.role is :program(arguments) { quoted(arguments) } else { "the shell" }
+}
+
+pub fn stopped(process: Process) -> Text { "Stopped: {name_of(process)}" }
+
+pub fn continued(process: Process) -> Text { "Continued: {name_of(process)}" }
 
 pub fn last_command(arguments: [Text]) -> Text {
   "The shell has become its last command: {quoted(arguments)}"
@@ -78,13 +88,18 @@ fn item_text(item: LoopItem) -> Text {
   "likely item {rank.numbers.map(number => "{number}").join(" or ")} of {rank.count}: {values}"
 }
 
+fn brackets(id: ProcessId, uptime: Duration, is_stopped: Bool) -> Text {
+  age = duration_text(procfs.age(id, uptime))
+  "(pid {id.pid}, {age}{if is_stopped { ", stopped" } else { "" }})"
+}
+
 fn summary(target: Target, outline: Outline, progress: Progress) -> List<Text> {
-  age = duration_text(procfs.age(target.shell, progress.uptime))
-  var lines: List<Text> = ["{target.name} (pid {target.shell.pid}, {age})"]
+  var lines: List<Text> = [
+    "{target.name} {brackets(target.shell, progress.uptime, progress.is_shell_stopped)}",
+  ]
   for at, activity in progress.activities {
-    id = activity.process.id
-    age_text = duration_text(procfs.age(id, progress.uptime))
-    lines.push("{activity_text(outline, activity)} (pid {id.pid}, {age_text})")
+    details = brackets(activity.process.id, progress.uptime, activity.process.is_stopped)
+    lines.push("{activity_text(outline, activity)} {details}")
     for item in progress.items[at] { lines.push("  loop at line {item.line}, {item_text(item)}") }
 
     likely = Set.of(sites_of(outline, activity.likely))

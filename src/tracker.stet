@@ -523,8 +523,15 @@ fn Tracker.after_history(self, process: Process, matches: [Match]) -> Activity {
   }
 
   previous = @history.get(@count_before(process.lineage) - 1)
-  can_follow = @outline.graph.after(previous?.possible() else [first_step])
-  likely_follows = @outline.graph.after(previous?.likely else [first_step])
+  var can_follow = @outline.graph.after(previous?.possible() else [first_step])
+  var likely_follows = @outline.graph.after(previous?.likely else [first_step])
+
+  // A shell is still at its child's command until it has collected that child.
+  if process.role is :shell(:has_ended_child) and previous is some(sighting) {
+    for step in sighting.possible() { can_follow[step] = true }
+    for step in sighting.likely { likely_follows[step] = true }
+  }
+
   possible = @ranked(matches.filter(found => can_follow[found.step]), process)
   preferred = possible.filter(found => likely_follows[found.step])
   likely = best(if preferred.is_empty() { possible } else { preferred })
