@@ -508,6 +508,22 @@ fn Tracker.program_activity(self, process: Process, arguments: [Text]) -> Activi
   Activity { ..@after_history(process, guesses), is_recognized: false }
 }
 
+// For each step, whether the process can be there once one of `steps` has started. A shell is still
+// at its child's command until it has collected that child.
+fn Tracker.next_steps(self, process: Process, steps: [Size]) -> List<Bool> {
+  claim result.size == @outline.graph.size()
+  claim every to in 0..result.size {
+    if any from in steps { @outline.graph.leads_to(from, to) } { result[to] }
+  }
+
+  var is_next = @outline.graph.after(steps)
+  if process.role is :shell(:has_ended_child) {
+    for step in steps { is_next[step] = true }
+  }
+
+  is_next
+}
+
 // For a process that isn't in the history itself, but has to come after what is.
 fn Tracker.after_history(self, process: Process, matches: [Match]) -> Activity {
   claim result.process == process
@@ -523,15 +539,8 @@ fn Tracker.after_history(self, process: Process, matches: [Match]) -> Activity {
   }
 
   previous = @history.get(@count_before(process.lineage) - 1)
-  var can_follow = @outline.graph.after(previous?.possible() else [first_step])
-  var likely_follows = @outline.graph.after(previous?.likely else [first_step])
-
-  // A shell is still at its child's command until it has collected that child.
-  if process.role is :shell(:has_ended_child) and previous is some(sighting) {
-    for step in sighting.possible() { can_follow[step] = true }
-    for step in sighting.likely { likely_follows[step] = true }
-  }
-
+  can_follow = @next_steps(process, previous?.possible() else [first_step])
+  likely_follows = @next_steps(process, previous?.likely else [first_step])
   possible = @ranked(matches.filter(found => can_follow[found.step]), process)
   preferred = possible.filter(found => likely_follows[found.step])
   likely = best(if preferred.is_empty() { possible } else { preferred })
