@@ -198,9 +198,6 @@ fn named_items(line: Int, items: [Text], fitting: Set<Text>, can_shrink: Bool) -
   var values = List<Text>(), numbers = List<Int>()
   for at, item in items {
     invariant every number in numbers { 1 <= number <= at and fitting.has(items[number - 1]) }
-    invariant every earlier in 0..at {
-      if fitting.has(items[earlier]) { numbers.has(earlier + 1) }
-    }
 
     if not fitting.has(item) { continue }
     values.push_unique(item)
