@@ -32,8 +32,8 @@
 - The tool answers at once if one line fits each process, and none is just starting or ending. While
   a shell is busy, it may look for a quarter of a second longer than `--watch` says.
 - It looks 20 times a second, and remembers nothing from one run to the next.
-- A stopped shell that has children is also "stopped", unless it was waiting for its jobs. If a child
-  has ended since, the shell may still be at that command, or at any later one that waits.
+- A stopped shell that has children is also "stopped", unless it was waiting for its jobs. If a
+  child has ended since, the shell may still be at that command, or at any later one that waits.
 - `--follow` calls each stopped subshell "the shell" too, and names shells before their programs. It
   only says "Continued" of a process that it sees going on, and so not of one that ends at once.
 - Once the shell has become another program, as by `exec`, there's no script to show. `--follow`
@@ -56,10 +56,10 @@
   has a slash in its name, comes after `command` or `exec`, or is sure to be the script's own
   function. It may call its functions in a subshell, a pipeline or the background, and with other
   redirections. So the script remains even if one of them exits.
-- `eval "$command"` may call whatever `$command` may. The assignments, definitions and traps that are
-  written out in an `eval` count as ones that may happen.
-- Calls by name are followed for 200,000 steps and words, and those by a sourced helper or `eval` for
-  as many more.
+- `eval "$command"` may call whatever `$command` may. The assignments, definitions and traps that
+  are written out in an `eval` count as ones that may happen.
+- Calls by name are followed for 200,000 steps and words, and those by a sourced helper or `eval`
+  for as many more.
 - Remaining steps are those that can follow the running lines and the joint candidates, and not the
   less likely ones. A trap's commands always remain, except those that a script's only trap, for
   EXIT, has already run. While a trap runs, the other traps get `+` or `~`. Unless it's sure to end
@@ -79,8 +79,8 @@
 - A loop may give `mv` or `rm` its item as `./"$f"`, `"$f"/`, `"${f:?}"` or `"$f"{,.old}` too, and
   through an inner loop, an `eval` or a variable that still has an earlier round's item. The command
   may be in a variable, or anywhere after a variable, a possible sourced function, a wrapper such as
-  `sudo` or `timeout`, or `git`, `svn` or `busybox`. A recursive call that's given the item counts if
-  the script removes any bare variable.
+  `sudo` or `timeout`, or `git`, `svn` or `busybox`. A recursive call that's given the item counts
+  if the script removes any bare variable.
 - If an item that fits is in the list twice, no places are given: "likely item: 7 or 11".
 - An item fits joint candidates if it fits any of them. If one doesn't use it, no item is named,
   unless its variables' text rules it out. A file rules out a candidate, or a way that a variable

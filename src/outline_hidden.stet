@@ -4,7 +4,7 @@ part of outline
 // The text of an `eval`. The commands in `expanded` have run before that text is read.
 type Evaluation { expanded: List<Substitution> }
 
-// Adds a hidden step, and then what it may run any number of times. The current step is the last.
+// Adds a hidden step, and then what it may run any number of times.
 fn Builder.add_hidden_calls(edit self, command: Command, add_calls: fn(edit Builder)) {
   @add_hidden(command.line, command.last_line)
   hidden = @at

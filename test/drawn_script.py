@@ -83,7 +83,8 @@ class Writer:
         ways = ["NAME", "NAME", "try NAME", "try try NAME"]
         if not within.is_function:
             ways += ['call=NAME; "$call"', "call=NAME; try $call", "$unset NAME"]
-        ways += [f"{helper} {len(self.lines) + 1} NAME" for helper in self.rng.sample([*HELPERS], 3)]
+        helpers = self.rng.sample([*HELPERS], 3)
+        ways += [f"{helper} {len(self.lines) + 1} NAME" for helper in helpers]
         call = self.rng.choice(ways).replace("NAME", self.rng.choice(within.callable))
         self.lines.append(self.rng.choice(EVALUATED + ["CALL"] * 14).replace("CALL", call))
 
