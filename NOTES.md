@@ -1,13 +1,12 @@
 # Notes
 
 ## Open questions
-- Should a function count as handed to a sourced helper when its name only gets there in a variable,
-  as through `logged() { retry "$@"; }`? For now the name has to be written out, since otherwise
-  `log "$1"` would call it too.
+- After a file whose path can't be worked out, or an `eval` of a variable, should a later
+  `. "$HERE/lib/common.sh"` still be read? For now it isn't, since that text may have set HERE.
 
 ## Rules that must always hold
-1. No part of my script is ever run by the tool, and the running job isn't disturbed: nothing is
-   started, signaled or written. A stopped job stays stopped.
+1. No part of my script, or of a file that it sources, is ever run by the tool, and the running job
+   isn't disturbed: nothing is started, signaled or written. A stopped job stays stopped.
 2. A command that passed unseen never rules out a path through my script.
 3. Identical commands stay joint candidates until something that was observed separates them. The
    tool never just picks one.
@@ -22,12 +21,18 @@
 9. A function that I hand by name to a sourced helper, or call by `eval`, is marked as remaining
    while it can still run.
 10. An item's number, or the count after it, is true or is left out, within README.md's limits.
+11. I'm never shown another file or text than the one that my shell sources. Where that's in doubt,
+    it's left unread with a note. README.md gives the limits.
+12. With every file read, the lines, marks and items are those that I'd get with their text in my
+    script. But a file's commands are called from its `.` line, a `return` outside its functions
+    leaves only the file, and the read position doesn't separate its lines.
+13. Reading a sourced file never takes my job's input or hangs the tool.
 
 ## Other rules that a user would notice
 - The read position may separate identical commands. Redirections only make one less likely. A
   subshell that's busy says nothing about the commands beside it. A variable's text separates none.
 - If a shell's children can all be jobs and no `wait` fits, it's "Perhaps at" any command that may
-  have one, if the script uses `eval` or `source`.
+  have one, if the script uses `eval` or sources a file that isn't read.
 - Under bash, a program from `eval` or a sourced file has a rougher position than the script's own.
 - The tool answers at once if one line fits each process, and none is just starting or ending. While
   a shell is busy, it may look for a quarter of a second longer than `--watch` says.
@@ -46,16 +51,20 @@
   `--follow` keeps to the text that it first read.
 - If part of a script can't be parsed, there's a note, and all from there on counts as one step.
 - A command whose name is written out is likelier than one whose name is a variable. A recursive
-  call, `eval` and `source` can be any program. What a recursive call can come back to gets `~`.
+  call, `eval` and a file that isn't read can be any program. What a recursive call can come back
+  to gets `~`. A file that sources itself, however indirectly, is like a recursive call.
 - A command whose name is a variable may call a function. `"$@"` or `"$1"` calls the one that its
   own call was passed, as in `retry export_plot`, and `step_$n` any that fits. Otherwise it may be
   any whose name is in an assignment, a loop's list or an argument (but not `echo`'s or `printf`'s),
   and if it has no fixed arguments, any that nothing calls by name. Past 50,000 steps and words,
   such calls aren't followed.
-- If the script sources a file anywhere, a command can be a sourced function unless it's a builtin,
-  has a slash in its name, comes after `command` or `exec`, or is sure to be the script's own
-  function. It may call its functions in a subshell, a pipeline or the background, and with other
+- While any sourced file is unread, a command can be one of its functions unless it's a builtin, has
+  a slash in its name, comes after `command` or `exec`, or is sure to be a function that was read.
+  It may call its functions in a subshell, a pipeline or the background, and with other
   redirections. So the script remains even if one of them exits.
+- A `.` in a function that nothing calls sources nothing, and so gets no note.
+- A sourced file is named by its real path, with links followed, and so is the script's folder.
+- A file that changes during `--follow` gets one note, and is unread from then on.
 - `eval "$command"` may call whatever `$command` may. The assignments, definitions and traps that
   are written out in an `eval` count as ones that may happen.
 - Calls by name are followed for 200,000 steps and words, and those by a sourced helper or `eval`
