@@ -11,6 +11,13 @@ pub fn add_process(pid: Int, parent: Int, arguments: [Text], is_fork: Bool = fal
   io.save("/proc/{pid}/stat", stat)
   io.save("/proc/{pid}/cmdline", arguments.join("\0") + "\0")
   io.save("/proc/{pid}/wchan", "do_wait")
+  io.remove("/proc/{pid}/root")
+  file_details.make_symlink("/", "/proc/{pid}/root")
+}
+
+pub fn write_file(path: Str, text: Str) {
+  io.make_folders(system.any_path("{path.cut_last('/').0}/"))
+  io.save(system.any_path(path), text)
 }
 
 // Gives a process the letter that /proc has for its state.

@@ -15,7 +15,6 @@ fn with_script(first_line: Str, text: Str, scene: fn()) {
     add_process(100, 1, ["bash", "export.sh"])
     add_file(100, 255, "export.sh", script, offset: script.size)
     file_details.make_symlink("/job", "/proc/100/cwd")
-    file_details.make_symlink("/", "/proc/100/root")
     scene()
   })
 }

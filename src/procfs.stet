@@ -250,7 +250,7 @@ pub fn look(shell: ProcessId) -> Look? {
 }
 
 // A path from the script, as its shell would find it.
-fn path_for(pid: Int, path: Str) -> Path {
+pub fn path_for(pid: Int, path: Str) -> Path {
   system.any_path("/proc/{pid}/{if path.starts_with("/") { "root" } else { "cwd/" }}{path}")
 }
 
