@@ -1,21 +1,19 @@
 // How a script uses its functions' names, which says whether a variable may hold one.
-import ./syntax { Command, Script, Simple }
-import ./words { Word, without_prefix }
+import ./syntax { Command, Simple, Statement, Substitution }
+import ./words { Word }
 
 pub type FunctionNames {
-  called: Set<Text> = Set(),  // by a command that has the name written out, or by a trap
+  called: Set<Text> = Set(),     // by a command that has the name written out, or by a trap
   mentioned: Set<Text> = Set(),  // in a value, a loop's list or an argument
-  pub readonly sources_file: Bool = false,  // so there may be other functions, which can call these
 }
 
-pub fn FunctionNames.of(script: Script) -> FunctionNames {
-  var names = FunctionNames {}
-  for statement in script.statements { names.add_all(statement.commands, within: "") }
-  for document in script.documents {
-    for inner in document { names.add_all(inner.commands, within: "") }
-  }
+pub fn FunctionNames.new() -> FunctionNames { FunctionNames {} }
 
-  names
+pub fn FunctionNames.add(edit self, statements: [Statement], documents: [List<Substitution>]) {
+  for statement in statements { @add_all(statement.commands, within: "") }
+  for document in documents {
+    for inner in document { @add_all(inner.commands, within: "") }
+  }
 }
 
 // A function that nothing calls by name may be there for the user to choose, as by `"$1"`. It
@@ -44,7 +42,6 @@ fn FunctionNames.add_simple(edit self, simple: Simple, within: Str) {
   @mentioned.extend(names_in(simple.assignments))
   name = simple.words.first()?.source() else return
   if name != within { @called.add(name) }
-  if without_prefix(simple.words)[0].source() is "." | "source" { @sources_file = true }
   match name[..] {
     "echo" | "printf" => {}
     "trap" => @called.extend(names_in(simple.words[1..]))

@@ -2,7 +2,7 @@
 import file_details
 import tasks
 import server/scenarios { CommandResult, main_host, run_command, start_command }
-import ./fake_proc { add_file, add_process, end_process, set_offset, set_state }
+import ./fake_proc { add_file, add_process, end_process, set_offset, set_state, write_file }
 
 // Starts with a bash whose pid is 100, and which has read all of `script`.
 fn with_script(script: Str, scene: fn()) {
@@ -369,5 +369,116 @@ test "while a trap runs, what the script goes back to remains" with scenarios {
   with_script("trap 'mail ann' ERR\nrender\nzip\n", () => {
     add_process(200, 100, ["mail", "ann"])
     expect run_command("100").stdout.contains(" + 2  render\n + 3  zip\n")
+  })
+}
+
+const common = """
+  retry() \{
+    "$@" || "$@"
+  }
+  archive() \{ mv "$1" done/; }
+  export_plot() \{
+    dwg2pdf "plot$1.dwg"
+    stamp "plot$1.pdf"
+  }
+  finish() \{ on_done; }
+
+  """
+
+// Starts with a dash whose pid is 100, and which runs /job/job.sh beside these files.
+fn with_files(script: Str, files: [(Text, Text)], scene: fn()) {
+  scenarios.run(main, autostart: false, files: [("/proc/uptime", "61.00 9.00\n")], () => {
+    add_process(100, 1, ["dash", "job.sh"])
+    add_file(100, 10, "job.sh", script, offset: script.size)
+    file_details.make_symlink("/job", "/proc/100/cwd")
+    for (path, text) in files { write_file(path, text) }
+    _ = tasks.sleep(2m)
+    scene()
+  })
+}
+
+// What's printed while the command runs, after the first line.
+fn report_during(command: Str, options: Str = "") -> Text {
+  add_process(4900, 100, command.words().map(word => "{word}"))
+  finished = run_command("100 --watch 0s {options}")
+  expect finished.exit_code == 0
+  (finished.stdout.cut('\n').1 else "").replace(" (pid 4900, 12s)", "")
+}
+
+const plots = """
+  . /job/lib/common.sh
+  render start
+  for p in 1 2 3; do
+    export_plot "$p"
+  done
+  mailout done
+
+  """
+
+test "a sourced file is listed after the script while it has a mark" with scenarios {
+  with_files(plots, [("/job/lib/common.sh", common)], () => {
+    expected = """
+      At lib/common.sh:6 (called from 4): dwg2pdf plot2.dwg
+        loop at line 3, likely item 2 of 3: 2
+
+         1  . /job/lib/common.sh
+         2  render start
+       ~ 3  for p in 1 2 3; do   <- likely item 2 of 3: 2
+      -> 4    export_plot "$p"
+         5  done
+       + 6  mailout done
+
+      lib/common.sh:
+         1  retry() \{
+         2    "$@" || "$@"
+         3  }
+         4  archive() \{ mv "$1" done/; }
+         5  export_plot() \{
+      => 6    dwg2pdf "plot$1.dwg"
+       + 7    stamp "plot$1.pdf"
+         8  }
+         9  finish() \{ on_done; }
+
+      => running now   -> called from here   + still to come   ~ in a later round
+
+      """
+    expect report_during("dwg2pdf plot2.dwg") == expected
+    expect report_during("dwg2pdf plot2.dwg", "-C 0")
+      .contains("  ...\n\nlib/common.sh:\n  ...\n=> 6    dwg2pdf \"plot$1.dwg\"\n  ...\n\n")
+    expect report_during("render start").contains("\nlib/common.sh:\n")
+    expect not report_during("render start", "-C 0").contains("lib/common.sh:")
+    expect not report_during("mailout done").contains("lib/common.sh:")
+  })
+}
+
+test "files come in the order that they're first sourced, once each" with scenarios {
+  files: List<(Text, Text)> = [("/job/a.sh", "zip\n"), ("/jobs/b.sh", "\nzip\n. /job/./a.sh")]
+  with_files("sync\n. /jobs/b.sh\n. /job/a.sh\nzip\n", files, () => {
+    expect report_during("zip").starts_with("At line 4 or /jobs/b.sh:2 or a.sh:1: zip\n")
+    expect report_during("sync").lines().filter(line => line.ends_with(":"))
+      == ["/jobs/b.sh:", "a.sh:"]
+  })
+}
+
+test "each line whose file isn't read gets one note" with scenarios {
+  script = "f() (. \"$1\")\n. /job/a.sh\nf a; f b; zip\n. /job\n"
+  with_files(script, [("/job/a.sh", ". /job/gone\nif")], () => {
+    expected = """
+      Note: the script couldn't be outlined from a.sh:2 on.
+      Note: the file sourced at line 1 wasn't read, since its path can't be worked out.
+      Note: the file sourced at line 4 wasn't read, since it isn't a regular file.
+      Note: the file sourced at a.sh:1 wasn't read, since it can't be opened.
+
+
+      """
+    expect report_during("zip").contains(expected)
+  })
+}
+
+test "a script that sources itself is listed once" with scenarios {
+  with_files("[ $A ] || \{ A=1; . /job/job.sh; }\nzip\n", [], () => {
+    printed = report_during("zip")
+    expect printed.starts_with("At line 2 (called from 1) or 2: zip\n")
+    expect printed.count("  zip\n") == 1
   })
 }

@@ -15,13 +15,14 @@ pub table Mark | sign: Str | is_running: Bool | meaning: Str {
 
 pub data LineMarks { mark: Mark = :blank, is_less_likely: Bool = false }
 
-// A line, and then the lines of the calls that led to it.
+// A line, and then the lines of the calls and each `.` that led to it.
 pub type Site = List<Int>
 
 pub fn sites_of(outline: Outline, steps: [Size]) -> List<Site> {
   var sites = Set<Site>()
   for step in steps {
-    calls = outline.frames_around(step).filter(frame => outline.frames[frame].kind is :call(_))
+    calls =
+      outline.frames_around(step).filter(frame => outline.frames[frame].kind is :call(_) | :file)
     sites.add(
       List<Int>() + [outline.steps[step].line] + calls.map(call => outline.frames[call].line)
     )

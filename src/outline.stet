@@ -3,17 +3,18 @@
 // No condition is evaluated, so any branch may be taken and any loop may end. Commands that run
 // side by side, as in a pipeline, are laid out one after the other in the order that the shell
 // starts them. That's also the order of their processes in /proc.
-part outline_builder, outline_functions, outline_hidden
+part outline_builder, outline_functions, outline_hidden, outline_sources
 
 import ./assignments { Scope, assignments_of, leading_assignments, parameters, passing }
-import ./function_names { FunctionNames }
 import ./graph { Graph }
 import ./history { History, Point, beginning }
+import ./job_disk { Reason }
+import ./launch { Launch }
 import ./loops
-import ./parser
 import ./pattern { Pattern }
 import ./redirections { Stream, Streams }
 import ./signature { Signature, signatures_of }
+import ./sources { File, Sources, script_index }
 import ./syntax { Arm, Branch, Command, Header, Loop, Simple, Substitution }
 import ./words { Word, add_pieces, has_text, joined, variable_of, without_prefix }
 
@@ -21,7 +22,7 @@ pub type Kind =
   | junction  // where paths meet, which isn't a command
   | builtin(name: Text)
   | program(List<Signature>)
-  | hidden  // runs text that the outline doesn't have, as `eval` and `source` do
+  | hidden  // runs text that the outline doesn't have, as `eval` and an unread file do
 
 pub data Step {
   kind: Kind,
@@ -42,9 +43,10 @@ pub data Place {
   is_in_trap: Bool = false,
   can_resume: Bool = false,       // it's in a trap that the script may go on from
   is_under_hidden: Bool = false,  // hidden text runs it, perhaps in a pipeline or in the background
+  is_sourced: Bool = false,       // it runs before a `.` has finished
 }
 
-pub type FrameKind = subshell | pipeline | repeat(Header) | call(words: List<Word>)
+pub type FrameKind = subshell | pipeline | repeat(Header) | call(words: List<Word>) | file
 
 // A run of steps that belong together. A frame's index is greater than its parent's.
 pub data Frame { kind: FrameKind, line: Int, parent: Size?, first_step: Size, end_step: Size }
@@ -70,9 +72,11 @@ pub type Outline {
   pub readonly graph: Graph = Graph.new(),
   pub readonly forward_graph: Graph = Graph.new(),  // without the links that repeat a loop
   pub readonly statement_ends: List<Int> = [],      // the last line of each
-  pub readonly unread_from: Int? = none,
-  pub readonly runs_other_text: Bool = false,  // by `eval` or `source`
-  pub readonly sources_file: Bool = false,
+  pub readonly sources: Sources,
+  pub readonly files: List<Size> = [script_index],  // in the order that they're first sourced
+  pub readonly unread_sources: Map<Int, Reason> = Map(),  // by the line of the `.`
+  pub readonly runs_other_text: Bool = false,  // by `eval` or an unread file
+  has_unread_file: Bool,  // so there may be other functions, which can call those that were read
   unshown_words: Map<Size, List<Word>> = Map(),  // of a command in `eval`, or an unfollowed call
   pub readonly history: History = History.new(),
   pub readonly settings: Settings = Settings {},
@@ -95,28 +99,48 @@ pub fn Outline.words_of(self, step: Size) -> [Word] {
   @unshown_words.get(step) else []
 }
 
-pub fn Outline.new(text: Str) -> Outline {
-  script = parser.parse(text)
-  var builder = Builder { documents: script.documents, names: FunctionNames.of(script) }
-  builder.outline.sources_file = builder.names.sources_file
-  builder.outline.settings = Settings {
-    globs_can_vanish: text.contains("nullglob"),
-    changes_globs: glob_options.any(option => text.contains(option)),
-    changes_arguments: text.contains("shift"),
+// The file that has the line, and its place in `files`.
+pub fn Outline.file_of(self, line: Int) -> (Size, Frozen<File>) {
+  at = @files.find_where(index => @sources.files[index].holds(line)) else panic("no file has it")
+  (at, @sources.files[@files[at]])
+}
+
+// Without a launch, no sourced file is read.
+pub fn Outline.new(text: Str, take launch: Launch? = none) -> Outline {
+  var sources = Sources.new(text, launch), has_unread_file = false
+
+  // What's in a file, or that one is unread, can change how the lines before it are laid out.
+  loop {
+    file_count = sources.files.size
+    var builder = Builder { outline: Outline { sources, has_unread_file } }
+    builder.add_script()
+    is_settled = builder.outline.sources.files.size == file_count
+      and (has_unread_file or not builder.has_unread_file)
+    if is_settled { return builder.outline }
+    has_unread_file = has_unread_file or builder.has_unread_file
+    sources = take builder.outline.sources
+  }
+}
+
+fn Builder.add_script(edit self) {
+  @outline.settings = Settings {
+    globs_can_vanish: @outline.sources.mention("nullglob"),
+    changes_globs: glob_options.any(option => @outline.sources.mention(option)),
+    changes_arguments: @outline.sources.mention("shift"),
   }
 
-  builder.at = builder.add_junction()
+  script = copy @outline.sources.files[script_index]
+  @at = @add_junction()
   for statement in script.statements {
-    builder.start_statement(statement.last_line)
-    for command in statement.commands { builder.add_outermost(command) }
+    @start_statement(statement.last_line)
+    for command in statement.commands { @add_outermost(command) }
   }
 
   if script.unread_from is some(line) {
-    builder.start_statement(line)
-    builder.add_hidden(line, line)
+    @start_statement(line)
+    @add_hidden(line, line)
   }
 
-  builder.end_shell(0)
-  builder.add_traps()
-  Outline { ..builder.outline, unread_from: script.unread_from }
+  @end_shell(0)
+  @add_traps()
 }

@@ -7,9 +7,7 @@ type Destination = after_loop(levels: Int) | next_round(levels: Int) | after_cal
 type Jump { from: Size, to: Destination }
 
 type Builder {
-  outline: Outline = Outline {},
-  documents: List<List<Substitution>>,
-  names: FunctionNames,
+  outline: Outline,
   at: Size = 0,  // the step that the next one follows
   place: Place = Place {},
   streams: Frozen<Streams> = Frozen.of(Streams()),
@@ -24,6 +22,8 @@ type Builder {
   traps: List<Trap> = [],
   evaluation: Evaluation? = none,  // that the command being laid out is written in
   depth: Int = 0,  // of the command that's being laid out, counting through calls
+  outermost_depth: Int = 0,  // of the innermost command that's sure to run
+  has_unread_file: Bool = false,  // so far
   word_count: Int = 0,  // in all the steps so far
   other_size: Int = 0,  // of what's under hidden text, or while that's laid out, of all the rest
 }
@@ -146,7 +146,9 @@ fn Builder.undo_redirects(edit self, command: Command, outer: Streams) {
 fn Builder.add_substitutions(edit self, command: Command) {
   var substitutions = copy command.substitutions
   for redirect in command.redirects {
-    if redirect.target is :document(index) { substitutions.extend(@documents[index]) }
+    if redirect.target is :document(index) {
+      substitutions.extend(@outline.sources.documents[index])
+    }
   }
 
   if @evaluation is some(text) { substitutions.retain(inner => not text.expanded.has(inner)) }
@@ -349,13 +351,8 @@ fn Builder.assign(edit self, simple: Simple) {
 fn Builder.add_plain(edit self, simple: Simple, command: Command) {
   words = without_prefix(simple.words)
   name = if words.first() is some(first) { first.literal() } else { ":" }
-  if name is some("." | "source" | "eval") {
-    @outline.runs_other_text = true
-    if name == "eval" { return @add_eval(words[1..], command) }
-    @outline.sources_file = true
-    return @add_hidden(command.line, command.last_line)
-  }
-
+  if name is some("." | "source") { return @add_source(words, command) }
+  if name == "eval" { return @add_eval(words[1..], command) }
   if name is some(builtin) and (is_builtin(builtin) or (builtin == "exec" and words.size == 1)) {
     @add_command(:builtin(builtin), command)
     if builtin == "shift" {
@@ -368,6 +365,16 @@ fn Builder.add_plain(edit self, simple: Simple, command: Command) {
   }
 
   @add_program(simple, command)
+}
+
+fn Builder.is_in_loop(self) -> Bool {
+  var next = @place.frame
+  while next is some(frame) {
+    if @outline.frames[frame].kind is not :file { return @outline.frames[frame].kind is :repeat(_) }
+    next = @outline.frames[frame].parent
+  }
+
+  false
 }
 
 fn Builder.add_jump(edit self, builtin: Str, operand: read Word?) {
@@ -383,9 +390,8 @@ fn Builder.add_jump(edit self, builtin: Str, operand: read Word?) {
   @jumps.push(Jump { from: @at, to })
 
   // Out of place, such a command may do nothing, and then the next one follows it.
-  is_in_loop = @place.frame is some(frame) and @outline.frames[frame].kind is :repeat(_)
   is_certain = match to {
-    :after_loop(_) | :next_round(_) => is_in_loop
+    :after_loop(_) | :next_round(_) => @is_in_loop()
     :after_call => not @open_calls.is_empty()
     :after_shell => true
   }

@@ -20,10 +20,11 @@ type Trap { text: Text, line: Int, is_in_subshell: Bool, is_only_for_exit: Bool 
 // `returns_from`.
 type TrapLayout { start: Size, returns_from: Size, end: Size }
 
-// A call whose body is being laid out.
+// A call whose body is being laid out, or a file that's being sourced.
 type OpenCall {
   callees: Set<Text>,
   is_by_name: Bool,
+  file: Size? = none,
   passed: Set<Text> = Set(),  // the functions that its arguments name
   start: Size = 0,
   reentries: List<Size> = [],  // the hidden steps inside it that may run it again
@@ -42,7 +43,9 @@ fn Builder.add_outermost(edit self, command: Command) {
     }
   }
 
+  outer = replace(edit @outermost_depth, @depth + 1)
   @add(command)
+  @outermost_depth = outer
 }
 
 fn Builder.define(edit self, name: Str, body: [Command], line: Int) {
@@ -137,7 +140,7 @@ fn Builder.functions_like(self, words: [Word]) -> List<Text> {
   add_pieces(edit pattern, pieces)
   @functions.keys().filter(function => {
     if has_text(pieces) { return pattern.matches(function) }
-    @names.may_be_in_variable(function, has_fixed_arguments)
+    @outline.sources.names.may_be_in_variable(function, has_fixed_arguments)
   })
 }
 
@@ -190,13 +193,21 @@ fn Builder.add_callees(edit self, call: OpenCall, simple: Simple, words: [Word],
   locals = replace(edit @scope.locals, outer_locals)
   @scope.conversions = outer_conversions
   @move_to(@outline.history.end_call(@point(), start, locals))
+  @close_call()
+  @leave(outer)
+}
+
+fn Builder.close_call(edit self) {
   finished = @open_calls.pop() else panic("the call is open")
   for reentry in finished.reentries { @link(@at, reentry) }
-  if finished.reentries.any(reentry => @outline.steps[reentry].place.is_under_hidden) {
+  places = finished.reentries.map(reentry => @outline.steps[reentry].place)
+  if places.any(place => place.is_under_hidden) {
     for edit step in @outline.steps[finished.start..] { step.place.is_under_hidden = true }
   }
 
-  @leave(outer)
+  if places.any(place => place.is_sourced) {
+    for edit step in @outline.steps[finished.start..] { step.place.is_sourced = true }
+  }
 }
 
 fn Builder.add_bodies(edit self, definitions: [Definition]) {
@@ -208,11 +219,17 @@ fn Builder.add_bodies(edit self, definitions: [Definition]) {
     ends.push(@at)
   }
 
+  @join(ends + @take_returns(first_jump))
+}
+
+// The steps that return, among the jumps from `first_jump` on.
+fn Builder.take_returns(edit self, first_jump: Size) -> List<Size> {
+  var returns = List<Size>()
   for jump in @jumps.split_off(first_jump) {
-    if jump.to is :after_call { ends.push(jump.from) } else { @jumps.push(jump) }
+    if jump.to is :after_call { returns.push(jump.from) } else { @jumps.push(jump) }
   }
 
-  @join(ends)
+  returns
 }
 
 type Quoting = unquoted | single | double
@@ -246,9 +263,7 @@ fn evaluated_text(word: Word) -> Text {
 }
 
 fn Builder.add_text(edit self, text: Str, line: Int) {
-  script = parser.parse(text, line, replace(edit @documents, []))
-  @documents = take script.documents
-  for statement in script.statements { @add_all(statement.commands) }
+  for statement in @outline.sources.parse(text, line) { @add_all(statement.commands) }
 }
 
 fn Builder.note_trap(edit self, operands: [Word], line: Int) {

@@ -17,9 +17,9 @@ fn Builder.add_hidden_calls(edit self, command: Command, add_calls: fn(edit Buil
   @link(@at, hidden)
 }
 
-// Whether the command that has this name can be a function from another file.
+// Whether the command that has this name can be a function from a file that's unread.
 pub fn Outline.may_be_sourced(self, name: Word) -> Bool {
-  if not @sources_file or name.pieces().any(piece => piece is :text(text) and text.has('/')) {
+  if not @has_unread_file or name.pieces().any(piece => piece is :text(text) and text.has('/')) {
     return false
   }
 
@@ -81,6 +81,7 @@ fn Builder.add_command(edit self, take kind: Kind, command: Command) {
 
 // The text is laid out as if it were in the script, for the sake of its calls.
 fn Builder.add_eval(edit self, operands: [Word], command: Command) {
+  @outline.runs_other_text = true
   texts = operands.map(evaluated_text)
   text = texts[if texts.first() == "--" { 1 } else { 0 }..].join(" ")
   outer = replace(edit @evaluation, Evaluation { expanded: command.substitutions })

@@ -6,6 +6,7 @@ import ./outline { Outline }
 import ./printable { Printable }
 import ./processes { Process, ProcessId }
 import ./procfs
+import ./sources { File, lines_of, script_index }
 import ./target { Target }
 import ./tracker { Activity }
 
@@ -27,18 +28,36 @@ fn duration_text(duration: Duration) -> Text {
   "{seconds / 3600}h{(seconds / 60 % 60).zero_pad(2)}m"
 }
 
-fn site_text(site: Site) -> Text {
-  if site.size == 1 { return "{site[0]}" }
-  "{site[0]} (called from {site[1..].map(line => "{line}").join(", from ")})"
+fn line_name(outline: Outline, line: Int) -> Text {
+  (at, file) = outline.file_of(line)
+  if at == script_index { "{line}" } else { "{file.name}:{line - file.first_line + 1}" }
+}
+
+// A sourced line has no word before it.
+fn word_before(outline: Outline, line: Int) -> Str {
+  if outline.file_of(line).0 == script_index { "line " } else { "" }
+}
+
+fn line_text(outline: Outline, line: Int) -> Text {
+  word_before(outline, line) + line_name(outline, line)
+}
+
+fn in_order(outline: Outline, lines: [Int]) -> List<Int> {
+  lines.sorted_by(line => (outline.file_of(line).0, line))
+}
+
+fn site_text(outline: Outline, site: Site) -> Text {
+  names = site.map(line => line_name(outline, line))
+  if site.size == 1 { names[0] } else { "{names[0]} (called from {names[1..].join(", from ")})" }
 }
 
 // The calls are only spelled out for a single line, since they'd crowd out a choice of lines.
-fn sites_text(all: [Site]) -> Text {
-  lines = Set.of(all.map(site => site[0])).keys().sorted()
+fn sites_text(outline: Outline, all: [Site]) -> Text {
+  lines = in_order(outline, Set.of(all.map(site => site[0])).keys())
   sites: List<Site> = if lines.size == 1 { copy all } else { lines.map(line => [line]) }
-  var names = sites.first_items(max_sites_named).map(site => site_text(site))
+  var names = sites.first_items(max_sites_named).map(site => site_text(outline, site))
   if sites.size > names.size { names.push("{sites.size - names.size} more") }
-  "line {names.join(" or ")}"
+  word_before(outline, lines[0]) + names.join(" or ")
 }
 
 fn shortened(text: Str) -> Text {
@@ -75,7 +94,7 @@ fn activity_text(outline: Outline, activity: Activity) -> Text {
   command = command_text(activity.process)
   if activity.likely.is_empty() { return "Not found in the script: {command}" }
 
-  sites = sites_text(sites_of(outline, activity.likely))
+  sites = sites_text(outline, sites_of(outline, activity.likely))
   if not activity.is_recognized { return "Perhaps at {sites}: {command}" }
 
   "{if is_in_background(outline, activity) { "In the background at" } else { "At" }} {sites}: {command}"
@@ -100,11 +119,13 @@ fn summary(target: Target, outline: Outline, progress: Progress) -> List<Text> {
   for at, activity in progress.activities {
     details = brackets(activity.process.id, progress.uptime, activity.process.is_stopped)
     lines.push("{activity_text(outline, activity)} {details}")
-    for item in progress.items[at] { lines.push("  loop at line {item.line}, {item_text(item)}") }
+    for item in progress.items[at] {
+      lines.push("  loop at {line_text(outline, item.line)}, {item_text(item)}")
+    }
 
     likely = Set.of(sites_of(outline, activity.likely))
     others = sites_of(outline, activity.possible).filter(site => not likely.has(site))
-    if not others.is_empty() { lines.push("  less likely at {sites_text(others)}") }
+    if not others.is_empty() { lines.push("  less likely at {sites_text(outline, others)}") }
   }
 
   lines + warnings(target, outline)
@@ -118,8 +139,13 @@ pub fn warnings(target: Target, outline: Outline) -> List<Text> {
     )
   }
 
-  if outline.unread_from is some(line) {
-    lines.push("Note: the script couldn't be outlined from line {line} on.")
+  for line in outline.files.filter_map(index => outline.sources.files[index].unread_from) {
+    lines.push("Note: the script couldn't be outlined from {line_text(outline, line)} on.")
+  }
+
+  for line in in_order(outline, outline.unread_sources.keys()) {
+    reason = outline.unread_sources[line].text
+    lines.push("Note: the file sourced at {line_text(outline, line)} wasn't read, since {reason}.")
   }
 
   lines
@@ -159,7 +185,9 @@ fn notes_of(progress: Progress) -> Map<Int, Text> {
   notes
 }
 
-fn listing(texts: [Str], marks: [LineMarks], notes: Map<Int, Text>, context: Size?) -> List<Text> {
+// `marks` are the file's own.
+fn listing(file: File, marks: [LineMarks], notes: Map<Int, Text>, context: Size?) -> List<Text> {
+  texts = lines_of(file.text)
   width = "{texts.size}".size
   shown = lines_shown(marks, context)
   var lines = List<Text>()
@@ -173,19 +201,32 @@ fn listing(texts: [Str], marks: [LineMarks], notes: Map<Int, Text>, context: Siz
 
     signs = (if marks[at].is_less_likely { less_likely_sign } else { "" }) + marks[at].mark.sign
     number = "{at + 1}".pad_start(width)
-    shown_text = text.replace("\t", "    ") + (notes.get(at + 1) else "")
+    shown_text = text.replace("\t", "    ") + (notes.get(file.first_line + at) else "")
     lines.push("{signs.pad_start(2)} {number}  {shown_text}".trim_end())
   }
 
   lines
 }
 
-// A summary, and then the script with its marks.
+fn is_listed(marks: [LineMarks], context: Size?) -> Bool {
+  marks.any(line => if context is none { line != LineMarks {} } else { line.mark.is_running })
+}
+
+// A summary, and then the script and its files with their marks.
 pub fn full(target: Target, outline: Outline, progress: Progress, context: Size?) -> Printable {
-  texts = target.text.trim_suffix("\n").split('\n').list()
-  marks = marks_of(outline, texts.size, progress.activities)
-  script = listing(texts, marks, notes_of(progress), context)
-  Printable(summary(target, outline, progress) + [""] + script + ["", legend(marks)])
+  marks = marks_of(outline, outline.sources.line_count, progress.activities)
+  notes = notes_of(progress)
+  var lines = summary(target, outline, progress)
+  for index in outline.files {
+    file = outline.sources.files[index]
+    own = marks[file.first_line - 1..][..file.line_count]
+    if index != script_index and not is_listed(own, context) { continue }
+    lines.push("")
+    if index != script_index { lines.push("{file.name}:") }
+    lines += listing(file, own, notes, context)
+  }
+
+  Printable(lines + ["", legend(marks)])
 }
 
 // One line for each activity.

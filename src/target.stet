@@ -1,6 +1,8 @@
 // Finds out which script a process is running.
 import io
 import system
+import ./job_disk { JobDisk }
+import ./launch { Launch }
 import ./processes { Descriptor, Look, ProcessId }
 import ./procfs { bash_script_descriptor }
 import ./signature { file_name }
@@ -24,6 +26,7 @@ pub data Target {
   arguments: List<Text> = [],  // the script's own
   source: Source? = none,      // if its read position can be trusted
   was_edited: Bool = false,
+  launch: Launch? = none,
 }
 
 pub table Refusal | message: Str {
@@ -116,6 +119,8 @@ pub fn find(pid: Int) -> Target {
     invocation_of(arguments)
   }
 
+  started = Clock.now() - procfs.age(shell, procfs.uptime())
+  disk = JobDisk { pid: shell.pid, settled: system.FileTime.of(started + clock_margin) }
   operands = match invocation {
     :file(operands) => operands
     :inline(text) => return Target {
@@ -124,6 +129,7 @@ pub fn find(pid: Int) -> Target {
       dialect,
       name: "the -c text",
       text,
+      launch: Launch { disk, dialect },
     }
     :standard_input => fail Refusal.no_script_file
   }
@@ -133,8 +139,7 @@ pub fn find(pid: Int) -> Target {
   // This opens the file afresh, so the shell's own position in it doesn't move.
   file = io.open(procfs.open_file(shell.pid, script.number))
   bytes = file.read_all()
-  started = Clock.now() - procfs.age(shell, procfs.uptime())
-  was_edited = script.is_edited_since(system.FileTime.of(started + clock_margin))
+  was_edited = script.is_edited_since(disk.settled)
   source = Source {
     descriptor: script.number,
     identity: script.identity,
@@ -151,6 +156,7 @@ pub fn find(pid: Int) -> Target {
     arguments: operands[1..],
     source: if was_edited { none } else { source },
     was_edited,
+    launch: Launch { disk, dialect, script: script.path },
   }
 }
 

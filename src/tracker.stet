@@ -39,7 +39,7 @@ pub type Tracker {
 pub fn Tracker.new(take target: Target) -> Tracker {
   claim every truth: Truth { result.agrees_with(truth) }
 
-  outline = Outline.new(target.text)
+  outline = Outline.new(target.text, target.launch)
   Tracker { target, outline }
 }
 
@@ -97,7 +97,10 @@ fn Tracker.allowed(
   position = @position else return matches
   matches.retain(found => {
     step = @outline.steps[found.step]
-    has_rewound = is_own_child and step.kind is not :hidden and not step.place.is_under_hidden
+    has_rewound = is_own_child
+      and step.kind is not :hidden
+      and not step.place.is_under_hidden
+      and not step.place.is_sourced
     position.allows(step.place, has_rewound, process.is_in_subshell())
   })
 

@@ -45,10 +45,13 @@ spec fn is_recognized_at(outline: Outline, arguments: [Text], step: Size) -> Boo
   }
 }
 
-// bash doesn't rewind for a child that hidden text starts.
+// bash doesn't rewind for a child that hidden text or a sourced file starts.
 spec fn can_be_read(position: ReadPosition?, step: Step, process: Process, is_child: Bool) -> Bool {
   if position is some(known) {
-    has_rewound = is_child and step.kind is not :hidden and not step.place.is_under_hidden
+    has_rewound = is_child
+      and step.kind is not :hidden
+      and not step.place.is_under_hidden
+      and not step.place.is_sourced
     known.explains(step.place, has_rewound, process.is_in_subshell())
   }
 }
