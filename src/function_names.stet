@@ -1,10 +1,11 @@
 // How a script uses its functions' names, which says whether a variable may hold one.
 import ./syntax { Command, Simple, Statement, Substitution }
-import ./words { Word }
+import ./words { Word, without_prefix }
 
 pub type FunctionNames {
-  called: Set<Text> = Set(),     // by a command that has the name written out, or by a trap
+  called: Set<Text> = Set(),  // by a command that has the name written out, or by a trap
   mentioned: Set<Text> = Set(),  // in a value, a loop's list or an argument
+  pub readonly source_lines: Set<Int> = Set(),  // which have a `.` or a `source`
 }
 
 pub fn FunctionNames.new() -> FunctionNames { FunctionNames {} }
@@ -38,10 +39,11 @@ fn names_in(words: [Word]) -> List<Text> {
 }
 
 // `within` is the function that the command is in, whose calls to itself don't count.
-fn FunctionNames.add_simple(edit self, simple: Simple, within: Str) {
+fn FunctionNames.add_simple(edit self, simple: Simple, line: Int, within: Str) {
   @mentioned.extend(names_in(simple.assignments))
   name = simple.words.first()?.source() else return
   if name != within { @called.add(name) }
+  if without_prefix(simple.words)[0].source() is "." | "source" { @source_lines.add(line) }
   match name[..] {
     "echo" | "printf" => {}
     "trap" => @called.extend(names_in(simple.words[1..]))
@@ -53,7 +55,7 @@ fn FunctionNames.add_all(edit self, commands: [Command], within: Str) {
   for command in commands {
     for inner in command.substitutions { @add_all(inner.commands, within) }
     match command.form {
-      :simple(simple) => @add_simple(simple, within)
+      :simple(simple) => @add_simple(simple, command.line, within)
       :pipeline(inner) | :chain(inner) | :background(inner) | :group(inner) | :subshell(inner) =>
         @add_all(inner, within)
       :branches(branches, otherwise) => {

@@ -143,4 +143,7 @@ fn Builder.add_script(edit self) {
 
   @end_shell(0)
   @add_traps()
+  if @has_skipped_call and not @source_lines.has_all(@outline.sources.names.source_lines) {
+    @has_unread_file = true
+  }
 }

@@ -24,6 +24,9 @@ type Builder {
   depth: Int = 0,  // of the command that's being laid out, counting through calls
   outermost_depth: Int = 0,  // of the innermost command that's sure to run
   has_unread_file: Bool = false,  // so far
+  has_skipped_call: Bool = false,  // since the outline was too large
+  source_lines: Set<Int> = Set(),  // that have been laid out
+  repeated_bytes: Int = 0,  // of files that have been laid out more than once
   word_count: Int = 0,  // in all the steps so far
   other_size: Int = 0,  // of what's under hidden text, or while that's laid out, of all the rest
 }
@@ -351,7 +354,7 @@ fn Builder.assign(edit self, simple: Simple) {
 fn Builder.add_plain(edit self, simple: Simple, command: Command) {
   words = without_prefix(simple.words)
   name = if words.first() is some(first) { first.literal() } else { ":" }
-  if name is some("." | "source") { return @add_source(words, command) }
+  if name is some("." | "source") { return @add_source(simple, words, command) }
   if name == "eval" { return @add_eval(words[1..], command) }
   if name is some(builtin) and (is_builtin(builtin) or (builtin == "exec" and words.size == 1)) {
     @add_command(:builtin(builtin), command)

@@ -63,6 +63,8 @@ fn Builder.switch_budget(edit self) { @other_size = @size() }
 
 fn Builder.is_too_large(self) -> Bool { @size() > max_inlined_size or @depth > max_inlined_depth }
 
+fn Builder.note_skipped_call(edit self) { @has_skipped_call = true }
+
 // If a loop defines a function after it has used the name, its later rounds are laid out afresh.
 fn Builder.add_rounds(edit self, repeat: Loop, line: Int) {
   loop {
@@ -98,14 +100,19 @@ fn Builder.add_call(edit self, simple: Simple, command: Command) -> Call {
   })
 
   if @is_too_large() or same is not none {
-    @add_hidden(command.line, command.last_line)
-    @outline.unshown_words[@at] = words
-    if same is some(open) { @reenter(open) }
+    @add_unfollowed(words, same, command)
     return :certain
   }
 
   @add_callees(call, simple, words, command)
   if is_certain { :certain } else { :possible }
+}
+
+// Adds a call that's too large to lay out, or that's the same as one that's open.
+fn Builder.add_unfollowed(edit self, words: [Word], same: Size?, command: Command) {
+  @add_hidden(command.line, command.last_line)
+  @outline.unshown_words[@at] = words
+  if same is some(open) { @reenter(open) } else { @note_skipped_call() }
 }
 
 fn Builder.call_by_name(self, words: [Word]) -> OpenCall {
@@ -149,7 +156,7 @@ fn Builder.functions_like(self, words: [Word]) -> List<Text> {
 fn Builder.add_variable_call(edit self, simple: Simple, words: [Word], command: Command) {
   @add_hidden(command.line, command.last_line)
   hidden = @at
-  if @size() > max_guessing_size or @is_too_large() { return }
+  if @size() > max_guessing_size or @is_too_large() { return @note_skipped_call() }
   var callees = @functions_among(words[..1]), reentered = Set<Size>()
   if callees.is_empty() {
     // One that's named after a sourced function gets other arguments, and is laid out with those.

@@ -1,12 +1,22 @@
 // Sourced files. One that's read is laid out at each `.` line, much as a function's body is.
 part of outline
 
+// Past this, a file that's sourced again becomes a hidden step, as a call that's too large does.
+const max_repeated_bytes = 2_000_000
+
+fn Builder.is_dash(self) -> Bool { @outline.sources.launch?.dialect == :dash }
+
 // `words` begins with the `.` or `source`.
-fn Builder.add_source(edit self, words: [Word], command: Command) {
-  path = words.get(1)?.literal() else ""
-  if not path.starts_with("/") { return @add_unread(:unknown_path, command) }
+fn Builder.add_source(edit self, simple: Simple, words: [Word], command: Command) {
+  @source_lines.add(command.line)
+  operands = words[if words.get(1)?.literal() == "--" { 2 } else { 1 }..]
+  path = operands.first()?.literal() else ""
+  is_refused = @is_dash() and words[0].literal() == "source"
+  if is_refused or not path.starts_with("/") { return @add_unread(:unknown_path, command) }
   match @outline.sources.open(path) {
-    :file(index) => @add_file(index, command)
+    // dash ignores the words after the path.
+    :file(index) =>
+      @add_file(index, simple, if @is_dash() { operands[..1] } else { operands }, command)
     :unread(reason) => @add_unread(reason, command)
   }
 }
@@ -22,21 +32,46 @@ fn Builder.add_unread_text(edit self, line: Int, last_line: Int) {
   @add_hidden(line, last_line)
 }
 
-fn Builder.add_file(edit self, index: Size, command: Command) {
-  @outline.files.push_unique(index)
-  if @open_calls.find_where(open => open.file == index) is some(open) {
-    @add_hidden(command.line, command.last_line)
-    return @reenter(open)
+// `words` are the path and then the file's own arguments. Without any, it keeps its caller's.
+fn Builder.add_file(edit self, index: Size, simple: Simple, words: [Word], command: Command) {
+  file = copy @outline.sources.files[index]
+  has_arguments = words.size > 1
+  passed = if has_arguments {
+    @functions_among(words[1..])
+  } else {
+    @open_calls.last()?.passed else Set()
   }
 
+  is_repeat = @outline.files.has(index)
+  same = @open_calls.find_where(open => open.file == index and open.passed == passed)
+  is_too_large = @depth > max_inlined_depth or (is_repeat and @repeated_bytes > max_repeated_bytes)
+  if is_too_large or same is not none { return @add_unfollowed(words, same, command) }
+  if is_repeat { @repeated_bytes += file.text.size } else { @outline.files.push(index) }
+
   @add_step(:builtin("."), command.line, command.last_line)
-  outer = @enter(:file, command.line)
+  outer = @enter(if has_arguments { :call(words) } else { :file }, command.line)
   @place.is_sourced = true
-  passed = @open_calls.last()?.passed else Set()
   @open_calls.push(OpenCall { callees: Set(), is_by_name: false, file: index, passed, start: @at })
+  start = @point()
+  leading = leading_assignments(simple, @scope)
+  for assignment in leading {
+    @move_to(@outline.history.set(@point(), assignment, @point()))
+  }
+
+  if has_arguments {
+    @move_to(@outline.history.set(@point(), passing(words[1..]), start))
+  }
+
   evaluation = @evaluation.take()
-  @add_statements(copy @outline.sources.files[index])
+  @add_statements(file)
   @evaluation = evaluation
+
+  // dash keeps the assignments that were written before the `.`.
+  if not @is_dash() and (has_arguments or not leading.is_empty()) {
+    names = Set.of(leading.map(assignment => assignment.name))
+    @move_to(@outline.history.end_call(@point(), start, names))
+  }
+
   @close_call()
   @leave(outer)
 }
