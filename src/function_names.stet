@@ -3,8 +3,9 @@ import ./syntax { Command, Simple, Statement, Substitution }
 import ./words { Word, without_prefix }
 
 pub type FunctionNames {
-  called: Set<Text> = Set(),  // by a command that has the name written out, or by a trap
+  called: Set<Text> = Set(),     // by a command that has the name written out, or by a trap
   mentioned: Set<Text> = Set(),  // in a value, a loop's list or an argument
+  defined: Set<Text> = Set(),
   pub readonly source_lines: Set<Int> = Set(),  // which have a `.` or a `source`
 }
 
@@ -22,6 +23,8 @@ pub fn FunctionNames.add(edit self, statements: [Statement], documents: [List<Su
 pub fn FunctionNames.may_be_in_variable(self, name: Str, has_fixed_arguments: Bool) -> Bool {
   @mentioned.has(name) or not (@called.has(name) or has_fixed_arguments)
 }
+
+pub fn FunctionNames.defines(self, name: Str) -> Bool { @defined.has(name) }
 
 const name_enders = ascii_set(" \t\n=()\{},;&|'\"")
 
@@ -72,7 +75,10 @@ fn FunctionNames.add_all(edit self, commands: [Command], within: Str) {
         if repeat.header is :items(_, words) { @mentioned.extend(names_in(words)) }
         @add_all(repeat.body, within)
       }
-      :function(name, body) => @add_all(body, name)
+      :function(name, body) => {
+        @defined.add(name)
+        @add_all(body, name)
+      }
     }
   }
 }

@@ -1,27 +1,33 @@
 // What happens to a script's variables along each of its paths, so that a variable can be traced
-// back from a command to the assignments that may have set it. It's only used to guess the item.
+// back from a command to the assignments that may have set it. It's used to guess the item, and
+// to find sourced files.
 import ./assignments { Assignment, parameters }
 import ./words { Word }
 
 // A point of the script, which is just after one of the events.
 pub type Point = Size
 
-// Nothing has been set here. It's also the point of a step that can't be reached.
-pub const beginning: Point = 0
+// The point of a step that can't be reached, where nothing has been set.
+pub const unreached: Point = 0
+
+pub const beginning: Point = 1
 
 // `shift` is followed this far.
 const max_shifted = 64
 
 type Event =
   | meeting  // of several paths
-  | set(Assignment, expanded_at: Point)
+  | set(Assignment, expanded_at: Point, line: Int)
   | shift(count: Size?)
   | end_of_call(start: Point, locals: Set<Text>)
   | round(variables: List<Text>, list: Word?, changed: Set<Text>)  // the last are set by its body
 
 type Entry { event: Event, previous: List<Point> }
 
-pub type History { entries: List<Entry> = [Entry { event: :meeting, previous: [] }] }
+pub type History {
+  entries: List<Entry> = List.filled(2, Entry { event: :meeting, previous: [] }),
+  detours: Map<Point, List<Point>> = Map(),  // what else a point can follow, by recursion or a trap
+}
 
 pub fn History.new() -> History { History {} }
 
@@ -31,19 +37,34 @@ fn History.add(edit self, take event: Event, take previous: List<Point>) -> Poin
 }
 
 pub fn History.meet(edit self, points: [Point]) -> Point {
-  different = Set.of(points.filter(point => point != beginning)).keys()
-  if different.size > 1 { @add(:meeting, different) } else { different.first() else beginning }
+  different = Set.of(points.filter(point => point != unreached)).keys()
+  if different.size > 1 { @add(:meeting, different) } else { different.first() else unreached }
 }
 
-pub fn History.set(edit self, at: Point, take assignment: Assignment, expanded_at: Point) -> Point {
-  @add(:set(assignment, expanded_at), [at])
+pub fn History.set(
+  edit self,
+  at: Point,
+  take assignment: Assignment,
+  expanded_at: Point,
+  line: Int,
+) -> Point {
+  @add(:set(assignment, expanded_at, line), [at])
+}
+
+// A point of its own for a detour to lead to.
+pub fn History.mark(edit self, at: Point) -> Point {
+  if at == unreached { unreached } else { @add(:meeting, [at]) }
+}
+
+pub fn History.add_detour(edit self, from: Point, to: Point) {
+  if to != unreached { @detours.get_or_insert(to, []).push(from) }
 }
 
 pub fn History.shift(edit self, at: Point, count: Size?) -> Point { @add(:shift(count), [at]) }
 
 // The parameters and the `locals` go back to what they were at `start`.
 pub fn History.end_call(edit self, at: Point, start: Point, take locals: Set<Text>) -> Point {
-  if at == beginning { beginning } else { @add(:end_of_call(start, locals), [at]) }
+  if at == unreached { unreached } else { @add(:end_of_call(start, locals), [at]) }
 }
 
 pub fn History.start_round(
@@ -60,7 +81,7 @@ pub fn History.end_round(edit self, at: Point, round: Point) {
   var names = Set<Text>()
   for entry in @entries[round + 1..] {
     match entry.event {
-      :set(assignment, _) => names.add(assignment.name)
+      :set(assignment, _, _) => names.add(assignment.name)
       :round(variables, _, _) => names.extend(variables)
       :meeting | :shift(_) | :end_of_call(_, _) => {}
     }
@@ -76,7 +97,7 @@ pub data Source { point: Point, shifted: Size = 0 }
 
 // The assignment there, and the point that its value was expanded at. A loop's variable has none.
 pub fn History.assignment_at(self, point: Point) -> (Assignment, Point)? {
-  if @entries[point].event is :set(assignment, at) { (assignment, at) } else { none }
+  if @entries[point].event is :set(assignment, at, _) { (assignment, at) } else { none }
 }
 
 // For a round of a `for` loop, its variable with all the words of its list.
@@ -92,7 +113,7 @@ fn History.search(self, name: Str, starts: [Point], round: Point) -> List<Source
     if source.shifted > max_shifted or not seen.add(source) { continue }
     entry = @entries[source.point]
     match entry.event {
-      :set(assignment, _) if assignment.name == name => found.push(source)
+      :set(assignment, _, _) if assignment.name == name => found.push(source)
       :round(variables, _, _) if source.point == round or variables.has(name) => found.push(source)
       :end_of_call(start, locals) if name == parameters or locals.has(name) => {
         pending.push(Source { ..source, point: start })
@@ -118,4 +139,55 @@ pub fn History.sources(self, name: Str, at: Point, round: Point) -> List<Source>
 // The sources of what a variable holds when a round begins.
 pub fn History.sources_before(self, name: Str, round: Point) -> List<Source> {
   @search(name, @entries[round].previous, round).filter(source => source.point != round)
+}
+
+pub fn History.line_at(self, point: Point) -> Int {
+  :set(_, _, line) = @entries[point].event else panic("nothing is set there")
+  line
+}
+
+// How many places in the text set each variable.
+pub fn History.set_counts(self) -> Map<Text, Int> {
+  var counts = Map<Text, Int>(), seen = Set<(Assignment, Int)>()
+  for entry in @entries {
+    match entry.event {
+      :set(assignment, _, line) => if seen.add((assignment, line)) {
+        counts.increment(assignment.name)
+      }
+      :round(variables, _, _) => for name in variables { counts.increment(name) }
+      :meeting | :shift(_) | :end_of_call(_, _) => {}
+    }
+  }
+
+  counts
+}
+
+// Where a variable may last have been set. It's inherited if some path leaves it as the job had it.
+pub data Origins { points: Set<Point> = Set(), is_inherited: Bool = false }
+
+// Unlike an item's sources, these go by every path. `known` has those of some other points.
+pub fn History.origins(self, name: Str, at: Point, known: Map<Point, Origins>) -> Origins {
+  var pending: List<Point> = [at], seen = Set<Point>(), found = Origins {}
+  while pending.pop() is some(point) {
+    if not seen.add(point) { continue }
+    if known.get(point) is some(earlier) {
+      found.points.add_all(earlier.points)
+      found.is_inherited = found.is_inherited or earlier.is_inherited
+      continue
+    }
+
+    if point == beginning { found.is_inherited = true }
+    entry = @entries[point]
+    match entry.event {
+      :set(assignment, _, _) if assignment.name == name => found.points.add(point)
+      :round(variables, _, _) if variables.has(name) => found.points.add(point)
+      :end_of_call(start, locals) if locals.has(name) => pending.push(start)
+      else => {
+        pending.extend(entry.previous)
+        if @detours.get(point) is some(others) { pending.extend(others) }
+      }
+    }
+  }
+
+  found
 }

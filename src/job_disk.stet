@@ -5,11 +5,13 @@ import system { FileTime }
 import unix { Metadata }
 import ./procfs
 
-// Why a sourced file isn't read. One that's absent hasn't been there since the job started.
+// Why a sourced file isn't read. One that's missing may have been removed, but one that's absent
+// hasn't been there since the job started.
 pub table Reason | text: Str {
   unknown_path   | "its path can't be worked out"
   irregular      | "it isn't a regular file"
   unopened       | "it can't be opened"
+  missing        | "it can't be opened"
   absent         | "it can't be opened"
   changed        | "it has changed since the script started"
 }
@@ -66,8 +68,7 @@ pub fn JobDisk.find(self, path: Str) -> Entry {
     // The kernel's files only pass for regular ones, and /dev/stdin would be the tool's own.
     next = "{real}/{name}"
     if next is "/proc" | "/sys" { fail Reason.irregular }
-    stat = @stat(next)
-      else fail if @has_other_names(real) { Reason.unopened } else { Reason.absent }
+    stat = @stat(next) else fail if @has_other_names(real) { Reason.missing } else { Reason.absent }
     if @is_replaced(real, stat) { fail Reason.changed }
     if stat.kind is :link {
       links += 1
@@ -87,6 +88,11 @@ pub fn JobDisk.find(self, path: Str) -> Entry {
 
   if real.is_empty() { real = "/" }
   Entry { stat: @stat(real) else fail Reason.unopened, path: real }
+}
+
+pub fn JobDisk.lacks(self, path: Str) -> Bool {
+  _ = @find(path) catch reason { return reason is :missing | :absent }
+  false
 }
 
 // Just opening a named pipe would let its writer go on, so only a regular file is opened.

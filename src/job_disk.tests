@@ -41,7 +41,7 @@ test "a file that's been edited, removed or replaced isn't read" {
   write_file("/job/v1/a.sh", "new")
   expect disk.outcome("/job/v1/a.sh") == "(changed)"
   io.remove("/job/v1/a.sh")
-  expect disk.outcome("/job/v1/a.sh") == "(unopened)"
+  expect disk.outcome("/job/v1/a.sh") == "(missing)"
   io.rename("/job/v2/a.sh", "/job/v1/a.sh")
   expect disk.outcome("/job/v1/a.sh") == "(changed)"
 }

@@ -6,6 +6,8 @@ pub data Launch {
   disk: JobDisk,
   dialect: Dialect,
   script: Text? = none,  // its real path
+  name: Text? = none,    // `$0`
+  environment: Map<Text, Text>? = none,
 }
 
 pub fn Launch.script_folder(self) -> Text? { "{(try @script).cut_last('/').0}/" }

@@ -5,15 +5,16 @@
 // starts them. That's also the order of their processes in /proc.
 part outline_builder, outline_functions, outline_hidden, outline_sources
 
-import ./assignments { Scope, assignments_of, leading_assignments, parameters, passing }
+import ./assignments { Assignment, Scope, assignments_of, leading_assignments, parameters, passing }
 import ./graph { Graph }
-import ./history { History, Point, beginning }
+import ./history { History, Point, beginning, unreached }
 import ./job_disk { Reason }
 import ./launch { Launch }
 import ./loops
 import ./pattern { Pattern }
 import ./redirections { Stream, Streams }
 import ./signature { Signature, signatures_of }
+import ./source_paths { Answer, Finder, Request, Spot }
 import ./sources { File, Sources, script_index }
 import ./syntax { Arm, Branch, Command, Header, Loop, Simple, Substitution }
 import ./words { Word, add_pieces, has_text, joined, variable_of, without_prefix }
@@ -30,7 +31,7 @@ pub data Step {
   last_line: Int,
   place: Place,
   streams: Frozen<Streams>,
-  point: Point = beginning,  // in the history, once the step has run
+  point: Point = unreached,  // in the history, once the step has run
 }
 
 // What a step is inside. The optional fields are indexes of frames.
@@ -73,8 +74,10 @@ pub type Outline {
   pub readonly forward_graph: Graph = Graph.new(),  // without the links that repeat a loop
   pub readonly statement_ends: List<Int> = [],      // the last line of each
   pub readonly sources: Sources,
-  pub readonly files: List<Size> = [script_index],  // in the order that they're first sourced
+  pub readonly files: List<Size> = [script_index],        // in the order that they're first sourced
   pub readonly unread_sources: Map<Int, Reason> = Map(),  // by the line of the `.`
+  // of each file, each time that it's sourced
+  written_paths: Map<Size, List<(Point, Text)>> = Map(),
   pub readonly runs_other_text: Bool = false,  // by `eval` or an unread file
   has_unread_file: Bool,  // so there may be other functions, which can call those that were read
   unshown_words: Map<Size, List<Word>> = Map(),  // of a command in `eval`, or an unfollowed call
@@ -105,6 +108,12 @@ pub fn Outline.file_of(self, line: Int) -> (Size, Frozen<File>) {
   (at, @sources.files[@files[at]])
 }
 
+// The path that the line's file had last been sourced by, at that point.
+pub fn Outline.sourced_as(self, line: Int, at: Point) -> Text? {
+  paths = try @written_paths.get(@files[@file_of(line).0])
+  (try paths.get(paths.partition_point(((point, _)) => point <= at) - 1)).1
+}
+
 // Without a launch, no sourced file is read.
 pub fn Outline.new(text: Str, take launch: Launch? = none) -> Outline {
   var sources = Sources.new(text, launch), has_unread_file = false
@@ -114,7 +123,9 @@ pub fn Outline.new(text: Str, take launch: Launch? = none) -> Outline {
     file_count = sources.files.size
     var builder = Builder { outline: Outline { sources, has_unread_file } }
     builder.add_script()
-    is_settled = builder.outline.sources.files.size == file_count
+    has_doubts = builder.doubt_paths()
+    is_settled = not has_doubts
+      and builder.outline.sources.files.size == file_count
       and (has_unread_file or not builder.has_unread_file)
     if is_settled { return builder.outline }
     has_unread_file = has_unread_file or builder.has_unread_file
@@ -131,6 +142,7 @@ fn Builder.add_script(edit self) {
 
   script = copy @outline.sources.files[script_index]
   @at = @add_junction()
+  @move_to(beginning)
   for statement in script.statements {
     @start_statement(statement.last_line)
     for command in statement.commands { @add_outermost(command) }

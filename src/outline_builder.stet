@@ -21,11 +21,14 @@ type Builder {
   open_calls: List<OpenCall> = [],
   traps: List<Trap> = [],
   evaluation: Evaluation? = none,  // that the command being laid out is written in
-  depth: Int = 0,  // of the command that's being laid out, counting through calls
-  outermost_depth: Int = 0,  // of the innermost command that's sure to run
-  has_unread_file: Bool = false,  // so far
+  depth: Int = 0,                  // of the command that's being laid out, counting through calls
+  outermost_depth: Int = 0,        // of the innermost command that's sure to run
+  has_unread_file: Bool = false,   // so far
   has_skipped_call: Bool = false,  // since the outline was too large
   source_lines: Set<Int> = Set(),  // that have been laid out
+  finder: Finder = Finder.new(),
+  guesses: List<Guess> = [],
+  trap_steps: List<Size> = [],
   repeated_bytes: Int = 0,  // of files that have been laid out more than once
   word_count: Int = 0,  // in all the steps so far
   other_size: Int = 0,  // of what's under hidden text, or while that's laid out, of all the rest
@@ -326,7 +329,7 @@ fn Builder.add_simple(edit self, simple: Simple, command: Command) {
     if call is :possible { @join([call_end]) }
   }
 
-  @assign(simple)
+  @assign(simple, command)
 }
 
 // The variables of the loop that's being laid out, if `simple` is a `read` that gives them items.
@@ -337,7 +340,22 @@ fn Builder.items_read_by(self, simple: Simple) -> List<Text> {
   loops.variables_of(header)
 }
 
-fn Builder.assign(edit self, simple: Simple) {
+// The line whose file is the one that's running. For a trap's own text, none is.
+fn Builder.own_line(self, command: Command) -> Int {
+  if @place.is_in_trap and @open_calls.is_empty() { 0 } else { command.line }
+}
+
+fn Builder.set(edit self, take assignment: Assignment, expanded_at: Point, command: Command) {
+  @move_to(@outline.history.set(@point(), assignment, expanded_at, @own_line(command)))
+}
+
+// Gives the current step a point of its own.
+fn Builder.mark(edit self) -> Point {
+  @move_to(@outline.history.mark(@point()))
+  @point()
+}
+
+fn Builder.assign(edit self, simple: Simple, command: Command) {
   (start, items) = (@point(), @items_read_by(simple))
   for assignment in take assignments_of(simple, edit @scope) {
     if items.has(assignment.name) { continue }
@@ -346,7 +364,7 @@ fn Builder.assign(edit self, simple: Simple) {
 
     // A builtin's operands are all expanded before it sets any variable.
     expanded_at = if simple.words.is_empty() { @point() } else { start }
-    @move_to(@outline.history.set(@point(), assignment, expanded_at))
+    @set(assignment, expanded_at, command)
   }
 }
 

@@ -27,7 +27,8 @@ type OpenCall {
   file: Size? = none,
   passed: Set<Text> = Set(),  // the functions that its arguments name
   start: Size = 0,
-  reentries: List<Size> = [],  // the hidden steps inside it that may run it again
+  point: Point = unreached,
+  reentries: List<(Size, Point)> = [],  // the hidden steps inside it that may run it again
 }
 
 // Whether a command calls one of the script's functions.
@@ -126,7 +127,9 @@ fn Builder.call_by_name(self, words: [Word]) -> OpenCall {
 // The current step stands for hidden text, which may run an open call's body and then carry on.
 fn Builder.reenter(edit self, open: Size) {
   @link(@at, @open_calls[open].start)
-  @open_calls[open].reentries.push(@at)
+  @outline.history.add_detour(@point(), @open_calls[open].point)
+  point = @mark()
+  @open_calls[open].reentries.push((@at, point))
 }
 
 // Parameters hand on the functions that the innermost call was passed.
@@ -180,19 +183,17 @@ fn Builder.add_callees(edit self, call: OpenCall, simple: Simple, words: [Word],
   definitions = call.callees.keys().flat_map(name => @functions[name].definitions)
   @add_step(:builtin("call"), command.line, command.last_line)
   outer = @enter(:call(words), command.line)
-  @open_calls.push(OpenCall { ..call, start: @at })
-  start = @point()
+  start = @mark()
+  @open_calls.push(OpenCall { ..call, start: @at, point: start })
   outer_locals = replace(edit @scope.locals, Set())
   outer_conversions = @scope.conversions
   for assignment in take leading_assignments(simple, @scope) {
     @scope.locals.add(assignment.name)
-    @move_to(@outline.history.set(@point(), assignment, @point()))
+    @set(assignment, @point(), command)
   }
 
   // The name may be the first of several parameters, as in `"$@"`.
-  @move_to(
-    @outline.history.set(@point(), passing(if call.is_by_name { words[1..] } else { words }), start)
-  )
+  @set(passing(if call.is_by_name { words[1..] } else { words }), start, command)
   if not call.is_by_name { @move_to(@outline.history.shift(@point(), 1)) }
   evaluation = @evaluation.take()
   @add_bodies(definitions)
@@ -206,8 +207,12 @@ fn Builder.add_callees(edit self, call: OpenCall, simple: Simple, words: [Word],
 
 fn Builder.close_call(edit self) {
   finished = @open_calls.pop() else panic("the call is open")
-  for reentry in finished.reentries { @link(@at, reentry) }
-  places = finished.reentries.map(reentry => @outline.steps[reentry].place)
+  for (step, point) in finished.reentries {
+    @link(@at, step)
+    @outline.history.add_detour(@point(), point)
+  }
+
+  places = finished.reentries.map(((step, _)) => @outline.steps[step].place)
   if places.any(place => place.is_under_hidden) {
     for edit step in @outline.steps[finished.start..] { step.place.is_under_hidden = true }
   }
@@ -279,7 +284,24 @@ fn Builder.note_trap(edit self, operands: [Word], line: Int) {
   if text.starts_with("-") { return }
   is_only_for_exit = texts[1..].all(signal => signal.upper_ascii() is "EXIT" | "0")
   is_in_subshell = @place.subshell is not none
+  @trap_steps.push(@at)
   @traps.push_unique(Trap { text, line, is_in_subshell, is_only_for_exit })
+}
+
+// A point that follows each one where a trap may have been set.
+fn Builder.point_of_traps(edit self) -> Point {
+  if @traps.is_empty() { return unreached }
+  point = @mark()
+  has_subshells = @traps.any(trap => trap.is_in_subshell)
+  var can_interrupt = @outline.graph.after(@trap_steps)
+  for step in @trap_steps { can_interrupt[step] = true }
+  for at in 0..can_interrupt.size {
+    if can_interrupt[at] and (has_subshells or @outline.steps[at].place.subshell is none) {
+      @outline.history.add_detour(@outline.steps[at].point, point)
+    }
+  }
+
+  point
 }
 
 // A trap can run at any time. It's laid out after the script's end, which every step leads to.
@@ -287,13 +309,18 @@ fn Builder.add_traps(edit self) {
   @place.is_in_trap = true
   for name, definitions in @replaced { @functions[name].definitions.extend(definitions) }
   first = @at
+  any_time = @point_of_traps()
   var layouts = List<TrapLayout>()
-  while @traps.get(layouts.size) is some(trap) {
+  while layouts.size < @traps.size {
+    trap = copy @traps[layouts.size]
     start = @at
+    point = @mark()
+    @outline.history.add_detour(any_time, point)
     @add_text(trap.text, trap.line)
     returns_from = @at
     @end_shell(0)
     @link(start, @at)
+    @outline.history.add_detour(@point(), any_time)
     layouts.push(TrapLayout { start, returns_from, end: @at })
   }
 

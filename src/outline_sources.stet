@@ -6,17 +6,49 @@ const max_repeated_bytes = 2_000_000
 
 fn Builder.is_dash(self) -> Bool { @outline.sources.launch?.dialect == :dash }
 
+// What a `.` seemed to be given, before the rest of the script was known.
+type Guess { line: Int, request: Request, answer: Answer }
+
+fn Builder.guess_path(edit self, word: Word, command: Command) -> Answer {
+  if @outline.sources.doubted.has((command.line, word)) { return :unread(:unknown_path) }
+  request = Request { word, spot: Spot { at: @point(), line: @own_line(command) } }
+  answer = @finder.find(@outline, request)
+  if answer != :unread(:unknown_path) {
+    @guesses.push(Guess { line: command.line, request, answer })
+  }
+
+  answer
+}
+
+// A later assignment or a later round can put a path in doubt. Returns whether any has been.
+fn Builder.doubt_paths(edit self) -> Bool {
+  if @guesses.is_empty() { return false }
+  var finder = Finder.checking(@outline)
+  wrong = @guesses.filter(guess => finder.find(@outline, guess.request) != guess.answer)
+  for guess in wrong {
+    @outline.sources.doubted.add((guess.line, guess.request.word))
+  }
+
+  not wrong.is_empty()
+}
+
 // `words` begins with the `.` or `source`.
 fn Builder.add_source(edit self, simple: Simple, words: [Word], command: Command) {
   @source_lines.add(command.line)
   operands = words[if words.get(1)?.literal() == "--" { 2 } else { 1 }..]
-  path = operands.first()?.literal() else ""
-  is_refused = @is_dash() and words[0].literal() == "source"
-  if is_refused or not path.starts_with("/") { return @add_unread(:unknown_path, command) }
-  match @outline.sources.open(path) {
-    // dash ignores the words after the path.
-    :file(index) =>
-      @add_file(index, simple, if @is_dash() { operands[..1] } else { operands }, command)
+  if operands.is_empty() or (@is_dash() and words[0].literal() == "source") {
+    return @add_unread(:unknown_path, command)
+  }
+
+  found = match @guess_path(operands[0], command) {
+    :found(known) => known
+    :unread(reason) => return @add_unread(reason, command)
+  }
+
+  // dash ignores the words after the path.
+  given = if @is_dash() { operands[..1] } else { operands }
+  match @outline.sources.open(found.path) {
+    :file(index) => @add_file(index, found.written, simple, given, command)
     :unread(reason) => @add_unread(reason, command)
   }
 }
@@ -33,7 +65,14 @@ fn Builder.add_unread_text(edit self, line: Int, last_line: Int) {
 }
 
 // `words` are the path and then the file's own arguments. Without any, it keeps its caller's.
-fn Builder.add_file(edit self, index: Size, simple: Simple, words: [Word], command: Command) {
+fn Builder.add_file(
+  edit self,
+  index: Size,
+  written: Str,
+  simple: Simple,
+  words: [Word],
+  command: Command,
+) {
   file = copy @outline.sources.files[index]
   has_arguments = words.size > 1
   passed = if has_arguments {
@@ -51,16 +90,21 @@ fn Builder.add_file(edit self, index: Size, simple: Simple, words: [Word], comma
   @add_step(:builtin("."), command.line, command.last_line)
   outer = @enter(if has_arguments { :call(words) } else { :file }, command.line)
   @place.is_sourced = true
-  @open_calls.push(OpenCall { callees: Set(), is_by_name: false, file: index, passed, start: @at })
-  start = @point()
-  leading = leading_assignments(simple, @scope)
-  for assignment in leading {
-    @move_to(@outline.history.set(@point(), assignment, @point()))
-  }
+  start = @mark()
+  @open_calls.push(OpenCall {
+    callees: Set(),
+    is_by_name: false,
+    file: index,
+    passed,
+    start: @at,
+    point: start,
+  })
 
-  if has_arguments {
-    @move_to(@outline.history.set(@point(), passing(words[1..]), start))
-  }
+  @outline.written_paths.get_or_insert(index, []).push((start, written))
+  leading = leading_assignments(simple, @scope)
+  for assignment in leading { @set(assignment, @point(), command) }
+
+  if has_arguments { @set(passing(words[1..]), start, command) }
 
   evaluation = @evaluation.take()
   @add_statements(file)

@@ -54,6 +54,17 @@ pub fn arguments(pid: Int) -> List<Text>? {
   text.trim_suffix("\0").split('\0').map(argument => "{argument}")
 }
 
+// The variables that a process was started with, and not those that it has set since.
+pub fn environment(pid: Int) -> Map<Text, Text>? {
+  text = system.decode_file_name(try read_if_there("/proc/{pid}/environ"))
+  var variables = Map<Text, Text>()
+  for entry in text.split('\0') {
+    if entry.cut('=') is (name, some(value)) { variables[name] = value }
+  }
+
+  variables
+}
+
 // These are links out of /proc, which the kernel makes.
 pub fn link(pid: Int, name: Str) -> Path {
   path: Path = "/proc/{pid}/{name}"

@@ -7,6 +7,7 @@ import ./job_disk { Reason, Version }
 import ./launch { Launch }
 import ./parser
 import ./syntax { Statement, Substitution }
+import ./words { Word }
 
 pub data File {
   name: Text,  // as it's shown
@@ -32,6 +33,7 @@ pub type Sources {
   pub readonly line_count: Size = 0,
   pub readonly documents: List<List<Substitution>> = [],
   pub readonly names: FunctionNames = FunctionNames.new(),
+  pub doubted: Set<(Int, Word)> = Set(),  // paths that turned out not to be sure, and their lines
   by_path: Map<Text, Outcome> = Map(),
   by_version: Map<Version, Size> = Map(),
 }

@@ -121,6 +121,8 @@ pub fn find(pid: Int) -> Target {
 
   started = Clock.now() - procfs.age(shell, procfs.uptime())
   disk = JobDisk { pid: shell.pid, settled: system.FileTime.of(started + clock_margin) }
+  var launch = Launch { disk, dialect }
+  if not status.is_fork { launch.environment = procfs.environment(shell.pid) }
   operands = match invocation {
     :file(operands) => operands
     :inline(text) => return Target {
@@ -129,7 +131,10 @@ pub fn find(pid: Int) -> Target {
       dialect,
       name: "the -c text",
       text,
-      launch: Launch { disk, dialect },
+      launch: Launch {
+        ..launch,
+        name: arguments.get((arguments.find(text) else 0) + 1) else arguments[0],
+      },
     }
     :standard_input => fail Refusal.no_script_file
   }
@@ -156,7 +161,11 @@ pub fn find(pid: Int) -> Target {
     arguments: operands[1..],
     source: if was_edited { none } else { source },
     was_edited,
-    launch: Launch { disk, dialect, script: script.path },
+    launch: Launch {
+      ..launch,
+      script: script.path,
+      name: if status.is_fork { none } else { operands[0] },
+    },
   }
 }
 

@@ -1,0 +1,102 @@
+import system { FakeDisk, FileTime }
+import ./fake_proc { add_process, write_file }
+import ./job_disk { JobDisk }
+import ./target { Dialect }
+
+with Fs, Disk, FileInfo, FileControl = FakeDisk.new()
+
+// Each folder has an x, so a wrong path finds a wrong file.
+const folders: List<Text> = ["", "/job", "/job/lib", "/job/a b", "/home", "/tools", "/tools/lib"]
+
+fn launch_with(dialect: Dialect) -> Launch {
+  add_process(1, 0, ["sh"])
+  for folder in folders { write_file("{folder}/x", "") }
+  write_file("/job/conf", "LIB=lib")
+  write_file("/job/lib/a", `. "${BASH_SOURCE[0]%/*}/x"`)
+  write_file("/job/lib/b", `load() { . "$(dirname "$BASH_SOURCE")/x"; }`)
+  Launch {
+    disk: JobDisk { pid: 1, settled: FileTime.of(Clock.now() + 1h) },
+    dialect,
+    script: "/job/job.sh",
+    name: "/job/job.sh",
+    environment: Map.of_pairs([("HOME", "/home"), ("TOOLS", "/tools"), ("EMPTY", "")]),
+  }
+}
+
+// The files that are read, and then a question mark for each line whose path isn't worked out.
+fn sourced_with(launch: Launch, script: Str) -> Text {
+  outline = Outline.new(script, launch)
+  names = outline.files[1..].map(index => outline.sources.files[index].name)
+  reasons = outline.unread_sources.values()
+    .map(reason => if reason is :unknown_path { "?" } else { "({reason.name})" })
+  (names + reasons).join(" ")
+}
+
+fn sourced(script: Str) -> Text { sourced_with(launch_with(:bash), script) }
+
+test "what a path can be made of" {
+  expect sourced(`source -- '/job/a b'/x`) == "a b/x"
+  expect sourced(`. ~/x; . "$TOOLS"/x; . ${TOOLS}/lib/x`) == "/home/x /tools/x /tools/lib/x"
+  expect sourced(`. "${0%/*}/x"; . "$(dirname -- "$(dirname $0)")/x"`) == "x /x"
+  expect sourced(". `dirname $0 2>/dev/null`/lib/x") == "lib/x"
+  expect sourced(`a=~; export b=$a/x; . "$b"`) == "/home/x"
+  expect sourced(`d='/job/a b'; e=$d; . "$e/x"`) == "a b/x"
+  expect sourced(`. /job/conf; . "$TOOLS/$LIB/x"`) == "conf /tools/lib/x"
+  expect sourced(`f() { local d; d=/job; . $d/x; }; f; f`) == "x"
+}
+
+test "BASH_SOURCE names the file that it's written in, under bash" {
+  expect sourced(`. "${BASH_SOURCE%/*}/x"`) == "x"
+  expect sourced(". /job/lib/a") == "lib/a lib/x"
+  expect sourced(". /job/lib/b; load") == "lib/b lib/x"
+  expect sourced(`trap '. "${BASH_SOURCE%/*}/x"' EXIT`) == "?"
+  expect sourced_with(launch_with(:dash), ". /job/lib/a") == "lib/a ?"
+}
+
+const unknown_paths: List<Text> = [
+  `. "$1/x"`,
+  `. "$UNSET/x"`,
+  `. ${TOOLS:-/job}/x`,
+  `. "$(readlink -f /job)/x"`,
+  `. "$(dirname /job/x >&2)/x"`,
+  `dirname() { echo /tools; }; . "$(dirname "$0")/x"`,
+  `. /j*/x`,
+  `. ~root/x`,
+  `. ~"/x"`,
+  `d='/job/a b'; . $d/x`,
+  `IFS=o; . $TOOLS/x`,
+  `d=/job; d=/tools; . $d/x`,
+  `d=/job; . $d/x; d=/tools`,
+  `d=/job; f() { read d; }; f; . $d/x`,
+  `(d=/job); . $d/x`,
+  `a || d=/job; . $d/x`,
+  `a || TOOLS=/job; . $TOOLS/x`,
+  `while a; do . $TOOLS/x; TOOLS=/job; done`,
+  `while a; do . ~/x; HOME=/job; done`,
+  `f() { . ~/x; HOME=/job; f; }; f`,
+  `f() { a || f; . ~/x; HOME=/job; }; f`,
+  `trap '. ~/x' INT; a; HOME=/job`,
+  `for TOOLS in /job; do . $TOOLS/x; done`,
+  `: ${EMPTY:=/job}; . "$EMPTY/x"`,
+  `BASH_ARGV0=/tools/a; . "${0%/*}/x"`,
+  `.`,
+]
+
+test "any other path isn't worked out" {
+  expect sourced(unknown_paths[each(0..unknown_paths.size)]) == "?"
+}
+
+test "an assignment that may not have run counts if there's no file without it" {
+  expect sourced(`a || d=/job; . "$d/lib/x"`) == "lib/x"
+}
+
+test "variables that multiply or go on without end aren't followed" {
+  var doubling = "v0=/\n", long = "v0=/job\n"
+  for i in 1..=100 { doubling += "v{i}=$v{i - 1}$v{i - 1}\n" }
+  for i in 1..=5000 { long += "v{i}=$v{i - 1}\n" }
+  expect sourced(doubling + ". $v100/x") == "?"
+  expect sourced(long + ". $v5000/x") == "?"
+}
+
+expect ["", "a", "a/", "/", "/a", "//a//", "a//b/", "/a/b"].map(path => "{folder_part(path)}")
+  == [".", ".", ".", "/", "/", "/", "a", "/a"]
