@@ -2,12 +2,18 @@
 import ./mentions { changed_by, sum_size }
 import ./parser { assigned_name }
 import ./syntax { Simple }
-import ./words { Part, Word, is_name, joined, unknown_part }
+import ./words { Part, Word, is_name, joined, unknown_part, without_prefix }
 
 pub data Assignment { name: Text, value: Word }
 
 // A call sets this name to its arguments, with an unquoted blank between each and the next.
 pub const parameters = "@"
+
+// A command that changes the shell's folder sets this name to all of its words.
+pub const working_folder = "."
+
+// `set -P` sets this name, and makes `cd` follow links.
+pub const physical_option = "-P"
 
 // What the script has declared. `conversions` has the options of the variables that change what
 // they're given, and `locals` the variables of the innermost call.
@@ -104,11 +110,25 @@ pub fn leading_assignments(simple: Simple, scope: Scope) -> List<Assignment> {
   simple.assignments.filter_map(word => assignment_of(word, scope))
 }
 
+// What the command does to the shell's folder, or to how that changes.
+fn folder_changes(simple: Simple) -> List<Assignment> {
+  words = without_prefix(simple.words)
+  match words[0].source()[..] {
+    "cd" | "chdir" | "pushd" | "popd" => [
+      Assignment { name: working_folder, value: joined(simple.assignments + simple.words) },
+    ]
+    "set" if words.any(word => word.source().has('P') or word.source() == "physical") => [
+      unknown(physical_option),
+    ]
+    else => []
+  }
+}
+
 // Those that outlast the command.
 pub fn assignments_of(simple: Simple, edit scope: Scope) -> List<Assignment> {
   counted = sums_in(simple).flat_map(sum => changed_by(sum)).map(name => unknown(name))
   first = simple.words.first() else return counted + leading_assignments(simple, scope)
-  counted + set_by(first.source(), simple.words[1..], edit scope)
+  counted + set_by(first.source(), simple.words[1..], edit scope) + folder_changes(simple)
 }
 
 pub fn passing(arguments: [Word]) -> Assignment {

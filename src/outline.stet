@@ -11,6 +11,7 @@ import ./history { History, Point, beginning, unreached }
 import ./job_disk { Reason }
 import ./launch { Launch }
 import ./loops
+import ./parser { assigned_name }
 import ./pattern { Pattern }
 import ./redirections { Stream, Streams }
 import ./signature { Signature, signatures_of }

@@ -36,7 +36,8 @@ fn Builder.doubt_paths(edit self) -> Bool {
 fn Builder.add_source(edit self, simple: Simple, words: [Word], command: Command) {
   @source_lines.add(command.line)
   operands = words[if words.get(1)?.literal() == "--" { 2 } else { 1 }..]
-  if operands.is_empty() or (@is_dash() and words[0].literal() == "source") {
+  sets_search = simple.assignments.any(word => assigned_name(word) == "PATH")
+  if operands.is_empty() or sets_search or (@is_dash() and words[0].literal() == "source") {
     return @add_unread(:unknown_path, command)
   }
 

@@ -1,12 +1,15 @@
 // Works out the path that a `.` is given, from the script's text and how the job was started.
 // Nothing is run, and whatever is in any doubt fails with `unknown_path`.
+part source_folders
+
+import ./assignments { physical_option, working_folder }
 import ./history { Origins, Point }
 import ./job_disk { Reason }
 import ./launch { Launch }
 import ./outline { Outline }
-import ./parser
-import ./syntax { Command }
-import ./words { Word, is_name }
+import ./parser { assigned_name }
+import ./syntax { Command, Simple }
+import ./words { Word, is_name, without_prefix }
 
 // Where a word is expanded. The line says which file `BASH_SOURCE` names.
 pub data Spot { at: Point, line: Int }
@@ -46,10 +49,17 @@ fn Finder.origins_of(edit self, outline: Outline, name: Str, at: Point) -> Origi
 }
 
 fn Finder.assigned(edit self, outline: Outline, point: Point) -> Text {
+  max_depth 200  // a value that's made from itself ends here too
+
   if @values.get((point, @skips_assignments)) is some(known) { return known }
   (assignment, at) = outline.history.assignment_at(point) else fail Reason.unknown_path
   spot = Spot { at, line: outline.history.line_at(point) }
-  value = @expanded(outline, assignment.value, spot, is_argument: false)
+  value = if assignment.name == working_folder {
+    @destination(outline, assignment.value.split(), spot)
+  } else {
+    @expanded(outline, assignment.value, spot, is_argument: false)
+  }
+
   @values[(point, @skips_assignments)] = value
   value
 }
@@ -57,8 +67,8 @@ fn Finder.assigned(edit self, outline: Outline, point: Point) -> Text {
 // The shell sets these, whatever the job was started with.
 fn is_shells_own(name: Str) -> Bool {
   name.starts_with("BASH")
-    or name is "_" | "FUNCNAME" | "LINENO" | "OLDPWD" | "OPTARG" | "OPTIND" | "PPID" | "PWD"
-      | "RANDOM" | "REPLY" | "SECONDS" | "SHLVL"
+    or name is "_" | "FUNCNAME" | "LINENO" | "OLDPWD" | "OPTARG" | "OPTIND" | "PPID" | "RANDOM"
+      | "REPLY" | "SECONDS" | "SHLVL"
 }
 
 // The value that every path to the point gives a variable, or none if it's never been set.
@@ -66,7 +76,9 @@ fn Finder.value_at(edit self, outline: Outline, name: Str, at: Point) -> Text? {
   origins = @origins_of(outline, name, at)
   var values = Set<Text>()
   for point in origins.points { values.add(@assigned(outline, point)) }
-  if origins.is_inherited {
+  if origins.is_inherited and name == working_folder {
+    values.add(launch_of(outline).start_folder else fail Reason.unknown_path)
+  } else if origins.is_inherited {
     environment = launch_of(outline).environment else fail Reason.unknown_path
     if name == "IFS" {
       values.add(" \t\n")
@@ -88,8 +100,11 @@ fn own_path(outline: Outline, spot: Spot) -> Text {
   launch = launch_of(outline)
   if launch.dialect is not :bash or spot.line == 0 { fail Reason.unknown_path }
   if outline.sourced_as(spot.line, spot.at) is some(path) { return path }
+
+  // bash may have found a bare name on the PATH.
   name = launch.name else fail Reason.unknown_path
-  if launch.script is none or not name.has('/') { fail Reason.unknown_path }
+  is_whole = name.has('/') or (launch.start_folder is some(start) and launch.leads_to_script(start))
+  if launch.script is none or not is_whole { fail Reason.unknown_path }
   name
 }
 
@@ -99,9 +114,10 @@ fn Finder.variable(edit self, outline: Outline, name: Str, spot: Spot) -> Text {
     return launch_of(outline).name else fail Reason.unknown_path
   }
 
+  if name == "PWD" and not @set_counts.has(name) { return @folder_at(outline, spot.at) }
   is_set = not @origins_of(outline, name, spot.at).points.is_empty()
   is_set_elsewhere = (@set_counts.get(name) else 0) > if is_set { 1 } else { 0 }
-  if is_set_elsewhere or is_shells_own(name) { fail Reason.unknown_path }
+  if (is_set_elsewhere and name != "PATH") or is_shells_own(name) { fail Reason.unknown_path }
   value = @value_at(outline, name, spot.at) else fail Reason.unknown_path
 
   // `${name:=text}` can be anywhere, but only sets what's empty.
@@ -115,17 +131,20 @@ fn folder_part(path: Str) -> Str {
   if not folder.is_empty() { folder } else if path.starts_with("/") { "/" } else { "." }
 }
 
-// The words after a command's name, if it has that name and its output is only its own.
-fn operands_of(outline: Outline, command: Command, name: Str) -> [Word] {
+// The command, if it has that name and the script hasn't made it a function.
+fn named(outline: Outline, command: Command, name: Str) -> read Simple {
   :simple(simple) = command.form else fail Reason.unknown_path
-  if simple.words.first()?.literal() != name
-      or outline.sources.names.defines(name)
-      or not simple.assignments.is_empty()
-      or not command.redirects.all(redirect => redirect.descriptor == 2) {
+  if simple.words.first()?.literal() != name or outline.sources.names.defines(name) {
     fail Reason.unknown_path
   }
 
-  simple.words[1..]
+  simple
+}
+
+// The operands of a command whose output is wanted.
+fn operands_of(outline: Outline, command: Command, name: Str) -> [Word] {
+  if command.redirects.any(redirect => redirect.descriptor != 2) { fail Reason.unknown_path }
+  named(outline, command, name).words[1..]
 }
 
 fn Finder.operand(edit self, outline: Outline, words: [Word], spot: Spot) -> Text {
@@ -146,7 +165,22 @@ fn command_in(source: Str) -> Command? {
 
 fn Finder.output(edit self, outline: Outline, source: Str, spot: Spot) -> Text {
   command = command_in(source) else fail Reason.unknown_path
-  folder_part(@operand(outline, operands_of(outline, command, "dirname"), spot))
+  :chain(links) = command.form
+    else return folder_part(@operand(outline, operands_of(outline, command, "dirname"), spot))
+
+  // Only to bash is `&>` a redirection.
+  [move, print] = links[..] else fail Reason.unknown_path
+  if print.follows_failure or (source.contains("&>") and launch_of(outline).dialect is not :bash) {
+    fail Reason.unknown_path
+  }
+
+  simple = named(outline, move, "cd")
+  folder = @destination(outline, simple.assignments + simple.words, spot)
+  match operands_of(outline, print, "pwd").map(word => word.source())[..] {
+    [] | ["-L"] => folder
+    ["-P"] => real_folder(outline, folder)
+    else => fail Reason.unknown_path
+  }
 }
 
 fn Finder.expansion(edit self, outline: Outline, source: Str, spot: Spot) -> Text {
@@ -224,8 +258,9 @@ fn Finder.expanded(edit self, outline: Outline, word: Word, spot: Spot, is_argum
 fn Finder.locate(edit self, outline: Outline, request: Request, skips_assignments: Bool) -> Found {
   @skips_assignments = skips_assignments
   written = @expanded(outline, request.word, request.spot, is_argument: true)
-  if not written.starts_with("/") { fail Reason.unknown_path }
-  Found { written, path: written }
+  if written.is_empty() or written.starts_with("-") { fail Reason.unknown_path }
+  if not written.has('/') { return @search(outline, written, request.spot.at) }
+  @found_at(outline, written, request.spot.at)
 }
 
 pub type Answer = found(Found) | unread(Reason)

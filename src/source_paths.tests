@@ -1,4 +1,7 @@
+import file_details
+import io
 import system { FakeDisk, FileTime }
+import tasks
 import ./fake_proc { add_process, write_file }
 import ./job_disk { JobDisk }
 import ./target { Dialect }
@@ -14,12 +17,20 @@ fn launch_with(dialect: Dialect) -> Launch {
   write_file("/job/conf", "LIB=lib")
   write_file("/job/lib/a", `. "${BASH_SOURCE[0]%/*}/x"`)
   write_file("/job/lib/b", `load() { . "$(dirname "$BASH_SOURCE")/x"; }`)
+  write_file("/tools/t", "")
+  file_details.make_symlink("/tools/lib", "/job/link") catch _ {}
   Launch {
     disk: JobDisk { pid: 1, settled: FileTime.of(Clock.now() + 1h) },
     dialect,
     script: "/job/job.sh",
     name: "/job/job.sh",
-    environment: Map.of_pairs([("HOME", "/home"), ("TOOLS", "/tools"), ("EMPTY", "")]),
+    environment: Map.of_pairs([
+      ("HOME", "/home"),
+      ("TOOLS", "/tools"),
+      ("EMPTY", ""),
+      ("PATH", "/bin:/tools"),
+    ]),
+    start_folder: "/job",
   }
 }
 
@@ -96,6 +107,72 @@ test "variables that multiply or go on without end aren't followed" {
   for i in 1..=5000 { long += "v{i}=$v{i - 1}\n" }
   expect sourced(doubling + ". $v100/x") == "?"
   expect sourced(long + ". $v5000/x") == "?"
+}
+
+test "a relative path is from the folder that the shell is in by then" {
+  expect sourced(". ./x; cd lib; . ./x; cd; . ./x") == "x lib/x /home/x"
+  expect sourced(`cd "$(dirname "$0")/lib" || exit; . ../x; . "$PWD/x"`) == "x lib/x"
+  expect sourced("(cd lib); cd lib | a; cd lib & . ./x") == "x"
+  expect sourced("f() \{ command cd -- /tools; }; a && f && . lib/x") == "/tools/lib/x"
+  expect sourced("while a; do cd /tools; . ./x; cd /; done") == "/tools/x"
+  expect sourced("cd /tools; trap '. ./x' EXIT; a") == "/tools/x"
+  expect sourced(`d=$(CDPATH= cd -- lib >/dev/null 2>&1 && pwd); cd /; . "$d/x"`) == "lib/x"
+}
+
+test "cd goes back out of a link, and the kernel doesn't" {
+  expect sourced("cd link; . ../x") == "/tools/x"
+  expect sourced("cd link; cd ..; . ./x") == "x"
+  expect sourced("cd -P link; cd ..; . ./x") == "/tools/x"
+  expect sourced(`. "$(dirname "$(cd link && pwd)")/x"`) == "x"
+  expect sourced(`. "$(dirname "$(cd link && pwd -P)")/x"`) == "/tools/x"
+}
+
+const unknown_folders: List<Text> = [
+  `cd "$1"`,
+  "cd -",
+  "cd gone",
+  "a || cd lib",
+  "pushd lib",
+  "popd",
+  "for a; do cd ..; done",
+  "f() \{ cd lib; a || f; }; f",
+  "CDPATH=/tools; cd lib",
+  "CDPATH=/tools cd lib",
+  "set -eP; cd link; cd ..",
+  `cd "$(cd lib || pwd)"`,
+  `cd "$(cd lib; pwd)"`,
+]
+
+test "a relative path isn't worked out if the folder isn't" {
+  expect sourced("{unknown_folders[each(0..unknown_folders.size)]}; . ./x") == "?"
+  expect sourced("while a; do . ./x; cd lib; done") == "?"
+  expect sourced_with(Launch { ..launch_with(:bash), start_folder: none }, ". ./x") == "?"
+  expect sourced_with(launch_with(:dash), `. "$(cd lib &>/dev/null && pwd)/x"`) == "?"
+}
+
+test "a bare name is looked for on the PATH, and then by bash where it is" {
+  expect sourced(". x; . conf") == "/tools/x conf"
+  expect sourced_with(launch_with(:dash), ". x; . conf") == "/tools/x (absent)"
+  expect sourced("PATH=lib:$PATH; . a; . t") == "lib/a lib/x /tools/t"
+  expect sourced("PATH=~:$PATH; . x") == "/home/x"
+  expect sourced("PATH=:$PATH; . x") == "x"
+  expect sourced("{each("PATH=$1;", "PATH=/home", "shopt -u sourcepath;")} . x") == "?"
+}
+
+test "a file may have gone from a folder that's earlier on the PATH" {
+  var launch = launch_with(:bash)
+  launch.disk.settled = FileTime.of(Clock.now() + 1s)
+  _ = tasks.sleep(1m)
+  io.remove("/tools/x")
+  expect sourced_with(launch, ". x") == "?"
+  expect sourced_with(launch, ". gone") == "(missing)"
+}
+
+test "a bare script's name is its BASH_SOURCE only if it wasn't found on the PATH" {
+  script = `. "$(dirname "$BASH_SOURCE")/x"`
+  launch = Launch { ..launch_with(:bash), name: "job.sh" }
+  expect sourced_with(launch, script) == "x"
+  expect sourced_with(Launch { ..launch, start_folder: "/home" }, script) == "?"
 }
 
 expect ["", "a", "a/", "/", "/a", "//a//", "a//b/", "/a/b"].map(path => "{folder_part(path)}")

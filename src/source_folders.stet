@@ -1,0 +1,88 @@
+// The folder that the shell is in, and the folders of its PATH.
+part of source_paths
+
+// As the shell spells it, which may be through links.
+fn Finder.folder_at(edit self, outline: Outline, at: Point) -> Text {
+  @value_at(outline, working_folder, at) else panic("the shell is always somewhere")
+}
+
+fn Finder.found_at(edit self, outline: Outline, written: Str, at: Point) -> Found {
+  if written.starts_with("/") { return Found { written, path: written } }
+  Found { written, path: "{@folder_at(outline, at)}/{written}" }
+}
+
+fn real_folder(outline: Outline, path: Str) -> Text {
+  entry = launch_of(outline).disk.find(path) catch reason {
+    fail if reason is :changed { reason } else { Reason.unknown_path }
+  }
+
+  if entry.stat.kind is not :folder { fail Reason.unknown_path }
+  entry.path
+}
+
+// `cd` takes `..` to undo the name before it, even if that's a link.
+fn without_dots(path: Str) -> Text {
+  var names = List<Str>()
+  for name in path.split('/') {
+    if name == ".." { _ = names.pop() } else if name is not "" | "." { names.push(name) }
+  }
+
+  "/{names.join("/")}"
+}
+
+// Where a command leaves the shell. `words` begins with any assignments.
+fn Finder.destination(edit self, outline: Outline, words: [Word], spot: Spot) -> Text {
+  clears_search = words[0].source() == "CDPATH=" and assigned_name(words[0]) is not none
+  var rest = without_prefix(words[if clears_search { 1 } else { 0 }..])
+  if rest[0].literal() != "cd" { fail Reason.unknown_path }
+  option = rest.get(1)?.literal()
+  rest = rest[if option is some("-L" | "-P") { 2 } else { 1 }..]
+  written = if rest.is_empty() {
+    @value_at(outline, "HOME", spot.at) else fail Reason.unknown_path
+  } else {
+    @operand(outline, rest, spot)
+  }
+
+  is_searched = not clears_search and written.cut('/').0 is not "" | "." | ".."
+  if is_searched and not (@value_at(outline, "CDPATH", spot.at) else "").is_empty() {
+    fail Reason.unknown_path
+  }
+
+  path = @found_at(outline, written, spot.at).path
+  if option == "-P" { return real_folder(outline, path) }
+  folder = without_dots(path)
+  _ = real_folder(outline, folder)
+  if @set_counts.has(physical_option) and real_folder(outline, path) != folder {
+    fail Reason.unknown_path
+  }
+
+  folder
+}
+
+// A name without a slash is looked for on the PATH, and then by bash in its own folder.
+fn Finder.search(edit self, outline: Outline, name: Str, at: Point) -> Found {
+  (disk, is_bash) = (launch_of(outline).disk, launch_of(outline).dialect is :bash)
+  var folders = (@value_at(outline, "PATH", at) else fail Reason.unknown_path).split(':')
+    .map(folder => if folder.is_empty() { "./" } else { "{folder.trim_suffix("/")}/" })
+  if is_bash { folders.push("") }
+  if folders.any(folder => folder.starts_with("~")) or outline.sources.mention("sourcepath") {
+    fail Reason.unknown_path
+  }
+
+  var may_have_gone = false
+  for folder in folders {
+    found = @found_at(outline, folder + name, at)
+    if disk.lacks(found.path.trim_suffix(name)) { continue }
+    entry = disk.find(found.path) catch reason {
+      if reason is :changed | :irregular { fail reason }
+      may_have_gone = may_have_gone or reason is :missing
+      continue
+    }
+
+    if entry.stat.kind is :folder or (entry.stat.kind is not :file and not is_bash) { continue }
+    if may_have_gone { fail Reason.unknown_path }
+    return found
+  }
+
+  fail if may_have_gone { Reason.missing } else { Reason.absent }
+}
