@@ -134,3 +134,38 @@ pub fn assignments_of(simple: Simple, edit scope: Scope) -> List<Assignment> {
 pub fn passing(arguments: [Word]) -> Assignment {
   Assignment { name: parameters, value: joined(arguments) }
 }
+
+// Whether the word may turn into a variable's name, with or without a value.
+fn may_hide_name(word: Word) -> Bool {
+  for piece in word.pieces() {
+    :text(text) = piece else return true
+    if not is_name(text) { return false }
+  }
+
+  false
+}
+
+// Whether the command may set variables that `assignments_of` doesn't give.
+pub fn hides_assignments(simple: Simple) -> Bool {
+  words = without_prefix(simple.words)
+  name = words.first()?.source() else return false
+
+  // dash keeps what's set before a special builtin.
+  is_special =
+    name is ":" | "eval" | "exec" | "export" | "readonly" | "set" | "shift" | "trap" | "unset"
+  if is_special and not simple.assignments.is_empty() { return true }
+  names = match name[..] {
+    "local" | "declare" | "typeset" => {
+      if words.any(word => word.source().starts_with("-") and word.source().has('n')) {
+        return true
+      }
+
+      words[1..]
+    }
+    "export" | "readonly" | "unset" | "read" | "mapfile" | "readarray" => words[1..]
+    "printf" if words.get(1)?.source() == "-v" => words[2..].first_items(1)
+    else => return false
+  }
+
+  words.size < simple.words.size or names.any(may_hide_name)
+}

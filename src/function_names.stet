@@ -26,6 +26,11 @@ pub fn FunctionNames.may_be_in_variable(self, name: Str, has_fixed_arguments: Bo
 
 pub fn FunctionNames.defines(self, name: Str) -> Bool { @defined.has(name) }
 
+// Whether a command whose name is a variable may change the shell's folder, as in `retry cd out`.
+pub fn FunctionNames.has_folder_change(self) -> Bool {
+  ["cd", "pushd", "popd"].any(name => @mentioned.has(name))
+}
+
 const name_enders = ascii_set(" \t\n=()\{},;&|'\"")
 
 // An array or a default value may have names in it, but `$(name)` only calls one.

@@ -1,7 +1,7 @@
 // What happens to a script's variables along each of its paths, so that a variable can be traced
 // back from a command to the assignments that may have set it. It's used to guess the item, and
 // to find sourced files.
-import ./assignments { Assignment, parameters }
+import ./assignments { Assignment, parameters, physical_option, working_folder }
 import ./words { Word }
 
 // A point of the script, which is just after one of the events.
@@ -15,14 +15,27 @@ pub const beginning: Point = 1
 // `shift` is followed this far.
 const max_shifted = 64
 
+// What text that isn't seen may have changed. Each includes those before it.
+pub type Doubt =
+  | nothing
+  | folder
+  | settings  // any variable but one that's made from the path of the script or of its own file
+  | anything
+
+fn greater_doubt(first: Doubt, second: Doubt) -> Doubt {
+  if Int(first) > Int(second) { first } else { second }
+}
+
 type Event =
   | meeting  // of several paths
   | set(Assignment, expanded_at: Point, line: Int)
+  | unseen(Doubt)
   | shift(count: Size?)
   | end_of_call(start: Point, locals: Set<Text>)
   | round(variables: List<Text>, list: Word?, changed: Set<Text>)  // the last are set by its body
 
-type Entry { event: Event, previous: List<Point> }
+// `same_as` is an earlier point, if no variable has been set on the way from there.
+type Entry { event: Event, previous: List<Point>, same_as: Point? = none }
 
 pub type History {
   entries: List<Entry> = List.filled(2, Entry { event: :meeting, previous: [] }),
@@ -32,9 +45,26 @@ pub type History {
 pub fn History.new() -> History { History {} }
 
 fn History.add(edit self, take event: Event, take previous: List<Point>) -> Point {
-  @entries.push(Entry { event, previous })
+  sets_nothing = match event {
+    :meeting | :unseen(_) => true
+    :set(assignment, _, _) =>
+      assignment.name == working_folder or assignment.name == physical_option
+    :shift(_) | :end_of_call(_, _) | :round(_, _, _) => false
+  }
+
+  var same_as: Point? = none
+  if sets_nothing {
+    earlier =
+      Set.of(previous.map(point => @earliest_like(point)).filter(point => point > beginning))
+    if earlier.size <= 1 { same_as = earlier.keys().first() else beginning }
+  }
+
+  @entries.push(Entry { event, previous, same_as })
   @entries.size - 1
 }
+
+// The first point that's known to have the same variables as this one.
+pub fn History.earliest_like(self, point: Point) -> Point { @entries[point].same_as else point }
 
 pub fn History.meet(edit self, points: [Point]) -> Point {
   different = Set.of(points.filter(point => point != unreached)).keys()
@@ -54,6 +84,10 @@ pub fn History.set(
 // A point of its own for a detour to lead to.
 pub fn History.mark(edit self, at: Point) -> Point {
   if at == unreached { unreached } else { @add(:meeting, [at]) }
+}
+
+pub fn History.doubt(edit self, at: Point, doubt: Doubt) -> Point {
+  if at == unreached { unreached } else { @add(:unseen(doubt), [at]) }
 }
 
 pub fn History.add_detour(edit self, from: Point, to: Point) {
@@ -83,7 +117,7 @@ pub fn History.end_round(edit self, at: Point, round: Point) {
     match entry.event {
       :set(assignment, _, _) => names.add(assignment.name)
       :round(variables, _, _) => names.extend(variables)
-      :meeting | :shift(_) | :end_of_call(_, _) => {}
+      :meeting | :unseen(_) | :shift(_) | :end_of_call(_, _) => {}
     }
   }
 
@@ -155,7 +189,7 @@ pub fn History.set_counts(self) -> Map<Text, Int> {
         counts.increment(assignment.name)
       }
       :round(variables, _, _) => for name in variables { counts.increment(name) }
-      :meeting | :shift(_) | :end_of_call(_, _) => {}
+      :meeting | :unseen(_) | :shift(_) | :end_of_call(_, _) => {}
     }
   }
 
@@ -163,7 +197,11 @@ pub fn History.set_counts(self) -> Map<Text, Int> {
 }
 
 // Where a variable may last have been set. It's inherited if some path leaves it as the job had it.
-pub data Origins { points: Set<Point> = Set(), is_inherited: Bool = false }
+pub data Origins {
+  points: Set<Point> = Set(),
+  is_inherited: Bool = false,
+  doubt: Doubt = :nothing,  // the greatest since then
+}
 
 // Unlike an item's sources, these go by every path. `known` has those of some other points.
 pub fn History.origins(self, name: Str, at: Point, known: Map<Point, Origins>) -> Origins {
@@ -173,11 +211,13 @@ pub fn History.origins(self, name: Str, at: Point, known: Map<Point, Origins>) -
     if known.get(point) is some(earlier) {
       found.points.add_all(earlier.points)
       found.is_inherited = found.is_inherited or earlier.is_inherited
+      found.doubt = greater_doubt(found.doubt, earlier.doubt)
       continue
     }
 
     if point == beginning { found.is_inherited = true }
     entry = @entries[point]
+    if entry.event is :unseen(doubt) { found.doubt = greater_doubt(found.doubt, doubt) }
     match entry.event {
       :set(assignment, _, _) if assignment.name == name => found.points.add(point)
       :round(variables, _, _) if variables.has(name) => found.points.add(point)

@@ -61,3 +61,17 @@ test values_with_call {
 test "the read in a loop's condition sets the loop's own variable" {
   expect values_of("v", "while read -r v && render; do :; done") == "*"
 }
+
+// Whether `render` is known to have the variables that its file was named with.
+fn has_same_variables(commands: Str) -> Bool {
+  outline = Outline.new("v=a; \{ {commands}; render; } >$v")
+  step = outline.steps.last_where(step => step.kind is :program(_)) else panic("no such step")
+  :file(_, at) = step.streams[1] else panic("it has no file")
+  outline.history.earliest_like(step.point) == outline.history.earliest_like(at)
+}
+
+test has_same_variables {
+  "cd a"               => true
+  `a || cd b; eval $c` => true
+  "a || v=b"           => false
+}

@@ -10,7 +10,9 @@ pub data Launch {
   script: Text? = none,  // its real path
   name: Text? = none,    // `$0`
   environment: Map<Text, Text>? = none,
+  has_startup_file: Bool = false,  // which the shell ran first
   start_folder: Text? = none,
+  folder: Text? = none,  // the real path of the one that the shell is in now
 }
 
 pub fn Launch.script_folder(self) -> Text? { "{(try @script).cut_last('/').0}/" }

@@ -5,9 +5,11 @@
 // starts them. That's also the order of their processes in /proc.
 part outline_builder, outline_functions, outline_hidden, outline_sources
 
-import ./assignments { Assignment, Scope, assignments_of, leading_assignments, parameters, passing }
+import ./assignments {
+  Assignment, Scope, assignments_of, hides_assignments, leading_assignments, parameters, passing,
+}
 import ./graph { Graph }
-import ./history { History, Point, beginning, unreached }
+import ./history { Doubt, History, Point, beginning, unreached }
 import ./job_disk { Reason }
 import ./launch { Launch }
 import ./loops
@@ -144,6 +146,7 @@ fn Builder.add_script(edit self) {
   script = copy @outline.sources.files[script_index]
   @at = @add_junction()
   @move_to(beginning)
+  if @outline.sources.launch?.has_startup_file == true { @doubt(:anything) }
   for statement in script.statements {
     @start_statement(statement.last_line)
     for command in statement.commands { @add_outermost(command) }

@@ -24,6 +24,7 @@ type Builder {
   depth: Int = 0,                  // of the command that's being laid out, counting through calls
   outermost_depth: Int = 0,        // of the innermost command that's sure to run
   has_unread_file: Bool = false,   // so far
+  unread_doubt: Doubt = :nothing,  // what a function from an unread file may change
   has_skipped_call: Bool = false,  // since the outline was too large
   source_lines: Set<Int> = Set(),  // that have been laid out
   finder: Finder = Finder.new(),
@@ -330,6 +331,7 @@ fn Builder.add_simple(edit self, simple: Simple, command: Command) {
   }
 
   @assign(simple, command)
+  if hides_assignments(simple) { @doubt(:anything) }
 }
 
 // The variables of the loop that's being laid out, if `simple` is a `read` that gives them items.
@@ -347,6 +349,10 @@ fn Builder.own_line(self, command: Command) -> Int {
 
 fn Builder.set(edit self, take assignment: Assignment, expanded_at: Point, command: Command) {
   @move_to(@outline.history.set(@point(), assignment, expanded_at, @own_line(command)))
+}
+
+fn Builder.doubt(edit self, doubt: Doubt) {
+  if doubt is not :nothing { @move_to(@outline.history.doubt(@point(), doubt)) }
 }
 
 // Gives the current step a point of its own.

@@ -64,7 +64,10 @@ fn Builder.switch_budget(edit self) { @other_size = @size() }
 
 fn Builder.is_too_large(self) -> Bool { @size() > max_inlined_size or @depth > max_inlined_depth }
 
-fn Builder.note_skipped_call(edit self) { @has_skipped_call = true }
+fn Builder.note_skipped_call(edit self) {
+  @has_skipped_call = true
+  @doubt(:anything)
+}
 
 // If a loop defines a function after it has used the name, its later rounds are laid out afresh.
 fn Builder.add_rounds(edit self, repeat: Loop, line: Int) {

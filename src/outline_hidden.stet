@@ -39,17 +39,32 @@ fn Builder.handed_functions(edit self, words: [Word]) -> List<Size> {
   places
 }
 
+// What a command may change in the shell, if it isn't a program after all.
+fn Builder.doubt_after(self, words: [Word]) -> Doubt {
+  name = words.first() else return :nothing
+  if @unread_doubt is not :nothing and @outline.may_be_sourced(name) { return @unread_doubt }
+  if name.literal() is none and @outline.sources.names.has_folder_change() {
+    :folder
+  } else {
+    :nothing
+  }
+}
+
 // Adds a command that's a program, unless it's a function from another file.
 fn Builder.add_program(edit self, simple: Simple, command: Command) {
   kind = Kind.program(signatures_of(simple.words, @outline.settings.globs_can_vanish))
   words = without_timing(simple.words)
   handed = if words.is_empty() { [] } else { @handed_functions(words) }
-  if handed.is_empty() { return @add_command(kind, command) }
+  if handed.is_empty() {
+    @add_command(kind, command)
+    return @doubt(@doubt_after(words))
+  }
 
   first_jump = @jumps.size
   @add_hidden_calls(command, (edit builder) => {
     // The helper's own programs are likeliest to be taken for this step, so it leads to the calls.
     builder.add_command(kind, command)
+    builder.doubt(builder.doubt_after(words))
     for at in handed { builder.add_handed_call(simple, words[at..], command) }
   })
 
@@ -85,8 +100,12 @@ fn Builder.add_eval(edit self, operands: [Word], command: Command) {
   texts = operands.map(evaluated_text)
   text = texts[if texts.first() == "--" { 1 } else { 0 }..].join(" ")
   outer = replace(edit @evaluation, Evaluation { expanded: command.substitutions })
+  is_written_out = operands.all(word => word.parts.all(part => part is not :expansion(_, _)))
   @add_hidden_calls(command, (edit builder) => {
-    if not builder.is_too_large() { builder.add_text(text, command.line) }
+    if builder.is_too_large() { return builder.note_skipped_call() }
+    if not is_written_out { builder.doubt(:anything) }
+    builder.add_text(text, command.line)
+    if not is_written_out { builder.doubt(:anything) }
   })
 
   @evaluation = outer

@@ -56,13 +56,21 @@ fn Builder.add_source(edit self, simple: Simple, words: [Word], command: Command
 
 fn Builder.add_unread(edit self, reason: Reason, command: Command) {
   _ = @outline.unread_sources.get_or_insert(command.line, reason)
-  @add_unread_text(command.line, command.last_line)
+  doubt: Doubt = match reason {
+    :unknown_path => :anything
+    :irregular | :unopened | :missing | :changed => :settings
+    :absent => :nothing
+  }
+
+  @add_unread_text(command.line, command.last_line, doubt)
 }
 
-fn Builder.add_unread_text(edit self, line: Int, last_line: Int) {
+fn Builder.add_unread_text(edit self, line: Int, last_line: Int, doubt: Doubt) {
   @outline.runs_other_text = true
   @has_unread_file = true
   @add_hidden(line, last_line)
+  @doubt(doubt)
+  if doubt is not :nothing { @unread_doubt = :settings }
 }
 
 // `words` are the path and then the file's own arguments. Without any, it keeps its caller's.
@@ -133,6 +141,6 @@ fn Builder.add_statements(edit self, file: Frozen<File>) {
     }
   }
 
-  if file.unread_from is some(line) { @add_unread_text(line, line) }
+  if file.unread_from is some(line) { @add_unread_text(line, line, :anything) }
   @join(@take_returns(first_jump))
 }

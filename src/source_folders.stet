@@ -1,9 +1,15 @@
 // The folder that the shell is in, and the folders of its PATH.
 part of source_paths
 
-// As the shell spells it, which may be through links.
+// As the shell spells it, which may be through links. Unseen text may have changed it, unless
+// the shell is still there.
 fn Finder.folder_at(edit self, outline: Outline, at: Point) -> Text {
-  @value_at(outline, working_folder, at) else panic("the shell is always somewhere")
+  folder = @value_at(outline, working_folder, at) else panic("the shell is always somewhere")
+  if @can_trap_move or @origins_of(outline, working_folder, at).doubt is not :nothing {
+    if real_folder(outline, folder) != launch_of(outline).folder { fail Reason.unknown_path }
+  }
+
+  folder
 }
 
 fn Finder.found_at(edit self, outline: Outline, written: Str, at: Point) -> Found {

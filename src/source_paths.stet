@@ -27,6 +27,7 @@ pub type Finder {
   set_counts: Map<Text, Int> = Map(),
   origins: Map<Text, Map<Point, Origins>> = Map(),
   values: Map<(Point, Bool), Text> = Map(),
+  can_trap_move: Bool = false,
   skips_assignments: Bool = false,  // those that may not have run
 }
 
@@ -34,7 +35,10 @@ pub type Finder {
 pub fn Finder.new() -> Finder { Finder {} }
 
 pub fn Finder.checking(outline: Outline) -> Finder {
-  Finder { set_counts: outline.history.set_counts() }
+  can_trap_move = outline.steps.any(
+    step => step.place.can_resume and step.kind is :builtin("cd" | "pushd" | "popd")
+  )
+  Finder { set_counts: outline.history.set_counts(), can_trap_move }
 }
 
 fn launch_of(outline: Outline) -> read Launch {
@@ -71,9 +75,27 @@ fn is_shells_own(name: Str) -> Bool {
       | "REPLY" | "SECONDS" | "SHLVL"
 }
 
+fn is_from_own_path(outline: Outline, point: Point) -> Bool {
+  (assignment, _) = outline.history.assignment_at(point) else return false
+  ["$0", `${0`, "BASH_SOURCE"].any(name => assignment.value.source().contains(name))
+}
+
+// Whether text that wasn't seen may have set the variable. Scripts don't set the first few that
+// way.
+fn is_in_doubt(outline: Outline, name: Str, origins: Origins) -> Bool {
+  if name == working_folder or name is "HOME" | "IFS" | "CDPATH" { return false }
+  match origins.doubt {
+    :nothing | :folder => false
+    :settings =>
+      origins.points.is_empty() or not origins.points.all(point => is_from_own_path(outline, point))
+    :anything => true
+  }
+}
+
 // The value that every path to the point gives a variable, or none if it's never been set.
 fn Finder.value_at(edit self, outline: Outline, name: Str, at: Point) -> Text? {
   origins = @origins_of(outline, name, at)
+  if is_in_doubt(outline, name, origins) { fail Reason.unknown_path }
   var values = Set<Text>()
   for point in origins.points { values.add(@assigned(outline, point)) }
   if origins.is_inherited and name == working_folder {

@@ -31,6 +31,7 @@ fn launch_with(dialect: Dialect) -> Launch {
       ("PATH", "/bin:/tools"),
     ]),
     start_folder: "/job",
+    folder: "/job",
   }
 }
 
@@ -173,6 +174,43 @@ test "a bare script's name is its BASH_SOURCE only if it wasn't found on the PAT
   launch = Launch { ..launch_with(:bash), name: "job.sh" }
   expect sourced_with(launch, script) == "x"
   expect sourced_with(Launch { ..launch, start_folder: "/home" }, script) == "?"
+}
+
+const unseen_texts: List<Text> = [
+  `eval "$(a)"`,
+  `export $(a)`,
+  `read "$1"`,
+  `printf -v "d$1" a`,
+  `declare -n r=d`,
+  `command export d=/`,
+  `d=/ :`,
+]
+
+test "text that isn't seen may set any variable" {
+  unseen = unseen_texts[each(0..unseen_texts.size)]
+  expect sourced(`d=${0%/*}; ` + unseen + "; . $d/x") == "?"
+  expect sourced("{unseen}; . {each("$TOOLS/x", "x")}") == "?"
+  expect sourced("({unseen}); . $TOOLS/x; {unseen}; d=/job; . $d/x; . ~/x") == "/tools/x x /home/x"
+  expect sourced_with(Launch { ..launch_with(:bash), has_startup_file: true }, ". $TOOLS/x") == "?"
+}
+
+test "so may a file that isn't read, and its functions" {
+  expect sourced(`d=${0%/*}` + "\n. $1\n. $d/x") == "? ?"
+  expect sourced(". $1\nd=/job; a\n. $d/x") == "? ?"
+  expect sourced("for a; do\n. $TOOLS/x\n. $1\ndone") == "? ?"
+  expect sourced("d=/job; a; . $d/x\n. $1") == "x ?"
+}
+
+test "a file that was found is taken to leave the script's own folder alone" {
+  expect sourced(`d=${0%/*}` + "; . /tools; a\n. $d/x") == "x (irregular)"
+  expect sourced("d=/job; . /tools\n. $d/x") == "(irregular) ?"
+  expect sourced("d=/job; . /gone\n. $d/x") == "x (absent)"
+}
+
+test "unseen text may have changed folder, unless the shell is still there" {
+  script = "{each(`eval "$1"`, `try() { "$@"; }; try cd /`, "trap 'cd /' USR1")}; . ./x"
+  expect sourced(script) == "x"
+  expect sourced_with(Launch { ..launch_with(:bash), folder: "/" }, script) == "?"
 }
 
 expect ["", "a", "a/", "/", "/a", "//a//", "a//b/", "/a/b"].map(path => "{folder_part(path)}")

@@ -204,13 +204,15 @@ fn Follower.versions(edit self, sites: [Site], is_command: Bool = false) -> List
 }
 
 // The step's words come first, and then its files.
-fn sites_of(step: Step) -> List<Site> {
+fn sites_of(history: History, step: Step) -> List<Site> {
   words = if step.kind is :program(signatures) { signatures[0].words } else { [] }
   var sites: List<Site> = [Site { word: joined(words), at: step.point, position: :arguments }]
   for _, stream in step.streams.value {
     if stream is :file(word, at) { sites.push(Site { word, at, position: :file }) }
   }
 
+  // A variable has the same text in the words and in a file, if nothing can have set it between.
+  for edit site in sites { site.at = history.earliest_like(site.at) }
   sites
 }
 
@@ -226,7 +228,7 @@ fn spelling_of(step: Step, words: [Word]) -> Spelling {
 // The step with the item wherever it uses the loop's variable by its own name.
 pub fn with_item(outline: Outline, step: Step, round: Round) -> Spelling {
   var follower = Follower.new(outline, round)
-  spelling_of(step, sites_of(step).map(site => Word {
+  spelling_of(step, sites_of(outline.history, step).map(site => Word {
     parts: site.word.parts.map(part => {
       :expansion(source, can_split) = part else return part
       name = variable_of(source) else return part
@@ -240,7 +242,8 @@ pub fn with_item(outline: Outline, step: Step, round: Round) -> Spelling {
 // The step with the text of each variable that was made from the item, in each way that it may be.
 pub fn with_text(outline: Outline, step: Step, round: Round) -> List<Spelling> {
   var follower = Follower.new(outline, round)
-  follower.versions(sites_of(step), is_command: true).map(words => spelling_of(step, words))
+  follower.versions(sites_of(outline.history, step), is_command: true)
+    .map(words => spelling_of(step, words))
 }
 
 // Whether any of the steps may turn into a command that's wanted, in any round. All their variables

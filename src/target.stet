@@ -57,6 +57,12 @@ fn invocation_of(arguments: [Text]) -> Invocation {
   if letters.has('c') { :inline(arguments[at]) } else { :file(arguments[at..]) }
 }
 
+fn is_login(arguments: [Text]) -> Bool {
+  rest = arguments[1..]
+  options = rest[..rest.find_where(word => not word.starts_with("-")) else rest.size]
+  options.any(option => option == "--login" or (not option.starts_with("--") and option.has('l')))
+}
+
 // Shells keep the script at 10 or above, among the descriptors that a redirection has set aside.
 fn script_descriptor(open: [Descriptor], operand: Str, dialect: Dialect) -> Descriptor? {
   kept = open.filter(file => file.number >= 10 and file.closes_on_exec and file.is_read_only)
@@ -121,8 +127,10 @@ pub fn find(pid: Int) -> Target {
 
   started = Clock.now() - procfs.age(shell, procfs.uptime())
   disk = JobDisk { pid: shell.pid, settled: system.FileTime.of(started + clock_margin) }
-  var launch = Launch { disk, dialect }
+  var launch = Launch { disk, dialect, folder: procfs.working_folder(shell.pid) }
   if not status.is_fork { launch.environment = procfs.environment(shell.pid) }
+  launch.has_startup_file = is_login(arguments)
+    or (dialect is :bash and not (launch.environment?.get("BASH_ENV") else "").is_empty())
   operands = match invocation {
     :file(operands) => operands
     :inline(text) => return Target {

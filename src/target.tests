@@ -26,3 +26,4 @@ test "the script is told from an input that was set aside" {
 }
 
 expect line_ends_of("a\n\nbc") == [2, 3, 5]
+expect is_login(["bash", "-el", "a.sh"]) and not is_login(["bash", "--noprofile", "a.sh", "-l"])
