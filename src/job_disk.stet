@@ -90,10 +90,12 @@ pub fn JobDisk.find(self, path: Str) -> Entry {
   Entry { stat: @stat(real) else fail Reason.unopened, path: real }
 }
 
-pub fn JobDisk.lacks(self, path: Str) -> Bool {
-  _ = @find(path) catch reason { return reason is :missing | :absent }
-  false
+pub fn JobDisk.failure_at(self, path: Str) -> Reason? {
+  _ = @find(path) catch reason { return reason }
+  none
 }
+
+pub fn JobDisk.lacks(self, path: Str) -> Bool { @failure_at(path) is some(:missing | :absent) }
 
 // Just opening a named pipe would let its writer go on, so only a regular file is opened.
 pub fn JobDisk.text_of(self, entry: Entry) -> Text {

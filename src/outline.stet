@@ -7,6 +7,7 @@ part outline_builder, outline_functions, outline_hidden, outline_sources
 
 import ./assignments {
   Assignment, Scope, assignments_of, hides_assignments, leading_assignments, parameters, passing,
+  working_folder,
 }
 import ./graph { Graph }
 import ./history { Doubt, History, Point, beginning, unreached }
@@ -19,6 +20,7 @@ import ./redirections { Stream, Streams }
 import ./signature { Signature, signatures_of }
 import ./source_paths { Answer, Finder, Request, Spot }
 import ./sources { File, Sources, script_index }
+import ./start_folder
 import ./syntax { Arm, Branch, Command, Header, Loop, Simple, Substitution }
 import ./words { Word, add_pieces, has_text, joined, variable_of, without_prefix }
 
@@ -81,6 +83,8 @@ pub type Outline {
   pub readonly unread_sources: Map<Int, Reason> = Map(),  // by the line of the `.`
   // of each file, each time that it's sourced
   written_paths: Map<Size, List<(Point, Text)>> = Map(),
+  pub readonly moves: List<Point> = [],  // where the script's own shell changes folder
+  may_move_unseen: Bool = false,
   pub readonly runs_other_text: Bool = false,  // by `eval` or an unread file
   has_unread_file: Bool,  // so there may be other functions, which can call those that were read
   unshown_words: Map<Size, List<Word>> = Map(),  // of a command in `eval`, or an unfollowed call
@@ -117,9 +121,16 @@ pub fn Outline.sourced_as(self, line: Int, at: Point) -> Text? {
   (try paths.get(paths.partition_point(((point, _)) => point <= at) - 1)).1
 }
 
+pub fn Outline.may_move(self) -> Bool { @may_move_unseen or not @moves.is_empty() }
+
 // Without a launch, no sourced file is read.
-pub fn Outline.new(text: Str, take launch: Launch? = none) -> Outline {
-  var sources = Sources.new(text, launch), has_unread_file = false
+pub fn Outline.new(text: Str, launch: Launch? = none) -> Outline {
+  if launch is some(known) { return start_folder.outline_of(text, known) }
+  Outline.of(Sources.new(text, none))
+}
+
+pub fn Outline.of(take sources: Sources) -> Outline {
+  var has_unread_file = false
 
   // What's in a file, or that one is unread, can change how the lines before it are laid out.
   loop {

@@ -348,11 +348,15 @@ fn Builder.own_line(self, command: Command) -> Int {
 }
 
 fn Builder.set(edit self, take assignment: Assignment, expanded_at: Point, command: Command) {
+  is_move = assignment.name == working_folder and @place.subshell is none
   @move_to(@outline.history.set(@point(), assignment, expanded_at, @own_line(command)))
+  if is_move { @outline.moves.push(@point()) }
 }
 
 fn Builder.doubt(edit self, doubt: Doubt) {
-  if doubt is not :nothing { @move_to(@outline.history.doubt(@point(), doubt)) }
+  if doubt is :nothing { return }
+  @move_to(@outline.history.doubt(@point(), doubt))
+  if @place.subshell is none { @outline.may_move_unseen = true }
 }
 
 // Gives the current step a point of its own.

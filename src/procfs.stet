@@ -80,6 +80,13 @@ pub fn target_of(path: Path) -> Text? {
   io.real_path(path) catch _ { none }
 }
 
+// The path that an open file has, or that it had until it was removed.
+pub fn last_path(pid: Int, file: Descriptor) -> Text? {
+  if file.path is not none { return file.path }
+  bytes = try (file_details.link_target(open_file(pid, file.number)) catch _ { none })
+  system.decode_file_name(try bytes.strip_suffix(" (deleted)"))
+}
+
 pub fn working_folder(pid: Int) -> Text? { target_of(link(pid, "cwd")) }
 
 fn field_of(text: [u8], name: Str, radix: Int) -> Int? {

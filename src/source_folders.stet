@@ -92,3 +92,11 @@ fn Finder.search(edit self, outline: Outline, name: Str, at: Point) -> Found {
 
   fail if may_have_gone { Reason.missing } else { Reason.absent }
 }
+
+// Whether the script's own shell is known to change to the folder that has this real path.
+pub fn moves_to(outline: Outline, folder: Str) -> Bool {
+  var finder = Finder.new()
+  outline.moves.any(
+    point => (real_folder(outline, finder.assigned(outline, point)) == folder) catch _ { false }
+  )
+}

@@ -4,6 +4,7 @@ import system { FakeDisk, FileTime }
 import tasks
 import ./fake_proc { add_process, write_file }
 import ./job_disk { JobDisk }
+import ./sources { Sources }
 import ./target { Dialect }
 
 with Fs, Disk, FileInfo, FileControl = FakeDisk.new()
@@ -37,7 +38,7 @@ fn launch_with(dialect: Dialect) -> Launch {
 
 // The files that are read, and then a question mark for each line whose path isn't worked out.
 fn sourced_with(launch: Launch, script: Str) -> Text {
-  outline = Outline.new(script, launch)
+  outline = Outline.of(Sources.new(script, launch))
   names = outline.files[1..].map(index => outline.sources.files[index].name)
   reasons = outline.unread_sources.values()
     .map(reason => if reason is :unknown_path { "?" } else { "({reason.name})" })

@@ -2,7 +2,7 @@
 import io
 import system
 import ./job_disk { JobDisk }
-import ./launch { Launch }
+import ./launch { Launch, Parent }
 import ./processes { Descriptor, Look, ProcessId }
 import ./procfs { bash_script_descriptor }
 import ./signature { file_name }
@@ -105,6 +105,27 @@ fn line_ends_of(bytes: [u8]) -> List<Int> {
 // The times of a file and of a process come from different clocks.
 const clock_margin = 1s
 
+fn parent_of(status: procfs.Status) -> Parent? {
+  name = file_name((try procfs.arguments(status.parent))[0]).trim_prefix("-")
+  is_shell = shells.has(name) or name is "zsh" | "fish"
+  Parent { folder: try procfs.working_folder(status.parent), is_shell }
+}
+
+fn launch_of(status: procfs.Status, arguments: [Text], dialect: Dialect) -> Launch {
+  pid = status.id.pid
+  started = Clock.now() - procfs.age(status.id, procfs.uptime())
+  environment = if status.is_fork { none } else { procfs.environment(pid) }
+  has_bash_file = dialect is :bash and not (environment?.get("BASH_ENV") else "").is_empty()
+  Launch {
+    disk: JobDisk { pid, settled: system.FileTime.of(started + clock_margin) },
+    dialect,
+    environment,
+    has_startup_file: has_bash_file or is_login(arguments),
+    parent: parent_of(status),
+    folder: procfs.working_folder(pid),
+  }
+}
+
 pub fn find(pid: Int) -> Target {
   status = outermost_shell(pid)
   shell = status.id
@@ -125,12 +146,7 @@ pub fn find(pid: Int) -> Target {
     invocation_of(arguments)
   }
 
-  started = Clock.now() - procfs.age(shell, procfs.uptime())
-  disk = JobDisk { pid: shell.pid, settled: system.FileTime.of(started + clock_margin) }
-  var launch = Launch { disk, dialect, folder: procfs.working_folder(shell.pid) }
-  if not status.is_fork { launch.environment = procfs.environment(shell.pid) }
-  launch.has_startup_file = is_login(arguments)
-    or (dialect is :bash and not (launch.environment?.get("BASH_ENV") else "").is_empty())
+  launch = launch_of(status, arguments, dialect)
   operands = match invocation {
     :file(operands) => operands
     :inline(text) => return Target {
@@ -152,7 +168,7 @@ pub fn find(pid: Int) -> Target {
   // This opens the file afresh, so the shell's own position in it doesn't move.
   file = io.open(procfs.open_file(shell.pid, script.number))
   bytes = file.read_all()
-  was_edited = script.is_edited_since(disk.settled)
+  was_edited = script.is_edited_since(launch.disk.settled)
   source = Source {
     descriptor: script.number,
     identity: script.identity,
@@ -171,7 +187,7 @@ pub fn find(pid: Int) -> Target {
     was_edited,
     launch: Launch {
       ..launch,
-      script: script.path,
+      script: procfs.last_path(shell.pid, script),
       name: if status.is_fork { none } else { operands[0] },
     },
   }

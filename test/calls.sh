@@ -40,19 +40,19 @@ expect_function_unmarked() {
 }
 
 for shell in bash dash; do
-  start_export '. ./common.sh' 'retry export_plot "$p"'
+  start_export '. ${unread-./common.sh}' 'retry export_plot "$p"'
   expect_function_followed
 
   start_export '# nothing is sourced' 'eval "export_plot $p"'
   expect_function_followed
 
-  start_export '. ./common.sh' 'echo export_plot'
+  start_export '. ${unread-./common.sh}' 'echo export_plot'
   expect_function_unmarked
   start_export '# nothing is sourced' 'upload export_plot'
   expect_function_unmarked
 
   echo 'retry() { backup log; "$@" || "$@"; }' > backing.sh
-  start_export '. ./backing.sh' 'retry export_plot "$p"'
+  start_export '. ${unread-./backing.sh}' 'retry export_plot "$p"'
   next_hold
   expect_exit 0 $job --watch 0s
   expect_line 'Perhaps at line \(.* \)\?8[ :].*backup log (.*'

@@ -29,9 +29,9 @@ WRAPPERS += ["command -p", "stdbuf -o L", "A=1", "!", "env timeout 600", "timeou
 WRAPPERS += ['env "$setting"', "nice env --", "$launcher", "taskset 0xffffffffffffffff"]
 
 # The tool can't see these commands, so they run ./step by a name that fits no other line.
-HIDDEN = ["eval './other e {line}'", "line={line}; . ./library"]
+HIDDEN = ["eval './other e {line}'", "line={line}; . ${{unset-./library}}"]
 
-# The sourced file has a helper for each way to run a function. Each is given its line first.
+# A sourced file that isn't read has a helper for each way to run a function. Each is given its line first.
 HELPERS = {
     "twice": '"$@"; "$@"',
     "never": ":",
@@ -59,7 +59,7 @@ class Within:
 class Writer:
     def __init__(self, seed):
         self.rng = random.Random(seed)
-        self.lines = ["echo ready; read -r _", ". ./helpers"]
+        self.lines = ["echo ready; read -r _", ". ${unset-./helpers}"]
         self.lines.append(f"r={self.rng.randint(1, 65536)} setting=A=1 launcher=nice")
 
     def step(self):

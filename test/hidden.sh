@@ -9,7 +9,7 @@ expect_running() {
 
 echo 'hold sourced; run() { eval "hold library"; }' > library
 cat > export.sh <<'END'
-. ./library
+. ${unread-./library}
 eval 'hold evaluated'
 run
 sync
@@ -25,7 +25,7 @@ for shell in bash dash; do
 done
 
 # If bash started a program itself, its position is exact, whatever the script has sourced.
-printf '. ./empty\n"$tool" 1\nlaunch\nsync\n' > export.sh
+printf '. ${unread-./empty}\n"$tool" 1\nlaunch\nsync\n' > export.sh
 printf '#!/bin/sh\nexec hold launched\n' > bin/launch
 chmod +x bin/launch
 : > empty

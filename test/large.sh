@@ -91,7 +91,7 @@ expect_text 'likely item: inbox/100000 (99999 more after it)'
 # 10,000 calls by a helper and by eval.
 echo 'retry() { "$@"; }' > common.sh
 awk 'BEGIN {
-  print ". ./common.sh\nf() { [ $1 != 9999 ] || hold $1; }"
+  print ". ${unread-./common.sh}\nf() { [ $1 != 9999 ] || hold $1; }"
   for (i = 1; i <= 10000; i += 2) print "retry f " i "\neval f " i + 1
 }' > handed.sh
 start_job bash handed.sh

@@ -42,11 +42,13 @@ ROUTES = [
     ("env A=1 timeout 60 ACTION", '"$f"'),
     ("eval 'ACTION'", '"$f"'),
     ('c="ACTION"; eval "$c"', "$f"),
+    ('g() { ACTION; }; . ${unset-./helpers}; retry g "$f"', '"$1"'),
     (". ./helpers; retry ACTION", '"$f"'),
+    (". ${unset-./helpers}; retry ACTION", '"$f"'),
 ]
 
 # What can't be told from a removal: any launcher may run the `rm` among its arguments.
-LAUNCHERS = ("$unset", "env", ". ./helpers; retry")
+LAUNCHERS = ("$unset", "env", ". ${unset-./helpers}; retry")
 
 
 def watch(folder, shell, body):
