@@ -68,6 +68,7 @@ fn watch(edit tracker: Tracker, limit: Duration) -> List<Activity> {
     is_late = Clock.monotonic() - start >= if is_passing { limit + retry_limit } else { limit }
     if is_late or (not is_passing and is_settled(tracker, activities)) { return activities }
     _ = tasks.sleep(if is_passing { retry_interval } else { look_interval })
+    _ = tracker.notice_changes()
   }
 }
 
@@ -100,6 +101,9 @@ fn follow(edit tracker: Tracker) {
     announced = Map.of(at_rest, activity => (activity.process.id, activity.likely))
     announce(tracker, stops.newly_stopped(processes).map(report.stopped))
     _ = tasks.sleep(look_interval)
+    if tracker.notice_changes() is some(counterparts) {
+      announced = Map.of_pairs(announced.map((id, steps) => (id, counterparts.of(steps))))
+    }
   }
 
   await_last_command(tracker, edit stops)

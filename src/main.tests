@@ -1,5 +1,6 @@
 // These tests run the real main on a simulated machine. The scripts in test/ try real shells.
 import file_details
+import system
 import tasks
 import server/scenarios { CommandResult, main_host, run_command, start_command }
 import ./fake_proc { add_file, add_process, end_process, set_offset, set_state, write_file }
@@ -481,4 +482,75 @@ test "a script that sources itself is listed once" with scenarios {
     expect printed.starts_with("At line 2 (called from 1) or 2: zip\n")
     expect printed.count("  zip\n") == 1
   })
+}
+
+// What --follow prints, without the times. Each act is a command that starts, or else a change.
+fn followed(acts: [Text], change: fn(Str)) -> List<Text> {
+  add_process(200, 100, acts[0].words().map(word => "{word}"))
+  tool = start_command("100 --follow")
+  var pid = 200
+  for act in acts[1..] {
+    _ = tasks.sleep(1025ms)
+    if act.starts_with("!") {
+      change(act[1..])
+      continue
+    }
+
+    end_process(pid)
+    pid += 1
+    add_process(pid, 100, act.words().map(word => "{word}"))
+  }
+
+  _ = tasks.sleep(1025ms)
+  end_process(100)
+  expect tool.wait_for_exit(1m) == 0
+  tool.stdout().lines().map(line => "{line.trim_prefix("[1m00s] ")}")
+}
+
+test "a file that changes during --follow gets one note, and is then unread" with scenarios {
+  script = ". ./a.sh\n. ./b.sh\nsleep 5\nrender\nsleep 5\nf\ng\n"
+  files: List<(Text, Text)> = [("/job/a.sh", "f() (zip)"), ("/job/b.sh", "g() (mail)")]
+  is_removed = each(true, false)
+  with_files(script, files, () => {
+    lines = followed(["render", "!first", "sleep 5", "!again", "zip", "mail"], which => {
+      if is_removed and which == "first" {
+        io.remove("/job/a.sh")
+      } else {
+        write_file("/job/a.sh", "f() (zip)")
+      }
+    })
+
+    reason = if is_removed {
+      "it can't be opened"
+    } else {
+      "it has changed since the script started"
+    }
+
+    expect lines == [
+      "At line 4: render",
+      "Note: the file sourced at line 1 wasn't read, since {reason}.",
+      "At line 5: sleep 5",
+      "Perhaps at line 6 or b.sh:1: zip",
+      "At b.sh:1 (called from 7): mail",
+      "The script has ended.",
+    ]
+  })
+}
+
+test "so does one whose folder unseen text turns out to change" with scenarios {
+  with_files(
+    "render\neval \"$1\"\n. ./a.sh\n",
+    [("/job/a.sh", "zip"), ("/out/a.sh", "\nzip")],
+    () => {
+      lines = followed(["render", "!/out", "zip"], folder => {
+        io.remove("/proc/100/cwd")
+        file_details.make_symlink(system.any_path(folder), "/proc/100/cwd")
+      })
+
+      expect lines[1..3] == [
+        "Note: the file sourced at line 3 wasn't read, since its path can't be worked out.",
+        "Perhaps at line 2 or 3: zip",
+      ]
+    },
+  )
 }

@@ -16,6 +16,7 @@ import ./launch { Launch }
 import ./loops
 import ./parser { assigned_name }
 import ./pattern { Pattern }
+import ./procfs
 import ./redirections { Stream, Streams }
 import ./signature { Signature, signatures_of }
 import ./source_paths { Answer, Finder, Request, Spot }
@@ -85,6 +86,7 @@ pub type Outline {
   written_paths: Map<Size, List<(Point, Text)>> = Map(),
   pub readonly moves: List<Point> = [],  // where the script's own shell changes folder
   may_move_unseen: Bool = false,
+  relies_on_folder: Bool = false,  // a path was only sure since the shell was still in its folder
   pub readonly runs_other_text: Bool = false,  // by `eval` or an unread file
   has_unread_file: Bool,  // so there may be other functions, which can call those that were read
   unshown_words: Map<Size, List<Word>> = Map(),  // of a command in `eval`, or an unfollowed call
@@ -145,6 +147,24 @@ pub fn Outline.of(take sources: Sources) -> Outline {
     has_unread_file = has_unread_file or builder.has_unread_file
     sources = take builder.outline.sources
   }
+}
+
+// A new outline, if a file has changed or its path has come into doubt. Lines keep their numbers,
+// and one that had a note keeps that note.
+pub fn Outline.updated(self) -> Outline? {
+  launch = try @sources.launch
+  changes = @sources.changes()
+  folder = if @relies_on_folder { procfs.working_folder(launch.disk.pid) } else { launch.folder }
+  if changes.is_empty() and (folder is none or folder == launch.folder) { return none }
+
+  var sources = copy @sources
+  sources.update(changes, procfs.working_folder(launch.disk.pid))
+  var outline = Outline.of(sources)
+  for line, reason in @unread_sources {
+    if outline.unread_sources.has(line) { outline.unread_sources[line] = reason }
+  }
+
+  outline
 }
 
 fn Builder.add_script(edit self) {

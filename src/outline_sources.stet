@@ -25,6 +25,7 @@ fn Builder.doubt_paths(edit self) -> Bool {
   if @guesses.is_empty() { return false }
   var finder = Finder.checking(@outline)
   wrong = @guesses.filter(guess => finder.find(@outline, guess.request) != guess.answer)
+  @outline.relies_on_folder = finder.relies_on_folder
   for guess in wrong {
     @outline.sources.doubted.add((guess.line, guess.request.word))
   }

@@ -6,6 +6,7 @@ part of source_paths
 fn Finder.folder_at(edit self, outline: Outline, at: Point) -> Text {
   folder = @value_at(outline, working_folder, at) else panic("the shell is always somewhere")
   if @can_trap_move or @origins_of(outline, working_folder, at).doubt is not :nothing {
+    @relies_on_folder = true
     if real_folder(outline, folder) != launch_of(outline).folder { fail Reason.unknown_path }
   }
 
@@ -78,6 +79,7 @@ fn Finder.search(edit self, outline: Outline, name: Str, at: Point) -> Found {
   var may_have_gone = false
   for folder in folders {
     found = @found_at(outline, folder + name, at)
+    if outline.sources.has_lost(found.path) { return found }
     if disk.lacks(found.path.trim_suffix(name)) { continue }
     entry = disk.find(found.path) catch reason {
       if reason is :changed | :irregular { fail reason }

@@ -28,7 +28,8 @@ pub type Finder {
   origins: Map<Text, Map<Point, Origins>> = Map(),
   values: Map<(Point, Bool), Text> = Map(),
   can_trap_move: Bool = false,
-  skips_assignments: Bool = false,  // those that may not have run
+  pub readonly relies_on_folder: Bool = false,  // that the shell is in now
+  skips_assignments: Bool = false,              // those that may not have run
 }
 
 // For an outline that's still being laid out, so that its answers are only guesses.

@@ -94,3 +94,27 @@ pub fn Sources.open(edit self, path: Str) -> Outcome {
   @by_path[path] = outcome
   outcome
 }
+
+// Whether there was a file at the path, which has changed or gone.
+pub fn Sources.has_lost(self, path: Str) -> Bool {
+  @by_path.get(path) is some(:unread(:changed | :missing))
+}
+
+// The paths whose files are no longer the ones that were read.
+pub fn Sources.changes(self) -> List<(Text, Reason)> {
+  launch = @launch else return []
+  @by_path.filter_map((path, outcome) => {
+    :file(index) = outcome else return none
+    entry = launch.disk.find(path) catch reason {
+      return (path, if reason is :absent { Reason.missing } else { reason })
+    }
+
+    if @by_version.get(Version.of(entry.stat)) == index { none } else { (path, Reason.changed) }
+  })
+}
+
+// Those files stay unread, even if they're put back.
+pub fn Sources.update(edit self, changes: [(Text, Reason)], take folder: Text?) {
+  for (path, reason) in changes { @by_path[path] = :unread(reason) }
+  if edit @launch is some(launch) { launch.folder = folder }
+}

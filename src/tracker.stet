@@ -1,6 +1,7 @@
 // Keeps what has been seen of a script, and works out which steps its processes can be.
 part tracker_truth, proofs/tracker
 
+import ./counterparts { Counterparts }
 import ./evidence { Match, best, has_step }
 import ./graph { is_among }
 import ./outline { Outline, Step, first_step }
@@ -75,6 +76,27 @@ pub fn Tracker.observe(edit self, look: Look) -> List<Activity> {
   @narrow_likely()
   @forget_finished(look)
   @activities(look)
+}
+
+// Outlines the script afresh if a sourced file has changed. What was seen outside it still counts.
+pub fn Tracker.notice_changes(edit self) -> Counterparts? {
+  outline = try @outline.updated()
+  counterparts = Counterparts(@outline, outline)
+  @history.retain(sighting => {
+    not sighting.matches.any(
+      found => evidence.is_specific(found) and counterparts.of([found.step]).is_empty()
+    )
+  })
+
+  for edit sighting in @history {
+    sighting.likely = counterparts.of(sighting.likely)
+    carried = sighting.matches.flat_map(found => counterparts.of([found.step])
+      .map(step => Match { ..found, step }))
+    sighting.matches = Set.of(carried).keys()
+  }
+
+  @outline = outline
+  counterparts
 }
 
 pub fn Tracker.latest_look(self) -> read Look { @latest else panic("nothing has been observed") }
