@@ -12,7 +12,8 @@ pub data Launch {
   script: Text? = none,  // its real path
   name: Text? = none,    // `$0`
   environment: Map<Text, Text>? = none,
-  has_startup_file: Bool = false,  // which the shell ran first
+  is_environment_late: Bool = false,  // it's as the job has it now, and not as it started
+  has_startup_file: Bool = false,     // which the shell ran first
   parent: Parent? = none,
   folder: Text? = none,        // the real path of the one that the shell is in now
   start_folder: Text? = none,  // as the shell spells it

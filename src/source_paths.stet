@@ -93,6 +93,15 @@ fn is_in_doubt(outline: Outline, name: Str, origins: Origins) -> Bool {
   }
 }
 
+fn Finder.inherited(self, outline: Outline, name: Str) -> Text? {
+  launch = launch_of(outline)
+  if launch.is_environment_late and (@set_counts.has(name) or outline.sources.mention("{name}=")) {
+    fail Reason.unknown_path
+  }
+
+  (launch.environment else fail Reason.unknown_path).get(name)
+}
+
 // The value that every path to the point gives a variable, or none if it's never been set.
 fn Finder.value_at(edit self, outline: Outline, name: Str, at: Point) -> Text? {
   origins = @origins_of(outline, name, at)
@@ -101,11 +110,10 @@ fn Finder.value_at(edit self, outline: Outline, name: Str, at: Point) -> Text? {
   for point in origins.points { values.add(@assigned(outline, point)) }
   if origins.is_inherited and name == working_folder {
     values.add(launch_of(outline).start_folder else fail Reason.unknown_path)
+  } else if origins.is_inherited and name == "IFS" {
+    values.add(" \t\n")
   } else if origins.is_inherited {
-    environment = launch_of(outline).environment else fail Reason.unknown_path
-    if name == "IFS" {
-      values.add(" \t\n")
-    } else if environment.get(name) is some(value) {
+    if @inherited(outline, name) is some(value) {
       values.add(value)
     } else if values.is_empty() {
       return none

@@ -214,5 +214,12 @@ test "unseen text may have changed folder, unless the shell is still there" {
   expect sourced_with(Launch { ..launch_with(:bash), folder: "/" }, script) == "?"
 }
 
+test "a variable that's only known as it is now mustn't be set anywhere" {
+  launch = Launch { ..launch_with(:bash), is_environment_late: true }
+  expect sourced_with(launch, ". $TOOLS/x") == "/tools/x"
+  expect sourced_with(launch, ". $TOOLS/x; TOOLS=/tools a") == "?"
+  expect sourced_with(launch, ". x; read PATH") == "?"
+}
+
 expect ["", "a", "a/", "/", "/a", "//a//", "a//b/", "/a/b"].map(path => "{folder_part(path)}")
   == [".", ".", ".", "/", "/", "/", "a", "/a"]

@@ -111,16 +111,27 @@ fn parent_of(status: procfs.Status) -> Parent? {
   Parent { folder: try procfs.working_folder(status.parent), is_shell }
 }
 
+// A fork shows the variables that its parent started with, so one of its programs is asked instead.
+fn exported_by(shell: ProcessId) -> Map<Text, Text>? {
+  look = try procfs.look(shell)
+  program = try look.processes.first_where(process => process.role is :program(_))
+  if (try procfs.status(program.id.pid)).is_fork { return none }
+  var variables = try procfs.environment(program.id.pid)
+  variables.retain((name, _) => name is not "PWD" | "OLDPWD")
+  variables
+}
+
 fn launch_of(status: procfs.Status, arguments: [Text], dialect: Dialect) -> Launch {
   pid = status.id.pid
   started = Clock.now() - procfs.age(status.id, procfs.uptime())
-  environment = if status.is_fork { none } else { procfs.environment(pid) }
+  environment = if status.is_fork { exported_by(status.id) } else { procfs.environment(pid) }
   has_bash_file = dialect is :bash and not (environment?.get("BASH_ENV") else "").is_empty()
   Launch {
     disk: JobDisk { pid, settled: system.FileTime.of(started + clock_margin) },
     dialect,
     environment,
-    has_startup_file: has_bash_file or is_login(arguments),
+    is_environment_late: status.is_fork,
+    has_startup_file: has_bash_file or (not status.is_fork and is_login(arguments)),
     parent: parent_of(status),
     folder: procfs.working_folder(pid),
   }
@@ -176,6 +187,9 @@ pub fn find(pid: Int) -> Target {
     edited: script.edited,
   }
 
+  // A fork doesn't show the name that its script was run by.
+  path = procfs.last_path(shell.pid, script)
+  name: Text? = if status.is_fork { path } else { operands[0] }
   Target {
     shell,
     command_line: arguments,
@@ -185,11 +199,7 @@ pub fn find(pid: Int) -> Target {
     arguments: operands[1..],
     source: if was_edited { none } else { source },
     was_edited,
-    launch: Launch {
-      ..launch,
-      script: procfs.last_path(shell.pid, script),
-      name: if status.is_fork { none } else { operands[0] },
-    },
+    launch: Launch { ..launch, script: path, name },
   }
 }
 

@@ -9,6 +9,7 @@ top=$PWD
 # Makes a fresh site/, whose job.sh has been through sed with these arguments.
 make_site() {
   stop_job
+  watched=
   cd "$top"
   rm -rf site
   mkdir -p site/lib
@@ -36,7 +37,7 @@ END
   ln -s ../started ../released .
 }
 
-look() { expect_exit 0 $job --watch 0s "$@"; }
+look() { expect_exit 0 ${watched:-$job} --watch 0s "$@"; }
 skip() { for _ in $(seq "$1"); do next_hold; done; }
 expect_at() { expect_line "$1: .*$2 (pid .*"; }
 
@@ -84,7 +85,16 @@ expect_unread() {
 start_from_above() {
   echo LIB=lib > site.conf
   cd ..
-  TOOLS=$top/site start_job $shell site/job.sh
+  if [ "$1" = named ]; then
+    TOOLS=$top/site start_job $shell site/job.sh
+  else
+    # bash runs a script that has no #! line in a fork.
+    chmod +x site/job.sh
+    start_job $shell -c 'TOOLS=$PWD/site site/job.sh & echo $! > pid; wait'
+    until [ -s pid ]; do sleep 0.01; done
+    watched=$(cat pid)
+    rm pid
+  fi
 }
 
 for shell in bash dash; do
@@ -92,15 +102,17 @@ for shell in bash dash; do
   start_job $shell job.sh
   expect_plots_followed
 
-  make_site
-  start_from_above
-  expect_plots_followed
-  make_site -e '1c cd "$(dirname "$0")"' -e '2c . ./lib/common.sh; cd /'
-  start_from_above
-  expect_plots_followed
-  make_site -e '1c . "${0%/*}/site.conf"' -e '2c . "$TOOLS/$LIB/common.sh"'
-  start_from_above
-  expect_plots_followed
+  for way in named run; do
+    make_site
+    start_from_above $way
+    expect_plots_followed
+    make_site -e '1c cd "$(dirname "$0")"' -e '2c . ./lib/common.sh; cd /'
+    start_from_above $way
+    expect_plots_followed
+    make_site -e '1c . "${0%/*}/site.conf"' -e '2c . "$TOOLS/$LIB/common.sh"'
+    start_from_above $way
+    expect_plots_followed
+  done
 
   make_site -e '2s/$/; logged() { retry "$@"; }/' -e '5c logged export_plot "$p"'
   start_job $shell job.sh
