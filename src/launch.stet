@@ -42,7 +42,7 @@ pub fn Launch.may_be_start(self, folder: Str) -> Bool {
 }
 
 // With `..` in it, `$0` can lead to the script from many folders.
-fn Launch.is_shown_by_name(self, folder: Str) -> Bool {
+pub fn Launch.is_shown_by_name(self, folder: Str) -> Bool {
   @is_name_telling() and @name?.split('/').has("..") == false and @leads_to_script(folder)
 }
 
@@ -58,12 +58,12 @@ fn Launch.is_shown_by_parent(self, folder: Str) -> Bool {
 pub fn Launch.likeliest_start(self) -> (Text, Bool)? {
   here = try @folder
   named: Text = @environment?.get("PWD") else ""
-  if not named.starts_with("/") { return (here, @is_shown_by_name(here)) }
+  if not named.starts_with("/") { return (here, false) }
 
   // The shell goes on using a link that has been replaced, and all that's behind it has changed.
   if @disk.failure_at(named) == :changed { return (named, true) }
   is_here = @real_path(named) == here
-  if not is_here and not @may_be_start(named) { return (here, @is_shown_by_name(here)) }
+  if not is_here and not @may_be_start(named) { return (here, false) }
   is_shown = @is_shown_by_name(named) and (is_here or not @is_shown_by_name(here))
   (named, is_shown or @is_shown_by_parent(named))
 }

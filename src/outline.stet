@@ -85,7 +85,7 @@ pub type Outline {
   // of each file, each time that it's sourced
   written_paths: Map<Size, List<(Point, Text)>> = Map(),
   pub readonly moves: List<Point> = [],  // where the script's own shell changes folder
-  may_move_unseen: Bool = false,
+  pub readonly may_move_unseen: Bool = false,
   relies_on_folder: Bool = false,  // a path was only sure since the shell was still in its folder
   pub readonly runs_other_text: Bool = false,  // by `eval` or an unread file
   has_unread_file: Bool,  // so there may be other functions, which can call those that were read
@@ -137,7 +137,8 @@ pub fn Outline.of(take sources: Sources) -> Outline {
   // What's in a file, or that one is unread, can change how the lines before it are laid out.
   loop {
     file_count = sources.files.size
-    var builder = Builder { outline: Outline { sources, has_unread_file } }
+    empty = Outline { sources, has_unread_file }
+    var builder = Builder { finder: Finder.new(empty), outline: empty }
     builder.add_script()
     has_doubts = builder.doubt_paths()
     is_settled = not has_doubts

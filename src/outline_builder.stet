@@ -27,7 +27,7 @@ type Builder {
   unread_doubt: Doubt = :nothing,  // what a function from an unread file may change
   has_skipped_call: Bool = false,  // since the outline was too large
   source_lines: Set<Int> = Set(),  // that have been laid out
-  finder: Finder = Finder.new(),
+  finder: Finder,
   guesses: List<Guess> = [],
   trap_steps: List<Size> = [],
   repeated_bytes: Int = 0,  // of files that have been laid out more than once

@@ -2,12 +2,16 @@
 part of source_paths
 
 // As the shell spells it, which may be through links. Unseen text may have changed it, unless
-// the shell is still there.
+// the shell is still there, with no later `cd` that could have brought it back.
 fn Finder.folder_at(edit self, outline: Outline, at: Point) -> Text {
   folder = @value_at(outline, working_folder, at) else panic("the shell is always somewhere")
-  if @can_trap_move or @origins_of(outline, working_folder, at).doubt is not :nothing {
+  if @can_trap_move { fail Reason.unknown_path }
+  if @origins_of(outline, working_folder, at).doubt is not :nothing {
     @relies_on_folder = true
-    if real_folder(outline, folder) != launch_of(outline).folder { fail Reason.unknown_path }
+    may_be_back = outline.moves.last() is some(last) and last > at
+    if may_be_back or real_folder(outline, folder) != launch_of(outline).folder {
+      fail Reason.unknown_path
+    }
   }
 
   folder
@@ -95,10 +99,22 @@ fn Finder.search(edit self, outline: Outline, name: Str, at: Point) -> Found {
   fail if may_have_gone { Reason.missing } else { Reason.absent }
 }
 
-// Whether the script's own shell is known to change to the folder that has this real path.
-pub fn moves_to(outline: Outline, folder: Str) -> Bool {
-  var finder = Finder.new()
-  outline.moves.any(
-    point => (real_folder(outline, finder.assigned(outline, point)) == folder) catch _ { false }
-  )
+// Where a `cd` leads: to one real path or to the job's first folder, wherever that was, or
+// elsewhere.
+pub type Move = fixed(Text) | to_start | other
+
+fn Finder.real_destination(edit self, outline: Outline, point: Point) -> Text? {
+  real_folder(outline, @assigned(outline, point)) catch _ { none }
+}
+
+// Those of the script's own shell. Each is tried from `start`, from the root and from nowhere.
+pub fn moves_of(outline: Outline, start: Str) -> List<Move> {
+  var from_start = Finder { start }, from_root = Finder { start: "/" }
+  var from_nowhere = Finder { start: none }
+  outline.moves.map(point => {
+    if from_nowhere.real_destination(outline, point) is some(folder) { return Move.fixed(folder) }
+    is_back = from_start.real_destination(outline, point) == start
+      and from_root.real_destination(outline, point) == "/"
+    if is_back { :to_start } else { :other }
+  })
 }

@@ -24,6 +24,7 @@ const max_value_bytes = 1 << 17
 
 // A finder remembers its answers, so it only sees the loops that were finished when it was asked.
 pub type Finder {
+  start: Text?,  // the folder that the job started in
   set_counts: Map<Text, Int> = Map(),
   origins: Map<Text, Map<Point, Origins>> = Map(),
   values: Map<(Point, Bool), Text> = Map(),
@@ -33,13 +34,15 @@ pub type Finder {
 }
 
 // For an outline that's still being laid out, so that its answers are only guesses.
-pub fn Finder.new() -> Finder { Finder {} }
+pub fn Finder.new(outline: Outline) -> Finder {
+  Finder { start: outline.sources.launch?.start_folder }
+}
 
 pub fn Finder.checking(outline: Outline) -> Finder {
   can_trap_move = outline.steps.any(
     step => step.place.can_resume and step.kind is :builtin("cd" | "pushd" | "popd")
   )
-  Finder { set_counts: outline.history.set_counts(), can_trap_move }
+  Finder { ..Finder.new(outline), set_counts: outline.history.set_counts(), can_trap_move }
 }
 
 fn launch_of(outline: Outline) -> read Launch {
@@ -109,7 +112,7 @@ fn Finder.value_at(edit self, outline: Outline, name: Str, at: Point) -> Text? {
   var values = Set<Text>()
   for point in origins.points { values.add(@assigned(outline, point)) }
   if origins.is_inherited and name == working_folder {
-    values.add(launch_of(outline).start_folder else fail Reason.unknown_path)
+    values.add(@start else fail Reason.unknown_path)
   } else if origins.is_inherited and name == "IFS" {
     values.add(" \t\n")
   } else if origins.is_inherited {

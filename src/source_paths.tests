@@ -136,6 +136,7 @@ const unknown_folders: List<Text> = [
   "a || cd lib",
   "pushd lib",
   "popd",
+  "trap 'cd /' USR1",
   "for a; do cd ..; done",
   "f() \{ cd lib; a || f; }; f",
   "CDPATH=/tools; cd lib",
@@ -209,8 +210,9 @@ test "a file that was found is taken to leave the script's own folder alone" {
 }
 
 test "unseen text may have changed folder, unless the shell is still there" {
-  script = "{each(`eval "$1"`, `try() { "$@"; }; try cd /`, "trap 'cd /' USR1")}; . ./x"
+  script = "{each(`eval "$1"`, `try() { "$@"; }; try cd /`)}; . ./x"
   expect sourced(script) == "x"
+  expect sourced(script + "; cd /job") == "?"
   expect sourced_with(Launch { ..launch_with(:bash), folder: "/" }, script) == "?"
 }
 

@@ -35,13 +35,13 @@ test "a shell that can't have moved started where it is, whatever PWD says" {
   expect file_for("/job/job.sh", each("", "/job", "/other"), "/other", ". ./x") == "/other/x"
   expect file_for("../job/job.sh", "/job", "/other", ". ./x") == "/other/x"
   expect file_for("job.sh", "/other", "/job", ". ./x") == "x"
+  expect file_for("job.sh", "/other", "/job", `cd "$(dirname "$0")"; . ./x; cd /`) == "x"
 }
 
 test "one that has moved started where its name leads to the script" {
   expect file_for("job/job.sh", "/", "/other", ". ./x; cd /other") == "/x"
   expect file_for("link.sh", "/other", "/job", ". ./x; cd /job") == "/other/x"
   expect file_for("job.sh", "/job", "/other", ". ./y") == "y"
-  expect file_for("job.sh", "/other", "/job", ". ./x; cd $1") == "x"
 }
 
 test "PWD alone isn't believed" {
@@ -52,7 +52,17 @@ test "PWD alone isn't believed" {
   expect file_for("/job/job.sh", "/job", "/other", `. ./x; eval "$1"`) == "?"
 }
 
-test "it is if the shell is there, and the script didn't take it there" {
+test "nor is the shell's own folder, since the script may have been run through a link" {
+  expect file_for("job.sh", "/", "/job", ". ./x; cd {each("$1", "..", "/job")}") == "?"
+}
+
+test "a link that leads back to the shell's folder may have brought it there" {
+  launch = launch_of("/job/job.sh", "", "/other")
+  file_details.make_symlink("/other", "/other/link")
+  expect file_with(launch, ". ./x; cd link") == "?"
+}
+
+test "PWD is believed if the shell is there, and the script didn't take it there" {
   expect file_for("/job/job.sh", "/job", "/job", ". ./x; cd /") == "x"
   expect file_for("/job/job.sh", "/job", "/job", ". ./x; cd /job") == "?"
 }
