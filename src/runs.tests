@@ -1,8 +1,13 @@
 // Generates scripts, runs them in a tiny interpreter that shares nothing with the outline, and
 // shows the tracker only some of their commands.
 import random
-import ./fake_looks { id_of, program, shell }
+import system { FakeDisk, FileTime }
+import ./fake_looks { id_of, program, shell, tracker_of }
+import ./fake_proc { add_process, write_file }
+import ./job_disk { JobDisk }
+import ./launch { Launch }
 import ./marks { marks_of }
+import ./outline { Outline }
 import ./processes { Descriptor, Look, comes_before }
 import ./target { Source, Target }
 import ./tracker { Tracker }
@@ -254,6 +259,85 @@ test "whatever is missed, the true line and all that runs after it are marked" (
         line = tracker.outline.steps[step].line
         is_variable = writer.lines[line - 1].contains("$v") or writer.lines[line - 1].has('@')
         expect is_variable or writer.shown[line] == running.command.shown
+      }
+    }
+  }
+}
+
+// A script whose lines have been moved into files, where each keeps its number.
+type Scattered {
+  files: List<List<Text>>,  // the first is the script, and the others are /1, /2 and so on
+  homes: List<Size>,        // the file that has each line
+}
+
+// `first` and `end` are indexes, and the lines between are all in one file.
+fn Scattered.move_out(edit self, first: Size, end: Size) {
+  (from, to) = (@homes[first], @files.size)
+  @files.push(List.filled(end, ""))
+  for at in first..end {
+    @files[to][at] = replace(edit @files[from][at], if at == first { ". /{to}" } else { "" })
+    @homes[at] = to
+  }
+}
+
+// Moves runs of whole statements, and then single commands from anywhere.
+fn scattered(edit writer: Writer) -> Scattered {
+  var moved = Scattered { files: [writer.lines], homes: List.filled(writer.lines.size, 0) }
+  var first = 0
+  for end in Outline.new(writer.lines.join("\n")).statement_ends {
+    if writer.rng.below(3) == 0 { continue }
+    if writer.rng.below(2) == 0 { moved.move_out(first, end) }
+    first = end
+  }
+
+  for at, line in writer.lines {
+    is_command = ["$unset", " tool", "break", "continue", "exit"].any(text => line.contains(text))
+    if is_command and not line.has('\'') and writer.rng.below(4) == 0 { moved.move_out(at, at + 1) }
+  }
+
+  moved
+}
+
+// A line's number in its own file.
+fn number_of(outline: Outline, line: Int) -> Int { line - outline.file_of(line).1.first_line + 1 }
+
+fn numbers_of(outline: Outline, steps: [Size]) -> List<Int> {
+  steps.map(step => number_of(outline, outline.steps[step].line))
+}
+
+test "text that's moved into sourced files keeps its lines and marks" (seed: u32)
+    with Fs, Disk, FileInfo, FileControl = FakeDisk.new() {
+  set_time_limit(120s)
+  var writer = Writer { rng: random.new(seed) }
+  events = drawn_run(edit writer)
+  moved = scattered(edit writer)
+  add_process(1, 0, ["sh"])
+  for at, lines in moved.files { write_file("/{at}", lines.join("\n") + "\n") }
+
+  disk = JobDisk { pid: 1, settled: FileTime.of(Clock.now() + 1h) }
+  launch = Launch { disk, dialect: each(:bash, :dash), script: "/0" }
+  text = moved.files[0].join("\n") + "\n"
+  var whole = tracker_of(writer.lines.join("\n"))
+  var split = Tracker.new(Target { shell: id_of(1), name: "0", text, launch })
+  expect split.outline.unread_sources.is_empty()
+
+  for event in events {
+    if writer.rng.below(2) == 0 { continue }
+    look = look_at(event, source_of(writer.lines))
+    (expected, found) = (whole.observe(look), split.observe(look))
+    expect found.map(
+      one => (numbers_of(split.outline, one.likely), numbers_of(split.outline, one.possible))
+    )
+      == expected.map(
+        one => (numbers_of(whole.outline, one.likely), numbers_of(whole.outline, one.possible))
+      )
+
+    expected_marks = marks_of(whole.outline, writer.lines.size, expected)
+    marks = marks_of(split.outline, split.outline.sources.line_count, found)
+    for file in split.outline.sources.files {
+      home = file.name.to_int() else 0
+      for at in 0..file.line_count {
+        if moved.homes[at] == home { expect marks[file.first_line - 1 + at] == expected_marks[at] }
       }
     }
   }

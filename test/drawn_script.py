@@ -57,9 +57,12 @@ class Within:
 
 
 class Writer:
-    def __init__(self, seed):
+    def __init__(self, seed, is_all_read):
         self.rng = random.Random(seed)
-        self.lines = ["echo ready; read -r _", ". ${unset-./helpers}"]
+        self.hidden = HIDDEN[:1] if is_all_read else HIDDEN
+        helpers = "./read_helpers" if is_all_read else "${unset-./helpers}"
+        self.lines = ["echo ready; read -r _", f". {helpers}"]
+        self.breaks = []  # indexes of lines that begin a statement
         self.lines.append(f"r={self.rng.randint(1, 65536)} setting=A=1 launcher=nice")
 
     def step(self):
@@ -115,7 +118,7 @@ class Writer:
         elif kind == 13 and not within.is_function:
             self.lines.append(f"kill -{rng.choice(SIGNALS)} $$")
         elif kind == 14:
-            self.lines.append(rng.choice(HIDDEN).format(line=len(self.lines) + 1))
+            self.lines.append(rng.choice(self.hidden).format(line=len(self.lines) + 1))
         elif kind == 15 and within.depth == 0:
             self.lines.append("walk 1")
         else:
@@ -123,6 +126,8 @@ class Writer:
 
     def add_block(self, within):
         for _ in range(self.rng.randint(1, 2 if within.depth else 4)):
+            if not within.depth:
+                self.breaks.append(len(self.lines))
             self.add_command(within)
 
     def add_traps(self):
@@ -156,11 +161,35 @@ def write_files(step):
     with open("helpers", "w") as file:
         for name, body in HELPERS.items():
             file.write(f'{name}() {{\n./other e "$1"; shift; {body}\n}}\n')
+    with open("read_helpers", "w") as file:
+        for name, body in HELPERS.items():
+            file.write(f"{name}() {{\nshift; " + body.replace('"$@"', '"$@" again') + "\n}\n")
 
 
 def draw_script(seed):
-    writer = Writer(seed)
+    return write_script(Writer(seed, is_all_read=False))
+
+
+def draw_files(seed, name):
+    """Moves runs of statements into files that can be read, where each line keeps its number.
+
+    Returns each file's lines, and the file that has each line.
+    """
+    writer = Writer(seed, is_all_read=True)
+    lines = write_script(writer)
+    files, homes = {name: lines}, [name] * len(lines)
+    for first, end in zip(writer.breaks, writer.breaks[1:]):
+        if writer.rng.random() < 0.6:
+            part = f"{name}.{first}"
+            files[part] = [""] * first + lines[first:end]
+            lines[first:end] = [f". ./{part}"] + [""] * (end - first - 1)
+            homes[first:end] = [part] * (end - first)
+    return files, homes
+
+
+def write_script(writer):
     for name in FUNCTIONS:
+        writer.breaks.append(len(writer.lines))
         writer.add_function(name, 2 if name == "f" else 1)
     writer.add_helpers()
     writer.add_tidy()

@@ -1,10 +1,12 @@
 #!/usr/bin/env python3
 """Holds random scripts at each command under real shells, and checks the whole listing's marks.
 
-The commands that are held have to be marked as running, and all that run later as remaining. To
-search further, give the first seed and the number of scripts.
+The commands that are held have to be marked as running, and all that run later as remaining. Each
+seed also gives a script that has some of its text in sourced files. To search further, give the first
+seed and the number of scripts.
 """
 import contextlib
+import itertools
 import os
 import random
 import re
@@ -15,7 +17,7 @@ import time
 from concurrent.futures import ProcessPoolExecutor
 
 sys.dont_write_bytecode = True
-from drawn_script import draw_script, write_files
+from drawn_script import draw_files, draw_script, write_files
 
 PROGRAM = os.environ["PROGRAM"]
 MAX_LOOKS = 40
@@ -73,8 +75,12 @@ def is_all_in_sight(leader, parents):
 
 def look(leader):
     output = subprocess.check_output([PROGRAM, str(leader), "-w", "0s"], text=True)
-    listing = re.findall(r"^([ ?+~&=>-]{2}) +(\d+)  ", output, re.M)
-    return {int(line): mark.strip() for mark, line in listing}, re.sub("#+", "#", output)
+    marks = {}
+    for section in output.split("\n\n")[1:-1]:
+        heading = re.match(r"(\S+):\n", section)
+        for mark, line in re.findall(r"^([ ?+~&=>-]{2}) +(\d+)  ", section, re.M):
+            marks[heading and heading[1], int(line)] = mark.strip()
+    return marks, re.sub("#+", "#", output)
 
 
 def run(leader, log, rng):
@@ -91,15 +97,22 @@ def run(leader, log, rng):
     return [int(entry.split()[1]) for entry in read(log).splitlines()], looks
 
 
-def watch(seed, shell):
+def watch(case):
     """Returns how many marks it checked."""
-    name, lines = f"{shell}{seed}", draw_script(seed)
-    with open(f"{name}.sh", "w") as script:
-        script.write("\n".join(lines + [""]))
+    seed, shell, is_split = case
+    name = f"{shell}{seed}{'s' * is_split}"
+    script = f"{name}.sh"
+    files, homes = draw_files(seed, script) if is_split else ({script: draw_script(seed)}, None)
+    for path, lines in files.items():
+        with open(path, "w") as file:
+            file.write("\n".join(lines + [""]))
+
+    def place(line):
+        return homes[line - 1] if is_split and homes[line - 1] != script else None, line
 
     null, variables = subprocess.DEVNULL, {**os.environ, "LOG": f"{name}.log"}
     options = dict(stdin=null, stdout=null, stderr=null, env=variables, start_new_session=True)
-    with subprocess.Popen([shell, f"{name}.sh"], **options) as job:
+    with subprocess.Popen([shell, script], **options) as job:
         try:
             ran, looks = run(job.pid, f"{name}.log", random.Random(seed))
         finally:
@@ -108,11 +121,14 @@ def watch(seed, shell):
     checked = 0
     for running, count, marks, output in looks:
         for line in running:
-            assert marks[line] in ("=>", "=?", "&"), f"{name}: line {line} was running in\n{output}"
+            mark = marks.get(place(line))
+            assert mark in ("=>", "=?", "&"), f"{name}: line {line} was running in\n{output}"
 
         later = set(ran[count:])
         for line in later:
-            assert marks[line] not in ("", "?"), f"{name}: line {line} ran after\n{output}"
+            mark = marks.get(place(line), "")
+            assert mark not in ("", "?"), f"{name}: line {line} ran after\n{output}"
+        assert not (is_split and "Note:" in output), output
         checked += len(running) + len(later)
     return checked
 
@@ -122,8 +138,8 @@ if __name__ == "__main__":
     write_files('trap "exit 0" USR2\necho $$ $2 >> "$LOG"\nread -r _ < never')
 
     first_seed, count = map(int, sys.argv[1:] or [0, 40])
-    seeds = [*range(first_seed, first_seed + count)]
+    cases = itertools.product(range(first_seed, first_seed + count), ["bash", "dash"], [False, True])
     with ProcessPoolExecutor(4) as pool:
-        total = sum(pool.map(watch, seeds * 2, ["bash"] * count + ["dash"] * count))
+        total = sum(pool.map(watch, cases))
     print(f"checked {total} marks")
-    assert total >= 20 * count
+    assert total >= 40 * count
