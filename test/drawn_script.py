@@ -163,7 +163,9 @@ def write_files(step):
             file.write(f'{name}() {{\n./other e "$1"; shift; {body}\n}}\n')
     with open("read_helpers", "w") as file:
         for name, body in HELPERS.items():
-            file.write(f"{name}() {{\nshift; " + body.replace('"$@"', '"$@" again') + "\n}\n")
+            # As with ./other, what an `eval` runs mustn't look just like one of these commands.
+            body = body.replace('"$@"', '"$@" again').replace("cat", "cat -u")
+            file.write(f"{name}() {{\nshift; {body}\n}}\n")
 
 
 def draw_script(seed):
