@@ -140,12 +140,13 @@ pub fn Outline.of(take sources: Sources) -> Outline {
     empty = Outline { sources, has_unread_file }
     var builder = Builder { finder: Finder.new(empty), outline: empty }
     builder.add_script()
+    is_any_unread = builder.note_unread()
     has_doubts = builder.doubt_paths()
     is_settled = not has_doubts
       and builder.outline.sources.files.size == file_count
-      and (has_unread_file or not builder.has_unread_file)
+      and (has_unread_file or not is_any_unread)
     if is_settled { return builder.outline }
-    has_unread_file = has_unread_file or builder.has_unread_file
+    has_unread_file = has_unread_file or is_any_unread
     sources = take builder.outline.sources
   }
 }
@@ -191,7 +192,4 @@ fn Builder.add_script(edit self) {
 
   @end_shell(0)
   @add_traps()
-  if @has_skipped_call and not @source_lines.has_all(@outline.sources.names.source_lines) {
-    @has_unread_file = true
-  }
 }

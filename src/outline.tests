@@ -120,9 +120,9 @@ test "a wrapper only calls the function that it was passed" {
 }
 
 test "a command that may be from a sourced file calls the functions that it's handed" {
-  functions = "f() (a)\ng() (b)\nc\n"
+  functions = "f() (a)\ng() (b)\nif x; then c\n"
   source = each(". ./library", "source library", "load() (command . $1); load")
-  text = "{functions}COMMAND\nd; exit; {source}"
+  text = "{functions}COMMAND\nd; exit; fi; {source}"
   expect after(text.replace("COMMAND", "retry -n 3 g 'f' x"), "c") == "hidden retry b a d"
   expect after(text.replace("COMMAND", "time retry_$mode f"), "c") == "hidden hidden time a d"
   expect after(text.replace("COMMAND", "retry f"), "a") == "hidden retry a d"

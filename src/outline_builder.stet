@@ -21,9 +21,9 @@ type Builder {
   open_calls: List<OpenCall> = [],
   traps: List<Trap> = [],
   evaluation: Evaluation? = none,  // that the command being laid out is written in
-  depth: Int = 0,                  // of the command that's being laid out, counting through calls
-  outermost_depth: Int = 0,        // of the innermost command that's sure to run
-  has_unread_file: Bool = false,   // so far
+  depth: Int = 0,  // of the command that's being laid out, counting through calls
+  outermost_depth: Int = 0,  // of the innermost command that's sure to run
+  unread_steps: Map<Size, Reason?> = Map(),  // what can't be parsed has no reason
   unread_doubt: Doubt = :nothing,  // what a function from an unread file may change
   has_skipped_call: Bool = false,  // since the outline was too large
   source_lines: Set<Int> = Set(),  // that have been laid out

@@ -56,7 +56,6 @@ fn Builder.add_source(edit self, simple: Simple, words: [Word], command: Command
 }
 
 fn Builder.add_unread(edit self, reason: Reason, command: Command) {
-  _ = @outline.unread_sources.get_or_insert(command.line, reason)
   doubt: Doubt = match reason {
     :unknown_path => :anything
     :irregular | :unopened | :missing | :changed => :settings
@@ -64,14 +63,32 @@ fn Builder.add_unread(edit self, reason: Reason, command: Command) {
   }
 
   @add_unread_text(command.line, command.last_line, doubt)
+  @unread_steps[@at] = reason
 }
 
 fn Builder.add_unread_text(edit self, line: Int, last_line: Int, doubt: Doubt) {
-  @outline.runs_other_text = true
-  @has_unread_file = true
   @add_hidden(line, last_line)
+  @unread_steps[@at] = none
   @doubt(doubt)
   if doubt is not :nothing { @unread_doubt = :settings }
+}
+
+// Gives the lines their notes, and returns whether the script may source any text that's unread.
+fn Builder.note_unread(edit self) -> Bool {
+  var is_any_unread =
+    @has_skipped_call and not @source_lines.has_all(@outline.sources.names.source_lines)
+  if @unread_steps.is_empty() and not is_any_unread { return false }
+  is_reached = @outline.graph.after([first_step])
+  for step, note in @unread_steps {
+    if not is_reached[step] { continue }
+    is_any_unread = true
+    if note is some(reason) {
+      _ = @outline.unread_sources.get_or_insert(@outline.steps[step].line, reason)
+    }
+  }
+
+  if is_any_unread { @outline.runs_other_text = true }
+  is_any_unread
 }
 
 // `words` are the path and then the file's own arguments. Without any, it keeps its caller's.

@@ -74,6 +74,7 @@ test "a function is only guessed to be handed on while some file is unread" {
   expect marked(script, [""], "b") == ". . => | ."
   expect marked(script + "; . /gone", [""], "b") == ". + => | ."
   expect marked(script + "; load() (. $1)", [""], "b") == ". . => | ."
+  expect marked(script + "; exit; . $1", [""], "b") == ". . => | ."
   expect marked(script, ["if"], "b") == ". + => | ."
 }
 
