@@ -22,7 +22,7 @@ pub type Doubt =
   | settings  // any variable but one that's made from the path of the script or of its own file
   | anything
 
-fn greater_doubt(first: Doubt, second: Doubt) -> Doubt {
+pub fn greater_doubt(first: Doubt, second: Doubt) -> Doubt {
   if Int(first) > Int(second) { first } else { second }
 }
 
@@ -52,15 +52,22 @@ fn History.add(edit self, take event: Event, take previous: List<Point>) -> Poin
     :shift(_) | :end_of_call(_, _) | :round(_, _, _) => false
   }
 
-  var same_as: Point? = none
-  if sets_nothing {
-    earlier =
-      Set.of(previous.map(point => @earliest_like(point)).filter(point => point > beginning))
-    if earlier.size <= 1 { same_as = earlier.keys().first() else beginning }
-  }
-
+  same_as = if sets_nothing { @common_earliest(previous) } else { none }
   @entries.push(Entry { event, previous, same_as })
   @entries.size - 1
+}
+
+// A path that has set nothing yet doesn't count.
+fn History.common_earliest(self, points: [Point]) -> Point? {
+  var common = beginning
+  for point in points {
+    earliest = @earliest_like(point)
+    if earliest <= beginning { continue }
+    if common != beginning and common != earliest { return none }
+    common = earliest
+  }
+
+  common
 }
 
 // The first point that's known to have the same variables as this one.

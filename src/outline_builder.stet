@@ -25,6 +25,7 @@ type Builder {
   outermost_depth: Int = 0,  // of the innermost command that's sure to run
   unread_steps: Map<Size, Reason?> = Map(),  // what can't be parsed has no reason
   unread_doubt: Doubt = :nothing,  // what a function from an unread file may change
+  greatest_doubt: Doubt = :nothing,  // so far, where a `cd` counts too
   has_skipped_call: Bool = false,  // since the outline was too large
   source_lines: Set<Int> = Set(),  // that have been laid out
   finder: Finder,
@@ -350,12 +351,16 @@ fn Builder.own_line(self, command: Command) -> Int {
 fn Builder.set(edit self, take assignment: Assignment, expanded_at: Point, command: Command) {
   is_move = assignment.name == working_folder and @place.subshell is none
   @move_to(@outline.history.set(@point(), assignment, expanded_at, @own_line(command)))
-  if is_move { @outline.moves.push(@point()) }
+  if is_move {
+    @outline.moves.push(@point())
+    @greatest_doubt = greater_doubt(@greatest_doubt, :folder)
+  }
 }
 
 fn Builder.doubt(edit self, doubt: Doubt) {
   if doubt is :nothing { return }
   @move_to(@outline.history.doubt(@point(), doubt))
+  @greatest_doubt = greater_doubt(@greatest_doubt, doubt)
   if @place.subshell is none { @outline.may_move_unseen = true }
 }
 

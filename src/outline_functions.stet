@@ -291,10 +291,8 @@ fn Builder.note_trap(edit self, operands: [Word], line: Int) {
   @traps.push_unique(Trap { text, line, is_in_subshell, is_only_for_exit })
 }
 
-// A point that follows each one where a trap may have been set.
-fn Builder.point_of_traps(edit self) -> Point {
-  if @traps.is_empty() { return unreached }
-  point = @mark()
+// Leads to the point from each one where a trap may have been set.
+fn Builder.add_trap_detours(edit self, point: Point) {
   has_subshells = @traps.any(trap => trap.is_in_subshell)
   var can_interrupt = @outline.graph.after(@trap_steps)
   for step in @trap_steps { can_interrupt[step] = true }
@@ -303,8 +301,6 @@ fn Builder.point_of_traps(edit self) -> Point {
       @outline.history.add_detour(@outline.steps[at].point, point)
     }
   }
-
-  point
 }
 
 // A trap can run at any time. It's laid out after the script's end, which every step leads to.
@@ -312,7 +308,7 @@ fn Builder.add_traps(edit self) {
   @place.is_in_trap = true
   for name, definitions in @replaced { @functions[name].definitions.extend(definitions) }
   first = @at
-  any_time = @point_of_traps()
+  any_time = @mark()
   var layouts = List<TrapLayout>()
   while layouts.size < @traps.size {
     trap = copy @traps[layouts.size]
@@ -323,13 +319,13 @@ fn Builder.add_traps(edit self) {
     returns_from = @at
     @end_shell(0)
     @link(start, @at)
-    @outline.history.add_detour(@point(), any_time)
     layouts.push(TrapLayout { start, returns_from, end: @at })
   }
 
   // Signals come in any order, and can come again.
   can_repeat = @traps.any(trap => trap.is_in_subshell or not trap.is_only_for_exit)
   if @traps.size > 1 or can_repeat { @link(@at, first) }
+  if not @guesses.is_empty() { @add_trap_detours(any_time) }
   @note_resuming(layouts)
 }
 

@@ -43,7 +43,7 @@ fn Builder.handed_functions(edit self, words: [Word]) -> List<Size> {
 fn Builder.doubt_after(self, words: [Word]) -> Doubt {
   name = words.first() else return :nothing
   if @unread_doubt is not :nothing and @outline.may_be_sourced(name) { return @unread_doubt }
-  if name.literal() is none and @outline.sources.names.has_folder_change() {
+  if @outline.sources.names.has_folder_change() and name.literal() is none {
     :folder
   } else {
     :nothing

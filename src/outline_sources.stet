@@ -3,6 +3,12 @@ part of outline
 
 // Past this, a file that's sourced again becomes a hidden step, as a call that's too large does.
 const max_repeated_bytes = 2_000_000
+const bytes_per_command = 100  // however short it is
+const bytes_per_repeat = 400   // for finding its path, even if it's recursive
+
+fn weight_of(file: File) -> Int {
+  file.text.size + bytes_per_command * file.statements.sum(statement => statement.commands.size)
+}
 
 fn Builder.is_dash(self) -> Bool { @outline.sources.launch?.dialect == :dash }
 
@@ -109,10 +115,17 @@ fn Builder.add_file(
   }
 
   is_repeat = @outline.files.has(index)
+  if is_repeat { @repeated_bytes += bytes_per_repeat }
   same = @open_calls.find_where(open => open.file == index and open.passed == passed)
-  is_too_large = @depth > max_inlined_depth or (is_repeat and @repeated_bytes > max_repeated_bytes)
-  if is_too_large or same is not none { return @add_unfollowed(words, same, command) }
-  if is_repeat { @repeated_bytes += file.text.size } else { @outline.files.push(index) }
+  if @depth > max_inlined_depth or same is not none { return @add_unfollowed(words, same, command) }
+  if is_repeat and @repeated_bytes > max_repeated_bytes {
+    // It can't do more than was done the last time.
+    @add_hidden(command.line, command.last_line)
+    @outline.unshown_words[@at] = words
+    return @doubt(@greatest_doubt)
+  }
+
+  if is_repeat { @repeated_bytes += weight_of(file) } else { @outline.files.push(index) }
 
   @add_step(:builtin("."), command.line, command.last_line)
   outer = @enter(if has_arguments { :call(words) } else { :file }, command.line)

@@ -70,6 +70,15 @@ fn Finder.destination(edit self, outline: Outline, words: [Word], spot: Spot) ->
   folder
 }
 
+// A folder on the PATH that isn't there is taken never to have been.
+fn Finder.entry_at(edit self, disk: JobDisk, path: Str, name: Str) -> Entry {
+  if @failures.get(path) is some(reason) { fail reason }
+  disk.find(path) catch reason {
+    @failures[path] = if disk.lacks(path.trim_suffix(name)) { Reason.absent } else { reason }
+    fail @failures[path]
+  }
+}
+
 // A name without a slash is looked for on the PATH, and then by bash in its own folder.
 fn Finder.search(edit self, outline: Outline, name: Str, at: Point) -> Found {
   (disk, is_bash) = (launch_of(outline).disk, launch_of(outline).dialect is :bash)
@@ -84,8 +93,7 @@ fn Finder.search(edit self, outline: Outline, name: Str, at: Point) -> Found {
   for folder in folders {
     found = @found_at(outline, folder + name, at)
     if outline.sources.has_lost(found.path) { return found }
-    if disk.lacks(found.path.trim_suffix(name)) { continue }
-    entry = disk.find(found.path) catch reason {
+    entry = @entry_at(disk, found.path, name) catch reason {
       if reason is :changed | :irregular { fail reason }
       may_have_gone = may_have_gone or reason is :missing
       continue

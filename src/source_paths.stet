@@ -4,7 +4,7 @@ part source_folders
 
 import ./assignments { physical_option, working_folder }
 import ./history { Origins, Point }
-import ./job_disk { Reason }
+import ./job_disk { Entry, JobDisk, Reason }
 import ./launch { Launch }
 import ./outline { Outline }
 import ./parser { assigned_name }
@@ -28,6 +28,7 @@ pub type Finder {
   set_counts: Map<Text, Int> = Map(),
   origins: Map<Text, Map<Point, Origins>> = Map(),
   values: Map<(Point, Bool), Text> = Map(),
+  failures: Map<Text, Reason> = Map(),  // of the paths that were tried on the PATH
   can_trap_move: Bool = false,
   pub readonly relies_on_folder: Bool = false,  // that the shell is in now
   skips_assignments: Bool = false,              // those that may not have run

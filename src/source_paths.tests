@@ -89,6 +89,7 @@ const unknown_paths: List<Text> = [
   `f() { . ~/x; HOME=/job; f; }; f`,
   `f() { a || f; . ~/x; HOME=/job; }; f`,
   `trap '. ~/x' INT; a; HOME=/job`,
+  `trap '. ~/x' INT; trap 'HOME=/job' USR1`,
   `for TOOLS in /job; do . $TOOLS/x; done`,
   `: ${EMPTY:=/job}; . "$EMPTY/x"`,
   `BASH_ARGV0=/tools/a; . "${0%/*}/x"`,

@@ -98,6 +98,31 @@ start_job bash handed.sh
 timeout 10 "$PROGRAM" $job --watch 0s > out
 expect_text 'At line 2 (called from 10001): '
 
+# A sourced file of 50,000 lines, and 5,000 files that each have a function.
+seq 50000 | sed 's/.*/hold plot&.dwg/' > a.sh
+mkdir parts
+for i in $(seq 5000); do echo "f$i() { hold $i; }" > parts/$i; done
+printf '. ./a.sh\nmailout done\n' > sourcing.sh
+{ seq 5000 | sed 's,^,. parts/,'; echo f4999; } > parts.sh
+for shell in bash dash; do
+  start_job $shell sourcing.sh
+  timeout 5 "$PROGRAM" $job > out
+  expect_line 'At a.sh:1 (called from 1): .*hold plot1.dwg (.*'
+  start_job $shell parts.sh
+  timeout 10 "$PROGRAM" $job > out
+  expect_text 'At parts/4999:1 (called from 5001): '
+done
+
+# 20 files that all source each other.
+for i in $(seq 20); do
+  { echo "[ -z \"\$done$i\" ] || return; done$i=1"; seq 20 | sed 's,.*,. "$HERE/parts/&",'; } > parts/$i
+done
+printf '%s\n' 'HERE=$(cd "$(dirname "$0")" && pwd)' '. "$HERE/parts/1"' 'hold last' : > mutual.sh
+start_job bash mutual.sh
+timeout 30 "$PROGRAM" $job --watch 0s > out
+expect_text 'At line 3: '
+[ "$(grep -c '^Note' out)" = 0 ]
+
 # 3,000 functions, each of which may call any other.
 awk 'BEGIN {
   for (i = 1; i <= 3000; i++) print "f" i "() { $tool; hold " i "; }"
