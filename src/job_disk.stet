@@ -99,6 +99,16 @@ pub fn JobDisk.lacks(self, path: Str) -> Bool { @failure_at(path) is some(:missi
 
 // Just opening a named pipe would let its writer go on, so only a regular file is opened.
 pub fn JobDisk.text_of(self, entry: Entry) -> Text {
+  claim before file_details.open_regular_file(_) { entry.stat.kind is :file }
+
+  // The text is from the file that was found, and that still hadn't changed once it had been read.
+  claim before io.File.read_all(_, _) { file_details.metadata_of never called }
+  claim if succeeds {
+    last file_details.metadata_of returned stat
+      and stat.changed <= @settled
+      and (stat.device, stat.inode) == (entry.stat.device, entry.stat.inode)
+  }
+
   if entry.stat.kind is not :file { fail Reason.irregular }
   (bytes, stat) = {
     file = file_details.open_regular_file(procfs.path_for(@pid, entry.path))

@@ -37,6 +37,14 @@ pub type Sources {
   by_path: Map<Text, Outcome> = Map(),
   by_version: Map<Version, Size> = Map(),
 }
+  // No line is in two files, so a mark or a name can't stray into another.
+  claim every at, file in @files {
+    1 <= file.first_line
+      and file.first_line + file.line_count <= @line_count + 1
+      and every earlier in @files[..at] {
+        earlier.first_line + earlier.line_count <= file.first_line
+      }
+  }
 
 pub fn Sources.new(script: Str, take launch: Launch?) -> Sources {
   var sources = Sources { launch }
