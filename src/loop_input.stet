@@ -47,10 +47,10 @@ fn line_before(take file: io.File, offset: Int) -> InputLine? {
 pub data Input { number: Int, at_loop: Streams, at_step: Streams }
 
 // A redirection inside the loop may have set the file aside, under a number that the shell chose.
-fn held_input(shell: Process, input: Input, script: (Int, Int)?) -> Descriptor? {
+fn held_input(shell: Process, input: Input, scripts: [(Int, Int)]) -> Descriptor? {
   some(:file(word, _)) = input.at_loop.get(input.number) else return none
   files = shell.descriptors.filter(file => {
-    file.is_read_only and file.identity != script and file_score(word, file) >= 0
+    file.is_read_only and not scripts.has(file.identity) and file_score(word, file) >= 0
   })
 
   if input.at_step.get(input.number) == input.at_loop.get(input.number) {
@@ -74,11 +74,16 @@ fn line_of(shell: Process, held: Descriptor) -> InputLine? {
   if (stat.device, stat.inode) == held.identity { line_before(file, try held.offset) } else { none }
 }
 
-// `script` is the identity of the script's own file.
-pub fn current_line(look: Look, process: Process, input: Input, script: (Int, Int)?) -> InputLine? {
+// `scripts` has the identities of the script's own file and of those that it sources.
+pub fn current_line(
+  look: Look,
+  process: Process,
+  input: Input,
+  scripts: [(Int, Int)],
+) -> InputLine? {
   for shell in look.processes {
     if shell.id != process.id and not is_below(process.lineage, shell.lineage) { continue }
-    held = held_input(shell, input, script) else continue
+    held = held_input(shell, input, scripts) else continue
     return line_of(shell, held) catch _ { none }
   }
 

@@ -228,8 +228,9 @@ fn input_item(
 
   at_step = steps[activity.likely[0]].streams
   input = Input { number: reader.descriptor, at_loop: start.streams, at_step }
-  script = tracker.target.source?.identity
-  found = try current_line(tracker.latest_look(), activity.process, input, script)
+  var scripts = tracker.outline.sources.identities()
+  if tracker.target.source is some(source) { scripts.push(source.identity) }
+  found = try current_line(tracker.latest_look(), activity.process, input, scripts)
 
   // A command that reads the loop's input moves the position too, so the line has to fit.
   splits = splits_of(found.text, reader.separators(tracker.outline), reader.variables.size)

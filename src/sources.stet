@@ -103,6 +103,10 @@ pub fn Sources.open(edit self, path: Str) -> Outcome {
   outcome
 }
 
+pub fn Sources.identities(self) -> List<(Int, Int)> {
+  @by_version.map((version, _) => version.identity)
+}
+
 // Whether there was a file at the path, which has changed or gone.
 pub fn Sources.has_lost(self, path: Str) -> Bool {
   @by_path.get(path) is some(:unread(:changed | :missing))

@@ -152,6 +152,15 @@ for shell in bash dash; do
     expect_listing '->1 +2 steps.sh: 1 2 3 =?4 =?5 +6 7'
   done
 
+  # dash keeps a sourced file open, just as it does an input that it has set aside.
+  make_site -e '1c list=plots.txt; . ./steps.sh' -e '2,6d'
+  printf '%s\n' 'while read -r p; do' 'render "$p" < /dev/null' 'done < "$list"' > steps.sh
+  seq 7 9 > plots.txt
+  start_job $shell job.sh
+  skip 1
+  look
+  expect_line '  loop at steps.sh:1, likely item 2 of 3: 8'
+
   make_site -e '2c . "$(cat which.txt)"'
   echo ./lib/common.sh > which.txt
   start_job $shell job.sh
