@@ -26,9 +26,12 @@ pub fn greater_doubt(first: Doubt, second: Doubt) -> Doubt {
   if Int(first) > Int(second) { first } else { second }
 }
 
+// Where an assignment is written, and whether it's to a function's own variable.
+pub data Writing { line: Int, is_local: Bool }
+
 type Event =
   | meeting  // of several paths
-  | set(Assignment, expanded_at: Point, line: Int)
+  | set(Assignment, expanded_at: Point, Writing)
   | unseen(Doubt)
   | shift(count: Size?)
   | end_of_call(start: Point, locals: Set<Text>)
@@ -83,9 +86,9 @@ pub fn History.set(
   at: Point,
   take assignment: Assignment,
   expanded_at: Point,
-  line: Int,
+  writing: Writing,
 ) -> Point {
-  @add(:set(assignment, expanded_at, line), [at])
+  @add(:set(assignment, expanded_at, writing), [at])
 }
 
 // A point of its own for a detour to lead to.
@@ -183,16 +186,17 @@ pub fn History.sources_before(self, name: Str, round: Point) -> List<Source> {
 }
 
 pub fn History.line_at(self, point: Point) -> Int {
-  :set(_, _, line) = @entries[point].event else panic("nothing is set there")
-  line
+  :set(_, _, writing) = @entries[point].event else panic("nothing is set there")
+  writing.line
 }
 
-// How many places in the text set each variable.
+// How many places in the text set each variable, other than as a function's own.
 pub fn History.set_counts(self) -> Map<Text, Int> {
   var counts = Map<Text, Int>(), seen = Set<(Assignment, Int)>()
   for entry in @entries {
     match entry.event {
-      :set(assignment, _, line) => if seen.add((assignment, line)) {
+      :set(assignment, _, writing) => if not writing.is_local
+          and seen.add((assignment, writing.line)) {
         counts.increment(assignment.name)
       }
       :round(variables, _, _) => for name in variables { counts.increment(name) }

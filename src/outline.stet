@@ -10,7 +10,7 @@ import ./assignments {
   working_folder,
 }
 import ./graph { Graph }
-import ./history { Doubt, History, Point, beginning, greater_doubt, unreached }
+import ./history { Doubt, History, Point, Writing, beginning, greater_doubt, unreached }
 import ./job_disk { Reason }
 import ./launch { Launch }
 import ./loops

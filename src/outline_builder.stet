@@ -350,7 +350,9 @@ fn Builder.own_line(self, command: Command) -> Int {
 
 fn Builder.set(edit self, take assignment: Assignment, expanded_at: Point, command: Command) {
   is_move = assignment.name == working_folder and @place.subshell is none
-  @move_to(@outline.history.set(@point(), assignment, expanded_at, @own_line(command)))
+  is_local = @scope.locals.has(assignment.name) and @open_calls.any(open => open.file is none)
+  writing = Writing { line: @own_line(command), is_local }
+  @move_to(@outline.history.set(@point(), assignment, expanded_at, writing))
   if is_move {
     @outline.moves.push(@point())
     @greatest_doubt = greater_doubt(@greatest_doubt, :folder)

@@ -55,6 +55,7 @@ test "what a path can be made of" {
   expect sourced(`a=~; export b=$a/x; . "$b"`) == "/home/x"
   expect sourced(`d='/job/a b'; e=$d; . "$e/x"`) == "a b/x"
   expect sourced(`. /job/conf; . "$TOOLS/$LIB/x"`) == "conf /tools/lib/x"
+  expect sourced(`d=/job; f() { local d=$1; }; f a; . $d/x`) == "x"
   expect sourced(`f() { local d; d=/job; . $d/x; }; f; f`) == "x"
 }
 
@@ -82,6 +83,8 @@ const unknown_paths: List<Text> = [
   `d=/job; . $d/x; d=/tools`,
   `d=/job; f() { read d; }; f; . $d/x`,
   `(d=/job); . $d/x`,
+  `d=/job; f() { local d=$1; . $d/x; }; f a`,
+  `f() { TOOLS=/job; local TOOLS; }; f; . $TOOLS/x`,
   `a || d=/job; . $d/x`,
   `a || TOOLS=/job; . $TOOLS/x`,
   `while a; do . $TOOLS/x; TOOLS=/job; done`,
