@@ -13,6 +13,7 @@ pub data Launch {
   name: Text? = none,    // `$0`
   environment: Map<Text, Text>? = none,
   is_environment_late: Bool = false,  // it's as the job has it now, and not as it started
+  is_script_edited: Bool = false,     // so its shell may have been given other paths
   has_startup_file: Bool = false,     // which the shell ran first
   parent: Parent? = none,
   folder: Text? = none,        // the real path of the one that the shell is in now

@@ -476,6 +476,13 @@ test "each line whose file isn't read gets one note" with scenarios {
   })
 }
 
+test "a script that's been edited may not name the file that its shell sourced" with scenarios {
+  with_files(". ./a.sh\n", [("/job/a.sh", "zip"), ("/job/b.sh", "zip")], () => {
+    write_file("/job/job.sh", ". ./b.sh\n")
+    expect report_during("zip").contains("line 1 wasn't read, since its path can't be worked out")
+  })
+}
+
 test "a script that sources itself is listed once" with scenarios {
   with_files("[ $A ] || \{ A=1; . /job/job.sh; }\nzip\n", [], () => {
     printed = report_during("zip")

@@ -45,7 +45,7 @@ fn without_dots(path: Str) -> Text {
 fn Finder.destination(edit self, outline: Outline, words: [Word], spot: Spot) -> Text {
   clears_search = words[0].source() == "CDPATH=" and assigned_name(words[0]) is not none
   var rest = without_prefix(words[if clears_search { 1 } else { 0 }..])
-  if rest[0].literal() != "cd" { fail Reason.unknown_path }
+  if rest[0].literal() != "cd" or outline.sources.names.defines("cd") { fail Reason.unknown_path }
   option = rest.get(1)?.literal()
   rest = rest[if option is some("-L" | "-P") { 2 } else { 1 }..]
   written = if rest.is_empty() {

@@ -140,6 +140,7 @@ const unknown_folders: List<Text> = [
   "a || cd lib",
   "pushd lib",
   "popd",
+  "cd() \{ :; }; cd lib",
   "trap 'cd /' USR1",
   "for a; do cd ..; done",
   "f() \{ cd lib; a || f; }; f",

@@ -88,6 +88,7 @@ fn Sources.load(edit self, path: Str) -> Size {
   if @by_version.get(version) is some(index) { return index }
 
   text = launch.disk.text_of(entry)
+  if launch.is_script_edited { fail Reason.unknown_path }
   name = entry.path.trim_prefix(launch.script_folder() else "")
   is_script = entry.path == launch.script and text == @files[script_index].text
   index = if is_script { script_index } else { @add(name, text) }

@@ -199,7 +199,7 @@ pub fn find(pid: Int) -> Target {
     arguments: operands[1..],
     source: if was_edited { none } else { source },
     was_edited,
-    launch: Launch { ..launch, script: path, name },
+    launch: Launch { ..launch, script: path, name, is_script_edited: was_edited },
   }
 }
 
