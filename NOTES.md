@@ -3,6 +3,8 @@
 ## Open questions
 - After a file whose path can't be worked out, or an `eval` of a variable, should a later
   `. "$HERE/lib/common.sh"` still be read? For now it isn't, since that text may have set HERE.
+- bash hides the `$0` of a script that has no `#!` line, like the ticket's job.sh. Is it right to
+  take the script's real path for it? That's wrong if it was run through a link in another folder.
 
 ## Rules that must always hold
 1. No part of my script, or of a file that it sources, is ever run by the tool, and the running job
@@ -33,7 +35,8 @@
   subshell that's busy says nothing about the commands beside it. A variable's text separates none.
 - If a shell's children can all be jobs and no `wait` fits, it's "Perhaps at" any command that may
   have one, if the script uses `eval` or sources a file that isn't read.
-- Under bash, a program from `eval` or a sourced file has a rougher position than the script's own.
+- Under bash, a program from `eval`, or one that starts before a `.` has finished, has a rougher
+  position than the script's own.
 - The tool answers at once if one line fits each process, and none is just starting or ending. While
   a shell is busy, it may look for a quarter of a second longer than `--watch` says.
 - It looks 20 times a second, and remembers nothing from one run to the next.
@@ -50,6 +53,7 @@
   it was renamed or had its mode changed, since that looks the same as `cp -p`. After an edit,
   `--follow` keeps to the text that it first read.
 - If part of a script can't be parsed, there's a note, and all from there on counts as one step.
+  In a sourced file, that's the rest of the file, which is then unread.
 - A command whose name is written out is likelier than one whose name is a variable. A recursive
   call, `eval` and a file that isn't read can be any program. What a recursive call can come back
   to gets `~`. A file that sources itself, however indirectly, is like a recursive call.
@@ -62,9 +66,17 @@
   a slash in its name, comes after `command` or `exec`, or is sure to be a function that was read.
   It may call its functions in a subshell, a pipeline or the background, and with other
   redirections. So the script remains even if one of them exits.
-- A `.` in a function that nothing calls sources nothing, and so gets no note.
+- A `.` that can't be reached, as in a function that nothing calls, gets no note and leaves no file
+  unread. dash has no `source`, so there that's a path that can't be worked out.
+- bash gives a sourced file the words after its path as arguments, and dash doesn't.
+- For a path, a function's `local` doesn't count as setting the variable again, and PATH may be set
+  any number of times. A variable's one assignment may be in a branch, if the job didn't start with
+  that variable and there's no file at the path without it.
+- A file that's sourced again is followed until such repeats come to about 2 MB, counting 400 bytes
+  for each and 100 for each command. After that, or 300 levels deep, it can be any program.
 - A sourced file is named by its real path, with links followed, and so is the script's folder.
-- A file that changes during `--follow` gets one note, and is unread from then on.
+- When a file changes during `--follow`, the order that was seen outside it still counts. A line
+  keeps its first note.
 - `eval "$command"` may call whatever `$command` may. The assignments, definitions and traps that
   are written out in an `eval` count as ones that may happen.
 - Calls by name are followed for 200,000 steps and words, and those by a sourced helper or `eval`

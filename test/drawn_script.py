@@ -31,7 +31,7 @@ WRAPPERS += ['env "$setting"', "nice env --", "$launcher", "taskset 0xffffffffff
 # The tool can't see these commands, so they run ./step by a name that fits no other line.
 HIDDEN = ["eval './other e {line}'", "line={line}; . ${{unset-./library}}"]
 
-# A sourced file that isn't read has a helper for each way to run a function. Each is given its line first.
+# The sourced file has a helper for each way to run a function. Each is given its line first.
 HELPERS = {
     "twice": '"$@"; "$@"',
     "never": ":",

@@ -115,7 +115,8 @@ done
 
 # 20 files that all source each other.
 for i in $(seq 20); do
-  { echo "[ -z \"\$done$i\" ] || return; done$i=1"; seq 20 | sed 's,.*,. "$HERE/parts/&",'; } > parts/$i
+  echo "[ -z \"\$done$i\" ] || return; done$i=1" > parts/$i
+  seq 20 | sed 's,.*,. "$HERE/parts/&",' >> parts/$i
 done
 printf '%s\n' 'HERE=$(cd "$(dirname "$0")" && pwd)' '. "$HERE/parts/1"' 'hold last' : > mutual.sh
 start_job bash mutual.sh

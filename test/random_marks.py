@@ -2,8 +2,8 @@
 """Holds random scripts at each command under real shells, and checks the whole listing's marks.
 
 The commands that are held have to be marked as running, and all that run later as remaining. Each
-seed also gives a script that has some of its text in sourced files. To search further, give the first
-seed and the number of scripts.
+seed also gives a script that has some of its text in sourced files. To search further, give the
+first seed and the number of scripts.
 """
 import contextlib
 import itertools
@@ -138,7 +138,8 @@ if __name__ == "__main__":
     write_files('trap "exit 0" USR2\necho $$ $2 >> "$LOG"\nread -r _ < never')
 
     first_seed, count = map(int, sys.argv[1:] or [0, 40])
-    cases = itertools.product(range(first_seed, first_seed + count), ["bash", "dash"], [False, True])
+    seeds = range(first_seed, first_seed + count)
+    cases = itertools.product(seeds, ["bash", "dash"], [False, True])
     with ProcessPoolExecutor(4) as pool:
         total = sum(pool.map(watch, cases))
     print(f"checked {total} marks")

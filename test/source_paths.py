@@ -18,8 +18,8 @@ FOLDERS = ["", "/site", "/site/sub", "/other", "/other/sub", "/other/sub/sub", "
 
 # Those that are marked with a ? needn't be followed.
 VALUES = ['"$(dirname "$0")"', "${0%/*}", '$(cd "$(dirname "$0")" && pwd)', "~", "$TOOLS", "sub"]
-VALUES += ["$(cd link && pwd)/..", "$(dirname $(cd link && pwd -P))", "`cd sub && pwd`", "$PWD", "."]
-VALUES += ["'TOP/a b'", "?$(echo sub)", "?${BASH_SOURCE%/*}", "?${UNSET:-sub}", "?$1"]
+VALUES += ["$(cd link && pwd)/..", "$(dirname $(cd link && pwd -P))", "`cd sub && pwd`", "$PWD"]
+VALUES += [".", "'TOP/a b'", "?$(echo sub)", "?${BASH_SOURCE%/*}", "?${UNSET:-sub}", "?$1"]
 MOVES = ["cd sub", "cd link", "cd link; cd ..", "cd -P link; cd ..", "cd", "cd TOP/other", ":"]
 MOVES += ["(cd sub)", "cd sub | :", "go() { cd TOP/other; }; go", ". TOP/move", ":", ":", ":"]
 MOVES += ["?[ -d gone ] || cd sub", "?[ -d gone ] && cd sub", "?for i in 1 2; do cd sub; done"]
@@ -55,8 +55,8 @@ def make_folders():
 
 
 def start(shell, folder, name, launcher):
-    variables = {"PATH": f"/usr/bin:/bin:{TOP}/home", "HOME": f"{TOP}/home", "TOOLS": f"{TOP}/other"}
-    variables.update(MOVE=f"cd {TOP}/other", SET="D=sub")
+    variables = {"PATH": f"/usr/bin:/bin:{TOP}/home", "HOME": f"{TOP}/home"}
+    variables.update(TOOLS=f"{TOP}/other", MOVE=f"cd {TOP}/other", SET="D=sub")
     command = []
     if launcher == "shell":
         command = ["sh", "-c", '"$@"; :', "sh"]
@@ -78,8 +78,8 @@ def check(seed, shell):
     script = f"{shell}{seed}.sh"
     write(f"{TOP}/site/{script}", "\n".join(lines))
 
-    # README.md gives this limit: with no PWD to go by, unseen text that takes the shell to a link to
-    # the script makes it look just like a job that was started there.
+    # README.md gives this limit: with no PWD to go by, unseen text that takes the shell to a link
+    # to the script makes it look just like a job that was started there.
     is_misled = launcher != "shell" and re.search(r"MOVE|echo TOP/move", "\n".join(lines))
     if not is_misled or folder == "/other":
         os.symlink(f"../site/{script}", f"{TOP}/other/{script}")

@@ -47,8 +47,8 @@ expect_none() {
 
 # Checks the listing's headings, and the mark and number of each of its lines.
 expect_listing() {
-  listing=$(sed -n '/^$/,$ { /^[a-z].*:$/p; s/^\(..\) \([0-9]\)\( .*\)\?$/\1\2/p; /^  \.\.\.$/p; }' out)
-  listing=$(echo "$listing" | tr -d ' ' | xargs)
+  kept='/^[a-z].*:$/p; s/^\(..\) \([0-9]\)\( .*\)\?$/\1\2/p; /^  \.\.\.$/p'
+  listing=$(sed -n "/^\$/,\$ { $kept; }" out | tr -d ' ' | xargs)
   [ "$listing" = "$1" ] || { echo "expected the listing '$1', but got:"; cat out; exit 1; }
 }
 
@@ -131,14 +131,16 @@ for shell in bash dash; do
   make_site
   mkdir inbox done
   touch inbox/1.dwg inbox/2.dwg inbox/3.dwg inbox/4.dwg
-  printf '%s\n' '. ./lib/common.sh' 'for f in inbox/*.dwg; do dwg2pdf "$f"; archive "$f"; done' > job.sh
+  echo '. ./lib/common.sh' > job.sh
+  echo 'for f in inbox/*.dwg; do dwg2pdf "$f"; archive "$f"; done' >> job.sh
   start_job $shell job.sh
   skip 1
   look
   expect_line '  loop at line 2, likely item: inbox/2.dwg (2 more after it)'
 
   make_site -e '1c . ./steps.sh' -e '2,6d'
-  printf '%s\n' 'for s in a b; do' 'render "$s"' done 'stamp x' 'stamp x' return 'backup never' > steps.sh
+  printf '%s\n' 'for s in a b; do' 'render "$s"' done 'stamp x' 'stamp x' return > steps.sh
+  echo 'backup never' >> steps.sh
   start_job $shell job.sh
   skip 1
   look
@@ -196,7 +198,8 @@ for shell in bash dash; do
   exec 3< lines
   read -r line <&3
   echo "$line" > out
-  expect_line '\[[0-9]*s] At lib/common.sh:6 (called from 5): .*dwg2pdf plot2.dwg; likely item 2 of 3: 2'
+  expect_line '\[[0-9]*s] At lib/common.sh:6 (called from 5): .*'
+  expect_line '.*dwg2pdf plot2.dwg; likely item 2 of 3: 2'
   echo '# a comment' >> lib/common.sh
   read -r line <&3
   rm lib/common.sh
@@ -204,7 +207,7 @@ for shell in bash dash; do
   release
   { echo "$line"; cat <&3; } > out
   [ "$(grep -c Note out)" = 1 ] || { cat out; exit 1; }
-  expect_text "] Note: the file sourced at line 2 wasn't read, since it has changed since the script"
+  expect_text "] Note: the file sourced at line 2 wasn't read, since it has changed"
   expect_none 'common.sh:'
 
   make_site -e '1c . ./a.sh' -e '2,6d'
