@@ -1,10 +1,11 @@
 # Notes
 
 ## Open questions
-- After a file whose path can't be worked out, or an `eval` of a variable, should a later
-  `. "$HERE/lib/common.sh"` still be read? For now it isn't, since that text may have set HERE.
-- bash hides the `$0` of a script that has no `#!` line, like the ticket's job.sh. Is it right to
-  take the script's real path for it? That's wrong if it was run through a link in another folder.
+- A script that fails may still run an EXIT trap, or a branch that ends in `exit 1`. LINE can't run
+  any more by then, so `--until` exits with 0, as the ticket says, and `&& print-plots` goes ahead.
+  Should it? From outside, that trap looks the same as after a good run.
+- If the script is replaced during `--until`, as by `sed -i`, its shell keeps the old text, so the
+  wait goes on. Only an edit in place is refused. Should a replacement be refused too?
 
 ## Rules that must always hold
 1. No part of my script, or of a file that it sources, is ever run by the tool, and the running job
@@ -29,6 +30,9 @@
     script. But a file's commands are called from its `.` line, a `return` outside its functions
     leaves only the file, and the read position doesn't separate its lines.
 13. Reading a sourced file never takes my job's input or hangs the tool.
+14. `--until` prints nothing until LINE is running or can't run any more, whichever of the joint
+    candidates are the true ones. README.md gives the limits.
+15. The tool's memory doesn't grow over a night's wait.
 
 ## Other rules that a user would notice
 - The read position may separate identical commands. Redirections only make one less likely. A
@@ -123,3 +127,16 @@
 - The summary names at most six lines for a process, and the first 120 bytes of a command or an
   item.
 - The listing stops at the first line that has a zero byte.
+- `--until` goes by the likeliest lines. But a program that's only "Perhaps at" a line, and a shell
+  that's busy, may be at any that the order and the read position allow.
+- `--until` answers at once if a program is at LINE. Any other answer has to last for a tenth of a
+  second, or a quarter while a shell is busy, since a job that's being killed can look the same.
+- A brief line in a loop may come round unseen, and then `--until` waits for the loop to be over.
+- A background job only keeps `--until` waiting for its own remaining lines, and not for those that
+  another round of a loop would start.
+- A `trap` line can run for as long as its trap can. Each line of a command that has several stands
+  for the whole command. A `while` that's alone on its line counts as the loop's first line.
+- If the shell becomes another program during `--until`, the script has got past all its lines but
+  those that its jobs have left. The answer shows that program.
+- `--until` also refuses a line that can't be reached, as after an `exit`, and one that's only
+  reached through a file that changes during the wait.
