@@ -1,6 +1,8 @@
-// The line that --until waits for.
+// The line that --until waits for, and whether the script has got that far.
 import ./outline { Frame, Outline, Step, first_step }
+import ./processes { Process, is_below }
 import ./sources { script_index }
+import ./tracker { Activity }
 
 // The steps that keep the line running: its own, and all that's inside its loops and calls.
 pub type Goal { steps: Set<Size> }
@@ -46,4 +48,52 @@ pub fn Goal.of(outline: Outline, name: Str) -> Goal? {
   }
 
   if steps.is_empty() { none } else { Goal { steps } }
+}
+
+// Whether the line is running, whichever of the joint candidates is the true one.
+pub fn Goal.is_running_in(self, activity: Activity) -> Bool {
+  not activity.likely.is_empty() and activity.likely.all(step => @steps.has(step))
+}
+
+// A program leads to nothing more once its shell has gone on to something else.
+fn is_left_behind(process: Process, next: Process) -> Bool {
+  shell = process.lineage[..process.lineage.size - 1]
+  process.role is :program(_) and (next.lineage[..] == shell or is_below(next.lineage, shell))
+}
+
+// Whether the line can run after one of `steps`, before the end of any job that they're in.
+fn Goal.can_follow(self, outline: Outline, steps: [Size], job: Size?) -> Bool {
+  if job is some(frame) {
+    rest = outline.graph.after_until(steps, outline.frames[frame].end_step - 1)
+    return rest.any(step => @steps.has(step))
+  }
+
+  follows = outline.graph.after(steps)
+  @steps.any(step => follows[step])
+}
+
+// Whether the activity may have yet to come to the line. The latest one stands for the script's own
+// shell too, so the end of its job isn't the end of it.
+fn Goal.may_be_ahead_of(self, outline: Outline, activity: Activity, is_latest: Bool) -> Bool {
+  if activity.likely.is_empty() or activity.resumed.any(step => @steps.has(step)) { return true }
+  others = activity.likely.filter(step => not @steps.has(step))
+  if is_latest { return @can_follow(outline, others, none) }
+  others
+    .group_by(step => outline.steps[step].place.job)
+    .any((job, steps) => @can_follow(outline, steps, job))
+}
+
+// Whether the line is running or can't run any more, whichever candidates are the true ones.
+// `activities` are in the order of `comes_before`.
+pub fn Goal.is_reached(self, outline: Outline, activities: [Activity]) -> Bool {
+  if activities.any(activity => @is_running_in(activity)) { return true }
+  latest = activities.last() else return false
+  if @may_be_ahead_of(outline, latest, is_latest: true) { return false }
+  for at in 1..activities.size {
+    activity = activities[at - 1]
+    if is_left_behind(activity.process, activities[at].process) { continue }
+    if @may_be_ahead_of(outline, activity, is_latest: false) { return false }
+  }
+
+  true
 }

@@ -1,7 +1,9 @@
 import system { FakeDisk, FileTime }
+import ./fake_looks { look_of, program, shell, tracker_of }
 import ./fake_proc { add_process, write_file }
 import ./job_disk { JobDisk }
 import ./launch { Launch }
+import ./processes { Look, comes_before }
 
 // The lines that keep the named one running.
 fn lines_under(outline: Outline, name: Str) -> List<Int> {
@@ -41,4 +43,69 @@ test "a sourced line is named by its file" with Fs, Disk, FileInfo, FileControl 
 
   // A number never strays into the next file.
   expect Goal.of(outline, each("4", "lib/a:b.sh:3", "/etc/c.sh:0", "c.sh:1", "job.sh:1")) is none
+}
+
+// The lines that the script has got as far as, at the last of the looks.
+fn reached(lines: [Text], looks: [Look]) -> List<Int> {
+  var tracker = tracker_of(lines.join("\n")), activities = List<Activity>()
+  for look in looks { activities = tracker.observe(look) }
+  activities.sort_with((a, b) => comes_before(a.process.lineage, b.process.lineage))
+  List.filled_by(lines.size, at => Int(at + 1)).filter(line => {
+    Goal.of(tracker.outline, "{line}") is some(goal)
+      and goal.is_reached(tracker.outline, activities)
+  })
+}
+
+// A look at each of the commands in turn.
+fn during(commands: [Text]) -> List<Look> {
+  List.filled_by(commands.size, at => look_of([program([10 + at], commands[at])]))
+}
+
+test "a line is reached once it's running, or can't run any more" {
+  lines: List<Text> = ["a", "if b; then", "c", "else", "d", "fi", "e"]
+  expect reached(lines, during(["a"])) == [1]
+  expect reached(lines, during(["c"])) == [1, 2, 3, 5]
+  expect reached(lines, during(["e"])) == [1, 2, 3, 5, 7]
+}
+
+test "a line in a loop is waited for until it comes round, or the loop is over" {
+  lines: List<Text> = ["f() (", "a", "b", ")", "for x; do", "f", "c", "done", "d"]
+  expect reached(lines, during(["a", "b"])) == [3, 5, 6]
+  expect reached(lines, during(["c"])) == [5, 7]
+  expect reached(lines, during(["d"])) == [2, 3, 5, 6, 7, 9]
+}
+
+test "a line is only reached if it is for every joint candidate" {
+  lines: List<Text> = ["sleep 5", "a", "sleep 5", "b"]
+  expect reached(lines, during(["sleep 5"])) == [1]
+  expect reached(lines, during(["sleep 5", "sleep 5"])) == [1, 2, 3]
+  expect reached(["for x; do", "sleep 5", "sleep 5", "done"], during(["sleep 5"])) == [1]
+}
+
+test "a job holds back its own remaining lines, and no others" {
+  lines: List<Text> = ["for x; do (", "a", "b", "c", ") & done", "d", "e"]
+  job = [program([10, 11], "b"), shell([10])]
+  expect reached(lines, [look_of(job + [program([12], "d")])]) == [1, 2, 3, 6]
+}
+
+test "a job doesn't show that the script's own shell is past anything" {
+  expect reached(["a", "b &", "c"], [look_of([program([10], "b")])]) == [1, 2]
+}
+
+test "the end of a pipeline doesn't show that its beginning is over" {
+  lines: List<Text> = ["(", "a", "b", ") | tee"]
+  expect reached(lines, [look_of([program([10, 12], "a"), shell([10]), program([11], "tee")])])
+    == [2, 4]
+}
+
+test "a program that isn't found holds nothing back once its shell has gone on" {
+  expect reached(["a", "b", "c"], [look_of([program([10], "daemon"), program([11], "b")])])
+    == [1, 2]
+  expect reached(["a", "b"], during(["b", "daemon"])) == []
+}
+
+test "what a trap may go back to isn't reached, but what it cuts off is" {
+  expect reached(["trap t USR1", "a", "b"], during(["a", "t"])) == [1, 2]
+  expect reached(["trap t EXIT", "a", "b"], during(["a", "t"])) == [1, 2, 3]
+  expect reached(["trap t EXIT", "a", "b"], during(["b"])) == [2, 3]
 }

@@ -125,6 +125,19 @@ pub fn Graph.after(self, steps: [Size]) -> List<Bool> {
   reached
 }
 
+// The steps that can run some time after one of `steps`, if nothing follows `last`.
+pub fn Graph.after_until(self, steps: [Size], last: Size) -> Set<Size> {
+  var reached = Set<Size>(), pending = copy steps
+  while pending.pop() is some(step) {
+    if step == last { continue }
+    for target in @next[step] {
+      if reached.add(target) { pending.push(target) }
+    }
+  }
+
+  reached
+}
+
 // For each step, whether it can run some time before one of `steps`.
 pub fn Graph.before(self, steps: [Size]) -> List<Bool> {
   require steps.all(step => step < @size())

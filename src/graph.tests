@@ -60,3 +60,15 @@ test "exactly the candidates of some possible run are kept" (
     expect kept == sightings[i].filter(step => runs.any(run => run[i] == step))
   }
 }
+
+test "a search that ends at a step is one without that step's links" (
+  edges: List<(Step, Step)>,
+  from: Step,
+  last: Step,
+) {
+  reached = graph_of(edges).after_until([from], last)
+  kept = edges.filter(edge => edge.0 != last)
+  for to in 0..step_count {
+    expect reached.has(to) == leads_to(kept, from, to, step_count)
+  }
+}
