@@ -3,7 +3,7 @@ import ./fake_looks { look_of, program, shell, tracker_of }
 import ./fake_proc { add_process, write_file }
 import ./job_disk { JobDisk }
 import ./launch { Launch }
-import ./processes { Look, comes_before }
+import ./processes { Look }
 
 // The lines that keep the named one running.
 fn lines_under(outline: Outline, name: Str) -> List<Int> {
@@ -48,8 +48,7 @@ test "a sourced line is named by its file" with Fs, Disk, FileInfo, FileControl 
 // The lines that the script has got as far as, at the last of the looks.
 fn reached(lines: [Text], looks: [Look]) -> List<Int> {
   var tracker = tracker_of(lines.join("\n")), activities = List<Activity>()
-  for look in looks { activities = tracker.observe(look) }
-  activities.sort_with((a, b) => comes_before(a.process.lineage, b.process.lineage))
+  for look in looks { activities = tracker.without_guesses(tracker.observe(look)) }
   List.filled_by(lines.size, at => Int(at + 1)).filter(line => {
     Goal.of(tracker.outline, "{line}") is some(goal)
       and goal.is_reached(tracker.outline, activities)
@@ -108,4 +107,25 @@ test "what a trap may go back to isn't reached, but what it cuts off is" {
   expect reached(["trap t USR1", "a", "b"], during(["a", "t"])) == [1, 2]
   expect reached(["trap t EXIT", "a", "b"], during(["a", "t"])) == [1, 2, 3]
   expect reached(["trap t EXIT", "a", "b"], during(["b"])) == [2, 3]
+}
+
+test "a busy shell isn't taken to be at its next builtin" {
+  lines: List<Text> = ["a", "b", "c", "echo", "d"]
+  expect reached(lines, during(["a"]) + [look_of([], :running)]) == [1, 2]
+}
+
+test "a shell that waits to read is at its `read`" {
+  expect reached(["a", "read x", "b"], [look_of([], :blocked)]) == [1, 2]
+}
+
+test "a program that isn't recognized isn't taken for the line that it's most like" {
+  lines: List<Text> = [`eval "$1"`, "a", "b", "c", "d all.pdf"]
+  expect reached(lines, during(["merge all.pdf"])) == [1]
+  expect reached(lines, during(["a", "merge all.pdf"])) == [1, 2, 3]
+}
+
+test "a shell isn't at its `wait` while its child may not be a job" {
+  lines: List<Text> = ["sleep 5", "a", "sleep 5 &", "wait", "b"]
+  expect reached(lines, during(["sleep 5"])) == [1]
+  expect reached(lines, during(["a", "sleep 5"])) == [1, 2, 3, 4]
 }

@@ -83,8 +83,8 @@ pub fn free_shells(outline: Outline, steps: [Size]) -> Set<Size?> {
   shells
 }
 
-// Whether a shell at one of `own` goes on by itself, whichever of `steps` is running below it.
-pub fn is_always_free(outline: Outline, own: [Size], steps: [Size]) -> Bool {
+// Those of `steps` that a shell at one of `own` would wait for, if they were running below it.
+pub fn awaited(outline: Outline, own: [Size], steps: [Size]) -> List<Size> {
   shells = Set.of(own.map(step => outline.steps[step].place.subshell))
-  steps.all(step => free_shells(outline, [step]).has_any(shells))
+  steps.filter(step => not free_shells(outline, [step]).has_any(shells))
 }

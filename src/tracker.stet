@@ -399,7 +399,7 @@ fn Tracker.activities(self, look: Look) -> List<Activity> {
     activity = @shell_activity(process, state, below)
     if activity.likely.is_empty() { continue }
     steps_below = below.flat_map(other => other.likely)
-    if not overlap.is_always_free(@outline, activity.likely, steps_below) {
+    if not overlap.awaited(@outline, activity.likely, steps_below).is_empty() {
       doubtful.add(process.id)
     }
 
@@ -410,11 +410,43 @@ fn Tracker.activities(self, look: Look) -> List<Activity> {
   activities
 }
 
+// Where an activity's likely steps are only a guess, adds the others that it may be at. The result
+// is in the order of `comes_before`.
+pub fn Tracker.without_guesses(self, activities: [Activity]) -> List<Activity> {
+  var widened = activities.map(activity => {
+    others = @other_guesses(activity) + @awaited_steps(activity, activities)
+    if others.is_empty() { return activity }
+    wide = Activity { ..activity, likely: Set.of(activity.likely + others).keys() }
+    Activity { ..wide, resumed: @resumed_after(wide) }
+  })
+
+  widened.sort_with((first, second) => comes_before(first.process.lineage, second.process.lineage))
+  widened
+}
+
+// These go by the likely order, or an `eval` near the top would always be among them.
+fn Tracker.other_guesses(self, activity: Activity) -> List<Size> {
+  if activity.is_recognized and not activity.is_passing() { return [] }
+  can_follow = @likely_next(activity.process)
+  activity.possible.filter(step => can_follow[step])
+}
+
+// A shell is given a step of its own if its children can all be jobs, but they may not be.
+fn Tracker.awaited_steps(self, activity: Activity, activities: [Activity]) -> List<Size> {
+  below = activities.filter(other => is_below(other.process.lineage, activity.process.lineage))
+  overlap.awaited(@outline, activity.likely, below.flat_map(other => other.likely))
+}
+
+// For each step, whether it can follow the likely steps of the sighting before the process.
+fn Tracker.likely_next(self, process: Process) -> List<Bool> {
+  previous = @history.get(@count_before(process.lineage) - 1)
+  @outline.graph.after(previous?.likely else [first_step])
+}
+
 // Nothing shows where a trap has interrupted the script, so that's anywhere that it isn't past.
 fn Tracker.resumed_after(self, activity: Activity) -> List<Size> {
   if not activity.likely.any(step => @outline.steps[step].place.can_resume) { return [] }
-  previous = @history.get(@count_before(activity.process.lineage) - 1)
-  can_follow = @outline.graph.after(previous?.likely else [first_step])
+  can_follow = @likely_next(activity.process)
   var steps = List<Size>()
   for index, step in @outline.steps {
     if step.kind is :junction or step.place.is_in_trap or not can_follow[index] { continue }
