@@ -5,10 +5,11 @@ import cli
 import io
 import system
 import tasks
+import ./goal { Goal }
 import ./loops
 import ./marks { sites_of }
 import ./printable { Printable, is_harmless }
-import ./processes { Process, ProcessId }
+import ./processes { Look, Process, ProcessId }
 import ./procfs
 import ./report { Progress }
 import ./stops { Stops }
@@ -30,6 +31,9 @@ const look_interval = 50ms
 const retry_interval = 5ms
 const retry_limit = 250ms
 
+// A look isn't taken all at once, so one that meets a brief command or a kill can mislead.
+const confirmation_time = 100ms
+
 type Pid = Int where it > 0
 
 // Works out where a running shell script has got to, without running any of it.
@@ -37,14 +41,20 @@ data Options {
   pid: Pid,              // the shell that's running the script
   watch: Duration = 2s,  // how long to keep watching while several lines fit
   follow: Bool,          // print a line for each new command, until the script ends
+  until: Text?,          // wait until the script gets as far as this line, such as 12 or lib/a.sh:2
   context: Size?,        // only print this many lines around the running ones
-}
+} where not follow or until is none, "--until can't be used with --follow"
 
 Options is cli.Cli {
-  pid as "PID", watch as "-w --watch TIME", follow as "-f --follow", context as "-C --context LINES"
+  pid as "PID",
+  watch as "-w --watch TIME",
+  follow as "-f --follow",
+  until as "-u --until LINE",
+  context as "-C --context LINES"
 }
 
 type OutputLost { cause: io.Error }
+type WrongLine { name: Text, reason: Text }
 
 fn print(output: Printable) {
   io.write_stdout(output.text) catch cause { fail OutputLost { cause } }
@@ -69,6 +79,45 @@ fn watch(edit tracker: Tracker, limit: Duration) -> List<Activity> {
     if is_late or (not is_passing and is_settled(tracker, activities)) { return activities }
     _ = tasks.sleep(if is_passing { retry_interval } else { look_interval })
     _ = tracker.notice_changes()
+  }
+}
+
+// How long the line has to stay reached before that's believed.
+fn time_to_confirm(goal: Goal, look: Look, activities: [Activity]) -> Duration {
+  if not look.is_at_rest() { return retry_limit }
+  is_in_program = activities.any(activity => {
+    activity.process.role is :program(_) and goal.is_running_in(activity)
+  })
+
+  if is_in_program { 0s } else { confirmation_time }
+}
+
+// Returns none if the script ends before it's seen to have got as far as the line.
+fn wait_until(edit tracker: Tracker, name: Str) -> List<Activity>? {
+  var found = Goal.of(tracker.outline, name), reached_at: MonotonicTime? = none
+  var reason = "that's no line that the script is known to run"
+  loop {
+    // A script that has ended seems to have lost its files, so this comes before any refusal.
+    activities = try next_look(edit tracker)
+    goal = found else fail WrongLine { name, reason }
+    candidates = tracker.without_guesses(activities)
+    now = Clock.monotonic()
+    reached_at = if goal.is_reached(tracker.outline, candidates) {
+      reached_at else now
+    } else {
+      none
+    }
+
+    if reached_at is some(start)
+        and now - start >= time_to_confirm(goal, tracker.latest_look(), candidates) {
+      return activities
+    }
+
+    _ = tasks.sleep(if reached_at is none { look_interval } else { retry_interval })
+    if tracker.notice_changes() is not none {
+      found = Goal.of(tracker.outline, name)
+      reason = "a file that it depends on has changed, or is no longer sure to be the one sourced"
+    }
   }
 }
 
@@ -107,7 +156,7 @@ fn follow(edit tracker: Tracker) {
   }
 
   await_last_command(tracker, edit stops)
-  announce(tracker, ["The script has ended."])
+  announce(tracker, [report.ended])
 }
 
 // A shell can turn into another program, as by `exec`, and the job goes on until that ends.
@@ -133,13 +182,25 @@ fn await_last_command(tracker: Tracker, edit stops: Stops) {
   }
 }
 
-fn run(options: Options) {
+fn run(options: Options) -> u8 {
   var tracker = Tracker.new(target.find(options.pid))
-  if options.follow { return follow(edit tracker) }
+  if options.follow {
+    follow(edit tracker)
+    return 0
+  }
 
-  activities = watch(edit tracker, options.watch)
+  activities = if options.until is some(name) {
+    wait_until(edit tracker, name) else {
+      print(Printable([report.ended]))
+      return 4
+    }
+  } else {
+    watch(edit tracker, options.watch)
+  }
+
   progress = progress_of(tracker, activities)
   print(report.full(tracker.target, tracker.outline, progress, options.context))
+  0
 }
 
 fn main() -> u8 {
@@ -148,6 +209,9 @@ fn main() -> u8 {
     message: Text = match e {
       Refusal(refusal) => refusal.message
       io.Error(error) => "{error}"
+      WrongLine(wrong) => {
+        return io.report(2, "whatline: --until {wrong.name}: {system.unquoted_line(wrong.reason)}")
+      }
       OutputLost(lost) => {
         if lost.cause.reason is :closed { return 141 }
         return io.report(3, "whatline: output was lost: {lost.cause}")
@@ -156,6 +220,4 @@ fn main() -> u8 {
 
     return io.report(1, "whatline: process {options.pid}: {system.unquoted_line(message)}")
   }
-
-  0
 }

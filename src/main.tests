@@ -561,3 +561,177 @@ test "so does one whose folder unseen text turns out to change" with scenarios {
     },
   )
 }
+
+const printing = """
+  . ./lib/common.sh
+  render start
+  for p in 1 2 3; do
+    export_plot "$p"
+  done
+  # the plots are ready
+  if [ -e rush ]; then
+    mailout rush
+  else
+    pdfmerge all.pdf
+  fi
+  upload all.pdf
+
+  """
+
+const plotting = """
+  export_plot() \{
+    dwg2pdf "plot$1.dwg"
+    stamp "plot$1.pdf"
+  }
+  spare() \{ backup never; }
+
+  """
+
+fn with_printing(scene: fn()) {
+  with_files(printing, [("/job/lib/common.sh", plotting)], scene)
+}
+
+// What the script runs, from that command on.
+fn commands_from(first: Str) -> List<Text> {
+  var all: List<Text> = ["render start"]
+  for plot in 1..=3 { all += ["dwg2pdf plot{plot}.dwg", "stamp plot{plot}.pdf"] }
+  all += ["pdfmerge all.pdf", "upload all.pdf"]
+  all.split_off(all.find(first) else panic("it never runs"))
+}
+
+// Starts the tool during the first act, and expects it to be silent until half a second into the
+// act that it ends in. Each is a command that starts, or else a change. Returns that act too.
+fn waited(options: Str, acts: [Text], change: fn(Str)) -> (Text, CommandResult) {
+  var pid = 200
+  add_process(pid, 100, acts[0].words().map(word => "{word}"))
+  tool = start_command("100 {options}")
+  for at, act in acts {
+    if act.starts_with("!") {
+      change(act[1..])
+    } else if at > 0 {
+      end_process(pid)
+      pid += 1
+      add_process(pid, 100, act.words().map(word => "{word}"))
+    }
+
+    if tool.wait_for_exit(475ms) is some(exit_code) {
+      return (act, CommandResult { exit_code, stdout: tool.stdout(), stderr: tool.stderr() })
+    }
+
+    expect tool.wait_for_exit(3s) is none and tool.stdout() == ""
+  }
+
+  panic("it's still waiting")
+}
+
+// The command that the tool answers during, and what it prints after its first line.
+fn answer_to(options: Str, first: Str = "render start") -> (Text, Text) {
+  (command, finished) = waited(options, commands_from(first), _ => {})
+  expect finished.exit_code == 0 and finished.stdout == run_command("100").stdout
+  (command, finished.stdout.cut('\n').1 else "")
+}
+
+test "--until gives the usual answer once the script has got that far" with scenarios {
+  with_printing(() => {
+    (line, first, command, start) = each(
+      ("12", "render start", "upload all.pdf", "At line 12: upload all.pdf"),
+      ("1", "render start", "render start", "At line 2: render start"),
+      ("2", "render start", "render start", "At line 2: render start"),
+      ("8", "render start", "pdfmerge all.pdf", "At line 10: pdfmerge all.pdf"),
+      ("lib/common.sh:2", "stamp plot3.pdf", "pdfmerge all.pdf", "At line 10: pdfmerge all.pdf"),
+    )
+    answer = answer_to("--until {line} --watch 1h", first)
+    expect answer.0 == command and answer.1.starts_with(start)
+  })
+}
+
+test "--until answers in the loop's next round" with scenarios {
+  with_printing(() => {
+    (line, first, plot) = each(
+      ("3", "render start", 1),
+      ("4", "render start", 1),
+      ("lib/common.sh:2", "render start", 1),
+      ("lib/common.sh:2", "stamp plot1.pdf", 2),
+    )
+    (command, printed) = answer_to("--until {line}", first)
+    expect command == "dwg2pdf plot{plot}.dwg"
+    expect printed.starts_with("At lib/common.sh:2 (called from 4): {command}")
+    expect printed.contains("loop at line 3, likely item {plot} of 3: {plot}\n")
+  })
+}
+
+test "--context applies to --until" with scenarios {
+  with_printing(() => {
+    (_, finished) = waited("-u 12 --context 0", commands_from("pdfmerge all.pdf"), _ => {})
+    expect finished.stdout.ends_with(")\n\n   ...\n=> 12  upload all.pdf\n\n=> running now\n")
+  })
+}
+
+test "--until says that the script has ended, even if its shell outlives its child" with scenarios {
+  with_printing(() => {
+    (command, line) = each(("pdfmerge all.pdf", "12"), ("dwg2pdf plot2.dwg", "lib/common.sh:3"))
+    (_, finished) = waited("-u {line}", [command, "!kill"], _ => {
+      end_process(200)
+      _ = tasks.sleep(each(0ms, 175ms))
+      end_process(100)
+    })
+
+    expect finished == CommandResult { exit_code: 4, stdout: "The script has ended.\n" }
+  })
+}
+
+test "--until waits for a job that's stopped" with scenarios {
+  with_printing(() => {
+    (command, _) = waited("-u 12", ["pdfmerge all.pdf", "!T", "!S", "upload all.pdf"], state => {
+      for pid in [100, 200] { set_state(pid, state) }
+    })
+
+    expect command == "upload all.pdf"
+  })
+}
+
+test "--until isn't misled by a look that misses the shell's command" with scenarios {
+  with_files("server &\nwhile a; do\nb\ndone\nwait\n", [], () => {
+    add_process(150, 100, ["server"])
+    (act, finished) = waited("-u 5", ["b", "!briefly", "!for good"], how => {
+      end_process(200)
+      if how == "for good" { return }
+      _ = tasks.sleep(75ms)
+      add_process(200, 100, ["b"])
+    })
+
+    expect act == "!for good" and finished.stdout.contains("At line 5: the shell is waiting")
+  })
+}
+
+test "--until refuses a line that could never have a mark" with scenarios {
+  with_printing(() => {
+    line = each("0", "5", "6", "13", "five", "lib/common.sh:5", "lib/common.sh:6", "other.sh:1")
+    (_, finished) = waited("--until {line}", ["render start"], _ => {})
+    message = "whatline: --until {line}: that's no line that the script is known to run\n"
+    expect finished == CommandResult { exit_code: 2, stderr: message }
+  })
+}
+
+test "--until and --follow don't go together" with scenarios {
+  with_printing(() => {
+    finished = run_command("100 --until 12 --follow")
+    expect finished.exit_code == 2 and finished.stdout == ""
+  })
+}
+
+test "--until refuses a line once its file has changed, and goes on for another" with scenarios {
+  with_printing(() => {
+    line = each("lib/common.sh:3", "12")
+    (act, finished) = waited("-u {line}", ["render start", "!edit", "upload all.pdf"], _ => {
+      write_file("/job/lib/common.sh", plotting + "# a comment\n")
+    })
+
+    if line == "12" {
+      expect act == "upload all.pdf" and finished.exit_code == 0
+    } else {
+      expect act == "!edit" and finished.exit_code == 2 and finished.stdout == ""
+      expect finished.stderr.contains(line)
+    }
+  })
+}

@@ -86,6 +86,8 @@ pub fn stopped(process: Process) -> Text { "Stopped: {name_of(process)}" }
 
 pub fn continued(process: Process) -> Text { "Continued: {name_of(process)}" }
 
+pub const ended = "The script has ended."
+
 pub fn last_command(arguments: [Text]) -> Text {
   "The shell has become its last command: {quoted(arguments)}"
 }
