@@ -4,8 +4,10 @@ import ./processes { Process, is_below }
 import ./sources { script_index }
 import ./tracker { Activity }
 
-// The steps that keep the line running: its own, and all that's inside its loops and calls.
-pub type Goal { steps: Set<Size> }
+pub type Goal {
+  steps: Set<Size>,  // the line's own, and all that's inside its loops and calls
+  pub readonly is_in_script: Bool,
+}
 
 // `name` is as the summary writes it: `12`, or `lib/common.sh:2`.
 fn line_named(outline: Outline, name: Str) -> Int? {
@@ -47,7 +49,8 @@ pub fn Goal.of(outline: Outline, name: Str) -> Goal? {
     if is_on(step, line) or frames.has(step.place.frame) { steps.add(index) }
   }
 
-  if steps.is_empty() { none } else { Goal { steps } }
+  if steps.is_empty() { return none }
+  Goal { steps, is_in_script: outline.sources.files[script_index].holds(line) }
 }
 
 // Whether the line is running, whichever of the joint candidates is the true one.

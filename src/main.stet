@@ -100,6 +100,10 @@ fn wait_until(edit tracker: Tracker, name: Str) -> List<Activity>? {
     // A script that has ended seems to have lost its files, so this comes before any refusal.
     activities = try next_look(edit tracker)
     goal = found else fail WrongLine { name, reason }
+    if goal.is_in_script and tracker.target.has_new_edit(tracker.latest_look()) {
+      fail WrongLine { name, reason: "the script has been edited" }
+    }
+
     candidates = tracker.without_guesses(activities)
     now = Clock.monotonic()
     reached_at = if goal.is_reached(tracker.outline, candidates) {

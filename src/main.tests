@@ -735,3 +735,25 @@ test "--until refuses a line once its file has changed, and goes on for another"
     }
   })
 }
+
+test "--until refuses a line of the script once that's edited" with scenarios {
+  with_printing(() => {
+    line = each("lib/common.sh:3", "12")
+    (act, finished) = waited("-u {line}", ["render start", "!edit", "stamp plot1.pdf"], _ => {
+      io.append_lines("/job/job.sh", "# a comment\n")
+    })
+
+    expect (act, finished.exit_code)
+      == if line == "12" { ("!edit", 2) } else { ("stamp plot1.pdf", 0) }
+  })
+}
+
+test "an edit from before the wait isn't refused, and doesn't hide a later one" with scenarios {
+  with_files("a\nb\n", [], () => {
+    io.append_lines("/job/job.sh", "c\n")
+    (act, finished) = waited("-u 2", ["a", "!edit"], _ => io.append_lines("/job/job.sh", "d\n"))
+    expect act == "!edit"
+    expect finished
+      == CommandResult { exit_code: 2, stderr: "whatline: --until 2: the script has been edited\n" }
+  })
+}

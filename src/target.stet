@@ -10,12 +10,7 @@ import ./signature { file_name }
 pub type Dialect = bash | dash | other
 
 // The file that the shell reads its script from.
-pub data Source {
-  descriptor: Int,
-  identity: (Int, Int),
-  line_ends: List<Int>,
-  edited: system.FileTime? = none,
-}
+pub data Source { descriptor: Int, identity: (Int, Int), line_ends: List<Int> }
 
 pub data Target {
   shell: ProcessId,
@@ -24,6 +19,7 @@ pub data Target {
   name: Text,
   text: Text,
   arguments: List<Text> = [],  // the script's own
+  file: Descriptor? = none,    // as it was when `text` was read
   source: Source? = none,      // if its read position can be trusted
   was_edited: Bool = false,
   launch: Launch? = none,
@@ -184,7 +180,6 @@ pub fn find(pid: Int) -> Target {
     descriptor: script.number,
     identity: script.identity,
     line_ends: line_ends_of(bytes),
-    edited: script.edited,
   }
 
   // A fork doesn't show the name that its script was run by.
@@ -197,6 +192,7 @@ pub fn find(pid: Int) -> Target {
     name: script.path else operands[0],
     text: system.decode_file_name(bytes),
     arguments: operands[1..],
+    file: script,
     source: if was_edited { none } else { source },
     was_edited,
     launch: Launch { ..launch, script: path, name, is_script_edited: was_edited },
@@ -204,12 +200,14 @@ pub fn find(pid: Int) -> Target {
 }
 
 // The script can also be edited after it has been read here.
+pub fn Target.has_new_edit(self, look: Look) -> Bool {
+  before = @file else return false
+  now = look.shell().descriptor(before.number) else return false
+  now.identity == before.identity and before.edited is some(time) and now.is_edited_since(time)
+}
+
 pub fn Target.notice_edit(edit self, look: Look) {
-  source = @source else return
-  file = look.shell().descriptor(source.descriptor) else return
-  if file.identity == source.identity
-      and source.edited is some(time)
-      and file.is_edited_since(time) {
+  if @has_new_edit(look) {
     @source = none
     @was_edited = true
   }
