@@ -64,6 +64,11 @@ fn is_left_behind(process: Process, next: Process) -> Bool {
   process.role is :program(_) and (next.lineage[..] == shell or is_below(next.lineage, shell))
 }
 
+// The script's own shell can become another program, as by `exec`.
+fn has_left_script(process: Process) -> Bool {
+  process.lineage.is_empty() and process.role is :program(_)
+}
+
 // Whether the line can run after one of `steps`, before the end of any job that they're in.
 fn Goal.can_follow(self, outline: Outline, steps: [Size], job: Size?) -> Bool {
   if job is some(frame) {
@@ -91,7 +96,10 @@ fn Goal.may_be_ahead_of(self, outline: Outline, activity: Activity, is_latest: B
 pub fn Goal.is_reached(self, outline: Outline, activities: [Activity]) -> Bool {
   if activities.any(activity => @is_running_in(activity)) { return true }
   latest = activities.last() else return false
-  if @may_be_ahead_of(outline, latest, is_latest: true) { return false }
+  if not has_left_script(latest.process) and @may_be_ahead_of(outline, latest, is_latest: true) {
+    return false
+  }
+
   for at in 1..activities.size {
     activity = activities[at - 1]
     if is_left_behind(activity.process, activities[at].process) { continue }

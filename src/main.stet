@@ -13,7 +13,7 @@ import ./processes { Look, Process, ProcessId }
 import ./procfs
 import ./report { Progress }
 import ./stops { Stops }
-import ./target { Refusal }
+import ./target { Refusal, Target }
 import ./tracker { Activity, Tracker }
 
 // The tool only ever reads.
@@ -82,6 +82,20 @@ fn watch(edit tracker: Tracker, limit: Duration) -> List<Activity> {
   }
 }
 
+// A script hasn't ended while its shell has become another program, as by `exec`.
+fn look_through_exec(target: Target) -> Look? {
+  loop {
+    if target.look() is some(look) { return look }
+    if procfs.status(target.shell.pid)?.id != target.shell { return none }
+    if procfs.arguments(target.shell.pid) is some(arguments) and arguments != target.command_line {
+      return target.look_after_exec(arguments)
+    }
+
+    // It's in the middle of one or the other.
+    _ = tasks.sleep(retry_interval)
+  }
+}
+
 // How long the line has to stay reached before that's believed.
 fn time_to_confirm(goal: Goal, look: Look, activities: [Activity]) -> Duration {
   if not look.is_at_rest() { return retry_limit }
@@ -98,7 +112,7 @@ fn wait_until(edit tracker: Tracker, name: Str) -> List<Activity>? {
   var reason = "that's no line that the script is known to run"
   loop {
     // A script that has ended seems to have lost its files, so this comes before any refusal.
-    activities = try next_look(edit tracker)
+    activities = tracker.observe(try look_through_exec(tracker.target))
     goal = found else fail WrongLine { name, reason }
     if goal.is_in_script and tracker.target.has_new_edit(tracker.latest_look()) {
       fail WrongLine { name, reason: "the script has been edited" }

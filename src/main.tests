@@ -757,3 +757,27 @@ test "an edit from before the wait isn't refused, and doesn't hide a later one" 
       == CommandResult { exit_code: 2, stderr: "whatline: --until 2: the script has been edited\n" }
   })
 }
+
+test "a shell that has become another program is past all but its jobs' lines" with scenarios {
+  with_files("(a\nb) &\nc\n[ $x ] || exec zip out\nd\n", [], () => {
+    add_process(150, 100, ["dash", "job.sh"], is_fork: true)
+    add_process(151, 150, ["a"])
+    line = each("2", "4", "5")
+    (act, finished) = waited("-u {line}", ["c", "!exec", "!next"], what => {
+      if what == "exec" {
+        end_process(200)
+        io.save("/proc/100/cmdline", "")
+        _ = tasks.sleep(1s)
+        add_process(100, 1, ["zip", "out"])
+        add_process(300, 100, ["zip", "out"], is_fork: true)
+      } else {
+        end_process(151)
+        add_process(152, 150, ["b"])
+      }
+    })
+
+    expect (act, finished.exit_code) == (if line == "2" { "!next" } else { "!exec" }, 0)
+    expect finished.stdout.contains("\nAt line 4: zip out (pid 100, ")
+    expect not finished.stdout.contains("pid 300")
+  })
+}

@@ -3,7 +3,7 @@ import io
 import system
 import ./job_disk { JobDisk }
 import ./launch { Launch, Parent }
-import ./processes { Descriptor, Look, ProcessId }
+import ./processes { Descriptor, Look, Process, ProcessId }
 import ./procfs { bash_script_descriptor }
 import ./signature { file_name }
 
@@ -217,4 +217,15 @@ pub fn Target.notice_edit(edit self, look: Look) {
 pub fn Target.look(self) -> Look? {
   look = try procfs.look(@shell)
   if procfs.arguments(@shell.pid) == @command_line { look } else { none }
+}
+
+// For a shell that has become a program with these arguments. Its subshells go on with the script,
+// but its other children may be that program's own.
+pub fn Target.look_after_exec(self, arguments: [Text]) -> Look? {
+  look = try procfs.look(@shell)
+  jobs = look.processes.filter(process => {
+    process.lineage.first() is some(child) and procfs.arguments(child.pid) == @command_line
+  })
+
+  Look { processes: jobs + [Process { ..look.shell(), role: :program(arguments) }] }
 }
