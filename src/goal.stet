@@ -1,4 +1,5 @@
 // The line that --until waits for, and whether the script has got that far.
+import ./marks { is_in_background }
 import ./outline { Frame, Outline, Step, first_step }
 import ./processes { Process, is_below }
 import ./sources { script_index }
@@ -80,12 +81,12 @@ fn Goal.can_follow(self, outline: Outline, steps: [Size], job: Size?) -> Bool {
   @steps.any(step => follows[step])
 }
 
-// Whether the activity may have yet to come to the line. The latest one stands for the script's own
-// shell too, so the end of its job isn't the end of it.
+// Whether the activity may have yet to come to the line. If the latest one is a job, nothing shows
+// where the script's own shell is, so that may be anywhere after it.
 fn Goal.may_be_ahead_of(self, outline: Outline, activity: Activity, is_latest: Bool) -> Bool {
   if activity.likely.is_empty() or activity.resumed.any(step => @steps.has(step)) { return true }
   others = activity.likely.filter(step => not @steps.has(step))
-  if is_latest { return @can_follow(outline, others, none) }
+  if is_latest and is_in_background(outline, activity) { return @can_follow(outline, others, none) }
   others
     .group_by(step => outline.steps[step].place.job)
     .any((job, steps) => @can_follow(outline, steps, job))

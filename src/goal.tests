@@ -91,6 +91,10 @@ test "a job doesn't show that the script's own shell is past anything" {
   expect reached(["a", "b &", "c"], [look_of([program([10], "b")])]) == [1, 2]
 }
 
+test "a job that's only a joint candidate doesn't bring back the lines after it" {
+  expect reached(["sleep 5 &", "a", "sleep 5", "b"], during(["sleep 5"])) == [1, 2, 3]
+}
+
 test "the end of a pipeline doesn't show that its beginning is over" {
   lines: List<Text> = ["(", "a", "b", ") | tee"]
   expect reached(lines, [look_of([program([10, 12], "a"), shell([10]), program([11], "tee")])])

@@ -4,6 +4,7 @@ import random
 import system { FakeDisk, FileTime }
 import ./fake_looks { id_of, program, shell, tracker_of }
 import ./fake_proc { add_process, write_file }
+import ./goal { Goal }
 import ./job_disk { JobDisk }
 import ./launch { Launch }
 import ./marks { marks_of }
@@ -259,6 +260,46 @@ test "whatever is missed, the true line and all that runs after it are marked" (
         line = tracker.outline.steps[step].line
         is_variable = writer.lines[line - 1].contains("$v") or writer.lines[line - 1].has('@')
         expect is_variable or writer.shown[line] == running.command.shown
+      }
+    }
+  }
+}
+
+test "a line is never reached while it has yet to run, nor held back without a mark" (seed: u32) {
+  set_time_limit(120s)
+  var writer = Writer { rng: random.new(seed) }
+  events = drawn_run(edit writer)
+  source = source_of(writer.lines)
+  var target = Target {
+    shell: id_of(1),
+    name: "a.sh",
+    text: writer.lines.join("\n"),
+    dialect: :bash,
+  }
+
+  if writer.rng.below(2) == 0 { target.source = source }
+
+  var tracker = Tracker.new(target)
+  lines = writer.shown.keys()
+  goals = lines.map(line => Goal.of(tracker.outline, "{line}"))
+  for at, event in events {
+    if writer.rng.below(2) == 0 { continue }
+    activities = tracker.observe(look_at(event, source))
+    candidates = tracker.without_guesses(activities)
+    marks = marks_of(tracker.outline, writer.lines.size, activities)
+    running = Set.of(event.programs.map(one => one.command.line))
+    to_come = Set.of(events[at..].flat_map(later => later.programs.map(one => one.command.line)))
+    for i, line in lines {
+      mark = marks[line - 1].mark
+      goal = goals[i] else {
+        expect mark is :blank and not to_come.has(line)
+        continue
+      }
+
+      if goal.is_reached(tracker.outline, candidates) {
+        expect running.has(line) or not to_come.has(line)
+      } else {
+        expect mark is not :blank | :current
       }
     }
   }
