@@ -70,31 +70,86 @@ fn has_left_script(process: Process) -> Bool {
   process.lineage.is_empty() and process.role is :program(_)
 }
 
-// Whether the line can run after one of `steps`, before the end of any job that they're in.
-fn Goal.can_follow(self, outline: Outline, steps: [Size], job: Size?) -> Bool {
-  if job is some(frame) {
-    rest = outline.graph.after_until(steps, outline.frames[frame].end_step - 1)
-    return rest.any(step => @steps.has(step))
-  }
+spec fn Goal.comes_after(self, outline: Outline, from: Size) -> Bool {
+  any to in @steps { outline.graph.leads_to(from, to) }
+}
+
+fn Goal.can_follow(self, outline: Outline, steps: [Size]) -> Bool {
+  claim result == any from in steps { @comes_after(outline, from) }
 
   follows = outline.graph.after(steps)
   @steps.any(step => follows[step])
 }
 
+// Whether the line can run after one of `steps`, before the end of the job that it's in.
+fn Goal.can_follow_in_job(self, outline: Outline, steps: [Size]) -> Bool {
+  claim if steps.is_empty() { not result }
+
+  steps.group_by(step => outline.steps[step].place.job).any((job, own) => {
+    end = outline.frames[job else panic("it's in a job")].end_step
+    outline.graph.after_until(own, end - 1).any(step => @steps.has(step))
+  })
+}
+
+spec fn is_job(outline: Outline, step: Size) -> Bool {
+  outline.steps.get(step) is some(found) and found.place.job is not none
+}
+
+// Whether it has no place, or the line is still to come after a trap or a foreground candidate.
+spec fn Goal.is_ahead_of(self, outline: Outline, activity: Activity) -> Bool {
+  activity.likely.is_empty()
+    or (any step in activity.resumed { @steps.has(step) })
+    or any step in activity.likely {
+      not @steps.has(step) and not is_job(outline, step) and @comes_after(outline, step)
+    }
+}
+
+spec fn has_no_job(outline: Outline, activity: Activity) -> Bool {
+  every step in activity.likely { not is_job(outline, step) }
+}
+
 // Whether the activity may have yet to come to the line. If the latest one is a job, nothing shows
 // where the script's own shell is, so that may be anywhere after it.
 fn Goal.may_be_ahead_of(self, outline: Outline, activity: Activity, is_latest: Bool) -> Bool {
+  claim if @is_ahead_of(outline, activity) { result }
+  claim if result and has_no_job(outline, activity) { @is_ahead_of(outline, activity) }
+
   if activity.likely.is_empty() or activity.resumed.any(step => @steps.has(step)) { return true }
   others = activity.likely.filter(step => not @steps.has(step))
-  if is_latest and is_in_background(outline, activity) { return @can_follow(outline, others, none) }
-  others
-    .group_by(step => outline.steps[step].place.job)
-    .any((job, steps) => @can_follow(outline, steps, job))
+  if is_latest and is_in_background(outline, activity) { return @can_follow(outline, others) }
+  @can_follow(outline, others.filter(step => outline.steps[step].place.job is none))
+    or @can_follow_in_job(outline, others.filter(step => outline.steps[step].place.job is not none))
 }
 
 // Whether the line is running or can't run any more, whichever candidates are the true ones.
 // `activities` are in the order of `comes_before`.
 pub fn Goal.is_reached(self, outline: Outline, activities: [Activity]) -> Bool {
+  spec is_running = any activity in activities {
+    not activity.likely.is_empty() and every step in activity.likely { @steps.has(step) }
+  }
+
+  // The wait never ends while the script or a subshell may still be on its way to the line.
+  claim if result and not is_running {
+    not activities.is_empty() and every at, activity in activities {
+      if @is_ahead_of(outline, activity) {
+        activity.process.role is :program(_)
+          and if activities.get(at + 1) is some(next) {
+            is_left_behind(activity.process, next.process)
+          } else {
+            activity.process.lineage.is_empty()
+          }
+      }
+    }
+  }
+
+  // Nor does it go on once the line is running, or every candidate is past it.
+  claim if is_running { result }
+  claim if not activities.is_empty() and every activity in activities {
+    has_no_job(outline, activity) and not @is_ahead_of(outline, activity)
+  } {
+    result
+  }
+
   if activities.any(activity => @is_running_in(activity)) { return true }
   latest = activities.last() else return false
   if not has_left_script(latest.process) and @may_be_ahead_of(outline, latest, is_latest: true) {
