@@ -358,9 +358,17 @@ test "text that's moved into sourced files keeps its lines and marks" (seed: u32
   disk = JobDisk { pid: 1, settled: FileTime.of(Clock.now() + 1h) }
   launch = Launch { disk, dialect: each(:bash, :dash), script: "/0" }
   text = moved.files[0].join("\n") + "\n"
-  var whole = tracker_of(writer.lines.join("\n"))
   var split = Tracker.new(Target { shell: id_of(1), name: "0", text, launch })
   expect split.outline.unread_sources.is_empty()
+
+  // A file that's only sourced by an unused function isn't read, so it names no function.
+  homes_read = Set.of(split.outline.sources.files.map(file => file.name.to_int() else 0))
+  lines_used = Set.of(Outline.new(writer.lines.join("\n")).steps.map(step => step.line))
+  lines = List.filled_by(writer.lines.size, at => {
+    if homes_read.has(moved.homes[at]) or lines_used.has(at + 1) { writer.lines[at] } else { ":" }
+  })
+
+  var whole = tracker_of(lines.join("\n"))
 
   for event in events {
     if writer.rng.below(2) == 0 { continue }
