@@ -217,3 +217,14 @@ test "a trap that could run anything still lets the order count" {
   expect tracker.see(10, "render") == "3(1)"
   expect tracker.see(11, "sleep 5") == "4(1)"
 }
+
+test "what's remembered doesn't grow, however many commands are seen" {
+  var tracker = tracker_of("server &\nwhile a; do (b; c) | d; done")
+  server = program([2], "server")
+  for pid in 10..2000 by 4 {
+    _ = tracker.observe(look_of([server, program([pid], "a")]))
+    writer = [program([pid + 1, pid + 3], "b"), shell([pid + 1])]
+    _ = tracker.observe(look_of([server] + writer + [program([pid + 2], "d")]))
+    expect tracker.history.size <= 4
+  }
+}

@@ -18,6 +18,8 @@ for shell in bash dash; do
   grep -q '^=[>?] 30000' out
   grep -q '^   29001' out
   grep -q '^ + 50000' out
+  timeout 30 "$PROGRAM" $job --until 29001 > out
+  expect_text '30000  hold middle'
 
   seq 1000000 > list
   cat > wide.sh <<'END'
@@ -32,6 +34,8 @@ END
   expect_exit 0 $job --watch 1m
   [ "$(grep -c '^In the background at line 2: sleep' out)" = 300 ]
   expect_text 'likely item 300 of 300: 300'
+  expect_text 'likely item 1000 of 1000000: 1000'
+  timeout 30 "$PROGRAM" $job --until 4 > out
   expect_text 'likely item 1000 of 1000000: 1000'
 
   # A million items, and 50,000 arguments that could each be one.
@@ -110,6 +114,8 @@ for shell in bash dash; do
   expect_line 'At a.sh:1 (called from 1): .*hold plot1.dwg (.*'
   start_job $shell parts.sh
   timeout 10 "$PROGRAM" $job > out
+  expect_text 'At parts/4999:1 (called from 5001): '
+  timeout 30 "$PROGRAM" $job --until parts/4999:1 > out
   expect_text 'At parts/4999:1 (called from 5001): '
 done
 
