@@ -7,6 +7,7 @@ further, give the first seed and the number of scripts.
 import itertools
 import os
 import random
+import re
 import signal
 import subprocess
 import sys
@@ -88,7 +89,7 @@ def check(case):
 
 
 def is_marked_running(line, output):
-    return any(row.split()[:2] in (["=>", str(line)], ["&", str(line)]) for row in output.split("\n"))
+    return re.search(rf"^(=>|=\?| &) +{line}  ", output, re.M) is not None
 
 
 if __name__ == "__main__":
