@@ -26,6 +26,13 @@ test "a glob only vanishes with nullglob" {
   expect fit_of("zip all *.pdf", ["zip", "all"], globs_can_vanish: true) == :exact
 }
 
+test "bash merges the slashes after a glob, and dash doesn't" {
+  expect fit_of("render *//", ["render", "a/", "b/"]) == :exact
+  expect fit_of("render *//", ["render", "a//", "b//"]) == :exact
+  expect fit_of("render *//", ["render", "a/1.dwg"]) is none
+  expect fit_of("render a//", ["render", "a/"]) is none
+}
+
 test "a script is seen behind its interpreter" {
   expect fit_of("./stamp.py a", ["python3", "-u", "./stamp.py", "a"]) == :indirect
   expect fit_of("stamp a", ["/bin/sh", "/usr/local/bin/stamp", "a"]) == :indirect
