@@ -1,0 +1,126 @@
+"""Runs a script under a real shell, where each of its programs is held until it's released."""
+import contextlib
+import os
+import re
+import signal
+import subprocess
+import tempfile
+import time
+from concurrent.futures import ThreadPoolExecutor
+
+from random_marks import PROGRAM, await_rest, end_session, read, session_of
+
+SHELLS = ["bash", "dash"]
+NAMES = ["dwg2pdf", "mailout", "pdfmerge", "render", "stamp", "upload"]
+HOLD = '#!/bin/sh\ntrap "exit 0" USR2\ntrap "exit 1" ALRM\nread -r _ < "$NEVER"\n'
+
+
+def for_each(check, cases, workers=4):
+    with ThreadPoolExecutor(workers) as pool:
+        list(pool.map(lambda case: check(*case), cases))
+
+
+def marks_of(report):
+    found = re.findall(r"^([ ?+~&=>-]{2}) +(\d+)  ", report, re.M)
+    return {int(line): mark.strip() for mark, line in found}
+
+
+def tidied(report):
+    """Takes out each held program's interpreter and folder, and each process's brackets."""
+    return re.sub(r"/bin/sh \S*/bin/| \(pid \d+, [^)]*\)", "", report)
+
+
+class Job:
+    """`files` are written beside job.sh, and can all be run. SHELL in a text is the shell's path."""
+
+    def __init__(self, shell, script, files={}, command=None):
+        self.name = f"under {shell}:\n{script}\n"
+        self.folder = os.path.abspath(tempfile.mkdtemp(dir="."))
+        self.tools = []
+        os.mkfifo(f"{self.folder}/never")
+        programs = {f"bin/{name}": HOLD for name in NAMES}
+        for path, text in {**programs, "job.sh": script, "list": "1\n", **files}.items():
+            self.write(path, text.replace("SHELL", f"/bin/{shell}"))
+
+        path, null = f"{self.folder}/bin:{os.environ['PATH']}", subprocess.DEVNULL
+        self.shell = subprocess.Popen(
+            command or [shell, "job.sh"],
+            cwd=self.folder,
+            env={**os.environ, "PATH": path, "NEVER": f"{self.folder}/never"},
+            stdin=null, stdout=null, stderr=null, start_new_session=True,
+        )
+        self.pid = self.shell.pid
+
+    def __enter__(self):
+        return self
+
+    def __exit__(self, _, failure, __):
+        if failure:
+            print(self.name)
+        end_session(self.pid)
+        for process in [self.shell, *self.tools]:
+            process.kill()
+            process.wait()
+
+    def write(self, path, text):
+        # A file can't be run while another thread's child has it open, so a child writes it.
+        command = 'mkdir -p "${0%/*}"; cat > "$0"; chmod +x "$0"'
+        subprocess.run(["sh", "-c", command, f"{self.folder}/{path}"], input=text, text=True)
+
+    def processes(self):
+        """Each process's command, without a held program's interpreter and folder."""
+        commands = {pid: read(f"/proc/{pid}/cmdline") for pid in sorted(session_of(self.pid))}
+        return {pid: tidied(text.replace("\0", " ").strip()) for pid, text in commands.items()}
+
+    def held(self):
+        """The pid of each command that's held, once the job is at rest."""
+        await_rest(self.pid)
+        found = self.processes().items()
+        return {command: pid for pid, command in found if command.partition(" ")[0] in NAMES}
+
+    def release(self, command, fails=False):
+        os.kill(self.held()[command], signal.SIGALRM if fails else signal.SIGUSR2)
+
+    def send(self, number):
+        """Signals the whole job."""
+        os.killpg(self.pid, number)
+
+    def look(self, *options):
+        command = [PROGRAM, str(self.pid), "--watch", "0s", *options]
+        return tidied(subprocess.check_output(command, text=True, timeout=60))
+
+    def until(self, line, pid=None):
+        command, pipe = [PROGRAM, str(pid or self.pid), "--until", str(line)], subprocess.PIPE
+        self.tools.append(Waiter(command, stdout=pipe, stderr=pipe, text=True))
+        return self.tools[-1]
+
+
+class Waiter(subprocess.Popen):
+    def sleep_count(self):
+        with contextlib.suppress(OSError):
+            tasks = os.listdir(f"/proc/{self.pid}/task")
+            text = "".join(read(f"/proc/{self.pid}/task/{task}/status") for task in tasks)
+            return sum(map(int, re.findall(r"^voluntary\S*\s*(\d+)", text, re.M)))
+        return 0
+
+    def has_answered(self):
+        """Lets the tool take some looks, however slow the machine is."""
+        enough = self.sleep_count() + 8
+        for _ in range(150):
+            with contextlib.suppress(subprocess.TimeoutExpired):
+                self.wait(0.4)
+                return True
+            if self.sleep_count() >= enough:
+                return False
+        raise TimeoutError("the tool isn't looking")
+
+    def expect_silence(self):
+        assert not self.has_answered(), f"{self.args[2:]} answered too soon: {self.communicate()}"
+        return self
+
+    def expect(self, code, text=""):
+        """Returns what it printed, and its errors."""
+        output, errors = self.communicate(timeout=30)
+        message = f"{self.args[2:]} exited with {self.returncode} after\n{output}{errors}"
+        assert self.returncode == code and text in tidied(output), message
+        return tidied(output), errors
