@@ -1,6 +1,6 @@
 // What a command's process looks like in /proc, with its variables as wildcards.
 import ./pattern { Pattern }
-import ./words { Word, add_pieces, has_text }
+import ./words { Piece, Word, add_pieces, has_text }
 
 // How well a process fits a command, from worst to best.
 pub type Fit =
@@ -13,14 +13,50 @@ pub type Fit =
 pub type Signature {
   pub readonly words: List<Word>,
   pattern: Pattern,  // for the arguments, each followed by a zero byte
+  merged: Pattern?,  // for the same with single slashes, if bash may merge some
   count: Size?,      // of the arguments, if that's known
   best_fit: Fit,
 }
 
-fn Signature.new(words: [Word], globs_can_vanish: Bool) -> Signature {
+fn with_single_slashes(text: Str) -> Text {
+  var single = ""
+  for c in text.chars {
+    if c != '/' or not single.ends_with("/") { single.push_char(c) }
+  }
+
+  single
+}
+
+// Drops each slash that follows another, or that would if the variables between them were empty.
+fn without_spare_slashes(pieces: [Piece]) -> List<Piece> {
+  var kept = List<Piece>(), is_after_slash = false
+  for piece in pieces {
+    if piece is :text(text) {
+      single = with_single_slashes(text)
+      kept.push(:text(if is_after_slash { single.trim_prefix("/") } else { single }))
+      is_after_slash = text.ends_with("/")
+    } else {
+      kept.push(piece)
+      if piece is :gap(none) { is_after_slash = false }
+    }
+  }
+
+  kept
+}
+
+// bash merges the slashes that come after a glob, which may also be in an unquoted variable.
+fn may_merge_slashes(word: Word) -> Bool {
+  if word.is_one_argument() { return false }
+  pieces = word.pieces()
+  after_glob = pieces[pieces.find(:gap(none)) else pieces.size..]
+  word.source().contains("//")
+    or (word.is_glob() and without_spare_slashes(after_glob) != after_glob)
+}
+
+fn pattern_of(words: [Word], globs_can_vanish: Bool, is_merged: Bool) -> Pattern {
   var pattern = Pattern.new()
   for word in words {
-    pieces = word.pieces()
+    pieces = if is_merged { without_spare_slashes(word.pieces()) } else { word.pieces() }
     is_present =
       word.is_one_argument() or (has_text(pieces) and not (globs_can_vanish and word.is_glob()))
     if is_present {
@@ -31,6 +67,17 @@ fn Signature.new(words: [Word], globs_can_vanish: Bool) -> Signature {
     }
   }
 
+  pattern
+}
+
+fn Signature.new(words: [Word], globs_can_vanish: Bool) -> Signature {
+  pattern = pattern_of(words, globs_can_vanish, is_merged: false)
+  merged = if words.any(may_merge_slashes) {
+    pattern_of(words, globs_can_vanish, is_merged: true)
+  } else {
+    none
+  }
+
   count = if words.all(word => word.is_one_argument()) { words.size } else { none }
   best_fit: Fit = match words.find_where(word => has_text(word.pieces())) {
     some(0) => :exact
@@ -38,7 +85,7 @@ fn Signature.new(words: [Word], globs_can_vanish: Bool) -> Signature {
     none => :anything
   }
 
-  Signature { words, pattern, count, best_fit }
+  Signature { words, pattern, merged, count, best_fit }
 }
 
 pub fn file_name(path: Str) -> Str { path.cut_last('/').1 else path }
@@ -96,7 +143,9 @@ pub fn readings_of(arguments: [Text]) -> List<Reading> {
 }
 
 fn Signature.accepts(self, reading: Reading) -> Bool {
-  (@count is none or @count == reading.arguments.size) and @pattern.matches(reading.text)
+  if @count is some(count) and count != reading.arguments.size { return false }
+  @pattern.matches(reading.text)
+    or (@merged is some(merged) and merged.matches(with_single_slashes(reading.text)))
 }
 
 pub fn Signature.fit(self, readings: [Reading]) -> Fit? {
