@@ -46,6 +46,20 @@ test "a shell only counts as blocked if it stays so, with no child" {
   expect not is_still_blocked(100)
 }
 
+test "a shell with jobs isn't blocked just because its kernel has yet to name its wait" {
+  add_process(100, 1, ["sh", "export.sh"])
+  add_process(101, 100, ["dwg2pdf", "1"])
+  io.save("/proc/100/wchan", "0")
+  (call, state) = each(
+    ("130 0x7ffc 0x8", ShellState.waiting_for_child),
+    ("0 0x0 0x7ffd 0x1", ShellState.blocked),
+    ("running", ShellState.running),
+    ("", ShellState.running),
+  )
+  if not call.is_empty() { io.save("/proc/100/syscall", call) }
+  expect look(shell)?.shell().role == :shell(state)
+}
+
 test "a command line that changes as it's read isn't believed" {
   add_process(101, 100, ["/bin/sh", "./step", "b"])
   Fs.read.answer_next(:ok(copy "env\0--\0./step\0b\0\0".bytes))
