@@ -6,6 +6,7 @@ import ./processes {
   Descriptor, FileKind, Lineage, Look, Process, ProcessId, Role, ShellState, comes_before, is_below,
   ticks_per_second,
 }
+import ./system_calls { SystemCall }
 
 // A fork is a copy of its parent that hasn't become another program, as a subshell is.
 pub data Status { id: ProcessId, parent: Int, state: u8, is_fork: Bool }
@@ -128,14 +129,17 @@ pub fn descriptors(pid: Int, is_shell: Bool) -> List<Descriptor> {
 }
 
 // Some kernels are built without the list of children, and then every process has to be asked.
-fn all_children(pid: Int) -> List<Status> {
-  pids = if read_if_there("/proc/{pid}/task/{pid}/children") is some(listed) {
-    listed.words().filter_map(word => word.to_int())
-  } else {
-    io.list_names("/proc").filter_map(name => name.to_int())
+fn child_pids(pid: Int) -> List<Int> {
+  if read_if_there("/proc/{pid}/task/{pid}/children") is some(listed) {
+    return listed.words().filter_map(word => word.to_int())
   }
 
-  pids.filter_map(child => read_status(child)).filter(child => child.parent == pid)
+  pids = io.list_names("/proc").filter_map(name => name.to_int())
+  pids.filter(other => read_status(other)?.parent == pid)
+}
+
+fn all_children(pid: Int) -> List<Status> {
+  child_pids(pid).filter_map(child => read_status(child)).filter(child => child.parent == pid)
 }
 
 fn children(pid: Int) -> List<Status> { all_children(pid).filter(child => not child.has_ended()) }
@@ -184,34 +188,55 @@ fn family(shell: ProcessId) -> List<Member> {
   members
 }
 
-// Each row has the numbers for x86-64, and then those for arm64.
-table state_in(system_call: Int) -> ShellState {
-  61 or 130 or 260 or 133 => :waiting_for_child  // wait4 and sigsuspend
-  0 or 1 or 63 or 64      => :blocked            // read and write
-  2 or 257 or 56          => :blocked            // open
-  23 or 270 or 72         => :blocked            // select
-  else                    => :running
+fn state_in(call: SystemCall) -> ShellState {
+  match call.name {
+    :wait4 | :sigsuspend => :waiting_for_child
+    :read | :write | :open | :openat | :select => :blocked
+    :other => :running
+  }
 }
 
-// The kernel keeps the system call that the stop interrupted, but may not let its owner read that.
+// Returns none if the kernel won't say, as it may not to anyone but root.
+fn system_call(pid: Int) -> SystemCall? {
+  text = try read_if_there("/proc/{pid}/syscall")
+  header = io.open(link(pid, "exe")).read_exact(0, system_calls.header_size) catch _ { none }
+  system_calls.parse(text, header else [])
+}
+
+// The kernel keeps the system call that the stop interrupted.
 fn state_before_stop(pid: Int) -> ShellState {
   if all_children(pid).any(child => child.has_ended()) { return :has_ended_child }
-  text = read_if_there("/proc/{pid}/syscall") else return :blocked
-  state_in(text.cut(' ').0.to_int() else return :running)
+  state_in(system_call(pid) else return :blocked)
+}
+
+// Where in the kernel a process is asleep. There's no name while it's just going to sleep or being
+// woken, which can take a while on a busy machine, and some kernels never give one.
+fn wait_channel(pid: Int) -> List<u8>? {
+  channel = try read_if_there("/proc/{pid}/wchan")
+  if channel[..] == "0" { none } else { channel }
 }
 
 fn shell_state(pid: Int) -> ShellState {
   found = status(pid) else return :running
   if found.is_stopped() { return state_before_stop(pid) }
   if found.state != 'S' { return :running }
-  channel = read_if_there("/proc/{pid}/wchan") else return :blocked
-  is_for_child = ["do_wait", "wait4", "sigsuspend"].any(name => channel.contains(name))
-  if is_for_child { :waiting_for_child } else { :blocked }
+  if wait_channel(pid) is some(channel) {
+    is_for_child = ["do_wait", "wait4", "sigsuspend"].any(name => channel.contains(name))
+    return if is_for_child { :waiting_for_child } else { :blocked }
+  }
+
+  if system_call(pid) is some(call) { return state_in(call) }
+  names_others = (child_pids(pid) + [found.parent]).any(other => wait_channel(other) is not none)
+  if names_others { :running } else { :blocked }
 }
 
-// The kernel may not say what a shell has only just begun to wait for, so one whose brief child was
-// missed looks blocked. By a second look it has gone on, or has another child.
-fn is_still_blocked(pid: Int) -> Bool { shell_state(pid) is :blocked and children(pid).is_empty() }
+// A shell whose brief child was missed can look blocked. By a second look it has gone on, or has a
+// child that isn't among those that were `seen`.
+fn is_still_blocked(pid: Int, seen: Set<Int> = Set()) -> Bool {
+  shell_state(pid) is :blocked
+    and child_pids(pid).all(child => seen.has(child))
+    and shell_state(pid) is :blocked
+}
 
 fn inspect(member: Member) -> Process? {
   pid = member.id.pid
@@ -255,11 +280,11 @@ pub fn look(shell: ProcessId) -> Look? {
   }
 
   // Nor is one that waits for a child when it has none left, or only seemed to be blocked.
+  seen = Set.of(kept.map(id => id.pid))
   for at in 0..found.size {
     has_child = at > 0 and is_below(found[at - 1].lineage, found[at].lineage)
-    if has_child { continue }
-    if found[at].role is :shell(:waiting_for_child)
-        or (found[at].role is :shell(:blocked) and not is_still_blocked(found[at].id.pid)) {
+    if (found[at].role is :shell(:waiting_for_child) and not has_child)
+        or (found[at].role is :shell(:blocked) and not is_still_blocked(found[at].id.pid, seen)) {
       found[at].role = :shell(:running)
     }
   }
