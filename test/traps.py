@@ -1,0 +1,56 @@
+#!/usr/bin/env python3
+"""--until, while a trap runs under a real shell."""
+import signal
+import sys
+
+sys.dont_write_bytecode = True
+from held_job import SHELLS, Job, for_each
+
+ENDED = ("The script has ended.\n", "")
+
+
+def script_with(trap):
+    return f"set -e\n{trap}\nrender a\nupload z\n"
+
+
+def check_failure(shell, trap, is_killed):
+    with Job(shell, script_with(trap)) as job:
+        job.held()
+        early = job.until(4).expect_silence()
+        job.send(signal.SIGTERM) if is_killed else job.release("render a", fails=True)
+        assert [*job.held()] == ["mailout log"]
+        tools = [tool.expect_silence() for tool in [early, job.until(3), job.until(4)]]
+        job.release("mailout log")
+        assert [tool.expect(4) for tool in tools] == [ENDED] * 3
+
+
+def check_good_run(shell):
+    with Job(shell, script_with("trap 'mailout log' EXIT")) as job:
+        job.held()
+        upload, trap = job.until(4).expect_silence(), job.until(2)
+        job.release("render a")
+        upload.expect(0, "At line 4: upload z")
+        trap.expect_silence()
+        job.release("upload z")
+        trap.expect(0, "At line 2: mailout log")
+        late = job.until(4).expect_silence()
+        job.release("mailout log")
+        assert late.expect(4) == ENDED
+
+
+def check_signal(shell):
+    with Job(shell, script_with("trap 'mailout log' USR1")) as job:
+        job.held()
+        tool = job.until(4).expect_silence()
+        job.shell.send_signal(signal.SIGUSR1)
+        job.release("render a")
+        assert [*job.held()] == ["mailout log"]
+        tool.expect_silence()
+        job.release("mailout log")
+        tool.expect(0, "At line 4: upload z")
+
+
+FAILURES = [("trap 'mailout log' EXIT", False), ("trap 'mailout log; exit 1' TERM", True)]
+for_each(check_failure, [(shell, *failure) for shell in SHELLS for failure in FAILURES])
+for_each(check_good_run, [(shell,) for shell in SHELLS])
+for_each(check_signal, [(shell,) for shell in SHELLS])
