@@ -98,7 +98,7 @@ fn Writer.node(edit self, within: Within) -> Node {
 data Program { command: Command, pids: List<Int> }
 
 // The first of `programs` is in the foreground. The shell has read as far as line `read_to`.
-data Event { programs: List<Program>, read_to: Int }
+data Event { programs: List<Program>, read_to: Int, is_in_exit_trap: Bool = false }
 
 type Machine {
   rng: random.Rng,
@@ -199,7 +199,11 @@ fn drawn_run(edit writer: Writer) -> List<Event> {
     has_exited = machine.run([statement], []) is not none
   }
 
-  if traps.first() is some(last) { machine.start(last, []) }
+  if traps.first() is some(last) {
+    machine.start(last, [])
+    machine.events[machine.events.size - 1].is_in_exit_trap = true
+  }
+
   machine.events
 }
 
@@ -302,6 +306,46 @@ test "a line is never reached while it has yet to run, nor held back without a m
         expect mark is not :blank | :current
       }
     }
+  }
+}
+
+test "a run that's cut short never reaches a line that it didn't start" (seed: u32) {
+  set_time_limit(120s)
+  var writer = Writer { rng: random.new(seed) }
+  events = drawn_run(edit writer)
+  last = events.last() else return
+  if not last.is_in_exit_trap { return }
+
+  // The script fails at one of its commands, and then its EXIT trap runs alone.
+  ran = events[..1 + writer.rng.below(events.size)].filter(event => not event.is_in_exit_trap)
+  source = source_of(writer.lines)
+  var target = Target {
+    shell: id_of(1),
+    name: "a.sh",
+    text: writer.lines.join("\n"),
+    dialect: :bash,
+  }
+
+  if writer.rng.below(2) == 0 { target.source = source }
+
+  var tracker = Tracker.new(target)
+  for event in ran {
+    if writer.rng.below(2) == 0 { _ = tracker.observe(look_at(event, source)) }
+  }
+
+  trap = last.programs[0]
+  look = look_at(Event { programs: [trap], read_to: (ran.last() else last).read_to }, source)
+  candidates = tracker.without_guesses(tracker.observe(look))
+  is_like_no_other = writer.shown.count((_, shown) => shown == trap.command.shown) == 1
+  for line in writer.shown.keys() {
+    goal = Goal.of(tracker.outline, "{line}") else continue
+    if line == trap.command.line or not goal.is_reached(tracker.outline, candidates) { continue }
+
+    // Where the trap's command could be another, a line that the whole run is past may be reached.
+    expect not is_like_no_other
+    has_started = ran.any(event => event.programs.any(one => one.command.line == line))
+    expect has_started
+      or not events[ran.size..].any(event => event.programs.any(one => one.command.line == line))
   }
 }
 
