@@ -8,6 +8,7 @@ import ./tracker { Activity }
 pub type Goal {
   steps: Set<Size>,  // the line's own, and all that's inside its loops and calls
   pub readonly is_in_script: Bool,
+  is_in_trap: Bool,  // a trap can run it
 }
 
 // `name` is as the summary writes it: `12`, or `lib/common.sh:2`.
@@ -51,7 +52,11 @@ pub fn Goal.of(outline: Outline, name: Str) -> Goal? {
   }
 
   if steps.is_empty() { return none }
-  Goal { steps, is_in_script: outline.sources.files[script_index].holds(line) }
+  Goal {
+    steps,
+    is_in_script: outline.sources.files[script_index].holds(line),
+    is_in_trap: steps.any(step => outline.steps[step].place.is_in_trap),
+  }
 }
 
 // Whether the line is running, whichever of the joint candidates is the true one.
@@ -63,11 +68,6 @@ pub fn Goal.is_running_in(self, activity: Activity) -> Bool {
 fn is_left_behind(process: Process, next: Process) -> Bool {
   shell = process.lineage[..process.lineage.size - 1]
   process.role is :program(_) and (next.lineage[..] == shell or is_below(next.lineage, shell))
-}
-
-// The script's own shell can become another program, as by `exec`.
-fn has_left_script(process: Process) -> Bool {
-  process.lineage.is_empty() and process.role is :program(_)
 }
 
 spec fn Goal.comes_after(self, outline: Outline, from: Size) -> Bool {
@@ -142,9 +142,15 @@ pub fn Goal.is_reached(self, outline: Outline, activities: [Activity]) -> Bool {
     }
   }
 
-  // Nor does it go on once the line is running, or every candidate is past it.
+  // A line that a trap has cut off only ends the wait by running, unless a trap can run it.
+  spec is_cut_off = not @is_in_trap
+    and activities.last() is some(last)
+    and any step in last.cut_off { @steps.has(step) }
+  claim if is_cut_off { result == is_running }
+
+  // Otherwise the wait doesn't go on once the line is running, or every candidate is past it.
   claim if is_running { result }
-  claim if not activities.is_empty() and every activity in activities {
+  claim if not is_cut_off and not activities.is_empty() and every activity in activities {
     has_no_job(outline, activity) and not @is_ahead_of(outline, activity)
   } {
     result
@@ -152,7 +158,8 @@ pub fn Goal.is_reached(self, outline: Outline, activities: [Activity]) -> Bool {
 
   if activities.any(activity => @is_running_in(activity)) { return true }
   latest = activities.last() else return false
-  if not has_left_script(latest.process) and @may_be_ahead_of(outline, latest, is_latest: true) {
+  if not @is_in_trap and latest.cut_off.any(step => @steps.has(step)) { return false }
+  if not latest.process.has_left_script() and @may_be_ahead_of(outline, latest, is_latest: true) {
     return false
   }
 

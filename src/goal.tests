@@ -107,10 +107,37 @@ test "a program that isn't found holds nothing back once its shell has gone on" 
   expect reached(["a", "b"], during(["b", "daemon"])) == []
 }
 
-test "what a trap may go back to isn't reached, but what it cuts off is" {
+test "neither what a trap may go back to nor what it cuts off is reached" {
   expect reached(["trap t USR1", "a", "b"], during(["a", "t"])) == [1, 2]
-  expect reached(["trap t EXIT", "a", "b"], during(["a", "t"])) == [1, 2, 3]
   expect reached(["trap t EXIT", "a", "b"], during(["b"])) == [2, 3]
+  trap = each("trap t EXIT", "trap t 0 INT", "trap 't; exit' TERM")
+  expect reached([trap, "a", "b"], during(["a", "t"])) == [1]
+}
+
+test "a line that the last trap can run is reached once it can't run any more" {
+  lines: List<Text> = ["f() (", "a", "b", "c", ")", "trap f EXIT", "d"]
+  expect reached(lines, during(["b"])) == [2, 3, 6]
+}
+
+test "a subshell's trap isn't the script's end" {
+  expect reached(["a", "(trap t EXIT", "b)", "c"], during(["b", "t"])) == [1, 2, 3]
+}
+
+test "what may be the last trap holds back just the lines that aren't known to be past" {
+  expect reached(["trap t EXIT", "a", "b", "t", "c"], during(["a", "t"])) == [2]
+  expect reached(["trap t EXIT", "a", "b x", "c"], during(["a", "launched"])) == [2]
+  expect reached(["trap t EXIT", "a", "b x", "c"], during(["a", "launched x"])) == [2, 3]
+}
+
+test "a busy shell is only taken to be in the last trap if that has a loop" {
+  busy = during(["a"]) + [look_of([], :running)]
+  expect reached(["trap echo EXIT", "a", "until :; do :; done", "b"], busy) == [2, 3]
+  expect reached(["trap 'until :; do :; done' EXIT", "a", "b"], busy) == []
+}
+
+test "a trap that turns the shell into another program is the script's end" {
+  became = Process { ..shell([]), role: :program(["t"]) }
+  expect reached(["trap 'exec t' TERM", "a", "b"], [Look { processes: [became] }]) == [1]
 }
 
 test "a busy shell isn't taken to be at its next builtin" {

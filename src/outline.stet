@@ -48,7 +48,9 @@ pub data Place {
   job: Size? = none,       // the innermost subshell that runs in the background
   pipeline: Size? = none,  // the outermost
   is_in_trap: Bool = false,
-  can_resume: Bool = false,       // it's in a trap that the script may go on from
+  can_resume: Bool = false,  // it's in a trap that the script may go on from
+  // it's in a trap for the script's EXIT, or one that always ends the script
+  can_end: Bool = false,
   is_under_hidden: Bool = false,  // hidden text runs it, perhaps in a pipeline or in the background
   is_sourced: Bool = false,       // it runs before a `.` has finished
 }

@@ -14,7 +14,7 @@ type Definition { line: Int, body: Frozen<List<Command>> }
 // There's more than one definition if the script may have run any of them.
 type Function { definitions: List<Definition> = [], is_certain: Bool = false }
 
-type Trap { text: Text, line: Int, is_in_subshell: Bool, is_only_for_exit: Bool }
+type Trap { text: Text, line: Int, is_in_subshell: Bool, is_for_exit: Bool, is_for_signal: Bool }
 
 // A trap's steps are between `start` and `end`. If it always exits, nothing leads to
 // `returns_from`.
@@ -285,10 +285,11 @@ fn Builder.note_trap(edit self, operands: [Word], line: Int) {
   texts = operands.map(evaluated_text).filter(text => text != "--")
   [text, _, ..] = texts[..] else return
   if text.starts_with("-") { return }
-  is_only_for_exit = texts[1..].all(signal => signal.upper_ascii() is "EXIT" | "0")
+  exits = texts[1..].count(signal => signal.upper_ascii() is "EXIT" | "0")
+  (is_for_exit, is_for_signal) = (exits > 0, exits < texts.size - 1)
   is_in_subshell = @place.subshell is not none
   @trap_steps.push(@at)
-  @traps.push_unique(Trap { text, line, is_in_subshell, is_only_for_exit })
+  @traps.push_unique(Trap { text, line, is_in_subshell, is_for_exit, is_for_signal })
 }
 
 // Leads to the point from each one where a trap may have been set.
@@ -323,7 +324,7 @@ fn Builder.add_traps(edit self) {
   }
 
   // Signals come in any order, and can come again.
-  can_repeat = @traps.any(trap => trap.is_in_subshell or not trap.is_only_for_exit)
+  can_repeat = @traps.any(trap => trap.is_in_subshell or trap.is_for_signal)
   if @traps.size > 1 or can_repeat { @link(@at, first) }
   if not @guesses.is_empty() { @add_trap_detours(any_time) }
   @note_resuming(layouts)
@@ -334,8 +335,10 @@ fn Builder.note_resuming(edit self, layouts: [TrapLayout]) {
   is_reached = @outline.graph.after([first_step])
   for at, layout in layouts {
     trap = @traps[at]
-    can_resume =
-      trap.is_in_subshell or (not trap.is_only_for_exit and is_reached[layout.returns_from])
-    for step in layout.start + 1..layout.end { @outline.steps[step].place.can_resume = can_resume }
+    can_resume = trap.is_in_subshell or (trap.is_for_signal and is_reached[layout.returns_from])
+    for edit step in @outline.steps[layout.start + 1..layout.end] {
+      step.place.can_resume = can_resume
+      step.place.can_end = not can_resume or (trap.is_for_exit and not trap.is_in_subshell)
+    }
   }
 }

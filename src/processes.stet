@@ -99,6 +99,9 @@ pub fn Process.is_in_subshell(self) -> Bool {
   @lineage.size > if @role is :program(_) { 1 } else { 0 }
 }
 
+// The script's own shell can become another program, as by `exec`.
+pub fn Process.has_left_script(self) -> Bool { @lineage.is_empty() and @role is :program(_) }
+
 // The processes are in the order of `comes_before`, so the script's own shell is the last.
 pub data Look { processes: List<Process> } where not processes.is_empty()
 

@@ -303,7 +303,10 @@ test "a line is never reached while it has yet to run, nor held back without a m
       if goal.is_reached(tracker.outline, candidates) {
         expect running.has(line) or not to_come.has(line)
       } else {
-        expect mark is not :blank | :current
+        may_be_ending = candidates[candidates.size - 1].likely.any(
+          step => tracker.outline.steps[step].place.can_end
+        )
+        expect mark is not :current and (mark is not :blank or may_be_ending)
       }
     }
   }

@@ -24,6 +24,7 @@ pub data Activity {
   possible: List<Size>,
   is_recognized: Bool = true,
   resumed: List<Size> = [],  // what the script may go on with, if this is in a trap
+  cut_off: List<Size> = [],  // what doesn't count as past, if this may be in the script's last trap
 }
 
 // A shell that's computing is usually between two commands, and another look will say more.
@@ -410,13 +411,18 @@ fn Tracker.activities(self, look: Look) -> List<Activity> {
   activities
 }
 
-// Where an activity's likely steps are only a guess, adds the others that it may be at. The result
-// is in the order of `comes_before`.
+// Where an activity's likely steps are only a guess, adds the others that it may be at, and what a
+// trap may have cut off. The result is in the order of `comes_before`.
 pub fn Tracker.without_guesses(self, activities: [Activity]) -> List<Activity> {
   var widened = activities.map(activity => {
     others = @other_guesses(activity) + @awaited_steps(activity, activities)
-    if others.is_empty() { return activity }
-    wide = Activity { ..activity, likely: Set.of(activity.likely + others).keys() }
+    wide = Activity {
+      ..activity,
+      likely: Set.of(activity.likely + others).keys(),
+      cut_off: @cut_off_by(activity),
+    }
+
+    if others.is_empty() { return wide }
     Activity { ..wide, resumed: @resumed_after(wide) }
   })
 
@@ -445,8 +451,38 @@ fn Tracker.likely_next(self, process: Process) -> List<Bool> {
 
 // Nothing shows where a trap has interrupted the script, so that's anywhere that it isn't past.
 fn Tracker.resumed_after(self, activity: Activity) -> List<Size> {
-  if not activity.likely.any(step => @outline.steps[step].place.can_resume) { return [] }
-  can_follow = @likely_next(activity.process)
+  can_resume = activity.likely.any(step => @outline.steps[step].place.can_resume)
+  if can_resume { @steps_not_past(activity.process) } else { [] }
+}
+
+// Whether a process at that step may be running a trap that ends the script. A shell is only busy
+// there for more than a moment if the trap has a loop.
+fn Tracker.may_be_ending(self, activity: Activity, step: Size) -> Bool {
+  place = @outline.steps[step].place
+  if activity.process.has_left_script() { return place.is_in_trap }
+  place.can_end
+    and (not activity.is_passing()
+      or @outline.frames_around(step).any(frame => @outline.frames[frame].kind is :repeat(_)))
+}
+
+// Nothing shows whether the script had failed by its last trap, or where. If the process may be
+// elsewhere, what it's past has had its turn either way, unless that ran beside something else.
+fn Tracker.cut_off_by(self, activity: Activity) -> List<Size> {
+  if not activity.likely.any(step => @may_be_ending(activity, step)) { return [] }
+  is_in_trap = activity.likely.all(step => @outline.steps[step].place.is_in_trap)
+  var steps = @steps_not_past(activity.process)
+  for index, step in @outline.steps {
+    if is_in_trap or step.place.job is not none or step.place.pipeline is not none {
+      steps.push(index)
+    }
+  }
+
+  steps
+}
+
+// The steps outside traps that neither the order nor the read position shows a process to be past.
+fn Tracker.steps_not_past(self, process: Process) -> List<Size> {
+  can_follow = @likely_next(process)
   var steps = List<Size>()
   for index, step in @outline.steps {
     if step.kind is :junction or step.place.is_in_trap or not can_follow[index] { continue }
