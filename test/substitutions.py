@@ -20,6 +20,62 @@ def check_shown(command):
         tool.expect(0, "\nIn the background at line 3 (called from 5): stamp b\n")
 
 
+def answers(command, body):
+    """What's said of the function's lines at each of its commands, and which of them are reached."""
+    found = []
+    with Job("bash", f"f() {{\n{body}\n}}\n{command}\nupload z\n") as job:
+        for name in ["stamp a", "stamp b"]:
+            job.held()
+            report, tools = job.look(), [job.until(line) for line in [2, 3]]
+            said = [line for line in report.split("\n") if name in line and "line" in line]
+            marks = [marks_of(report)[line] for line in [2, 3]]
+            found.append((said, marks, [tool.has_answered() for tool in tools]))
+            job.release(name)
+    return found
+
+
+def check_like_an_argument(body):
+    expected = answers("render <(f)", body)
+    assert expected[0][2] == [True, False], expected
+
+    def check(command):
+        found = answers(command, body)
+        assert found == expected, f"{command}: expected\n{expected}\nbut got\n{found}"
+
+    for_each(check, [(command,) for command in WAYS], workers=6)
+
+
+def check_outliving(command):
+    with Job("bash", SCRIPT.replace("COMMAND", command)) as job:
+        job.held()
+        tool = job.until(3).expect_silence()
+        job.release("render a")
+        assert sorted(job.held()) == ["stamp a", "upload z"]
+        tool.expect_silence()
+        job.release("stamp a")
+        tool.expect(0, "\nIn the background at line 3 (called from 5): stamp b\n")
+
+
+def check_own_children(text):
+    """What a program starts is still no part of the script, however much it looks like it."""
+    script = SCRIPT.replace("COMMAND", "./inner < <(stamp_all)")
+    with Job("bash", script, {"inner": f"#!/bin/bash\n{text}\n:\n"}) as job:
+        job.held()
+        report = job.look()
+        assert report.split("\n\n")[0].count("\n") == 2 and marks_of(report)[3] == "+", report
+        job.until(3).expect_silence()
+
+
 COMMANDS = ["sort < <(stamp_all)", "render a > >(stamp_all)"]
 COMMANDS += ["render a | tee >(stamp_all) > all.pdf"]
 for_each(check_shown, [(command,) for command in COMMANDS])
+
+WAYS = ["render < <(f)", "render 3< <(f)", "render 2> >(f)", "render <(f) | cat", "render <(f) & wait"]
+WAYS += ["timeout 600 render > >(f)", "x=$(render <(f))", "(render <(f))", "(render; :) < <(f)"]
+WAYS += ["render < <(cat < <(f))", "render < <(cat never) > >(f)", "render | tee >(f) | cat"]
+for body in ["stamp a\nstamp b", "stamp a\nstamp b; :"]:
+    check_like_an_argument(body)
+
+for_each(check_outliving, [(command,) for command in COMMANDS[1:]])
+OWN = ["stamp b", "(stamp b; :)", "x=$(render)", "exec > >(render); read -r _ < never"]
+for_each(check_own_children, [(text,) for text in OWN])
