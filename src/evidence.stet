@@ -107,6 +107,20 @@ pub fn program_matches(outline: Outline, arguments: [Text]) -> List<Match> {
   matches
 }
 
+// Whether the first program can be in a process substitution that the second was given.
+pub fn can_be_given(outline: Outline, child: [Text], program: [Text]) -> Bool {
+  jobs = program_matches(outline, child).filter_map(found => if is_specific(found) {
+    outline.steps[found.step].place.job
+  } else {
+    none
+  })
+
+  not jobs.is_empty() and program_matches(outline, program).any(found => jobs.any(job => {
+    frame = outline.frames[job]
+    frame.line == outline.steps[found.step].line and frame.end_step <= found.step
+  }))
+}
+
 // A program that only fits steps that any program would fit may have come from anywhere.
 pub fn is_recognized(matches: [Match]) -> Bool { matches.any(found => is_specific(found)) }
 

@@ -5,6 +5,7 @@ import cli
 import io
 import system
 import tasks
+import ./evidence
 import ./goal { Goal }
 import ./loops
 import ./marks { sites_of }
@@ -60,9 +61,22 @@ fn print(output: Printable) {
   io.write_stdout(output.text) catch cause { fail OutputLost { cause } }
 }
 
+// Returns none once the shell has ended.
+fn look_at_job(tracker: Tracker) -> Look? {
+  procfs.look(tracker.target.shell, tracker.inherited(), (child, program) => {
+    evidence.can_be_given(tracker.outline, child, program)
+  })
+}
+
+// Returns none once the shell has ended, or has become another program.
+fn look_at_script(tracker: Tracker) -> Look? {
+  look = try look_at_job(tracker)
+  if tracker.target.is_in_script() { look } else { none }
+}
+
 // Returns none once the script has ended.
 fn next_look(edit tracker: Tracker) -> List<Activity>? {
-  tracker.observe(try tracker.target.look())
+  tracker.observe(try look_at_script(tracker))
 }
 
 fn is_settled(tracker: Tracker, activities: [Activity]) -> Bool {
@@ -83,12 +97,13 @@ fn watch(edit tracker: Tracker, limit: Duration) -> List<Activity> {
 }
 
 // A script hasn't ended while its shell has become another program, as by `exec`.
-fn look_through_exec(target: Target) -> Look? {
+fn look_through_exec(tracker: Tracker) -> Look? {
+  target = tracker.target
   loop {
-    if target.look() is some(look) { return look }
+    if look_at_script(tracker) is some(look) { return look }
     if procfs.status(target.shell.pid)?.id != target.shell { return none }
     if procfs.arguments(target.shell.pid) is some(arguments) and arguments != target.command_line {
-      return target.look_after_exec(arguments)
+      return target.after_exec(try look_at_job(tracker), arguments)
     }
 
     // It's in the middle of one or the other.
@@ -112,7 +127,7 @@ fn wait_until(edit tracker: Tracker, name: Str) -> List<Activity>? {
   var reason = "that's no line that the script is known to run"
   loop {
     // A script that has ended seems to have lost its files, so this comes before any refusal.
-    activities = tracker.observe(try look_through_exec(tracker.target))
+    activities = tracker.observe(try look_through_exec(tracker))
     goal = found else fail WrongLine { name, reason }
     if goal.is_in_script and tracker.target.has_new_edit(tracker.latest_look()) {
       fail WrongLine { name, reason: "the script has been edited" }

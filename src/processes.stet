@@ -94,6 +94,11 @@ pub fn Process.descriptor(self, number: Int) -> read Descriptor? {
   @descriptors.first_where(descriptor => descriptor.number == number)
 }
 
+// The script's own shell has none.
+pub fn Process.parent_lineage(self) -> Lineage? {
+  if @lineage.is_empty() { none } else { copy @lineage[..@lineage.size - 1] }
+}
+
 // Whether it's a subshell, or a program that one has started.
 pub fn Process.is_in_subshell(self) -> Bool {
   @lineage.size > if @role is :program(_) { 1 } else { 0 }
@@ -106,6 +111,13 @@ pub fn Process.has_left_script(self) -> Bool { @lineage.is_empty() and @role is 
 pub data Look { processes: List<Process> } where not processes.is_empty()
 
 pub fn Look.shell(self) -> read Process { @processes[@processes.size - 1] }
+
+// The processes whose parents have become programs, or have ended since.
+pub fn Look.inherited(self) -> List<Process> {
+  shells =
+    Set.of(@processes.filter(process => process.role is :shell(_)).map(shell => shell.lineage))
+  @processes.filter(process => process.parent_lineage() is some(parent) and not shells.has(parent))
+}
 
 // False if a shell was busy, or its children were changing, so that some may have been left out.
 pub fn Look.is_at_rest(self) -> Bool {

@@ -3,7 +3,7 @@ import file_details
 import io
 import system
 import ./processes {
-  Descriptor, FileKind, Lineage, Look, Process, ProcessId, Role, ShellState, comes_before, is_below,
+  Descriptor, FileKind, Lineage, Look, Process, ProcessId, Role, ShellState, comes_before,
   ticks_per_second,
 }
 import ./system_calls { SystemCall }
@@ -128,21 +128,30 @@ pub fn descriptors(pid: Int, is_shell: Bool) -> List<Descriptor> {
     .filter_map(number => descriptor(pid, number, is_shell))
 }
 
-// Some kernels are built without the list of children, and then every process has to be asked.
-fn child_pids(pid: Int) -> List<Int> {
+// Some kernels are built without the list of children. Then every process has to be asked for its
+// parent, and the answers are kept for the rest of a search.
+type Census { everyone: List<Status>? = none }
+
+fn Census.child_pids(edit self, pid: Int) -> List<Int> {
   if read_if_there("/proc/{pid}/task/{pid}/children") is some(listed) {
     return listed.words().filter_map(word => word.to_int())
   }
 
-  pids = io.list_names("/proc").filter_map(name => name.to_int())
-  pids.filter(other => read_status(other)?.parent == pid)
+  if @everyone is none {
+    @everyone = io.list_names("/proc").filter_map(name => read_status(try name.to_int()))
+  }
+
+  (@everyone else []).filter(other => other.parent == pid).map(child => child.id.pid)
 }
 
-fn all_children(pid: Int) -> List<Status> {
-  child_pids(pid).filter_map(child => read_status(child)).filter(child => child.parent == pid)
+fn Census.children(edit self, pid: Int) -> List<Status> {
+  @child_pids(pid).filter_map(child => status(child)).filter(child => child.parent == pid)
 }
 
-fn children(pid: Int) -> List<Status> { all_children(pid).filter(child => not child.has_ended()) }
+fn child_pids(pid: Int) -> List<Int> {
+  var census = Census {}
+  census.child_pids(pid)
+}
 
 pub const bash_script_descriptor = 255
 
@@ -165,23 +174,73 @@ fn inner_script(fork: Int, shell: Int) -> Text? {
 // `script` is the path of another script, if the process is a fork that runs one.
 type Member { id: ProcessId, lineage: Lineage, is_shell: Bool, script: Text? = none }
 
-// A shell, its subshells and their programs. What a program starts isn't in the script.
-fn family(shell: ProcessId) -> List<Member> {
-  var members: List<Member> = [Member { id: shell, lineage: [], is_shell: true }], done = 0
+// Whether a child's input or output is a pipe that its parent has, other than by passing it down.
+fn is_piped_to(child: Int, parent: Int) -> Bool {
+  [0, 1].any(number => {
+    own = descriptor(child, number, is_shell: false) else return false
+    own.kind is :pipe
+      and descriptor(parent, number, is_shell: false)?.identity != own.identity
+      and (descriptors(parent, is_shell: true) catch _ { [] }).any(
+        file => file.identity == own.identity
+      )
+  })
+}
+
+// What a program starts isn't in the script. But it keeps the children that it had as a shell,
+// which is how bash gives it a process substitution.
+fn is_inherited(
+  child: Status,
+  program: Int,
+  shell: Int,
+  can_be_given: fn([Text], [Text]) -> Bool,
+) -> Bool {
+  if not child.is_fork and not is_piped_to(child.id.pid, program) { return false }
+  (own, parents) = (arguments(child.id.pid) else return false, arguments(program) else return false)
+  if child.is_fork {
+    own != parents and arguments(shell) == own
+  } else {
+    can_be_given(own, parents)
+  }
+}
+
+fn member_of(found: Status, take lineage: Lineage, shell: Int) -> Member {
+  script = if found.is_fork { inner_script(found.id.pid, shell) } else { none }
+  Member { id: found.id, lineage, is_shell: found.is_fork and script is none, script }
+}
+
+// Adds all that's below the last of the members.
+fn add_descendants(
+  edit members: List<Member>,
+  shell: Int,
+  can_be_given: fn([Text], [Text]) -> Bool,
+) {
+  var done = members.size - 1, census = Census {}
   while done < members.size {
     member = copy members[done]
     done += 1
-    if not member.is_shell { continue }
-    for child in children(member.id.pid) {
-      lineage = member.lineage + [child.id]
-      script = if child.is_fork { inner_script(child.id.pid, shell.pid) } else { none }
-      members.push(Member {
-        id: child.id,
-        lineage,
-        is_shell: child.is_fork and script is none,
-        script,
-      })
+    for child in census.children(member.id.pid) {
+      if member.is_shell or is_inherited(child, member.id.pid, shell, can_be_given) {
+        members.push(member_of(child, member.lineage + [child.id], shell))
+      }
     }
+  }
+}
+
+// A shell, its subshells and their programs.
+fn family(
+  shell: ProcessId,
+  inherited: [Process],
+  can_be_given: fn([Text], [Text]) -> Bool,
+) -> List<Member> {
+  var members: List<Member> = [Member { id: shell, lineage: [], is_shell: true }]
+  add_descendants(edit members, shell.pid, can_be_given)
+
+  // One that has outlived its program keeps the place that it had.
+  for process in reverse inherited {
+    found = status(process.id.pid) else continue
+    if found.id != process.id or members.any(member => member.id == found.id) { continue }
+    members.push(member_of(found, process.lineage, shell.pid))
+    add_descendants(edit members, shell.pid, can_be_given)
   }
 
   members.sort_with((first, second) => comes_before(first.lineage, second.lineage))
@@ -205,7 +264,10 @@ fn system_call(pid: Int) -> SystemCall? {
 
 // The kernel keeps the system call that the stop interrupted.
 fn state_before_stop(pid: Int) -> ShellState {
-  if all_children(pid).any(child => child.has_ended()) { return :has_ended_child }
+  if child_pids(pid).any(child => read_status(child)?.has_ended() == true) {
+    return :has_ended_child
+  }
+
   state_in(system_call(pid) else return :blocked)
 }
 
@@ -256,14 +318,21 @@ fn inspect(member: Member) -> Process? {
   Process { id: member.id, lineage: member.lineage, role, descriptors: open, is_stopped }
 }
 
-// Returns none if the shell has ended.
+pub fn is_never_given(_child: [Text], _program: [Text]) -> Bool { false }
+
+// Returns none if the shell has ended. `inherited` is from the last look. `can_be_given` says by
+// their arguments whether one program can be the end of another's process substitution.
 //
 // The family is listed before and after the rest is read, and only a process that's in both lists
 // is kept. So all that's returned, including the read position, was true while each of them ran.
-pub fn look(shell: ProcessId) -> Look? {
-  before = family(shell)
+pub fn look(
+  shell: ProcessId,
+  inherited: [Process] = [],
+  can_be_given: fn([Text], [Text]) -> Bool = is_never_given,
+) -> Look? {
+  before = family(shell, inherited, can_be_given)
   var found = before.filter_map(member => inspect(member))
-  after = family(shell)
+  after = family(shell, inherited, can_be_given)
   if status(shell.pid)?.id != shell { return none }
 
   steady = Set.of(before).intersection(Set.of(after))
@@ -274,15 +343,17 @@ pub fn look(shell: ProcessId) -> Look? {
   for member in before + after {
     if kept.has(member.id) { continue }
     parent = member.lineage[..member.lineage.size - 1]
-    if edit found.first_where(process => process.lineage[..] == parent) is some(process) {
+    if edit found.first_where(process => process.lineage[..] == parent) is some(process)
+        and process.role is :shell(_) {
       process.role = :shell(:running)
     }
   }
 
   // Nor is one that waits for a child when it has none left, or only seemed to be blocked.
   seen = Set.of(kept.map(id => id.pid))
+  parents = Set.of(found.filter_map(process => process.parent_lineage()))
   for at in 0..found.size {
-    has_child = at > 0 and is_below(found[at - 1].lineage, found[at].lineage)
+    has_child = parents.has(found[at].lineage)
     if (found[at].role is :shell(:waiting_for_child) and not has_child)
         or (found[at].role is :shell(:blocked) and not is_still_blocked(found[at].id.pid, seen)) {
       found[at].role = :shell(:running)

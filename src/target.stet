@@ -213,16 +213,12 @@ pub fn Target.notice_edit(edit self, look: Look) {
   }
 }
 
-// Returns none once the shell has ended, or has become another program.
-pub fn Target.look(self) -> Look? {
-  look = try procfs.look(@shell)
-  if procfs.arguments(@shell.pid) == @command_line { look } else { none }
-}
+// Whether the shell is still running the script, and hasn't ended or become another program.
+pub fn Target.is_in_script(self) -> Bool { procfs.arguments(@shell.pid) == @command_line }
 
 // For a shell that has become a program with these arguments. Its subshells go on with the script,
 // but its other children may be that program's own.
-pub fn Target.look_after_exec(self, arguments: [Text]) -> Look? {
-  look = try procfs.look(@shell)
+pub fn Target.after_exec(self, look: Look, arguments: [Text]) -> Look {
   jobs = look.processes.filter(process => {
     process.lineage.first() is some(child) and procfs.arguments(child.pid) == @command_line
   })

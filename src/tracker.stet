@@ -100,6 +100,9 @@ pub fn Tracker.notice_changes(edit self) -> Counterparts? {
   counterparts
 }
 
+// What has outlived its program can only be found by having been seen before.
+pub fn Tracker.inherited(self) -> List<Process> { @latest?.inherited() else [] }
+
 pub fn Tracker.latest_look(self) -> read Look { @latest else panic("nothing has been observed") }
 
 // `is_own_child` is false for the shell itself, and for a child that a sourced function may have

@@ -34,15 +34,15 @@ def answers(command, body):
     return found
 
 
-def check_like_an_argument(body):
-    expected = answers("render <(f)", body)
+def check_like_an_argument(body, plain, ways):
+    expected = answers(plain, body)
     assert expected[0][2] == [True, False], expected
 
     def check(command):
         found = answers(command, body)
         assert found == expected, f"{command}: expected\n{expected}\nbut got\n{found}"
 
-    for_each(check, [(command,) for command in WAYS], workers=6)
+    for_each(check, [(command,) for command in ways], workers=6)
 
 
 def check_outliving(command):
@@ -72,9 +72,11 @@ for_each(check_shown, [(command,) for command in COMMANDS])
 
 WAYS = ["render < <(f)", "render 3< <(f)", "render 2> >(f)", "render <(f) | cat", "render <(f) & wait"]
 WAYS += ["timeout 600 render > >(f)", "x=$(render <(f))", "(render <(f))", "(render; :) < <(f)"]
-WAYS += ["render < <(cat < <(f))", "render < <(cat never) > >(f)", "render | tee >(f) | cat"]
+WAYS += ["render < <(cat < <(f))"]
 for body in ["stamp a\nstamp b", "stamp a\nstamp b; :"]:
-    check_like_an_argument(body)
+    check_like_an_argument(body, "render <(f)", WAYS)
+check_like_an_argument(body, "render <(cat never) <(f)", ["render < <(cat never) > >(f)"])
+check_like_an_argument(body, "render | { dwg2pdf <(f); :; }", ["render | tee >(f) | cat"])
 
 for_each(check_outliving, [(command,) for command in COMMANDS[1:]])
 OWN = ["stamp b", "(stamp b; :)", "x=$(render)", "exec > >(render); read -r _ < never"]
