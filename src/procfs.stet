@@ -45,6 +45,9 @@ pub fn status(pid: Int) -> Status? {
   if found.has_ended() { none } else { found }
 }
 
+// Whether the process has ended, and its parent has yet to ask how.
+fn is_uncollected(pid: Int) -> Bool { read_status(pid) is some(found) and found.has_ended() }
+
 // Returns none if the process has ended, or is in the middle of becoming another program.
 pub fn arguments(pid: Int) -> List<Text>? {
   // A read that spans that moment gets the old arguments with the end of the new ones.
@@ -264,9 +267,7 @@ fn system_call(pid: Int) -> SystemCall? {
 
 // The kernel keeps the system call that the stop interrupted.
 fn state_before_stop(pid: Int) -> ShellState {
-  if child_pids(pid).any(child => read_status(child)?.has_ended() == true) {
-    return :has_ended_child
-  }
+  if child_pids(pid).any(is_uncollected) { return :has_ended_child }
 
   state_in(system_call(pid) else return :blocked)
 }
@@ -296,7 +297,7 @@ fn shell_state(pid: Int) -> ShellState {
 // child that isn't among those that were `seen`.
 fn is_still_blocked(pid: Int, seen: Set<Int> = Set()) -> Bool {
   shell_state(pid) is :blocked
-    and child_pids(pid).all(child => seen.has(child))
+    and child_pids(pid).all(child => seen.has(child) or is_uncollected(child))
     and shell_state(pid) is :blocked
 }
 

@@ -1,5 +1,5 @@
 import system { FakeDisk }
-import ./fake_proc { add_file, add_process, end_process }
+import ./fake_proc { add_file, add_process, end_process, set_state }
 
 with Fs, Disk, FileInfo, FileControl = FakeDisk.new()
 
@@ -44,6 +44,14 @@ test "a shell only counts as blocked if it stays so, with no child" {
   expect look(shell)?.shell().role == :shell(:blocked)
   add_process(101, 100, ["render"])
   expect not is_still_blocked(100)
+}
+
+test "a job that has ended, and that its shell hasn't collected, doesn't make it busy" {
+  add_process(100, 1, ["sh", "export.sh"])
+  add_process(101, 100, ["render"])
+  set_state(101, "Z")
+  io.save("/proc/100/wchan", "pipe_read")
+  expect look(shell)?.shell().role == :shell(:blocked)
 }
 
 test "a shell with jobs isn't blocked just because its kernel has yet to name its wait" {
