@@ -1,6 +1,8 @@
 #!/usr/bin/env python3
 """A background job inside a pipeline or a subshell, under real shells."""
 import itertools
+import random
+import re
 import sys
 
 sys.dont_write_bytecode = True
@@ -52,5 +54,52 @@ def check_reading(shell):
         tool.expect(0, "At line 4 (called from 6): stamp 1")
 
 
+# Each has jobs, and steps of the same kinds inside and outside them. Its commands end in any order.
+BODIES = [
+    "plots &\nrender b\nwait\nupload z",
+    "{ n=$(dwg2pdf a); stamp a; :; } &\nrender b\nwait\nread -r _ < never",
+    "plots &\nrender b\nread -r _ < never\nwait",
+    "{ dwg2pdf a; read -r _ < never; } &\nrender b\nread -r _ < never\nupload z",
+    "{\nplots &\nwait\nupload z\n} &\nrender b\nwait\nmailout c",
+    "(\nplots &\nrender b\nwait\n)\nwait\nupload z",
+    "render b\nrender $b b &\nstamp a\nwait",
+    "plots | cat &\nfor p in 1 2; do stamp $p & done\nwait\nupload z",
+]
+
+CALLS = ["main | tee log", "(main)", "(main) 2>&1 | tee log", "{ main; } 2>&1 | tee log | cat -u"]
+CALLS += ["{ (main); } | tee log", "{ (main); } 2>&1 | tee log", "(cd . && (main))", "((main); :)"]
+CALLS += ["( (main) )", "(main | tee log)", "x=$(main)", "x=$( (main) )", "apart | tee log"]
+CALLS += ["(if :; then (main); fi)", "(case a in a) (main); esac)", "! main | tee log", ": | main"]
+
+# The script's own shell mustn't be put at these while it waits for the call.
+REST = "\nwait\nread -r _ < /dev/null"
+
+# The lines of a summary that can name the call's own programs.
+OUTER = r": (tee log|cat -u)$|less likely"
+
+
+def answers(shell, body, call, seed):
+    """What's said of the functions' lines, as each command ends."""
+    text = f"plots() {{\ndwg2pdf a\nstamp a\n}}\nmain() {{\n{body}\n:\n}}\n"
+    last, rng, found = text.count("\n"), random.Random(seed), []
+    with Job(shell, f"{text}apart() (main)\n{call}\n") as job:
+        while held := job.held():
+            report = job.look()
+            marks = [mark for line, mark in marks_of(report).items() if line <= last]
+            summary = re.sub(r" \(called from .*?\)", "", report.split("\n\n")[0])
+            said = [line for line in summary.split("\n")[1:] if not re.search(OUTER, line)]
+            found.append((marks, sorted(said)))
+            job.release(rng.choice(sorted(held)))
+        return found
+
+
+def check_like_outside(shell, body):
+    for seed, call in enumerate(CALLS):
+        expected, found = answers(shell, body, "main", seed), answers(shell, body, call + REST, seed)
+        for outside, inside in itertools.zip_longest(expected, found):
+            assert inside == outside, f"{shell}: {call}\n{body}\nexpected {outside}\nbut got  {inside}"
+
+
 for_each(check_waiting, itertools.product(SHELLS, ["main | tee log", "( main )"]))
 for_each(check_reading, [(shell,) for shell in SHELLS])
+for_each(check_like_outside, itertools.product(SHELLS, BODIES))
