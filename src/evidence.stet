@@ -182,29 +182,38 @@ fn idle_rank(step: Step, state: ShellState, has_children: Bool) -> Int? {
   if is_blocking { 1 } else { 0 }
 }
 
-// A subshell may also be a fork that's about to become one of its parent's programs.
-pub spec fn can_be_shell(outline: Outline, step: Size, is_subshell: Bool) -> Bool {
+// Whether a shell that's `depth` forks below the script's own can run the step. A subshell may also
+// be a fork that's about to become one of its parent's programs.
+fn is_at_depth(step: Step, depth: Size) -> Bool {
+  step.place.depth.least <= depth
+    and (step.kind is not :builtin(_) or step.place.depth.can_reach(depth))
+}
+
+pub spec fn can_be_shell(outline: Outline, step: Size, depth: Size) -> Bool {
   found = outline.steps.get(step) else return false
   found.kind is not :junction
-    and ((found.place.subshell is not none) == is_subshell
-      or (is_subshell and can_be_program(outline, step)))
+    and is_at_depth(found, depth)
+    and ((found.place.subshell is not none) == (depth > 0)
+      or (depth > 0 and can_be_program(outline, step)))
 }
 
 // The steps that a shell can be at by itself. Those include a program that it's about to start.
 pub fn shell_matches(
   outline: Outline,
   state: ShellState,
-  is_subshell: Bool,
+  depth: Size,
   has_children: Bool,
 ) -> List<Match> {
   claim every step in 0..outline.steps.size {
-    if not has_children and can_be_shell(outline, step, is_subshell) { has_step(result, step) }
+    if not has_children and can_be_shell(outline, step, depth) { has_step(result, step) }
   }
 
+  is_subshell = depth > 0
   var matches = List<Match>()
   for index, step in outline.steps {
     is_about_to_start = is_subshell and not has_children and step.kind is not :builtin(_)
     if (step.place.subshell is not none) != is_subshell and not is_about_to_start { continue }
+    if not is_at_depth(step, depth) { continue }
     rank = idle_rank(step, state, has_children) else continue
     matches.push(Match { step: index, score: (rank, 0) })
   }

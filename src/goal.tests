@@ -101,6 +101,13 @@ test "the end of a pipeline doesn't show that its beginning is over" {
     == [2, 4]
 }
 
+test "a subshell that may be its job's own shell isn't taken to be at a later step" {
+  lines: List<Text> = ["( :; ( (", "a", "b", ") &", "c", "wait", ") ) | tee"]
+  job = [program([10, 12, 13], "a"), shell([10, 12])]
+  look = look_of(job + [program([10, 14], "c"), shell([10]), program([11], "tee")])
+  expect reached(lines, [look]) == [1, 2, 5, 7]
+}
+
 test "a program that isn't found holds nothing back once its shell has gone on" {
   expect reached(["a", "b", "c"], [look_of([program([10], "daemon"), program([11], "b")])])
     == [1, 2]

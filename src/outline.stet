@@ -3,7 +3,7 @@
 // No condition is evaluated, so any branch may be taken and any loop may end. Commands that run
 // side by side, as in a pipeline, are laid out one after the other in the order that the shell
 // starts them. That's also the order of their processes in /proc.
-part outline_builder, outline_functions, outline_hidden, outline_sources
+part outline_builder, outline_forks, outline_functions, outline_hidden, outline_sources
 
 import ./assignments {
   Assignment, Scope, assignments_of, hides_assignments, leading_assignments, parameters, passing,
@@ -47,6 +47,7 @@ pub data Place {
   subshell: Size? = none,  // the innermost
   job: Size? = none,       // the innermost subshell that runs in the background
   pipeline: Size? = none,  // the outermost
+  depth: Forks = no_fork,  // from the script's own shell to the one that runs the step
   is_in_trap: Bool = false,
   can_resume: Bool = false,  // it's in a trap that the script may go on from
   // it's in a trap for the script's EXIT, or one that always ends the script
@@ -58,19 +59,27 @@ pub data Place {
 pub type FrameKind = subshell | pipeline | repeat(Header) | call(words: List<Word>) | file
 
 // A run of steps that belong together. A frame's index is greater than its parent's.
-pub data Frame { kind: FrameKind, line: Int, parent: Size?, first_step: Size, end_step: Size }
+pub data Frame {
+  kind: FrameKind,
+  line: Int,
+  parent: Size?,
+  outer: Place,  // where it starts from
+  first_step: Size,
+  end_step: Size,
+}
 
 pub fn Frame.holds(self, step: Size) -> Bool { @first_step <= step < @end_step }
 
 // The script starts at this junction.
 pub const first_step: Size = 0
 
-// What the script may do, anywhere in it, that changes how words are expanded.
+// What the script may do, anywhere in it, that changes how words are expanded or run.
 pub data Settings {
   globs_can_vanish: Bool = false,  // as they do with bash's nullglob
   sets_separators: Bool = false,   // IFS is set for more than one command
   changes_globs: Bool = false,     // they may match other files than usual
   changes_arguments: Bool = false,
+  may_run_last_part: Bool = false,  // of a pipeline in the same shell, as with bash's lastpipe
 }
 
 const glob_options: List<Text> = ["dotglob", "globstar", "nocaseglob", "GLOBIGNORE"]
@@ -176,15 +185,17 @@ fn Builder.add_script(edit self) {
     globs_can_vanish: @outline.sources.mention("nullglob"),
     changes_globs: glob_options.any(option => @outline.sources.mention(option)),
     changes_arguments: @outline.sources.mention("shift"),
+    may_run_last_part: @outline.sources.mention("lastpipe"),
   }
 
   script = copy @outline.sources.files[script_index]
   @at = @add_junction()
   @move_to(beginning)
   if @outline.sources.launch?.has_startup_file == true { @doubt(:anything) }
-  for statement in script.statements {
+  for at, statement in script.statements {
     @start_statement(statement.last_line)
-    for command in statement.commands { @add_outermost(command) }
+    ending: Ending = if at == script.statements.size - 1 and @is_inline() { :perhaps } else { :no }
+    for command in statement.commands { @add_outermost(command, ending) }
   }
 
   if script.unread_from is some(line) {

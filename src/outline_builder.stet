@@ -92,6 +92,7 @@ fn Builder.enter(edit self, take kind: FrameKind, line: Int) -> Place {
     kind,
     line,
     parent: outer.frame,
+    outer,
     first_step: start,
     end_step: start,
   })
@@ -105,11 +106,14 @@ fn Builder.leave(edit self, outer: Place) {
   @place = outer
 }
 
-fn Builder.add_all(edit self, commands: [Command]) {
-  for command in commands { @add(command) }
+fn Builder.add_all(edit self, commands: [Command], ending: Ending = :no) {
+  last_ending = if commands.size == 1 { ending } else { ending.inner() }
+  for at, command in commands {
+    @add(command, if at == commands.size - 1 { last_ending } else { :no })
+  }
 }
 
-fn Builder.add(edit self, command: Command) {
+fn Builder.add(edit self, command: Command, ending: Ending = :no) {
   @depth += 1
   @add_substitutions(command)
   outer = @streams
@@ -118,16 +122,22 @@ fn Builder.add(edit self, command: Command) {
     @streams.edit_value(streams => redirections.redirect(edit streams, command.redirects, point))
   }
 
+  inside = ending_inside(command, ending)
   match command.form {
     :simple(simple) => @add_simple(simple, command)
     :pipeline(members) => @add_pipeline(members, command.line)
-    :chain(commands) => @add_chain(commands)
-    :background(commands) =>
-      @add_subshell(commands, command.line, is_background: true, input: :unknown)
-    :group(commands) => @add_all(commands)
-    :subshell(commands) => @add_subshell(commands, command.line, is_background: false)
-    :branches(branches, otherwise) => @add_branches(branches, otherwise)
-    :cases(arms) => @add_cases(arms, command.line)
+    :chain(commands) => @add_chain(commands, inside)
+    :background(commands) => {
+      forks = @forks_of_job(commands[0])
+      @add_subshell(commands, command.line, forks, is_background: true, input: :unknown)
+    }
+    :group(commands) => @add_all(commands, inside)
+    :subshell(commands) => {
+      forks = @forks_of_parentheses(command, ending)
+      @add_subshell(commands, command.line, forks, is_background: false)
+    }
+    :branches(branches, otherwise) => @add_branches(branches, otherwise, inside)
+    :cases(arms) => @add_cases(arms, command.line, inside)
     :repeat(repeat) => @add_rounds(repeat, command.line)
     :function(name, body) => @define(name, body, command.line)
   }
@@ -162,17 +172,21 @@ fn Builder.add_substitutions(edit self, command: Command) {
   if @evaluation is some(text) { substitutions.retain(inner => not text.expanded.has(inner)) }
   if substitutions.is_empty() { return }
   @join([])
-  start = @at
+  (start, depth) = (@at, @place.depth)
   for inner in substitutions {
     first = @outline.steps.size
+    @place.depth = depth.plus(@forks_before_substitution(command))
     input: Stream? = if inner.is_background { :unknown } else { none }
     @add_subshell(
       inner.commands,
       command.line,
+      one_fork,
       inner.is_background,
       input,
       output: input else :pipe,
+      ending: :last,
     )
+    @place.depth = depth
 
     // A job can outlive the subshell with its output open, and the shell goes on reading that.
     has_job = @outline.steps[first..].any(step => step.place.job != @place.job)
@@ -193,9 +207,11 @@ fn Builder.add_subshell(
   edit self,
   commands: [Command],
   line: Int,
+  forks: Forks,
   is_background: Bool,
   input: Stream? = none,
   output: Stream? = none,
+  ending: Ending = :alone,
 ) {
   outer_streams = @streams
   if input is some(stream) { @streams.edit_value(streams => streams[0] = stream) }
@@ -203,9 +219,10 @@ fn Builder.add_subshell(
 
   outer = @enter(:subshell, line)
   @place.subshell = @place.frame
+  @place.depth = outer.depth.plus(forks)
   if is_background { @place.job = @place.frame }
   (first_jump, outer_point) = (@jumps.size, @point())
-  @add_all(commands)
+  @add_all(commands, ending)
   @end_shell(first_jump)
   @move_to(outer_point)
   @leave(outer)
@@ -218,17 +235,23 @@ fn Builder.add_pipeline(edit self, members: [Command], line: Int) {
   for i in 0..members.size {
     input: Stream? = if i > 0 { :pipe } else { none }
     output: Stream? = if i < members.size - 1 { :pipe } else { none }
-    @add_subshell(members[i..=i], line, is_background: false, input, output)
+    forks = if output is none and @outline.settings.may_run_last_part {
+      perhaps_a_fork
+    } else {
+      one_fork
+    }
+
+    @add_subshell(members[i..=i], line, forks, is_background: false, input, output)
   }
 
   @leave(outer)
 }
 
 // The steps let any command be skipped, but in `a && v=1 && b`, the history has `v` set for `b`.
-fn Builder.add_chain(edit self, commands: [Command]) {
+fn Builder.add_chain(edit self, commands: [Command], ending: Ending) {
   @add(commands[0])
   var succeeded = @point(), failed = @point()
-  for command in commands[1..] {
+  for at, command in commands[1..] {
     (start, skipping) = if command.follows_failure {
       (failed, succeeded)
     } else {
@@ -237,7 +260,7 @@ fn Builder.add_chain(edit self, commands: [Command]) {
 
     @move_to(start)
     skipped_from = @at
-    @add(command)
+    @add(command, if at == commands.size - 2 { ending } else { :no })
     ran = @point()
     either = @outline.history.meet([ran, skipping])
     succeeded = if command.follows_failure { either } else { ran }
@@ -247,25 +270,25 @@ fn Builder.add_chain(edit self, commands: [Command]) {
   }
 }
 
-fn Builder.add_branches(edit self, branches: [Branch], otherwise: [Command]) {
+fn Builder.add_branches(edit self, branches: [Branch], otherwise: [Command], ending: Ending) {
   var ends = List<Size>()
   for branch in branches {
     @add_all(branch.condition)
     decision = @at
-    @add_all(branch.body)
+    @add_all(branch.body, ending)
     ends.push(replace(edit @at, decision))
   }
 
-  @add_all(otherwise)
+  @add_all(otherwise, ending)
   @join(ends)
 }
 
-fn Builder.add_cases(edit self, arms: [Arm], line: Int) {
+fn Builder.add_cases(edit self, arms: [Arm], line: Int, ending: Ending) {
   @add_step(:builtin("case"), line, line)
   var ends = List<Size>()
   for arm in arms {
     decision = @at
-    @add_all(arm.body)
+    @add_all(arm.body, ending)
     if arm.falls_through { @join([decision]) } else { ends.push(replace(edit @at, decision)) }
   }
 

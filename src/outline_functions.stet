@@ -35,7 +35,7 @@ type OpenCall {
 type Call = no | possible | certain
 
 // A definition that's outside every other command is sure to run, and replaces those before it.
-fn Builder.add_outermost(edit self, command: Command) {
+fn Builder.add_outermost(edit self, command: Command, ending: Ending = :no) {
   if command.form is :function(name, _) {
     earlier =
       replace(edit @functions.get_or_insert(name, Function {}), Function { is_certain: true })
@@ -45,7 +45,7 @@ fn Builder.add_outermost(edit self, command: Command) {
   }
 
   outer = replace(edit @outermost_depth, @depth + 1)
-  @add(command)
+  @add(command, ending)
   @outermost_depth = outer
 }
 
@@ -216,6 +216,10 @@ fn Builder.close_call(edit self) {
   }
 
   places = finished.reentries.map(((step, _)) => @outline.steps[step].place)
+  if places.any(place => place.is_under_hidden or place.subshell != @place.subshell) {
+    @deepen_call()
+  }
+
   if places.any(place => place.is_under_hidden) {
     for edit step in @outline.steps[finished.start..] { step.place.is_under_hidden = true }
   }
@@ -316,6 +320,7 @@ fn Builder.add_traps(edit self) {
     start = @at
     point = @mark()
     @outline.history.add_detour(any_time, point)
+    @place.depth = if trap.is_in_subshell { any_forks } else { no_fork }
     @add_text(trap.text, trap.line)
     returns_from = @at
     @end_shell(0)

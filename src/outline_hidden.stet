@@ -4,15 +4,22 @@ part of outline
 // The text of an `eval`. The commands in `expanded` have run before that text is read.
 type Evaluation { expanded: List<Substitution> }
 
-// Adds a hidden step, and then what it may run any number of times.
-fn Builder.add_hidden_calls(edit self, command: Command, add_calls: fn(edit Builder)) {
+// Adds a hidden step, and then what it may run any number of times, after `forks` of its own.
+fn Builder.add_hidden_calls(
+  edit self,
+  command: Command,
+  forks: Forks,
+  add_calls: fn(edit Builder),
+) {
   @add_hidden(command.line, command.last_line)
-  hidden = @at
+  (hidden, depth) = (@at, @place.depth)
+  @place.depth = depth.plus(forks)
   is_outermost = not replace(edit @place.is_under_hidden, true)
   if is_outermost { @switch_budget() }
   add_calls(edit self)
   if is_outermost { @switch_budget() }
   @place.is_under_hidden = not is_outermost
+  @place.depth = depth
   @join([hidden])
   @link(@at, hidden)
 }
@@ -61,7 +68,7 @@ fn Builder.add_program(edit self, simple: Simple, command: Command) {
   }
 
   first_jump = @jumps.size
-  @add_hidden_calls(command, (edit builder) => {
+  @add_hidden_calls(command, any_forks, (edit builder) => {
     // The helper's own programs are likeliest to be taken for this step, so it leads to the calls.
     builder.add_command(kind, command)
     builder.doubt(builder.doubt_after(words))
@@ -101,7 +108,7 @@ fn Builder.add_eval(edit self, operands: [Word], command: Command) {
   text = texts[if texts.first() == "--" { 1 } else { 0 }..].join(" ")
   outer = replace(edit @evaluation, Evaluation { expanded: command.substitutions })
   is_written_out = operands.all(word => word.parts.all(part => part is not :expansion(_, _)))
-  @add_hidden_calls(command, (edit builder) => {
+  @add_hidden_calls(command, if is_written_out { no_fork } else { any_forks }, (edit builder) => {
     if builder.is_too_large() { return builder.note_skipped_call() }
     if not is_written_out { builder.doubt(:anything) }
     builder.add_text(text, command.line)

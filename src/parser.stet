@@ -150,7 +150,7 @@ fn joined(take commands: List<Command>, form_of: fn(take List<Command>) -> Form)
 }
 
 fn Parser.pipeline(edit self) -> Command {
-  @skip_prefixes()
+  has_prefix = @skip_prefixes()
   var commands: List<Command> = [@command()]
   while not @sees("||") and @eat("|") {
     if @eat("&") {
@@ -161,7 +161,13 @@ fn Parser.pipeline(edit self) -> Command {
     commands.push(@command())
   }
 
-  if commands.size == 1 { commands.remove(0) } else { joined(commands, all => :pipeline(all)) }
+  whole = if commands.size == 1 {
+    commands.remove(0)
+  } else {
+    joined(commands, all => :pipeline(all))
+  }
+
+  Command { ..whole, has_prefix }
 }
 
 fn Parser.command(edit self) -> Command {

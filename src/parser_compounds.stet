@@ -34,14 +34,17 @@ fn Parser.sees_opener(self) -> Bool {
   @sees("(") or @keyword() is "if" | "case" | "for" | "select" | "while" | "until" | `{` | "[["
 }
 
-// Before a simple command `time` stays a word, since in dash it's a program.
-fn Parser.skip_prefixes(edit self) {
-  while @eat_keyword("!") {}
+// Returns whether there are any. Before a simple command `time` stays a word, since in dash it's a
+// program.
+fn Parser.skip_prefixes(edit self) -> Bool {
+  var is_negated = false
+  while @eat_keyword("!") { is_negated = true }
   start = @at
-  if not @eat_keyword("time") { return }
+  if not @eat_keyword("time") { return is_negated }
   _ = @eat_keyword("-p")
   @skip_blanks()
   if not @sees_opener() { @at = start }
+  true
 }
 
 // Returns none, having read nothing, if a simple command starts here.

@@ -56,6 +56,15 @@ pub fn is_below(lineage: [ProcessId], ancestor: [ProcessId]) -> Bool {
   lineage.size > ancestor.size and lineage[..ancestor.size] == ancestor
 }
 
+// The depth of the nearest process that both are at or below.
+pub fn shared_depth(first: [ProcessId], second: [ProcessId]) -> Size {
+  for i in 0..min(first.size, second.size) {
+    if first[i] != second[i] { return i }
+  }
+
+  min(first.size, second.size)
+}
+
 pub type FileKind = regular | pipe | other
 
 pub data Descriptor {
@@ -117,6 +126,12 @@ pub fn Look.inherited(self) -> List<Process> {
   shells =
     Set.of(@processes.filter(process => process.role is :shell(_)).map(shell => shell.lineage))
   @processes.filter(process => process.parent_lineage() is some(parent) and not shells.has(parent))
+}
+
+// Whether `other` is one of the parent's children, or is below one that's still there.
+pub fn Look.has_below(self, parent: Process, other: Process) -> Bool {
+  is_below(other.lineage, parent.lineage)
+    and @processes.any(child => child.id == other.lineage[parent.lineage.size])
 }
 
 // False if a shell was busy, or its children were changing, so that some may have been left out.

@@ -293,12 +293,12 @@ fn shell_state(pid: Int) -> ShellState {
   if names_others { :running } else { :blocked }
 }
 
-// A shell whose brief child was missed can look blocked. By a second look it has gone on, or has a
-// child that isn't among those that were `seen`.
-fn is_still_blocked(pid: Int, seen: Set<Int> = Set()) -> Bool {
-  shell_state(pid) is :blocked
+// A shell whose brief child was missed seems to be waiting for something else. By a second look it
+// has gone on, or has a child that isn't among those that were `seen`.
+fn is_still(pid: Int, state: ShellState, seen: Set<Int> = Set()) -> Bool {
+  shell_state(pid) == state
     and child_pids(pid).all(child => seen.has(child) or is_uncollected(child))
-    and shell_state(pid) is :blocked
+    and shell_state(pid) == state
 }
 
 fn inspect(member: Member) -> Process? {
@@ -350,15 +350,14 @@ pub fn look(
     }
   }
 
-  // Nor is one that waits for a child when it has none left, or only seemed to be blocked.
+  // Nor is one that waits for a child when it has none left, or that only seemed to be waiting.
   seen = Set.of(kept.map(id => id.pid))
   parents = Set.of(found.filter_map(process => process.parent_lineage()))
-  for at in 0..found.size {
-    has_child = parents.has(found[at].lineage)
-    if (found[at].role is :shell(:waiting_for_child) and not has_child)
-        or (found[at].role is :shell(:blocked) and not is_still_blocked(found[at].id.pid, seen)) {
-      found[at].role = :shell(:running)
-    }
+  for edit process in found {
+    :shell(state) = process.role else continue
+    if state is :running | :has_ended_child { continue }
+    is_childless = state is :waiting_for_child and not parents.has(process.lineage)
+    if is_childless or not is_still(process.id.pid, state, seen) { process.role = :shell(:running) }
   }
 
   Look { processes: found }

@@ -39,11 +39,11 @@ test "a child that can't be read yet goes unseen, and its shell isn't at rest" {
 
 test "a shell only counts as blocked if it stays so, with no child" {
   add_process(100, 1, ["sh", "export.sh"])
-  expect not is_still_blocked(100)
+  expect not is_still(100, :blocked)
   io.save("/proc/100/wchan", each("0", "pipe_read"))
   expect look(shell)?.shell().role == :shell(:blocked)
   add_process(101, 100, ["render"])
-  expect not is_still_blocked(100)
+  expect not is_still(100, :blocked)
 }
 
 test "a job that has ended, and that its shell hasn't collected, doesn't make it busy" {

@@ -17,6 +17,7 @@ pub data Command {
   redirects: List<Redirect> = [],
   substitutions: List<Substitution> = [],  // these run before the command itself
   follows_failure: Bool = false,           // in a chain, it comes after || and not &&
+  has_prefix: Bool = false,                // it comes after ! or time
 }
 
 pub type Form =

@@ -7,7 +7,7 @@ import ./graph { is_among }
 import ./outline { Outline, Step, first_step }
 import ./overlap
 import ./processes {
-  Lineage, Look, Process, ProcessId, ShellState, comes_before, is_before, is_below,
+  Lineage, Look, Process, ProcessId, ShellState, comes_before, is_before, is_below, shared_depth,
 }
 import ./read_position { ReadPosition }
 import ./target { Target }
@@ -396,14 +396,15 @@ fn Tracker.activities(self, look: Look) -> List<Activity> {
   for process in look.processes {
     :shell(state) = process.role else continue
     if not parents.has(process.lineage) { continue }
-    below = activities.filter(
-      activity => is_below(activity.process.lineage, process.lineage)
-        and not doubtful.has(activity.process.id)
-    )
+    below = activities.filter(activity => {
+      look.has_below(process, activity.process) and not doubtful.has(activity.process.id)
+    })
+
     activity = @shell_activity(process, state, below)
     if activity.likely.is_empty() { continue }
     steps_below = below.flat_map(other => other.likely)
-    if not overlap.awaited(@outline, activity.likely, steps_below).is_empty() {
+    if not overlap.awaited(@outline, activity.likely, steps_below, process.lineage.size)
+        .is_empty() {
       doubtful.add(process.id)
     }
 
@@ -442,8 +443,11 @@ fn Tracker.other_guesses(self, activity: Activity) -> List<Size> {
 
 // A shell is given a step of its own if its children can all be jobs, but they may not be.
 fn Tracker.awaited_steps(self, activity: Activity, activities: [Activity]) -> List<Size> {
-  below = activities.filter(other => is_below(other.process.lineage, activity.process.lineage))
-  overlap.awaited(@outline, activity.likely, below.flat_map(other => other.likely))
+  steps = activities.flat_map(other => {
+    if @latest_look().has_below(activity.process, other.process) { other.likely } else { [] }
+  })
+
+  overlap.awaited(@outline, activity.likely, steps, activity.process.lineage.size)
 }
 
 // For each step, whether it can follow the likely steps of the sighting before the process.
@@ -524,18 +528,20 @@ fn Tracker.keep_overlapping(self, edit activities: [Activity]) {
   for i in reverse 1..activities.size {
     (earlier, later) = (copy activities[i - 1], copy activities[i])
     if later.is_passing() { continue }
+    depth = shared_depth(earlier.process.lineage, later.process.lineage)
     activities[i - 1].narrow_to(
-      overlap.still_running(@outline, earlier.possible, later.possible),
-      overlap.still_running(@outline, earlier.likely, later.likely),
+      overlap.still_running(@outline, earlier.possible, later.possible, depth),
+      overlap.still_running(@outline, earlier.likely, later.likely, depth),
     )
   }
 
   for i in 1..activities.size {
     (earlier, later) = (copy activities[i - 1], copy activities[i])
     if earlier.is_passing() or not earlier.is_recognized { continue }
+    depth = shared_depth(earlier.process.lineage, later.process.lineage)
     activities[i].narrow_to(
-      overlap.started_beside(@outline, earlier.possible, later.possible),
-      overlap.started_beside(@outline, earlier.likely, later.likely),
+      overlap.started_beside(@outline, earlier.possible, later.possible, depth),
+      overlap.started_beside(@outline, earlier.likely, later.likely, depth),
     )
   }
 }
@@ -560,17 +566,20 @@ fn Tracker.shell_activity(
   state: ShellState,
   below: [Activity],
 ) -> Activity {
-  is_subshell = not process.lineage.is_empty()
-  matches = evidence.shell_matches(@outline, state, is_subshell, not below.is_empty())
-  activity =
-    @after_history(process, @allowed(@free_of(matches, below), process, is_own_child: is_subshell))
+  depth = process.lineage.size
+  is_subshell = depth > 0
+  matches = evidence.shell_matches(@outline, state, depth, not below.is_empty())
+  activity = @after_history(
+    process,
+    @allowed(@free_of(matches, below, depth), process, is_own_child: is_subshell),
+  )
   if below.is_empty() or not activity.likely.is_empty() or not @outline.runs_other_text {
     return activity
   }
 
   // No `wait` fits, but if its children can all be jobs, it may be at one that the outline lacks.
   if below.any(child => child.likely.is_empty()) { return activity }
-  guesses = @free_of(evidence.hidden_waits(@outline, is_subshell), below)
+  guesses = @free_of(evidence.hidden_waits(@outline, is_subshell), below, depth)
   Activity {
     ..@after_history(process, @allowed(guesses, process, is_own_child: false)),
     is_recognized: false,
@@ -578,13 +587,16 @@ fn Tracker.shell_activity(
 }
 
 // The steps that a shell can have gone on to while all that's `below` it runs.
-fn Tracker.free_of(self, take matches: List<Match>, below: [Activity]) -> List<Match> {
+fn Tracker.free_of(self, take matches: List<Match>, below: [Activity], depth: Size) -> List<Match> {
   claim if below.is_empty() { result == old matches }
 
   for activity in below {
     if activity.likely.is_empty() { continue }
     free = overlap.free_shells(@outline, activity.likely)
-    matches.retain(found => free.has(@outline.steps[found.step].place.subshell))
+    matches.retain(found => {
+      place = @outline.steps[found.step].place
+      free.has(place.subshell) and place.depth.can_reach(depth)
+    })
   }
 
   matches

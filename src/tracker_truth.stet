@@ -107,14 +107,19 @@ spec fn shows_leaf(
     and can_be_read(position, outline.steps[step], process, is_child)
     and match process.role {
       :program(arguments) => is_child and is_recognized_at(outline, arguments, step)
-      :shell(_) => evidence.can_be_shell(outline, step, is_child)
+      :shell(_) => evidence.can_be_shell(outline, step, process.lineage.size)
     }
 }
 
 // Whether each of the leaves could have started while the one before it was running.
 spec fn run_together(truth: Truth, outline: Outline, leaves: [Process]) -> Bool {
   every i in 1..leaves.size {
-    overlap.can_overlap(outline, step_of(truth, leaves[i - 1].id), step_of(truth, leaves[i].id))
+    overlap.can_overlap(
+      outline,
+      step_of(truth, leaves[i - 1].id),
+      step_of(truth, leaves[i].id),
+      shared_depth(leaves[i - 1].lineage, leaves[i].lineage),
+    )
   }
 }
 

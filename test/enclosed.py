@@ -54,6 +54,15 @@ def check_reading(shell):
         tool.expect(0, "At line 4 (called from 6): stamp 1")
 
 
+def check_last_command(shell):
+    """dash turns the subshell into `render b`, which then has the job as its child."""
+    with Job(shell, "( {\ndwg2pdf a\nstamp a\n} &\nrender b\n) | tee log") as job:
+        job.held()
+        tool = job.until(3).expect_silence()
+        job.release("dwg2pdf a")
+        tool.expect(0, "In the background at line 3: stamp a")
+
+
 # Each has jobs, and steps of the same kinds inside and outside them. Its commands end in any order.
 BODIES = [
     "plots &\nrender b\nwait\nupload z",
@@ -70,6 +79,8 @@ CALLS = ["main | tee log", "(main)", "(main) 2>&1 | tee log", "{ main; } 2>&1 | 
 CALLS += ["{ (main); } | tee log", "{ (main); } 2>&1 | tee log", "(cd . && (main))", "((main); :)"]
 CALLS += ["( (main) )", "(main | tee log)", "x=$(main)", "x=$( (main) )", "apart | tee log"]
 CALLS += ["(if :; then (main); fi)", "(case a in a) (main); esac)", "! main | tee log", ": | main"]
+CALLS += ["x=$(main) 2> /dev/null"]
+ORDERS = 3
 
 # The script's own shell mustn't be put at these while it waits for the call.
 REST = "\nwait\nread -r _ < /dev/null"
@@ -94,12 +105,14 @@ def answers(shell, body, call, seed):
 
 
 def check_like_outside(shell, body):
-    for seed, call in enumerate(CALLS):
-        expected, found = answers(shell, body, "main", seed), answers(shell, body, call + REST, seed)
-        for outside, inside in itertools.zip_longest(expected, found):
+    plain = [answers(shell, body, "main", seed) for seed in range(ORDERS)]
+    for at, call in enumerate(CALLS):
+        found = answers(shell, body, call + REST, at % ORDERS)
+        for outside, inside in itertools.zip_longest(plain[at % ORDERS], found):
             assert inside == outside, f"{shell}: {call}\n{body}\nexpected {outside}\nbut got  {inside}"
 
 
 for_each(check_waiting, itertools.product(SHELLS, ["main | tee log", "( main )"]))
 for_each(check_reading, [(shell,) for shell in SHELLS])
+for_each(check_last_command, [(shell,) for shell in SHELLS])
 for_each(check_like_outside, itertools.product(SHELLS, BODIES))

@@ -6,7 +6,7 @@ import signal
 import subprocess
 import tempfile
 import time
-from concurrent.futures import ThreadPoolExecutor
+from concurrent.futures import ProcessPoolExecutor
 
 from random_marks import PROGRAM, await_rest, end_session, read, session_of
 
@@ -16,8 +16,8 @@ HOLD = '#!/bin/sh\ntrap "exit 0" USR2\ntrap "exit 1" ALRM\nread -r _ < "$NEVER"\
 
 
 def for_each(check, cases, workers=4):
-    with ThreadPoolExecutor(workers) as pool:
-        list(pool.map(lambda case: check(*case), cases))
+    with ProcessPoolExecutor(workers) as pool:
+        list(pool.map(check, *zip(*cases)))
 
 
 def marks_of(report):
@@ -63,9 +63,11 @@ class Job:
             process.wait()
 
     def write(self, path, text):
-        # A file can't be run while another thread's child has it open, so a child writes it.
-        command = 'mkdir -p "${0%/*}"; cat > "$0"; chmod +x "$0"'
-        subprocess.run(["sh", "-c", command, f"{self.folder}/{path}"], input=text, text=True)
+        path = f"{self.folder}/{path}"
+        os.makedirs(os.path.dirname(path), exist_ok=True)
+        with open(path, "w") as file:
+            file.write(text)
+        os.chmod(path, 0o755)
 
     def processes(self):
         """Each process's command, without a held program's interpreter and folder."""

@@ -34,15 +34,15 @@ def answers(command, body):
     return found
 
 
+def check_same(command, body, expected):
+    found = answers(command, body)
+    assert found == expected, f"{command}: expected\n{expected}\nbut got\n{found}"
+
+
 def check_like_an_argument(body, plain, ways):
     expected = answers(plain, body)
     assert expected[0][2] == [True, False], expected
-
-    def check(command):
-        found = answers(command, body)
-        assert found == expected, f"{command}: expected\n{expected}\nbut got\n{found}"
-
-    for_each(check, [(command,) for command in ways], workers=6)
+    for_each(check_same, [(command, body, expected) for command in ways], workers=6)
 
 
 def check_outliving(command):
