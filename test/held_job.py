@@ -69,6 +69,12 @@ class Job:
             file.write(text)
         os.chmod(path, 0o755)
 
+    def await_file(self, path):
+        deadline = time.monotonic() + 60
+        while not os.path.exists(f"{self.folder}/{path}"):
+            assert time.monotonic() < deadline, f"there's still no {path}"
+            time.sleep(0.01)
+
     def processes(self):
         """Each process's command, without a held program's interpreter and folder."""
         commands = {pid: read(f"/proc/{pid}/cmdline") for pid in sorted(session_of(self.pid))}
