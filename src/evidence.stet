@@ -1,5 +1,6 @@
 // Matches one process against the steps of the outline, without regard to order.
 import ./outline { Outline, Step }
+import ./overlap
 import ./processes { Process, ShellState }
 import ./redirections
 import ./signature { Fit, Reading, file_name, readings_of }
@@ -42,7 +43,8 @@ pub fn rank_by_files(edit matches: [Match], outline: Outline, process: Process, 
 
   for edit found in matches {
     step = outline.steps[found.step]
-    found.score.1 += redirections.score(step.streams, process, shell, step.place.is_under_hidden)
+    may_differ = step.place.is_under_hidden or process.role is :shell(:has_ended_child)
+    found.score.1 += redirections.score(step.streams, process, shell, may_differ)
   }
 }
 
@@ -173,8 +175,12 @@ fn idle_rank(step: Step, state: ShellState, has_children: Bool) -> Int? {
     return if step.kind == :builtin("wait") { 1 } else { none }
   }
 
-  :builtin(name) = step.kind else return if state is :has_ended_child { 1 } else { 0 }
-  if state is :running | :waiting_for_child { return 1 }
+  :builtin(name) = step.kind else {
+    is_opening = state is :writing and step.streams.any((_, stream) => stream is :file(_, _))
+    return if is_opening or state is :has_ended_child { 1 } else { 0 }
+  }
+
+  if state is :running | :waiting_for_child | :writing { return 1 }
 
   // Some kernels don't say what a process is blocked on, so it may be a child after all.
   is_blocking = name is "read" | "mapfile" | "readarray" | "select" | "substitution"
@@ -197,7 +203,8 @@ pub spec fn can_be_shell(outline: Outline, step: Size, depth: Size) -> Bool {
       or (depth > 0 and can_be_program(outline, step)))
 }
 
-// The steps that a shell can be at by itself. Those include a program that it's about to start.
+// The steps that a shell can be at by itself. Those include a program that it's about to start, and
+// one below it that has ended.
 pub fn shell_matches(
   outline: Outline,
   state: ShellState,
@@ -212,8 +219,11 @@ pub fn shell_matches(
   var matches = List<Match>()
   for index, step in outline.steps {
     is_about_to_start = is_subshell and not has_children and step.kind is not :builtin(_)
-    if (step.place.subshell is not none) != is_subshell and not is_about_to_start { continue }
-    if not is_at_depth(step, depth) { continue }
+    is_own = (step.place.subshell is not none) == is_subshell or is_about_to_start
+    has_ended = state is :has_ended_child
+      and step.kind is not :builtin(_)
+      and not overlap.is_in_job(outline, index, depth)
+    if not (is_own and is_at_depth(step, depth)) and not has_ended { continue }
     rank = idle_rank(step, state, has_children) else continue
     matches.push(Match { step: index, score: (rank, 0) })
   }

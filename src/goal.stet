@@ -61,7 +61,9 @@ pub fn Goal.of(outline: Outline, name: Str) -> Goal? {
 
 // Whether the line is running, whichever of the joint candidates is the true one.
 pub fn Goal.is_running_in(self, activity: Activity) -> Bool {
-  not activity.likely.is_empty() and activity.likely.all(step => @steps.has(step))
+  not activity.is_adrift
+    and not activity.likely.is_empty()
+    and activity.likely.all(step => @steps.has(step))
 }
 
 // A program leads to nothing more once its shell has gone on to something else.
@@ -95,7 +97,8 @@ spec fn is_job(outline: Outline, step: Size) -> Bool {
   outline.steps.get(step) is some(found) and found.place.job is not none
 }
 
-// Whether it has no place, or the line is still to come after a trap or a foreground candidate.
+// Whether it has no place, or the line is still to come after a trap, a stop or a foreground
+// candidate.
 spec fn Goal.is_ahead_of(self, outline: Outline, activity: Activity) -> Bool {
   activity.likely.is_empty()
     or (any step in activity.resumed { @steps.has(step) })
@@ -125,7 +128,9 @@ fn Goal.may_be_ahead_of(self, outline: Outline, activity: Activity, is_latest: B
 // `activities` are in the order of `comes_before`.
 pub fn Goal.is_reached(self, outline: Outline, activities: [Activity]) -> Bool {
   spec is_running = any activity in activities {
-    not activity.likely.is_empty() and every step in activity.likely { @steps.has(step) }
+    not activity.is_adrift
+      and not activity.likely.is_empty()
+      and every step in activity.likely { @steps.has(step) }
   }
 
   // The wait never ends while the script or a subshell may still be on its way to the line.

@@ -265,6 +265,27 @@ test "a stopped shell is placed by the system call that it was in" with scenario
   })
 }
 
+test "what may follow a stop remains, unless the system call shows where the shell is"
+    with scenarios {
+  with_script("\{\necho >log\ncat <list\nzip\nread x\n}\n", () => {
+    set_state(100, "T")
+    add_file(100, 3, "short.sh", ":")
+    (call, remains) = each(
+      ("0 0x0 0x7ffd 0x1", false),
+      ("0 0x3 0x7ffd 0x1", true),
+      ("1 0x1 0x7ffd 0x8", true),
+      ("56 0x1200011 0x0 0x0", true),
+      ("61 0xffffffff 0x7ffd 0x1", true),
+      ("257 0xffffff9c 0x5600 0x0", true),
+      ("257 0xffffff9c 0x5600 0x241", true),
+      ("", true),
+    )
+    if not call.is_empty() { io.save("/proc/100/syscall", call) }
+    expect run_command("100").stdout.contains("+ 4  zip") == remains
+    expect start_command("100 --until 4").wait_for_exit(3s) == if remains { none } else { 0 }
+  })
+}
+
 test "a stopped shell is still at the command that has ended" with scenarios {
   with_script("\{\nrender &\nzip\nsync\necho\n}\n", () => {
     if each(true, false) { add_process(200, 100, ["render"]) }

@@ -5,7 +5,8 @@
 // shell further up has them both inside it, and doesn't let them overlap.
 import ./outline { Outline }
 
-fn is_in_job(outline: Outline, step: Size, depth: Size) -> Bool {
+// Whether the step is in a job that a shell at that depth, or a deeper one, can have started.
+pub fn is_in_job(outline: Outline, step: Size, depth: Size) -> Bool {
   outline.steps[step].place.job is some(job) and outline.frames[job].outer.depth.can_reach(depth)
 }
 

@@ -87,7 +87,11 @@ pub type ShellState =
   | running
   | waiting_for_child
   | blocked
-  | has_ended_child  // which it can't collect while it's stopped
+  | writing          // it's blocked, but on its output
+  | has_ended_child  // it's stopped, and has yet to go on from a child that has ended
+
+// How a stopped shell can seem to have been waiting, though it was only passing.
+pub type StopDoubt = collected_command | opened_file | unknown_call
 
 pub type Role = program(arguments: List<Text>) | shell(ShellState)
 
@@ -97,6 +101,12 @@ pub data Process {
   role: Role,
   descriptors: List<Descriptor> = [],
   is_stopped: Bool = false,  // by a signal, and not by a tracer
+  doubt: StopDoubt? = none,
+}
+
+// Whether it's a stopped shell, and nothing shows just where it had got to.
+pub fn Process.is_adrift(self) -> Bool {
+  @is_stopped and (@doubt is not none or @role is :shell(:running | :has_ended_child))
 }
 
 pub fn Process.descriptor(self, number: Int) -> read Descriptor? {

@@ -3,10 +3,10 @@ import file_details
 import io
 import system
 import ./processes {
-  Descriptor, FileKind, Lineage, Look, Process, ProcessId, Role, ShellState, comes_before,
-  ticks_per_second,
+  Descriptor, FileKind, Lineage, Look, Process, ProcessId, Role, ShellState, StopDoubt,
+  comes_before, ticks_per_second,
 }
-import ./system_calls { SystemCall }
+import ./system_calls { SystemCall, access_mode, close_on_exec }
 
 // A fork is a copy of its parent that hasn't become another program, as a subshell is.
 pub data Status { id: ProcessId, parent: Int, state: u8, is_fork: Bool }
@@ -17,8 +17,6 @@ pub fn Status.is_stopped(self) -> Bool { @state == 'T' }
 fn Status.has_ended(self) -> Bool { @state is 'Z' | 'X' }
 
 const forked_without_exec = 0x40  // the kernel's PF_FORKNOEXEC
-const close_on_exec = 0o2000000
-const access_mode = 0o3
 
 // The name in parentheses can have anything in it, so the fields are counted from its end.
 fn parse_status(pid: Int, text: [u8]) -> Status? {
@@ -250,10 +248,15 @@ fn family(
   members
 }
 
+// For a shell that's asleep in the call.
 fn state_in(call: SystemCall) -> ShellState {
   match call.name {
     :wait4 | :sigsuspend => :waiting_for_child
-    :read | :write | :open | :openat | :select => :blocked
+    :read | :write | :open | :openat | :select => if call.is_for_output() {
+      :writing
+    } else {
+      :blocked
+    }
     :other => :running
   }
 }
@@ -265,11 +268,38 @@ fn system_call(pid: Int) -> SystemCall? {
   system_calls.parse(text, header else [])
 }
 
-// The kernel keeps the system call that the stop interrupted.
+// `read` and its kin use standard input, or else take a byte at a time from a pipe. The shell's
+// other reads are of its script, a sourced file or a `$(…)`.
+fn is_for_read_builtin(pid: Int, call: SystemCall) -> Bool {
+  if call.name is not :read { return call.name is :select }
+  number = call.argument(0) else return false
+  number == 0
+    or (call.argument(2) == 1
+      and descriptor(pid, number, is_shell: false) is some(file)
+      and file.kind is not :regular)
+}
+
+// The kernel keeps the system call that the stop came in or after, so it may not have been a wait.
 fn state_before_stop(pid: Int) -> ShellState {
   if child_pids(pid).any(is_uncollected) { return :has_ended_child }
+  call = system_call(pid) else return :blocked
+  was_waiting = (call.name is :wait4 | :sigsuspend and not call.is_poll())
+    or is_for_read_builtin(pid, call)
+    or call.opens_input()
+    or call.is_unclear()
+  if was_waiting { state_in(call) } else { :running }
+}
 
-  state_in(system_call(pid) else return :blocked)
+fn stop_doubt(pid: Int) -> StopDoubt? {
+  call = system_call(pid) else return :unknown_call
+  if call.is_unclear() { return :unknown_call }
+  if call.name is :wait4 {
+    :collected_command
+  } else if call.opens_input() {
+    :opened_file
+  } else {
+    none
+  }
 }
 
 // Where in the kernel a process is asleep. There's no name while it's just going to sleep or being
@@ -285,7 +315,9 @@ fn shell_state(pid: Int) -> ShellState {
   if found.state != 'S' { return :running }
   if wait_channel(pid) is some(channel) {
     is_for_child = ["do_wait", "wait4", "sigsuspend"].any(name => channel.contains(name))
-    return if is_for_child { :waiting_for_child } else { :blocked }
+    if is_for_child { return :waiting_for_child }
+    is_writing = channel.contains("pipe_write") or system_call(pid)?.is_for_output() == true
+    return if is_writing { :writing } else { :blocked }
   }
 
   if system_call(pid) is some(call) { return state_in(call) }
@@ -316,7 +348,8 @@ fn inspect(member: Member) -> Process? {
   // The descriptors of a program such as sudo are private, but its arguments still count.
   open = descriptors(pid, member.is_shell) catch _ { [] }
   is_stopped = status(pid) is some(found) and found.is_stopped()
-  Process { id: member.id, lineage: member.lineage, role, descriptors: open, is_stopped }
+  doubt: StopDoubt? = if is_stopped and member.is_shell { stop_doubt(pid) } else { none }
+  Process { id: member.id, lineage: member.lineage, role, descriptors: open, is_stopped, doubt }
 }
 
 pub fn is_never_given(_child: [Text], _program: [Text]) -> Bool { false }
@@ -357,7 +390,11 @@ pub fn look(
     :shell(state) = process.role else continue
     if state is :running | :has_ended_child { continue }
     is_childless = state is :waiting_for_child and not parents.has(process.lineage)
-    if is_childless or not is_still(process.id.pid, state, seen) { process.role = :shell(:running) }
+    if is_childless and process.is_stopped {
+      process.role = :shell(:has_ended_child)
+    } else if is_childless or not is_still(process.id.pid, state, seen) {
+      process.role = :shell(:running)
+    }
   }
 
   Look { processes: found }

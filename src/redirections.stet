@@ -79,8 +79,9 @@ fn stream_score(streams: Streams, file: Descriptor, shell: Process) -> Int {
   }
 }
 
-// Hidden text may have made redirections of its own, so a mismatch under it doesn't count.
-pub fn score(streams: Streams, process: Process, shell: Process, is_under_hidden: Bool) -> Int {
+// A mismatch doesn't count if the files `may_differ`, as under hidden text, which can make
+// redirections of its own, or for a shell whose child had them.
+pub fn score(streams: Streams, process: Process, shell: Process, may_differ: Bool) -> Int {
   scores = process.descriptors.map(file => stream_score(streams, file, shell))
-  scores.filter(points => points > 0 or not is_under_hidden).sum()
+  scores.filter(points => points > 0 or not may_differ).sum()
 }

@@ -73,7 +73,7 @@ fn command_text(process: Process) -> Text {
     :program(arguments) => quoted(arguments)
     :shell(:waiting_for_child) => "the shell is waiting for its jobs"
     :shell(:running) if not process.is_stopped => "the shell is busy by itself"
-    :shell(:blocked) if not process.is_stopped => "the shell is waiting to read or write"
+    :shell(:blocked | :writing) if not process.is_stopped => "the shell is waiting to read or write"
     :shell(_) => "the shell is stopped"
   }
 }

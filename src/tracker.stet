@@ -23,7 +23,8 @@ pub data Activity {
   likely: List<Size>,
   possible: List<Size>,
   is_recognized: Bool = true,
-  resumed: List<Size> = [],  // what the script may go on with, if this is in a trap
+  resumed: List<Size> = [],  // what the script may go on with, if this is in a trap or is adrift
+  is_adrift: Bool = false,   // it's a stopped shell that may not be at any of its candidates
   cut_off: List<Size> = [],  // what doesn't count as past, if this may be in the script's last trap
 }
 
@@ -400,8 +401,7 @@ fn Tracker.activities(self, look: Look) -> List<Activity> {
       look.has_below(process, activity.process) and not doubtful.has(activity.process.id)
     })
 
-    activity = @shell_activity(process, state, below)
-    if activity.likely.is_empty() { continue }
+    activity = @parent_activity(process, state, below) else continue
     steps_below = below.flat_map(other => other.likely)
     if not overlap.awaited(@outline, activity.likely, steps_below, process.lineage.size)
         .is_empty() {
@@ -411,8 +411,41 @@ fn Tracker.activities(self, look: Look) -> List<Activity> {
     activities.push(activity)
   }
 
-  for at in 0..activities.size { activities[at].resumed = @resumed_after(activities[at]) }
+  for at in 0..activities.size {
+    activities[at].is_adrift = @is_adrift(activities[at].process)
+    activities[at].resumed = @resumed_after(activities[at])
+  }
+
   activities
+}
+
+// A stopped shell may also have been passing through a `read` that the outline doesn't have.
+fn Tracker.is_adrift(self, process: Process) -> Bool {
+  process.is_adrift()
+    or (process.is_stopped and process.role is :shell(:blocked) and @outline.runs_other_text)
+}
+
+// Returns none if the shell is just waiting for what's `below` it.
+fn Tracker.parent_activity(
+  self,
+  process: Process,
+  state: ShellState,
+  below: [Activity],
+) -> Activity? {
+  activity = @shell_activity(process, state, below)
+  if not activity.likely.is_empty() { return activity }
+
+  // One that's adrift beside its jobs still has steps to come, whether or not any fits it.
+  has_only_jobs = below.all(child => {
+    child.likely.is_empty()
+      or child.likely.any(step => overlap.is_in_job(@outline, step, process.lineage.size))
+  })
+
+  if @is_adrift(process) and has_only_jobs {
+    @shell_activity(process, :has_ended_child, below)
+  } else {
+    none
+  }
 }
 
 // Where an activity's likely steps are only a guess, adds the others that it may be at, and what a
@@ -444,22 +477,67 @@ fn Tracker.other_guesses(self, activity: Activity) -> List<Size> {
 // A shell is given a step of its own if its children can all be jobs, but they may not be.
 fn Tracker.awaited_steps(self, activity: Activity, activities: [Activity]) -> List<Size> {
   steps = activities.flat_map(other => {
-    if @latest_look().has_below(activity.process, other.process) { other.likely } else { [] }
+    if not @latest_look().has_below(activity.process, other.process) { return [] }
+    if other.is_adrift { other.possible } else { other.likely }
   })
 
   overlap.awaited(@outline, activity.likely, steps, activity.process.lineage.size)
 }
 
-// For each step, whether it can follow the likely steps of the sighting before the process.
+// The likely steps of the sighting before the process.
+fn Tracker.previous_steps(self, process: Process) -> List<Size> {
+  @history.get(@count_before(process.lineage) - 1)?.likely else [first_step]
+}
+
+// For each step, whether it can follow those.
 fn Tracker.likely_next(self, process: Process) -> List<Bool> {
-  previous = @history.get(@count_before(process.lineage) - 1)
-  @outline.graph.after(previous?.likely else [first_step])
+  @outline.graph.after(@previous_steps(process))
 }
 
 // Nothing shows where a trap has interrupted the script, so that's anywhere that it isn't past.
 fn Tracker.resumed_after(self, activity: Activity) -> List<Size> {
   can_resume = activity.likely.any(step => @outline.steps[step].place.can_resume)
-  if can_resume { @steps_not_past(activity.process) } else { [] }
+  steps = if can_resume { @steps_not_past(activity.process) } else { [] }
+  if activity.is_adrift { steps + @left_by_stop(activity) } else { steps }
+}
+
+// A shell that's adrift may be anywhere that it isn't past, but a job's stays inside that job.
+fn Tracker.left_by_stop(self, activity: Activity) -> List<Size> {
+  var steps = @steps_not_past(activity.process, with_traps: true)
+  jobs = Set.of(activity.possible.map(step => @outline.steps[step].place.job))
+  if not jobs.is_empty() and not jobs.has(none) {
+    steps.retain(step => jobs.any(job => job is some(frame) and @outline.frames[frame].holds(step)))
+  }
+
+  // If it seems to have been waiting, it's at one of its candidates or at a step that looks the
+  // same.
+  process = activity.process
+  match (process.role, process.doubt) {
+    (:shell(:waiting_for_child), some(:collected_command)) => {
+      ran = (steps + @previous_steps(process)).filter(
+        step => @is_awaited(step, process.lineage.size)
+      )
+      can_follow = @outline.graph.after(ran)
+      steps.filter(step => can_follow[step])
+    }
+    (:shell(:blocked), some(:opened_file)) => {
+      opening = Set.of(steps.filter(step => may_open_file(@outline.steps[step])))
+      (can_follow, likely) = (@outline.graph.after(opening.keys()), Set.of(activity.likely))
+      steps.filter(step => can_follow[step] or (opening.has(step) and not likely.has(step)))
+    }
+    else => steps
+  }
+}
+
+// Whether a shell at that depth can be waiting for a child that's at the step.
+fn Tracker.is_awaited(self, index: Size, depth: Size) -> Bool {
+  step = @outline.steps[index]
+  (step.kind is :program(_) | :hidden or step.place.depth.least > depth)
+    and not overlap.is_in_job(@outline, index, depth)
+}
+
+fn may_open_file(step: Step) -> Bool {
+  step.kind is :hidden | :builtin(".") or step.streams.any((_, stream) => stream is not :pipe)
 }
 
 // Whether a process at that step may be running a trap that ends the script. A shell is only busy
@@ -469,6 +547,7 @@ fn Tracker.may_be_ending(self, activity: Activity, step: Size) -> Bool {
   if activity.process.has_left_script() { return place.is_in_trap }
   place.can_end
     and (not activity.is_passing()
+      or activity.is_adrift
       or @outline.frames_around(step).any(frame => @outline.frames[frame].kind is :repeat(_)))
 }
 
@@ -487,12 +566,13 @@ fn Tracker.cut_off_by(self, activity: Activity) -> List<Size> {
   steps
 }
 
-// The steps outside traps that neither the order nor the read position shows a process to be past.
-fn Tracker.steps_not_past(self, process: Process) -> List<Size> {
+// The steps that neither the order nor the read position shows a process to be past.
+fn Tracker.steps_not_past(self, process: Process, with_traps: Bool = false) -> List<Size> {
   can_follow = @likely_next(process)
   var steps = List<Size>()
   for index, step in @outline.steps {
-    if step.kind is :junction or step.place.is_in_trap or not can_follow[index] { continue }
+    if step.kind is :junction or not can_follow[index] { continue }
+    if step.place.is_in_trap and not with_traps { continue }
     if @position?.is_not_past(step.place) else true { steps.push(index) }
   }
 
@@ -516,7 +596,7 @@ fn Tracker.leaf_activity(self, process: Process) -> Activity {
 }
 
 // Narrows each activity by the one beside it, since all are running at once. A busy subshell may be
-// starting or ending, and so be at no step at all.
+// starting or ending, and so be at no step at all, as may one that's adrift.
 fn Tracker.keep_overlapping(self, edit activities: [Activity]) {
   spec leaves = (old activities).map(activity => activity.process)
   claim every truth: Truth {
@@ -527,7 +607,7 @@ fn Tracker.keep_overlapping(self, edit activities: [Activity]) {
 
   for i in reverse 1..activities.size {
     (earlier, later) = (copy activities[i - 1], copy activities[i])
-    if later.is_passing() { continue }
+    if later.is_passing() or @is_adrift(later.process) { continue }
     depth = shared_depth(earlier.process.lineage, later.process.lineage)
     activities[i - 1].narrow_to(
       overlap.still_running(@outline, earlier.possible, later.possible, depth),
@@ -537,7 +617,7 @@ fn Tracker.keep_overlapping(self, edit activities: [Activity]) {
 
   for i in 1..activities.size {
     (earlier, later) = (copy activities[i - 1], copy activities[i])
-    if earlier.is_passing() or not earlier.is_recognized { continue }
+    if earlier.is_passing() or @is_adrift(earlier.process) or not earlier.is_recognized { continue }
     depth = shared_depth(earlier.process.lineage, later.process.lineage)
     activities[i].narrow_to(
       overlap.started_beside(@outline, earlier.possible, later.possible, depth),
