@@ -35,6 +35,9 @@ const retry_limit = 250ms
 // A look isn't taken all at once, so one that meets a brief command or a kill can mislead.
 const confirmation_time = 100ms
 
+// A search for a copy of the script reads all that the job's programs have started.
+const copy_search_interval = 500ms
+
 type Pid = Int where it > 0
 
 // Works out where a running shell script has got to, without running any of it.
@@ -121,8 +124,15 @@ fn time_to_confirm(goal: Goal, look: Look, activities: [Activity]) -> Duration {
   if is_in_program { 0s } else { confirmation_time }
 }
 
+// Whether the line is running, and isn't just one that can't run any more.
+fn is_running(tracker: Tracker, goal: Goal, activities: [Activity]) -> Bool {
+  tracker.without_guesses(activities).any(activity => {
+    goal.is_running_in(activity) or goal.is_running_in(tracker.as_written(activity))
+  })
+}
+
 // Returns none if the script ends before it's seen to have got as far as the line.
-fn wait_until(edit tracker: Tracker, name: Str) -> List<Activity>? {
+fn wait_until(edit tracker: Tracker, name: Str) -> Progress? {
   var found = Goal.of(tracker.outline, name), reached_at: MonotonicTime? = none
   var reason = "that's no line that the script is known to run"
   loop {
@@ -143,7 +153,15 @@ fn wait_until(edit tracker: Tracker, name: Str) -> List<Activity>? {
 
     if reached_at is some(start)
         and now - start >= time_to_confirm(goal, tracker.latest_look(), candidates) {
-      return activities
+      oldest_copy = tracker.target.oldest_copy()
+      if oldest_copy is some(id) and not is_running(tracker, goal, activities) {
+        fail WrongLine {
+          name,
+          reason: "{report.copy_text(id)}, which may have yet to run that line",
+        }
+      }
+
+      return progress_of(tracker, activities, oldest_copy)
     }
 
     _ = tasks.sleep(if reached_at is none { look_interval } else { retry_interval })
@@ -154,10 +172,14 @@ fn wait_until(edit tracker: Tracker, name: Str) -> List<Activity>? {
   }
 }
 
-fn progress_of(tracker: Tracker, take activities: List<Activity>) -> Progress {
+fn progress_of(
+  tracker: Tracker,
+  take activities: List<Activity>,
+  oldest_copy: ProcessId? = none,
+) -> Progress {
   items = activities.map(activity => loops.items_of(tracker, activity))
   is_shell_stopped = tracker.latest_look().shell().is_stopped
-  Progress { activities, items, uptime: procfs.uptime(), is_shell_stopped }
+  Progress { activities, items, uptime: procfs.uptime(), is_shell_stopped, oldest_copy }
 }
 
 fn announce(tracker: Tracker, lines: [Text]) {
@@ -169,10 +191,16 @@ fn announce(tracker: Tracker, lines: [Text]) {
 // Prints each activity when it starts, and again whenever more is known of it.
 fn follow(edit tracker: Tracker) {
   var announced = Map<ProcessId, List<Size>>(), warned = Set<Text>(), stops = Stops.new()
+  var next_search = Clock.monotonic(), oldest_copy: ProcessId? = none
   while next_look(edit tracker) is some(activities) {
     warnings = report.warnings(tracker.target, tracker.outline)
     announce(tracker, warnings.filter(warning => not warned.has(warning)))
     warned.extend(warnings)
+    if Clock.monotonic() >= next_search {
+      next_search = Clock.monotonic() + copy_search_interval
+      known = replace(edit oldest_copy, tracker.target.oldest_copy())
+      if oldest_copy is some(id) and id != known { announce(tracker, [report.copy_note(id)]) }
+    }
 
     processes = tracker.latest_look().processes.sorted_by(process => process.lineage.size)
     announce(tracker, stops.newly_continued(processes).map(report.continued))
@@ -222,16 +250,16 @@ fn run(options: Options) -> u8 {
     return 0
   }
 
-  activities = if options.until is some(name) {
+  progress = if options.until is some(name) {
     wait_until(edit tracker, name) else {
       print(Printable([report.ended]))
       return 4
     }
   } else {
-    watch(edit tracker, options.watch)
+    activities = watch(edit tracker, options.watch)
+    progress_of(tracker, activities, tracker.target.oldest_copy())
   }
 
-  progress = progress_of(tracker, activities)
   print(report.full(tracker.target, tracker.outline, progress, options.context))
   0
 }

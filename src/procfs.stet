@@ -9,7 +9,7 @@ import ./processes {
 import ./system_calls { SystemCall, access_mode, close_on_exec }
 
 // A fork is a copy of its parent that hasn't become another program, as a subshell is.
-pub data Status { id: ProcessId, parent: Int, state: u8, is_fork: Bool }
+pub data Status { id: ProcessId, parent: Int, state: u8, is_fork: Bool, has_computed: Bool }
 
 // A process that's held by a tracer has a small t.
 pub fn Status.is_stopped(self) -> Bool { @state == 'T' }
@@ -27,6 +27,7 @@ fn parse_status(pid: Int, text: [u8]) -> Status? {
     parent: try fields[1].to_int(),
     state: fields[0][0],
     is_fork: ((try fields[6].to_int()) & forked_without_exec) != 0,
+    has_computed: fields[11] != "0" or fields[12] != "0",
   }
 }
 
@@ -133,8 +134,9 @@ pub fn descriptors(pid: Int, is_shell: Bool) -> List<Descriptor> {
 // parent, and the answers are kept for the rest of a search.
 type Census { everyone: List<Status>? = none }
 
-fn Census.child_pids(edit self, pid: Int) -> List<Int> {
-  if read_if_there("/proc/{pid}/task/{pid}/children") is some(listed) {
+// A child is listed under the thread that started it, which for a shell is the only one.
+fn Census.child_pids(edit self, pid: Int, thread: Int? = none) -> List<Int> {
+  if read_if_there("/proc/{pid}/task/{thread else pid}/children") is some(listed) {
     return listed.words().filter_map(word => word.to_int())
   }
 
@@ -154,6 +156,23 @@ fn child_pids(pid: Int) -> List<Int> {
   census.child_pids(pid)
 }
 
+// All that's below a process, whatever programs are in between.
+pub fn descendants(pid: Int) -> List<Status> {
+  var pending: List<Int> = [pid], found = Map<Int, Status>(), census = Census {}
+  while pending.pop() is some(parent) {
+    listed = io.list_names("/proc/{parent}/task").filter_map(name => name.to_int()) catch _ { [] }
+    for thread in Set.of(listed + [parent]) {
+      for child in census.child_pids(parent, thread) {
+        if found.has(child) { continue }
+        found[child] = status(child) else continue
+        pending.push(child)
+      }
+    }
+  }
+
+  found.values()
+}
+
 pub const bash_script_descriptor = 255
 
 // The script that a bash has open. A subshell closes it as soon as it has started.
@@ -162,14 +181,26 @@ pub fn bash_script(pid: Int) -> Descriptor? {
   if file.closes_on_exec { file } else { none }
 }
 
-// bash runs a script that has no `#!` line in a fork, which is no part of `shell`'s own script.
-fn inner_script(fork: Int, shell: Int) -> Text? {
-  file = try bash_script(fork)
-  if file.identity == bash_script(shell)?.identity {
-    none
+// Whether a fork has had time to close the script that it was born with.
+fn has_begun(fork: Status) -> Bool {
+  fork.state == 'S' or fork.has_computed or not child_pids(fork.id.pid).is_empty()
+}
+
+// bash runs a script that has no `#!` line in a fork, which opens that script afresh.
+pub fn script_of_fork(fork: Status) -> Descriptor? {
+  // It's asked again, in case it has closed its parent's script in between.
+  if bash_script(fork.id.pid) is not none and has_begun(fork) {
+    bash_script(fork.id.pid)
   } else {
-    file.path else "a removed script"
+    none
   }
+}
+
+// The path of the script that a fork runs, which makes it no part of `shell`'s own.
+fn inner_script(fork: Status, shell: Int) -> Text? {
+  file = try bash_script(fork.id.pid)
+  is_own = file.identity == bash_script(shell)?.identity and script_of_fork(fork) is none
+  if is_own { none } else { file.path else "a removed script" }
 }
 
 // `script` is the path of another script, if the process is a fork that runs one.
@@ -205,7 +236,7 @@ fn is_inherited(
 }
 
 fn member_of(found: Status, take lineage: Lineage, shell: Int) -> Member {
-  script = if found.is_fork { inner_script(found.id.pid, shell) } else { none }
+  script = if found.is_fork { inner_script(found, shell) } else { none }
   Member { id: found.id, lineage, is_shell: found.is_fork and script is none, script }
 }
 

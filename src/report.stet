@@ -15,6 +15,7 @@ pub data Progress {
   items: List<List<LoopItem>>,  // for each activity
   uptime: Duration,             // the machine's, at the time of the look
   is_shell_stopped: Bool = false,
+  oldest_copy: ProcessId? = none,  // of the script
 }
 
 // The listing has them all, so the summary only names this many.
@@ -130,8 +131,14 @@ fn summary(target: Target, outline: Outline, progress: Progress) -> List<Text> {
     if not others.is_empty() { lines.push("  less likely at {sites_text(outline, others)}") }
   }
 
-  lines + warnings(target, outline)
+  lines += warnings(target, outline)
+  if progress.oldest_copy is some(id) { lines.push(copy_note(id)) }
+  lines
 }
+
+pub fn copy_text(id: ProcessId) -> Text { "the script is running itself again, as pid {id.pid}" }
+
+pub fn copy_note(id: ProcessId) -> Text { "Note: {copy_text(id)}." }
 
 pub fn warnings(target: Target, outline: Outline) -> List<Text> {
   var lines = List<Text>()

@@ -133,13 +133,18 @@ fn launch_of(status: procfs.Status, arguments: [Text], dialect: Dialect) -> Laun
   }
 }
 
+// Returns none if the process isn't a shell.
+fn dialect_of(pid: Int, arguments: [Text]) -> Dialect? {
+  program = procfs.target_of(procfs.link(pid, "exe")) else arguments[0]
+  dialect = Dialect.from_name(file_name(program)) else :other
+  if dialect is :other and not shells.has(file_name(arguments[0])) { none } else { dialect }
+}
+
 pub fn find(pid: Int) -> Target {
   status = outermost_shell(pid)
   shell = status.id
   arguments = procfs.arguments(shell.pid) else fail Refusal.not_a_shell
-  program = procfs.target_of(procfs.link(shell.pid, "exe")) else arguments[0]
-  dialect = Dialect.from_name(file_name(program)) else :other
-  if dialect is :other and not shells.has(file_name(arguments[0])) { fail Refusal.not_a_shell }
+  dialect = dialect_of(shell.pid, arguments) else fail Refusal.not_a_shell
 
   open = procfs.descriptors(shell.pid, is_shell: true) catch e {
     if e.reason is :denied { fail Refusal.private }
@@ -224,4 +229,40 @@ pub fn Target.after_exec(self, look: Look, arguments: [Text]) -> Look {
   })
 
   Look { processes: jobs + [Process { ..look.shell(), role: :program(arguments) }] }
+}
+
+// A file that has replaced the script counts too.
+fn Target.is_script(self, file: Descriptor?) -> Bool {
+  found = file else return false
+  found.identity == @file?.identity or (found.path is not none and found.path == @launch?.script)
+}
+
+// Whether the process is a shell that was started afresh on the script.
+fn Target.is_run_by(self, process: procfs.Status) -> Bool {
+  if process.is_fork { return @is_script(procfs.script_of_fork(process)) }
+  pid = process.id.pid
+  arguments = procfs.arguments(pid) else return false
+  dialect = dialect_of(pid, arguments) else return false
+  operand = match invocation_of(arguments) {
+    :file(operands) => operands[0]
+    :standard_input => return @is_script(procfs.descriptor(pid, 0, is_shell: false))
+    :inline(_) => return false
+  }
+
+  // Another user's files are private, as after sudo, so then its arguments have to do.
+  open = procfs.descriptors(pid, is_shell: true) catch e {
+    return e.reason is :denied and procfs.real_path(@shell.pid, operand) == @launch?.script
+  }
+
+  @is_script(script_descriptor(open, operand, dialect))
+}
+
+// The oldest shell that the job has started on its own script. After `exec`, that can be its own.
+pub fn Target.oldest_copy(self) -> ProcessId? {
+  if @file is none { return none }
+  var processes = procfs.descendants(@shell.pid)
+  if not @is_in_script() and procfs.status(@shell.pid) is some(own) { processes.push(own) }
+  var copies = processes.filter(process => @is_run_by(process)).map(process => process.id)
+  copies.sort_with((first, second) => first.is_older_than(second))
+  copies.first()
 }

@@ -467,6 +467,16 @@ pub fn Tracker.without_guesses(self, activities: [Activity]) -> List<Activity> {
   widened
 }
 
+// Puts a program that isn't recognized at just the commands that it fits, such as `"$0" "$@"`.
+pub fn Tracker.as_written(self, activity: Activity) -> Activity {
+  :program(arguments) = activity.process.role else return activity
+  if activity.is_recognized { return activity }
+  fitting = Set.of(evidence.program_matches(@outline, arguments).map(found => found.step))
+  likely =
+    activity.possible.filter(step => fitting.has(step) and @outline.steps[step].kind is not :hidden)
+  Activity { ..activity, likely }
+}
+
 // These go by the likely order, or an `eval` near the top would always be among them.
 fn Tracker.other_guesses(self, activity: Activity) -> List<Size> {
   if activity.is_recognized and not activity.is_passing() { return [] }

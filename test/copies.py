@@ -78,8 +78,13 @@ def check_started(shell, first_line, command, is_copy):
         assert note_for(inner) in report if is_copy else "itself again" not in report, report
         if is_copy:
             expect_refusal(job, 6, inner)
-            expect_refusal(job, 7, inner)
             job.until(3).expect(0, note_for(inner))
+
+            # The copy could be a launcher at line 6, for all that dash's position shows.
+            if (shell, command) == ("dash", '"$0" "$@"'):
+                job.until(7).expect_silence()
+            else:
+                expect_refusal(job, 7, inner)
 
 
 def check_oldest(shell):
