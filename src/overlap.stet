@@ -18,17 +18,24 @@ fn pipeline_of(outline: Outline, step: Size, depth: Size) -> Size? {
   })
 }
 
+spec fn share_pipeline(outline: Outline, first: Size, second: Size, depth: Size) -> Bool {
+  if pipeline_of(outline, first, depth) returns one {
+    if pipeline_of(outline, second, depth) returns other { one is not none and one == other }
+  }
+}
+
 // Whether `later` can start while `earlier` is still running. Hidden text may have an `&` in it.
 pub spec fn can_overlap(outline: Outline, earlier: Size, later: Size, depth: Size) -> Bool {
   first = outline.steps.get(earlier) else return false
   second = outline.steps.get(later) else return false
-  pipeline = pipeline_of(outline, earlier, depth)
-  is_in_job(outline, earlier, depth)
+  (first.place.job is some(job)
+      and outline.frames.get(job) is some(frame)
+      and depth <= (frame.outer.depth.most else depth))
     or first.kind is :hidden
     or first.place.is_under_hidden
     or first.place.is_in_trap
     or second.place.is_in_trap
-    or (pipeline is not none and pipeline == pipeline_of(outline, later, depth))
+    or share_pipeline(outline, earlier, later, depth)
 }
 
 fn may_be_left_running(outline: Outline, index: Size, depth: Size) -> Bool {
