@@ -41,8 +41,10 @@ def check_ticket(shell):
 
 # Between them, these make each kind of system call that a shell can also wait in.
 ROUNDS = ["echo waiting", "read -r _ < list", ". ./empty", "echo * > /dev/stderr", "env true"]
-ROUNDS += ["name=$(basename a.dwg)", "env true | env true", "(:; :)", "env true &", "eval read _ < list"]
-CALLS = ["main", "main | tee /dev/null", "render a & main", "main & wait", "(render a & main) | cat"]
+ROUNDS += ["name=$(basename a.dwg)", "env true | env true", "(:; :)", "env true &"]
+ROUNDS += ["eval read _ < list"]
+CALLS = ["main", "main | tee /dev/null", "render a & main", "main & wait"]
+CALLS += ["(render a & main) | cat"]
 
 
 def check_drawn(shell, commands, call, seed):
@@ -104,4 +106,5 @@ cases = enumerate(itertools.product(ROUNDS, SHELLS), first_seed)
 cases = [(shell, text, CALLS[seed % len(CALLS)], seed) for seed, (text, shell) in cases]
 for_each(check_drawn, cases, workers=8)
 for_each(check_stopped_reader, [(shell,) for shell in SHELLS])
-for_each(check_ended_child, itertools.product(SHELLS, ["render a | cat", "(render a; :)", "x=$(render a)"]))
+commands = ["render a | cat", "(render a; :)", "x=$(render a)"]
+for_each(check_ended_child, itertools.product(SHELLS, commands))

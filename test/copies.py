@@ -114,9 +114,11 @@ THREAD = """import subprocess, sys, threading
 threading.Thread(target=subprocess.run, args=[sys.argv[1:]]).start()
 """
 COPIES = ['"$0" "$@"', 'bash "$0"', 'dash -e "$PWD/job.sh" & wait', '(cd bin; sh ../job.sh; :)']
-COPIES += ['x=$(timeout 600 nice "$0")', """sh -c '"$0"; :' "$0\"""", 'sh < "$0"', 'python3 thread.py sh "$0"']
+COPIES += ['x=$(timeout 600 nice "$0")', """sh -c '"$0"; :' "$0\"""", 'sh < "$0"']
+COPIES += ['python3 thread.py sh "$0"']
 COPIES += ["ln -s job.sh link; ./link", "ln job.sh link; ./link", 'echo a | xargs "$0"']
-OTHERS = ["./other.sh", '(. "$0"; :)', "sh plain.sh", "./other.sh < job.sh", """sh -c '. ./job.sh; :' "$0\""""]
+OTHERS = ["./other.sh", '(. "$0"; :)', "sh plain.sh", "./other.sh < job.sh"]
+OTHERS += ["""sh -c '. ./job.sh; :' "$0\""""]
 WAYS = [(way, True) for way in COPIES] + [(way, False) for way in OTHERS]
 
 COMMANDS = ['"$0" "$@" 2>&1 | tee log', 'flock lock "$0" "$@"']

@@ -32,7 +32,7 @@ def check_waiting(shell, call):
     with Job(shell, WAITING + call) as job:
         job.held()
         report = job.look()
-        assert "\nIn the background at line 2 (called from 6, from 11): dwg2pdf a\n" in report, report
+        assert "In the background at line 2 (called from 6, from 11): dwg2pdf a\n" in report, report
         assert "\nAt line 7 (called from 11): render b\n" in report, report
         assert "line 8" not in report and marks_of(report)[8] == "+", report
 
@@ -109,7 +109,7 @@ def check_like_outside(shell, body):
     for at, call in enumerate(CALLS):
         found = answers(shell, body, call + REST, at % ORDERS)
         for outside, inside in itertools.zip_longest(plain[at % ORDERS], found):
-            assert inside == outside, f"{shell}: {call}\n{body}\nexpected {outside}\nbut got  {inside}"
+            assert inside == outside, f"{shell}: {call}\n{body}\nexpected {outside}\ngot {inside}"
 
 
 for_each(check_waiting, itertools.product(SHELLS, ["main | tee log", "( main )"]))

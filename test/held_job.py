@@ -31,7 +31,7 @@ def tidied(report):
 
 
 class Job:
-    """`files` are written beside job.sh, and can all be run. SHELL in a text is the shell's path."""
+    """`files` are written beside job.sh, and can all be run. SHELL in them is the shell's path."""
 
     def __init__(self, shell, script, files={}, command=None):
         self.name = f"under {shell}:\n{script}\n"

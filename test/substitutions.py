@@ -21,7 +21,7 @@ def check_shown(command):
 
 
 def answers(command, body):
-    """What's said of the function's lines at each of its commands, and which of them are reached."""
+    """What's said of the function's lines at each of its commands, and which are reached."""
     found = []
     with Job("bash", f"f() {{\n{body}\n}}\n{command}\nupload z\n") as job:
         for name in ["stamp a", "stamp b"]:
@@ -70,7 +70,8 @@ COMMANDS = ["sort < <(stamp_all)", "render a > >(stamp_all)"]
 COMMANDS += ["render a | tee >(stamp_all) > all.pdf"]
 for_each(check_shown, [(command,) for command in COMMANDS])
 
-WAYS = ["render < <(f)", "render 3< <(f)", "render 2> >(f)", "render <(f) | cat", "render <(f) & wait"]
+WAYS = ["render < <(f)", "render 3< <(f)", "render 2> >(f)", "render <(f) | cat"]
+WAYS += ["render <(f) & wait"]
 WAYS += ["timeout 600 render > >(f)", "x=$(render <(f))", "(render <(f))", "(render; :) < <(f)"]
 WAYS += ["render < <(cat < <(f))"]
 for body in ["stamp a\nstamp b", "stamp a\nstamp b; :"]:

@@ -38,6 +38,19 @@ def check_good_run(shell):
         assert late.expect(4) == ENDED
 
 
+def check_any_trap(shell, text):
+    """Whatever the trap is doing, it's the end for lines that ran and for those that didn't."""
+    script = f"set -e\ntrap ': > begun; {text}' EXIT\nstamp a\nrender a\nupload z\n"
+    with Job(shell, script, {"bin/launch": "#!/bin/sh\nexec mailout $1\n"}) as job:
+        job.release("stamp a")
+        job.held()
+        tools = [job.until(5).expect_silence()]
+        job.release("render a", fails=True)
+        job.await_file("begun")
+        for tool in tools + [job.until(line) for line in [3, 4, 5]]:
+            tool.expect_silence()
+
+
 def check_signal(shell):
     with Job(shell, script_with("trap 'mailout log' USR1")) as job:
         job.held()
@@ -54,3 +67,6 @@ FAILURES = [("trap 'mailout log' EXIT", False), ("trap 'mailout log; exit 1' TER
 for_each(check_failure, [(shell, *failure) for shell in SHELLS for failure in FAILURES])
 for_each(check_good_run, [(shell,) for shell in SHELLS])
 for_each(check_signal, [(shell,) for shell in SHELLS])
+TRAPS = ["launch log", "mailout log | cat", "(mailout log; :)", "mailout log & wait"]
+TRAPS += ["read -r _ < never", "until [ -e go ]; do :; done", "until [ -e go ]; do env true; done"]
+for_each(check_any_trap, [(shell, text) for shell in SHELLS for text in TRAPS])
