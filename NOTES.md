@@ -1,11 +1,10 @@
 # Notes
 
 ## Open questions
-- A script that fails may still run an EXIT trap, or a branch that ends in `exit 1`. LINE can't run
-  any more by then, so `--until` exits with 0, as the ticket says, and `&& print-plots` goes ahead.
-  Should it? From outside, that trap looks the same as after a good run.
-- If the script is replaced during `--until`, as by `sed -i`, its shell keeps the old text, so the
-  wait goes on. Only an edit in place is refused. Should a replacement be refused too?
+- A command can look the same in the EXIT trap as in the script, as with `trap wait EXIT`, or a
+  launcher that's only "Perhaps at" both. The ticket wants no 0 during the trap, and an answer as
+  soon as before outside it. `--until` takes the safe side, and waits for a later command. If
+  there's none, a good run gives 4. Is that the right side?
 
 ## Rules that must always hold
 1. No part of my script, or of a file that it sources, is ever run by the tool, and the running job
@@ -14,7 +13,8 @@
 3. Identical commands stay joint candidates until something that was observed separates them. The
    tool never just picks one.
 4. A command is recognized whatever its variables hold.
-5. A step that can still follow the current line is marked as remaining, even while a trap runs.
+5. A step that can still follow the current line is marked as remaining, even while a trap runs or a
+   shell is stopped.
 6. Whatever is in a script or a command line, the tool doesn't crash, and nothing that it prints can
    control my terminal.
 7. When my command uses the loop's variable itself, and the list is worked out as the shell had it,
@@ -33,6 +33,11 @@
 14. `--until` prints nothing until LINE is running or can't run any more, whichever of the joint
     candidates are the true ones. README.md gives the limits.
 15. The tool's memory doesn't grow over a night's wait.
+16. `--until` never gives 0 while LINE has yet to run, within README.md's limits. Neither a trap
+    that ends the script, a copy of the script, nor stopping any part of the job makes it.
+17. Inside a pipeline or a subshell, a job and the lines around it get the answers that they get
+    outside one. So does a process substitution, whichever way a program is given it. README.md
+    gives the limits.
 
 ## Other rules that a user would notice
 - The read position may separate identical commands. Redirections only make one less likely. A
@@ -46,6 +51,13 @@
 - It looks 20 times a second, and remembers nothing from one run to the next.
 - A stopped shell that has children is also "stopped", unless it was waiting for its jobs. If a
   child has ended since, the shell may still be at that command, or at any later one that waits.
+- A stopped shell's line is only sure if it was reading for a `read`, or in dash's `wait`. If it was
+  in bash's `wait` or opening a file to read, what follows any command that looks the same remains.
+  Otherwise, all that the order and the read position don't show to be past does, within its job.
+- A shell that's blocked on its output is at a builtin, or at a command that's redirected to a file.
+- `--follow` gives the note for a copy too, within half a second, and again when another becomes the
+  oldest. A shell on a link to the script, on a file that has replaced it, or with the script as its
+  input is a copy. So is the script's own shell, once `exec` has given it other arguments.
 - `--follow` calls each stopped subshell "the shell" too, and names shells before their programs. It
   only says "Continued" of a process that it sees going on, and so not of one that ends at once.
 - Once the shell has become another program, as by `exec`, there's no script to show. `--follow`
@@ -137,6 +149,8 @@
 - A `trap` line can run for as long as its trap can. Each line of a command that has several stands
   for the whole command. A `while` that's alone on its line counts as the loop's first line.
 - If the shell becomes another program during `--until`, the script has got past all its lines but
-  those that its jobs have left. The answer shows that program.
+  those that its jobs have left. The answer shows that program. In a trap, that's the script's end.
+- A trap for EXIT and for signals counts as the script's end, but a subshell's trap doesn't. A busy
+  shell is only taken to be in such a trap if that has a loop.
 - `--until` also refuses a line that can't be reached, as after an `exit`, and one that's only
   reached through a file that changes during the wait.
