@@ -2,7 +2,7 @@
 // shows the tracker only some of their commands.
 import random
 import system { FakeDisk, FileTime }
-import ./fake_looks { id_of, program, shell, tracker_of }
+import ./fake_looks { id_of, program, shell }
 import ./fake_proc { add_process, write_file }
 import ./goal { Goal }
 import ./job_disk { JobDisk }
@@ -142,6 +142,11 @@ fn Machine.run_loop(edit self, body: [Node], pids: [Int]) -> Jump? {
   none
 }
 
+// A shell doesn't fork again for a subshell that's all there is in another.
+fn Machine.run_subshell(edit self, body: [Node], pids: [Int]) {
+  if body is [:subshell(inner)] { @run_subshell(inner, pids) } else { _ = @run(body, pids) }
+}
+
 fn Machine.run(edit self, nodes: [Node], pids: [Int]) -> Jump? {
   for node in nodes {
     if pids.is_empty() and @traps.size > 1 and @rng.below(8) == 0 { @start(copy @traps[1], []) }
@@ -157,12 +162,12 @@ fn Machine.run(edit self, nodes: [Node], pids: [Int]) -> Jump? {
         writer = @fork(pids)
         reader = Program { command, pids: @fork(pids) }
         @readers.push(reader)
-        _ = @run(body, writer)
+        @run_subshell(body, writer)
         _ = @readers.pop()
       }
       :either(first, second) => jump = @run(if @rng.below(2) == 0 { first } else { second }, pids)
       :repeat(body) => jump = @run_loop(body, pids)
-      :subshell(body) => _ = @run(body, @fork(pids))
+      :subshell(body) => @run_subshell(body, @fork(pids))
       :call(function) => if @run(copy @functions[function], pids) == :leave_shell {
         jump = :leave_shell
       }
@@ -415,7 +420,7 @@ test "text that's moved into sourced files keeps its lines and marks" (seed: u32
     if homes_read.has(moved.homes[at]) or lines_used.has(at + 1) { writer.lines[at] } else { ":" }
   })
 
-  var whole = tracker_of(lines.join("\n"))
+  var whole = Tracker.new(Target { shell: id_of(1), name: "0", text: lines.join("\n"), launch })
 
   for event in events {
     if writer.rng.below(2) == 0 { continue }
