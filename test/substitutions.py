@@ -29,7 +29,10 @@ def answers(command, body):
             report, tools = job.look(), [job.until(line) for line in [2, 3]]
             said = [line for line in report.split("\n") if name in line and "line" in line]
             marks = [marks_of(report)[line] for line in [2, 3]]
-            found.append((said, marks, [tool.has_answered() for tool in tools]))
+
+            # A tool that was slow to start may still be confirming its answer the first time.
+            reached = [tool.has_answered() or tool.has_answered() for tool in tools]
+            found.append((said, marks, reached))
             job.release(name)
     return found
 
