@@ -1,68 +1,42 @@
 # Notes
 
-## Open questions
-- A command can look the same in the EXIT trap as in the script, as with `trap wait EXIT`, or a
-  launcher that's only "Perhaps at" both. The ticket wants no 0 during the trap, and an answer as
-  soon as before outside it. `--until` takes the safe side, and waits for a later command. If
-  there's none, a good run gives 4. Is that the right side?
-
 ## Rules that must always hold
-1. No part of my script, or of a file that it sources, is ever run by the tool, and the running job
-   isn't disturbed: nothing is started, signaled or written. A stopped job stays stopped.
+Where a rule says "within the limits", README.md gives them.
+
+1. The tool never runs any part of my script, or of a file that it sources, and never disturbs the
+   job. Nothing is started, signaled or written, none of the job's input is taken, and a stopped job
+   stays stopped.
 2. A command that passed unseen never rules out a path through my script.
 3. Identical commands stay joint candidates until something that was observed separates them. The
    tool never just picks one.
 4. A command is recognized whatever its variables hold.
-5. A step that can still follow the current line is marked as remaining, even while a trap runs or a
-   shell is stopped.
+5. A step that can still follow the current line is marked as remaining, within the limits. That
+   holds while a trap runs or a shell is stopped, and for a function that I hand by name to a
+   sourced helper or call by `eval`.
 6. Whatever is in a script or a command line, the tool doesn't crash, and nothing that it prints can
-   control my terminal.
+   control my terminal. Reading a sourced file never hangs it.
 7. When my command uses the loop's variable itself, and the list is worked out as the shell had it,
-   the true item is among any that are named. README.md gives the cases that the tool can't see.
+   the true item is among any that are named. An item's number, or the count after it, is true or is
+   left out. Both hold within the limits.
 8. When my command shows the item only through variables that are set once a round from plain text,
-   the answer is the same as with their text written in the command, within README.md's limits.
-9. A function that I hand by name to a sourced helper, or call by `eval`, is marked as remaining
-   while it can still run.
-10. An item's number, or the count after it, is true or is left out, within README.md's limits.
-11. I'm never shown another file or text than the one that my shell sources. Where that's in doubt,
-    it's left unread with a note. README.md gives the limits.
-12. With every file read, the lines, marks and items are those that I'd get with their text in my
+   the answer is the same as with their text written in the command, within the limits.
+9. I'm never shown another file or text than the one that my shell sources, within the limits. Where
+   that's in doubt, it's left unread with a note.
+10. With every file read, the lines, marks and items are those that I'd get with their text in my
     script. But a file's commands are called from its `.` line, a `return` outside its functions
     leaves only the file, and the read position doesn't separate its lines.
-13. Reading a sourced file never takes my job's input or hangs the tool.
-14. `--until` prints nothing until LINE is running or can't run any more, whichever of the joint
-    candidates are the true ones. README.md gives the limits.
-15. The tool's memory doesn't grow over a night's wait.
-16. `--until` never gives 0 while LINE has yet to run, within README.md's limits. Neither a trap
-    that ends the script, a copy of the script, nor stopping any part of the job makes it.
-17. Inside a pipeline or a subshell, a job and the lines around it get the answers that they get
-    outside one. So does a process substitution, whichever way a program is given it. README.md
-    gives the limits.
+11. `--until` never answers or gives 0 until LINE is running or can't run any more, whichever of the
+    joint candidates are the true ones, within the limits. Neither a trap that ends the script, a
+    copy of the script, nor stopping any part of the job makes it. Where a command could be the EXIT
+    trap's or the script's, it waits, even if a good run then gives 4.
+12. The tool's memory doesn't grow over a night's wait.
+13. Inside a pipeline or a subshell, a job and the lines around it get the answers that they get
+    outside one. So does a process substitution, whichever way a program is given it. Both hold
+    within the limits.
 
 ## Other rules that a user would notice
-- The read position may separate identical commands. Redirections only make one less likely. A
-  subshell that's busy says nothing about the commands beside it. A variable's text separates none.
-- If a shell's children can all be jobs and no `wait` fits, it's "Perhaps at" any command that may
-  have one, if the script uses `eval` or sources a file that isn't read.
-- Under bash, a program from `eval`, or one that starts before a `.` has finished, has a rougher
-  position than the script's own.
-- The tool answers at once if one line fits each process, and none is just starting or ending. While
-  a shell is busy, it may look for a quarter of a second longer than `--watch` says.
-- It looks 20 times a second, and remembers nothing from one run to the next.
-- A stopped shell that has children is also "stopped", unless it was waiting for its jobs. If a
-  child has ended since, the shell may still be at that command, or at any later one that waits.
-- A stopped shell's line is only sure if it was reading for a `read`, or in dash's `wait`. If it was
-  in bash's `wait` or opening a file to read, what follows any command that looks the same remains.
-  Otherwise, all that the order and the read position don't show to be past does, within its job.
-- A shell that's blocked on its output is at a builtin, or at a command that's redirected to a file.
-- `--follow` gives the note for a copy too, within half a second, and again when another becomes the
-  oldest. A shell on a link to the script, on a file that has replaced it, or with the script as its
-  input is a copy. So is the script's own shell, once `exec` has given it other arguments.
-- `--follow` calls each stopped subshell "the shell" too, and names shells before their programs. It
-  only says "Continued" of a process that it sees going on, and so not of one that ends at once.
-- Once the shell has become another program, as by `exec`, there's no script to show. `--follow`
-  names that program, and waits for it to end.
-- The pid of a subshell stands for its whole script. `sh -c TEXT` is treated as a script.
+### The script
+- `sh -c TEXT` is treated as a script.
 - ash, ksh and mksh are accepted, but their read position only rules out what they haven't read.
 - A script that was removed or replaced is shown as its shell has it. If it was edited in place
   more than a second after it started, there's a note and the read position is ignored. So it is if
@@ -70,14 +44,53 @@
   `--follow` keeps to the text that it first read.
 - If part of a script can't be parsed, there's a note, and all from there on counts as one step.
   In a sourced file, that's the rest of the file, which is then unread.
+- A shell on a link to the script, on a file that has replaced it, or with the script as its input
+  is a copy. So is the script's own shell, once `exec` has given it other arguments.
+
+### Finding the line
+- The tool looks 20 times a second, and remembers nothing from one run to the next. It answers at
+  once if one line fits each process, and none is just starting or ending. While a shell is busy, it
+  may look for a quarter of a second longer than `--watch` says.
+- The read position may separate identical commands, and redirections only make one less likely.
+  Neither a variable's text nor a busy subshell beside them separates any. If no path fits the order
+  that was seen, the earlier sightings are forgotten.
 - A command whose name is written out is likelier than one whose name is a variable. A recursive
-  call, `eval` and a file that isn't read can be any program. What a recursive call can come back
-  to gets `~`. A file that sources itself, however indirectly, is like a recursive call.
+  call, `eval` and a file that isn't read can be any program.
+- Under bash, a program from `eval`, or one that starts before a `.` has finished, has a rougher
+  position than the script's own.
+- If a shell's children can all be jobs and no `wait` fits, it's "Perhaps at" any command that may
+  have one, if the script uses `eval` or sources a file that isn't read.
+- A shell that's blocked on its output is at a builtin, or at a command that's redirected to a file.
+- The summary names at most six lines for a process, and the first 120 bytes of a command or an
+  item. The listing stops at the first line that has a zero byte.
+
+### Functions and traps
 - A command whose name is a variable may call a function. `"$@"` or `"$1"` calls the one that its
   own call was passed, as in `retry export_plot`, and `step_$n` any that fits. Otherwise it may be
   any whose name is in an assignment, a loop's list or an argument (but not `echo`'s or `printf`'s),
-  and if it has no fixed arguments, any that nothing calls by name. Past 50,000 steps and words,
-  such calls aren't followed.
+  and if it has no fixed arguments, any that nothing calls by name.
+- Such calls are followed for 50,000 steps and words. Calls by name are followed for 200,000, and
+  those by a sourced helper or `eval` for as many more.
+- What a recursive call can come back to gets `~`. A file that sources itself, however indirectly,
+  is like a recursive call.
+- If a loop defines a function after using its name, the lines of its later rounds get `+` and not
+  `~`.
+- The assignments, definitions and traps that are written out in an `eval` count as ones that may
+  happen.
+- A trap's commands always remain, except those that a script's only trap, for EXIT, has already
+  run. While a trap runs, the other traps get `+` or `~`. Unless it's sure to end the script, so do
+  all the steps that the order and the read position don't show to be past.
+- A trap may call any definition that a function has had since the first trap was set.
+
+### Stopped shells
+- A stopped shell that has children is also "stopped", unless it was waiting for its jobs. If a
+  child has ended since, the shell may still be at that command, or at any later one that waits.
+- A stopped shell's line is only sure if it was reading for a `read`, or in dash's `wait`. If it was
+  in bash's `wait` or opening a file to read, what follows any command that looks the same remains.
+  Otherwise, all that the order and the read position don't show to be past does, within its job.
+
+### Sourced files
+- A sourced file is named by its real path, with links followed, and so is the script's folder.
 - While any sourced file is unread, a command can be one of its functions unless it's a builtin, has
   a slash in its name, comes after `command` or `exec`, or is sure to be a function that was read.
   It may call its functions in a subshell, a pipeline or the background, and with other
@@ -90,24 +103,12 @@
   that variable and there's no file at the path without it.
 - A file that's sourced again is followed until such repeats come to about 2 MB, counting 400 bytes
   for each and 100 for each command. After that, or 300 levels deep, it can be any program.
-- A sourced file is named by its real path, with links followed, and so is the script's folder.
-- When a file changes during `--follow`, the order that was seen outside it still counts. A line
-  keeps its first note.
-- `eval "$command"` may call whatever `$command` may. The assignments, definitions and traps that
-  are written out in an `eval` count as ones that may happen.
-- Calls by name are followed for 200,000 steps and words, and those by a sourced helper or `eval`
-  for as many more.
-- Remaining steps are those that can follow the running lines and the joint candidates, and not the
-  less likely ones. A trap's commands always remain, except those that a script's only trap, for
-  EXIT, has already run. While a trap runs, the other traps get `+` or `~`. Unless it's sure to end
-  the script, so do all the steps that the order and the read position don't show to be past.
-- A trap may call any definition that a function has had since the first trap was set. If a loop
-  defines a function after using its name, the lines of its later rounds get `+` and not `~`.
-- If no path fits the order that was seen, the earlier sightings are forgotten.
+
+### Loop items
 - A loop's item is only shown if the running command's arguments or files show it, or if the loop
   reads a regular file. It gets a number if the list is made of fixed words, braces, globs, `"$@"`,
-  `$(seq …)` or `$(cat FILE)`, and has at most a million items. Globs and files are taken as they
-  are now, paths are sorted by their bytes, and a glob that matches nothing isn't counted.
+  `$(seq …)` or `$(cat FILE)`, and has at most a million items. A glob that matches nothing isn't
+  counted.
 - A list isn't known if the shell may have made another of it: a glob, if the script mentions
   dotglob, globstar, nocaseglob or GLOBIGNORE; `"$@"`, if it uses `shift` or `set --`; a relative
   path, if the loop's shell may have changed folder since; `"$dir"/*/*.dwg`; and unquoted text that
@@ -125,32 +126,39 @@
 - What a variable may hold from before the round is one of its ways, with anything for the item. A
   path that never sets it isn't one.
 - If an inner loop adds to a variable, it has the first addition with anything around it.
-- `"$@"` and `$*` in a function stand for the call's words. After `set --` they can be anything, as
-  can a variable that `read` or `printf -v` has set, and text that the item picks by an offset.
+- `"$@"` and `$*` in a function stand for the call's words. After `set --` they can be anything. So
+  can a variable that `read` or `printf -v` has set, text that the item picks by an offset, and a
+  glob or braces in the command.
 - An array that the item was put in goes by the whole-word name, unless the item picks the element.
 - A file that no value would explain, alone or along with the arguments, is ignored. So are the
   folders that a redirection names before the variable, since they may be links.
-- A glob or braces in the command can stand for anything, as another variable can.
 - If the script sets IFS, any punctuation may split an unquoted item or a line that's read. If it
   mentions nullglob, a word with a glob may have vanished, and then it rules no item out.
 - Without a list, a value is taken to be one word that isn't empty if it comes from a counter, from
   unquoted words such as `$plots`, or from any of `read`'s variables but the last. Of several
   variables, those that only one value fits are shown.
-- The summary names at most six lines for a process, and the first 120 bytes of a command or an
-  item.
-- The listing stops at the first line that has a zero byte.
-- `--until` goes by the likeliest lines. But a program that's only "Perhaps at" a line, and a shell
-  that's busy, may be at any that the order and the read position allow.
-- `--until` answers at once if a program is at LINE. Any other answer has to last for a tenth of a
-  second, or a quarter while a shell is busy, since a job that's being killed can look the same.
-- A brief line in a loop may come round unseen, and then `--until` waits for the loop to be over.
-- A background job only keeps `--until` waiting for its own remaining lines, and not for those that
+
+### `--follow`
+- It gives the note for a copy within half a second, and again when another becomes the oldest.
+- It calls each stopped subshell "the shell" too, and names shells before their programs. It only
+  says "Continued" of a process that it sees going on, and so not of one that ends at once.
+- When a sourced file changes, the order that was seen outside it still counts. A line keeps its
+  first note.
+- Once the shell has become another program, as by `exec`, there's no script to show. `--follow`
+  names that program, and waits for it to end.
+
+### `--until`
+- A program that's only "Perhaps at" a line, and a shell that's busy, may be at any line that the
+  order and the read position allow, and not just at the likeliest.
+- It answers at once if a program is at LINE. Any other answer has to last for a tenth of a second,
+  or a quarter while a shell is busy, since a job that's being killed can look the same.
+- A background job only keeps it waiting for that job's own remaining lines, and not for those that
   another round of a loop would start.
 - A `trap` line can run for as long as its trap can. Each line of a command that has several stands
   for the whole command. A `while` that's alone on its line counts as the loop's first line.
-- If the shell becomes another program during `--until`, the script has got past all its lines but
+- If the shell becomes another program during the wait, the script has got past all its lines but
   those that its jobs have left. The answer shows that program. In a trap, that's the script's end.
 - A trap for EXIT and for signals counts as the script's end, but a subshell's trap doesn't. A busy
   shell is only taken to be in such a trap if that has a loop.
-- `--until` also refuses a line that can't be reached, as after an `exit`, and one that's only
-  reached through a file that changes during the wait.
+- It also refuses a line that can't be reached, as after an `exit`, and one that's only reached
+  through a file that changes during the wait.
