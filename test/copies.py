@@ -2,6 +2,7 @@
 """Scripts that run themselves again, under real shells."""
 import itertools
 import sys
+import time
 
 sys.dont_write_bytecode = True
 from held_job import SHELLS, Job, for_each, marks_of
@@ -22,6 +23,17 @@ if [ "$1" = one ]; then
   exit
 fi
 "$0" one
+upload z
+"""
+
+TWICE = """#!SHELL
+if [ "$1" ]; then
+  render "$1"
+  exit
+fi
+"$0" a &
+stamp x
+"$0" b
 upload z
 """
 
@@ -100,6 +112,26 @@ def check_oldest(shell):
         assert note_for(second) in job.look()
 
 
+def check_followed(shell):
+    """--follow notes each copy once, when it's the oldest."""
+    with Job(shell, TWICE, command=["./job.sh"]) as job:
+        first = shell_of(job, "render a")
+        tool = job.start_tool("--follow")
+        printed = tool.read_to(note_for(first).strip())
+        job.release("stamp x")
+        second = shell_of(job, "render b")
+
+        # The tool searches for copies twice a second.
+        time.sleep(1)
+        job.release("render a")
+        printed += tool.read_to(note_for(second).strip())
+        job.release("render b")
+        printed += tool.read_to("At line 9: upload z")
+        job.release("upload z")
+        printed += tool.read_to("The script has ended.")
+        assert printed.count("itself again") == 2 and tool.expect(0) == ("", ""), printed
+
+
 def check_exec(shell, command):
     """The shell is replaced during the wait, and isn't past what its copy has to run."""
     script = f'#!SHELL\n[ "$1" ] || {{ stamp a; exec {command}; }}\nrender a\nupload z\n'
@@ -125,6 +157,7 @@ COMMANDS = ['"$0" "$@" 2>&1 | tee log', 'flock lock "$0" "$@"']
 for_each(check_logged, itertools.product(SHELLS, COMMANDS))
 for_each(check_in_parts, [(shell,) for shell in SHELLS])
 for_each(check_oldest, [(shell,) for shell in SHELLS])
+for_each(check_followed, [(shell,) for shell in SHELLS])
 for_each(check_exec, itertools.product(SHELLS, ['"$0" again', 'flock lock "$0" again']))
 cases = itertools.product(SHELLS, ["#!SHELL", "# There's no interpreter."], WAYS)
 for_each(check_started, [(shell, first_line, *way) for shell, first_line, way in cases])

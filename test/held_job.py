@@ -2,6 +2,7 @@
 import contextlib
 import os
 import re
+import select
 import signal
 import subprocess
 import tempfile
@@ -97,13 +98,16 @@ class Job:
         command = [PROGRAM, str(self.pid), "--watch", "0s", *options]
         return tidied(subprocess.check_output(command, text=True, timeout=60))
 
-    def until(self, line, pid=None):
-        command, pipe = [PROGRAM, str(pid or self.pid), "--until", str(line)], subprocess.PIPE
-        self.tools.append(Waiter(command, stdout=pipe, stderr=pipe, text=True))
+    def start_tool(self, *options, pid=None, output=subprocess.PIPE):
+        command = [PROGRAM, str(pid or self.pid), *options]
+        self.tools.append(Tool(command, stdout=output, stderr=subprocess.PIPE, text=True))
         return self.tools[-1]
 
+    def until(self, line, pid=None):
+        return self.start_tool("--until", str(line), pid=pid)
 
-class Waiter(subprocess.Popen):
+
+class Tool(subprocess.Popen):
     def sleep_count(self):
         with contextlib.suppress(OSError):
             tasks = os.listdir(f"/proc/{self.pid}/task")
@@ -126,9 +130,20 @@ class Waiter(subprocess.Popen):
         assert not self.has_answered(), f"{self.args[2:]} answered too soon: {self.communicate()}"
         return self
 
+    def read_to(self, text):
+        """Returns what it prints, as far as the end of the next line that has the text."""
+        printed = b""
+        while not (printed.endswith(b"\n") and text in tidied(printed.decode())):
+            is_ready = select.select([self.stdout], [], [], 30)[0]
+            byte = is_ready and os.read(self.stdout.fileno(), 1)
+            assert byte, f"expected '{text}' after\n{printed.decode()}"
+            printed += byte
+        return tidied(printed.decode())
+
     def expect(self, code, text=""):
         """Returns what it printed, and its errors."""
         output, errors = self.communicate(timeout=30)
+        output = output or ""
         message = f"{self.args[2:]} exited with {self.returncode} after\n{output}{errors}"
         assert self.returncode == code and text in tidied(output), message
         return tidied(output), errors

@@ -63,10 +63,23 @@ def check_signal(shell):
         tool.expect(0, "At line 4: upload z")
 
 
+def check_lookalike(shell):
+    """The last `wait` could be the trap's, so even a good run gives 4."""
+    with Job(shell, "trap wait EXIT\nstamp a\nrender a &\nwait\n") as job:
+        job.held()
+        tool = job.until(4).expect_silence()
+        job.release("stamp a")
+        assert [*job.held()] == ["render a"]
+        tool.expect_silence()
+        job.release("render a")
+        assert tool.expect(4) == ENDED
+
+
 FAILURES = [("trap 'mailout log' EXIT", False), ("trap 'mailout log; exit 1' TERM", True)]
 for_each(check_failure, [(shell, *failure) for shell in SHELLS for failure in FAILURES])
 for_each(check_good_run, [(shell,) for shell in SHELLS])
 for_each(check_signal, [(shell,) for shell in SHELLS])
+for_each(check_lookalike, [(shell,) for shell in SHELLS])
 TRAPS = ["launch log", "mailout log | cat", "(mailout log; :)", "mailout log & wait"]
 TRAPS += ["read -r _ < never", "until [ -e go ]; do :; done", "until [ -e go ]; do env true; done"]
 for_each(check_any_trap, [(shell, text) for shell in SHELLS for text in TRAPS])
