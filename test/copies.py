@@ -6,7 +6,6 @@ import time
 
 sys.dont_write_bytecode = True
 from held_job import SHELLS, Job, for_each, marks_of
-from random_marks import await_rest
 
 LOGGED = """#!SHELL
 if [ -z "$AGAIN" ]; then
@@ -44,7 +43,7 @@ def note_for(pid):
 
 def shell_of(job, command):
     pid = job.held()[command]
-    return await_rest(job.pid)[pid]
+    return job.await_rest()[pid]
 
 
 def expect_refusal(job, line, pid):

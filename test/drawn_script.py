@@ -2,7 +2,6 @@
 
 Each passes its own line number as an expansion, which the tool sees only as a wildcard.
 """
-import os
 import random
 from dataclasses import dataclass, replace
 
@@ -150,22 +149,19 @@ class Writer:
         self.lines.append("}")
 
 
-def write_files(step):
-    """Writes what the scripts need, given the commands of ./step."""
-    with open("step", "w") as file:
-        file.write(f"#!/bin/sh\n{step}\n")
-    os.chmod("step", 0o755)
-    os.symlink("step", "other")
-    with open("library", "w") as file:
-        file.write('./other e "$line"\n')
-    with open("helpers", "w") as file:
-        for name, body in HELPERS.items():
-            file.write(f'{name}() {{\n./other e "$1"; shift; {body}\n}}\n')
-    with open("read_helpers", "w") as file:
-        for name, body in HELPERS.items():
-            # As with ./other, what an `eval` runs mustn't look just like one of these commands.
-            body = body.replace('"$@"', '"$@" again').replace("cat", "cat -u")
-            file.write(f"{name}() {{\nshift; {body}\n}}\n")
+def needed_files(step):
+    """The text of each file that the scripts need, given the commands of ./step."""
+    helpers = read_helpers = ""
+    for name, body in HELPERS.items():
+        helpers += f'{name}() {{\n./other e "$1"; shift; {body}\n}}\n'
+
+        # As with ./other, what an `eval` runs mustn't look just like one of these commands.
+        body = body.replace('"$@"', '"$@" again').replace("cat", "cat -u")
+        read_helpers += f"{name}() {{\nshift; {body}\n}}\n"
+
+    programs = dict.fromkeys(["step", "other"], f"#!/bin/sh\n{step}\n")
+    library = './other e "$line"\n'
+    return {**programs, "library": library, "helpers": helpers, "read_helpers": read_helpers}
 
 
 def draw_script(seed):

@@ -9,16 +9,43 @@ import tempfile
 import time
 from concurrent.futures import ProcessPoolExecutor
 
-from random_marks import PROGRAM, await_rest, end_session, read, session_of
-
+PROGRAM = os.environ["PROGRAM"]
 SHELLS = ["bash", "dash"]
 NAMES = ["dwg2pdf", "mailout", "pdfmerge", "render", "stamp", "upload"]
 HOLD = '#!/bin/sh\ntrap "exit 0" USR2\ntrap "exit 1" ALRM\nread -r _ < "$NEVER"\n'
 
 
 def for_each(check, cases, workers=4):
+    """Returns what `check` returns for each case. A case is a tuple of its arguments."""
     with ProcessPoolExecutor(workers) as pool:
-        list(pool.map(check, *zip(*cases)))
+        return list(pool.map(check, *zip(*cases)))
+
+
+def read(path):
+    try:
+        with open(path, errors="replace") as file:
+            return file.read()
+    except OSError:
+        return ""  # The process has ended.
+
+
+def write(path, text):
+    """Writes a file that can be run."""
+    os.makedirs(os.path.dirname(path) or ".", exist_ok=True)
+    with open(path, "w") as file:
+        file.write(text)
+    os.chmod(path, 0o755)
+
+
+def session_of(leader):
+    """Each living process's state and parent, and how often it has been switched out."""
+    found = {}
+    for pid in filter(str.isdigit, os.listdir("/proc")):
+        fields = read(f"/proc/{pid}/stat").rpartition(")")[2].split()
+        if fields and int(fields[3]) == leader and fields[0] != "Z":
+            switches = re.findall(r"ctxt_switches:.*", read(f"/proc/{pid}/status"))
+            found[int(pid)] = (fields[0], int(fields[1]), switches)
+    return found
 
 
 def marks_of(report):
@@ -58,23 +85,34 @@ class Job:
     def __exit__(self, _, failure, __):
         if failure:
             print(self.name)
-        end_session(self.pid)
+        while left := session_of(self.pid):
+            for pid in left:
+                with contextlib.suppress(ProcessLookupError):
+                    os.kill(pid, signal.SIGKILL)
         for process in [self.shell, *self.tools]:
             process.kill()
             process.wait()
 
     def write(self, path, text):
-        path = f"{self.folder}/{path}"
-        os.makedirs(os.path.dirname(path), exist_ok=True)
-        with open(path, "w") as file:
-            file.write(text)
-        os.chmod(path, 0o755)
+        write(f"{self.folder}/{path}", text)
 
     def await_file(self, path):
         deadline = time.monotonic() + 60
         while not os.path.exists(f"{self.folder}/{path}"):
             assert time.monotonic() < deadline, f"there's still no {path}"
             time.sleep(0.01)
+
+    def await_rest(self):
+        """Returns each process's parent, once all of them are asleep."""
+        deadline, scans = time.monotonic() + 60, []
+        while time.monotonic() < deadline:
+            # Two scans can both miss a brief child, and read its parent before that wakes.
+            now = session_of(self.pid)
+            scans = scans[-3:] + [now]
+            if scans == [now] * 4 and all(state == "S" for state, _, _ in now.values()):
+                return {pid: parent for pid, (_, parent, _) in now.items()}
+            time.sleep(0.001)
+        raise TimeoutError(scans)
 
     def processes(self):
         """Each process's command, without a held program's interpreter and folder."""
@@ -83,7 +121,7 @@ class Job:
 
     def held(self):
         """The pid of each command that's held, once the job is at rest."""
-        await_rest(self.pid)
+        self.await_rest()
         found = self.processes().items()
         return {command: pid for pid, command in found if command.partition(" ")[0] in NAMES}
 

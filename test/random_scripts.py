@@ -4,21 +4,14 @@
 The scripts run freely, so the order counts, and looks land wherever they happen to.
 To search further, give the first seed and the number of scripts as arguments.
 """
-import os
 import re
 import subprocess
 import sys
 from concurrent.futures import ThreadPoolExecutor
 
 sys.dont_write_bytecode = True
-from drawn_script import draw_script, write_files
-
-PROGRAM = os.environ["PROGRAM"]
-
-
-def write_script(seed):
-    with open(f"{seed}.sh", "w") as script:
-        script.write("\n".join(draw_script(seed) + [""]))
+from drawn_script import draw_script, needed_files
+from held_job import PROGRAM, write
 
 
 def check(output, name):
@@ -58,12 +51,14 @@ def watch(seed, shell):
     return checked + check(followed, name)
 
 
-write_files('[ "$1" = a ] || sleep 0.06')  # so `step a` mostly passes unseen
+# `step a` mostly passes unseen.
+for path, text in needed_files('[ "$1" = a ] || sleep 0.06').items():
+    write(path, text)
 
 first_seed, count = map(int, sys.argv[1:] or [0, 12])
 seeds = range(first_seed, first_seed + count)
 for seed in seeds:
-    write_script(seed)
+    write(f"{seed}.sh", "\n".join(draw_script(seed) + [""]))
 with ThreadPoolExecutor(4) as pool:
     total = sum(pool.map(watch, [*seeds, *seeds], ["bash"] * count + ["dash"] * count))
 print(f"checked {total} sightings")
