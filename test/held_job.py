@@ -11,8 +11,16 @@ from concurrent.futures import ProcessPoolExecutor
 
 PROGRAM = os.environ["PROGRAM"]
 SHELLS = ["bash", "dash"]
+
+# Each job has these on its PATH. Any other file whose text is HOLD is held too.
 NAMES = ["dwg2pdf", "mailout", "pdfmerge", "render", "stamp", "upload"]
-HOLD = '#!/bin/sh\ntrap "exit 0" USR2\ntrap "exit 1" ALRM\nread -r _ < "$NEVER"\n'
+
+# It waits to open the pipe, so its own descriptors stay as the script gave them.
+HOLD = '#!/bin/sh\ntrap "exit 0" USR2\ntrap "exit 1" ALRM\nread -r _ < "TOP/never"\n'
+
+
+class Link(str):
+    """Stands for a symbolic link to that path, in place of a file's text."""
 
 
 def for_each(check, cases, workers=4):
@@ -59,23 +67,38 @@ def tidied(report):
 
 
 class Job:
-    """`files` are written beside job.sh, and can all be run. SHELL in them is the shell's path."""
+    """A script that's running as job.sh, in a folder and a session of its own.
 
-    def __init__(self, shell, script, files={}, command=None):
+    `files` are written beside it, and can all be run. `options` are for `subprocess.Popen`. In the
+    files, the command, `cwd` and `env`, SHELL is the shell's path and TOP is the job's folder.
+    """
+
+    def __init__(self, shell, script, files={}, command=None, cwd="TOP", env=None, **options):
         self.name = f"under {shell}:\n{script}\n"
-        self.folder = os.path.abspath(tempfile.mkdtemp(dir="."))
+        self.folder = os.path.realpath(tempfile.mkdtemp(dir="."))
         self.tools = []
+
+        def filled(text):
+            return re.sub(r"\bTOP\b", self.folder, text.replace("SHELL", f"/bin/{shell}"))
+
         os.mkfifo(f"{self.folder}/never")
         programs = {f"bin/{name}": HOLD for name in NAMES}
-        for path, text in {**programs, "job.sh": script, "list": "1\n", **files}.items():
-            self.write(path, text.replace("SHELL", f"/bin/{shell}"))
+        files = {**programs, "job.sh": script, "list": "1\n", **files}
+        self.held_names = NAMES + [os.path.basename(path) for path in files if files[path] == HOLD]
+        for path, text in files.items():
+            if isinstance(text, Link):
+                os.symlink(filled(text), f"{self.folder}/{path}")
+            else:
+                self.write(path, filled(text))
 
-        path, null = f"{self.folder}/bin:{os.environ['PATH']}", subprocess.DEVNULL
+        env = env or {**os.environ, "PATH": f"TOP/bin:{os.environ['PATH']}"}
+        null = subprocess.DEVNULL
         self.shell = subprocess.Popen(
-            command or [shell, "job.sh"],
-            cwd=self.folder,
-            env={**os.environ, "PATH": path, "NEVER": f"{self.folder}/never"},
-            stdin=null, stdout=null, stderr=null, start_new_session=True,
+            [*map(filled, command or [shell, "job.sh"])],
+            cwd=filled(cwd),
+            env={name: filled(value) for name, value in env.items()},
+            start_new_session=True,
+            **{"stdin": null, "stdout": null, "stderr": null, **options},
         )
         self.pid = self.shell.pid
 
@@ -90,8 +113,8 @@ class Job:
                 with contextlib.suppress(ProcessLookupError):
                     os.kill(pid, signal.SIGKILL)
         for process in [self.shell, *self.tools]:
-            process.kill()
-            process.wait()
+            with process:
+                process.kill()
 
     def write(self, path, text):
         write(f"{self.folder}/{path}", text)
@@ -102,14 +125,15 @@ class Job:
             assert time.monotonic() < deadline, f"there's still no {path}"
             time.sleep(0.01)
 
-    def await_rest(self):
-        """Returns each process's parent, once all of them are asleep."""
+    def await_rest(self, stopped=()):
+        """Returns each process's parent, once those in `stopped` are, and the others are asleep."""
         deadline, scans = time.monotonic() + 60, []
         while time.monotonic() < deadline:
             # Two scans can both miss a brief child, and read its parent before that wakes.
             now = session_of(self.pid)
             scans = scans[-3:] + [now]
-            if scans == [now] * 4 and all(state == "S" for state, _, _ in now.values()):
+            is_still = all(now[pid][0] == ("T" if pid in stopped else "S") for pid in now)
+            if is_still and scans == [now] * 4:
                 return {pid: parent for pid, (_, parent, _) in now.items()}
             time.sleep(0.001)
         raise TimeoutError(scans)
@@ -122,19 +146,34 @@ class Job:
     def held(self):
         """The pid of each command that's held, once the job is at rest."""
         self.await_rest()
-        found = self.processes().items()
-        return {command: pid for pid, command in found if command.partition(" ")[0] in NAMES}
+
+        def is_held(command):
+            program = command.removeprefix("/bin/sh ").partition(" ")[0]
+            return os.path.basename(program) in self.held_names
+
+        return {command: pid for pid, command in self.processes().items() if is_held(command)}
 
     def release(self, command, fails=False):
         os.kill(self.held()[command], signal.SIGALRM if fails else signal.SIGUSR2)
+
+    def each_held(self):
+        """For a script that runs one command at a time. Gives each pid, and then releases it."""
+        while held := self.held():
+            [pid] = held.values()
+            yield pid
+            os.kill(pid, signal.SIGUSR2)
 
     def send(self, number):
         """Signals the whole job."""
         os.killpg(self.pid, number)
 
+    def report(self, *options, pid=None):
+        """What a plain run prints at once."""
+        command = [PROGRAM, str(pid or self.pid), "--watch", "0s", *options]
+        return subprocess.check_output(command, text=True, timeout=60)
+
     def look(self, *options):
-        command = [PROGRAM, str(self.pid), "--watch", "0s", *options]
-        return tidied(subprocess.check_output(command, text=True, timeout=60))
+        return tidied(self.report(*options))
 
     def start_tool(self, *options, pid=None, output=subprocess.PIPE):
         command = [PROGRAM, str(pid or self.pid), *options]

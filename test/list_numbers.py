@@ -7,10 +7,10 @@ in the way, it has to give them.
 import itertools
 import os
 import re
-import subprocess
-from concurrent.futures import ThreadPoolExecutor
+import sys
 
-PROGRAM = os.environ["PROGRAM"]
+sys.dont_write_bytecode = True
+from held_job import HOLD, Job, for_each
 
 FILES = ["a.dwg", "b c.dwg", "D.DWG", ".e.dwg", "work/a.dwg", "work/f.dwg", "work/g.dwg"]
 FILES += ["p/1/a.dwg", "p/1/b.dwg", "p/1-x/a.dwg", "p/2/a.dwg"]
@@ -33,29 +33,26 @@ STAYING = ["STEP", "(cd work; STEP; true)"]
 MOVING = ["cd work; STEP; cd ..", "away; STEP; cd ..", "(cd work; STEP; true) & wait"]
 
 
-def watch(name, shell, setting, words, body):
+def watch(shell, setting, words, body):
     """Returns the number and the count that were given in each round, if any."""
     body = body.replace("STEP", '"$top/step" "$p"')
     loop = f"for p in {words}; do {body}; done"
     if words.startswith("read"):
         loop = f"while {words}; do {body}; done 4< names"
-    with open(f"{name}.sh", "w") as script:
-        script.write(f"exec 3<&0; d=p top=$PWD; away() {{ cd work; }}\n{setting}\n")
-        script.write(loop)
+    script = f"d=p top=$PWD; away() {{ cd work; }}\n{setting}\n{loop}"
 
-    pipe, places = subprocess.PIPE, []
-    with subprocess.Popen([shell, f"{name}.sh", *ARGUMENTS], stdin=pipe, stdout=pipe) as job:
-        while job.stdout.readline():
-            output = subprocess.check_output([PROGRAM, str(job.pid), "-w", "0s"], text=True)
-            found = re.search(r"^  loop at line \d+, likely item (\d+) of (\d+):", output, re.M)
+    files, places = {**dict.fromkeys(FILES, ""), **TEXTS, "step": HOLD}, []
+    with Job(shell, script, files, [shell, "job.sh", *ARGUMENTS]) as job:
+        for _ in job.each_held():
+            found = re.search(r"^  loop at line \d+, likely item (\d+) of (\d+):", job.look(), re.M)
             places.append(found and (int(found[1]), int(found[2])))
-            os.write(job.stdin.fileno(), b"\n")
+    assert places, "the loop had no rounds"
     return places
 
 
-def check(at, case):
+def check(*case):
     _, setting, words, body = case
-    places = watch(f"job{at}", *case)
+    places = watch(*case)
     needs_number = not setting and words not in OTHERS and body in STAYING
     for number, place in enumerate(places, 1):
         truth = (number, len(places))
@@ -63,13 +60,6 @@ def check(at, case):
             return f"{case}: item {truth} was given as {place}"
 
 
-for path, text in {**dict.fromkeys(FILES, ""), **TEXTS}.items():
-    os.makedirs(os.path.dirname(path) or ".", exist_ok=True)
-    with open(path, "w") as file:
-        file.write(text)
-with open("step", "w") as step:
-    step.write("#!/bin/sh\necho; read -r _ <&3\n")
-os.chmod("step", 0o755)
 os.environ["LC_ALL"] = "C"
 
 cases = []
@@ -79,6 +69,5 @@ for shell, settings, lists in [
 ]:
     cases += itertools.product([shell], settings, lists, STAYING[:1])
     cases += itertools.product([shell], [""], lists, STAYING[1:] + MOVING)
-with ThreadPoolExecutor(4) as pool:
-    problems = [problem for problem in pool.map(check, itertools.count(), cases) if problem]
+problems = [problem for problem in for_each(check, cases) if problem]
 assert not problems, "\n".join([f"{len(problems)} of {len(cases)} loops:", *problems])

@@ -5,14 +5,13 @@ Each command uses the loop's variable, by itself or in the text of other variabl
 more than six items, so there's always something to name. To search further, give the first seed
 and the number of scripts.
 """
-import os
+import itertools
 import random
 import re
-import subprocess
 import sys
-from concurrent.futures import ThreadPoolExecutor
 
-PROGRAM = os.environ["PROGRAM"]
+sys.dont_write_bytecode = True
+from held_job import HOLD, SHELLS, Job, Link, for_each, read
 
 ITEMS = ["1", "7", "11", "17", "7-11", "7 11", " 7", "7,11", "é", "a/7", "./a/11", "a/", "link/7"]
 ITEMS += ["a/1*", "a/../7"]
@@ -64,51 +63,31 @@ def indirect_body(rng, loop):
 
 def watch(seed, shell):
     rng = random.Random(seed)
-    folder = f"{shell}{seed}"
-    os.makedirs(f"{folder}/a/b")
-    os.symlink("a/b", f"{folder}/link")
-    os.symlink("../step", f"{folder}/step")
-    os.symlink("11.dwg", f"{folder}/17.dwg")
-    for item in ITEMS:
-        open(f"{folder}/{item}.dwg", "a").close()
-
     setting = rng.choice(SETTINGS)
-    lines = ["exec 3>&1 4<&0; day=2027-11-7", setting, COPY]
+    lines = ["day=2027-11-7", setting, COPY]
     bodies = [direct_body] * 4 + [indirect_body] * 4
     for loop, body_of in enumerate(bodies):
         items = " ".join(f"'{item}'" for item in rng.sample(ITEMS, 6))
         lines.append(f"x='{rng.choice(VALUES)}' y='{rng.choice(VALUES)}'")
         lines.append(f"for p in {items}; do {body_of(rng, loop)}; done")
-    with open(f"{folder}/job.sh", "w") as script:
-        script.write("\n".join(lines + [""]))
 
-    pipe = subprocess.PIPE
-    with subprocess.Popen([shell, "job.sh"], cwd=folder, stdin=pipe, stdout=pipe, text=True) as job:
-        for _ in range(len(bodies) * 6):
-            truth = job.stdout.readline()[:-1]
-            output = subprocess.check_output([PROGRAM, str(job.pid), "-w", "0s"], text=True)
+    files = {"step": HOLD, "a/b/7.dwg": "", "link": Link("a/b"), "17.dwg": Link("11.dwg")}
+    files.update({f"{item}.dwg": "" for item in ITEMS if item != "17"})
+    rounds = 0
+    with Job(shell, "\n".join(lines + [""]), files) as job:
+        for pid in job.each_held():
+            truth = re.search("(?:^|\0)truth=([^\0]*)", read(f"/proc/{pid}/environ"))[1]
+            output = job.look()
             named = re.search(r"^  loop at line \d+, likely item [^:]+ of 6: (.*)", output, re.M)
-            problem = f"{folder}: the item was '{truth}' in\n{output}"
+            problem = f"seed {seed} under {shell}: the item was '{truth}' in\n{output}"
             if named:
                 assert truth in named[1].split(" or "), problem
             else:
-                # With nullglob, the only word that has the item may have vanished. And a command
-                # with a glob such as `*//` isn't recognized, since bash tidies its slashes.
-                is_untidy = re.search(r"^Perhaps at(?s:.*)^=>.*do .*\*\S*/('')*/", output, re.M)
-                assert "nullglob" in setting or is_untidy, problem
-                assert "likely item" not in output, problem
-            print(file=job.stdin, flush=True)
-    assert job.returncode == 0, folder
+                # With nullglob, the only word that has the item may have vanished.
+                assert "nullglob" in setting and "likely item" not in output, problem
+            rounds += 1
+        assert (job.shell.wait(60), rounds) == (0, len(bodies) * 6), f"seed {seed}"
 
-
-# This is written before there are threads. A fork by another thread would inherit the open file,
-# and a file that's open for writing can't be run.
-with open("step", "w") as step:
-    # The subshell leaves the step's own descriptors as the script gave them.
-    step.write('#!/bin/sh\n(printf "%s\\n" "$truth" >&3; read -r _ <&4)\nexit\n')
-os.chmod("step", 0o755)
 
 first_seed, count = map(int, sys.argv[1:] or [0, 12])
-seeds = [*range(first_seed, first_seed + count)]
-with ThreadPoolExecutor(4) as pool:
-    list(pool.map(watch, seeds * 2, ["bash"] * count + ["dash"] * count))
+for_each(watch, itertools.product(range(first_seed, first_seed + count), SHELLS))

@@ -7,10 +7,11 @@ after the current one, and the others their true number and total.
 import itertools
 import os
 import re
-import subprocess
-from concurrent.futures import ThreadPoolExecutor
+import sys
 
-PROGRAM = os.environ["PROGRAM"]
+sys.dont_write_bytecode = True
+from held_job import HOLD, SHELLS, Job, for_each
+
 COUNT = 3
 
 # ITEM is a word that has the item.
@@ -50,32 +51,25 @@ ROUTES = [
 # What can't be told from a removal: any launcher may run the `rm` among its arguments.
 LAUNCHERS = ("$unset", "env", ". ${unset-./helpers}; retry")
 
+FILES = {f"inbox/{number}.dwg": "" for number in range(1, COUNT + 1)}
+FILES.update({"done/earlier": "", "step": HOLD, "note": "#!/bin/sh\n"})
+FILES["helpers"] = 'retry() { "$@"; }\n'
 
-def watch(folder, shell, body):
+
+def watch(shell, body):
     """Returns what was said in each round, and whether any file left the inbox."""
-    for name in ["inbox", "done"]:
-        os.makedirs(f"{folder}/{name}")
-    for number in range(1, COUNT + 1):
-        open(f"{folder}/inbox/{number}.dwg", "w").close()
-    for name in ["step", "note", "helpers"]:
-        os.symlink(f"../{name}", f"{folder}/{name}")
-    with open(f"{folder}/job.sh", "w") as script:
-        script.write(f'for f in inbox/*.dwg; do ./step "$f"; touch new; {body}; done\n')
-
-    pipe, answers = subprocess.PIPE, []
-    with subprocess.Popen([shell, "job.sh"], cwd=folder, stdin=pipe, stdout=pipe) as job:
-        while job.stdout.readline():
-            output = subprocess.check_output([PROGRAM, str(job.pid), "-w", "0s"], text=True)
-            answers += re.findall(r"^  loop at line 1, likely (.*)", output, re.M)
-            os.write(job.stdin.fileno(), b"\n")
-    assert job.returncode == 0, body
-    return answers, not os.path.exists(f"{folder}/inbox/1.dwg")
+    script, answers = f'for f in inbox/*.dwg; do ./step "$f"; touch new; {body}; done\n', []
+    with Job(shell, script, FILES) as job:
+        for _ in job.each_held():
+            answers += re.findall(r"^  loop at line 1, likely (.*)", job.look(), re.M)
+        assert job.shell.wait(60) == 0, body
+    return answers, not os.path.exists(f"{job.folder}/inbox/1.dwg")
 
 
-def check(at, case):
-    shell, action, (route, item) = case
+def check(shell, action, way):
+    route, item = way
     body = route.replace("ACTION", action.replace("ITEM", item))
-    answers, has_removed = watch(f"job{at}", shell, body)
+    answers, has_removed = watch(shell, body)
     seems_to_remove = " rm " in action and route.startswith(LAUNCHERS)
     if has_removed or seems_to_remove:
         truth = [f"item: inbox/{n}.dwg ({COUNT - n} more after it)" for n in range(1, COUNT + 1)]
@@ -85,12 +79,6 @@ def check(at, case):
         return f"{shell}: {body}: {answers}"
 
 
-for name, text in [("step", "echo; read -r _"), ("note", ""), ("helpers", 'retry() { "$@"; }')]:
-    with open(name, "w") as file:
-        file.write(f"#!/bin/sh\n{text}\n")
-    os.chmod(name, 0o755)
-
-cases = list(itertools.product(["bash", "dash"], ACTIONS, ROUTES))
-with ThreadPoolExecutor(4) as pool:
-    problems = [problem for problem in pool.map(check, itertools.count(), cases) if problem]
+cases = list(itertools.product(SHELLS, ACTIONS, ROUTES))
+problems = [problem for problem in for_each(check, cases) if problem]
 assert not problems, "\n".join([f"{len(problems)} of {len(cases)} loops:", *problems])
