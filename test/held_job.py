@@ -48,11 +48,17 @@ def write(path, text):
 def session_of(leader):
     """Each living process's state and parent, and how often it has been switched out."""
     found = {}
-    for pid in filter(str.isdigit, os.listdir("/proc")):
+    for pid in map(int, filter(str.isdigit, os.listdir("/proc"))):
+        try:
+            if os.getsid(pid) != leader:
+                continue
+        except ProcessLookupError:
+            continue
+
         fields = read(f"/proc/{pid}/stat").rpartition(")")[2].split()
-        if fields and int(fields[3]) == leader and fields[0] != "Z":
+        if fields and fields[0] != "Z":
             switches = re.findall(r"ctxt_switches:.*", read(f"/proc/{pid}/status"))
-            found[int(pid)] = (fields[0], int(fields[1]), switches)
+            found[pid] = (fields[0], int(fields[1]), switches)
     return found
 
 

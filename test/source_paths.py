@@ -5,15 +5,16 @@ Every folder has a lib.sh, so a wrong path finds a wrong file. The tool has to s
 file, or else give a note. If each part is one that it should follow, it has to show the file. To
 search further, give the first seed and the number of scripts.
 """
+import itertools
 import os
 import random
 import re
 import subprocess
 import sys
-from concurrent.futures import ThreadPoolExecutor
 
-PROGRAM = os.environ["PROGRAM"]
-TOP = os.path.realpath("top")
+sys.dont_write_bytecode = True
+from held_job import HOLD, SHELLS, Job, Link, for_each
+
 FOLDERS = ["", "/site", "/site/sub", "/other", "/other/sub", "/other/sub/sub", "/home", "/a b"]
 
 # Those that are marked with a ? needn't be followed.
@@ -33,39 +34,32 @@ USES += [". lib.sh", 'PATH=$D:$PATH; . lib.sh', ". ~/lib.sh", '. "$TOOLS/lib.sh"
 USES += ['load() { . "$D/lib.sh"; }; load', "?for i in 1 2; do . ./lib.sh; cd sub; done"]
 
 # The folder that the job starts in, and the name that it's run by.
-STARTS = [("/site", "./NAME"), ("", "site/NAME"), ("/other", "./NAME"), ("/site", "NAME")]
-STARTS += [("/other", "../site/NAME"), ("/other", "TOP/site/NAME"), ("/site/link", "TOP/site/NAME")]
+STARTS = [("/site", "./run.sh"), ("", "site/run.sh"), ("/other", "./run.sh"), ("/site", "run.sh")]
+STARTS += [("/other", "../site/run.sh"), ("/other", "TOP/site/run.sh")]
+STARTS += [("/site/link", "TOP/site/run.sh")]
 LAUNCHERS = ["shell", "shell", "?stale", "?bare"]
 
-
-def write(path, text):
-    with open(path, "w") as file:
-        file.write(text.replace("TOP", TOP) + "\n")
-
-
-def make_folders():
-    for folder in FOLDERS:
-        os.makedirs(TOP + folder)
-        write(f"{TOP}{folder}/lib.sh", f"work() {{ TOP/hold 'TOP{folder}/lib.sh'; }}")
-        os.symlink(f"{TOP}/other/sub", f"{TOP}{folder}/link")
-    write(f"{TOP}/hold", '#!/bin/sh\necho "held $1"; read -r _')
-    os.chmod(f"{TOP}/hold", 0o755)
-    for name, text in [("move", "cd TOP/other"), ("set", "D=sub"), ("name", "sub")]:
-        write(f"{TOP}/{name}", text)
+FILES = {"hold": HOLD, "move": "cd TOP/other\n", "set": "D=sub\n", "name": "sub\n"}
+for folder in FOLDERS:
+    FILES[f".{folder}/lib.sh"] = f"work() {{ TOP/hold 'TOP{folder}/lib.sh'; }}\n"
+    FILES[f".{folder}/link"] = Link("TOP/other/sub")
 
 
-def start(shell, folder, name, launcher):
-    variables = {"PATH": f"/usr/bin:/bin:{TOP}/home", "HOME": f"{TOP}/home"}
-    variables.update(TOOLS=f"{TOP}/other", MOVE=f"cd {TOP}/other", SET="D=sub")
-    command = []
+def start(shell, script, folder, name, launcher, has_link):
+    files = {**FILES, "site/run.sh": script}
+    if has_link:
+        files["other/run.sh"] = Link("../site/run.sh")
+
+    variables = {"PATH": "/usr/bin:/bin:TOP/home", "HOME": "TOP/home"}
+    variables.update(TOOLS="TOP/other", MOVE="cd TOP/other", SET="D=sub")
+    command = [shell, name, "sub"]
     if launcher == "shell":
-        command = ["sh", "-c", '"$@"; :', "sh"]
-        variables["PWD"] = folder
+        command = ["sh", "-c", '"$@"; :', "sh", *command]
+        variables["PWD"] = f"TOP{folder}"
     elif launcher == "stale":
-        variables["PWD"] = f"{TOP}/home"
-    pipe = subprocess.PIPE
-    options = dict(stdin=pipe, stdout=pipe, stderr=subprocess.STDOUT, text=True, env=variables)
-    return subprocess.Popen([*command, shell, name, "sub"], cwd=folder, **options)
+        variables["PWD"] = "TOP/home"
+    options = dict(stdout=subprocess.PIPE, stderr=subprocess.STDOUT)
+    return Job(shell, script, files, command, f"TOP{folder}", variables, **options)
 
 
 def check(seed, shell):
@@ -75,25 +69,22 @@ def check(seed, shell):
     first, value, change, second, use, last, launcher = [part.lstrip("?") for part in drawn]
     lines = ["echo $$", first, f"D={value}", change, second, use, last, "work", "exit"]
     folder, name = rng.choice(STARTS)
-    script = f"{shell}{seed}.sh"
-    write(f"{TOP}/site/{script}", "\n".join(lines))
+    script = "\n".join(lines + [""])
 
     # README.md gives this limit: with no PWD to go by, unseen text that takes the shell to a link
     # to the script makes it look just like a job that was started there.
-    is_misled = launcher != "shell" and re.search(r"MOVE|echo TOP/move", "\n".join(lines))
-    if not is_misled or folder == "/other":
-        os.symlink(f"../site/{script}", f"{TOP}/other/{script}")
-    name = name.replace("NAME", script).replace("TOP", TOP)
+    is_misled = launcher != "shell" and re.search(r"MOVE|echo TOP/move", script)
+    has_link = not is_misled or folder == "/other"
 
-    with start(shell, TOP + folder, name, launcher) as job:
-        pid, printed = job.stdout.readline().strip(), []
-        while (line := job.stdout.readline()) and not line.startswith("held "):
-            printed.append(line)
-        if not line:
+    with start(shell, script, folder, name, launcher, has_link) as job:
+        held = job.held()
+        if not held:
             return None
-        output = subprocess.check_output([PROGRAM, pid, "-w", "0s"], text=True)
+        pid, *printed = job.shell.stdout.read1().decode().splitlines()
+        output = job.report(pid=pid)
 
-    truth = line[len("held ") :].strip().removeprefix(f"{TOP}/site/")
+    [command] = held
+    truth = command.partition("/hold ")[2].removeprefix(f"{job.folder}/site/")
     shown = re.findall(r"^(.*lib\.sh):$", output, re.M)
     problem = f"{shell} {name} in {folder or '/'} by {launcher}: it sourced {truth}, in\n{output}"
     if shown:
@@ -104,10 +95,7 @@ def check(seed, shell):
     return bool(shown)
 
 
-make_folders()
 first_seed, count = map(int, sys.argv[1:] or [0, 1500])
-seeds = [*range(first_seed, first_seed + count)]
-with ThreadPoolExecutor(4) as pool:
-    results = [*pool.map(check, seeds * 2, ["bash"] * count + ["dash"] * count)]
+results = for_each(check, itertools.product(range(first_seed, first_seed + count), SHELLS))
 print(f"{results.count(True)} files were shown, and {results.count(False)} weren't")
 assert results.count(True) >= count // 4

@@ -1,5 +1,5 @@
 #!/bin/sh
-# Jobs that a signal has stopped.
+# What a plain run and --follow say of jobs that a signal has stopped.
 set -e
 . "$(dirname "$0")/helpers.sh"
 
