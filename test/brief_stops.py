@@ -25,7 +25,8 @@ main
 """
 
 
-def check_ticket(shell):
+def check_whole_job(shell):
+    """The job is stopped in a loop that comes before a `read`."""
     with Job(shell, SCRIPT) as job:
         job.await_file("log")
         tool = job.until(5).expect_silence()
@@ -101,7 +102,7 @@ def check_ended_child(shell, command):
 
 
 first_seed, STOPS = map(int, sys.argv[1:] or [0, 3])
-for_each(check_ticket, [(shell,) for shell in SHELLS] * 20, workers=8)
+for_each(check_whole_job, [(shell,) for shell in SHELLS] * 20, workers=8)
 cases = enumerate(itertools.product(ROUNDS, SHELLS), first_seed)
 cases = [(shell, text, CALLS[seed % len(CALLS)], seed) for seed, (text, shell) in cases]
 for_each(check_drawn, cases, workers=8)

@@ -3,7 +3,7 @@
 set -e
 . "$(dirname "$0")/helpers.sh"
 
-for name in render dwg2pdf stamp mailout backup upload; do ln -s hold bin/$name; done
+hold_as render dwg2pdf stamp mailout backup upload
 echo 'retry() { "$@" || "$@"; }' > common.sh
 
 # Starts the export with these for its lines 1 and 8, and looks at it.
@@ -27,7 +27,7 @@ END
 expect_function_followed() {
   expect_text ' +  3  '
   expect_text ' +  4  '
-  for _ in 1 2 3; do next_hold; done
+  skip 3
   expect_exit 0 $job --watch 0s
   expect_line 'At line 3 (called from 8): .*dwg2pdf plot2.dwg (.*'
   expect_line '  loop at line 7, likely item 2 of 3: 2'

@@ -1,4 +1,5 @@
-# Shared by the scripts here, which run real shells and look at them with the built $PROGRAM.
+# Shared by the shell scripts here, which run real shells and look at them with the built $PROGRAM.
+# The Python scripts use held_job.py.
 
 # A job's commands are all `hold`, which reports that it has started and then waits to be released.
 mkdir bin
@@ -24,6 +25,10 @@ trap stop_job EXIT
 await_hold() { timeout 60 cat started > /dev/null; }
 release() { timeout 60 sh -c 'echo > released'; }
 next_hold() { release; await_hold; }
+skip() { for _ in $(seq "$1"); do next_hold; done; }
+
+# Gives `hold` these names too.
+hold_as() { for name; do ln -s hold "bin/$name"; done; }
 
 # Starts a command in a process group of its own, and waits for its first `hold`.
 start_job() {
@@ -50,3 +55,6 @@ expect_text() {
 expect_line() {
   grep -qx -- "$1" out || { echo "expected a line like '$1', but got:"; head -n 100 out; exit 1; }
 }
+
+# Checks the summary's line for a command, given its start and the end of the command.
+expect_at() { expect_line "$1: .*$2 (pid .*"; }

@@ -41,7 +41,7 @@ for shell in bash dash; do
   expect_text "loop at line 6, likely item 3 of 3: plots/03 corner.dwg"
   expect_text " + 21  touch finished"
 
-  for _ in 1 2 3 4 5; do next_hold; done
+  skip 5
   expect_exit 0 $job
   expect_text "At line 11: "
   expect_text "loop at line 9, likely item 2 of 2: south"

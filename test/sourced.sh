@@ -3,7 +3,7 @@
 set -e
 . "$(dirname "$0")/helpers.sh"
 
-for name in render dwg2pdf stamp mailout backup upload; do ln -s hold bin/$name; done
+hold_as render dwg2pdf stamp mailout backup upload
 top=$PWD
 
 # Makes a fresh site/, whose job.sh has been through sed with these arguments.
@@ -38,8 +38,6 @@ END
 }
 
 look() { expect_exit 0 ${watched:-$job} --watch 0s "$@"; }
-skip() { for _ in $(seq "$1"); do next_hold; done; }
-expect_at() { expect_line "$1: .*$2 (pid .*"; }
 
 expect_none() {
   ! grep -q -- "$1" out || { echo "expected nothing like '$1', but got:"; cat out; exit 1; }

@@ -3,7 +3,7 @@
 set -e
 . "$(dirname "$0")/helpers.sh"
 
-for name in render stamp dwg2pdf; do ln -s hold bin/$name; done
+hold_as render stamp dwg2pdf
 
 state_of() { sed 's/.*) \(.\).*/\1/' "/proc/$1/stat"; }
 first_child() { cut -d ' ' -f 1 "/proc/$job/task/$job/children"; }

@@ -1,9 +1,9 @@
 #!/bin/sh
-# --until, on the ticket's script under real shells.
+# --until, on a drawing export with a loop, a branch and a sourced function, under real shells.
 set -e
 . "$(dirname "$0")/helpers.sh"
 
-for name in render dwg2pdf stamp mailout pdfmerge upload; do ln -s hold bin/$name; done
+hold_as render dwg2pdf stamp mailout pdfmerge upload
 mkdir lib
 
 # Starts a fresh job, whose script has been through sed with these arguments.
@@ -33,8 +33,6 @@ END
   start_job $shell job.sh
 }
 
-skip() { for _ in $(seq "$1"); do next_hold; done; }
-expect_at() { expect_line "$1: .*$2 (pid .*"; }
 give_up() { echo "$shell: $1"; cat out errors; exit 1; }
 
 sleep_count() {
