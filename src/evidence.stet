@@ -168,6 +168,19 @@ pub fn stranger_matches(outline: Outline, arguments: [Text]) -> List<Match> {
   matches
 }
 
+// Whether it's a stopped shell, and nothing shows just where it had got to. One that seems to have
+// been reading may have been passing through a `read` that the outline doesn't have.
+pub fn is_adrift(outline: Outline, process: Process) -> Bool {
+  process.is_stopped
+    and (process.doubt is not none
+      or process.role is :shell(:running | :has_ended_child)
+      or (process.role is :shell(:blocked) and outline.runs_other_text))
+}
+
+fn waits_for_input(builtin: Str) -> Bool {
+  builtin is "read" | "mapfile" | "readarray" | "select" | "substitution"
+}
+
 // How well a step explains a shell that isn't waiting for a command in the foreground.
 fn idle_rank(step: Step, state: ShellState, has_children: Bool) -> Int? {
   if step.kind is :junction { return none }
@@ -177,15 +190,13 @@ fn idle_rank(step: Step, state: ShellState, has_children: Bool) -> Int? {
 
   :builtin(name) = step.kind else {
     is_opening = state is :writing and step.streams.any((_, stream) => stream is :file(_, _))
-    return if is_opening or state is :has_ended_child { 1 } else { 0 }
+    return if is_opening { 1 } else { 0 }
   }
 
   if state is :running | :waiting_for_child | :writing { return 1 }
 
   // Some kernels don't say what a process is blocked on, so it may be a child after all.
-  is_blocking = name is "read" | "mapfile" | "readarray" | "select" | "substitution"
-    or (name == "wait" and (has_children or state is :has_ended_child))
-  if is_blocking { 1 } else { 0 }
+  if waits_for_input(name) or (name == "wait" and has_children) { 1 } else { 0 }
 }
 
 // Whether a shell that's `depth` forks below the script's own can run the step. A subshell may also
@@ -203,8 +214,15 @@ pub spec fn can_be_shell(outline: Outline, step: Size, depth: Size) -> Bool {
       or (depth > 0 and can_be_program(outline, step)))
 }
 
-// The steps that a shell can be at by itself. Those include a program that it's about to start, and
-// one below it that has ended.
+// Whether a shell can be at the step by itself. That includes a program that it's about to become.
+fn is_own_step(step: Step, depth: Size, has_children: Bool) -> Bool {
+  is_subshell = depth > 0
+  is_about_to_start = is_subshell and not has_children and step.kind is not :builtin(_)
+  ((step.place.subshell is not none) == is_subshell or is_about_to_start)
+    and is_at_depth(step, depth)
+}
+
+// The steps that a shell in that state can be at.
 pub fn shell_matches(
   outline: Outline,
   state: ShellState,
@@ -215,17 +233,35 @@ pub fn shell_matches(
     if not has_children and can_be_shell(outline, step, depth) { has_step(result, step) }
   }
 
-  is_subshell = depth > 0
+  if state is :has_ended_child { return any_wait_matches(outline, depth, has_children) }
   var matches = List<Match>()
   for index, step in outline.steps {
-    is_about_to_start = is_subshell and not has_children and step.kind is not :builtin(_)
-    is_own = (step.place.subshell is not none) == is_subshell or is_about_to_start
-    has_ended = state is :has_ended_child
-      and step.kind is not :builtin(_)
-      and not overlap.is_in_job(outline, index, depth)
-    if not (is_own and is_at_depth(step, depth)) and not has_ended { continue }
+    if not is_own_step(step, depth, has_children) { continue }
     rank = idle_rank(step, state, has_children) else continue
     matches.push(Match { step: index, score: (rank, 0) })
+  }
+
+  matches
+}
+
+// For a stopped shell that may have been waiting for anything, including a command below it.
+pub fn any_wait_matches(outline: Outline, depth: Size, has_children: Bool) -> List<Match> {
+  claim every step in 0..outline.steps.size {
+    if not has_children and can_be_shell(outline, step, depth) { has_step(result, step) }
+  }
+
+  var matches = List<Match>()
+  for index, step in outline.steps {
+    can_wait = match step.kind {
+      :junction => continue
+      :builtin(name) => waits_for_input(name) or name == "wait"
+      :program(_) | :hidden => true
+    }
+
+    is_awaited = step.kind is not :builtin(_) and not overlap.is_in_job(outline, index, depth)
+    if is_awaited or is_own_step(step, depth, has_children) {
+      matches.push(Match { step: index, score: (if can_wait { 1 } else { 0 }, 0) })
+    }
   }
 
   matches

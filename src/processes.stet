@@ -104,11 +104,6 @@ pub data Process {
   doubt: StopDoubt? = none,
 }
 
-// Whether it's a stopped shell, and nothing shows just where it had got to.
-pub fn Process.is_adrift(self) -> Bool {
-  @is_stopped and (@doubt is not none or @role is :shell(:running | :has_ended_child))
-}
-
 pub fn Process.descriptor(self, number: Int) -> read Descriptor? {
   @descriptors.first_where(descriptor => descriptor.number == number)
 }

@@ -2,7 +2,7 @@
 part tracker_truth, proofs/tracker
 
 import ./counterparts { Counterparts }
-import ./evidence { Match, best, has_step }
+import ./evidence { Match, best, has_step, is_adrift }
 import ./graph { is_among }
 import ./outline { Outline, Step, first_step }
 import ./overlap
@@ -412,17 +412,11 @@ fn Tracker.activities(self, look: Look) -> List<Activity> {
   }
 
   for at in 0..activities.size {
-    activities[at].is_adrift = @is_adrift(activities[at].process)
+    activities[at].is_adrift = is_adrift(@outline, activities[at].process)
     activities[at].resumed = @resumed_after(activities[at])
   }
 
   activities
-}
-
-// A stopped shell may also have been passing through a `read` that the outline doesn't have.
-fn Tracker.is_adrift(self, process: Process) -> Bool {
-  process.is_adrift()
-    or (process.is_stopped and process.role is :shell(:blocked) and @outline.runs_other_text)
 }
 
 // Returns none if the shell is just waiting for what's `below` it.
@@ -432,20 +426,19 @@ fn Tracker.parent_activity(
   state: ShellState,
   below: [Activity],
 ) -> Activity? {
-  activity = @shell_activity(process, state, below)
+  (depth, has_children) = (process.lineage.size, not below.is_empty())
+  matches = evidence.shell_matches(@outline, state, depth, has_children)
+  activity = @shell_activity(process, matches, below)
   if not activity.likely.is_empty() { return activity }
 
   // One that's adrift beside its jobs still has steps to come, whether or not any fits it.
   has_only_jobs = below.all(child => {
-    child.likely.is_empty()
-      or child.likely.any(step => overlap.is_in_job(@outline, step, process.lineage.size))
+    child.likely.is_empty() or child.likely.any(step => overlap.is_in_job(@outline, step, depth))
   })
 
-  if @is_adrift(process) and has_only_jobs {
-    @shell_activity(process, :has_ended_child, below)
-  } else {
-    none
-  }
+  if not is_adrift(@outline, process) or not has_only_jobs { return none }
+  waits = evidence.any_wait_matches(@outline, depth, has_children)
+  @shell_activity(process, waits, below)
 }
 
 // Where an activity's likely steps are only a guess, adds the others that it may be at, and what a
@@ -601,7 +594,10 @@ fn Tracker.leaf_activity(self, process: Process) -> Activity {
 
   match process.role {
     :program(arguments) => @program_activity(process, arguments)
-    :shell(state) => @shell_activity(process, state, [])
+    :shell(state) => {
+      matches = evidence.shell_matches(@outline, state, process.lineage.size, has_children: false)
+      @shell_activity(process, matches, [])
+    }
   }
 }
 
@@ -617,7 +613,7 @@ fn Tracker.keep_overlapping(self, edit activities: [Activity]) {
 
   for i in reverse 1..activities.size {
     (earlier, later) = (copy activities[i - 1], copy activities[i])
-    if later.is_passing() or @is_adrift(later.process) { continue }
+    if later.is_passing() or is_adrift(@outline, later.process) { continue }
     depth = shared_depth(earlier.process.lineage, later.process.lineage)
     activities[i - 1].narrow_to(
       overlap.still_running(@outline, earlier.possible, later.possible, depth),
@@ -627,7 +623,10 @@ fn Tracker.keep_overlapping(self, edit activities: [Activity]) {
 
   for i in 1..activities.size {
     (earlier, later) = (copy activities[i - 1], copy activities[i])
-    if earlier.is_passing() or @is_adrift(earlier.process) or not earlier.is_recognized { continue }
+    if earlier.is_passing() or is_adrift(@outline, earlier.process) or not earlier.is_recognized {
+      continue
+    }
+
     depth = shared_depth(earlier.process.lineage, later.process.lineage)
     activities[i].narrow_to(
       overlap.started_beside(@outline, earlier.possible, later.possible, depth),
@@ -649,16 +648,15 @@ fn Activity.narrow_to(edit self, take possible: List<Size>, likely: [Size]) {
   if @likely.is_empty() { @likely = @possible }
 }
 
-// `below` is what the shell's children and their own children are doing.
+// Puts a shell at some of `matches`. `below` is what its children and their own children are doing.
 fn Tracker.shell_activity(
   self,
   process: Process,
-  state: ShellState,
+  take matches: List<Match>,
   below: [Activity],
 ) -> Activity {
   depth = process.lineage.size
   is_subshell = depth > 0
-  matches = evidence.shell_matches(@outline, state, depth, not below.is_empty())
   activity = @after_history(
     process,
     @allowed(@free_of(matches, below, depth), process, is_own_child: is_subshell),
