@@ -2,9 +2,7 @@
 // slow model of the rule, which shares nothing with the code.
 import random
 import system { FakeDisk }
-import ./fake_looks { look_of, program, tracker_of }
-import ./loops
-import ./report { Progress }
+import ./fake_looks { said_of, tracker_of }
 
 with Fs, Disk, FileInfo, FileControl = FakeDisk.new()
 
@@ -100,10 +98,7 @@ fn could_become(words: [Word], item: Str, arguments: [Text]) -> Bool {
 
 fn answer(list: Str, words: [Word], arguments: [Text]) -> Text {
   var tracker = tracker_of("for plot in {list}; do render {source_of(words)}; done")
-  activities = tracker.observe(look_of([program([2], "render {arguments.join(" ")}")]))
-  items = activities.map(activity => loops.items_of(tracker, activity))
-  line = report.brief(tracker.outline, Progress { activities, items, uptime: 1h })[0]
-  line.cut_text("; ").1 else ""
+  said_of(edit tracker, "render {arguments.join(" ")}").cut_text("; ").1 else ""
 }
 
 test "the items that are named are those that fit, and the true one is among them" (seed: u32) {

@@ -2,8 +2,8 @@
 import ./marks { is_in_background }
 import ./outline { Frame, Outline, Step, first_step }
 import ./processes { Process, is_below }
+import ./prospects { Prospect }
 import ./sources { script_index }
-import ./tracker { Activity }
 
 pub type Goal {
   steps: Set<Size>,  // the line's own, and all that's inside its loops and calls
@@ -60,10 +60,10 @@ pub fn Goal.of(outline: Outline, name: Str) -> Goal? {
 }
 
 // Whether the line is running, whichever of the joint candidates is the true one.
-pub fn Goal.is_running_in(self, activity: Activity) -> Bool {
-  not activity.is_adrift
-    and not activity.likely.is_empty()
-    and activity.likely.all(step => @steps.has(step))
+pub fn Goal.is_running_in(self, prospect: Prospect) -> Bool {
+  not prospect.may_be_elsewhere
+    and not prospect.candidates.is_empty()
+    and prospect.candidates.all(step => @steps.has(step))
 }
 
 // A program leads to nothing more once its shell has gone on to something else.
@@ -99,49 +99,55 @@ spec fn is_job(outline: Outline, step: Size) -> Bool {
 
 // Whether it has no place, or the line is still to come after a trap, a stop or a foreground
 // candidate.
-spec fn Goal.is_ahead_of(self, outline: Outline, activity: Activity) -> Bool {
-  activity.likely.is_empty()
-    or (any step in activity.resumed { @steps.has(step) })
-    or any step in activity.likely {
+spec fn Goal.is_ahead_of(self, outline: Outline, prospect: Prospect) -> Bool {
+  prospect.candidates.is_empty()
+    or (any step in prospect.resumed { @steps.has(step) })
+    or any step in prospect.candidates {
       not @steps.has(step) and not is_job(outline, step) and @comes_after(outline, step)
     }
 }
 
-spec fn has_no_job(outline: Outline, activity: Activity) -> Bool {
-  every step in activity.likely { not is_job(outline, step) }
+spec fn has_no_job(outline: Outline, prospect: Prospect) -> Bool {
+  every step in prospect.candidates { not is_job(outline, step) }
 }
 
-// Whether the activity may have yet to come to the line. If the latest one is a job, nothing shows
+// Whether the process may have yet to come to the line. If the latest one is a job, nothing shows
 // where the script's own shell is, so that may be anywhere after it.
-fn Goal.may_be_ahead_of(self, outline: Outline, activity: Activity, is_latest: Bool) -> Bool {
-  claim if @is_ahead_of(outline, activity) { result }
-  claim if result and has_no_job(outline, activity) { @is_ahead_of(outline, activity) }
+fn Goal.may_be_ahead_of(self, outline: Outline, prospect: Prospect, is_latest: Bool) -> Bool {
+  claim if @is_ahead_of(outline, prospect) { result }
+  claim if result and has_no_job(outline, prospect) { @is_ahead_of(outline, prospect) }
 
-  if activity.likely.is_empty() or activity.resumed.any(step => @steps.has(step)) { return true }
-  others = activity.likely.filter(step => not @steps.has(step))
-  if is_latest and is_in_background(outline, activity) { return @can_follow(outline, others) }
+  if prospect.candidates.is_empty() or prospect.resumed.any(step => @steps.has(step)) {
+    return true
+  }
+
+  others = prospect.candidates.filter(step => not @steps.has(step))
+  if is_latest and is_in_background(outline, prospect.candidates) {
+    return @can_follow(outline, others)
+  }
+
   @can_follow(outline, others.filter(step => outline.steps[step].place.job is none))
     or @can_follow_in_job(outline, others.filter(step => outline.steps[step].place.job is not none))
 }
 
 // Whether the line is running or can't run any more, whichever candidates are the true ones.
-// `activities` are in the order of `comes_before`.
-pub fn Goal.is_reached(self, outline: Outline, activities: [Activity]) -> Bool {
-  spec is_running = any activity in activities {
-    not activity.is_adrift
-      and not activity.likely.is_empty()
-      and every step in activity.likely { @steps.has(step) }
+// `prospects` are in the order of `comes_before`.
+pub fn Goal.is_reached(self, outline: Outline, prospects: [Prospect]) -> Bool {
+  spec is_running = any prospect in prospects {
+    not prospect.may_be_elsewhere
+      and not prospect.candidates.is_empty()
+      and every step in prospect.candidates { @steps.has(step) }
   }
 
   // The wait never ends while the script or a subshell may still be on its way to the line.
   claim if result and not is_running {
-    not activities.is_empty() and every at, activity in activities {
-      if @is_ahead_of(outline, activity) {
-        activity.process.role is :program(_)
-          and if activities.get(at + 1) is some(next) {
-            is_left_behind(activity.process, next.process)
+    not prospects.is_empty() and every at, prospect in prospects {
+      if @is_ahead_of(outline, prospect) {
+        prospect.process.role is :program(_)
+          and if prospects.get(at + 1) is some(next) {
+            is_left_behind(prospect.process, next.process)
           } else {
-            activity.process.lineage.is_empty()
+            prospect.process.lineage.is_empty()
           }
       }
     }
@@ -149,29 +155,29 @@ pub fn Goal.is_reached(self, outline: Outline, activities: [Activity]) -> Bool {
 
   // A line that a trap has cut off only ends the wait by running, unless a trap can run it.
   spec is_cut_off = not @is_in_trap
-    and activities.last() is some(last)
+    and prospects.last() is some(last)
     and any step in last.cut_off { @steps.has(step) }
   claim if is_cut_off { result == is_running }
 
   // Otherwise the wait doesn't go on once the line is running, or every candidate is past it.
   claim if is_running { result }
-  claim if not is_cut_off and not activities.is_empty() and every activity in activities {
-    has_no_job(outline, activity) and not @is_ahead_of(outline, activity)
+  claim if not is_cut_off and not prospects.is_empty() and every prospect in prospects {
+    has_no_job(outline, prospect) and not @is_ahead_of(outline, prospect)
   } {
     result
   }
 
-  if activities.any(activity => @is_running_in(activity)) { return true }
-  latest = activities.last() else return false
+  if prospects.any(prospect => @is_running_in(prospect)) { return true }
+  latest = prospects.last() else return false
   if not @is_in_trap and latest.cut_off.any(step => @steps.has(step)) { return false }
   if not latest.process.has_left_script() and @may_be_ahead_of(outline, latest, is_latest: true) {
     return false
   }
 
-  for at in 1..activities.size {
-    activity = activities[at - 1]
-    if is_left_behind(activity.process, activities[at].process) { continue }
-    if @may_be_ahead_of(outline, activity, is_latest: false) { return false }
+  for at in 1..prospects.size {
+    prospect = prospects[at - 1]
+    if is_left_behind(prospect.process, prospects[at].process) { continue }
+    if @may_be_ahead_of(outline, prospect, is_latest: false) { return false }
   }
 
   true

@@ -4,6 +4,7 @@ import ./fake_proc { add_process, write_file }
 import ./job_disk { JobDisk }
 import ./launch { Launch }
 import ./processes { Look }
+import ./prospects { prospects_of }
 
 // The lines that keep the named one running.
 fn lines_under(outline: Outline, name: Str) -> List<Int> {
@@ -47,11 +48,14 @@ test "a sourced line is named by its file" with Fs, Disk, FileInfo, FileControl 
 
 // The lines that the script has got as far as, at the last of the looks.
 fn reached(lines: [Text], looks: [Look]) -> List<Int> {
-  var tracker = tracker_of(lines.join("\n")), activities = List<Activity>()
-  for look in looks { activities = tracker.without_guesses(tracker.observe(look)) }
+  var tracker = tracker_of(lines.join("\n")), prospects = List<Prospect>()
+  for look in looks {
+    activities = tracker.observe(look)
+    prospects = prospects_of(tracker, activities)
+  }
+
   List.filled_by(lines.size, at => Int(at + 1)).filter(line => {
-    Goal.of(tracker.outline, "{line}") is some(goal)
-      and goal.is_reached(tracker.outline, activities)
+    Goal.of(tracker.outline, "{line}") is some(goal) and goal.is_reached(tracker.outline, prospects)
   })
 }
 

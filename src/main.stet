@@ -7,11 +7,13 @@ import system
 import tasks
 import ./evidence
 import ./goal { Goal }
+import ./interruptions
 import ./loops
 import ./marks { sites_of }
 import ./printable { Printable, is_harmless }
 import ./processes { Look, Process, ProcessId }
 import ./procfs
+import ./prospects { Prospect, as_written, prospects_of }
 import ./report { Progress }
 import ./stops { Stops }
 import ./target { Refusal, Target }
@@ -115,10 +117,10 @@ fn look_through_exec(tracker: Tracker) -> Look? {
 }
 
 // How long the line has to stay reached before that's believed.
-fn time_to_confirm(goal: Goal, look: Look, activities: [Activity]) -> Duration {
+fn time_to_confirm(goal: Goal, look: Look, prospects: [Prospect]) -> Duration {
   if not look.is_at_rest() { return retry_limit }
-  is_in_program = activities.any(activity => {
-    activity.process.role is :program(_) and goal.is_running_in(activity)
+  is_in_program = prospects.any(prospect => {
+    prospect.process.role is :program(_) and goal.is_running_in(prospect)
   })
 
   if is_in_program { 0s } else { confirmation_time }
@@ -126,9 +128,8 @@ fn time_to_confirm(goal: Goal, look: Look, activities: [Activity]) -> Duration {
 
 // Whether the line is running, and isn't just one that can't run any more.
 fn is_running(tracker: Tracker, goal: Goal, activities: [Activity]) -> Bool {
-  tracker.without_guesses(activities).any(activity => {
-    goal.is_running_in(activity) or goal.is_running_in(tracker.as_written(activity))
-  })
+  written = activities.filter_map(activity => as_written(tracker, activity))
+  (prospects_of(tracker, activities) + written).any(prospect => goal.is_running_in(prospect))
 }
 
 // Returns none if the script ends before it's seen to have got as far as the line.
@@ -143,16 +144,16 @@ fn wait_until(edit tracker: Tracker, name: Str) -> Progress? {
       fail WrongLine { name, reason: "the script has been edited" }
     }
 
-    candidates = tracker.without_guesses(activities)
+    prospects = prospects_of(tracker, activities)
     now = Clock.monotonic()
-    reached_at = if goal.is_reached(tracker.outline, candidates) {
+    reached_at = if goal.is_reached(tracker.outline, prospects) {
       reached_at else now
     } else {
       none
     }
 
     if reached_at is some(start)
-        and now - start >= time_to_confirm(goal, tracker.latest_look(), candidates) {
+        and now - start >= time_to_confirm(goal, tracker.latest_look(), prospects) {
       oldest_copy = tracker.target.oldest_copy()
       if oldest_copy is some(id) and not is_running(tracker, goal, activities) {
         fail WrongLine {
@@ -179,7 +180,8 @@ fn progress_of(
 ) -> Progress {
   items = activities.map(activity => loops.items_of(tracker, activity))
   is_shell_stopped = tracker.latest_look().shell().is_stopped
-  Progress { activities, items, uptime: procfs.uptime(), is_shell_stopped, oldest_copy }
+  resumed = interruptions.resumed(tracker, activities)
+  Progress { activities, items, resumed, uptime: procfs.uptime(), is_shell_stopped, oldest_copy }
 }
 
 fn announce(tracker: Tracker, lines: [Text]) {

@@ -31,8 +31,8 @@ pub fn sites_of(outline: Outline, steps: [Size]) -> List<Site> {
   sites.keys()
 }
 
-pub fn is_in_background(outline: Outline, activity: Activity) -> Bool {
-  activity.likely.all(step => outline.steps[step].place.job is not none)
+pub fn is_in_background(outline: Outline, steps: [Size]) -> Bool {
+  steps.all(step => outline.steps[step].place.job is not none)
 }
 
 // Whether each of the step's lines has that mark, or one that's later in the table.
@@ -163,7 +163,7 @@ fn mark_activity(edit lines: [LineMarks], outline: Outline, activity: Activity) 
 
   sites = sites_of(outline, activity.likely)
   is_one_line = sites.all(site => site[0] == sites[0][0])
-  is_background = is_in_background(outline, activity)
+  is_background = is_in_background(outline, activity.likely)
   mark: Mark = if is_background { :background } else if is_one_line { :current } else { :joint }
   for step in activity.likely { mark_step(edit lines, outline, step, mark) }
 
@@ -180,29 +180,30 @@ fn mark_activity(edit lines: [LineMarks], outline: Outline, activity: Activity) 
   for step in activity.possible { lines[outline.steps[step].line - 1].is_less_likely = true }
 }
 
-spec fn is_resumed(outline: Outline, activities: [Activity], line: Int) -> Bool {
-  any index in activities.flat_map(activity => activity.resumed) {
+spec fn is_resumed(outline: Outline, resumed: [Size], line: Int) -> Bool {
+  any index in resumed {
     outline.steps.get(index) is some(step) and step.line <= line <= step.last_line
   }
 }
 
-fn mark_resumed(edit lines: [LineMarks], outline: Outline, activities: [Activity]) {
+fn mark_resumed(edit lines: [LineMarks], outline: Outline, resumed: [Size]) {
   claim only_rises(old lines, lines)
-  claim every activity in activities {
-    every step in activity.resumed { is_marked(lines, outline, step, :ahead) }
-  }
+  claim every step in resumed { is_marked(lines, outline, step, :ahead) }
 
   claim every at in 0..lines.size {
-    lines[at].mark == (old lines)[at].mark or is_resumed(outline, activities, at + 1)
+    lines[at].mark == (old lines)[at].mark or is_resumed(outline, resumed, at + 1)
   }
 
-  for step in activities.flat_map(activity => activity.resumed) {
-    mark_step(edit lines, outline, step, :ahead)
-  }
+  for step in resumed { mark_step(edit lines, outline, step, :ahead) }
 }
 
 // The first line's marks are at index 0.
-pub fn marks_of(outline: Outline, line_count: Size, activities: [Activity]) -> List<LineMarks> {
+pub fn marks_of(
+  outline: Outline,
+  line_count: Size,
+  activities: [Activity],
+  resumed: [Size],
+) -> List<LineMarks> {
   // Each joint candidate is marked as running, and all that can follow it is marked too.
   claim every activity in activities {
     every step in activity.likely {
@@ -210,22 +211,20 @@ pub fn marks_of(outline: Outline, line_count: Size, activities: [Activity]) -> L
     }
   }
 
-  // So is all that the script may go on with after a trap.
-  claim every activity in activities {
-    every step in activity.resumed { is_marked(result, outline, step, :ahead) }
-  }
+  // So is all that the script may go on with after a trap or a stop, which is what's `resumed`.
+  claim every step in resumed { is_marked(result, outline, step, :ahead) }
 
   // No other line is marked as remaining.
   claim every at, line in result {
     if line.mark is :again | :ahead {
       is_still_to_come(outline, activities.flat_map(activity => activity.likely), at + 1)
-        or is_resumed(outline, activities, at + 1)
+        or is_resumed(outline, resumed, at + 1)
     }
   }
 
   var lines = List.filled(line_count, LineMarks {})
   mark_remaining(edit lines, outline, activities)
-  mark_resumed(edit lines, outline, activities)
+  mark_resumed(edit lines, outline, resumed)
   for activity in activities { mark_activity(edit lines, outline, activity) }
   for edit line in lines {
     if line.mark.is_running { line.is_less_likely = false }

@@ -1,11 +1,11 @@
-import ./fake_looks { look_of, program, tracker_of }
+import ./fake_looks { look_of, marks_during, program, tracker_of }
 
 // The mark of each line while `commands` run, with a dot for none.
 fn marked(lines: [Text], commands: [Text]) -> Text {
   var tracker = tracker_of(lines.join("\n"))
   children = List.filled_by(commands.size, i => program([10 + i], commands[i]))
   activities = tracker.observe(look_of(children))
-  marks_of(tracker.outline, lines.size, activities)
+  marks_during(tracker, activities)
     .map(line => {
       (if line.is_less_likely { "?" } else { "" }) + line.mark.sign.replace(" ", ".")
     })

@@ -1,9 +1,7 @@
 import file_details
 import io
 import system { FakeDisk }
-import ./fake_looks { look_of, program, tracker_of }
-import ./loops
-import ./report { Progress }
+import ./fake_looks { said_of, tracker_of }
 
 with Fs, Disk, FileInfo, FileControl = FakeDisk.new()
 
@@ -16,10 +14,7 @@ fn said(script: Str, command: Str = "render c") -> Text {
   }
 
   var tracker = tracker_of(script)
-  activities = tracker.observe(look_of([program([10], command)]))
-  items = [loops.items_of(tracker, activities[0])]
-  line = report.brief(tracker.outline, Progress { activities, items, uptime: 1h })[0]
-  line.cut_text("; likely ").1 else ""
+  said_of(edit tracker, command).cut_text("; likely ").1 else ""
 }
 
 const counted = "item: c (1 more after it)"

@@ -13,6 +13,7 @@ import ./tracker { Activity }
 pub data Progress {
   activities: List<Activity>,
   items: List<List<LoopItem>>,  // for each activity
+  resumed: List<Size>,          // what the script may go on with, after a trap or a stop
   uptime: Duration,             // the machine's, at the time of the look
   is_shell_stopped: Bool = false,
   oldest_copy: ProcessId? = none,  // of the script
@@ -100,7 +101,7 @@ fn activity_text(outline: Outline, activity: Activity) -> Text {
   sites = sites_text(outline, sites_of(outline, activity.likely))
   if not activity.is_recognized { return "Perhaps at {sites}: {command}" }
 
-  "{if is_in_background(outline, activity) { "In the background at" } else { "At" }} {sites}: {command}"
+  "{if is_in_background(outline, activity.likely) { "In the background at" } else { "At" }} {sites}: {command}"
 }
 
 fn item_text(item: LoopItem) -> Text {
@@ -223,7 +224,7 @@ fn is_listed(marks: [LineMarks], context: Size?) -> Bool {
 
 // A summary, and then the script and its files with their marks.
 pub fn full(target: Target, outline: Outline, progress: Progress, context: Size?) -> Printable {
-  marks = marks_of(outline, outline.sources.line_count, progress.activities)
+  marks = marks_of(outline, outline.sources.line_count, progress.activities, progress.resumed)
   notes = notes_of(progress)
   var lines = summary(target, outline, progress)
   for index in outline.files {

@@ -1,5 +1,5 @@
 import system { FakeDisk }
-import ./fake_looks { look_of, program, shell, tracker_of }
+import ./fake_looks { look_of, program, progress_after, shell, tracker_of }
 import ./processes { ShellState }
 
 with Fs, Disk, FileInfo, FileControl = FakeDisk.new()
@@ -70,9 +70,7 @@ test "no script or command line crashes the tool, or gets a control code printed
     look_of([], state),
   ]
   for look in looks {
-    activities = tracker.observe(look)
-    items = activities.map(activity => loops.items_of(tracker, activity))
-    progress = Progress { activities, items, uptime: 1h }
+    progress = progress_after(edit tracker, look)
     text = full(tracker.target, tracker.outline, progress, context.map(lines => Size(lines))).text
       + stamped(tracker.target, 1h, brief(tracker.outline, progress)).text
     expect text.chars.all(c => c == '\n' or not c.is_unsafe_to_print())

@@ -2,14 +2,14 @@
 // shows the tracker only some of their commands.
 import random
 import system { FakeDisk, FileTime }
-import ./fake_looks { id_of, program, shell }
+import ./fake_looks { id_of, marks_during, program, shell }
 import ./fake_proc { add_process, write_file }
 import ./goal { Goal }
 import ./job_disk { JobDisk }
 import ./launch { Launch }
-import ./marks { marks_of }
 import ./outline { Outline }
 import ./processes { Descriptor, Look, comes_before }
+import ./prospects { prospects_of }
 import ./target { Source, Target }
 import ./tracker { Tracker }
 
@@ -251,7 +251,7 @@ test "whatever is missed, the true line and all that runs after it are marked" (
   for at, event in events {
     if writer.rng.below(2) == 0 { continue }
     activities = tracker.observe(look_at(event, source))
-    marks = marks_of(tracker.outline, writer.lines.size, activities)
+    marks = marks_during(tracker, activities)
     expect marks[event.programs[0].command.line - 1].mark.is_running
 
     for later in events[at..] {
@@ -294,8 +294,8 @@ test "a line is never reached while it has yet to run, nor held back without a m
   for at, event in events {
     if writer.rng.below(2) == 0 { continue }
     activities = tracker.observe(look_at(event, source))
-    candidates = tracker.without_guesses(activities)
-    marks = marks_of(tracker.outline, writer.lines.size, activities)
+    prospects = prospects_of(tracker, activities)
+    marks = marks_during(tracker, activities)
     running = Set.of(event.programs.map(one => one.command.line))
     to_come = Set.of(events[at..].flat_map(later => later.programs.map(one => one.command.line)))
     for i, line in lines {
@@ -305,10 +305,10 @@ test "a line is never reached while it has yet to run, nor held back without a m
         continue
       }
 
-      if goal.is_reached(tracker.outline, candidates) {
+      if goal.is_reached(tracker.outline, prospects) {
         expect running.has(line) or not to_come.has(line)
       } else {
-        may_be_ending = candidates[candidates.size - 1].likely.any(
+        may_be_ending = prospects[prospects.size - 1].candidates.any(
           step => tracker.outline.steps[step].place.can_end
         )
         expect mark is not :current and (mark is not :blank or may_be_ending)
@@ -343,11 +343,12 @@ test "a run that's cut short never reaches a line that it didn't start" (seed: u
 
   trap = last.programs[0]
   look = look_at(Event { programs: [trap], read_to: (ran.last() else last).read_to }, source)
-  candidates = tracker.without_guesses(tracker.observe(look))
+  activities = tracker.observe(look)
+  prospects = prospects_of(tracker, activities)
   is_like_no_other = writer.shown.count((_, shown) => shown == trap.command.shown) == 1
   for line in writer.shown.keys() {
     goal = Goal.of(tracker.outline, "{line}") else continue
-    if line == trap.command.line or not goal.is_reached(tracker.outline, candidates) { continue }
+    if line == trap.command.line or not goal.is_reached(tracker.outline, prospects) { continue }
 
     // Where the trap's command could be another, a line that the whole run is past may be reached.
     expect not is_like_no_other
@@ -433,8 +434,8 @@ test "text that's moved into sourced files keeps its lines and marks" (seed: u32
         one => (numbers_of(whole.outline, one.likely), numbers_of(whole.outline, one.possible))
       )
 
-    expected_marks = marks_of(whole.outline, writer.lines.size, expected)
-    marks = marks_of(split.outline, split.outline.sources.line_count, found)
+    expected_marks = marks_during(whole, expected)
+    marks = marks_during(split, found)
     for file in split.outline.sources.files {
       home = file.name.to_int() else 0
       for at in 0..file.line_count {

@@ -1,11 +1,8 @@
 // What a sourced file counts as, once it has been found.
 import system { FakeDisk, FileTime }
-import ./fake_looks { id_of, look_of, program }
+import ./fake_looks { id_of, look_of, marks_during, program, said_of }
 import ./fake_proc { add_process, write_file }
 import ./job_disk { JobDisk }
-import ./loops
-import ./marks { marks_of }
-import ./report { Progress }
 import ./target { Dialect, Target }
 import ./tracker { Tracker }
 
@@ -21,22 +18,16 @@ fn tracker_with(script: Str, files: [Text], dialect: Dialect = :bash) -> Tracker
 }
 
 // What --follow would say of the command.
-fn Tracker.answer(edit self, command: Str) -> Text {
-  activities = @observe(look_of([program([10], command)]))
-  items = activities.map(activity => loops.items_of(self, activity))
-  report.brief(@outline, Progress { activities, items, uptime: 1h })[0].replace(": {command}", "")
-}
-
 fn answer(script: Str, files: [Text], command: Str, dialect: Dialect = :bash) -> Text {
   var tracker = tracker_with(script, files, dialect)
-  tracker.answer(command)
+  said_of(edit tracker, command).replace(": {command}", "")
 }
 
 // The mark of each line of each file while the command runs, with a dot for none.
 fn marked(script: Str, files: [Text], command: Str) -> Text {
   var tracker = tracker_with(script, files)
   activities = tracker.observe(look_of([program([10], command)]))
-  marks = marks_of(tracker.outline, tracker.outline.sources.line_count, activities)
+  marks = marks_during(tracker, activities)
   tracker.outline.sources.files
     .map(file => {
       own = marks[file.first_line - 1..][..file.line_count]

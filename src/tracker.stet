@@ -23,9 +23,6 @@ pub data Activity {
   likely: List<Size>,
   possible: List<Size>,
   is_recognized: Bool = true,
-  resumed: List<Size> = [],  // what the script may go on with, if this is in a trap or is adrift
-  is_adrift: Bool = false,   // it's a stopped shell that may not be at any of its candidates
-  cut_off: List<Size> = [],  // what doesn't count as past, if this may be in the script's last trap
 }
 
 // A shell that's computing is usually between two commands, and another look will say more.
@@ -411,11 +408,6 @@ fn Tracker.activities(self, look: Look) -> List<Activity> {
     activities.push(activity)
   }
 
-  for at in 0..activities.size {
-    activities[at].is_adrift = is_adrift(@outline, activities[at].process)
-    activities[at].resumed = @resumed_after(activities[at])
-  }
-
   activities
 }
 
@@ -441,136 +433,18 @@ fn Tracker.parent_activity(
   @shell_activity(process, waits, below)
 }
 
-// Where an activity's likely steps are only a guess, adds the others that it may be at, and what a
-// trap may have cut off. The result is in the order of `comes_before`.
-pub fn Tracker.without_guesses(self, activities: [Activity]) -> List<Activity> {
-  var widened = activities.map(activity => {
-    others = @other_guesses(activity) + @awaited_steps(activity, activities)
-    wide = Activity {
-      ..activity,
-      likely: Set.of(activity.likely + others).keys(),
-      cut_off: @cut_off_by(activity),
-    }
-
-    if others.is_empty() { return wide }
-    Activity { ..wide, resumed: @resumed_after(wide) }
-  })
-
-  widened.sort_with((first, second) => comes_before(first.process.lineage, second.process.lineage))
-  widened
-}
-
-// Puts a program that isn't recognized at just the commands that it fits, such as `"$0" "$@"`.
-pub fn Tracker.as_written(self, activity: Activity) -> Activity {
-  :program(arguments) = activity.process.role else return activity
-  if activity.is_recognized { return activity }
-  fitting = Set.of(evidence.program_matches(@outline, arguments).map(found => found.step))
-  likely =
-    activity.possible.filter(step => fitting.has(step) and @outline.steps[step].kind is not :hidden)
-  Activity { ..activity, likely }
-}
-
-// These go by the likely order, or an `eval` near the top would always be among them.
-fn Tracker.other_guesses(self, activity: Activity) -> List<Size> {
-  if activity.is_recognized and not activity.is_passing() { return [] }
-  can_follow = @likely_next(activity.process)
-  activity.possible.filter(step => can_follow[step])
-}
-
-// A shell is given a step of its own if its children can all be jobs, but they may not be.
-fn Tracker.awaited_steps(self, activity: Activity, activities: [Activity]) -> List<Size> {
-  steps = activities.flat_map(other => {
-    if not @latest_look().has_below(activity.process, other.process) { return [] }
-    if other.is_adrift { other.possible } else { other.likely }
-  })
-
-  overlap.awaited(@outline, activity.likely, steps, activity.process.lineage.size)
-}
-
 // The likely steps of the sighting before the process.
-fn Tracker.previous_steps(self, process: Process) -> List<Size> {
+pub fn Tracker.previous_steps(self, process: Process) -> List<Size> {
   @history.get(@count_before(process.lineage) - 1)?.likely else [first_step]
 }
 
 // For each step, whether it can follow those.
-fn Tracker.likely_next(self, process: Process) -> List<Bool> {
+pub fn Tracker.likely_next(self, process: Process) -> List<Bool> {
   @outline.graph.after(@previous_steps(process))
 }
 
-// Nothing shows where a trap has interrupted the script, so that's anywhere that it isn't past.
-fn Tracker.resumed_after(self, activity: Activity) -> List<Size> {
-  can_resume = activity.likely.any(step => @outline.steps[step].place.can_resume)
-  steps = if can_resume { @steps_not_past(activity.process) } else { [] }
-  if activity.is_adrift { steps + @left_by_stop(activity) } else { steps }
-}
-
-// A shell that's adrift may be anywhere that it isn't past, but a job's stays inside that job.
-fn Tracker.left_by_stop(self, activity: Activity) -> List<Size> {
-  var steps = @steps_not_past(activity.process, with_traps: true)
-  jobs = Set.of(activity.possible.map(step => @outline.steps[step].place.job))
-  if not jobs.is_empty() and not jobs.has(none) {
-    steps.retain(step => jobs.any(job => job is some(frame) and @outline.frames[frame].holds(step)))
-  }
-
-  // If it seems to have been waiting, it's at one of its candidates or at a step that looks the
-  // same.
-  process = activity.process
-  match (process.role, process.doubt) {
-    (:shell(:waiting_for_child), some(:collected_command)) => {
-      ran = (steps + @previous_steps(process)).filter(
-        step => @is_awaited(step, process.lineage.size)
-      )
-      can_follow = @outline.graph.after(ran)
-      steps.filter(step => can_follow[step])
-    }
-    (:shell(:blocked), some(:opened_file)) => {
-      opening = Set.of(steps.filter(step => may_open_file(@outline.steps[step])))
-      (can_follow, likely) = (@outline.graph.after(opening.keys()), Set.of(activity.likely))
-      steps.filter(step => can_follow[step] or (opening.has(step) and not likely.has(step)))
-    }
-    else => steps
-  }
-}
-
-// Whether a shell at that depth can be waiting for a child that's at the step.
-fn Tracker.is_awaited(self, index: Size, depth: Size) -> Bool {
-  step = @outline.steps[index]
-  (step.kind is :program(_) | :hidden or step.place.depth.least > depth)
-    and not overlap.is_in_job(@outline, index, depth)
-}
-
-fn may_open_file(step: Step) -> Bool {
-  step.kind is :hidden | :builtin(".") or step.streams.any((_, stream) => stream is not :pipe)
-}
-
-// Whether a process at that step may be running a trap that ends the script. A shell is only busy
-// there for more than a moment if the trap has a loop.
-fn Tracker.may_be_ending(self, activity: Activity, step: Size) -> Bool {
-  place = @outline.steps[step].place
-  if activity.process.has_left_script() { return place.is_in_trap }
-  place.can_end
-    and (not activity.is_passing()
-      or activity.is_adrift
-      or @outline.frames_around(step).any(frame => @outline.frames[frame].kind is :repeat(_)))
-}
-
-// Nothing shows whether the script had failed by its last trap, or where. If the process may be
-// elsewhere, what it's past has had its turn either way, unless that ran beside something else.
-fn Tracker.cut_off_by(self, activity: Activity) -> List<Size> {
-  if not activity.likely.any(step => @may_be_ending(activity, step)) { return [] }
-  is_in_trap = activity.likely.all(step => @outline.steps[step].place.is_in_trap)
-  var steps = @steps_not_past(activity.process)
-  for index, step in @outline.steps {
-    if is_in_trap or step.place.job is not none or step.place.pipeline is not none {
-      steps.push(index)
-    }
-  }
-
-  steps
-}
-
 // The steps that neither the order nor the read position shows a process to be past.
-fn Tracker.steps_not_past(self, process: Process, with_traps: Bool = false) -> List<Size> {
+pub fn Tracker.steps_not_past(self, process: Process, with_traps: Bool = false) -> List<Size> {
   can_follow = @likely_next(process)
   var steps = List<Size>()
   for index, step in @outline.steps {

@@ -1,4 +1,5 @@
 import ./fake_looks { look_of, program, shell, tracker_of }
+import ./interruptions
 import ./processes { Descriptor, FileKind }
 
 fn Tracker.lines_of(self, steps: [Size]) -> Text {
@@ -105,7 +106,7 @@ test "a trap goes back to what follows the last sighting" {
   var tracker = tracker_of("trap note USR1\nmkdir\nrender\nzip")
   _ = tracker.see(10, "render")
   activities = tracker.observe(look_of([program([11], "note")]))
-  expect tracker.lines_of(activities[0].resumed) == "4"
+  expect tracker.lines_of(interruptions.resumed(tracker, activities)) == "4"
 }
 
 test "an order that can't be right is forgotten" {
