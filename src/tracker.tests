@@ -27,7 +27,7 @@ test "identical commands stay joint until the order separates them" {
   expect tracker.see(11, "render") == "2"
   expect tracker.see(12, "sleep 5") == "3,5"
   expect tracker.see(13, "sleep 5") == "5"
-  expect tracker.history.size == 1
+  expect tracker.sightings.size == 1
 }
 
 test "a command that wasn't seen rules nothing out" {
@@ -226,6 +226,6 @@ test "what's remembered doesn't grow, however many commands are seen" {
     _ = tracker.observe(look_of([server, program([pid], "a")]))
     writer = [program([pid + 1, pid + 3], "b"), shell([pid + 1])]
     _ = tracker.observe(look_of([server] + writer + [program([pid + 2], "d")]))
-    expect tracker.history.size <= 4
+    expect tracker.sightings.size <= 4
   }
 }

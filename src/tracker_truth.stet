@@ -64,21 +64,24 @@ spec fn is_right(sighting: Sighting, truth: Truth, outline: Outline) -> Bool {
 }
 
 // Whether each sighting still has its true step, and they're in an order that those can run in.
-spec fn is_true(history: [Sighting], truth: Truth, outline: Outline) -> Bool {
-  (every sighting in history { is_right(sighting, truth, outline) })
-    and every i in 0..history.size {
-      every j in i + 1..history.size {
-        history[i].id != history[j].id
-          and outline.graph.leads_to(step_of(truth, history[i].id), step_of(truth, history[j].id))
+spec fn is_true(sightings: [Sighting], truth: Truth, outline: Outline) -> Bool {
+  (every sighting in sightings { is_right(sighting, truth, outline) })
+    and every i in 0..sightings.size {
+      every j in i + 1..sightings.size {
+        sightings[i].id != sightings[j].id
+          and outline.graph.leads_to(
+            step_of(truth, sightings[i].id),
+            step_of(truth, sightings[j].id),
+          )
       }
     }
 }
 
 // Whether all that the tracker remembers agrees with the truth.
-pub spec fn Tracker.agrees_with(self, truth: Truth) -> Bool { is_true(@history, truth, @outline) }
+pub spec fn Tracker.agrees_with(self, truth: Truth) -> Bool { is_true(@sightings, truth, @outline) }
 
-spec fn possible_steps(history: [Sighting]) -> List<List<Size>> {
-  history.map(sighting => sighting.matches.map(found => found.step))
+spec fn possible_steps(sightings: [Sighting]) -> List<List<Size>> {
+  sightings.map(sighting => sighting.matches.map(found => found.step))
 }
 
 // The programs, and the shells that have no children.
@@ -138,8 +141,8 @@ spec fn has_true_steps(activities: [Activity], truth: Truth, leaves: [Process]) 
 }
 
 // Whether each step of `run` was likely before, or for a new sighting, has a score that none beats.
-spec fn is_likeliest(run: [Size], history: [Sighting]) -> Bool {
-  run.size == history.size and every at, sighting in history {
+spec fn is_likeliest(run: [Size], sightings: [Sighting]) -> Bool {
+  run.size == sightings.size and every at, sighting in sightings {
     if sighting.likely.is_empty() {
       evidence.is_best(sighting.matches, run[at])
     } else {
@@ -153,8 +156,13 @@ spec fn has_process(look: Look, id: ProcessId) -> Bool {
 }
 
 // Whether each sighting that can't have come before `earlier` only has steps that can follow it.
-spec fn all_follow(earlier: Sighting, history: [Sighting], truth: Truth, outline: Outline) -> Bool {
-  every later in history {
+spec fn all_follow(
+  earlier: Sighting,
+  sightings: [Sighting],
+  truth: Truth,
+  outline: Outline,
+) -> Bool {
+  every later in sightings {
     later.id == earlier.id
       or outline.graph.leads_to(step_of(truth, later.id), step_of(truth, earlier.id))
       or every to in later.matches {

@@ -1,8 +1,8 @@
 // Lemmas for the tracker's claims.
 part of tracker
 
-spec fn true_steps(history: [Sighting], truth: Truth) -> List<Size> {
-  history.map(sighting => step_of(truth, sighting.id))
+spec fn true_steps(sightings: [Sighting], truth: Truth) -> List<Size> {
+  sightings.map(sighting => step_of(truth, sighting.id))
 }
 
 spec fn has_same_programs(first: [Sighting], second: [Sighting]) -> Bool {
@@ -11,10 +11,10 @@ spec fn has_same_programs(first: [Sighting], second: [Sighting]) -> Bool {
   }
 }
 
-spec fn is_place_for(lineage: [ProcessId], history: [Sighting], at: Size) -> Bool {
-  at <= history.size
-    and (at == 0 or is_before(history[at - 1].lineage, lineage))
-    and (at == history.size or not is_before(history[at].lineage, lineage))
+spec fn is_place_for(lineage: [ProcessId], sightings: [Sighting], at: Size) -> Bool {
+  at <= sightings.size
+    and (at == 0 or is_before(sightings[at - 1].lineage, lineage))
+    and (at == sightings.size or not is_before(sightings[at].lineage, lineage))
 }
 
 proof fn insertion_is_true(
