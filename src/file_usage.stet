@@ -2,9 +2,9 @@
 //
 // /proc gives a file's whole path, with its links followed. So the folders that a redirection names
 // before the variable may not be in the path, and are left out of the comparison.
+import ./job_files
 import ./pattern { Pattern }
 import ./processes { Descriptor, Process }
-import ./procfs
 import ./redirections { is_another_descriptor, last_name }
 import ./template { Content, Slot, Token, matches, slots, tokens_of, traces_in }
 import ./words { Word }
@@ -58,13 +58,13 @@ pub fn OpenFile.fits(self, values: [Text?]) -> Bool {
     ending.size
   }
 
-  real = procfs.real_path(@shell, @folder + ending[..known]) else return false
+  real = job_files.real_path(@shell, @folder + ending[..known]) else return false
   is_end_of(real + ending[known..], @path)
 }
 
 // The first names that an ending can have, if it's to lead anywhere.
 pub fn OpenFile.first_names(self) -> Set<Text> {
-  Set.of(procfs.names_in(@shell, @folder) + ["", ".", ".."])
+  Set.of(job_files.names_in(@shell, @folder) + ["", ".", ".."])
 }
 
 // Rules out most of a long list without asking the disk about each item.

@@ -1,6 +1,6 @@
 // How a job was started, as far as that says which files it sources.
 import ./job_disk { JobDisk }
-import ./procfs
+import ./job_files
 import ./signature { file_name }
 import ./target { Dialect }
 
@@ -31,7 +31,7 @@ pub fn Launch.leads_to_script(self, folder: Str) -> Bool {
       and @real_path(path.trim_suffix(file_name(path)))?.trim_suffix("/") == script.cut_last('/').0)
 }
 
-pub fn Launch.real_path(self, path: Str) -> Text? { procfs.real_path(@disk.pid, path) }
+pub fn Launch.real_path(self, path: Str) -> Text? { job_files.real_path(@disk.pid, path) }
 
 // A whole path leads to the script from anywhere.
 fn Launch.is_name_telling(self) -> Bool {

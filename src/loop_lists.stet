@@ -1,8 +1,8 @@
 // Works out the list of a `for` loop, where that can be done without running anything.
 import glob
+import ./job_files
 import ./outline { Settings }
 import ./parser
-import ./procfs
 import ./read_fields { blanks }
 import ./syntax { Redirect }
 import ./words { Word }
@@ -154,7 +154,7 @@ fn output_of(source: Str, around: Surroundings) -> Text? {
     else source.strip_prefix("`")?.strip_suffix("`"))
   words = try fixed_words(command)
   match words[..] {
-    ["cat", path] if around.can_find(path) => procfs.file_text(around.pid, path)
+    ["cat", path] if around.can_find(path) => job_files.file_text(around.pid, path)
     ["seq", "-w", ..] => sequence(words[2..], is_padded: true)?.join("\n")
     ["seq", ..] => sequence(words[1..], is_padded: false)?.join("\n")
     else => none
@@ -199,11 +199,11 @@ fn files_matching(pattern: Str, around: Surroundings) -> List<Text>? {
     }
 
     paths = paths.flat_map(folder => {
-      procfs.names_in(around.pid, folder + slash)
+      job_files.names_in(around.pid, folder + slash)
         .filter(entry => glob.fnmatch(name, entry, options) catch _ { false })
         .map(entry => folder + slash + entry)
     })
   }
 
-  paths.filter(path => procfs.has_path(around.pid, path)).sorted()
+  paths.filter(path => job_files.has_path(around.pid, path)).sorted()
 }

@@ -32,7 +32,7 @@ fn parse_status(pid: Int, text: [u8]) -> Status? {
 }
 
 // A process that ends during a read makes it fail in more ways than one.
-fn read_if_there(path: Path) -> List<u8>? {
+pub fn read_if_there(path: Path) -> List<u8>? {
   io.read(path) catch _ { none }
 }
 
@@ -97,7 +97,8 @@ fn field_of(text: [u8], name: Str, radix: Int) -> Int? {
   Int.of(try line[name.size..].trim().parse_digits(radix))
 }
 
-pub fn descriptor(pid: Int, number: Int, is_shell: Bool) -> Descriptor? {
+// It has no offset or flags.
+pub fn descriptor(pid: Int, number: Int) -> Descriptor? {
   stat = try (file_details.metadata(open_file(pid, number), follow: true) catch _ { none })
   kind: FileKind = match stat.kind {
     :file => :regular
@@ -106,12 +107,17 @@ pub fn descriptor(pid: Int, number: Int, is_shell: Bool) -> Descriptor? {
   }
 
   path = target_of(open_file(pid, number))
-  var found = Descriptor { number, kind, identity: (stat.device, stat.inode), path }
 
   // `cp -p` puts the time of modification back, but not the time of change. Removing a file sets
   // that too, and is no edit.
-  found.edited = if stat.links == 0 { min(stat.modified, stat.changed) } else { stat.changed }
-  if is_shell and kind is :regular {
+  edited = if stat.links == 0 { min(stat.modified, stat.changed) } else { stat.changed }
+  Descriptor { number, kind, identity: (stat.device, stat.inode), path, edited }
+}
+
+// With its offset and flags, if it's a regular file. Those show a shell's script, and its place.
+pub fn shell_descriptor(pid: Int, number: Int) -> Descriptor? {
+  var found = try descriptor(pid, number)
+  if found.kind is :regular {
     info = try read_if_there("/proc/{pid}/fdinfo/{number}")
     found.offset = field_of(info, "pos:", 10)
     flags = try field_of(info, "flags:", 8)
@@ -122,12 +128,19 @@ pub fn descriptor(pid: Int, number: Int, is_shell: Bool) -> Descriptor? {
   found
 }
 
-// A program's higher descriptors are its own business, but a shell keeps its script in one.
-pub fn descriptors(pid: Int, is_shell: Bool) -> List<Descriptor> {
-  numbers = io.list_names("/proc/{pid}/fd").filter_map(name => name.to_int()).sorted()
-  numbers
-    .filter(number => is_shell or number < 10)
-    .filter_map(number => descriptor(pid, number, is_shell))
+pub fn descriptor_numbers(pid: Int) -> List<Int> {
+  io.list_names("/proc/{pid}/fd").filter_map(name => name.to_int()).sorted()
+}
+
+pub fn shell_descriptors(pid: Int) -> List<Descriptor> {
+  descriptor_numbers(pid).filter_map(number => shell_descriptor(pid, number))
+}
+
+// A program's higher descriptors are its own business.
+pub fn program_descriptors(pid: Int) -> List<Descriptor> {
+  descriptor_numbers(pid)
+    .filter(number => number < 10)
+    .filter_map(number => descriptor(pid, number))
 }
 
 // Some kernels are built without the list of children. Then every process has to be asked for its
@@ -177,7 +190,7 @@ pub const bash_script_descriptor = 255
 
 // The script that a bash has open. A subshell closes it as soon as it has started.
 pub fn bash_script(pid: Int) -> Descriptor? {
-  file = try descriptor(pid, bash_script_descriptor, is_shell: true)
+  file = try shell_descriptor(pid, bash_script_descriptor)
   if file.closes_on_exec { file } else { none }
 }
 
@@ -209,12 +222,13 @@ type Member { id: ProcessId, lineage: Lineage, is_shell: Bool, script: Text? = n
 // Whether a child's input or output is a pipe that its parent has, other than by passing it down.
 fn is_piped_to(child: Int, parent: Int) -> Bool {
   [0, 1].any(number => {
-    own = descriptor(child, number, is_shell: false) else return false
-    own.kind is :pipe
-      and descriptor(parent, number, is_shell: false)?.identity != own.identity
-      and (descriptors(parent, is_shell: true) catch _ { [] }).any(
-        file => file.identity == own.identity
-      )
+    own = descriptor(child, number) else return false
+    if own.kind is not :pipe or descriptor(parent, number)?.identity == own.identity {
+      return false
+    }
+
+    open = descriptor_numbers(parent) catch _ { [] }
+    open.any(other => descriptor(parent, other)?.identity == own.identity)
   })
 }
 
@@ -306,7 +320,7 @@ fn is_for_read_builtin(pid: Int, call: SystemCall) -> Bool {
   number = call.argument(0) else return false
   number == 0
     or (call.argument(2) == 1
-      and descriptor(pid, number, is_shell: false) is some(file)
+      and descriptor(pid, number) is some(file)
       and file.kind is not :regular)
 }
 
@@ -377,7 +391,10 @@ fn inspect(member: Member) -> Process? {
   }
 
   // The descriptors of a program such as sudo are private, but its arguments still count.
-  open = descriptors(pid, member.is_shell) catch _ { [] }
+  open = (if member.is_shell { shell_descriptors(pid) } else { program_descriptors(pid) }) catch _ {
+    []
+  }
+
   is_stopped = status(pid) is some(found) and found.is_stopped()
   doubt: StopDoubt? = if is_stopped and member.is_shell { stop_doubt(pid) } else { none }
   Process { id: member.id, lineage: member.lineage, role, descriptors: open, is_stopped, doubt }
@@ -434,26 +451,6 @@ pub fn look(
 // A path from the script, as its shell would find it.
 pub fn path_for(pid: Int, path: Str) -> Path {
   system.any_path("/proc/{pid}/{if path.starts_with("/") { "root" } else { "cwd/" }}{path}")
-}
-
-// As in a shell's glob, a folder that can't be listed has no names.
-pub fn names_in(pid: Int, folder: Str) -> List<Text> {
-  io.list_names(path_for(pid, folder)) catch _ { [] }
-}
-
-pub fn has_path(pid: Int, path: Str) -> Bool {
-  stat = (io.stat(path_for(pid, path.trim_suffix("/"))) catch _ { none }) else return false
-  stat.kind is :folder or not path.ends_with("/")
-}
-
-pub fn real_path(pid: Int, path: Str) -> Text? { target_of(path_for(pid, path)) }
-
-// Reading a pipe, a device or one of the kernel's files, which have no size, could take data that
-// was meant for the script.
-pub fn file_text(pid: Int, path: Str) -> Text? {
-  stat = try (io.stat(path_for(pid, path)) catch _ { none })
-  if stat.kind is not :file or stat.size == 0 { return none }
-  system.decode_file_name(try read_if_there(path_for(pid, path)))
 }
 
 // The time since the machine was started. A container can put something else in this file's place.

@@ -85,7 +85,7 @@ test "a shell that has ended isn't mistaken for a later process with its pid" {
 test "a shell's files have paths and offsets" {
   add_process(100, 1, ["bash", "export.sh"])
   add_file(100, 255, "export.sh", "render\n", offset: 7)
-  expect descriptors(100, is_shell: true)[..]
+  expect shell_descriptors(100)[..]
     is [Descriptor { number: 255, path: some("/job/export.sh"), offset: some(7), .. }]
 }
 

@@ -2,6 +2,7 @@
 import io
 import system
 import ./job_disk { JobDisk }
+import ./job_files
 import ./launch { Launch, Parent }
 import ./processes { Descriptor, Look, Process, ProcessId }
 import ./procfs { bash_script_descriptor }
@@ -146,7 +147,7 @@ pub fn find(pid: Int) -> Target {
   arguments = procfs.arguments(shell.pid) else fail Refusal.not_a_shell
   dialect = dialect_of(shell.pid, arguments) else fail Refusal.not_a_shell
 
-  open = procfs.descriptors(shell.pid, is_shell: true) catch e {
+  open = procfs.shell_descriptors(shell.pid) catch e {
     if e.reason is :denied { fail Refusal.private }
     if e.reason is :missing { fail Refusal.no_process }
     fail e
@@ -245,13 +246,13 @@ fn Target.is_run_by(self, process: procfs.Status) -> Bool {
   dialect = dialect_of(pid, arguments) else return false
   operand = match invocation_of(arguments) {
     :file(operands) => operands[0]
-    :standard_input => return @is_script(procfs.descriptor(pid, 0, is_shell: false))
+    :standard_input => return @is_script(procfs.descriptor(pid, 0))
     :inline(_) => return false
   }
 
   // Another user's files are private, as after sudo, so then its arguments have to do.
-  open = procfs.descriptors(pid, is_shell: true) catch e {
-    return e.reason is :denied and procfs.real_path(@shell.pid, operand) == @launch?.script
+  open = procfs.shell_descriptors(pid) catch e {
+    return e.reason is :denied and job_files.real_path(@shell.pid, operand) == @launch?.script
   }
 
   @is_script(script_descriptor(open, operand, dialect))
