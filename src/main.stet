@@ -7,6 +7,7 @@ import system
 import tasks
 import ./evidence
 import ./goal { Goal }
+import ./inspection
 import ./interruptions
 import ./loops
 import ./marks { sites_of }
@@ -68,7 +69,7 @@ fn print(output: Printable) {
 
 // Returns none once the shell has ended.
 fn look_at_job(tracker: Tracker) -> Look? {
-  procfs.look(tracker.target.shell, tracker.inherited(), (child, program) => {
+  inspection.look(tracker.target.shell, tracker.inherited(), (child, program) => {
     evidence.can_be_given(tracker.outline, child, program)
   })
 }

@@ -1,11 +1,13 @@
 // Finds out which script a process is running.
 import io
 import system
+import ./family { bash_script_descriptor }
+import ./inspection
 import ./job_disk { JobDisk }
 import ./job_files
 import ./launch { Launch, Parent }
 import ./processes { Descriptor, Look, Process, ProcessId }
-import ./procfs { bash_script_descriptor }
+import ./procfs
 import ./signature { file_name }
 
 pub type Dialect = bash | dash | other
@@ -75,7 +77,7 @@ fn script_descriptor(open: [Descriptor], operand: Str, dialect: Dialect) -> Desc
 
 // bash runs a script that has no `#!` line in a fork. Unlike a subshell, that has the script open.
 fn is_forked_script(status: procfs.Status) -> Bool {
-  status.is_fork and procfs.bash_script(status.id.pid) is not none
+  status.is_fork and family.bash_script(status.id.pid) is not none
 }
 
 // A subshell has the same command line as its script, so it's easily picked by mistake.
@@ -110,7 +112,7 @@ fn parent_of(status: procfs.Status) -> Parent? {
 
 // A fork shows the variables that its parent started with, so one of its programs is asked instead.
 fn exported_by(shell: ProcessId) -> Map<Text, Text>? {
-  look = try procfs.look(shell)
+  look = try inspection.look(shell)
   program = try look.processes.first_where(process => process.role is :program(_))
   if (try procfs.status(program.id.pid)).is_fork { return none }
   var variables = try procfs.environment(program.id.pid)
@@ -240,7 +242,7 @@ fn Target.is_script(self, file: Descriptor?) -> Bool {
 
 // Whether the process is a shell that was started afresh on the script.
 fn Target.is_run_by(self, process: procfs.Status) -> Bool {
-  if process.is_fork { return @is_script(procfs.script_of_fork(process)) }
+  if process.is_fork { return @is_script(family.script_of_fork(process)) }
   pid = process.id.pid
   arguments = procfs.arguments(pid) else return false
   dialect = dialect_of(pid, arguments) else return false
@@ -261,7 +263,7 @@ fn Target.is_run_by(self, process: procfs.Status) -> Bool {
 // The oldest shell that the job has started on its own script. After `exec`, that can be its own.
 pub fn Target.oldest_copy(self) -> ProcessId? {
   if @file is none { return none }
-  var processes = procfs.descendants(@shell.pid)
+  var processes = family.descendants(@shell.pid)
   if not @is_in_script() and procfs.status(@shell.pid) is some(own) { processes.push(own) }
   var copies = processes.filter(process => @is_run_by(process)).map(process => process.id)
   copies.sort_with((first, second) => first.is_older_than(second))
