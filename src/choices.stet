@@ -7,7 +7,7 @@ import ./variable_text { Position, is_kept_whole, placed }
 import ./words { Part, Values, Word, is_quoted, variable_of }
 
 // A word, or several that are joined, and the point where the shell expands it.
-pub data Site { word: Word, at: Point, position: Position }
+pub data Phrase { word: Word, at: Point, position: Position }
 
 // A variable has one value at a point, however often it's used there and however it's written.
 pub data Use { name: Text, at: Point }
@@ -81,35 +81,35 @@ spec fn Choices.value_of(self, picks: Picks, parts: [Part], at: Point, values: V
   })
 }
 
-// Whether the site's variables are all quoted, and hold text.
-spec fn Choices.are_kept_whole(self, picks: Picks, site: Site) -> Bool {
-  every part in site.word.parts {
-    if @picked(picks, part, site.at) is some(way) {
-      is_kept_whole(part, site.position) and is_quoted(way.parts)
+// Whether the phrase's variables are all quoted, and hold text.
+spec fn Choices.are_kept_whole(self, picks: Picks, phrase: Phrase) -> Bool {
+  every part in phrase.word.parts {
+    if @picked(picks, part, phrase.at) is some(way) {
+      is_kept_whole(part, phrase.position) and is_quoted(way.parts)
     }
   }
 }
 
-pub fn Choices.written(self, site: Site, version: Size, sets_separators: Bool) -> Word {
+pub fn Choices.written(self, phrase: Phrase, version: Size, sets_separators: Bool) -> Word {
   // It has the value that the shell would give the word, whatever the item and the other variables.
   claim every picks: Picks, values: Values {
-    if has_picks(@by_use, version, picks) and @are_kept_whole(picks, site) {
-      values.of(result.parts) == @value_of(picks, site.word.parts, site.at, values)
+    if has_picks(@by_use, version, picks) and @are_kept_whole(picks, phrase) {
+      values.of(result.parts) == @value_of(picks, phrase.word.parts, phrase.at, values)
     }
   }
 
   var parts = List<Part>()
-  for at, part in site.word.parts {
+  for at, part in phrase.word.parts {
     invariant every picks: Picks, values: Values {
-      if has_picks(@by_use, version, picks) and @are_kept_whole(picks, site) {
-        values.of(parts) == @value_of(picks, site.word.parts[..at], site.at, values)
+      if has_picks(@by_use, version, picks) and @are_kept_whole(picks, phrase) {
+        values.of(parts) == @value_of(picks, phrase.word.parts[..at], phrase.at, values)
       }
     }
 
-    if part is :expansion(source, _) and @by_use.get(use_of(source, site.at)) is some(choice) {
+    if part is :expansion(source, _) and @by_use.get(use_of(source, phrase.at)) is some(choice) {
       way = choice.ways[version / choice.stride % choice.ways.size]
 
-      parts += placed(way, site.word.parts[..=at], site.position, sets_separators)
+      parts += placed(way, phrase.word.parts[..=at], phrase.position, sets_separators)
     } else {
       parts.push(part)
     }

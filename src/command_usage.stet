@@ -9,7 +9,7 @@ import ./template {
 import ./words { Part, Word }
 
 // One way to take a process's arguments as a step's words. A wrapper or an interpreter adds others.
-pub type Command {
+pub type CommandUsage {
   pub readonly tokens: List<Token>,
   pub readonly text: Text,
   pub readonly is_without_folder: Bool,  // the same as another, but for its program's folder
@@ -53,10 +53,14 @@ fn versions_of(words: [Written], settings: Settings) -> List<List<Token>> {
   })
 }
 
-pub fn commands_of(written: [Word], arguments: [Text], settings: Settings) -> List<Command> {
+pub fn command_usages_of(
+  written: [Word],
+  arguments: [Text],
+  settings: Settings,
+) -> List<CommandUsage> {
   if written.is_empty() { return [] }
   readings = readings_of(arguments)
-  var commands = List<Command>()
+  var commands = List<CommandUsage>()
   for signature in signatures_of(written, settings.globs_can_vanish) {
     words = signature.words.map(word => Written.of(word))
     globs = words.filter(word => word.is_glob and has_value(word.tokens))
@@ -69,7 +73,7 @@ pub fn commands_of(written: [Word], arguments: [Text], settings: Settings) -> Li
       // If all that has the variable may have vanished, the other versions rule nothing out.
       if not has_value(fitting[0]) { fitting.retain(tokens => not has_value(tokens)) }
       is_without_folder = replace(edit last_count, reading.arguments.size) == reading.arguments.size
-      commands += fitting.map(tokens => Command {
+      commands += fitting.map(tokens => CommandUsage {
         tokens,
         text: reading.text,
         is_without_folder,
@@ -84,7 +88,7 @@ pub fn commands_of(written: [Word], arguments: [Text], settings: Settings) -> Li
 
 // Whether the item reaches the arguments just as it is. Either it's always quoted and in no glob,
 // or it has nothing that the shell would split at, expand or tidy.
-pub spec fn Command.is_left_whole(self, item: Str) -> Bool {
+pub spec fn CommandUsage.is_left_whole(self, item: Str) -> Bool {
   is_quoted = @globs.is_empty() and every token in @tokens { token is not :gap(:value(_), true) }
   not item.bytes.has('\0')
     and (is_quoted or every c in item.bytes {
@@ -94,7 +98,7 @@ pub spec fn Command.is_left_whole(self, item: Str) -> Bool {
     })
 }
 
-spec fn Command.has_item_at(self, item: Str, cuts: Cuts) -> Bool {
+spec fn CommandUsage.has_item_at(self, item: Str, cuts: Cuts) -> Bool {
   is_cut_as(@tokens, @text, cuts) and every i, token in @tokens {
     if holds(token, :value(0)) {
       @text.bytes[cuts.places[i]..cuts.places[i + 1]] == item.bytes
@@ -104,36 +108,38 @@ spec fn Command.has_item_at(self, item: Str, cuts: Cuts) -> Bool {
 
 // Whether the arguments can be the command's words with the item for the loop's variable, and
 // anything in the other gaps.
-pub spec fn Command.comes_from(self, item: Str) -> Bool {
+pub spec fn CommandUsage.comes_from(self, item: Str) -> Bool {
   any cuts: Cuts { @has_item_at(item, cuts) }
 }
 
 // Whether the shell may split the value, or expand it as a glob, where it isn't quoted.
-fn Command.is_unstable(self, value: Str) -> Bool {
+fn CommandUsage.is_unstable(self, value: Str) -> Bool {
   separators = if @settings.sets_separators { separator_bytes } else { blanks }
   value.bytes.any(c => separators.has(c) or wildcards.has(c))
 }
 
-fn Command.has_unquoted_value(self) -> Bool { @tokens.any(token => token is :gap(:value(_), true)) }
+fn CommandUsage.has_unquoted_value(self) -> Bool {
+  @tokens.any(token => token is :gap(:value(_), true))
+}
 
 // Whether an unquoted value may be missing, as part of a glob that matched nothing.
-fn Command.may_have_lost(self, value: Str) -> Bool {
+fn CommandUsage.may_have_lost(self, value: Str) -> Bool {
   if not @settings.globs_can_vanish { return false }
   (@is_unstable(value) and @globs.any(word => word.unquoted_values > 0))
     or (value.find_in(wildcards) is not none and @has_unquoted_value())
 }
 
 // bash tidies doubled slashes in what a glob becomes.
-fn Command.may_merge_slashes(self, value: Str) -> Bool {
+fn CommandUsage.may_merge_slashes(self, value: Str) -> Bool {
   not @globs.is_empty() and (value.starts_with("/") or value.ends_with("/") or value.contains("//"))
 }
 
 // If it's false, a value that fits has its letters in the arguments.
-pub fn Command.may_hide(self, value: Str) -> Bool {
+pub fn CommandUsage.may_hide(self, value: Str) -> Bool {
   (@has_unquoted_value() and value.find_in(wildcards) is not none) or @may_have_lost(value)
 }
 
-fn Command.expanded(self, value: Str, can_split: Bool) -> List<Token> {
+fn CommandUsage.expanded(self, value: Str, can_split: Bool) -> List<Token> {
   claim if @is_left_whole(value) and (not can_split or @has_unquoted_value()) {
     result.size == 1 and result[0] is :text(text) and text == value
   }
@@ -165,7 +171,7 @@ spec fn is_filled(tokens: [Token], item: Str, filled: [Token]) -> Bool {
 }
 
 // A variable whose value is none can hold anything.
-fn Command.filled(self, values: [Text?]) -> List<Token> {
+fn CommandUsage.filled(self, values: [Text?]) -> List<Token> {
   claim if values.size == 1 and values[0] is none { result == @tokens }
   claim if values.size == 1 and values[0] is some(item) and @is_left_whole(item) {
     is_filled(@tokens, item, result)
@@ -183,7 +189,7 @@ fn Command.filled(self, values: [Text?]) -> List<Token> {
   tokens
 }
 
-pub fn Command.fits(self, values: [Text?]) -> Bool {
+pub fn CommandUsage.fits(self, values: [Text?]) -> Bool {
   claim if values.size == 1 and values[0] is some(item) and @is_left_whole(item) {
     result == @comes_from(item)
   }
@@ -193,12 +199,12 @@ pub fn Command.fits(self, values: [Text?]) -> Bool {
 }
 
 // Where a variable can be, given the `known` ones.
-pub fn Command.slots(self, variable: Size, known: [Text?]) -> List<Slot> {
+pub fn CommandUsage.slots(self, variable: Size, known: [Text?]) -> List<Slot> {
   slots(@filled(known), @text, :value(variable))
 }
 
 // The letters that an item can have, if there are as many as one of `counts`.
-pub fn Command.spellings(self, counts: Set<Size>) -> Set<List<u8>> {
+pub fn CommandUsage.spellings(self, counts: Set<Size>) -> Set<List<u8>> {
   claim every item: Text {
     if @comes_from(item) and counts.has(letters_of(item).size) { result.has(letters_of(item)) }
   }

@@ -137,7 +137,7 @@ pub fn History.end_round(edit self, at: Point, round: Point) {
 
 // Where a variable may have got its value. For the parameters, some may have been shifted off
 // since.
-pub data Source { point: Point, shifted: Size = 0 }
+pub data Setter { point: Point, shifted: Size = 0 }
 
 // The assignment there, and the point that its value was expanded at. A loop's variable has none.
 pub fn History.assignment_at(self, point: Point) -> (Assignment, Point)? {
@@ -151,38 +151,38 @@ pub fn History.list_at(self, point: Point) -> (Assignment, Point)? {
   (Assignment { name: variables[0], value: list }, entry.previous[0])
 }
 
-fn History.search(self, name: Str, starts: [Point], round: Point) -> List<Source> {
-  var pending = starts.map(point => Source { point }), seen = Set<Source>(), found = List<Source>()
-  while pending.pop() is some(source) {
-    if source.shifted > max_shifted or not seen.add(source) { continue }
-    entry = @entries[source.point]
+fn History.search(self, name: Str, starts: [Point], round: Point) -> List<Setter> {
+  var pending = starts.map(point => Setter { point }), seen = Set<Setter>(), found = List<Setter>()
+  while pending.pop() is some(setter) {
+    if setter.shifted > max_shifted or not seen.add(setter) { continue }
+    entry = @entries[setter.point]
     match entry.event {
-      :set(assignment, _, _) if assignment.name == name => found.push(source)
-      :round(variables, _, _) if source.point == round or variables.has(name) => found.push(source)
+      :set(assignment, _, _) if assignment.name == name => found.push(setter)
+      :round(variables, _, _) if setter.point == round or variables.has(name) => found.push(setter)
       :end_of_call(start, locals) if name == parameters or locals.has(name) => {
-        pending.push(Source { ..source, point: start })
+        pending.push(Setter { ..setter, point: start })
       }
       :shift(count) if name == parameters => for dropped in (count else 0)..=(count
           else max_shifted) {
-        pending.push(Source { point: entry.previous[0], shifted: source.shifted + dropped })
+        pending.push(Setter { point: entry.previous[0], shifted: setter.shifted + dropped })
       }
-      else => for point in entry.previous { pending.push(Source { ..source, point }) }
+      else => for point in entry.previous { pending.push(Setter { ..setter, point }) }
     }
   }
 
   found
 }
 
-// The sources of a variable at a point inside a loop. The loop's `round` is among them if the
+// The setters of a variable at a point inside a loop. The loop's `round` is among them if the
 // variable may not have been set since the round began.
-pub fn History.sources(self, name: Str, at: Point, round: Point) -> List<Source> {
+pub fn History.setters(self, name: Str, at: Point, round: Point) -> List<Setter> {
   :round(_, _, changed) = @entries[round].event else panic("no round begins there")
-  if changed.has(name) { @search(name, [at], round) } else { [Source { point: round }] }
+  if changed.has(name) { @search(name, [at], round) } else { [Setter { point: round }] }
 }
 
-// The sources of what a variable holds when a round begins.
-pub fn History.sources_before(self, name: Str, round: Point) -> List<Source> {
-  @search(name, @entries[round].previous, round).filter(source => source.point != round)
+// The setters of a variable as a round begins.
+pub fn History.setters_before(self, name: Str, round: Point) -> List<Setter> {
+  @search(name, @entries[round].previous, round).filter(setter => setter.point != round)
 }
 
 pub fn History.line_at(self, point: Point) -> Int {
@@ -214,7 +214,7 @@ pub data Origins {
   doubt: Doubt = :nothing,  // the greatest since then
 }
 
-// Unlike an item's sources, these go by every path. `known` has those of some other points.
+// Unlike an item's setters, these go by every path. `known` has those of some other points.
 pub fn History.origins(self, name: Str, at: Point, known: Map<Point, Origins>) -> Origins {
   var pending: List<Point> = [at], seen = Set<Point>(), found = Origins {}
   while pending.pop() is some(point) {

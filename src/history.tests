@@ -9,9 +9,9 @@ fn values_of(name: Str, script: Str) -> Text {
   }) else panic("no such step")
 
   history = outline.history
-  values = history.sources(name, step.point, outline.steps[frame.first_step].point).map(source => {
-    (assignment, _) = history.assignment_at(source.point) else return "*"
-    "<".repeat(source.shifted) + assignment.value.source()
+  values = history.setters(name, step.point, outline.steps[frame.first_step].point).map(setter => {
+    (assignment, _) = history.assignment_at(setter.point) else return "*"
+    "<".repeat(setter.shifted) + assignment.value.source()
   })
 
   values.sorted().join(",")

@@ -6,7 +6,7 @@ import ./parser { assigned_name }
 import ./procfs
 import ./read_fields { default_separators, splits_of }
 import ./removals { may_remove_item }
-import ./substitution { Round }
+import ./spellings { Round }
 import ./syntax { Command, Header }
 import ./tracker { Activity, Tracker }
 import ./usage { Candidate, Usage, usages_of }
@@ -229,7 +229,7 @@ fn input_item(
   at_step = steps[activity.likely[0]].streams
   input = Input { number: reader.descriptor, at_loop: start.streams, at_step }
   var scripts = tracker.outline.sources.identities()
-  if tracker.target.source is some(source) { scripts.push(source.identity) }
+  if tracker.target.script_input is some(script) { scripts.push(script.identity) }
   found = try current_line(tracker.latest_look(), activity.process, input, scripts)
 
   // A command that reads the loop's input moves the position too, so the line has to fit.

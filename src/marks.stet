@@ -43,7 +43,7 @@ spec fn is_marked(lines: [LineMarks], outline: Outline, index: Size, mark: Mark)
   }
 }
 
-spec fn is_in_job(outline: Outline, step: Size, job: Size?) -> Bool {
+spec fn is_within(outline: Outline, step: Size, job: Size?) -> Bool {
   if job is some(index) {
     outline.frames.get(index) is some(frame) and frame.first_step <= step < frame.end_step
   }
@@ -52,7 +52,7 @@ spec fn is_in_job(outline: Outline, step: Size, job: Size?) -> Bool {
 // A background job only leads to the rest of itself, since the script has gone on without it.
 spec fn has_rest_marked(lines: [LineMarks], outline: Outline, from: Size) -> Bool {
   from < outline.steps.size and every to in 0..outline.graph.size() {
-    if outline.graph.leads_to(from, to) and is_in_job(outline, to, outline.steps[from].place.job) {
+    if outline.graph.leads_to(from, to) and is_within(outline, to, outline.steps[from].place.job) {
       is_marked(lines, outline, to, :again)
     }
   }
@@ -93,7 +93,7 @@ fn mark_after(edit lines: [LineMarks], outline: Outline, steps: [Size], job: Siz
   claim only_rises(old lines, lines)
   claim every from in steps {
     every to in 0..outline.graph.size() {
-      if outline.graph.leads_to(from, to) and is_in_job(outline, to, job) {
+      if outline.graph.leads_to(from, to) and is_within(outline, to, job) {
         is_marked(lines, outline, to, :again)
       }
     }

@@ -21,8 +21,8 @@ type Builder {
   open_calls: List<OpenCall> = [],
   traps: List<Trap> = [],
   evaluation: Evaluation? = none,  // that the command being laid out is written in
-  depth: Int = 0,  // of the command that's being laid out, counting through calls
-  outermost_depth: Int = 0,  // of the innermost command that's sure to run
+  nesting: Int = 0,  // of the command that's being laid out, counting through calls
+  sure_nesting: Int = 0,  // of the innermost command that's sure to run
   unread_steps: Map<Size, Reason?> = Map(),  // what can't be parsed has no reason
   unread_doubt: Doubt = :nothing,  // what a function from an unread file may change
   greatest_doubt: Doubt = :nothing,  // so far, where a `cd` counts too
@@ -114,7 +114,7 @@ fn Builder.add_all(edit self, commands: [Command], ending: Ending = :no) {
 }
 
 fn Builder.add(edit self, command: Command, ending: Ending = :no) {
-  @depth += 1
+  @nesting += 1
   @add_substitutions(command)
   outer = @streams
   if not command.redirects.is_empty() {
@@ -143,7 +143,7 @@ fn Builder.add(edit self, command: Command, ending: Ending = :no) {
   }
 
   @undo_redirects(command, outer)
-  @depth -= 1
+  @nesting -= 1
 }
 
 // A redirection ends with its command, unless that's `exec` by itself.

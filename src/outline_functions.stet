@@ -4,7 +4,7 @@ part of outline
 
 // Past these limits a call becomes a hidden step, which is less precise but rules nothing out.
 const max_inlined_size = 200_000  // in steps and words
-const max_inlined_depth = 300
+const max_inlined_nesting = 300
 
 // Calls through variables stop being followed sooner, to leave room for those that are by name.
 const max_guessing_size = 50_000
@@ -44,9 +44,9 @@ fn Builder.add_outermost(edit self, command: Command, ending: Ending = :no) {
     }
   }
 
-  outer = replace(edit @outermost_depth, @depth + 1)
+  outer = replace(edit @sure_nesting, @nesting + 1)
   @add(command, ending)
-  @outermost_depth = outer
+  @sure_nesting = outer
 }
 
 fn Builder.define(edit self, name: Str, body: [Command], line: Int) {
@@ -62,7 +62,9 @@ fn Builder.size(self) -> Int { @outline.steps.size + @word_count - @other_size }
 // What hidden text may call is counted apart, so that it never takes the room of the other calls.
 fn Builder.switch_budget(edit self) { @other_size = @size() }
 
-fn Builder.is_too_large(self) -> Bool { @size() > max_inlined_size or @depth > max_inlined_depth }
+fn Builder.is_too_large(self) -> Bool {
+  @size() > max_inlined_size or @nesting > max_inlined_nesting
+}
 
 fn Builder.note_skipped_call(edit self) {
   @has_skipped_call = true
@@ -332,11 +334,13 @@ fn Builder.add_traps(edit self) {
   can_repeat = @traps.any(trap => trap.is_in_subshell or trap.is_for_signal)
   if @traps.size > 1 or can_repeat { @link(@at, first) }
   if not @guesses.is_empty() { @add_trap_detours(any_time) }
-  @note_resuming(layouts)
+  @note_trap_outcomes(layouts)
 }
 
-// The script goes on after a subshell's trap, and after one for a signal unless that always exits.
-fn Builder.note_resuming(edit self, layouts: [TrapLayout]) {
+// Sets `can_resume` and `can_end` for each trap's steps. The script goes on after a subshell's
+// trap, and after one for a signal unless that always exits. One that's also for EXIT can do
+// either.
+fn Builder.note_trap_outcomes(edit self, layouts: [TrapLayout]) {
   is_reached = @outline.graph.after([first_step])
   for at, layout in layouts {
     trap = @traps[at]

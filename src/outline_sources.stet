@@ -117,7 +117,10 @@ fn Builder.add_file(
   is_repeat = @outline.files.has(index)
   if is_repeat { @repeated_bytes += bytes_per_repeat }
   same = @open_calls.find_where(open => open.file == index and open.passed == passed)
-  if @depth > max_inlined_depth or same is not none { return @add_unfollowed(words, same, command) }
+  if @nesting > max_inlined_nesting or same is not none {
+    return @add_unfollowed(words, same, command)
+  }
+
   if is_repeat and @repeated_bytes > max_repeated_bytes {
     // It can't do more than was done the last time.
     @add_hidden(command.line, command.last_line)
@@ -163,7 +166,7 @@ fn Builder.add_file(
 // A file's commands are sure to run if its `.` is, until one of them may return.
 fn Builder.add_statements(edit self, file: Frozen<File>) {
   first_jump = @jumps.size
-  var is_sure = @depth == @outermost_depth
+  var is_sure = @nesting == @sure_nesting
   for statement in file.statements {
     for command in statement.commands {
       own_jumps = @jumps.size

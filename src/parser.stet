@@ -3,7 +3,7 @@ part parser_words, parser_compounds
 
 import ./syntax {
   Arm, Branch, Command, Form, Header, Loop, Redirect, Script, Simple, Statement, Substitution,
-  Target,
+  RedirectTarget,
 }
 import ./words { Part, Word, is_name, name_bytes }
 
@@ -237,7 +237,7 @@ fn Parser.eat_redirect(edit self, edit redirects: List<Redirect>) -> Bool {
   @at = digits_end + operator.size
   @skip_spaces()
   word = @word() else fail Unreadable {}
-  target: Target = match operator[..] {
+  target: RedirectTarget = match operator[..] {
     "<<" | "<<-" => :document(@await_document(word, strips_tabs: operator == "<<-"))
     "<<<" => :unknown
     "<&" | ">&" => if word.source().to_int() is some(other) { :same_as(other) } else { :unknown }

@@ -10,11 +10,11 @@ const max_buffer_size = 8192
 pub type ReadPosition { offset: Int, file_size: Int, dialect: Dialect, statement_ends: List<Int> }
 
 pub fn ReadPosition.of(target: Target, outline: Outline, look: Look) -> ReadPosition? {
-  source = try target.source
-  file = try look.shell().descriptor(source.descriptor)
-  if file.identity != source.identity { return none }
-  statement_ends = outline.statement_ends.map(line => source.line_ends[line - 1])
-  file_size = source.line_ends.last() else 0
+  input = try target.script_input
+  file = try look.shell().descriptor(input.descriptor)
+  if file.identity != input.identity { return none }
+  statement_ends = outline.statement_ends.map(line => input.line_ends[line - 1])
+  file_size = input.line_ends.last() else 0
   ReadPosition { offset: try file.offset, file_size, dialect: target.dialect, statement_ends }
 }
 

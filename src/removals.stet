@@ -1,7 +1,7 @@
 // Whether a loop may take its own files away, by giving its item to `mv` or `rm`.
 import ./outline { Frame, Outline }
 import ./signature { file_name, is_wrapper }
-import ./substitution { Round, may_become }
+import ./spellings { Round, may_become }
 import ./traces { has_token }
 import ./words { Part, Word, without_prefix }
 

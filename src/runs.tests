@@ -10,16 +10,16 @@ import ./launch { Launch }
 import ./outline { Outline }
 import ./processes { Descriptor, Look, comes_before }
 import ./prospects { prospects_of }
-import ./target { Source, Target }
+import ./target { ScriptInput, Target }
 import ./tracker { Tracker }
 
 // `shown` is the command as /proc has it.
-data Command { shown: Text, line: Int }
+data DrawnCommand { shown: Text, line: Int }
 
 type Node =
-  | run(Command)
-  | background(Command)
-  | piped(List<Node>, into: Command)
+  | run(DrawnCommand)
+  | background(DrawnCommand)
+  | piped(List<Node>, into: DrawnCommand)
   | either(List<Node>, List<Node>)
   | repeat(List<Node>)
   | subshell(List<Node>)
@@ -31,13 +31,13 @@ type Jump = leave_loop(levels: Int) | next_round(levels: Int) | leave_call | lea
 type Writer { rng: random.Rng, lines: List<Text> = [], shown: Map<Int, Text> = Map() }
 
 // The first `functions` can be called.
-data Within { depth: Int = 0, loops: Int = 0, functions: Size, is_function: Bool = false }
+data Within { nesting: Int = 0, loops: Int = 0, functions: Size, is_function: Bool = false }
 
 fn Writer.enclosed(edit self, opener: Str, within: Within, closer: Str) -> List<Node> {
   @lines.push(opener)
   var nodes = List<Node>()
   for _ in 0..=@rng.below(3) {
-    nodes.push(@node(Within { ..within, depth: within.depth + 1 }))
+    nodes.push(@node(Within { ..within, nesting: within.nesting + 1 }))
   }
 
   @lines.push(closer)
@@ -56,26 +56,26 @@ const wrappers: List<(Text, Text)> = [
   ("nice -n 5 timeout 9 ", "timeout 9 "),
 ]
 
-fn Writer.command(edit self, ending: Str = "", first_tool: Int = 0) -> Command {
+fn Writer.command(edit self, ending: Str = "", first_tool: Int = 0) -> DrawnCommand {
   name = "tool{first_tool + @rng.below(3)}"
   (written, kept) = wrappers.get(@rng.below(12)) else ("", "")
   @lines.push(written + name + " $unset" + ending)
   @shown[@lines.size] = kept + name
-  Command { shown: kept + name, line: @lines.size }
+  DrawnCommand { shown: kept + name, line: @lines.size }
 }
 
 fn Writer.node(edit self, within: Within) -> Node {
   levels = 1 + @rng.below(max(within.loops, 1))
   match @rng.below(20) {
-    0 | 1 if within.depth < 4 => {
+    0 | 1 if within.nesting < 4 => {
       first = @enclosed("if [ $x ]; then", within, "else")
       :either(first, @enclosed("", within, "fi"))
     }
-    2 | 3 | 4 if within.depth < 4 => {
+    2 | 3 | 4 if within.nesting < 4 => {
       :repeat(@enclosed("for x in $y; do", Within { ..within, loops: within.loops + 1 }, "done"))
     }
-    5 if within.depth < 4 => :subshell(@enclosed("(", Within { ..within, loops: 0 }, ")"))
-    6 if within.depth < 4 => {
+    5 if within.nesting < 4 => :subshell(@enclosed("(", Within { ..within, loops: 0 }, ")"))
+    6 if within.nesting < 4 => {
       first = @enclosed("(", Within { ..within, loops: 0 }, ") |")
       :piped(first, @command())
     }
@@ -88,14 +88,14 @@ fn Writer.node(edit self, within: Within) -> Node {
     9 if within.loops > 0 => @single("break {levels}", :jump(:leave_loop(levels)))
     10 if within.loops > 0 => @single("continue {levels}", :jump(:next_round(levels)))
     11 if within.is_function => @single("return", :jump(:leave_call))
-    12 if within.depth > 1 => @single("exit", :jump(:leave_shell))
+    12 if within.nesting > 1 => @single("exit", :jump(:leave_shell))
     13 => :background(@command(" &"))
     else => :run(@command())
   }
 }
 
 // `pids` has the subshells, and then the program.
-data Program { command: Command, pids: List<Int> }
+data Program { command: DrawnCommand, pids: List<Int> }
 
 // The first of `programs` is in the foreground. The shell has read as far as line `read_to`.
 data Event { programs: List<Program>, read_to: Int, is_in_exit_trap: Bool = false }
@@ -103,7 +103,7 @@ data Event { programs: List<Program>, read_to: Int, is_in_exit_trap: Bool = fals
 type Machine {
   rng: random.Rng,
   functions: List<List<Node>>,
-  traps: List<Command>,  // the first is for EXIT
+  traps: List<DrawnCommand>,  // the first is for EXIT
   events: List<Event> = [],
   jobs: List<Program> = [],
   readers: List<Program> = [],  // of pipes
@@ -117,7 +117,7 @@ fn Machine.fork(edit self, pids: [Int]) -> List<Int> {
 }
 
 // A job is out of sight once its subshell has ended.
-fn Machine.start(edit self, command: Command, pids: [Int]) {
+fn Machine.start(edit self, command: DrawnCommand, pids: [Int]) {
   if @rng.below(4) == 0 and not @jobs.is_empty() { _ = @jobs.remove(@rng.below(@jobs.size)) }
   @jobs.retain(
     job => job.pids.size - 1 <= pids.size
@@ -181,11 +181,11 @@ fn Machine.run(edit self, nodes: [Node], pids: [Int]) -> Jump? {
 }
 
 fn drawn_run(edit writer: Writer) -> List<Event> {
-  var functions = List<List<Node>>(), traps = List<Command>()
+  var functions = List<List<Node>>(), traps = List<DrawnCommand>()
   writer.lines.push(`try() { "$@"; }`)
   for at in 0..3 {
     functions.push(
-      writer.enclosed("f{at}() \{", Within { depth: 1, functions: at, is_function: true }, "}")
+      writer.enclosed("f{at}() \{", Within { nesting: 1, functions: at, is_function: true }, "}")
     )
   }
 
@@ -198,7 +198,7 @@ fn drawn_run(edit writer: Writer) -> List<Event> {
   var machine = Machine { rng: random.new(u32(writer.rng.below(1 << 32))), functions, traps }
   var has_exited = false
   for _ in 0..6 {
-    statement = writer.node(Within { depth: 1, functions: 3 })
+    statement = writer.node(Within { nesting: 1, functions: 3 })
     if has_exited { continue }
     machine.read_to = writer.lines.size
     has_exited = machine.run([statement], []) is not none
@@ -212,13 +212,13 @@ fn drawn_run(edit writer: Writer) -> List<Event> {
   machine.events
 }
 
-fn look_at(event: Event, source: Source) -> Look {
+fn look_at(event: Event, input: ScriptInput) -> Look {
   var subshells = Set<List<Int>>(), own = shell([])
   for running in event.programs {
     for depth in 1..running.pids.size { subshells.add(running.pids[..depth]) }
   }
 
-  offset = source.line_ends[event.read_to - 1]
+  offset = input.line_ends[event.read_to - 1]
   own.descriptors.push(Descriptor { number: 255, kind: :regular, identity: (1, 2), offset })
   var processes = event.programs.map(running => program(running.pids, running.command.shown))
     + subshells.map(pids => shell(pids))
@@ -227,17 +227,17 @@ fn look_at(event: Event, source: Source) -> Look {
   Look { processes }
 }
 
-fn source_of(lines: [Text]) -> Source {
+fn input_of(lines: [Text]) -> ScriptInput {
   var line_ends = List<Int>()
   for line in lines { line_ends.push((line_ends.last() else 0) + line.size + 1) }
-  Source { descriptor: 255, identity: (1, 2), line_ends }
+  ScriptInput { descriptor: 255, identity: (1, 2), line_ends }
 }
 
 test "whatever is missed, the true line and all that runs after it are marked" (seed: u32) {
   set_time_limit(120s)
   var writer = Writer { rng: random.new(seed) }
   events = drawn_run(edit writer)
-  source = source_of(writer.lines)
+  input = input_of(writer.lines)
   var target = Target {
     shell: id_of(1),
     name: "a.sh",
@@ -245,12 +245,12 @@ test "whatever is missed, the true line and all that runs after it are marked" (
     dialect: :bash,
   }
 
-  if writer.rng.below(2) == 0 { target.source = source }
+  if writer.rng.below(2) == 0 { target.script_input = input }
 
   var tracker = Tracker.new(target)
   for at, event in events {
     if writer.rng.below(2) == 0 { continue }
-    activities = tracker.observe(look_at(event, source))
+    activities = tracker.observe(look_at(event, input))
     marks = marks_during(tracker, activities)
     expect marks[event.programs[0].command.line - 1].mark.is_running
 
@@ -278,7 +278,7 @@ test "a line is never reached while it has yet to run, nor held back without a m
   set_time_limit(120s)
   var writer = Writer { rng: random.new(seed) }
   events = drawn_run(edit writer)
-  source = source_of(writer.lines)
+  input = input_of(writer.lines)
   var target = Target {
     shell: id_of(1),
     name: "a.sh",
@@ -286,14 +286,14 @@ test "a line is never reached while it has yet to run, nor held back without a m
     dialect: :bash,
   }
 
-  if writer.rng.below(2) == 0 { target.source = source }
+  if writer.rng.below(2) == 0 { target.script_input = input }
 
   var tracker = Tracker.new(target)
   lines = writer.shown.keys()
   goals = lines.map(line => Goal.of(tracker.outline, "{line}"))
   for at, event in events {
     if writer.rng.below(2) == 0 { continue }
-    activities = tracker.observe(look_at(event, source))
+    activities = tracker.observe(look_at(event, input))
     prospects = prospects_of(tracker, activities)
     marks = marks_during(tracker, activities)
     running = Set.of(event.programs.map(one => one.command.line))
@@ -326,7 +326,7 @@ test "a run that's cut short never reaches a line that it didn't start" (seed: u
 
   // The script fails at one of its commands, and then its EXIT trap runs alone.
   ran = events[..1 + writer.rng.below(events.size)].filter(event => not event.is_in_exit_trap)
-  source = source_of(writer.lines)
+  input = input_of(writer.lines)
   var target = Target {
     shell: id_of(1),
     name: "a.sh",
@@ -334,15 +334,15 @@ test "a run that's cut short never reaches a line that it didn't start" (seed: u
     dialect: :bash,
   }
 
-  if writer.rng.below(2) == 0 { target.source = source }
+  if writer.rng.below(2) == 0 { target.script_input = input }
 
   var tracker = Tracker.new(target)
   for event in ran {
-    if writer.rng.below(2) == 0 { _ = tracker.observe(look_at(event, source)) }
+    if writer.rng.below(2) == 0 { _ = tracker.observe(look_at(event, input)) }
   }
 
   trap = last.programs[0]
-  look = look_at(Event { programs: [trap], read_to: (ran.last() else last).read_to }, source)
+  look = look_at(Event { programs: [trap], read_to: (ran.last() else last).read_to }, input)
   activities = tracker.observe(look)
   prospects = prospects_of(tracker, activities)
   is_like_no_other = writer.shown.count((_, shown) => shown == trap.command.shown) == 1
@@ -425,7 +425,7 @@ test "text that's moved into sourced files keeps its lines and marks" (seed: u32
 
   for event in events {
     if writer.rng.below(2) == 0 { continue }
-    look = look_at(event, source_of(writer.lines))
+    look = look_at(event, input_of(writer.lines))
     (expected, found) = (whole.observe(look), split.observe(look))
     expect found.map(
       one => (numbers_of(split.outline, one.likely), numbers_of(split.outline, one.possible))

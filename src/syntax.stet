@@ -48,9 +48,9 @@ pub type Header =
 // A test in double brackets and an assignment have no words, and nor has `((sum))`.
 pub data Simple { assignments: List<Word> = [], words: List<Word> = [], sum: Text = "" }
 
-pub data Redirect { descriptor: Int, target: Target }
+pub data Redirect { descriptor: Int, target: RedirectTarget }
 
-pub type Target = file(Word) | same_as(descriptor: Int) | document(index: Size) | unknown
+pub type RedirectTarget = file(Word) | same_as(descriptor: Int) | document(index: Size) | unknown
 
 // `$(…)`, or `<(…)`, which the shell doesn't wait for.
 pub data Substitution { commands: List<Command>, is_background: Bool }

@@ -13,7 +13,7 @@ import ./signature { file_name }
 pub type Dialect = bash | dash | other
 
 // The file that the shell reads its script from.
-pub data Source { descriptor: Int, identity: (Int, Int), line_ends: List<Int> }
+pub data ScriptInput { descriptor: Int, identity: (Int, Int), line_ends: List<Int> }
 
 pub data Target {
   shell: ProcessId,
@@ -21,9 +21,9 @@ pub data Target {
   dialect: Dialect = :other,
   name: Text,
   text: Text,
-  arguments: List<Text> = [],  // the script's own
-  file: Descriptor? = none,    // as it was when `text` was read
-  source: Source? = none,      // if its read position can be trusted
+  arguments: List<Text> = [],         // the script's own
+  file: Descriptor? = none,           // as it was when `text` was read
+  script_input: ScriptInput? = none,  // if its read position can be trusted
   was_edited: Bool = false,
   launch: Launch? = none,
 }
@@ -184,7 +184,7 @@ pub fn find(pid: Int) -> Target {
   file = io.open(procfs.open_file(shell.pid, script.number))
   bytes = file.read_all()
   was_edited = script.is_edited_since(launch.disk.settled)
-  source = Source {
+  input = ScriptInput {
     descriptor: script.number,
     identity: script.identity,
     line_ends: line_ends_of(bytes),
@@ -201,7 +201,7 @@ pub fn find(pid: Int) -> Target {
     text: system.decode_file_name(bytes),
     arguments: operands[1..],
     file: script,
-    source: if was_edited { none } else { source },
+    script_input: if was_edited { none } else { input },
     was_edited,
     launch: Launch { ..launch, script: path, name, is_script_edited: was_edited },
   }
@@ -216,7 +216,7 @@ pub fn Target.has_new_edit(self, look: Look) -> Bool {
 
 pub fn Target.notice_edit(edit self, look: Look) {
   if @has_new_edit(look) {
-    @source = none
+    @script_input = none
     @was_edited = true
   }
 }

@@ -1,16 +1,16 @@
 // Which of a loop's items a running command could have come from.
-import ./command_usage { Command, commands_of }
+import ./command_usage { CommandUsage, command_usages_of }
 import ./file_usage { OpenFile, could_open, open_files }
 import ./outline { Outline }
 import ./processes { Process }
 import ./procfs
-import ./substitution { Round, Spelling, with_item, with_text }
+import ./spellings as substitution { Round, Spelling, with_item, with_text }
 import ./template { Slot, has_value, letters_of, traces_in }
 import ./traces { stem_of, stems_in }
 
 // What a step's running process shows of a loop's variables.
 pub type Usage {
-  commands: List<Command> = [],  // these and the files have a variable itself
+  commands: List<CommandUsage> = [],  // these and the files have a variable itself
   files: List<OpenFile> = [],
   traces: List<List<u8>> = [],  // what was made from one, which only counts if none shows itself
 }
@@ -32,7 +32,7 @@ fn accounts_of(
   :program(_) = step.kind else return [Account { usage: Usage {} }]
   :program(arguments) = process.role else return [Account { usage: Usage {} }]
   written = with_item(outline, step, round)
-  own_commands = commands_of(written.words, arguments, outline.settings)
+  own_commands = command_usages_of(written.words, arguments, outline.settings)
   is_recognized = not own_commands.is_empty()
 
   // Another variable may have been set in an earlier round, so it only counts if there's no better.
@@ -40,7 +40,7 @@ fn accounts_of(
   if direct.shows_value() { return [Account { usage: direct }] }
 
   with_text(outline, step, round).filter_map(way => {
-    commands = commands_of(way.words, arguments, outline.settings)
+    commands = command_usages_of(way.words, arguments, outline.settings)
     if is_recognized and commands.is_empty() { return none }
     odd_files = process.descriptors.count(file => {
       way.files.get(file.number) is some(word)
@@ -72,7 +72,7 @@ pub fn usages_of(
 
 fn usage_of(
   spelling: Spelling,
-  take commands: List<Command>,
+  take commands: List<CommandUsage>,
   process: Process,
   shell: Int,
   variable_count: Size,

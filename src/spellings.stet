@@ -1,8 +1,8 @@
 // Writes a loop's item into a step's words, along with the text of the variables made from it.
 // Any other expansion is left as it is, so it can be anything.
 import ./assignments { parameters }
-import ./choices { Choices, Site, Use, use_of }
-import ./history { History, Point, Source }
+import ./choices { Choices, Phrase, Use, use_of }
+import ./history { History, Point, Setter }
 import ./mentions { mentions_in }
 import ./outline { Outline, Step }
 import ./template { Content }
@@ -33,7 +33,7 @@ type Follower {
   open: Set<Point> = Set(),      // the assignments that are being followed
   repeated: Set<Point> = Set(),  // those of them that have been found to use their own result
   known: Map<Point, Ways> = Map(),
-  earlier: Map<Text, List<Source>> = Map(),  // of each variable as the round begins
+  earlier: Map<Text, List<Setter>> = Map(),  // of each variable as the round begins
   followed: Int = 0,
 }
 
@@ -66,7 +66,7 @@ fn Follower.assigned(edit self, point: Point) -> Ways {
   is_call = assignment.name == parameters
   if not is_call { @open.add(point) }
   position: Position = if is_call or list is not none { :arguments } else { :value }
-  var ways = @versions([Site { word: assignment.value, at, position }]).flat_map(words => {
+  var ways = @versions([Phrase { word: assignment.value, at, position }]).flat_map(words => {
     if list is not none { return words[0].split().map(as_text) }
     [if is_call { words[0] } else { assigned_text(words[0]) }]
   })
@@ -81,8 +81,8 @@ fn Follower.assigned(edit self, point: Point) -> Ways {
 }
 
 // What was set before this round can't have its item.
-fn Follower.left_over(self, source: Source) -> Word {
-  (assignment, _) = @history.assignment_at(source.point) else return unknown_text()
+fn Follower.left_over(self, setter: Setter) -> Word {
+  (assignment, _) = @history.assignment_at(setter.point) else return unknown_text()
   assigned_text(assignment.value)
 }
 
@@ -90,19 +90,19 @@ fn Follower.left_over(self, source: Source) -> Word {
 // adds no way of its own, since the script's conditions have most likely ruled it out.
 fn Follower.ways_of(edit self, name: Str, at: Point) -> Ways? {
   if at < @round.start { return none }
-  var sources = Set.of(@history.sources(name, at, @round.start))
+  var setters = Set.of(@history.setters(name, at, @round.start))
   if @follows_all
       and not @round.variables.has(name)
-      and sources.any(source => source.point == @round.start) {
-    if not @earlier.has(name) { @earlier[name] = @history.sources_before(name, @round.start) }
-    sources.extend(@earlier[name])
+      and setters.any(setter => setter.point == @round.start) {
+    if not @earlier.has(name) { @earlier[name] = @history.setters_before(name, @round.start) }
+    setters.extend(@earlier[name])
   }
 
   var ways = Set<Word>(), may_be_left_over = false
-  for source in sources {
-    if source.point != @round.start {
-      for way in @assigned(source.point) {
-        ways.add(if source.shifted == 0 { way } else { joined(shifted(way, source.shifted)) })
+  for setter in setters {
+    if setter.point != @round.start {
+      for way in @assigned(setter.point) {
+        ways.add(if setter.shifted == 0 { way } else { joined(shifted(way, setter.shifted)) })
       }
     } else if @round.variables.find(name) is some(variable) {
       ways.add(holding(:value(variable)))
@@ -112,11 +112,11 @@ fn Follower.ways_of(edit self, name: Str, at: Point) -> Ways? {
   }
 
   // It's only set from an assignment that's being followed, whose own ways allow for that.
-  if ways.is_empty() and not sources.is_empty() and not may_be_left_over { return [] }
+  if ways.is_empty() and not setters.is_empty() and not may_be_left_over { return [] }
   if not @wants(ways.keys()) { return none }
   if may_be_left_over and not @follows_all {
-    for source in @history.sources_before(name, @round.start) {
-      if not sources.has(source) { ways.add(@left_over(source)) }
+    for setter in @history.setters_before(name, @round.start) {
+      if not setters.has(setter) { ways.add(@left_over(setter)) }
     }
   }
 
@@ -166,13 +166,13 @@ fn bytes_in(way: Word) -> Int {
   })
 }
 
-// The sites' words, for each way that their variables may have been set.
-fn Follower.versions(edit self, sites: [Site], is_command: Bool = false) -> List<List<Word>> {
+// The phrases' words, for each way that their variables may have been set.
+fn Follower.versions(edit self, phrases: [Phrase], is_command: Bool = false) -> List<List<Word>> {
   var uses = Map<Use, List<Text>>()
-  for site in sites {
-    for part in site.word.parts {
+  for phrase in phrases {
+    for part in phrase.word.parts {
       if part is :expansion(source, _) {
-        uses.get_or_insert(use_of(source, site.at), []).push(source)
+        uses.get_or_insert(use_of(source, phrase.at), []).push(source)
       }
     }
   }
@@ -199,21 +199,21 @@ fn Follower.versions(edit self, sites: [Site], is_command: Bool = false) -> List
   }
 
   List.filled_by(choices.version_count, version => {
-    sites.map(site => choices.written(site, version, @sets_separators))
+    phrases.map(phrase => choices.written(phrase, version, @sets_separators))
   })
 }
 
 // The step's words come first, and then its files.
-fn sites_of(history: History, step: Step) -> List<Site> {
+fn phrases_of(history: History, step: Step) -> List<Phrase> {
   words = if step.kind is :program(signatures) { signatures[0].words } else { [] }
-  var sites: List<Site> = [Site { word: joined(words), at: step.point, position: :arguments }]
+  var phrases: List<Phrase> = [Phrase { word: joined(words), at: step.point, position: :arguments }]
   for _, stream in step.streams.value {
-    if stream is :file(word, at) { sites.push(Site { word, at, position: :file }) }
+    if stream is :file(word, at) { phrases.push(Phrase { word, at, position: :file }) }
   }
 
   // A variable has the same text in the words and in a file, if nothing can have set it between.
-  for edit site in sites { site.at = history.earliest_like(site.at) }
-  sites
+  for edit phrase in phrases { phrase.at = history.earliest_like(phrase.at) }
+  phrases
 }
 
 fn spelling_of(step: Step, words: [Word]) -> Spelling {
@@ -228,12 +228,12 @@ fn spelling_of(step: Step, words: [Word]) -> Spelling {
 // The step with the item wherever it uses the loop's variable by its own name.
 pub fn with_item(outline: Outline, step: Step, round: Round) -> Spelling {
   var follower = Follower.new(outline, round)
-  spelling_of(step, sites_of(outline.history, step).map(site => Word {
-    parts: site.word.parts.map(part => {
+  spelling_of(step, phrases_of(outline.history, step).map(phrase => Word {
+    parts: phrase.word.parts.map(part => {
       :expansion(source, can_split) = part else return part
       name = variable_of(source) else return part
       variable = round.variables.find(name) else return part
-      is_item = follower.ways_of(name, site.at) == [holding(:value(variable))]
+      is_item = follower.ways_of(name, phrase.at) == [holding(:value(variable))]
       if is_item { :token(:gap(:value(variable), can_split)) } else { part }
     }),
   }))
@@ -242,7 +242,7 @@ pub fn with_item(outline: Outline, step: Step, round: Round) -> Spelling {
 // The step with the text of each variable that was made from the item, in each way that it may be.
 pub fn with_text(outline: Outline, step: Step, round: Round) -> List<Spelling> {
   var follower = Follower.new(outline, round)
-  follower.versions(sites_of(outline.history, step), is_command: true)
+  follower.versions(phrases_of(outline.history, step), is_command: true)
     .map(words => spelling_of(step, words))
 }
 
@@ -259,7 +259,7 @@ pub fn may_become(
     word = joined(outline.words_of(step))
     follower.followed = 0
     versions =
-      follower.versions([Site { word, at: outline.steps[step].point, position: :arguments }])
+      follower.versions([Phrase { word, at: outline.steps[step].point, position: :arguments }])
     if versions.any(version => is_wanted(version[0].split())) { return true }
   }
 
