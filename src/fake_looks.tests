@@ -4,7 +4,8 @@ import ./interruptions { resumed }
 import ./loops
 import ./marks { LineMarks, marks_of }
 import ./processes { Look, Process, ProcessId, ShellState }
-import ./report { Progress }
+import ./progress { Progress }
+import ./report
 import ./target { Target }
 import ./tracker { Activity, Tracker }
 

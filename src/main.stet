@@ -5,20 +5,20 @@ import cli
 import io
 import system
 import tasks
-import ./evidence
 import ./goal { Goal }
-import ./inspection
-import ./interruptions
-import ./loops
-import ./marks { sites_of }
+import ./output { OutputLost, print }
 import ./printable { Printable, is_harmless }
 import ./processes { Look, Process, ProcessId }
 import ./procfs
+import ./progress { Progress }
 import ./prospects { Prospect, as_written, prospects_of }
-import ./report { Progress }
+import ./report
 import ./stops { Stops }
-import ./target { Refusal, Target }
+import ./target { Refusal }
 import ./tracker { Activity, Tracker }
+import ./watching {
+  look_interval, look_through_exec, next_look, retry_interval, retry_limit, watch,
+}
 
 // The tool only ever reads.
 claim never uses programs
@@ -28,12 +28,6 @@ claim never uses files except [files.read]
 claim before io.write_stdout(bytes) { is_harmless(bytes) }
 claim never uses Stdout except [io.write_stdout, cli.read, cli.report]
 claim never uses Log except [io.report, cli.report]
-
-const look_interval = 50ms
-
-// A look that finds a shell starting commands is soon repeated, even a little past the limit.
-const retry_interval = 5ms
-const retry_limit = 250ms
 
 // A look isn't taken all at once, so one that meets a brief command or a kill can mislead.
 const confirmation_time = 100ms
@@ -60,62 +54,7 @@ Options is cli.Cli {
   context as "-C --context LINES"
 }
 
-type OutputLost { cause: io.Error }
 type WrongLine { name: Text, reason: Text }
-
-fn print(output: Printable) {
-  io.write_stdout(output.text) catch cause { fail OutputLost { cause } }
-}
-
-// Returns none once the shell has ended.
-fn look_at_job(tracker: Tracker) -> Look? {
-  inspection.look(tracker.target.shell, tracker.inherited(), (child, program) => {
-    evidence.can_be_given(tracker.outline, child, program)
-  })
-}
-
-// Returns none once the shell has ended, or has become another program.
-fn look_at_script(tracker: Tracker) -> Look? {
-  look = try look_at_job(tracker)
-  if tracker.target.is_in_script() { look } else { none }
-}
-
-// Returns none once the script has ended.
-fn next_look(edit tracker: Tracker) -> List<Activity>? {
-  tracker.observe(try look_at_script(tracker))
-}
-
-fn is_settled(tracker: Tracker, activities: [Activity]) -> Bool {
-  not activities.is_empty()
-    and activities.all(activity => sites_of(tracker.outline, activity.likely).size <= 1)
-}
-
-fn watch(edit tracker: Tracker, limit: Duration) -> List<Activity> {
-  start = Clock.monotonic()
-  loop {
-    activities = next_look(edit tracker) else fail Refusal.ended
-    is_passing = not tracker.latest_look().is_at_rest()
-    is_late = Clock.monotonic() - start >= if is_passing { limit + retry_limit } else { limit }
-    if is_late or (not is_passing and is_settled(tracker, activities)) { return activities }
-    _ = tasks.sleep(if is_passing { retry_interval } else { look_interval })
-    _ = tracker.notice_changes()
-  }
-}
-
-// A script hasn't ended while its shell has become another program, as by `exec`.
-fn look_through_exec(tracker: Tracker) -> Look? {
-  target = tracker.target
-  loop {
-    if look_at_script(tracker) is some(look) { return look }
-    if procfs.status(target.shell.pid)?.id != target.shell { return none }
-    if procfs.arguments(target.shell.pid) is some(arguments) and arguments != target.command_line {
-      return target.after_exec(try look_at_job(tracker), arguments)
-    }
-
-    // It's in the middle of one or the other.
-    _ = tasks.sleep(retry_interval)
-  }
-}
 
 // How long the line has to stay reached before that's believed.
 fn time_to_confirm(goal: Goal, look: Look, prospects: [Prospect]) -> Duration {
@@ -163,7 +102,7 @@ fn wait_until(edit tracker: Tracker, name: Str) -> Progress? {
         }
       }
 
-      return progress_of(tracker, activities, oldest_copy)
+      return Progress.of(tracker, activities, oldest_copy)
     }
 
     _ = tasks.sleep(if reached_at is none { look_interval } else { retry_interval })
@@ -172,17 +111,6 @@ fn wait_until(edit tracker: Tracker, name: Str) -> Progress? {
       reason = "a file that it depends on has changed, or is no longer sure to be the one sourced"
     }
   }
-}
-
-fn progress_of(
-  tracker: Tracker,
-  take activities: List<Activity>,
-  oldest_copy: ProcessId? = none,
-) -> Progress {
-  items = activities.map(activity => loops.items_of(tracker, activity))
-  is_shell_stopped = tracker.latest_look().shell().is_stopped
-  resumed = interruptions.resumed(tracker, activities)
-  Progress { activities, items, resumed, uptime: procfs.uptime(), is_shell_stopped, oldest_copy }
 }
 
 fn announce(tracker: Tracker, lines: [Text]) {
@@ -210,7 +138,7 @@ fn follow(edit tracker: Tracker) {
 
     at_rest = activities.filter(activity => not activity.is_passing())
     fresh = at_rest.filter(activity => announced.get(activity.process.id) != activity.likely)
-    announce(tracker, report.brief(tracker.outline, progress_of(tracker, fresh)))
+    announce(tracker, report.brief(tracker.outline, Progress.of(tracker, fresh)))
     announced = Map.of(at_rest, activity => (activity.process.id, activity.likely))
     announce(tracker, stops.newly_stopped(processes).map(report.stopped))
     _ = tasks.sleep(look_interval)
@@ -227,15 +155,11 @@ fn follow(edit tracker: Tracker) {
 fn await_last_command(tracker: Tracker, edit stops: Stops) {
   shell = tracker.target.shell
   var announced = copy tracker.target.command_line
-  while procfs.status(shell.pid) is some(status) and status.id == shell {
-    if procfs.arguments(shell.pid) is some(arguments) {
-      program = Process {
-        id: shell,
-        lineage: [],
-        role: :program(arguments),
-        is_stopped: status.is_stopped(),
-      }
-
+  loop {
+    occupant = tracker.target.occupant()
+    if occupant is :gone { return }
+    if occupant is :running(arguments, is_stopped) {
+      program = Process { id: shell, lineage: [], role: :program(arguments), is_stopped }
       announce(tracker, stops.newly_continued([program]).map(report.continued))
       if arguments != announced { announce(tracker, [report.last_command(arguments)]) }
       announced = arguments
@@ -260,7 +184,7 @@ fn run(options: Options) -> u8 {
     }
   } else {
     activities = watch(edit tracker, options.watch)
-    progress_of(tracker, activities, tracker.target.oldest_copy())
+    Progress.of(tracker, activities, tracker.target.oldest_copy())
   }
 
   print(report.full(tracker.target, tracker.outline, progress, options.context))

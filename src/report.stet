@@ -6,18 +6,10 @@ import ./outline { Outline }
 import ./printable { Printable }
 import ./processes { Process, ProcessId }
 import ./procfs
+import ./progress { Progress }
 import ./sources { File, lines_of, script_index }
 import ./target { Target }
 import ./tracker { Activity }
-
-pub data Progress {
-  activities: List<Activity>,
-  items: List<List<LoopItem>>,  // for each activity
-  resumed: List<Size>,          // what the script may go on with, after a trap or a stop
-  uptime: Duration,             // the machine's, at the time of the look
-  is_shell_stopped: Bool = false,
-  oldest_copy: ProcessId? = none,  // of the script
-}
 
 // The listing has them all, so the summary only names this many.
 const max_sites_named = 6

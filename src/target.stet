@@ -224,6 +224,18 @@ pub fn Target.notice_edit(edit self, look: Look) {
 // Whether the shell is still running the script, and hasn't ended or become another program.
 pub fn Target.is_in_script(self) -> Bool { procfs.arguments(@shell.pid) == @command_line }
 
+// What the shell's process is running now. A shell can turn into another program, as by `exec`.
+pub type Occupant =
+  | gone
+  | changing  // it's in the middle of ending, or of becoming a program
+  | running(arguments: List<Text>, is_stopped: Bool)
+
+pub fn Target.occupant(self) -> Occupant {
+  status = procfs.status(@shell.pid) else return :gone
+  if status.id != @shell { return :gone }
+  :running(procfs.arguments(@shell.pid) else return :changing, status.is_stopped())
+}
+
 // For a shell that has become a program with these arguments. Its subshells go on with the script,
 // but its other children may be that program's own.
 pub fn Target.after_exec(self, look: Look, arguments: [Text]) -> Look {
