@@ -1,7 +1,10 @@
 // Writes processes into the /proc of a test's fake disk.
 import file_details
 import io
-import system
+import system { FileTime }
+import ./job_disk { JobDisk }
+import ./launch { Launch }
+import ./target { Dialect }
 
 // A process's pid is also the tick that it started in.
 pub fn add_process(pid: Int, parent: Int, arguments: [Text], is_fork: Bool = false) {
@@ -40,4 +43,10 @@ pub fn add_file(pid: Int, descriptor: Int, name: Str, text: Str, offset: Int = 0
   io.remove("/proc/{pid}/fd/{descriptor}")
   file_details.make_symlink(system.any_path("/job/{name}"), "/proc/{pid}/fd/{descriptor}")
   set_offset(pid, descriptor, offset)
+}
+
+// Adds a shell whose pid is 1. No file that's written in the next hour counts as having changed.
+pub fn add_launch(dialect: Dialect, script: Str) -> Launch {
+  add_process(1, 0, ["sh"])
+  Launch { disk: JobDisk { pid: 1, settled: FileTime.of(Clock.now() + 1h) }, dialect, script }
 }

@@ -1,8 +1,6 @@
-import system { FakeDisk, FileTime }
+import system { FakeDisk }
 import ./fake_looks { look_of, program, shell, tracker_of }
-import ./fake_proc { add_process, write_file }
-import ./job_disk { JobDisk }
-import ./launch { Launch }
+import ./fake_proc { add_launch, write_file }
 import ./processes { Look }
 import ./prospects { prospects_of }
 
@@ -32,11 +30,9 @@ test "a line that can never run is no goal" {
 }
 
 test "a sourced line is named by its file" with Fs, Disk, FileInfo, FileControl = FakeDisk.new() {
-  add_process(1, 0, ["sh"])
   write_file("/job/lib/a:b.sh", "f() (a)\nb\n")
   write_file("/etc/c.sh", "c\n")
-  disk = JobDisk { pid: 1, settled: FileTime.of(Clock.now() + 1h) }
-  launch = Launch { disk, dialect: :dash, script: "/job/job.sh" }
+  launch = add_launch(:dash, "/job/job.sh")
   outline = Outline.new(". /job/lib/a:b.sh\n. /etc/c.sh\nf\n", launch)
   expect lines_under(outline, "1") == [1, 5]
   expect lines_under(outline, "lib/a:b.sh:1") == [4]

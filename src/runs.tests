@@ -1,12 +1,10 @@
 // Generates scripts, runs them in a tiny interpreter that shares nothing with the outline, and
 // shows the tracker only some of their commands.
 import random
-import system { FakeDisk, FileTime }
+import system { FakeDisk }
 import ./fake_looks { id_of, marks_during, program, shell }
-import ./fake_proc { add_process, write_file }
+import ./fake_proc { add_launch, write_file }
 import ./goal { Goal }
-import ./job_disk { JobDisk }
-import ./launch { Launch }
 import ./outline { Outline }
 import ./processes { Descriptor, Look, comes_before }
 import ./prospects { prospects_of }
@@ -233,21 +231,20 @@ fn input_of(lines: [Text]) -> ScriptInput {
   ScriptInput { descriptor: 255, identity: (1, 2), line_ends }
 }
 
+// Half of them have a read position to go by.
+fn drawn_tracker(edit writer: Writer) -> Tracker {
+  text = writer.lines.join("\n")
+  var target = Target { shell: id_of(1), name: "a.sh", text, dialect: :bash }
+  if writer.rng.below(2) == 0 { target.script_input = input_of(writer.lines) }
+  Tracker.new(target)
+}
+
 test "whatever is missed, the true line and all that runs after it are marked" (seed: u32) {
   set_time_limit(120s)
   var writer = Writer { rng: random.new(seed) }
   events = drawn_run(edit writer)
   input = input_of(writer.lines)
-  var target = Target {
-    shell: id_of(1),
-    name: "a.sh",
-    text: writer.lines.join("\n"),
-    dialect: :bash,
-  }
-
-  if writer.rng.below(2) == 0 { target.script_input = input }
-
-  var tracker = Tracker.new(target)
+  var tracker = drawn_tracker(edit writer)
   for at, event in events {
     if writer.rng.below(2) == 0 { continue }
     activities = tracker.observe(look_at(event, input))
@@ -279,16 +276,7 @@ test "a line is never reached while it has yet to run, nor held back without a m
   var writer = Writer { rng: random.new(seed) }
   events = drawn_run(edit writer)
   input = input_of(writer.lines)
-  var target = Target {
-    shell: id_of(1),
-    name: "a.sh",
-    text: writer.lines.join("\n"),
-    dialect: :bash,
-  }
-
-  if writer.rng.below(2) == 0 { target.script_input = input }
-
-  var tracker = Tracker.new(target)
+  var tracker = drawn_tracker(edit writer)
   lines = writer.shown.keys()
   goals = lines.map(line => Goal.of(tracker.outline, "{line}"))
   for at, event in events {
@@ -327,16 +315,7 @@ test "a run that's cut short never reaches a line that it didn't start" (seed: u
   // The script fails at one of its commands, and then its EXIT trap runs alone.
   ran = events[..1 + writer.rng.below(events.size)].filter(event => not event.is_in_exit_trap)
   input = input_of(writer.lines)
-  var target = Target {
-    shell: id_of(1),
-    name: "a.sh",
-    text: writer.lines.join("\n"),
-    dialect: :bash,
-  }
-
-  if writer.rng.below(2) == 0 { target.script_input = input }
-
-  var tracker = Tracker.new(target)
+  var tracker = drawn_tracker(edit writer)
   for event in ran {
     if writer.rng.below(2) == 0 { _ = tracker.observe(look_at(event, input)) }
   }
@@ -405,11 +384,9 @@ test "text that's moved into sourced files keeps its lines and marks" (seed: u32
   var writer = Writer { rng: random.new(seed) }
   events = drawn_run(edit writer)
   moved = scattered(edit writer)
-  add_process(1, 0, ["sh"])
   for at, lines in moved.files { write_file("/{at}", lines.join("\n") + "\n") }
 
-  disk = JobDisk { pid: 1, settled: FileTime.of(Clock.now() + 1h) }
-  launch = Launch { disk, dialect: each(:bash, :dash), script: "/0" }
+  launch = add_launch(each(:bash, :dash), "/0")
   text = moved.files[0].join("\n") + "\n"
   var split = Tracker.new(Target { shell: id_of(1), name: "0", text, launch })
   expect split.outline.unread_sources.is_empty()

@@ -2,8 +2,7 @@ import file_details
 import io
 import system { FakeDisk, FileTime }
 import tasks
-import ./fake_proc { add_process, write_file }
-import ./job_disk { JobDisk }
+import ./fake_proc { add_launch, write_file }
 import ./sources { Sources }
 import ./target { Dialect }
 
@@ -13,7 +12,6 @@ with Fs, Disk, FileInfo, FileControl = FakeDisk.new()
 const folders: List<Text> = ["", "/job", "/job/lib", "/job/a b", "/home", "/tools", "/tools/lib"]
 
 fn launch_with(dialect: Dialect) -> Launch {
-  add_process(1, 0, ["sh"])
   for folder in folders { write_file("{folder}/x", "") }
   write_file("/job/conf", "LIB=lib")
   write_file("/job/lib/a", `. "${BASH_SOURCE[0]%/*}/x"`)
@@ -21,9 +19,7 @@ fn launch_with(dialect: Dialect) -> Launch {
   write_file("/tools/t", "")
   file_details.make_symlink("/tools/lib", "/job/link") catch _ {}
   Launch {
-    disk: JobDisk { pid: 1, settled: FileTime.of(Clock.now() + 1h) },
-    dialect,
-    script: "/job/job.sh",
+    ..add_launch(dialect, "/job/job.sh"),
     name: "/job/job.sh",
     environment: Map.of_pairs([
       ("HOME", "/home"),

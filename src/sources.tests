@@ -1,8 +1,7 @@
 // What a sourced file counts as, once it has been found.
-import system { FakeDisk, FileTime }
+import system { FakeDisk }
 import ./fake_looks { id_of, look_of, marks_during, program, said_of }
-import ./fake_proc { add_process, write_file }
-import ./job_disk { JobDisk }
+import ./fake_proc { add_launch, write_file }
 import ./target { Dialect, Target }
 import ./tracker { Tracker }
 
@@ -10,10 +9,8 @@ with Fs, Disk, FileInfo, FileControl = FakeDisk.new()
 
 // The files are /a, /b and so on.
 fn tracker_with(script: Str, files: [Text], dialect: Dialect = :bash) -> Tracker {
-  add_process(1, 0, ["sh"])
   for at, text in files { write_file("/{Char(u8('a' + at))}", text) }
-  disk = JobDisk { pid: 1, settled: FileTime.of(Clock.now() + 1h) }
-  launch = Launch { disk, dialect, script: "/job.sh" }
+  launch = add_launch(dialect, "/job.sh")
   Tracker.new(Target { shell: id_of(1), name: "job.sh", text: script, launch })
 }
 

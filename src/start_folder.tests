@@ -1,21 +1,17 @@
 import file_details
-import system { FakeDisk, FileTime }
-import ./fake_proc { add_process, write_file }
-import ./job_disk { JobDisk }
+import system { FakeDisk }
+import ./fake_proc { add_launch, write_file }
 import ./launch { Parent }
 
 with Fs, Disk, FileInfo, FileControl = FakeDisk.new()
 
 // The shell is in `folder`, and runs /job/job.sh by that name. Each folder has an x.
 fn launch_of(name: Str, named: Str, folder: Str) -> Launch {
-  add_process(1, 0, ["sh"])
   for path in ["/job/job.sh", "/x", "/job/x", "/other/x", "/other/y"] { write_file(path, "") }
   write_file("/job/y", "cd /other")
   file_details.make_symlink("/job/job.sh", "/other/link.sh") catch _ {}
   Launch {
-    disk: JobDisk { pid: 1, settled: FileTime.of(Clock.now() + 1h) },
-    dialect: :bash,
-    script: "/job/job.sh",
+    ..add_launch(:bash, "/job/job.sh"),
     name,
     environment: Map.of_pairs([("PWD", "{named}"), ("OLDPWD", "/")]),
     folder,
