@@ -3,30 +3,20 @@ import file_details
 import io
 import tasks
 import server/scenarios { run_command, start_command }
-import ./main
-import ./fake_proc { add_file, add_process, end_process }
+import ./fake_proc { add_file, end_process }
+import ./scenes { start, with_script }
 
 const variables = `site=oakfield; today=2027-11-08; out=/srv/exports/2027; opts="--scale 50"; more=`
 
-// Starts with a bash whose pid is 100, and which is in /job.
-fn with_script(first_line: Str, text: Str, scene: fn()) {
-  scenarios.run(main.main, autostart: false, files: [("/proc/uptime", "61.00 9.00\n")], () => {
-    script = "{first_line}\n{text}\n"
-    add_process(100, 1, ["bash", "export.sh"])
-    add_file(100, 255, "export.sh", script, offset: script.size)
-    file_details.make_symlink("/job", "/proc/100/cwd")
-    scene()
-  })
-}
-
-fn with_loop(text: Str, scene: fn()) { with_script(variables, text, scene) }
+fn with_loop(text: Str, scene: fn()) { with_script("{variables}\n{text}\n", scene) }
 
 // Its folders have numbers in them that are plots too.
 fn with_export(text: Str, scene: fn()) {
-  with_script(`today=2027-11-15; out=out/$today; dir=out/phase-2; P=(3 1 7 2)`, text, scene)
+  with_script(
+    `today=2027-11-15; out=out/$today; dir=out/phase-2; P=(3 1 7 2)` + "\n{text}\n",
+    scene,
+  )
 }
-
-fn start(command: Str) { add_process(200, 100, command.words().map(word => "{word}")) }
 
 fn answer() -> Text {
   output = run_command("100 --watch 0s").stdout
@@ -45,6 +35,13 @@ test "a date after the item isn't taken for it" with scenarios {
       expect answer_to("dwg2pdf out/plot-{plot}-2027-11-08.pdf")
         == "likely item {plot} of 40: {plot}"
     }
+  })
+}
+
+test "a script that may have been edited still has its items" with scenarios {
+  with_loop(`for plot in 7 8; do dwg2pdf "$plot"; done`, () => {
+    io.append_lines("/job/export.sh", "zip\n")
+    expect answer_to("dwg2pdf 8") == "likely item 2 of 2: 8"
   })
 }
 

@@ -4,16 +4,7 @@ import system
 import tasks
 import server/scenarios { CommandResult, main_host, run_command, start_command }
 import ./fake_proc { add_file, add_process, end_process, set_offset, set_state, write_file }
-
-// Starts with a bash whose pid is 100, and which has read all of `script`.
-fn with_script(script: Str, scene: fn()) {
-  scenarios.run(main, autostart: false, files: [("/proc/uptime", "61.00 9.00\n")], () => {
-    add_process(100, 1, ["bash", "export.sh"])
-    add_file(100, 255, "export.sh", script, offset: script.size)
-    _ = tasks.sleep(2m)  // so that the script is older than its shell
-    scene()
-  })
-}
+import ./scenes { followed, start, waited, with_files, with_script }
 
 fn refusal(message: Str) -> CommandResult {
   CommandResult { exit_code: 1, stderr: "whatline: {message}\n" }
@@ -187,7 +178,7 @@ test "--follow prints each command once, until the script ends" with scenarios {
     for at, command in ["render 8", "zip"] {
       _ = tasks.sleep(1025ms)
       end_process(200 + at)
-      add_process(201 + at, 100, command.words().map(word => "{word}"))
+      start(command, pid: 201 + at)
     }
 
     _ = tasks.sleep(1025ms)
@@ -207,7 +198,6 @@ test "--follow prints each command once, until the script ends" with scenarios {
 test "--follow counts the items after one that's moved away" with scenarios {
   with_script("for f in inbox/*.dwg; do\nrender \"$f\"\nmv \"$f\" done/\ndone\n", () => {
     io.make_folders("/job/inbox")
-    file_details.make_symlink("/job", "/proc/100/cwd")
     for name in ["1.dwg", "2.dwg"] { io.save("/job/inbox/{name}", "") }
     add_process(200, 100, ["render", "inbox/1.dwg"])
     tool = start_command("100 --follow")
@@ -366,6 +356,14 @@ test "another user's process is refused" with scenarios {
   })
 }
 
+test "a shell whose folder can't be found is still placed" with scenarios {
+  with_script("render\nzip\n", () => {
+    io.remove("/proc/100/cwd")
+    start("zip")
+    expect run_command("100").stdout.contains("At line 2: zip")
+  })
+}
+
 test "a masked /proc/uptime is an error" with scenarios {
   with_script("render\n", () => {
     io.save("/proc/uptime", "")
@@ -407,21 +405,9 @@ const common = """
 
   """
 
-// Starts with a dash whose pid is 100, and which runs /job/job.sh beside these files.
-fn with_files(script: Str, files: [(Text, Text)], scene: fn()) {
-  scenarios.run(main, autostart: false, files: [("/proc/uptime", "61.00 9.00\n")], () => {
-    add_process(100, 1, ["dash", "job.sh"])
-    add_file(100, 10, "job.sh", script, offset: script.size)
-    file_details.make_symlink("/job", "/proc/100/cwd")
-    for (path, text) in files { write_file(path, text) }
-    _ = tasks.sleep(2m)
-    scene()
-  })
-}
-
 // What's printed while the command runs, after the first line.
 fn report_during(command: Str, options: Str = "") -> Text {
-  add_process(4900, 100, command.words().map(word => "{word}"))
+  start(command, pid: 4900)
   finished = run_command("100 --watch 0s {options}")
   expect finished.exit_code == 0
   (finished.stdout.cut('\n').1 else "").replace(" (pid 4900, 12s)", "")
@@ -512,29 +498,6 @@ test "a script that sources itself is listed once" with scenarios {
   })
 }
 
-// What --follow prints, without the times. Each act is a command that starts, or else a change.
-fn followed(acts: [Text], change: fn(Str)) -> List<Text> {
-  add_process(200, 100, acts[0].words().map(word => "{word}"))
-  tool = start_command("100 --follow")
-  var pid = 200
-  for act in acts[1..] {
-    _ = tasks.sleep(1025ms)
-    if act.starts_with("!") {
-      change(act[1..])
-      continue
-    }
-
-    end_process(pid)
-    pid += 1
-    add_process(pid, 100, act.words().map(word => "{word}"))
-  }
-
-  _ = tasks.sleep(1025ms)
-  end_process(100)
-  expect tool.wait_for_exit(1m) == 0
-  tool.stdout().lines().map(line => "{line.trim_prefix("[1m00s] ")}")
-}
-
 test "a file that changes during --follow gets one note, and is then unread" with scenarios {
   script = ". ./a.sh\n. ./b.sh\nsleep 5\nrender\nsleep 5\nf\ng\n"
   files: List<(Text, Text)> = [("/job/a.sh", "f() (zip)"), ("/job/b.sh", "g() (mail)")]
@@ -620,31 +583,6 @@ fn commands_from(first: Str) -> List<Text> {
   all.split_off(all.find(first) else panic("it never runs"))
 }
 
-// Starts the tool during the first act, and expects it to be silent until half a second into the
-// act that it ends in. Each is a command that starts, or else a change. Returns that act too.
-fn waited(options: Str, acts: [Text], change: fn(Str)) -> (Text, CommandResult) {
-  var pid = 200
-  add_process(pid, 100, acts[0].words().map(word => "{word}"))
-  tool = start_command("100 {options}")
-  for at, act in acts {
-    if act.starts_with("!") {
-      change(act[1..])
-    } else if at > 0 {
-      end_process(pid)
-      pid += 1
-      add_process(pid, 100, act.words().map(word => "{word}"))
-    }
-
-    if tool.wait_for_exit(475ms) is some(exit_code) {
-      return (act, CommandResult { exit_code, stdout: tool.stdout(), stderr: tool.stderr() })
-    }
-
-    expect tool.wait_for_exit(3s) is none and tool.stdout() == ""
-  }
-
-  panic("it's still waiting")
-}
-
 // The command that the tool answers during, and what it prints after its first line.
 fn answer_to(options: Str, first: Str = "render start") -> (Text, Text) {
   (command, finished) = waited(options, commands_from(first), _ => {})
@@ -654,7 +592,7 @@ fn answer_to(options: Str, first: Str = "render start") -> (Text, Text) {
 
 test "--until gives the usual answer once the script has got that far" with scenarios {
   with_printing(() => {
-    (line, first, command, start) = each(
+    (line, first, command, opening) = each(
       ("12", "render start", "upload all.pdf", "At line 12: upload all.pdf"),
       ("1", "render start", "render start", "At line 2: render start"),
       ("2", "render start", "render start", "At line 2: render start"),
@@ -662,7 +600,7 @@ test "--until gives the usual answer once the script has got that far" with scen
       ("lib/common.sh:2", "stamp plot3.pdf", "pdfmerge all.pdf", "At line 10: pdfmerge all.pdf"),
     )
     answer = answer_to("--until {line} --watch 1h", first)
-    expect answer.0 == command and answer.1.starts_with(start)
+    expect answer.0 == command and answer.1.starts_with(opening)
   })
 }
 
