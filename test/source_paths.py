@@ -6,7 +6,6 @@ file, or else give a note. If each part is one that it should follow, it has to 
 search further, give the first seed and the number of scripts.
 """
 import itertools
-import os
 import random
 import re
 import subprocess
