@@ -59,7 +59,7 @@ def check_last_command(shell):
     with Job(shell, "( {\ndwg2pdf a\nstamp a\n} &\nrender b\n) | tee log") as job:
         job.held()
         tool = job.until(3).expect_silence()
-        job.release("dwg2pdf a")
+        job.release_unseen("dwg2pdf a", tool)
         tool.expect(0, "In the background at line 3: stamp a")
 
 

@@ -162,6 +162,16 @@ class Job:
     def release(self, command, fails=False):
         os.kill(self.held()[command], signal.SIGALRM if fails else signal.SIGUSR2)
 
+    def release_unseen(self, command, tool):
+        """Gets to the next rest between two of the tool's looks.
+
+        A job whose parent isn't a shell is lost if it turns into its last command during a look.
+        README.md gives that limit.
+        """
+        with tool.between_looks():
+            self.release(command)
+            self.await_rest()
+
     def each_held(self):
         """For a script that runs one command at a time. Gives each pid, and then releases it."""
         while held := self.held():
@@ -208,6 +218,27 @@ class Tool(subprocess.Popen):
             if self.sleep_count() >= enough:
                 return False
         raise TimeoutError("the tool isn't looking")
+
+    def has_state(self, state):
+        tasks = os.listdir(f"/proc/{self.pid}/task")
+        return all(f") {state} " in read(f"/proc/{self.pid}/task/{task}/stat") for task in tasks)
+
+    @contextlib.contextmanager
+    def between_looks(self):
+        """Keeps the tool stopped, where it was asleep and has read nothing since."""
+        deadline = time.monotonic() + 60
+        while True:
+            assert time.monotonic() < deadline, "the tool never rests"
+            reads = read(f"/proc/{self.pid}/io")
+            if self.has_state("S"):
+                self.send_signal(signal.SIGSTOP)
+                os.waitid(os.P_PID, self.pid, os.WSTOPPED | os.WEXITED | os.WNOWAIT)
+                if read(f"/proc/{self.pid}/io") == reads:
+                    break
+                self.send_signal(signal.SIGCONT)
+            time.sleep(0.001)
+        yield
+        self.send_signal(signal.SIGCONT)
 
     def expect_silence(self):
         assert not self.has_answered(), f"{self.args[2:]} answered too soon: {self.communicate()}"

@@ -55,7 +55,7 @@ def check_outliving(command):
         job.release("render a")
         assert sorted(job.held()) == ["stamp a", "upload z"]
         tool.expect_silence()
-        job.release("stamp a")
+        job.release_unseen("stamp a", tool)
         tool.expect(0, "\nIn the background at line 3 (called from 5): stamp b\n")
 
 
